@@ -1,0 +1,63 @@
+// Amounts of rain, and how people write them.
+
+// Rain is counted in thousandths of a millimeter. That keeps both 0.1 mm and 0.01 in exact, and
+// lets the rules work in whole numbers, where nothing is lost to a float's rounding.
+pub const millimeter = 1000
+pub const inch = 25_400
+
+// The wettest day on record anywhere had 1,825 mm.
+pub const most_in_a_day = 2000 * millimeter
+
+// One day's rain in one gauge.
+pub type Amount = Int where 0 <= it <= most_in_a_day
+
+// The rain of up to a month.
+pub type Depth = Int where 0 <= it <= 31 * most_in_a_day
+
+pub table Unit | symbol: Str | word: Str     | size: Int  | places: Int {
+  millimeters  | "mm"        | "Millimeters" | millimeter | 1
+  inches       | "in"        | "Inches"      | inch       | 2
+}
+
+pub table Mistake | advice: Str {
+  not_a_number    | "Write a number such as 4.5, or leave it blank."
+  negative        | "Rain can't be less than 0."
+  too_much        | "That's more than has ever fallen in a day."
+}
+
+type Thousandths = Decimal(3)
+
+// Reads what someone wrote down for a gauge. A blank is no reading, which isn't the same as 0.
+pub fn Unit.parse(self, text: Str) -> Amount? {
+  claim text.is_blank() == (succeeds and result is none)
+
+  if text.is_blank() { return none }
+  number = Thousandths.read(text.trim().replace(",", ".")) else fail Mistake.not_a_number
+  if number.units < 0 { fail Mistake.negative }
+  if number.units > most_in_a_day { fail Mistake.too_much }
+  amount = Amount.of((number.units * @size + 500) / 1000) else fail Mistake.too_much
+  amount
+}
+
+// The number with all the digits that `parse` takes, for a field or a file.
+pub fn Unit.in_full(self, depth: Depth) -> Text {
+  var text = @to_places(depth, 3)
+  while text.ends_with("0") { text.truncate(text.size - 1) }
+  text.strip_suffix(".") else text
+}
+
+// The number as a gauge is marked. A little rain is never rounded to look like none.
+pub fn Unit.number(self, depth: Depth) -> Text {
+  steps = 10.pow(@places)
+  if depth == 0 { return "0" }
+  if 2 * depth * steps < @size { return "<{@to_places(@size / steps, @places)}" }
+  @to_places(depth, @places)
+}
+
+pub fn Unit.show(self, depth: Depth) -> Text { "{@number(depth)} {@symbol}" }
+
+fn Unit.to_places(self, depth: Int, places: Int) -> Text {
+  steps = 10.pow(places)
+  rounded = (depth * steps + @size / 2) / @size
+  "{rounded / steps}.{(rounded % steps).zero_pad(places)}"
+}

@@ -1,0 +1,19 @@
+// Places on the map, which is a grid of paces with its origin in the northwest corner.
+
+pub const map_width = 96
+pub const map_height = 64
+
+pub type Across = Int where 0 <= it <= map_width
+pub type Down = Int where 0 <= it <= map_height
+
+pub data Spot { x: Across, y: Down }
+
+// The spot on the map that's closest to a point, which may be off it.
+pub fn Spot.nearest(x: F64, y: F64) -> Spot {
+  Spot { x: x.round().to_int_clamped(0, map_width), y: y.round().to_int_clamped(0, map_height) }
+}
+
+pub fn Spot.distance_squared(self, other: Spot) -> Int {
+  (across, down) = (@x - other.x, @y - other.y)
+  across * across + down * down
+}

@@ -1,0 +1,87 @@
+// The tarp: how far it sags anywhere, given the hooks that pull it down.
+//
+// Away from the hooks, the sag is an average of theirs in which nearer ones count for more. An
+// average can't leave the range of what's averaged, so no clamp is needed to keep the tarp there.
+import ./amount { Depth }
+import ./spot { Spot, map_height, map_width }
+
+pub data Hook { spot: Spot, depth: Depth }
+
+// Within about this many paces, a hook's pull falls with the square of the distance, which rounds
+// the bottom of its pocket. Further off it falls with the fourth power, so a shower stays local.
+const pocket_radius = 16
+
+// This is large enough that a hook still pulls from the far corner of the map.
+const full_pull = 100_000_000_000
+
+pub fn pull(from: Spot, on: Spot) -> Int {
+  claim result >= 1
+
+  squared = max(from.distance_squared(on), 1)
+  1 + full_pull / (squared * (squared + pocket_radius * pocket_radius))
+}
+
+pub spec fn are_apart(hooks: [Hook]) -> Bool {
+  every later in 0..hooks.size {
+    every earlier in 0..later { hooks[earlier].spot != hooks[later].spot }
+  }
+}
+
+pub spec fn is_in_range(depth: Int, hooks: [Hook]) -> Bool {
+  (any hook in hooks { hook.depth <= depth }) and (any hook in hooks { depth <= hook.depth })
+}
+
+// With no hooks nothing is known, so there's no sag, not even 0.
+pub fn sag_at(hooks: [Hook], spot: Spot) -> Depth? {
+  claim (result is none) == hooks.is_empty()
+  claim if result is some(sag) { is_in_range(sag, hooks) }
+  claim if are_apart(hooks) {
+    every hook in hooks { hook.spot != spot or result == hook.depth }
+  }
+
+  if hooks.is_empty() { return none }
+  if hooks.first_where(hook => hook.spot == spot) is some(hook) { return hook.depth }
+  average_at(hooks, spot)
+}
+
+fn average_at(hooks: [Hook], spot: Spot) -> Depth {
+  require not hooks.is_empty()
+  claim is_in_range(result, hooks)
+
+  spec lowest = hooks.min_by(hook => hook.depth) else hooks[0]
+  spec highest = hooks.max_by(hook => hook.depth) else hooks[0]
+  var pulls = 0, pulled = 0
+  for done, hook in hooks {
+    invariant pulls >= done and lowest.depth * pulls <= pulled <= highest.depth * pulls
+
+    strength = pull(hook.spot, spot)
+    pulls += strength
+    pulled += strength * hook.depth
+  }
+
+  (pulled + pulls / 2) / pulls
+}
+
+pub const columns = map_width + 1
+pub const rows = map_height + 1
+
+// The sag at every spot on the map, row by row. Gardens stand on those same spots, so the tarp
+// that's drawn passes through each reading, and not just near it.
+pub type Tarp { pub readonly sags: List<Depth> }
+  claim @sags.size == columns * rows
+
+pub fn Tarp.at(self, spot: Spot) -> Depth { @sags[spot.y * columns + spot.x] }
+
+pub fn hang(hooks: [Hook]) -> Tarp? {
+  claim (result is none) == hooks.is_empty()
+  claim if result is some(tarp) {
+    every spot: Spot { sag_at(hooks, spot) == tarp.at(spot) }
+  }
+
+  if hooks.is_empty() { return none }
+  sags = List.filled_by(columns * rows, index => {
+    sag_at(hooks, Spot { x: index % columns, y: index / columns }) else panic("there are hooks")
+  })
+
+  Tarp { sags }
+}
