@@ -1,12 +1,14 @@
 // Places on the map, which is a grid of paces with its origin in the northwest corner.
 
+import json { Json }
+
 pub const map_width = 96
 pub const map_height = 64
 
 pub type Across = Int where 0 <= it <= map_width
 pub type Down = Int where 0 <= it <= map_height
 
-pub data Spot { x: Across, y: Down }
+pub data Spot is Json { x: Across, y: Down }
 
 // The spot on the map that's closest to a point, which may be off it.
 pub fn Spot.nearest(x: F64, y: F64) -> Spot {

@@ -1,0 +1,44 @@
+import ./helpers { march, street }
+
+test "two gardens can't share a spot" {
+  var both = street([(10, 10, ""), (20, 20, "")])
+  expect both.add_garden(Spot { x: 10, y: 10 }) fails Refusal.spot_taken
+  expect both.move_garden(2, Spot { x: 10, y: 10 }) fails Refusal.spot_taken
+  both.move_garden(2, Spot { x: 11, y: 10 })
+  expect both.gardens.map(garden => garden.spot.x) == [10, 11]
+}
+
+test "each garden has a name of its own" {
+  var both = street([(10, 10, ""), (20, 20, "")])
+  both.rename_garden(1, " Garden 3 ")
+  expect both.rename_garden(2, "garden 3") fails Refusal.name_taken
+  expect both.rename_garden(2, " ") fails Refusal.name_blank
+  expect both.rename_garden(2, "x".repeat(25)) fails Refusal.name_too_long
+  _ = both.add_garden(Spot { x: 30, y: 30 })
+  expect both.gardens.map(garden => garden.name) == ["Garden 3", "Garden 2", "Garden 4"]
+}
+
+test "a confirmation lasts until the amount changes" {
+  var one = street([(10, 10, "5")])
+  one.set_confirmed(1, march(1), true)
+  one.record(1, march(1), 5000)
+  expect one.gardens[0].is_confirmed_on(march(1))
+  one.record(1, march(1), 6000)
+  expect not one.gardens[0].is_confirmed_on(march(1))
+}
+
+test "a change to a garden that's gone does nothing" {
+  var both = street([(10, 10, "5"), (20, 20, "7")])
+  both.remove_garden(1)
+  both.remove_garden(1)
+  both.record(1, march(1), 9000)
+  expect both.gardens.map(garden => (garden.id, garden.amount_on(march(1)))) == [(2, some(7000))]
+}
+
+test "what's saved reads back, unless it has been edited to break a rule" {
+  both = street([(10, 10, "5 - 0"), (20, 10, "7")])
+  saved = json.encode(both)
+  expect json.try_decode<Neighborhood>(saved) == both
+  expect json.try_decode<Neighborhood>(saved.replace(`"x":20`, `"x":10`)) is none
+  expect json.try_decode<Neighborhood>(saved.replace("7000", "-7000")) is none
+}
