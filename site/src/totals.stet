@@ -1,0 +1,111 @@
+// Rain that has built up over several days.
+//
+// Simply adding up a garden's readings would count each blank as a dry day. So a blank is filled
+// with what that day's tarp shows at the garden, and the total says how many were.
+import time { Date }
+import ./amount { Amount, Depth }
+import ./day { hooks_on }
+import ./garden { Garden }
+import ./neighborhood { Neighborhood, stand_apart }
+import ./spot { Spot }
+import ./tarp { Hook, Tarp, are_apart, sag_at }
+
+pub type Days = List<Date> where it.size <= 31
+
+// The first of a date's month, and each day after it up to that date.
+pub fn month_through(date: Date) -> Days { List.filled_by(date.day, i => date.with_day(i + 1)) }
+
+pub fn whole_month(date: Date) -> Days { month_through(date.year_month().last_day()) }
+
+// A month as far as its last reading, which is no days at all if it has none.
+pub fn month_on_record(gardens: [Garden], date: Date) -> Days {
+  last = whole_month(date).last_where(day => was_read(gardens, day)) else return []
+  month_through(last)
+}
+
+pub fn was_read(gardens: [Garden], date: Date) -> Bool {
+  gardens.any(garden => garden.amount_on(date) is not none)
+}
+
+// The garden's reading, or else what its neighbors suggest. It's none if nobody read a gauge.
+pub fn rain_on(gardens: [Garden], garden: Garden, date: Date) -> Amount? {
+  claim if garden.amount_on(date) is some(amount) { result == amount }
+
+  // A blank gets no less than the driest gauge that was read, and no more than the wettest.
+  claim if garden.amount_on(date) is none and was_read(gardens, date) {
+    result is some(filled)
+      and (any other in gardens { other.amount_on(date) is some(low) and low <= filled })
+      and (any other in gardens { other.amount_on(date) is some(high) and filled <= high })
+  }
+
+  if garden.amount_on(date) is some(amount) { return amount }
+  filled = try sag_at(hooks_on(gardens, date), garden.spot)
+  filled
+}
+
+// Nothing is known of a day that nobody read, so a total that has any is only a lower limit.
+pub data Total { depth: Depth, days_read: Int, days_filled: Int, days_unknown: Int }
+
+// A garden that was never read has no total, since it would be all guesses.
+pub fn total_of(gardens: [Garden], garden: Garden, days: Days) -> Total? {
+  claim (result is none) == (every date in days { garden.amount_on(date) is none })
+  claim if result is some(total) {
+    total.depth == days.sum(date => rain_on(gardens, garden, date) else 0)
+      and total.days_unknown == days.count(date => rain_on(gardens, garden, date) is none)
+  }
+
+  days_read = days.count(date => garden.amount_on(date) is not none)
+  if days_read == 0 { return none }
+  var depth = 0, days_unknown = 0
+  for date in days {
+    match rain_on(gardens, garden, date) {
+      some(amount) => depth += amount
+      none => days_unknown += 1
+    }
+  }
+
+  Total { depth, days_read, days_filled: days.size - days_read - days_unknown, days_unknown }
+}
+
+pub fn hooks_over(gardens: [Garden], days: Days) -> List<Hook> {
+  claim every hook in result {
+    any garden in gardens { hook_over(gardens, garden, days) == hook }
+  }
+
+  claim every garden in gardens {
+    if hook_over(gardens, garden, days) is some(hook) { result.has(hook) }
+  }
+
+  claim if stand_apart(gardens) { are_apart(result) }
+
+  gardens.filter_map(garden => hook_over(gardens, garden, days))
+}
+
+fn hook_over(gardens: [Garden], garden: Garden, days: Days) -> Hook? {
+  Hook { spot: garden.spot, depth: (try total_of(gardens, garden, days)).depth }
+}
+
+pub fn tarp_over(neighborhood: Neighborhood, days: Days) -> Tarp? {
+  spec gardens = neighborhood.gardens
+  claim (result is none) == (every garden in gardens { total_of(gardens, garden, days) is none })
+
+  // The tarp matches every garden's total, and stays between the least and the greatest of them.
+  claim if result is some(tarp) {
+    every garden in gardens {
+      if total_of(gardens, garden, days) is some(total) { tarp.at(garden.spot) == total.depth }
+    }
+  }
+
+  claim if result is some(tarp) {
+    every spot: Spot {
+      (any it in gardens {
+        total_of(gardens, it, days) is some(low) and low.depth <= tarp.at(spot)
+      })
+        and (any it in gardens {
+          total_of(gardens, it, days) is some(high) and tarp.at(spot) <= high.depth
+        })
+    }
+  }
+
+  tarp.hang(hooks_over(neighborhood.gardens, days))
+}
