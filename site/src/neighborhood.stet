@@ -1,4 +1,4 @@
-// All that the page saves, and the ways to change it.
+// The gardens on the map, and the ways to change them.
 import json { Json }
 import time { Date }
 import unicode

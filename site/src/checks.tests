@@ -1,0 +1,57 @@
+import ./helpers { march, street }
+
+// Four gardens stand round a fifth, all as far from it, so its prediction is their plain average.
+fn cross(middle: Str, round: [Str]) -> List<Garden> {
+  street([
+    (48, 32, middle),
+    (28, 32, round[0]),
+    (68, 32, round[1]),
+    (48, 12, round[2]),
+    (48, 52, round[3]),
+  ]).gardens
+}
+
+fn verdicts(gardens: [Garden]) -> List<(Int, Verdict)> {
+  check_all(gardens, [march(1)])
+    .filter(made => made.is_flagged())
+    .map(made => (made.garden_id, made.verdict()))
+}
+
+test "a prediction is the same whatever the gauge itself read" {
+  // The average is 12 and the gaps average 2, so the leeway is 2 + 12 / 4 + 2 × 2.
+  own = each("-", "0", "12", "900")
+  expect predict(cross(own, ["10", "14", "10", "14"]), 0, march(1))
+    == Prediction { depth: 12_000, leeway: 9000 }
+}
+
+test "a reading is a surprise only once it's past the leeway" {
+  round = ["10", "14", "10", "14"]
+  expect verdicts(cross("21", round)) == [] and verdicts(cross("3", round)) == []
+  expect verdicts(cross("22", round)) == [(1, :wetter)]
+  expect verdicts(cross("2", round)) == [(1, :drier)]
+}
+
+test "a slipped decimal point is flagged, and the gardens round it aren't" {
+  expect verdicts(cross("120", ["12", "12", "12", "12"])) == [(1, :wetter)]
+}
+
+test "a 0 on a wet day is flagged, and a blank isn't" {
+  expect verdicts(cross("0", ["12", "12", "12", "12"])) == [(1, :drier)]
+  expect verdicts(cross("-", ["12", "12", "12", "12"])) == []
+}
+
+test "blank neighbors don't make a wet gauge look wrong" {
+  expect predict(cross("12", ["12", "-", "12", "-"]), 0, march(1))?.depth == 12_000
+}
+
+test "one other gauge isn't enough to judge by" {
+  expect check_all(cross("90", ["1", "-", "-", "-"]), [march(1)]).is_empty()
+  expect check_all([], [march(1)]).is_empty()
+}
+
+test "a confirmed reading is still a surprise, but isn't flagged" {
+  var gardens = cross("120", ["12", "12", "12", "12"])
+  gardens[0].set_confirmed(march(1), true)
+  made = check(gardens, 0, march(1)) else panic("it has a reading and neighbors")
+  expect made.is_surprise() and not made.is_flagged()
+}

@@ -1,0 +1,26 @@
+import ./checks { check_all }
+import ./helpers { march, street }
+import ./totals { whole_month }
+
+// The habit of a gauge whose two neighbors have six days of 10 mm, and then a drizzle.
+fn habit(readings: Str) -> Habit? {
+  steady = "10 10 10 10 10 10 1"
+  row = street([(48, 32, readings), (28, 32, steady), (68, 32, steady)])
+  habit_of(check_all(row.gardens, whole_month(march(1))), 1)
+}
+
+test "a gauge that's nearly always under or over its neighbors leans" {
+  expect habit("6 7 6 10 8 7 1") == Habit { garden_id: 1, percent: 70, wet_days: 6, lean: :low }
+  expect habit("13 14 13 13 14 14 0")
+    == Habit { garden_id: 1, percent: 135, wet_days: 6, lean: :high }
+}
+
+test "one wild day isn't a habit" {
+  expect habit("10 9 100 11 10 10 1")
+    == Habit { garden_id: 1, percent: 100, wet_days: 6, lean: :level }
+}
+
+test "blank days don't count toward a habit" {
+  expect habit("10 - 10 10 10 10 1")?.percent == 100
+  expect habit("5 - - 5 5 5 1") is none
+}
