@@ -10,7 +10,7 @@
   --flag-wash: light-dark(#fff1e6, #3a2618);
 }
 
-body { background: light-dark(#f6f3ea, #14181c) }
+html, body { background: light-dark(#f6f3ea, #14181c) }
 
 .page {
   max-width: 96rem;

@@ -2,6 +2,10 @@
 import browser
 import ./picture/camera { Camera }
 import ./picture/painter { Extent, Frame }
+import ./picture/cloth { Cloth }
+import ./picture/scale { Scale }
+import ./rules/day
+import ./rules/sample
 import ./store
 
 var canvas: HTMLCanvasElement? = none
@@ -11,6 +15,11 @@ live frame = Frame {
   extent: @extent,
   camera: Camera(camera.from_the_side, @extent.width, @extent.height),
   marks: store.book.sketch.marks,
+  cloth: Cloth.of(
+    day.tarp_on(store.book.neighborhood, sample.opening_day),
+    Scale(50_000, :millimeters),
+  ),
+  scale: Scale(50_000, :millimeters),
 }
 
 task repaint {

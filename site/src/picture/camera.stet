@@ -20,7 +20,7 @@ pub fn Point.distance(self, other: Point) -> F64 { (@x - other.x).hypot(@y - oth
 // radians.
 pub data Pose { turn: F64, tilt: F64 }
 
-pub const from_the_side = Pose { turn: 0.2, tilt: 0.5 }
+pub const from_the_side = Pose { turn: 0.2, tilt: 0.53 }
 pub const from_above = Pose { turn: 0.0, tilt: pi / 2.0 }
 
 pub fn Pose.toward(self, goal: Pose, share: F64) -> Pose {

@@ -16,6 +16,9 @@ pub fn lay_flat(pen: Pen, camera: Camera) {
 pub fn draw_map(pen: Pen, camera: Camera, marks: [Mark]) {
   lay_flat(pen, camera)
   draw_paper(pen)
+  pen.begin_path()
+  pen.rect(0, 0, width, height)
+  fill(pen, "#e9ebcf")
   pen.clip()
   draw_grid(pen)
 
@@ -37,17 +40,17 @@ fn draw_paper(pen: Pen) {
   pen.shadow_color = "rgb(20 35 50 / 0.3)"
   pen.shadow_blur = 10
   pen.shadow_offset_y = 3
-  fill(pen, "#f1ecd6")
+  fill(pen, paper)
   pen.restore()
 }
 
 fn draw_grid(pen: Pen) {
   pen.begin_path()
   for pace in 0..=96 by 8 {
-    pen.move_to(pace, -border)
-    pen.line_to(pace, height + border)
-    pen.move_to(-border, pace)
-    pen.line_to(width + border, pace)
+    pen.move_to(pace, 0)
+    pen.line_to(pace, height)
+    pen.move_to(0, pace)
+    pen.line_to(width, pace)
   }
 
   stroke(pen, "rgb(120 110 80 / 0.14)", 0.14)

@@ -2,13 +2,18 @@
 import browser
 import ../rules/sketch { Mark }
 import ./camera { Camera }
+import ./cloth { Cloth }
 import ./ground
+import ./pen { Pen }
+import ./raster { Bitmap }
+import ./rigging
+import ./scale { Scale }
 
 // The canvas's size on the page, and how many of the screen's pixels there are across each of
 // those.
 pub data Extent { width: F64, height: F64, density: F64 }
 
-pub data Frame { extent: Extent, camera: Camera, marks: List<Mark> }
+pub data Frame { extent: Extent, camera: Camera, marks: List<Mark>, cloth: Cloth, scale: Scale }
 
 pub fn paint(canvas: HTMLCanvasElement, frame: Frame) {
   pen = canvas.get_context("2d") else return
@@ -20,12 +25,65 @@ pub fn paint(canvas: HTMLCanvasElement, frame: Frame) {
   pen.line_join = :round
 
   ground.draw_map(pen, frame.camera, frame.marks)
+  draw_stain(pen, frame)
   ground.draw_scenery(pen, frame.camera, frame.marks)
+  draw_tarp(pen, frame)
 }
+
+fn draw_stain(pen: Pen, frame: Frame) {
+  ground.lay_flat(pen, frame.camera)
+  pen.global_alpha = frame.cloth.presence * frame.camera.pose.relief()
+  draw_bitmap(pen, frame.cloth.stain(), camera.width, camera.height)
+  pen.restore()
+}
+
+fn draw_tarp(pen: Pen, frame: Frame) {
+  (eye, sheet) = (frame.camera, frame.cloth)
+  relief = eye.pose.relief()
+
+  pen.global_alpha = relief
+  rigging.draw_dry_line(pen, eye)
+  rigging.draw_poles(pen, eye, rigging.back_corners)
+  pen.global_alpha = relief * sheet.presence
+  rigging.draw_ropes(pen, eye, sheet, rigging.back_corners)
+  rigging.draw_far_hems(pen, eye, sheet)
+
+  // From above, the tarp is thin enough to see the map through.
+  pen.global_alpha = (0.5 + 0.46 * relief) * sheet.presence
+  if sheet.presence > 0.0 { draw_cloth(pen, frame) }
+
+  pen.global_alpha = relief * sheet.presence
+  rigging.draw_front_hem(pen, eye, sheet)
+  rigging.draw_ropes(pen, eye, sheet, rigging.front_corners)
+  pen.global_alpha = relief
+  rigging.draw_poles(pen, eye, rigging.front_corners)
+  pen.global_alpha = 1
+}
+
+// The cloth is shaded in code, so on a large or dense screen it gets fewer pixels and is stretched.
+const most_cloth_pixels = 800_000.0
+
+fn draw_cloth(pen: Pen, frame: Frame) {
+  extent = frame.extent
+  density = min(extent.density, (most_cloth_pixels / (extent.width * extent.height)).sqrt())
+  var bitmap = Bitmap(to_pixels(extent.width * density), to_pixels(extent.height * density))
+  frame.cloth.render(edit bitmap, frame.camera, density, frame.scale.steps)
+  draw_bitmap(pen, bitmap, F64(bitmap.width) / density, F64(bitmap.height) / density)
+}
+
+// Pixels that are put straight on a canvas aren't blended or scaled, so these go by way of another.
+fn draw_bitmap(pen: Pen, bitmap: Bitmap, width: F64, height: F64) {
+  scratch = OffscreenCanvas(bitmap.width, bitmap.height)
+  scratch_pen = scratch.get_context("2d", will_read_frequently: true) else return
+  scratch_pen.put_image_data(ImageData(Uint8ClampedArray(bitmap.bytes), bitmap.width), 0, 0)
+  pen.draw_image(scratch, 0, 0, width, height)
+}
+
+fn to_pixels(length: F64) -> Int { length.round().to_int_clamped(1, 8192) }
 
 // Setting a canvas's size throws its memory away, so that's only done when the size has changed.
 fn fit(canvas: HTMLCanvasElement, width: F64, height: F64) {
-  (across, down) = (width.round().to_int_clamped(1, 8192), height.round().to_int_clamped(1, 8192))
+  (across, down) = (to_pixels(width), to_pixels(height))
   if canvas.width != across { canvas.width = across }
   if canvas.height != down { canvas.height = down }
 }

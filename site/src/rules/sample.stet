@@ -40,8 +40,8 @@ const wet_days = [
   Weather { day: 8, everywhere: 1.2, peak: 1.0, x: 80.0, y: 50.0 },
   Weather { day: 12, everywhere: 0.0, peak: 14.0, x: 4.0, y: 54.0 },
   Weather { day: 13, everywhere: 2.0, peak: 26.0, x: 24.0, y: 48.0 },
-  Weather { day: 14, everywhere: 2.0, peak: 34.0, x: 42.0, y: 42.0 },
-  Weather { day: 15, everywhere: 3.0, peak: 22.0, x: 72.0, y: 26.0 },
+  Weather { day: 14, everywhere: 2.0, peak: 34.0, x: 28.0, y: 26.0 },
+  Weather { day: 15, everywhere: 3.0, peak: 22.0, x: 62.0, y: 20.0 },
   Weather { day: 16, everywhere: 0.5, peak: 6.0, x: 78.0, y: 16.0 },
   Weather { day: 20, everywhere: 7.0, peak: 4.0, x: 30.0, y: 40.0 },
   Weather { day: 21, everywhere: 11.0, peak: 6.0, x: 50.0, y: 40.0 },
@@ -66,10 +66,10 @@ fn written_down(neighbor: Neighbor, day: Int, fallen: F64) -> F64? {
     (_, 24) => none           // Everyone was at the street party.
     (:hiro, 13..=17) => none  // Hiro was away.
     (:school, _) if october(day).weekday() >= 6 => none
-    (:priya, 14) => fallen * 10.0   // The decimal point slipped.
-    (:nguyens, 8) => fallen + 11.0  // The sprinkler was on.
-    (:bea, 21) => 0.0               // The gauge blew over.
-    (:old_oak, _) => fallen * 0.55  // The tree keeps off some of the rain.
+    (:nguyens, 14) => fallen * 10.0  // The decimal point slipped.
+    (:priya, 8) => fallen + 11.0     // The sprinkler was on.
+    (:bea, 21) => 0.0                // The gauge blew over.
+    (:old_oak, _) => fallen * 0.55   // The tree keeps off some of the rain.
     else => fallen
   }
 }

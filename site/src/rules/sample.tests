@@ -8,7 +8,7 @@ test "the checks find the mistakes that were planted in the sample, and nothing 
   made = check_all(alder_creek.neighborhood.gardens, whole_month(opening_day))
   flagged = made.filter(check => check.is_flagged())
   expect flagged.map(check => "{name_of(check.garden_id)} {check.date.day}")
-    == ["Nguyens 8", "Priya 14", "Bea & Tom 21"]
+    == ["Priya 8", "Nguyens 14", "Bea & Tom 21"]
 
   habits = alder_creek.neighborhood.gardens.filter_map(garden => habit_of(made, garden.id))
   leaning = habits.filter(habit => habit.lean != :level)
