@@ -24,7 +24,7 @@ html, body { background: light-dark(#f6f3ea, #14181c) }
   gap: 0.5rem;
   padding-block: 0.75rem;
 
-  h1 { font-size: 1.6rem; line-height: 1.15 }
+  h1 { flex: 1; font-size: 1.6rem; line-height: 1.15 }
 }
 
 main {
@@ -38,4 +38,16 @@ main {
   border: 1px solid var(--border);
   border-radius: 14px;
   overflow: clip;
+}
+
+.scene > header {
+  display: flex;
+  flex-wrap: wrap;
+  align-items: center;
+  gap: 0.5rem;
+  padding: 0.65rem 1rem;
+
+  hgroup { flex: 1 1 20rem }
+  h2 { font-size: 1.25rem }
+  p { margin: 0; font-size: 0.875rem }
 }

@@ -1,10 +1,29 @@
-import test_tabs { css, open_tab, wait }
+import test_tabs { css, open_tab }
+import ./helpers { open_street, summary, tags }
 
 with test_tabs
 
-test "the map is painted on the canvas" {
+test "a first visit opens on the sample's storm" {
   tab = open_tab("/")
-  wait(100ms)
-  expect tab.color_at(css("canvas"), 2.0, 2.0).a == 0
-  expect tab.color_at(css("canvas"), 420.0, 420.0).a == 255
+  expect tab.is_visible("Wednesday, October 14, 2026")
+  expect summary(tab).ends_with("wettest at Nguyens. 10 of 11 gauges read.")
+}
+
+test "the caption and the legend follow the unit, which is remembered" {
+  tab = open_street([(20, 30, "5"), (40, 30, "-"), (60, 30, "33")])
+  expect summary(tab) == "5.0 to 33.0 mm, wettest at Garden 3. 2 of 3 gauges read."
+  expect tab.texts(css(".legend .step")).join(" ") == "0 5 10 15 20 25 30 35"
+
+  tab.click("Inches")
+  tab.reload()
+  expect summary(tab) == "0.20 to 1.30 in, wettest at Garden 3. 2 of 3 gauges read."
+  expect tags(tab) == "1: 0.20, 2: blank, 3: 1.30"
+  expect tab.texts(css(".legend .step")).join(" ") == "0 0.2 0.4 0.6 0.8 1 1.2 1.4"
+}
+
+test "a day of blanks isn't called dry, and a day of zeros is" {
+  blanks = open_street([(20, 30, "-"), (40, 30, "-")])
+  expect summary(blanks) == "No gauge was read, so this day is unknown, not dry."
+  zeros = open_street([(20, 30, "0"), (40, 30, "0")])
+  expect summary(zeros) == "Dry. 2 of 2 gauges read."
 }

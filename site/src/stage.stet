@@ -3,10 +3,10 @@ import browser
 import ./picture/camera { Camera }
 import ./picture/painter { Extent, Frame }
 import ./picture/cloth { Cloth }
-import ./picture/scale { Scale }
-import ./rules/day
-import ./rules/sample
+import ./caption
+import ./legend { Legend }
 import ./store
+import ./viewing
 
 var canvas: HTMLCanvasElement? = none
 var extent = Extent { width: 800.0, height: 560.0, density: 1.0 }
@@ -15,11 +15,10 @@ live frame = Frame {
   extent: @extent,
   camera: Camera(camera.from_the_side, @extent.width, @extent.height),
   marks: store.book.sketch.marks,
-  cloth: Cloth.of(
-    day.tarp_on(store.book.neighborhood, sample.opening_day),
-    Scale(50_000, :millimeters),
-  ),
-  scale: Scale(50_000, :millimeters),
+  cloth: Cloth.of(viewing.hung, viewing.scale),
+  scale: viewing.scale,
+  pins: viewing.pins,
+  selected: none,
 }
 
 task repaint {
@@ -41,6 +40,7 @@ fn measure(element: HTMLCanvasElement) {
 
 pub view Stage() {
   <div class="sky">
-    <canvas role="img" aria-label="The map" on.mount={attach(element)}></canvas>
+    <canvas role="img" aria-label={caption.picture_text} on.mount={attach(element)}></canvas>
+    <Legend/>
   </div>
 }

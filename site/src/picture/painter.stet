@@ -4,6 +4,9 @@ import ../rules/sketch { Mark }
 import ./camera { Camera }
 import ./cloth { Cloth }
 import ./ground
+import ./labels
+import ./pins
+import ./scene { Pin }
 import ./pen { Pen }
 import ./raster { Bitmap }
 import ./rigging
@@ -13,7 +16,15 @@ import ./scale { Scale }
 // those.
 pub data Extent { width: F64, height: F64, density: F64 }
 
-pub data Frame { extent: Extent, camera: Camera, marks: List<Mark>, cloth: Cloth, scale: Scale }
+pub data Frame {
+  extent: Extent,
+  camera: Camera,
+  marks: List<Mark>,
+  cloth: Cloth,
+  scale: Scale,
+  pins: List<Pin>,
+  selected: Int?,
+}
 
 pub fn paint(canvas: HTMLCanvasElement, frame: Frame) {
   pen = canvas.get_context("2d") else return
@@ -27,7 +38,12 @@ pub fn paint(canvas: HTMLCanvasElement, frame: Frame) {
   ground.draw_map(pen, frame.camera, frame.marks)
   draw_stain(pen, frame)
   ground.draw_scenery(pen, frame.camera, frame.marks)
+
+  (eye, sheet) = (frame.camera, frame.cloth)
+  pins.draw_gauges(pen, eye, sheet, frame.pins, frame.selected)
   draw_tarp(pen, frame)
+  pins.draw_hooks(pen, eye, sheet, frame.pins, frame.selected)
+  labels.draw_labels(pen, pins.labels_for(eye, sheet, frame.pins, frame.selected), extent.width)
 }
 
 fn draw_stain(pen: Pen, frame: Frame) {

@@ -49,5 +49,3 @@ pub fn color_of(level: F64) -> Color {
     blue: from.blue + (to.blue - from.blue) * share,
   }
 }
-
-pub fn Color.css(self) -> Text { "rgb({@red.round()} {@green.round()} {@blue.round()})" }

@@ -3,7 +3,7 @@
 // Simply adding up a garden's readings would count each blank as a dry day. So a blank is filled
 // with what that day's tarp shows at the garden, and the total says how many were.
 import time { Date }
-import ./amount { Amount, Depth }
+import ./amount { Amount, Depth, Unit }
 import ./day { hooks_on }
 import ./garden { Garden }
 import ./neighborhood { Neighborhood, stand_apart }
@@ -45,6 +45,13 @@ pub fn rain_on(gardens: [Garden], garden: Garden, date: Date) -> Amount? {
 
 // Nothing is known of a day that nobody read, so a total that has any is only a lower limit.
 pub data Total { depth: Depth, days_read: Int, days_filled: Int, days_unknown: Int }
+
+// A "≈" says that blanks were filled, and a "+" that there may have been more on unknown days.
+pub fn Total.text(self, unit: Unit) -> Text {
+  about = if @days_filled > 0 { "≈" } else { "" }
+  or_more = if @days_unknown > 0 { "+" } else { "" }
+  "{about}{unit.number(@depth)}{or_more}"
+}
 
 // A garden that was never read has no total, since it would be all guesses.
 pub fn total_of(gardens: [Garden], garden: Garden, days: Days) -> Total? {

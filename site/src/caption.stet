@@ -1,0 +1,54 @@
+// The words over the picture, which say what it shows.
+import locale
+import ./picture/scene { Pin }
+import ./rules/amount { Unit }
+import ./rules/totals
+import ./store
+import ./viewing
+
+pub live title = match viewing.span {
+  :one_day => locale.date(viewing.date, :full)
+  :month => "{locale.date(viewing.date.with_day(1), :month_and_day)} to {locale.date(viewing.date)}"
+}
+
+pub live summary = match viewing.span {
+  _ if store.gardens.is_empty() => "There are no gardens on the map yet."
+  :one_day => describe_day(viewing.pins, viewing.unit)
+  :month => describe_totals(viewing.pins, viewing.unit, @unknown_days)
+}
+
+live unknown_days =
+  totals.month_through(viewing.date).count(day => not totals.was_read(store.gardens, day))
+
+fn describe_day(pins: [Pin], unit: Unit) -> Text {
+  range =
+    describe_range(pins, unit) else return "No gauge was read, so this day is unknown, not dry."
+  "{range} {pins.count(pin => pin.tag is not none)} of {pins.size.with_noun("gauge", "gauges")} read."
+}
+
+fn describe_totals(pins: [Pin], unit: Unit, unknown: Int) -> Text {
+  range = describe_range(pins, unit) else return "No gauge was read on these days."
+  if unknown == 0 { return range }
+  "{range} Nobody read on {unknown.with_noun("day", "days")}, so there may have been more."
+}
+
+fn describe_range(pins: [Pin], unit: Unit) -> Text? {
+  depths = pins.filter_map(pin => pin.tag?.depth)
+  (low, high) = (try depths.min(), try depths.max())
+  if high == 0 { return "Dry." }
+  if low == high { return "{unit.show(high)}." }
+  wettest = pins.filter(pin => pin.tag?.depth == high).map(pin => pin.name)
+  place = if wettest.size > 2 { "{wettest.size} gardens" } else { wettest.join(" and ") }
+  "{unit.number(low)} to {unit.show(high)}, wettest at {place}."
+}
+
+// The picture in words, for someone who can't see it.
+pub live picture_text = "A tarp over the map. "
+  + viewing.pins.map(pin => "{pin.name}: {pin.tag?.text else "blank"}").join(", ")
+
+pub view Caption() {
+  <hgroup>
+    <h2>{@title}</h2>
+    <p class="summary">{@summary}</p>
+  </hgroup>
+}

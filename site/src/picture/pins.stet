@@ -1,0 +1,67 @@
+// Draws each garden's gauge on the map, the string that ties it to the tarp, and their labels.
+import browser
+import ./camera { Camera, Point }
+import ./cloth { Cloth }
+import ./labels { Label }
+import ./pen { Pen, disc, ink, line, stroke }
+import ./scene { Pin, Tone }
+
+pub const flag_color = "#c9480c"
+const gauge_color = "#1f66a8"
+
+fn color_of(pin: Pin) -> Str {
+  tag = pin.tag else return "#ffffff"
+  if tag.tone == :flagged { flag_color } else { gauge_color }
+}
+
+// A gauge that wasn't read is hollow, and has no string.
+pub fn draw_gauges(pen: Pen, eye: Camera, sheet: Cloth, pins: [Pin], selected: Int?) {
+  for pin in pins {
+    foot = eye.over(pin.spot, 0.0)
+    is_selected = pin.id == selected
+    if pin.tag is not none {
+      color = if is_selected { ink } else { "rgb(39 52 63 / 0.3)" }
+      line(pen, [foot, sheet.point_over(pin.spot, eye)], color, if is_selected { 1.6 } else { 1.0 })
+    }
+
+    draw_dot(pen, foot, pin, eye, is_selected)
+  }
+}
+
+pub fn draw_hooks(pen: Pen, eye: Camera, sheet: Cloth, pins: [Pin], selected: Int?) {
+  for pin in pins {
+    if eye.pose.relief() < 0.1 {
+      draw_dot(pen, eye.over(pin.spot, 0.0), pin, eye, pin.id == selected)
+    } else if pin.tag is not none {
+      disc(pen, sheet.point_over(pin.spot, eye), 3.2, "#fff4d0")
+      stroke(pen, ink, 1.4)
+    }
+  }
+}
+
+fn draw_dot(pen: Pen, at: Point, pin: Pin, eye: Camera, is_selected: Bool) {
+  radius = (eye.scale * 0.8).clamp(4.0, 7.0)
+  if is_selected { disc(pen, at, radius + 6.0, "rgb(255 200 60 / 0.85)") }
+  disc(pen, at, radius, color_of(pin))
+  stroke(pen, if pin.tag is none { "#6b7780" } else { "#ffffff" }, 1.6)
+}
+
+// The most important labels come first, since one that would cover another is left out.
+pub fn labels_for(eye: Camera, sheet: Cloth, pins: [Pin], selected: Int?) -> List<Label> {
+  ranked = pins.sorted_by(pin => (pin.id != selected, pin.tag?.tone != :flagged))
+  tags = ranked.filter_map(pin => {
+    tag = try pin.tag
+    text = if tag.tone == :flagged { "{tag.text} ?" } else { tag.text }
+    style = tag_style(tag.tone, pin.id == selected)
+    Label { text, at: sheet.point_over(pin.spot, eye), style }
+  })
+
+  tags + ranked.map(pin => Label { text: pin.name, at: eye.over(pin.spot, 0.0), style: :name })
+}
+
+table tag_style(tone: Tone, is_selected: Bool) -> labels.Style {
+  :flagged   | _     => :warning
+  _          | true  => :chosen
+  :measured  | false => :plain
+  :estimated | false => :guess
+}

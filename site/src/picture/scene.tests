@@ -1,0 +1,29 @@
+import ../rules/helpers { march, street }
+
+const row = street([(20, 30, "4 10 - 1"), (40, 30, "5 - - 90"), (60, 30, "6 20 - 1")])
+
+fn tags(subject: Subject) -> List<Text> {
+  pins_of(row.gardens, subject, :millimeters).map(pin => {
+    tag = pin.tag else return "none"
+    "{tag.text} {tag.tone.name}"
+  })
+}
+
+test "a day's tags are its readings, and a blank has none" {
+  expect tags(:one_day(march(2))) == ["10.0 measured", "none", "20.0 measured"]
+  expect tags(:one_day(march(4)))[1] == "90.0 flagged"
+}
+
+test "a total's tag owns up to filled blanks and unknown days" {
+  expect tags(:month_through(march(2))) == ["14.0 measured", "≈20.0 estimated", "26.0 measured"]
+  expect tags(:month_through(march(3))) == ["14.0+ measured", "≈20.0+ estimated", "26.0+ measured"]
+}
+
+test "a flagged reading stretches the scale only on its own day" {
+  expect scale_of(row.gardens, :one_day(march(1)), :millimeters).full() == 20_000
+  expect scale_of(row.gardens, :one_day(march(4)), :millimeters).full() == 100_000
+}
+
+test "the totals of every day are on the scale of the whole month's" {
+  expect scale_of(row.gardens, :month_through(march(1)), :millimeters).full() == 120_000
+}
