@@ -6,6 +6,8 @@
   --font-heading: "Iowan Old Style", "Palatino Linotype", Palatino, Georgia, "Liberation Serif", serif;
   --radius: 10px;
   --rain: light-dark(#2f7fc1, #62aee8);
+  --dry: light-dark(#cdb983, #8d7f55);
+  --hatching: repeating-linear-gradient(135deg, light-dark(#d9d7d0, #41464c) 0 1px, transparent 1px 4px);
   --flag: light-dark(#b8480f, #ffa36b);
   --flag-wash: light-dark(#fff1e6, #3a2618);
 }

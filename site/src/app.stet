@@ -1,6 +1,7 @@
 import ./caption { Caption }
 import ./rules/amount { Unit }
 import ./stage { Stage }
+import ./timeline { Timeline }
 import ./viewing { Span }
 
 view Page() {
@@ -16,6 +17,7 @@ view Page() {
           <SpanChoice/>
         </header>
         <Stage/>
+        <Timeline/>
       </section>
     </main>
   </div>

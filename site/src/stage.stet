@@ -2,7 +2,7 @@
 import browser
 import ./picture/camera { Camera }
 import ./picture/painter { Extent, Frame }
-import ./picture/cloth { Cloth }
+import ./motion
 import ./caption
 import ./legend { Legend }
 import ./store
@@ -15,10 +15,11 @@ live frame = Frame {
   extent: @extent,
   camera: Camera(camera.from_the_side, @extent.width, @extent.height),
   marks: store.book.sketch.marks,
-  cloth: Cloth.of(viewing.hung, viewing.scale),
+  cloth: motion.shown,
   scale: viewing.scale,
   pins: viewing.pins,
   selected: none,
+  shower: motion.shower,
 }
 
 task repaint {

@@ -4,7 +4,10 @@ import storage
 import time { Date }
 import ./picture/scene { Subject }
 import ./rules/amount { Unit }
+import ./rules/checks
+import ./rules/overview
 import ./rules/sample
+import ./rules/totals
 import ./store
 
 pub table Span | label: Str {
@@ -14,6 +17,7 @@ pub table Span | label: Str {
 
 pub var date = opening_day()
 pub var span = Span.one_day
+pub var can_resume = false
 
 live uses_inches = storage.slot("uses_inches", false)
 pub live unit = if @uses_inches.value { Unit.inches } else { Unit.millimeters }
@@ -27,6 +31,12 @@ pub live hung = scene.tarp_of(store.book.neighborhood, @subject)
 pub live pins = scene.pins_of(store.gardens, @subject, @unit)
 pub live scale = scene.scale_of(store.gardens, @subject, @unit)
 
+// These follow the month and not the day, so they aren't worked out again as it plays.
+live first_of_month = @date.with_day(1)
+pub live days_on_record = totals.month_on_record(store.gardens, @first_of_month)
+pub live month_checks = checks.check_all(store.gardens, @days_on_record)
+pub live days = overview.overview_of(store.gardens, @month_checks, @first_of_month)
+
 pub fn today() -> Date {
   locale.local_date(Clock.now()) else panic("the clock is past year 9999")
 }
@@ -38,3 +48,31 @@ fn opening_day() -> Date {
 pub fn set_unit(chosen: Unit) { @uses_inches.set(chosen == :inches) }
 
 pub fn set_span(chosen: Span) { @span = chosen }
+
+pub fn go_to(chosen: Date) {
+  play.stop()
+  @can_resume = false
+  @date = chosen
+}
+
+pub fn step_months(count: Int) { go_to(@date.plus_months(count) else return) }
+
+pub fn toggle_play() {
+  if play.running {
+    play.stop()
+    @can_resume = true
+  } else {
+    play(if @can_resume { @date } else { @first_of_month })
+  }
+}
+
+pub action play(from: Date) {
+  restart if running
+
+  @can_resume = false
+  for day in @days_on_record.filter(day => day >= from) {
+    @date = day
+    is_wet = store.gardens.any(garden => garden.amount_on(day) is some(amount) and amount > 0)
+    await sleep(if is_wet { 1s } else { 500ms })
+  }
+}

@@ -24,6 +24,27 @@ pub fn Cloth.of(hung: Tarp?, measure: Scale) -> Cloth {
   Cloth { levels: sags.map(sag => measure.level(sag)), presence: 1.0 }
 }
 
+// The cloth `share` of the way to `goal`. With a `lag`, the change rolls in from the west.
+pub fn Cloth.toward(self, goal: Cloth, share: F64, lag: F64) -> Cloth {
+  if share >= 1.0 { return goal }
+  presence = @presence + (goal.presence - @presence) * ease(share)
+
+  // A tarp that's leaving keeps its shape, since going flat would look like a dry day.
+  if goal.presence == 0.0 { return Cloth { levels: @levels, presence } }
+  shares = List.filled_by(columns, x => ease(share * (1.0 + lag) - lag * F64(x) / camera.width))
+  levels = List.filled_by(@levels.size, at => {
+    @levels[at] + (goal.levels[at] - @levels[at]) * shares[at % columns]
+  })
+
+  Cloth { levels, presence }
+}
+
+// Runs from 0 to 1, gently at each end, and never overshoots.
+pub fn ease(share: F64) -> F64 {
+  within = share.clamp(0.0, 1.0)
+  within * within * (3.0 - 2.0 * within)
+}
+
 pub fn Cloth.level_at(self, spot: Spot) -> F64 { @levels[spot.y * columns + spot.x] }
 
 pub fn Cloth.point_over(self, spot: Spot, eye: Camera) -> Point {

@@ -8,6 +8,7 @@ import ./labels
 import ./pins
 import ./scene { Pin }
 import ./pen { Pen }
+import ./rain { Rain }
 import ./raster { Bitmap }
 import ./rigging
 import ./scale { Scale }
@@ -24,6 +25,7 @@ pub data Frame {
   scale: Scale,
   pins: List<Pin>,
   selected: Int?,
+  shower: Rain?,
 }
 
 pub fn paint(canvas: HTMLCanvasElement, frame: Frame) {
@@ -42,6 +44,10 @@ pub fn paint(canvas: HTMLCanvasElement, frame: Frame) {
   (eye, sheet) = (frame.camera, frame.cloth)
   pins.draw_gauges(pen, eye, sheet, frame.pins, frame.selected)
   draw_tarp(pen, frame)
+  if frame.shower is some(shower) and eye.pose.relief() > 0.5 {
+    rain.draw_rain(pen, eye, sheet, shower)
+  }
+
   pins.draw_hooks(pen, eye, sheet, frame.pins, frame.selected)
   labels.draw_labels(pen, pins.labels_for(eye, sheet, frame.pins, frame.selected), extent.width)
 }

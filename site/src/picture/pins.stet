@@ -20,7 +20,7 @@ pub fn draw_gauges(pen: Pen, eye: Camera, sheet: Cloth, pins: [Pin], selected: I
     foot = eye.over(pin.spot, 0.0)
     is_selected = pin.id == selected
     if pin.tag is not none {
-      color = if is_selected { ink } else { "rgb(39 52 63 / 0.3)" }
+      color = if is_selected { ink } else { "rgb(39 52 63 / 0.45)" }
       line(pen, [foot, sheet.point_over(pin.spot, eye)], color, if is_selected { 1.6 } else { 1.0 })
     }
 

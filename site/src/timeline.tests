@@ -1,0 +1,64 @@
+import test_tabs { BrowserTab, css, wait }
+import ./helpers { open_street, summary, tags }
+
+with test_tabs
+
+const row = [(20, 30, "4 10 - 1 0"), (40, 30, "5 - - 40 0"), (60, 30, "6 20 - 1 0")]
+
+fn heading(tab: BrowserTab) -> Text { tab.texts(css(".scene h2")).join("") }
+
+test "the bars tell wet days from dry ones and unknown ones" {
+  tab = open_street(row)
+  expect tab.count(css(".days .wet")) == 3 and tab.count(css(".days .dry")) == 1
+  expect tab.count(css(".days .unknown")) == 27
+  expect tab.texts(css(".days .flagged")) == ["4"]
+
+  // The 1st averages 5, and the 2nd is the wettest at 15, since its blank isn't averaged in.
+  expect tab.attribute(css(".days li:nth-child(1) .wet"), "style") == "height: 33%;"
+  expect tab.attribute(css(".days li:nth-child(2) .wet"), "style") == "height: 100%;"
+}
+
+test "the month so far fills in blanks, and says when days are missing" {
+  tab = open_street(row)
+  tab.click("Month so far")
+  tab.type("Day of the month", "2")
+  expect heading(tab) == "Mar 1 to Mar 2, 2027"
+  expect tags(tab) == "1: 14.0, 2: ≈20.0, 3: 26.0"
+  tab.type("Day of the month", "3")
+  expect summary(tab)
+    == "14.0 to 26.0 mm, wettest at Garden 3. Nobody read on 1 day, so there may have been more."
+}
+
+test "playing starts from the 1st, and stops at the last reading" {
+  tab = open_street(row)
+  tab.type("Day of the month", "20")
+  tab.click("Play the month")
+  expect heading(tab) == "Monday, March 1, 2027"
+  wait(1200ms)
+  expect heading(tab) == "Tuesday, March 2, 2027"
+  wait(6s)
+  expect heading(tab) == "Friday, March 5, 2027" and tab.is_visible("Play the month")
+}
+
+test "playing can be paused and resumed, and choosing a day stops it" {
+  tab = open_street(row)
+  tab.click("Play the month")
+  wait(1200ms)
+  tab.click("Pause")
+  wait(3s)
+  tab.click("Resume")
+  expect heading(tab) == "Tuesday, March 2, 2027"
+  tab.type("Day of the month", "1")
+  wait(3s)
+  expect heading(tab) == "Monday, March 1, 2027" and tab.is_visible("Play the month")
+}
+
+test "a shorter month keeps the day in range, and an empty one can't be played" {
+  tab = open_street(row)
+  tab.type("Day of the month", "31")
+  tab.click("Previous month")
+  expect heading(tab) == "Sunday, February 28, 2027" and tab.is_disabled("Play the month")
+  tab.click("Next month")
+  tab.type("Day of the month", "31")
+  expect heading(tab) == "Wednesday, March 31, 2027"
+}
