@@ -40,7 +40,7 @@ task settle_tarp {
 
   from = @shown
   if viewing.play.running {
-    await animate(800.0, share => @shown = from.toward(@wanted, share, lag: 0.8))
+    await animate(750.0, share => @shown = from.toward(@wanted, share, lag: 0.8))
   } else {
     await animate(450.0, share => @shown = from.toward(@wanted, share, lag: 0.0))
   }

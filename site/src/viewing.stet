@@ -73,6 +73,6 @@ pub action play(from: Date) {
   for day in @days_on_record.filter(day => day >= from) {
     @date = day
     is_wet = store.gardens.any(garden => garden.amount_on(day) is some(amount) and amount > 0)
-    await sleep(if is_wet { 1s } else { 500ms })
+    await sleep(if is_wet { 1100ms } else { 500ms })
   }
 }

@@ -56,6 +56,11 @@ pub fn Camera.new(pose: Pose, canvas_width: F64, canvas_height: F64) -> Camera {
   Camera { pose, origin, east, south, rise, scale }
 }
 
+// The same view, for a smaller canvas whose top left corner is at `corner` of this one's.
+pub fn Camera.cropped_at(self, corner: Point) -> Camera {
+  Camera { ..self, origin: Point { x: @origin.x - corner.x, y: @origin.y - corner.y } }
+}
+
 pub fn Camera.project(self, x: F64, y: F64, z: F64) -> Point {
   Point {
     x: @origin.x + @east.x * x + @south.x * y,

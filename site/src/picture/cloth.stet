@@ -51,6 +51,19 @@ pub fn Cloth.point_over(self, spot: Spot, eye: Camera) -> Point {
   eye.over(spot, height_of(@level_at(spot)))
 }
 
+// The top left corner, the width and the height of a box of whole pixels that holds the cloth.
+pub fn Cloth.bounds(self, eye: Camera) -> (Point, F64, F64) {
+  var left = eye.origin.x, right = left, top = 1e9, bottom = -1e9
+  for at, level in @levels {
+    point = eye.project(F64(at % columns), F64(at / columns), height_of(level))
+    (left, right) = (min(left, point.x), max(right, point.x))
+    (top, bottom) = (min(top, point.y), max(bottom, point.y))
+  }
+
+  corner = Point { x: left.floor(), y: top.floor() }
+  (corner, right.ceil() - corner.x, bottom.ceil() - corner.y)
+}
+
 // Draws the cloth with `density` pixels across each of the camera's, and a contour at each of
 // `steps`.
 pub fn Cloth.render(self, edit bitmap: Bitmap, eye: Camera, density: F64, steps: Int) {

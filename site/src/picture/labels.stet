@@ -12,7 +12,7 @@ pub table Style | font: Str    | color: Str | background: Str {
   warning       | "700"        | "#ffffff"  | "#c9480c"
 }
 
-pub data Label { text: Text, at: Point, style: Style }
+pub data Label { text: Text, at: Point, style: Style, opacity: F64 = 1.0 }
 
 type Plate { left: F64, top: F64, width: F64, height: F64 }
 
@@ -45,10 +45,13 @@ pub fn draw_labels(pen: Pen, labels: [Label], canvas_width: F64) {
       else continue
     taken.push(plate)
 
+    pen.global_alpha = label.opacity
     pen.begin_path()
     pen.round_rect(plate.left, plate.top, plate.width, plate.height, size * 0.45)
     fill(pen, label.style.background)
     pen.fill_style = label.style.color
     pen.fill_text(label.text, plate.left + width / 2.0, plate.top + plate.height / 2.0 + 0.5)
   }
+
+  pen.global_alpha = 1
 }

@@ -5,13 +5,13 @@ import ./camera { Camera }
 import ./cloth { Cloth }
 import ./ground
 import ./labels
-import ./pins
-import ./scene { Pin }
 import ./pen { Pen }
+import ./pins
 import ./rain { Rain }
 import ./raster { Bitmap }
 import ./rigging
 import ./scale { Scale }
+import ./scene { Pin }
 
 // The canvas's size on the page, and how many of the screen's pixels there are across each of
 // those.
@@ -49,7 +49,11 @@ pub fn paint(canvas: HTMLCanvasElement, frame: Frame) {
   }
 
   pins.draw_hooks(pen, eye, sheet, frame.pins, frame.selected)
-  labels.draw_labels(pen, pins.labels_for(eye, sheet, frame.pins, frame.selected), extent.width)
+  labels.draw_labels(
+    pen,
+    pins.labels_for(eye, sheet, frame.scale, frame.pins, frame.selected),
+    extent.width,
+  )
 }
 
 fn draw_stain(pen: Pen, frame: Frame) {
@@ -83,14 +87,18 @@ fn draw_tarp(pen: Pen, frame: Frame) {
 }
 
 // The cloth is shaded in code, so on a large or dense screen it gets fewer pixels and is stretched.
-const most_cloth_pixels = 800_000.0
+const most_cloth_pixels = 500_000.0
 
 fn draw_cloth(pen: Pen, frame: Frame) {
-  extent = frame.extent
-  density = min(extent.density, (most_cloth_pixels / (extent.width * extent.height)).sqrt())
-  var bitmap = Bitmap(to_pixels(extent.width * density), to_pixels(extent.height * density))
-  frame.cloth.render(edit bitmap, frame.camera, density, frame.scale.steps)
+  (corner, width, height) = frame.cloth.bounds(frame.camera)
+  density = min(frame.extent.density, (most_cloth_pixels / (width * height)).sqrt())
+  var bitmap = Bitmap(to_pixels(width * density), to_pixels(height * density))
+  frame.cloth.render(edit bitmap, frame.camera.cropped_at(corner), density, frame.scale.steps)
+
+  pen.save()
+  pen.translate(corner.x, corner.y)
   draw_bitmap(pen, bitmap, F64(bitmap.width) / density, F64(bitmap.height) / density)
+  pen.restore()
 }
 
 // Pixels that are put straight on a canvas aren't blended or scaled, so these go by way of another.

@@ -4,6 +4,7 @@ import ./camera { Camera, Point }
 import ./cloth { Cloth }
 import ./labels { Label }
 import ./pen { Pen, disc, ink, line, stroke }
+import ./scale { Scale }
 import ./scene { Pin, Tone }
 
 pub const flag_color = "#c9480c"
@@ -47,13 +48,23 @@ fn draw_dot(pen: Pen, at: Point, pin: Pin, eye: Camera, is_selected: Bool) {
 }
 
 // The most important labels come first, since one that would cover another is left out.
-pub fn labels_for(eye: Camera, sheet: Cloth, pins: [Pin], selected: Int?) -> List<Label> {
+pub fn labels_for(
+  eye: Camera,
+  sheet: Cloth,
+  measure: Scale,
+  pins: [Pin],
+  selected: Int?,
+) -> List<Label> {
   ranked = pins.sorted_by(pin => (pin.id != selected, pin.tag?.tone != :flagged))
   tags = ranked.filter_map(pin => {
     tag = try pin.tag
     text = if tag.tone == :flagged { "{tag.text} ?" } else { tag.text }
     style = tag_style(tag.tone, pin.id == selected)
-    Label { text, at: sheet.point_over(pin.spot, eye), style }
+
+    // A tag only appears as the cloth arrives, so that it's never seen on the wrong sag.
+    still_to_go = (sheet.level_at(pin.spot) - measure.level(tag.depth)).abs()
+    opacity = max(1.0 - still_to_go * 12.0, 0.0)
+    Label { text, at: sheet.point_over(pin.spot, eye), style, opacity }
   })
 
   tags + ranked.map(pin => Label { text: pin.name, at: eye.over(pin.spot, 0.0), style: :name })
