@@ -8,6 +8,7 @@
   --rain: light-dark(#2f7fc1, #62aee8);
   --dry: light-dark(#cdb983, #8d7f55);
   --hatching: repeating-linear-gradient(135deg, light-dark(#d9d7d0, #41464c) 0 1px, transparent 1px 4px);
+  --chosen-wash: light-dark(#fff5d6, #38321d);
   --flag: light-dark(#b8480f, #ffa36b);
   --flag-wash: light-dark(#fff1e6, #3a2618);
 }
@@ -52,4 +53,14 @@ main {
   hgroup { flex: 1 1 20rem }
   h2 { font-size: 1.25rem }
   p { margin: 0; font-size: 0.875rem }
+}
+
+/* The side panel takes its height from the picture beside it, and scrolls if it needs more. */
+main > aside { display: flex; flex-direction: column; contain: size }
+.pane { display: flex; flex: 1; flex-direction: column; gap: 0.6rem; padding: 0.75rem 1rem; overflow-y: auto }
+.hint { margin: 0; color: var(--muted-foreground); font-size: 0.8rem }
+
+@media (width < 62rem) {
+  main { grid-template-columns: minmax(0, 1fr) }
+  main > aside { contain: none }
 }

@@ -1,15 +1,14 @@
+import widgets/tooltips
 import ./caption { Caption }
-import ./rules/amount { Unit }
+import ./masthead { Masthead }
+import ./readings { Readings }
 import ./stage { Stage }
 import ./timeline { Timeline }
 import ./viewing { Span }
 
 view Page() {
   <div class="page">
-    <header class="masthead">
-      <h1>"The Neighborhood Rain Tarp"</h1>
-      <UnitChoice/>
-    </header>
+    <Masthead/>
     <main>
       <section class="scene panel" aria-label="The tarp">
         <header>
@@ -19,21 +18,9 @@ view Page() {
         <Stage/>
         <Timeline/>
       </section>
+      <aside class="panel"><div class="pane"><Readings/></div></aside>
     </main>
-  </div>
-}
-
-view UnitChoice() {
-  <div class="segmented" role="group" aria-label="Unit">
-    for unit in Unit.all {
-      <button
-        aria-label={unit.word}
-        aria-pressed={viewing.unit == unit}
-        on.click={viewing.set_unit(unit)}
-      >
-        {unit.symbol}
-      </button>
-    }
+    <tooltips.Tooltips/>
   </div>
 }
 

@@ -9,7 +9,7 @@ pub fn open_street(gardens: [(Int, Int, Str)]) -> BrowserTab {
   tab = open_blank_tab()
   saved = Notebook { neighborhood: rules.street(gardens), sketch: Sketch {} }
   tab.store(:local, "notebook", json.encode(saved))
-  tab.set_frame_rate(10)
+  tab.set_reduced_motion(true)  // Shading every frame of every change would make the tests slow.
   tab.visit("/")
   tab
 }
@@ -19,4 +19,9 @@ pub fn summary(tab: BrowserTab) -> Text { tab.texts(css(".summary")).join("") }
 // What the canvas says that its tags are.
 pub fn tags(tab: BrowserTab) -> Text {
   tab.name_of(css("canvas")).replace("A tarp over the map. ", "").replace("Garden ", "")
+}
+
+pub fn enter(tab: BrowserTab, garden: Int, reading: Str) {
+  tab.type("Garden {garden}", reading)
+  tab.press("enter")
 }

@@ -18,7 +18,7 @@ live frame = Frame {
   cloth: motion.shown,
   scale: viewing.scale,
   pins: viewing.pins,
-  selected: none,
+  selected: viewing.selected,
   shower: motion.shower,
 }
 

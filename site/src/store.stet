@@ -1,8 +1,46 @@
-// The notebook, as this browser keeps it.
+// The notebook as this browser keeps it, and every change to it.
 import storage
+import time { Date }
+import extra/undo
+import ./rules/amount { Amount }
+import ./rules/notebook { Notebook }
 import ./rules/sample
 
-live saved = storage.slot("notebook", sample.alder_creek)
+// Undo would erase another tab's work, so the history is dropped when that arrives.
+live saved = storage.slot("notebook", sample.alder_creek, on.outside_change: @history.clear())
+var history = undo.History<Notebook>.new(max_steps: 100)
 
 pub live book = @saved.value
 pub live gardens = @book.neighborhood.gardens
+pub live can_undo = @history.can_undo()
+pub live can_redo = @history.can_redo()
+
+// Saves a change, as one step to undo.
+pub fn change<R: Owned, E>(make_change: pure fn(edit Notebook) -> R fails E) -> R fails E {
+  @saved.read_again()
+  before = copy @saved.value
+  outcome = @saved.change(make_change)
+  if @saved.value != before { @history.record(before) }
+  outcome
+}
+
+pub fn undo_change() {
+  @saved.read_again()
+  var restored = copy @saved.value
+  if @history.undo(edit restored) { @saved.set(restored) }
+}
+
+pub fn redo_change() {
+  @saved.read_again()
+  var restored = copy @saved.value
+  if @history.redo(edit restored) { @saved.set(restored) }
+}
+
+pub fn record(id: Int, date: Date, amount: Amount?) {
+  change(it => {
+    it.neighborhood.record(id, date, amount)
+
+    // Someone who carries on into another month has made the sample their own.
+    if date.year_month() != sample.opening_day.year_month() { it.is_sample = false }
+  })
+}

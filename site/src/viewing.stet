@@ -17,6 +17,7 @@ pub table Span | label: Str {
 
 pub var date = opening_day()
 pub var span = Span.one_day
+pub var selected: Int? = none
 pub var can_resume = false
 
 live uses_inches = storage.slot("uses_inches", false)
@@ -53,6 +54,14 @@ pub fn go_to(chosen: Date) {
   play.stop()
   @can_resume = false
   @date = chosen
+}
+
+pub fn step_days(count: Int) { go_to(@date.plus_days(count) else return) }
+
+// The day mustn't move on while someone is writing a reading for it.
+pub fn attend_to(garden_id: Int) {
+  if play.running { toggle_play() }
+  @selected = garden_id
 }
 
 pub fn step_months(count: Int) { go_to(@date.plus_months(count) else return) }

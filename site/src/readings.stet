@@ -1,0 +1,63 @@
+// The list in which one day's readings are entered.
+import icons { Icon }
+import locale
+import ./rules/garden { Garden }
+import ./store
+import ./viewing
+
+pub view Readings() {
+  <DayChoice/>
+  <ul class="gauges" key={viewing.date}>
+    for position, garden in store.gardens { <Entry garden={garden} position={position}/> }
+  </ul>
+  <p class="hint">"Write 0 for a dry day. Leave it blank if the gauge wasn't read."</p>
+}
+
+view DayChoice() {
+  <div class="day">
+    <button class="ghost icon small" aria-label="Previous day" on.click={viewing.step_days(-1)}>
+      <Icon name={icons.chevron_left}/>
+    </button>
+    <strong>
+      "{locale.date(viewing.date, :short_weekday)}, {locale.date(viewing.date, :month_and_day)}"
+    </strong>
+    <button class="ghost icon small" aria-label="Next day" on.click={viewing.step_days(1)}>
+      <Icon name={icons.chevron_right}/>
+    </button>
+    <button class="ghost small end" on.click={viewing.go_to(viewing.today())}>"Today"</button>
+  </div>
+}
+
+view Entry(garden: Garden, position: Int) {
+  var problem = ""
+  live written = garden.amount_on(viewing.date).map(amount => viewing.unit.in_full(amount)) else ""
+
+  fn save(typed: Str) {
+    amount = viewing.unit.parse(typed) catch mistake {
+      @problem = "“{typed}” wasn't saved. {mistake.advice}"
+      return
+    }
+
+    @problem = ""
+    store.record(garden.id, viewing.date, amount)
+  }
+
+  <li class.selected={viewing.selected == garden.id}>
+    <label for="reading-{position}">{garden.name}</label>
+    <input
+      id="reading-{position}"
+      inputmode="decimal"
+      autocomplete="off"
+      enterkeyhint="next"
+      placeholder="blank"
+      value={@written}
+      on.focus={viewing.attend_to(garden.id)}
+      on.change={save(value)}
+      on.keydown.enter={
+        if position + 1 < store.gardens.size { Window.focus("reading-{position + 1}") }
+      }
+    />
+    <span class="unit">{viewing.unit.symbol}</span>
+    if not @problem.is_empty() { <p role="alert">{@problem}</p> }
+  </li>
+}
