@@ -1,3 +1,4 @@
+import widgets/toasts
 import widgets/tooltips
 import ./caption { Caption }
 import ./masthead { Masthead }
@@ -10,16 +11,21 @@ view Page() {
   <div class="page">
     <Masthead/>
     <main>
-      <section class="scene panel" aria-label="The tarp">
+      <section id="scene" class="scene panel" aria-label="The tarp">
         <header>
           <Caption/>
-          <SpanChoice/>
+          if viewing.unhooked is none {
+            <SpanChoice/>
+          } else {
+            <button on.click={viewing.hook_back()}>"Hook it back"</button>
+          }
         </header>
         <Stage/>
         <Timeline/>
       </section>
       <aside class="panel"><div class="pane"><Readings/></div></aside>
     </main>
+    <toasts.ToastList/>
     <tooltips.Tooltips/>
   </div>
 }

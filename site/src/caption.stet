@@ -2,17 +2,21 @@
 import locale
 import ./picture/scene { Pin }
 import ./rules/amount { Unit }
+import ./rules/checks { Check, Verdict }
 import ./rules/totals
 import ./store
 import ./viewing
 
-pub live title = match viewing.span {
+live title = match viewing.span {
+  _ if viewing.unhooked is some(check) =>
+    "{store.name_of(check.garden_id)}, unhooked on {locale.date(check.date, :month_and_day)}"
   :one_day => locale.date(viewing.date, :full)
   :month => "{locale.date(viewing.date.with_day(1), :month_and_day)} to {locale.date(viewing.date)}"
 }
 
-pub live summary = match viewing.span {
+live summary = match viewing.span {
   _ if store.gardens.is_empty() => "There are no gardens on the map yet."
+  _ if viewing.unhooked is some(check) => describe_check(check, viewing.unit)
   :one_day => describe_day(viewing.pins, viewing.unit)
   :month => describe_totals(viewing.pins, viewing.unit, @unknown_days)
 }
@@ -30,6 +34,19 @@ fn describe_totals(pins: [Pin], unit: Unit, unknown: Int) -> Text {
   range = describe_range(pins, unit) else return "No gauge was read on these days."
   if unknown == 0 { return range }
   "{range} Nobody read on {unknown.with_noun("day", "days")}, so there may have been more."
+}
+
+fn describe_check(check: Check, unit: Unit) -> Text {
+  depth = check.predicted.depth
+  allowed = "{unit.number(max(check.predicted.low, 0))} to {unit.number(check.predicted.high)}"
+  "It read {unit.show(check.amount)}. The others predict {unit.number(depth)}, and allow {allowed}. "
+    + describe_verdict(check.verdict())
+}
+
+table describe_verdict(verdict: Verdict) -> Str {
+  :agrees => "No surprise."
+  :wetter => "That's surprisingly wet."
+  :drier  => "That's surprisingly dry."
 }
 
 fn describe_range(pins: [Pin], unit: Unit) -> Text? {

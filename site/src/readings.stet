@@ -3,14 +3,20 @@ import icons { Icon }
 import locale
 import ./rules/garden { Garden }
 import ./store
+import ./unhooking { PredictionButton, TourButton }
 import ./viewing
 
 pub view Readings() {
   <DayChoice/>
+  <div class="headings" aria-hidden="true">
+    <span>"Reading in {viewing.unit.symbol}"</span>
+    <span>"Others say"</span>
+  </div>
   <ul class="gauges" key={viewing.date}>
     for position, garden in store.gardens { <Entry garden={garden} position={position}/> }
   </ul>
   <p class="hint">"Write 0 for a dry day. Leave it blank if the gauge wasn't read."</p>
+  <TourButton/>
 }
 
 view DayChoice() {
@@ -57,7 +63,11 @@ view Entry(garden: Garden, position: Int) {
         if position + 1 < store.gardens.size { Window.focus("reading-{position + 1}") }
       }
     />
-    <span class="unit">{viewing.unit.symbol}</span>
+    <span class="others">
+      if viewing.day_checks.first_where(check => check.garden_id == garden.id) is some(check) {
+        <PredictionButton check={check} name={garden.name}/>
+      }
+    </span>
     if not @problem.is_empty() { <p role="alert">{@problem}</p> }
   </li>
 }

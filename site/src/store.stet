@@ -15,6 +15,8 @@ pub live gardens = @book.neighborhood.gardens
 pub live can_undo = @history.can_undo()
 pub live can_redo = @history.can_redo()
 
+pub fn name_of(id: Int) -> Text { @book.neighborhood.garden(id)?.name else "" }
+
 // Saves a change, as one step to undo.
 pub fn change<R: Owned, E>(make_change: pure fn(edit Notebook) -> R fails E) -> R fails E {
   @saved.read_again()

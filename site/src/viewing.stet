@@ -2,9 +2,10 @@
 import locale
 import storage
 import time { Date }
+import widgets/toasts
 import ./picture/scene { Subject }
 import ./rules/amount { Unit }
-import ./rules/checks
+import ./rules/checks { Check }
 import ./rules/overview
 import ./rules/sample
 import ./rules/totals
@@ -18,14 +19,20 @@ pub table Span | label: Str {
 pub var date = opening_day()
 pub var span = Span.one_day
 pub var selected: Int? = none
+var unhooked_id: Int? = none
 pub var can_resume = false
 
 live uses_inches = storage.slot("uses_inches", false)
 pub live unit = if @uses_inches.value { Unit.inches } else { Unit.millimeters }
 
-pub live subject: Subject = match @span {
-  :one_day => :one_day(@date)
-  :month => :month_through(@date)
+pub live day_checks = @month_checks.filter(check => check.date == @date)
+pub live unhooked = @day_checks.first_where(check => check.garden_id == @unhooked_id)
+live unhooked_position = store.gardens.find_where(garden => garden.id == @unhooked?.garden_id)
+
+live subject: Subject = match (@span, @unhooked_position) {
+  (:month, _) => :month_through(@date)
+  (:one_day, some(position)) => :unhooked(@date, position)
+  (:one_day, none) => :one_day(@date)
 }
 
 pub live hung = scene.tarp_of(store.book.neighborhood, @subject)
@@ -48,10 +55,14 @@ fn opening_day() -> Date {
 
 pub fn set_unit(chosen: Unit) { @uses_inches.set(chosen == :inches) }
 
-pub fn set_span(chosen: Span) { @span = chosen }
+pub fn set_span(chosen: Span) {
+  hook_back()
+  @span = chosen
+}
 
 pub fn go_to(chosen: Date) {
   play.stop()
+  hook_back()
   @can_resume = false
   @date = chosen
 }
@@ -61,6 +72,7 @@ pub fn step_days(count: Int) { go_to(@date.plus_days(count) else return) }
 // The day mustn't move on while someone is writing a reading for it.
 pub fn attend_to(garden_id: Int) {
   if play.running { toggle_play() }
+  if tour.running { hook_back() }
   @selected = garden_id
 }
 
@@ -78,10 +90,39 @@ pub fn toggle_play() {
 pub action play(from: Date) {
   restart if running
 
+  hook_back()
   @can_resume = false
   for day in @days_on_record.filter(day => day >= from) {
     @date = day
     is_wet = store.gardens.any(garden => garden.amount_on(day) is some(amount) and amount > 0)
     await sleep(if is_wet { 1100ms } else { 500ms })
   }
+}
+
+// Only single days are unhooked. A total has blanks filled from every gauge, including this one.
+pub fn unhook(check: Check) {
+  go_to(check.date)
+  @span = :one_day
+  (@selected, @unhooked_id) = (check.garden_id, check.garden_id)
+}
+
+pub fn hook_back() {
+  tour.stop()
+  @unhooked_id = none
+}
+
+pub action tour() {
+  restart if running
+
+  if play.running { toggle_play() }
+  @span = :one_day
+  stops = copy @day_checks
+  for check in stops {
+    (@selected, @unhooked_id) = (check.garden_id, check.garden_id)
+    await sleep(if check.is_surprise() { 4s } else { 2s })
+  }
+
+  (@selected, @unhooked_id) = (none, none)
+  surprises = stops.count(check => check.is_surprise()).with_noun("surprise", "surprises")
+  toasts.show("Checked {stops.size} gauges, and found {surprises}.")
 }

@@ -3,7 +3,6 @@ import browser
 import ./camera { Point }
 import ./pen { Pen, fill }
 
-// A name goes under its point, and any other label over it.
 pub table Style | font: Str    | color: Str | background: Str {
   name          | "600"        | "#27343f"  | "rgb(251 246 233 / 0.82)"
   plain         | "700"        | "#17324a"  | "rgb(255 255 255 / 0.94)"
@@ -12,7 +11,7 @@ pub table Style | font: Str    | color: Str | background: Str {
   warning       | "700"        | "#ffffff"  | "#c9480c"
 }
 
-pub data Label { text: Text, at: Point, style: Style, opacity: F64 = 1.0 }
+pub data Label { text: Text, at: Point, style: Style, opacity: F64 = 1.0, is_below: Bool = false }
 
 type Plate { left: F64, top: F64, width: F64, height: F64 }
 
@@ -28,7 +27,7 @@ fn places_for(label: Label, width: F64, height: F64, canvas_width: F64) -> List<
   left = max(min(label.at.x - width / 2.0, canvas_width - width), 0.0)
   over = Plate { left, top: max(label.at.y - height - 8.0, 0.0), width, height }
   under = Plate { ..over, top: label.at.y + 8.0 }
-  if label.style == :name { [under, over] } else { [over, under] }
+  if label.is_below { [under, over] } else { [over, under] }
 }
 
 pub fn draw_labels(pen: Pen, labels: [Label], canvas_width: F64) {

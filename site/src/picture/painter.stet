@@ -48,6 +48,7 @@ pub fn paint(canvas: HTMLCanvasElement, frame: Frame) {
     rain.draw_rain(pen, eye, sheet, shower)
   }
 
+  pins.draw_loose_hooks(pen, eye, sheet, frame.scale, frame.pins)
   pins.draw_hooks(pen, eye, sheet, frame.pins, frame.selected)
   labels.draw_labels(
     pen,

@@ -1,17 +1,17 @@
 // Draws each garden's gauge on the map, the string that ties it to the tarp, and their labels.
 import browser
 import ./camera { Camera, Point }
-import ./cloth { Cloth }
+import ./cloth { Cloth, height_of }
 import ./labels { Label }
 import ./pen { Pen, disc, ink, line, stroke }
 import ./scale { Scale }
-import ./scene { Pin, Tone }
+import ./scene { Pin, Tag, Tone }
 
 pub const flag_color = "#c9480c"
 const gauge_color = "#1f66a8"
 
 fn color_of(pin: Pin) -> Str {
-  tag = pin.tag else return "#ffffff"
+  tag = pin.reading() else return "#ffffff"
   if tag.tone == :flagged { flag_color } else { gauge_color }
 }
 
@@ -20,7 +20,7 @@ pub fn draw_gauges(pen: Pen, eye: Camera, sheet: Cloth, pins: [Pin], selected: I
   for pin in pins {
     foot = eye.over(pin.spot, 0.0)
     is_selected = pin.id == selected
-    if pin.tag is not none {
+    if pin.tag is not none and pin.loose is none {
       color = if is_selected { ink } else { "rgb(39 52 63 / 0.45)" }
       line(pen, [foot, sheet.point_over(pin.spot, eye)], color, if is_selected { 1.6 } else { 1.0 })
     }
@@ -38,6 +38,25 @@ pub fn draw_hooks(pen: Pen, eye: Camera, sheet: Cloth, pins: [Pin], selected: In
       stroke(pen, ink, 1.4)
     }
   }
+}
+
+// An unhooked gauge's string ends where its reading would hold the tarp. A dashed line shows how
+// far that is from where the tarp has settled.
+pub fn draw_loose_hooks(pen: Pen, eye: Camera, sheet: Cloth, measure: Scale, pins: [Pin]) {
+  if eye.pose.relief() < 0.1 { return }
+  for pin in pins {
+    hook = point_for(pin.loose else continue, pin, eye, measure)
+    line(pen, [eye.over(pin.spot, 0.0), hook], ink, 1.6)
+    gap = [hook, sheet.point_over(pin.spot, eye)]
+    line(pen, gap, "#ffffff", 5.0)
+    line(pen, gap, color_of(pin), 2.5, dashes: [2.0, 5.0])
+    disc(pen, hook, 5.0, color_of(pin))
+    stroke(pen, "#ffffff", 1.6)
+  }
+}
+
+fn point_for(tag: Tag, pin: Pin, eye: Camera, measure: Scale) -> Point {
+  eye.over(pin.spot, height_of(measure.level(tag.depth)))
 }
 
 fn draw_dot(pen: Pen, at: Point, pin: Pin, eye: Camera, is_selected: Bool) {
@@ -67,7 +86,19 @@ pub fn labels_for(
     Label { text, at: sheet.point_over(pin.spot, eye), style, opacity }
   })
 
-  tags + ranked.map(pin => Label { text: pin.name, at: eye.over(pin.spot, 0.0), style: :name })
+  loose = pins.filter_map(pin => {
+    tag = try pin.loose
+    style = tag_style(tag.tone, false)
+    is_below = tag.depth > (pin.tag?.depth else 0)
+    Label { text: "read {tag.text}", at: point_for(tag, pin, eye, measure), style, is_below }
+  })
+
+  loose + tags + ranked.map(pin => Label {
+    text: pin.name,
+    at: eye.over(pin.spot, 0.0),
+    style: :name,
+    is_below: true,
+  })
 }
 
 table tag_style(tone: Tone, is_selected: Bool) -> labels.Style {

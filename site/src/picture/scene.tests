@@ -27,3 +27,11 @@ test "a flagged reading stretches the scale only on its own day" {
 test "the totals of every day are on the scale of the whole month's" {
   expect scale_of(row.gardens, :month_through(march(1)), :millimeters).full() == 120_000
 }
+
+test "an unhooked garden's tag and tarp are its prediction, and its reading hangs loose" {
+  subject = Subject.unhooked(march(4), 1)
+  expect tags(subject) == ["1.0 measured", "≈1.0 estimated", "1.0 measured"]
+  expect pins_of(row.gardens, subject, :millimeters).map(pin => pin.loose?.depth)
+    == [none, 90_000, none]
+  expect tarp_of(row, subject)?.at(row.gardens[1].spot) == 1000
+}

@@ -40,21 +40,21 @@ pub fn Unit.parse(self, text: Str) -> Amount? {
 }
 
 // The number with all the digits that `parse` takes, for a field or a file.
-pub fn Unit.in_full(self, depth: Depth) -> Text {
+pub fn Unit.in_full(self, depth: Int) -> Text {
   var text = @to_places(depth, 3)
   while text.ends_with("0") { text.truncate(text.size - 1) }
   text.strip_suffix(".") else text
 }
 
 // The number as a gauge is marked. A little rain is never rounded to look like none.
-pub fn Unit.number(self, depth: Depth) -> Text {
+pub fn Unit.number(self, depth: Int) -> Text {
   steps = 10.pow(@places)
   if depth == 0 { return "0" }
   if 2 * depth * steps < @size { return "<{@to_places(@size / steps, @places)}" }
   @to_places(depth, @places)
 }
 
-pub fn Unit.show(self, depth: Depth) -> Text { "{@number(depth)} {@symbol}" }
+pub fn Unit.show(self, depth: Int) -> Text { "{@number(depth)} {@symbol}" }
 
 fn Unit.to_places(self, depth: Int, places: Int) -> Text {
   steps = 10.pow(places)

@@ -13,8 +13,8 @@ pub const fewest_witnesses = 2
 // Gauges that stand side by side can differ by this much.
 pub const least_leeway = 2 * millimeter
 
-// `leeway` is how far a reading may be from `depth` without being a surprise.
-pub data Prediction { depth: Depth, leeway: Depth }
+// A reading from `low` to `high` is no surprise. `low` may be under 0.
+pub data Prediction { depth: Depth, low: Int, high: Int }
 
 // The day's hooks, apart from that of the garden at `position`.
 pub fn hooks_without(gardens: [Garden], position: Size, date: Date) -> List<Hook> {
@@ -32,23 +32,42 @@ pub fn predict(gardens: [Garden], position: Size, date: Date) -> Prediction? {
 
 fn predict_from(witnesses: [Hook], spot: Spot) -> Prediction? {
   claim (result is none) == (witnesses.size < fewest_witnesses)
-  claim if result is some(predicted) {
-    sag_at(witnesses, spot) == predicted.depth
-      and is_in_range(predicted.depth, witnesses)
-      and predicted.leeway >= least_leeway
-  }
+  claim if result is some(predicted) { is_fair(predicted, witnesses, spot) }
 
   if witnesses.size < fewest_witnesses { return none }
+  from_all = try estimate(witnesses, spot)
+
+  // The nearest gauge may have nearly all the say, and it may be the one that's wrong. So whatever
+  // the rest would allow without it is allowed too.
+  nearest = try witnesses.min_by(hook => hook.spot.distance_squared(spot))
+  from_rest = estimate(witnesses.filter(hook => hook != nearest), spot) else from_all
+  Prediction {
+    depth: from_all.depth,
+    low: min(from_all.low, from_rest.low),
+    high: max(from_all.high, from_rest.high),
+  }
+}
+
+fn estimate(witnesses: [Hook], spot: Spot) -> Prediction? {
+  claim (result is none) == witnesses.is_empty()
+  claim if result is some(predicted) { is_fair(predicted, witnesses, spot) }
+
   depth = try sag_at(witnesses, spot)
 
   // Heavy rain varies more, and so does rain that the neighbors disagree on, as at a storm's edge.
-  // That also stops one wild reading from getting the gardens all round it flagged.
   gaps = witnesses.map(hook => Hook { ..hook, depth: (hook.depth - depth).abs() })
-  disagreement = try sag_at(gaps, spot)
-  Prediction { depth, leeway: least_leeway + depth / 4 + 2 * disagreement }
+  leeway = least_leeway + depth / 4 + 2 * (try sag_at(gaps, spot))
+  Prediction { depth, low: depth - leeway, high: depth + leeway }
 }
 
-// Whatever a gauge read, on this day or any other, its prediction and its leeway are the same.
+// A prediction is the sag of the witnesses' tarp, with room on both sides.
+spec fn is_fair(predicted: Prediction, witnesses: [Hook], spot: Spot) -> Bool {
+  sag_at(witnesses, spot) == predicted.depth
+    and is_in_range(predicted.depth, witnesses)
+    and predicted.low + least_leeway <= predicted.depth <= predicted.high - least_leeway
+}
+
+// Whatever a gauge read, on this day or any other, its prediction and its range are the same.
 pub proof fn own_readings_have_no_say(
   ours: [Garden],
   theirs: [Garden],
@@ -73,11 +92,16 @@ pub data Check {
 }
 
 pub fn Check.verdict(self) -> Verdict {
-  claim (result == :wetter) == (@amount - @predicted.depth > @predicted.leeway)
-  claim (result == :drier) == (@predicted.depth - @amount > @predicted.leeway)
+  claim (result == :agrees) == (@predicted.low <= @amount <= @predicted.high)
+  claim (result == :wetter) == (@amount > @predicted.high)
 
-  if (@amount - @predicted.depth).abs() <= @predicted.leeway { return :agrees }
-  if @amount > @predicted.depth { :wetter } else { :drier }
+  if @amount > @predicted.high {
+    :wetter
+  } else if @amount < @predicted.low {
+    :drier
+  } else {
+    :agrees
+  }
 }
 
 pub fn Check.is_surprise(self) -> Bool { @verdict() != :agrees }

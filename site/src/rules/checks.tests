@@ -18,10 +18,11 @@ fn verdicts(gardens: [Garden]) -> List<(Int, Verdict)> {
 }
 
 test "a prediction is the same whatever the gauge itself read" {
-  // The average is 12 and the gaps average 2, so the leeway is 2 + 12 / 4 + 2 × 2.
+  // The average is 12 and the gaps average 2, so the leeway is 2 + 12 / 4 + 2 × 2. Without one of
+  // the 10s, the average is 12.667 and the gaps average 1.778, which allows a little more.
   own = each("-", "0", "12", "900")
   expect predict(cross(own, ["10", "14", "10", "14"]), 0, march(1))
-    == Prediction { depth: 12_000, leeway: 9000 }
+    == Prediction { depth: 12_000, low: 3000, high: 21_389 }
 }
 
 test "a reading is a surprise only once it's past the leeway" {
@@ -33,6 +34,11 @@ test "a reading is a surprise only once it's past the leeway" {
 
 test "a slipped decimal point is flagged, and the gardens round it aren't" {
   expect verdicts(cross("120", ["12", "12", "12", "12"])) == [(1, :wetter)]
+}
+
+test "a wild reading next door doesn't get a garden flagged" {
+  next_door = street([(20, 30, "12"), (24, 30, "120"), (60, 10, "11"), (60, 50, "13")])
+  expect verdicts(next_door.gardens) == [(2, :wetter)]
 }
 
 test "a 0 on a wet day is flagged, and a blank isn't" {
