@@ -2,7 +2,7 @@ import widgets/toasts
 import widgets/tooltips
 import ./caption { Caption }
 import ./masthead { Masthead }
-import ./readings { Readings }
+import ./side_panel { SidePanel }
 import ./stage { Stage }
 import ./timeline { Timeline }
 import ./viewing { Span }
@@ -23,7 +23,7 @@ view Page() {
         <Stage/>
         <Timeline/>
       </section>
-      <aside class="panel"><div class="pane"><Readings/></div></aside>
+      <SidePanel/>
     </main>
     <toasts.ToastList/>
     <tooltips.Tooltips/>

@@ -6,6 +6,7 @@ import widgets/toasts
 import ./picture/scene { Subject }
 import ./rules/amount { Unit }
 import ./rules/checks { Check }
+import ./rules/habits
 import ./rules/overview
 import ./rules/sample
 import ./rules/totals
@@ -16,6 +17,12 @@ pub table Span | label: Str {
   month        | "Month so far"
 }
 
+pub table Pane | label: Str {
+  readings     | "Readings"
+  second_look  | "Second look"
+}
+
+pub var pane = Pane.readings
 pub var date = opening_day()
 pub var span = Span.one_day
 pub var selected: Int? = none
@@ -43,6 +50,10 @@ pub live scale = scene.scale_of(store.gardens, @subject, @unit)
 live first_of_month = @date.with_day(1)
 pub live days_on_record = totals.month_on_record(store.gardens, @first_of_month)
 pub live month_checks = checks.check_all(store.gardens, @days_on_record)
+
+pub live month_habits =
+  store.gardens.filter_map(garden => habits.habit_of(@month_checks, garden.id))
+
 pub live days = overview.overview_of(store.gardens, @month_checks, @first_of_month)
 
 pub fn today() -> Date {
@@ -58,6 +69,16 @@ pub fn set_unit(chosen: Unit) { @uses_inches.set(chosen == :inches) }
 pub fn set_span(chosen: Span) {
   hook_back()
   @span = chosen
+}
+
+pub fn open(chosen: Pane) { @pane = chosen }
+
+// Goes to the field that holds a checked reading.
+pub fn correct(check: Check) {
+  go_to(check.date)
+  (@pane, @span) = (:readings, :one_day)
+  position = store.gardens.find_where(garden => garden.id == check.garden_id) else return
+  Window.focus("reading-{position}")
 }
 
 pub fn go_to(chosen: Date) {

@@ -13,8 +13,9 @@ pub const fewest_witnesses = 2
 // Gauges that stand side by side can differ by this much.
 pub const least_leeway = 2 * millimeter
 
-// A reading from `low` to `high` is no surprise. `low` may be under 0.
-pub data Prediction { depth: Depth, low: Int, high: Int }
+// A reading from `low` to `high` is no surprise. `low` may be under 0. `second_opinion` is what
+// `depth` would be without the nearest gauge.
+pub data Prediction { depth: Depth, second_opinion: Depth, low: Int, high: Int }
 
 // The day's hooks, apart from that of the garden at `position`.
 pub fn hooks_without(gardens: [Garden], position: Size, date: Date) -> List<Hook> {
@@ -43,6 +44,7 @@ fn predict_from(witnesses: [Hook], spot: Spot) -> Prediction? {
   from_rest = estimate(witnesses.filter(hook => hook != nearest), spot) else from_all
   Prediction {
     depth: from_all.depth,
+    second_opinion: from_rest.depth,
     low: min(from_all.low, from_rest.low),
     high: max(from_all.high, from_rest.high),
   }
@@ -57,7 +59,7 @@ fn estimate(witnesses: [Hook], spot: Spot) -> Prediction? {
   // Heavy rain varies more, and so does rain that the neighbors disagree on, as at a storm's edge.
   gaps = witnesses.map(hook => Hook { ..hook, depth: (hook.depth - depth).abs() })
   leeway = least_leeway + depth / 4 + 2 * (try sag_at(gaps, spot))
-  Prediction { depth, low: depth - leeway, high: depth + leeway }
+  Prediction { depth, second_opinion: depth, low: depth - leeway, high: depth + leeway }
 }
 
 // A prediction is the sag of the witnesses' tarp, with room on both sides.

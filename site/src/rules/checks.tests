@@ -22,7 +22,7 @@ test "a prediction is the same whatever the gauge itself read" {
   // the 10s, the average is 12.667 and the gaps average 1.778, which allows a little more.
   own = each("-", "0", "12", "900")
   expect predict(cross(own, ["10", "14", "10", "14"]), 0, march(1))
-    == Prediction { depth: 12_000, low: 3000, high: 21_389 }
+    == Prediction { depth: 12_000, second_opinion: 12_667, low: 3000, high: 21_389 }
 }
 
 test "a reading is a surprise only once it's past the leeway" {

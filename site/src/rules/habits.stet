@@ -14,18 +14,30 @@ pub data Habit { garden_id: Int, percent: Int, wet_days: Int, lean: Lean }
 
 // It's none until there have been enough wet days to tell.
 pub fn habit_of(checks: [Check], garden_id: Int) -> Habit? {
-  percents = checks
-    .filter(check => check.garden_id == garden_id and check.predicted.depth >= least_rain)
-    .map(check => (check.amount * 100 + check.predicted.depth / 2) / check.predicted.depth)
-    .sorted()
-  if percents.size < fewest_wet_days { return none }
+  wet = checks.filter(check => check.garden_id == garden_id and check.predicted.depth >= least_rain)
+  if wet.size < fewest_wet_days { return none }
+  percents = wet.map(percent_of_prediction).sorted()
   median = (percents[(percents.size - 1) / 2] + percents[percents.size / 2]) / 2
-  Habit { garden_id, percent: median, wet_days: percents.size, lean: lean_of(percents) }
+  Habit { garden_id, percent: median, wet_days: wet.size, lean: usual_lean(wet) }
 }
 
-// A gauge leans if it's well off, in the same direction, on three wet days out of four.
-fn lean_of(percents: [Int]) -> Lean {
-  if 4 * percents.count(percent => percent <= 80) >= 3 * percents.size { return :low }
-  if 4 * percents.count(percent => percent >= 125) >= 3 * percents.size { return :high }
+fn percent_of_prediction(check: Check) -> Int {
+  (check.amount * 100 + check.predicted.depth / 2) / check.predicted.depth
+}
+
+// A gauge has a habit if it leans the same way on three wet days out of four.
+fn usual_lean(wet: [Check]) -> Lean {
+  for lean in [Lean.low, Lean.high] {
+    if 4 * wet.count(check => lean_of(check) == lean) >= 3 * wet.size { return lean }
+  }
+
+  :level
+}
+
+// The second opinion has to agree, or a sheltered gauge would make the one next door look high.
+fn lean_of(check: Check) -> Lean {
+  (first, second) = (check.predicted.depth, check.predicted.second_opinion)
+  if 5 * check.amount <= 4 * min(first, second) { return :low }
+  if 4 * check.amount >= 5 * max(first, second) { return :high }
   :level
 }
