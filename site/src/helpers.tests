@@ -1,5 +1,6 @@
 import json
 import test_tabs { BrowserTab, css, open_blank_tab }
+import ./picture/camera { Camera, Point }
 import ./rules/helpers as rules
 import ./rules/notebook { Notebook }
 import ./rules/sketch { Sketch }
@@ -24,4 +25,17 @@ pub fn tags(tab: BrowserTab) -> Text {
 pub fn enter(tab: BrowserTab, garden: Int, reading: Str) {
   tab.type("Garden {garden}", reading)
   tab.press("enter")
+}
+
+pub const canvas = css("canvas")
+
+// Where a spot is on the canvas, when that's seen from above.
+pub fn canvas_point(tab: BrowserTab, x: Int, y: Int) -> Point {
+  box = tab.bounding_box(canvas)
+  Camera(camera.from_above, box.width, box.height).project(F64(x), F64(y), 0.0)
+}
+
+pub fn point_on_map(tab: BrowserTab, x: Int, y: Int) {
+  point = canvas_point(tab, x, y)
+  tab.point_at(canvas, point.x, point.y)
 }

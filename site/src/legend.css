@@ -14,7 +14,7 @@ li { display: flex; align-items: center; gap: 0.35rem; margin: 0 }
 span { width: 0.75rem; height: 1.6rem }
 
 @media (width < 40rem) {
-  .legend { flex-direction: row; justify-content: center; width: auto; padding: 0 0 0.5rem }
+  .legend { flex-direction: row; justify-content: center; width: auto; padding: 0 }
   li { flex-direction: column; gap: 0 }
   .unit { order: 1; justify-content: end; margin: 0 0 0 0.25rem }
   span { width: 2rem; height: 0.5rem }

@@ -1,5 +1,6 @@
 // Eases the picture from what it showed to what it should show now.
-import ./picture/cloth { Cloth }
+import ./picture/camera
+import ./picture/cloth { Cloth, ease }
 import ./picture/rain { Rain }
 import ./picture/scene
 import ./store
@@ -8,6 +9,10 @@ import ./viewing
 // The tarp starts out of sight, and is lowered into place.
 pub var shown = Cloth.absent()
 live wanted = Cloth.of(viewing.hung, viewing.scale)
+
+// This runs from 0 at the side to 1 overhead.
+var climb = 0.0
+pub live pose = viewing.side_pose.toward(camera.from_above, @climb)
 
 var seconds_of_rain = 0.0
 
@@ -43,6 +48,15 @@ task settle_tarp {
     await animate(750.0, share => @shown = from.toward(@wanted, share, lag: 0.8))
   } else {
     await animate(450.0, share => @shown = from.toward(@wanted, share, lag: 0.0))
+  }
+}
+
+task move_camera {
+  restart on viewing.is_overhead
+
+  (from, to) = (@climb, if viewing.is_overhead { 1.0 } else { 0.0 })
+  if from != to {
+    await animate(600.0, share => @climb = from + (to - from) * ease(share))
   }
 }
 

@@ -9,9 +9,34 @@ canvas {
   display: block;
   width: 100%;
   height: clamp(22rem, 100dvh - 15.5rem, 50rem);
+  cursor: crosshair;
+  touch-action: pan-y pinch-zoom;
+  user-select: none;
 }
+
+.margin { display: flex; flex-direction: column; justify-content: space-between; padding-bottom: 0.75rem }
+.margin button { background: var(--card); box-shadow: 0 1px 3px rgb(0 0 0 / 0.2) }
+.margin button[aria-pressed="true"] { background: var(--primary); color: var(--primary-foreground) }
+
+.readout {
+  position: absolute;
+  bottom: 0.4rem;
+  left: 0.5rem;
+  margin: 0;
+  padding: 0.1rem 0.5rem;
+  border-radius: 1rem;
+  background: color-mix(in srgb, var(--card) 70%, transparent);
+  color: var(--muted-foreground);
+  font-size: 0.75rem;
+  pointer-events: none;
+}
+
+.readout:empty { display: none }
+.probing { background: #ffd666; color: #27343f; font-size: 0.9rem; font-weight: 600 }
 
 @media (width < 40rem) {
   .sky { grid-template-columns: minmax(0, 1fr) }
   canvas { height: 84vw }
+  .margin { flex-direction: row; align-items: center; padding: 0 0.75rem 0.5rem }
+  .readout { top: 0.4rem; right: 0.5rem; bottom: auto; left: auto }
 }

@@ -3,6 +3,7 @@ import locale
 import storage
 import time { Date }
 import widgets/toasts
+import ./picture/camera { Pose }
 import ./picture/scene { Subject }
 import ./rules/amount { Unit }
 import ./rules/checks { Check }
@@ -28,6 +29,8 @@ pub var span = Span.one_day
 pub var selected: Int? = none
 var unhooked_id: Int? = none
 pub var can_resume = false
+pub var side_pose = camera.from_the_side
+pub var is_overhead = false
 
 live uses_inches = storage.slot("uses_inches", false)
 pub live unit = if @uses_inches.value { Unit.inches } else { Unit.millimeters }
@@ -69,6 +72,14 @@ pub fn set_unit(chosen: Unit) { @uses_inches.set(chosen == :inches) }
 pub fn set_span(chosen: Span) {
   hook_back()
   @span = chosen
+}
+
+pub fn select(garden_id: Int?) { @selected = garden_id }
+
+pub fn toggle_overhead() { @is_overhead = not @is_overhead }
+
+pub fn turn_to(pose: Pose) {
+  if not @is_overhead { @side_pose = pose }
 }
 
 pub fn open(chosen: Pane) { @pane = chosen }

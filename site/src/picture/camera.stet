@@ -27,6 +27,11 @@ pub fn Pose.toward(self, goal: Pose, share: F64) -> Pose {
   Pose { turn: @turn + (goal.turn - @turn) * share, tilt: @tilt + (goal.tilt - @tilt) * share }
 }
 
+// The limits keep the camera in front of the map, which the order of drawing relies on.
+pub fn Pose.dragged(self, right: F64, down: F64) -> Pose {
+  Pose { turn: (@turn - right).clamp(-0.7, 0.7), tilt: (@tilt + down).clamp(0.15, 0.85) }
+}
+
 // This is 1 from the side, and falls to 0 overhead, where heights can't be seen.
 pub fn Pose.relief(self) -> F64 { (@tilt.cos() * 2.0).clamp(0.0, 1.0) }
 

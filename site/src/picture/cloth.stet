@@ -51,6 +51,18 @@ pub fn Cloth.point_over(self, spot: Spot, eye: Camera) -> Point {
   eye.over(spot, height_of(@level_at(spot)))
 }
 
+// The spot whose cloth is seen at a point. The search starts at the front, which hides the back.
+pub fn Cloth.spot_at(self, point: Point, eye: Camera) -> Spot? {
+  if @presence == 0.0 or eye.pose.relief() < 0.1 { return none }
+  for y in reverse 0..rows {
+    for x in 0..columns {
+      if @point_over(Spot { x, y }, eye).distance(point) < eye.scale * 0.8 { return Spot { x, y } }
+    }
+  }
+
+  none
+}
+
 // The top left corner, the width and the height of a box of whole pixels that holds the cloth.
 pub fn Cloth.bounds(self, eye: Camera) -> (Point, F64, F64) {
   var left = eye.origin.x, right = left, top = 1e9, bottom = -1e9

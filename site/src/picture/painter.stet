@@ -1,6 +1,7 @@
 // Paints a whole frame, from the ground up.
 import browser
 import ../rules/sketch { Mark }
+import ../rules/spot { Spot }
 import ./camera { Camera }
 import ./cloth { Cloth }
 import ./ground
@@ -26,6 +27,7 @@ pub data Frame {
   pins: List<Pin>,
   selected: Int?,
   shower: Rain?,
+  probe: Spot?,
 }
 
 pub fn paint(canvas: HTMLCanvasElement, frame: Frame) {
@@ -48,6 +50,7 @@ pub fn paint(canvas: HTMLCanvasElement, frame: Frame) {
     rain.draw_rain(pen, eye, sheet, shower)
   }
 
+  if frame.probe is some(spot) { pins.draw_probe(pen, eye, sheet, spot) }
   pins.draw_loose_hooks(pen, eye, sheet, frame.scale, frame.pins)
   pins.draw_hooks(pen, eye, sheet, frame.pins, frame.selected)
   labels.draw_labels(
@@ -76,7 +79,7 @@ fn draw_tarp(pen: Pen, frame: Frame) {
   rigging.draw_far_hems(pen, eye, sheet)
 
   // From above, the tarp is thin enough to see the map through.
-  pen.global_alpha = (0.5 + 0.46 * relief) * sheet.presence
+  pen.global_alpha = (0.7 + 0.26 * relief) * sheet.presence
   if sheet.presence > 0.0 { draw_cloth(pen, frame) }
 
   pen.global_alpha = relief * sheet.presence

@@ -1,5 +1,6 @@
 // Draws each garden's gauge on the map, the string that ties it to the tarp, and their labels.
 import browser
+import ../rules/spot { Spot }
 import ./camera { Camera, Point }
 import ./cloth { Cloth, height_of }
 import ./labels { Label }
@@ -52,6 +53,16 @@ pub fn draw_loose_hooks(pen: Pen, eye: Camera, sheet: Cloth, measure: Scale, pin
     line(pen, gap, color_of(pin), 2.5, dashes: [2.0, 5.0])
     disc(pen, hook, 5.0, color_of(pin))
     stroke(pen, "#ffffff", 1.6)
+  }
+}
+
+// A plumb line from the tarp to the map, at the spot that's pointed at.
+pub fn draw_probe(pen: Pen, eye: Camera, sheet: Cloth, spot: Spot) {
+  ends = [eye.over(spot, 0.0), sheet.point_over(spot, eye)]
+  line(pen, ends, ink, 1.2, dashes: [3.0, 4.0])
+  for end in ends {
+    disc(pen, end, 4.0, "#ffd666")
+    stroke(pen, ink, 1.2)
   }
 }
 

@@ -1,0 +1,67 @@
+import test_tabs { BrowserTab, TestColor, css, wait }
+import ./helpers { canvas, canvas_point, enter, open_street, point_on_map }
+
+with test_tabs
+
+const pair = [(20, 30, "10"), (60, 30, "30"), (90, 60, "-")]
+
+fn color_over(tab: BrowserTab, x: Int, y: Int) -> TestColor {
+  point = canvas_point(tab, x, y)
+  tab.color_at(canvas, point.x, point.y)
+}
+
+test "pointing between the gardens says how much fell there" {
+  tab = open_street(pair)
+  tab.click("Look from above")
+  point_on_map(tab, 40, 10)
+  expect tab.texts(css(".readout")) == ["About 20.0 mm here"]
+  tab.hover("Play the month")
+  expect not tab.has_text(css(".readout"), "About")
+}
+
+test "clicking a gauge picks out its row" {
+  tab = open_street(pair)
+  tab.click("Look from above")
+  point_on_map(tab, 60, 30)
+  tab.pointer_down()
+  tab.pointer_up()
+  expect tab.texts(css(".gauges .selected label")) == ["Garden 2"]
+}
+
+// From above, the canvas has 70% of the tarp's color and 30% of the bare map's.
+fn is_tinted(found: TestColor, tarp: [Int]) -> Bool {
+  channels = [found.r, found.g, found.b]
+  bare = [0xe9, 0xeb, 0xcf]
+  List
+    .filled_by(3, i => (10 * channels[i] - 7 * tarp[i] - 3 * bare[i]).abs())
+    .all(miss => miss <= 40)
+}
+
+test "the canvas has each reading's color by its gauge, and no tarp on a day of blanks" {
+  // These are a third of the way along the scale's colors, and its end.
+  (ten, thirty) = ([112, 195, 199], [46, 48, 134])
+  tab = open_street(pair)
+  tab.click("Look from above")
+  expect is_tinted(color_over(tab, 13, 27), ten) and is_tinted(color_over(tab, 67, 27), thirty)
+
+  enter(tab, 1, "30")
+  enter(tab, 2, "10")
+  expect is_tinted(color_over(tab, 13, 27), thirty) and is_tinted(color_over(tab, 67, 27), ten)
+
+  // This is the color of the bare map.
+  tab.click("Next day")
+  expect color_over(tab, 13, 27) == TestColor { r: 0xe9, g: 0xeb, b: 0xcf, a: 255 }
+}
+
+test "dragging turns the tarp, and isn't taken for a click" {
+  tab = open_street(pair)
+  tab.focus("Garden 1")
+  before = List.filled_by(12, i => tab.color_at(canvas, 60.0 * F64(i + 1), 150.0))
+  tab.point_at(canvas, 400.0, 200.0)
+  tab.pointer_down()
+  tab.point_at(canvas, 550.0, 220.0)
+  tab.pointer_up()
+  wait(100ms)
+  expect List.filled_by(12, i => tab.color_at(canvas, 60.0 * F64(i + 1), 150.0)) != before
+  expect tab.texts(css(".gauges .selected label")) == ["Garden 1"]
+}
