@@ -5,6 +5,7 @@
 :root {
   --font-heading: "Iowan Old Style", "Palatino Linotype", Palatino, Georgia, "Liberation Serif", serif;
   --radius: 10px;
+  --footer-height: 5.75rem;
   --rain: light-dark(#2f7fc1, #62aee8);
   --dry: light-dark(#cdb983, #8d7f55);
   --hatching: repeating-linear-gradient(135deg, light-dark(#d9d7d0, #41464c) 0 1px, transparent 1px 4px);

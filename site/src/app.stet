@@ -3,12 +3,13 @@ import widgets/tooltips
 import ./caption { Caption }
 import ./masthead { Masthead }
 import ./side_panel { SidePanel }
+import ./sketching { Tools }
 import ./stage { Stage }
 import ./timeline { Timeline }
 import ./viewing { Span }
 
 view Page() {
-  <div class="page">
+  <div class="page" on.keydown.escape={stage.cancel_gesture()}>
     <Masthead/>
     <main>
       <section id="scene" class="scene panel" aria-label="The tarp">
@@ -21,7 +22,7 @@ view Page() {
           }
         </header>
         <Stage/>
-        <Timeline/>
+        if viewing.is_sketching { <Tools/> } else { <Timeline/> }
       </section>
       <SidePanel/>
     </main>

@@ -8,8 +8,8 @@ import ./rules/sketch { Sketch }
 // Opens the page on these gardens (see rules/helpers.tests). A test's clock says that it's March 1.
 pub fn open_street(gardens: [(Int, Int, Str)]) -> BrowserTab {
   tab = open_blank_tab()
-  saved = Notebook { neighborhood: rules.street(gardens), sketch: Sketch {} }
-  tab.store(:local, "notebook", json.encode(saved))
+  book = Notebook { neighborhood: rules.street(gardens), sketch: Sketch {} }
+  tab.store(:local, "notebook", json.encode(book))
   tab.set_reduced_motion(true)  // Shading every frame of every change would make the tests slow.
   tab.visit("/")
   tab
@@ -38,4 +38,9 @@ pub fn canvas_point(tab: BrowserTab, x: Int, y: Int) -> Point {
 pub fn point_on_map(tab: BrowserTab, x: Int, y: Int) {
   point = canvas_point(tab, x, y)
   tab.point_at(canvas, point.x, point.y)
+}
+
+pub fn saved(tab: BrowserTab) -> Notebook {
+  text = tab.stored(:local, "notebook") else panic("nothing is saved")
+  json.try_decode<Notebook>(text) else panic("what's saved can't be read")
 }

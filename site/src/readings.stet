@@ -3,6 +3,7 @@ import icons { Icon }
 import locale
 import ./rules/garden { Garden }
 import ./store
+import ./text_fields
 import ./unhooking { PredictionButton, TourButton }
 import ./viewing
 
@@ -57,7 +58,10 @@ view Entry(garden: Garden, position: Int) {
       enterkeyhint="next"
       placeholder="blank"
       value={@written}
-      on.focus={viewing.attend_to(garden.id)}
+      on.focus={
+        viewing.attend_to(garden.id)
+        text_fields.select_contents()
+      }
       on.change={save(value)}
       on.keydown.enter={
         if position + 1 < store.gardens.size { Window.focus("reading-{position + 1}") }

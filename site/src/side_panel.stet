@@ -1,5 +1,6 @@
 // The tabs beside the picture.
 import widgets/tabs
+import ./garden_list { GardenList }
 import ./readings { Readings }
 import ./second_look { SecondLook }
 import ./viewing { Pane }
@@ -24,6 +25,7 @@ pub view SidePanel() {
       match viewing.pane {
         :readings => <Readings/>
         :second_look => <SecondLook/>
+        :map => <GardenList/>
       }
     </tabs.Panel>
   </aside>

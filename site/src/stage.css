@@ -14,6 +14,8 @@ canvas {
   user-select: none;
 }
 
+.sketching { touch-action: pinch-zoom }
+
 .margin { display: flex; flex-direction: column; justify-content: space-between; padding-bottom: 0.75rem }
 .margin button { background: var(--card); box-shadow: 0 1px 3px rgb(0 0 0 / 0.2) }
 .margin button[aria-pressed="true"] { background: var(--primary); color: var(--primary-foreground) }

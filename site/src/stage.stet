@@ -5,12 +5,15 @@ import ./picture/camera { Camera, Point }
 import ./picture/painter { Extent, Frame }
 import ./motion
 import ./caption
+import ./garden_list
 import ./legend { Legend }
 import ./pointing
+import ./sketching
 import ./store
 import ./viewing
 
 var canvas: HTMLCanvasElement? = none
+var held_pointer: Int? = none
 var extent = Extent { width: 800.0, height: 560.0, density: 1.0 }
 
 live eye = Camera(motion.pose, @extent.width, @extent.height)
@@ -24,6 +27,7 @@ live frame = Frame {
   pins: viewing.pins,
   selected: viewing.selected,
   probe: pointing.probe.map(((spot, _)) => spot),
+  is_sketching: viewing.is_sketching,
   shower: motion.shower,
 }
 
@@ -46,22 +50,58 @@ fn measure(element: HTMLCanvasElement) {
 
 fn point_of(event: PointerEvent) -> Point { Point { x: event.x, y: event.y } }
 
+fn press(event: PointerEvent) {
+  // A second finger or button calls the gesture off.
+  is_interruption = @held_pointer is some(id) and id != event.id
+  cancel_gesture()
+  if is_interruption or event.button != 0 { return }
+  @held_pointer = event.id
+  if viewing.is_sketching {
+    sketching.begin(point_of(event), @eye)
+  } else {
+    pointing.begin(point_of(event))
+  }
+}
+
+fn move_pointer(event: PointerEvent) {
+  if viewing.is_sketching {
+    sketching.move_to(point_of(event), @eye)
+  } else {
+    pointing.move_to(point_of(event), @eye)
+  }
+}
+
+fn release(event: PointerEvent) {
+  @held_pointer = none
+  pointing.finish(point_of(event), @eye)
+
+  // On a phone, moving the focus would scroll the map away and bring up the keyboard.
+  if sketching.finish() is some(id) and not event.touch { garden_list.ask_for_name(id) }
+}
+
+pub fn cancel_gesture() {
+  @held_pointer = none
+  pointing.cancel()
+  sketching.cancel()
+}
+
 pub view Stage() {
   <div class="sky">
     <canvas
       role="img"
       aria-label={caption.picture_text}
       on.mount={attach(element)}
-      on.pointerdown={if event.button == 0 { pointing.begin(point_of(event)) }}
-      on.pointermove={pointing.move_to(point_of(event), @eye)}
-      on.pointerup={pointing.finish(point_of(event), @eye)}
-      on.pointercancel={pointing.cancel()}
+      class.sketching={viewing.is_sketching}
+      on.pointerdown={press(event)}
+      on.pointermove={move_pointer(event)}
+      on.pointerup={release(event)}
+      on.pointercancel={cancel_gesture()}
       on.pointerleave={if not event.touch { pointing.cancel() }}
     ></canvas>
-    <Readout/>
+    if not viewing.is_sketching { <Readout/> }
     <div class="margin">
       <Legend/>
-      <OverheadButton/>
+      if not viewing.is_sketching { <OverheadButton/> }
     </div>
   </div>
 }

@@ -3,17 +3,27 @@ import storage
 import time { Date }
 import extra/undo
 import ./rules/amount { Amount }
-import ./rules/notebook { Notebook }
+import ./rules/notebook { Notebook, Stroke }
 import ./rules/sample
 
 // Undo would erase another tab's work, so the history is dropped when that arrives.
 live saved = storage.slot("notebook", sample.alder_creek, on.outside_change: @history.clear())
 var history = undo.History<Notebook>.new(max_steps: 100)
 
-pub live book = @saved.value
+// A stroke that's under way is shown, but isn't saved until it ends.
+var unfinished: Stroke? = none
+
+pub live book = with_stroke(@saved.value, @unfinished)
 pub live gardens = @book.neighborhood.gardens
 pub live can_undo = @history.can_undo()
 pub live can_redo = @history.can_redo()
+
+fn with_stroke(take changed: Notebook, stroke: Stroke?) -> Notebook {
+  if stroke is some(it) { changed.apply(it) }
+  changed
+}
+
+pub fn preview(stroke: Stroke?) { @unfinished = stroke }
 
 pub fn name_of(id: Int) -> Text { @book.neighborhood.garden(id)?.name else "" }
 

@@ -1,4 +1,4 @@
-.timeline { display: flex; align-items: center; gap: 1rem; padding: 0.65rem 1rem }
+.timeline { display: flex; align-items: center; gap: 1rem; min-height: var(--footer-height); padding: 0.65rem 1rem }
 .controls { display: grid; gap: 0.25rem; width: 10rem }
 .month { display: flex; align-items: center; justify-content: space-between; font-weight: 600 }
 

@@ -21,6 +21,7 @@ pub table Span | label: Str {
 pub table Pane | label: Str {
   readings     | "Readings"
   second_look  | "Second look"
+  map          | "Map"
 }
 
 pub var pane = Pane.readings
@@ -30,7 +31,10 @@ pub var selected: Int? = none
 var unhooked_id: Int? = none
 pub var can_resume = false
 pub var side_pose = camera.from_the_side
-pub var is_overhead = false
+var wants_overhead = false
+
+pub live is_sketching = @pane == :map
+pub live is_overhead = @wants_overhead or @is_sketching
 
 live uses_inches = storage.slot("uses_inches", false)
 pub live unit = if @uses_inches.value { Unit.inches } else { Unit.millimeters }
@@ -76,13 +80,17 @@ pub fn set_span(chosen: Span) {
 
 pub fn select(garden_id: Int?) { @selected = garden_id }
 
-pub fn toggle_overhead() { @is_overhead = not @is_overhead }
+pub fn toggle_overhead() { @wants_overhead = not @wants_overhead }
 
 pub fn turn_to(pose: Pose) {
   if not @is_overhead { @side_pose = pose }
 }
 
-pub fn open(chosen: Pane) { @pane = chosen }
+pub fn open(chosen: Pane) {
+  // The map's tools take the timeline's place, so there would be no way to pause.
+  if chosen == :map { go_to(@date) }
+  @pane = chosen
+}
 
 // Goes to the field that holds a checked reading.
 pub fn correct(check: Check) {

@@ -28,6 +28,7 @@ pub data Frame {
   selected: Int?,
   shower: Rain?,
   probe: Spot?,
+  is_sketching: Bool,
 }
 
 pub fn paint(canvas: HTMLCanvasElement, frame: Frame) {
@@ -78,8 +79,10 @@ fn draw_tarp(pen: Pen, frame: Frame) {
   rigging.draw_ropes(pen, eye, sheet, rigging.back_corners)
   rigging.draw_far_hems(pen, eye, sheet)
 
-  // From above, the tarp is thin enough to see the map through.
-  pen.global_alpha = (0.7 + 0.26 * relief) * sheet.presence
+  // From above, the tarp is thin enough to see the map through, and thinner while that's being
+  // drawn.
+  thinnest = if frame.is_sketching { 0.25 } else { 0.7 }
+  pen.global_alpha = (thinnest + (0.96 - thinnest) * relief) * sheet.presence
   if sheet.presence > 0.0 { draw_cloth(pen, frame) }
 
   pen.global_alpha = relief * sheet.presence

@@ -70,6 +70,14 @@ fn Neighborhood.unused_name(self) -> Text {
   "Garden {number}"
 }
 
+// A place for a new garden, away from the edges and as far from the others as can be.
+pub fn Neighborhood.emptiest_spot(self) -> Spot {
+  candidates = List.filled_by(11 * 7, i => Spot { x: 8 + i % 11 * 8, y: 8 + i / 11 * 8 })
+  candidates.min_by(
+    spot => -(@gardens.map(garden => garden.spot.distance_squared(spot)).min() else 0)
+  ) else panic("there are candidates")
+}
+
 pub fn Neighborhood.move_garden(edit self, id: Int, spot: Spot) {
   claim if fails { identical(self, old self) }
 

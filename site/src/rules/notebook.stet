@@ -1,8 +1,30 @@
 // All that the page saves about a neighborhood.
 import json { Json }
 import ./neighborhood { Neighborhood }
-import ./sketch { Sketch }
+import ./sketch { Mark, Sketch }
+import ./spot { Spot }
 
 pub data Notebook is Json { neighborhood: Neighborhood, sketch: Sketch, is_sample: Bool = false }
 
 pub fn Notebook.new() -> Notebook { Notebook { neighborhood: Neighborhood(), sketch: Sketch {} } }
+
+// What one drag over the map does. It's a value, so that it can be shown before it's saved.
+pub type Stroke = move_garden(id: Int, to: Spot) | draw(Mark) | erase(List<Spot>)
+
+// A garden stays where it was if its new spot has been taken.
+pub fn Notebook.apply(edit self, stroke: Stroke) {
+  match stroke {
+    :move_garden(id, to) => @neighborhood.move_garden(id, to) catch _ { return }
+    :draw(mark) => @sketch.add(mark)
+    :erase(spots) => for spot in spots { @sketch.erase(spot) }
+  }
+}
+
+// Carries a stroke on to another spot. A quick pointer jumps, so the spots in between count too.
+pub fn Stroke.extend(edit self, from: Spot, to: Spot) {
+  match edit self {
+    :move_garden(_, spot) => spot = to
+    :draw(mark) => for spot in from.path_to(to) { mark.extend(spot) }
+    :erase(spots) => spots.append(from.path_to(to))
+  }
+}

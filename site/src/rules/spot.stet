@@ -19,3 +19,12 @@ pub fn Spot.distance_squared(self, other: Spot) -> Int {
   (across, down) = (@x - other.x, @y - other.y)
   across * across + down * down
 }
+
+// The spots along a straight line, after this one and up to `end`.
+pub fn Spot.path_to(self, end: Spot) -> List<Spot> {
+  steps = max((end.x - @x).abs(), (end.y - @y).abs())
+  List.filled_by(steps, i => {
+    share = F64(i + 1) / F64(steps)
+    Spot.nearest(F64(@x) + F64(end.x - @x) * share, F64(@y) + F64(end.y - @y) * share)
+  })
+}

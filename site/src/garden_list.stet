@@ -1,0 +1,90 @@
+// The list in which gardens are named, removed, and placed without a pointer.
+import icons { Icon }
+import widgets/toasts
+import ./rules/garden { Garden }
+import ./rules/neighborhood { longest_name }
+import ./rules/spot { Spot }
+import ./sketching
+import ./store
+import ./text_fields
+import ./viewing
+
+pub fn ask_for_name(id: Int) { Window.focus("name-{id}") }
+
+pub view GardenList() {
+  fn add() {
+    ask_for_name(sketching.add_garden(store.book.neighborhood.emptiest_spot()) else return)
+  }
+
+  if store.gardens.is_empty() {
+    <p class="hint">
+      "Sketch a street or two, and then click the map wherever someone has a rain gauge. It only has to be roughly to scale."
+    </p>
+  }
+  <ul tabindex="-1" aria-label="Garden list">
+    for garden in store.gardens { <Entry garden={garden}/> }
+  </ul>
+  <button on.click={add()}><Icon name={icons.plus}/>"Add a garden"</button>
+}
+
+view Entry(garden: Garden) {
+  var problem = ""
+
+  fn rename(typed: Str) {
+    id = garden.id
+    @problem = ""
+    _ = store.change(it => it.neighborhood.rename_garden(id, typed)) catch refusal {
+      @problem = refusal.advice
+    }
+  }
+
+  <li class.selected={viewing.selected == garden.id} on.focusin={viewing.select(garden.id)}>
+    <input
+      id="name-{garden.id}"
+      aria-label="Name of {garden.name}"
+      autocomplete="off"
+      maxlength={longest_name}
+      value={garden.name}
+      on.focus={text_fields.select_contents()}
+      on.change={rename(value)}
+    />
+    <button
+      class="ghost icon small"
+      aria-label="Move {garden.name} with the arrow keys"
+      data-tip="Move with the arrow keys"
+      on.keydown={nudge(garden, event)}
+    >
+      <Icon name={icons.move}/>
+    </button>
+    <button
+      class="ghost icon small"
+      aria-label="Remove {garden.name}"
+      data-tip="Remove"
+      on.click={remove(garden)}
+    >
+      <Icon name={icons.trash_2}/>
+    </button>
+    if not @problem.is_empty() { <p role="alert">{@problem}</p> }
+  </li>
+}
+
+fn nudge(garden: Garden, event: KeyEvent) {
+  (east, south) = match event.key {
+    "ArrowLeft" => (-1, 0)
+    "ArrowRight" => (1, 0)
+    "ArrowUp" => (0, -1)
+    "ArrowDown" => (0, 1)
+    else => return
+  }
+
+  event.prevent_default()
+  paces = if event.shift { 5 } else { 1 }
+  to = Spot.nearest(F64(garden.spot.x + east * paces), F64(garden.spot.y + south * paces))
+  store.change(it => it.apply(:move_garden(garden.id, to)))
+}
+
+fn remove(garden: Garden) {
+  readings = garden.readings.size.with_noun("reading", "readings")
+  toasts.show("Removed {garden.name} and its {readings}. Undo brings it back.")
+  store.change(it => it.neighborhood.remove_garden(garden.id))
+}
