@@ -2,6 +2,7 @@ import widgets/toasts
 import widgets/tooltips
 import ./caption { Caption }
 import ./masthead { Masthead }
+import ./month_table { MonthTable }
 import ./side_panel { SidePanel }
 import ./sketching { Tools }
 import ./stage { Stage }
@@ -25,6 +26,7 @@ view Page() {
         if viewing.is_sketching { <Tools/> } else { <Timeline/> }
       </section>
       <SidePanel/>
+      <MonthTable/>
     </main>
     <toasts.ToastList/>
     <tooltips.Tooltips/>

@@ -61,6 +61,7 @@ pub live month_checks = checks.check_all(store.gardens, @days_on_record)
 pub live month_habits =
   store.gardens.filter_map(garden => habits.habit_of(@month_checks, garden.id))
 
+pub live wettest_trusted = scene.wettest_trusted(store.gardens, @first_of_month)
 pub live days = overview.overview_of(store.gardens, @month_checks, @first_of_month)
 
 pub fn today() -> Date {
@@ -92,11 +93,11 @@ pub fn open(chosen: Pane) {
   @pane = chosen
 }
 
-// Goes to the field that holds a checked reading.
-pub fn correct(check: Check) {
-  go_to(check.date)
+// Goes to the field that holds a reading.
+pub fn go_to_reading(garden_id: Int, day: Date) {
+  go_to(day)
   (@pane, @span) = (:readings, :one_day)
-  position = store.gardens.find_where(garden => garden.id == check.garden_id) else return
+  position = store.gardens.find_where(garden => garden.id == garden_id) else return
   Window.focus("reading-{position}")
 }
 

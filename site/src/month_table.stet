@@ -1,0 +1,108 @@
+// The whole month for each garden: its days, its total, and how it compares with its neighbors.
+import fields
+import locale
+import extra/data_table
+import ./rules/garden { Garden }
+import ./rules/totals
+import ./store
+import ./viewing
+
+// The numbers are for sorting by. A garden that has no total or habit yet has none.
+data Row is fields.Fields {
+  id: Int,
+  name: Text,
+  total: Int?,
+  total_text: Text,
+  days_read: Int,
+  percent: Int?,
+  leans: Bool,
+}
+
+live rows = store.gardens.map(garden => row_of(garden))
+
+fn row_of(garden: Garden) -> Row {
+  total = totals.total_of(store.gardens, garden, viewing.days_on_record)
+  habit = viewing.month_habits.first_where(habit => habit.garden_id == garden.id)
+  Row {
+    id: garden.id,
+    name: garden.name,
+    total: total?.depth,
+    total_text: total.map(it => "{it.text(viewing.unit)} {viewing.unit.symbol}") else "No readings",
+    days_read: total?.days_read else 0,
+    percent: habit?.percent,
+    leans: (habit?.lean else :level) != :level,
+  }
+}
+
+const columns = [
+  data_table.column("name", "Garden", width: 150),
+  data_table.column("days", "Day by day", sortable: false, has_data: false),
+  data_table.column("total", "Total", width: 130, numeric: true),
+  data_table.column("days_read", "Days read", width: 110, numeric: true),
+  data_table.column("percent", "Against prediction", width: 165, numeric: true),
+]
+
+pub view MonthTable() {
+  live table =
+    data_table.table(@rows, row => "{row.id}", columns, default_sort: "-total", is_paged: false)
+
+  <section class="panel month" aria-labelledby="month-title">
+    <header>
+      <h2 id="month-title">"{locale.date(viewing.date, :month_and_year)}, garden by garden"</h2>
+      <p class="key" aria-hidden="true">
+        <span><i class="dry"></i>"dry"</span>
+        <span><i class="wet"></i>"rain"</span>
+        <span><i class="wet flagged"></i>"flagged"</span>
+        <span><i class="blank"></i>"blank"</span>
+      </p>
+    </header>
+    <data_table.Table table={@table} label="The month by garden" empty="There are no gardens yet.">
+      view cell(row, field) {
+        match field {
+          "name" => "{row.name}"
+          "days" => if store.book.neighborhood.garden(row.id) is some(garden) {
+            <Strip garden={garden}/>
+          }
+          "total" => <b>{row.total_text}</b>
+          "days_read" => "{row.days_read} of {viewing.days_on_record.size}"
+          else => <span class.leans={row.leans}>
+            {row.percent.map(it => "{it}%") else "Too soon"}
+          </span>
+        }
+      }
+    </data_table.Table>
+    <p class="hint">
+      "≈ means that the garden's blank days were filled in from its neighbors. + means that on some days nobody read a gauge, so more may have fallen. "
+      "The last column is what the gauge caught on a typical wet day, as a share of what the others predicted."
+    </p>
+  </section>
+}
+
+// A bar for each day. It's a shortcut for a pointer, and the timeline does the same for the keys.
+view Strip(garden: Garden) {
+  live flagged_days = viewing.month_checks
+    .filter(check => check.garden_id == garden.id and check.is_flagged())
+    .map(check => check.date)
+
+  <div class="strip" aria-hidden="true">
+    for day in viewing.days {
+      amount = garden.amount_on(day.date)
+      <span
+        role="presentation"
+        class.chosen={day.date == viewing.date}
+        title="{locale.date(day.date, :month_and_day)}: {amount.map(it => viewing.unit.show(it)) else "blank"}"
+        on.click={viewing.go_to_reading(garden.id, day.date)}
+      >
+        match amount {
+          none => <i class="blank"></i>
+          some(0) => <i class="dry" class.flagged={@flagged_days.has(day.date)}></i>
+          some(depth) => <i
+            class="wet"
+            class.flagged={@flagged_days.has(day.date)}
+            style.height="{min(depth * 100 / max(viewing.wettest_trusted, 1), 100)}%"
+          ></i>
+        }
+      </span>
+    }
+  </div>
+}
