@@ -1,0 +1,99 @@
+// Readings as a CSV file, with a row for each day and a column for each garden.
+import csv
+import time { Date }
+import ./amount { Unit }
+import ./garden { Garden }
+import ./neighborhood { Neighborhood }
+
+pub data SheetProblem { message: Text }
+
+// The first heading names the unit, so that inches can't be read back as millimeters.
+fn first_heading(unit: Unit) -> Text { "Date ({unit.symbol})" }
+
+// Only days that have a reading get a row, and a blank is an empty cell.
+pub fn write(gardens: [Garden], unit: Unit) -> Text {
+  var sheet = csv.Writer.for_people(',')
+  sheet.write_row([first_heading(unit)] + gardens.map(garden => garden.name))
+
+  var dates = List<Date>()
+  for date in Set.of(gardens.flat_map(garden => garden.readings.keys())) { dates.push(date) }
+  for date in dates.sorted() {
+    cells = gardens.map(garden => garden.amount_on(date).map(it => unit.in_full(it)) else "")
+    sheet.write_row(["{date}"] + cells)
+  }
+
+  sheet.take_text()
+}
+
+// The readings in the file take the place of any that differ. An empty cell erases nothing, so each
+// neighbor can send in a sheet that has only their own readings.
+pub data Merged { neighborhood: Neighborhood, added: Int, replaced: Int }
+
+pub fn merge(into: Neighborhood, text: Str) -> Merged fails SheetProblem {
+  rows = csv.rows(text, csv.guess_separator(text)) catch problem {
+    fail SheetProblem { message: "That isn't a CSV file: {problem}" }
+  }
+
+  headings = rows.first() else fail SheetProblem { message: "That file is empty." }
+  unit = unit_of(headings)
+  ids = garden_ids(into, headings[1..])
+
+  var merged = Merged { neighborhood: into, added: 0, replaced: 0 }
+  for index, row in rows {
+    if index == 0 or row.all(cell => cell.is_blank()) { continue }
+    merged.add_row(row, ids, unit) catch problem {
+      fail SheetProblem { message: "Row {index + 1}: {problem.message}" }
+    }
+  }
+
+  merged
+}
+
+fn unit_of(headings: [Text]) -> Unit fails SheetProblem {
+  first = (headings.first() else "").trim()
+  Unit.all.first_where(unit => first.equals_no_case_ascii(first_heading(unit)))
+    else fail SheetProblem {
+      message: "The first column has to be headed “Date (mm)” or “Date (in)”.",
+    }
+}
+
+fn garden_ids(place: Neighborhood, names: [Text]) -> List<Int> fails SheetProblem {
+  var ids = List<Int>()
+  for heading in names {
+    name = csv.unescape_formula(heading.trim())
+    id = place.garden_named(name)?.id else fail SheetProblem {
+      message: "There's no garden named “{name}”. Add it to the map first.",
+    }
+
+    if ids.has(id) { fail SheetProblem { message: "“{name}” has two columns." } }
+    ids.push(id)
+  }
+
+  ids
+}
+
+fn Merged.add_row(edit self, row: [Text], ids: [Int], unit: Unit) fails SheetProblem {
+  // A decimal comma with no quotes round it would shift every later reading to the wrong garden.
+  if row.size > ids.size + 1 {
+    fail SheetProblem { message: "there are more cells than columns." }
+  }
+
+  date = Date.parse(row[0].trim())
+    else fail SheetProblem { message: "write the date as 2027-03-01." }
+
+  for column, cell in row[1..] {
+    written = unit.parse(cell) catch mistake {
+      fail SheetProblem { message: "“{cell}”. {mistake.advice}" }
+    }
+
+    amount = written else continue
+    match @neighborhood.garden(ids[column])?.amount_on(date) {
+      none => @added += 1
+      // An inch's three places are coarser than what's saved, so this compares as the file would.
+      some(known) if unit.in_full(known) == unit.in_full(amount) => continue
+      some(_) => @replaced += 1
+    }
+
+    @neighborhood.record(ids[column], date, amount)
+  }
+}
