@@ -28,7 +28,18 @@ html, body { background: light-dark(#f6f3ea, #14181c) }
   gap: 0.5rem;
   padding-block: 0.75rem;
 
-  h1 { flex: 1; font-size: 1.6rem; line-height: 1.15 }
+  h1 { flex: 1; margin: 0; font-size: 1.6rem; line-height: 1.15 }
+}
+
+.invitation {
+  display: flex;
+  align-items: center;
+  gap: 0.6rem;
+  margin: 0 0.75rem 0 0;
+  color: var(--muted-foreground);
+  font-size: 0.875rem;
+
+  button { flex: none; border-color: var(--primary); background: var(--card); color: var(--primary-text) }
 }
 
 main {
@@ -77,4 +88,16 @@ main > aside { display: flex; flex-direction: column; contain: size }
 @media (width < 62rem) {
   main { grid-template-columns: minmax(0, 1fr) }
   main > aside { contain: none }
+  .masthead { flex-wrap: wrap }
+  .invitation { order: 1; flex-basis: 100%; justify-content: space-between; margin: 0 }
+}
+
+@media (width < 40rem) {
+  .page { padding-inline: 0.6rem }
+  .masthead { gap: 0.4rem 0.1rem }
+  .masthead h1 { font-size: 1.1rem }
+  .scene > header h2 { font-size: 1.1rem }
+
+  /* The caption's length changes from day to day, and the picture mustn't jump as it plays. */
+  .summary { min-height: 2lh }
 }

@@ -1,3 +1,4 @@
+import widgets/dialog
 import widgets/toasts
 import widgets/tooltips
 import ./caption { Caption }
@@ -6,12 +7,18 @@ import ./month_table { MonthTable }
 import ./side_panel { SidePanel }
 import ./sketching { Tools }
 import ./stage { Stage }
+import ./store
 import ./timeline { Timeline }
 import ./viewing { Span }
 
 view Page() {
   <div class="page" on.keydown.escape={stage.cancel_gesture()}>
     <Masthead/>
+    if store.is_damaged {
+      <p class="alert warning" role="alert">
+        "What this browser had saved couldn't be read, so this is the sample. If you have a copy, open it from the menu."
+      </p>
+    }
     <main>
       <section id="scene" class="scene panel" aria-label="The tarp">
         <header>
@@ -28,6 +35,7 @@ view Page() {
       <SidePanel/>
       <MonthTable/>
     </main>
+    <dialog.ConfirmDialog/>
     <toasts.ToastList/>
     <tooltips.Tooltips/>
   </div>

@@ -1,18 +1,26 @@
 // The bar along the top of the page.
 import icons { Icon }
+import widgets/menus
 import ./rules/amount { Unit }
+import ./sharing { SharingDialog }
 import ./store
 import ./viewing
 
 pub view Masthead() {
   <header class="masthead">
     <h1>"The Neighborhood Rain Tarp"</h1>
+    if store.book.is_sample {
+      <p class="invitation">
+        <span>"This is Alder Creek, a made-up sample."</span>
+        <button class="small" on.click={sharing.start_afresh()}>"Start your own"</button>
+      </p>
+    }
     <button
       class="ghost icon"
       aria-label="Undo"
       data-tip="Undo"
       disabled={not store.can_undo}
-      on.click={store.undo_change()}
+      on.click={viewing.step_history(:undo)}
     >
       <Icon name={icons.undo_2}/>
     </button>
@@ -21,12 +29,25 @@ pub view Masthead() {
       aria-label="Redo"
       data-tip="Redo"
       disabled={not store.can_redo}
-      on.click={store.redo_change()}
+      on.click={viewing.step_history(:redo)}
     >
       <Icon name={icons.redo_2}/>
     </button>
     <UnitChoice/>
+    <MainMenu/>
   </header>
+}
+
+view MainMenu() {
+  var is_sharing = false
+
+  <menus.Menu class="ghost icon" aria-label="Menu">
+    view label() { <Icon name={icons.menu}/> }
+    <menus.MenuItem on.click={@is_sharing = true}>"Share and back up"</menus.MenuItem>
+    <menus.MenuItem on.click={sharing.start_afresh()}>"Start a new neighborhood"</menus.MenuItem>
+    <menus.MenuItem on.click={sharing.show_sample()}>"Show the sample"</menus.MenuItem>
+  </menus.Menu>
+  if @is_sharing { <SharingDialog on.close={@is_sharing = false}/> }
 }
 
 view UnitChoice() {

@@ -8,6 +8,13 @@ import ./unhooking { PredictionButton, TourButton }
 import ./viewing
 
 pub view Readings() {
+  if store.gardens.is_empty() {
+    <div class="empty">
+      <p>"Readings belong to gardens, and there aren't any yet."</p>
+      <button on.click={viewing.open(:map)}>"Put one on the map"</button>
+    </div>
+    return
+  }
   <DayChoice/>
   <div class="headings" aria-hidden="true">
     <span>"Reading in {viewing.unit.symbol}"</span>

@@ -71,7 +71,11 @@ view Surprise(check: Check) {
       <button class="small" aria-label="Show me {@heading}" on.click={unhook_and_show(check)}>
         "Show me"
       </button>
-      <button class="small" aria-label="Correct {@heading}" on.click={viewing.go_to_reading(check.garden_id, check.date)}>
+      <button
+        class="small"
+        aria-label="Correct {@heading}"
+        on.click={viewing.go_to_reading(check.garden_id, check.date)}
+      >
         "Correct"
       </button>
       <button

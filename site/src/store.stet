@@ -15,6 +15,7 @@ var unfinished: Stroke? = none
 
 pub live book = with_stroke(@saved.value, @unfinished)
 pub live gardens = @book.neighborhood.gardens
+pub live is_damaged = @saved.is_unreadable
 pub live can_undo = @history.can_undo()
 pub live can_redo = @history.can_redo()
 
@@ -36,16 +37,17 @@ pub fn change<R: Owned, E>(make_change: pure fn(edit Notebook) -> R fails E) -> 
   outcome
 }
 
-pub fn undo_change() {
-  @saved.read_again()
-  var restored = copy @saved.value
-  if @history.undo(edit restored) { @saved.set(restored) }
-}
+pub type Direction = undo | redo
 
-pub fn redo_change() {
+pub fn step_history(direction: Direction) {
   @saved.read_again()
   var restored = copy @saved.value
-  if @history.redo(edit restored) { @saved.set(restored) }
+  has_moved = match direction {
+    :undo => @history.undo(edit restored)
+    :redo => @history.redo(edit restored)
+  }
+
+  if has_moved { @saved.set(restored) }
 }
 
 pub fn record(id: Int, date: Date, amount: Amount?) {

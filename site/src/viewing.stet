@@ -72,6 +72,19 @@ fn opening_day() -> Date {
   if store.book.is_sample { sample.opening_day } else { today() }
 }
 
+// For when one neighborhood has taken another's place.
+pub fn start_over() {
+  go_to(opening_day())
+  (@span, @selected) = (:one_day, none)
+}
+
+// Undo can swap the sample in or out, and the two seldom have readings in the same month.
+pub fn step_history(direction: store.Direction) {
+  was_sample = store.book.is_sample
+  store.step_history(direction)
+  if store.book.is_sample != was_sample { start_over() }
+}
+
 pub fn set_unit(chosen: Unit) { @uses_inches.set(chosen == :inches) }
 
 pub fn set_span(chosen: Span) {

@@ -1,0 +1,118 @@
+// Starting afresh, and passing readings between neighbors as files.
+import browser
+import icons { Icon }
+import json
+import uploads
+import widgets/dialog
+import widgets/toasts
+import ./rules/notebook { Notebook }
+import ./rules/sample
+import ./rules/spreadsheet
+import ./store
+import ./viewing
+
+pub action start_afresh() {
+  skip if running
+
+  if await replace_notebook(Notebook()) { viewing.open(:map) }
+}
+
+pub action show_sample() {
+  skip if running
+
+  if await replace_notebook(sample.alder_creek) { viewing.open(:readings) }
+}
+
+// Asks first if there's any work to lose, and returns false if the answer is no.
+fn replace_notebook(next: Notebook) -> Bool {
+  has_work = store.book != sample.alder_creek and store.book != Notebook()
+  if has_work {
+    is_wanted = await dialog.confirm(
+      "Replace this neighborhood?",
+      detail: "Its map and readings will go. Undo brings them back only until you close the page.",
+      accept: "Replace",
+      is_destructive: true,
+    )
+
+    if not is_wanted { return false }
+  }
+
+  store.change(it => it = copy next)
+  viewing.start_over()
+  true
+}
+
+fn download_readings() {
+  Files.download(File([spreadsheet.write(store.gardens, viewing.unit)], "rain-readings.csv"))
+}
+
+fn download_notebook() {
+  Files.download(File([json.encode(store.book)], "rain-tarp.json"))
+}
+
+// Returns what's wrong with the file, or none if it has been dealt with.
+fn open_file(file: File) -> Text? {
+  text = await Files.read_text(file) else return "That file isn't UTF-8 text."
+  if text.trim().starts_with("\{") {
+    opened = json.try_decode<Notebook>(text) else return "That isn't a copy saved by this page."
+    _ = await replace_notebook(opened)
+    return none
+  }
+
+  (added, replaced) = store.change(it => {
+    merged = spreadsheet.merge(it.neighborhood, text)
+    it.neighborhood = merged.neighborhood
+    (merged.added, merged.replaced)
+  }) catch problem {
+    return "Nothing was added. {problem.message}"
+  }
+
+  toasts.show(
+    "Added {added.with_noun("reading", "readings")}, and changed {replaced}.",
+    kind: :success,
+  )
+  none
+}
+
+pub view SharingDialog(on.close) {
+  var problem = ""
+
+  action open_files(chosen: List<File>) {
+    queue if running
+
+    for file in chosen {
+      @problem = await open_file(file) else continue
+      return
+    }
+
+    await on.close()
+  }
+
+  <dialog.Dialog aria-labelledby="sharing-title" on.close={on.close()}>
+    <h2 id="sharing-title">"Share and back up"</h2>
+    <p>"Everything stays in this browser, so neighbors swap files."</p>
+    <ul class="list">
+      <li>
+        <div>
+          "The whole neighborhood"
+          <small>"The map and every reading, to open on another device"</small>
+        </div>
+        <button on.click={download_notebook()}><Icon name={icons.download}/>"Save a copy"</button>
+      </li>
+      <li>
+        <div>"Just the readings" <small>"A spreadsheet, with a column for each garden"</small></div>
+        <button on.click={download_readings()}><Icon name={icons.download}/>"Save a CSV"</button>
+      </li>
+    </ul>
+    <uploads.DropZone class="empty" on.files={open_files(value)}>
+      <uploads.FileButton accept=".json,.csv" on.files={open_files(value)}>
+        "Open a file"
+      </uploads.FileButton>
+      <p class="hint">
+        "A copy replaces this neighborhood. A CSV's readings are added to it, and its empty cells erase nothing."
+      </p>
+    </uploads.DropZone>
+    if not @problem.is_empty() { <p class="alert danger" role="alert">{@problem}</p> }
+    <footer><button on.click={on.close()}>"Close"</button></footer>
+  </dialog.Dialog>
+}

@@ -1,0 +1,71 @@
+import test_tabs { BrowserTab, css, open_tab }
+import ./helpers { enter, open_street, summary, tags }
+
+with test_tabs
+
+const pair = [(20, 30, "4"), (60, 30, "-")]
+
+fn choose(tab: BrowserTab, item: Str) {
+  tab.click("Menu")
+  tab.click(item)
+}
+
+fn drop(tab: BrowserTab, text: Str) {
+  tab.add_file("dropped", "text/plain", text.bytes)
+  tab.drop_files(css(".drop-zone"), ["dropped"])
+}
+
+test "a newcomer leaves the sample, adds a garden, and enters today's reading" {
+  tab = open_tab("/")
+  tab.click("Start your own")
+  expect summary(tab) == "There are no gardens on the map yet."
+    and not tab.is_visible("Start your own")
+  tab.click("Add a garden")
+  tab.click("Readings")
+  enter(tab, 1, "3")
+  tab.reload()
+  expect tab.is_visible("Monday, March 1, 2027") and summary(tab) == "3.0 mm. 1 of 1 gauge read."
+}
+
+test "someone's own neighborhood is only replaced if they agree, and Undo brings it back" {
+  tab = open_street(pair)
+  choose(tab, "Show the sample")
+  tab.click("Cancel")
+  expect tags(tab) == "1: 4.0, 2: blank"
+  choose(tab, "Show the sample")
+  tab.click("Replace")
+  expect tags(tab).starts_with("Okafors: 24.3,")
+  tab.click("Undo")
+  expect tags(tab) == "1: 4.0, 2: blank"
+}
+
+test "a saved copy opens in another browser" {
+  tab = open_street(pair)
+  choose(tab, "Share and back up")
+  tab.click("Save a copy")
+  tab.click("Save a CSV")
+  expect tab.downloads()[1].text().ends_with("2027-03-01,4,\r\n")
+
+  other = open_tab("/", browser: "neighbor")
+  choose(other, "Share and back up")
+  drop(other, tab.downloads()[0].text())
+  expect tags(other) == "1: 4.0, 2: blank"
+}
+
+test "a neighbor's sheet is added whole, or not at all" {
+  tab = open_street(pair)
+  choose(tab, "Share and back up")
+  drop(tab, `{"gardens": 3}`)
+  expect tab.is_visible("That isn't a copy saved by this page.")
+  drop(tab, "Date (in),Garden 2\n2027-03-01,1\n2027-03-02,lots\n")
+  expect tab.has_text(css("dialog [role=alert]"), "Nothing was added. Row 3: “lots”.")
+  drop(tab, "Date (in),Garden 2\n2027-03-01,0.5\n")
+  expect tab.is_visible("Added 1 reading, and changed 0.") and tags(tab) == "1: 4.0, 2: 12.7"
+}
+
+test "if what's saved is damaged, the page says so" {
+  tab = open_street(pair)
+  tab.store(:local, "notebook", "[oops")
+  tab.reload()
+  expect tab.has_text(css(".page > [role=alert]"), "couldn't be read")
+}
