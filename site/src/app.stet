@@ -2,6 +2,7 @@ import widgets/dialog
 import widgets/toasts
 import widgets/tooltips
 import ./caption { Caption }
+import ./commands
 import ./masthead { Masthead }
 import ./month_table { MonthTable }
 import ./side_panel { SidePanel }
@@ -12,7 +13,7 @@ import ./timeline { Timeline }
 import ./viewing { Span }
 
 view Page() {
-  <div class="page" on.keydown.escape={stage.cancel_gesture()}>
+  <div class="page" on.keydown={commands.press(event)}>
     <Masthead/>
     if store.is_damaged {
       <p class="alert warning" role="alert">

@@ -1,5 +1,5 @@
 import test_tabs { css, open_tab }
-import ./helpers { open_street, summary, tags }
+import ./helpers { open_still_sample, open_street, summary, tags }
 
 with test_tabs
 
@@ -26,4 +26,18 @@ test "a day of blanks isn't called dry, and a day of zeros is" {
   expect summary(blanks) == "No gauge was read, so this day is unknown, not dry."
   zeros = open_street([(20, 30, "0"), (40, 30, "0")])
   expect summary(zeros) == "Dry. 2 of 2 gauges read."
+}
+
+test "each panel fits a phone" {
+  tab = open_still_sample()
+  tab.resize(360, 740)
+  for pane in ["Second look", "Map", "Readings"] {
+    tab.click(css("[role=tab]", showing: pane))
+    expect not tab.overflows_horizontally(css("html"))
+  }
+}
+
+test "clicking and typing at random breaks nothing" {
+  set_time_limit(3m)
+  open_still_sample().run_random_steps(40)
 }

@@ -44,3 +44,10 @@ pub fn saved(tab: BrowserTab) -> Notebook {
   text = tab.stored(:local, "notebook") else panic("nothing is saved")
   json.try_decode<Notebook>(text) else panic("what's saved can't be read")
 }
+
+pub fn open_still_sample() -> BrowserTab {
+  tab = open_blank_tab()
+  tab.set_reduced_motion(true)
+  tab.visit("/")
+  tab
+}

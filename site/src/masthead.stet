@@ -1,6 +1,7 @@
 // The bar along the top of the page.
 import icons { Icon }
 import widgets/menus
+import ./help { HelpDialog }
 import ./rules/amount { Unit }
 import ./sharing { SharingDialog }
 import ./store
@@ -34,8 +35,23 @@ pub view Masthead() {
       <Icon name={icons.redo_2}/>
     </button>
     <UnitChoice/>
+    <HelpButton/>
     <MainMenu/>
   </header>
+}
+
+view HelpButton() {
+  var is_open = false
+
+  <button
+    class="ghost icon"
+    aria-label="How it works"
+    data-tip="How it works"
+    on.click={@is_open = true}
+  >
+    <Icon name={icons.circle_help}/>
+  </button>
+  if @is_open { <HelpDialog on.close={@is_open = false}/> }
 }
 
 view MainMenu() {

@@ -1,0 +1,29 @@
+import test_tabs { css }
+import ./helpers { enter, open_street, tags }
+
+with test_tabs
+
+const row = [(20, 30, "4 10"), (40, 30, "5 12"), (60, 30, "6 20")]
+
+test "the keys step through the days, undo, and hook a gauge back" {
+  tab = open_street(row)
+  tab.press("]")
+  enter(tab, 1, "11")
+  tab.click("Unhook Garden 2")
+  tab.press("escape")
+  expect tags(tab) == "1: 11.0, 2: 12.0, 3: 20.0"
+  tab.press("ctrl+z")
+  expect tags(tab) == "1: 10.0, 2: 12.0, 3: 20.0"
+  tab.press("p")
+  expect tab.is_visible("Pause")
+}
+
+test "a field keeps its letters, and the help lists the keys" {
+  tab = open_street(row)
+  tab.press_in("Garden 1", "p")
+  expect tab.is_visible("Play the month")
+  tab.click("How it works")
+  expect tab.has_text(css("dialog"), "Play or pause")
+  tab.press("escape")
+  expect tab.count(css("dialog")) == 0
+}

@@ -1,0 +1,28 @@
+// How the tarp works, in a neighbor's words.
+import widgets/dialog
+import widgets/shortcuts
+import ./commands
+
+pub view HelpDialog(on.close) {
+  <dialog.Dialog class="help" aria-labelledby="help-title" on.close={on.close()}>
+    <h2 id="help-title" tabindex="-1" autofocus>"How the tarp works"</h2>
+    <h3>"It sags by what was measured"</h3>
+    <p>
+      "Each gauge pulls the tarp down by exactly its reading. In between, the tarp takes an average in which nearer gauges count for more. "
+      "So it never hangs lower than the wettest gauge or higher than the driest, and it can't show a shower that missed them all."
+    </p>
+    <h3>"A blank isn't a dry day"</h3>
+    <p>
+      "A gauge that wasn't read has no hook that day. In a total, its blank is filled with what the tarp showed over it, and marked ≈. "
+      "If nobody read a gauge on some day, totals are marked +, since more may have fallen."
+    </p>
+    <h3>"No gauge is its own judge"</h3>
+    <p>
+      "Each gauge is unhooked, to see where the others leave the tarp. Its reading may differ from that by 2 mm (0.08 in) and a quarter of the prediction, and by more where the others disagree. "
+      "Beyond that it's flagged. A flag is only a question, and the reading stays on the tarp."
+    </p>
+    <h3>"Keys"</h3>
+    <shortcuts.Sheet commands={commands.all}/>
+    <footer><button on.click={on.close()}>"Close"</button></footer>
+  </dialog.Dialog>
+}
