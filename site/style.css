@@ -14,7 +14,7 @@
   --flag-wash: light-dark(#fff1e6, #3a2618);
 }
 
-html, body { background: light-dark(#f6f3ea, #14181c) }
+html, body { background: light-dark(#f6f3ea, #0f0d0b) }
 
 .page {
   max-width: 96rem;
@@ -28,7 +28,9 @@ html, body { background: light-dark(#f6f3ea, #14181c) }
   gap: 0.5rem;
   padding-block: 0.75rem;
 
-  h1 { flex: 1; margin: 0; font-size: 1.6rem; line-height: 1.15 }
+  hgroup { flex: 1; gap: 0 }
+  h1 { margin: 0; font-size: 1.6rem; line-height: 1.15 }
+  hgroup p { margin: 0; font-size: 0.875rem }
 }
 
 .invitation {
@@ -39,7 +41,7 @@ html, body { background: light-dark(#f6f3ea, #14181c) }
   color: var(--muted-foreground);
   font-size: 0.875rem;
 
-  button { flex: none; border-color: var(--primary); background: var(--card); color: var(--primary-text) }
+  button { flex: none; box-shadow: inset 0 0 0 1px var(--primary-text); background: var(--card); color: var(--primary-text) }
 }
 
 main {
@@ -96,8 +98,11 @@ main > aside { display: flex; flex-direction: column; contain: size }
   .page { padding-inline: 0.6rem }
   .masthead { gap: 0.4rem 0.1rem }
   .masthead h1 { font-size: 1.1rem }
+  .masthead hgroup p { display: none }
   .scene > header h2 { font-size: 1.1rem }
 
   /* The caption's length changes from day to day, and the picture mustn't jump as it plays. */
   .summary { min-height: 2lh }
 }
+
+.month tr { --row-background: var(--card) }

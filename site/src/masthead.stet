@@ -9,7 +9,10 @@ import ./viewing
 
 pub view Masthead() {
   <header class="masthead">
-    <h1>"The Neighborhood Rain Tarp"</h1>
+    <hgroup>
+      <h1>"The Neighborhood Rain Tarp"</h1>
+      <p>"The more rain a garden catches, the lower it sags."</p>
+    </hgroup>
     if store.book.is_sample {
       <p class="invitation">
         <span>"This is Alder Creek, a made-up sample."</span>

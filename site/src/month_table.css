@@ -1,4 +1,4 @@
-.month { --background: var(--card); grid-column: 1 / -1; display: grid; grid-template-columns: minmax(0, 1fr); gap: 0.75rem; padding: 1rem }
+.month { grid-column: 1 / -1; display: grid; grid-template-columns: minmax(0, 1fr); gap: 0.75rem; padding: 1rem }
 header { display: flex; flex-wrap: wrap; align-items: baseline; justify-content: space-between; gap: 0.5rem }
 h2 { margin: 0; font-size: 1.25rem }
 .hint { max-width: 60rem }

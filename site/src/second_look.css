@@ -13,7 +13,7 @@ h3 {
 
 .surprise { background: var(--flag-wash) }
 .surprise h3 { color: var(--flag) }
-.surprise button { border-color: var(--border); background: var(--card) }
+.surprise button { box-shadow: inset 0 0 0 1px var(--border); background: var(--card) }
 .shown { border-color: var(--flag) }
 .row { --gap: 0.35rem; margin-top: 0.45rem }
 

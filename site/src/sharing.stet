@@ -95,12 +95,12 @@ pub view SharingDialog(on.close) {
       <li>
         <div>
           "The whole neighborhood"
-          <small>"The map and every reading, to open on another device"</small>
+          <small>"The map and every reading"</small>
         </div>
         <button on.click={download_notebook()}><Icon name={icons.download}/>"Save a copy"</button>
       </li>
       <li>
-        <div>"Just the readings" <small>"A spreadsheet, with a column for each garden"</small></div>
+        <div>"Just the readings" <small>"For a spreadsheet"</small></div>
         <button on.click={download_readings()}><Icon name={icons.download}/>"Save a CSV"</button>
       </li>
     </ul>

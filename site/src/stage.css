@@ -8,7 +8,7 @@
 canvas {
   display: block;
   width: 100%;
-  height: clamp(22rem, 100dvh - 15.5rem, 50rem);
+  height: clamp(22rem, 100dvh - 16rem, 50rem);
   cursor: crosshair;
   touch-action: pan-y pinch-zoom;
   user-select: none;
@@ -33,6 +33,21 @@ canvas {
   pointer-events: none;
 }
 
+.prompt {
+  position: absolute;
+  top: 24%;
+  left: calc(50% - 1.7rem);
+  width: max-content;
+  max-width: 70%;
+  margin: 0;
+  padding: 0.5rem 1rem;
+  border-radius: 10px;
+  background: color-mix(in srgb, var(--card) 85%, transparent);
+  text-align: center;
+  translate: -50% 0;
+  pointer-events: none;
+}
+
 .readout:empty { display: none }
 .probing { background: #ffd666; color: #27343f; font-size: 0.9rem; font-weight: 600 }
 
@@ -40,5 +55,6 @@ canvas {
   .sky { grid-template-columns: minmax(0, 1fr) }
   canvas { height: 84vw }
   .margin { flex-direction: row; align-items: center; padding: 0 0.75rem 0.5rem }
+  .prompt { left: 50% }
   .readout { top: 0.4rem; right: 0.5rem; bottom: auto; left: auto }
 }

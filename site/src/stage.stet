@@ -99,11 +99,21 @@ pub view Stage() {
       on.pointerleave={if not event.touch { pointing.cancel() }}
     ></canvas>
     if not viewing.is_sketching { <Readout/> }
+    <Prompt/>
     <div class="margin">
       <Legend/>
       if not viewing.is_sketching { <OverheadButton/> }
     </div>
   </div>
+}
+
+// Says what to do when there's nothing to see.
+view Prompt() {
+  if not viewing.is_sketching and viewing.hung is none {
+    <p class="prompt">"The tarp goes up with the first reading."</p>
+  } else if store.gardens.is_empty() and store.book.sketch.marks.is_empty() {
+    <p class="prompt">"Click where your garden is."</p>
+  }
 }
 
 view Readout() {

@@ -2,7 +2,7 @@
 .controls { display: grid; gap: 0.25rem; width: 10rem }
 .month { display: flex; align-items: center; justify-content: space-between; font-weight: 600 }
 
-.days { position: relative; flex: 1; min-width: 0; border-radius: 6px }
+.days { position: relative; flex: 1; min-width: 0; border-radius: 6px; container-type: inline-size }
 .days:has(:focus-visible) { outline: 2px solid var(--ring); outline-offset: 2px }
 
 input {
@@ -14,7 +14,12 @@ input {
   margin: 0;
   opacity: 0;
   cursor: pointer;
+  appearance: none;
 }
+
+/* A thumb that's as wide as a bar lines the slider's stops up with the bars. */
+input::-webkit-slider-thumb { width: calc(100cqw / 30); height: 4rem; appearance: none }
+input::-moz-range-thumb { width: calc(100cqw / 30); height: 4rem }
 
 ol { display: flex; margin: 0; padding: 0; list-style: none }
 li { position: relative; flex: 1; min-width: 0; margin: 0; padding-top: 0.75rem; border-radius: 5px }

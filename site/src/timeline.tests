@@ -53,6 +53,17 @@ test "playing can be paused and resumed, and choosing a day stops it" {
   expect heading(tab) == "Monday, March 1, 2027" and tab.is_visible("Play the month")
 }
 
+test "a click on a bar chooses that day" {
+  tab = open_street(row)
+  width = tab.bounding_box("Day of the month").width
+  for (day, within) in [(2, 0.85), (30, 0.15), (16, 0.5)] {
+    tab.point_at("Day of the month", width * (F64(day - 1) + within) / 31.0, 20.0)
+    tab.pointer_down()
+    tab.pointer_up()
+    expect tab.texts(css(".days .chosen")) == ["{day}"]
+  }
+}
+
 test "a shorter month keeps the day in range, and an empty one can't be played" {
   tab = open_street(row)
   tab.type("Day of the month", "31")
