@@ -51,7 +51,7 @@ live subject: Subject = match (@span, @unhooked_position) {
 
 pub live hung = scene.tarp_of(store.book.neighborhood, @subject)
 pub live pins = scene.pins_of(store.gardens, @subject, @unit)
-pub live scale = scene.scale_of(store.gardens, @subject, @unit)
+pub live scale = scene.scale_of(store.gardens, @subject, @wettest_trusted, @unit)
 
 // These follow the month and not the day, so they aren't worked out again as it plays.
 live first_of_month = @date.with_day(1)
@@ -61,7 +61,7 @@ pub live month_checks = checks.check_all(store.gardens, @days_on_record)
 pub live month_habits =
   store.gardens.filter_map(garden => habits.habit_of(@month_checks, garden.id))
 
-pub live wettest_trusted = scene.wettest_trusted(store.gardens, @first_of_month)
+pub live wettest_trusted = overview.wettest_trusted(store.gardens, @month_checks, @first_of_month)
 pub live days = overview.overview_of(store.gardens, @month_checks, @first_of_month)
 
 pub fn today() -> Date {

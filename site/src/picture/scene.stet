@@ -66,24 +66,11 @@ fn total_tag(gardens: [Garden], garden: Garden, date: Date, unit: Unit) -> Tag? 
   Tag { depth: total.depth, text: total.text(unit), tone }
 }
 
-// The wettest reading of the month, apart from any that's flagged.
-pub fn wettest_trusted(gardens: [Garden], date: Date) -> Int {
-  var wettest = 0
-  for day_of_month in totals.whole_month(date) {
-    for pin in pins_of(gardens, :one_day(day_of_month), :millimeters) {
-      if pin.tag is some(tag) and tag.tone != :flagged { wettest = max(wettest, tag.depth) }
-    }
-  }
-
-  wettest
-}
-
 // A month's days share a scale, so that they can be compared. A flagged reading stretches it only
 // on its own day, or one slip would flatten all the others.
-pub fn scale_of(gardens: [Garden], subject: Subject, unit: Unit) -> Scale {
+pub fn scale_of(gardens: [Garden], subject: Subject, wettest_trusted: Int, unit: Unit) -> Scale {
   (hooks, at_least) = match subject {
-    :one_day(date) | :unhooked(date, _) =>
-      (day.hooks_on(gardens, date), wettest_trusted(gardens, date))
+    :one_day(date) | :unhooked(date, _) => (day.hooks_on(gardens, date), wettest_trusted)
     :month_through(date) => (totals.hooks_over(gardens, totals.whole_month(date)), 0)
   }
 

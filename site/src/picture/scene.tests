@@ -20,12 +20,12 @@ test "a total's tag owns up to filled blanks and unknown days" {
 }
 
 test "a flagged reading stretches the scale only on its own day" {
-  expect scale_of(row.gardens, :one_day(march(1)), :millimeters).full() == 20_000
-  expect scale_of(row.gardens, :one_day(march(4)), :millimeters).full() == 100_000
+  expect scale_of(row.gardens, :one_day(march(1)), 20_000, :millimeters).full() == 20_000
+  expect scale_of(row.gardens, :one_day(march(4)), 20_000, :millimeters).full() == 100_000
 }
 
 test "the totals of every day are on the scale of the whole month's" {
-  expect scale_of(row.gardens, :month_through(march(1)), :millimeters).full() == 120_000
+  expect scale_of(row.gardens, :month_through(march(1)), 20_000, :millimeters).full() == 120_000
 }
 
 test "an unhooked garden's tag and tarp are its prediction, and its reading hangs loose" {

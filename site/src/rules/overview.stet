@@ -1,4 +1,4 @@
-// A month at a glance, for the timeline.
+// A month at a glance.
 import time { Date }
 import ./checks { Check }
 import ./garden { Garden }
@@ -13,6 +13,20 @@ pub fn overview_of(gardens: [Garden], checks: [Check], month_of: Date) -> List<D
     average: average_on(gardens, date),
     has_flag: checks.any(check => check.date == date and check.is_flagged()),
   })
+}
+
+// The wettest reading of the month, apart from any that's flagged.
+pub fn wettest_trusted(gardens: [Garden], checks: [Check], month_of: Date) -> Int {
+  flagged = Set.of(checks.filter(check => check.is_flagged()).map(it => (it.garden_id, it.date)))
+  var wettest = 0
+  for date in totals.whole_month(month_of) {
+    for garden in gardens {
+      amount = garden.amount_on(date) else continue
+      if not flagged.has((garden.id, date)) { wettest = max(wettest, amount) }
+    }
+  }
+
+  wettest
 }
 
 fn average_on(gardens: [Garden], date: Date) -> Int? {
