@@ -1,12 +1,12 @@
 // The canvas, which is repainted whenever something on it changes.
 import browser
 import icons { Icon }
-import ./picture/camera { Camera, Point }
-import ./picture/painter { Extent, Frame }
-import ./motion
 import ./caption
 import ./garden_list
 import ./legend { Legend }
+import ./motion
+import ./picture/camera { Camera, Point }
+import ./picture/painter { Extent, Frame }
 import ./pointing
 import ./sketching
 import ./store

@@ -123,14 +123,14 @@ pub fn go_to(chosen: Date) {
 
 pub fn step_days(count: Int) { go_to(@date.plus_days(count) else return) }
 
+pub fn step_months(count: Int) { go_to(@date.plus_months(count) else return) }
+
 // The day mustn't move on while someone is writing a reading for it.
 pub fn attend_to(garden_id: Int) {
   if play.running { toggle_play() }
   if tour.running { hook_back() }
   @selected = garden_id
 }
-
-pub fn step_months(count: Int) { go_to(@date.plus_months(count) else return) }
 
 pub fn toggle_play() {
   if play.running {

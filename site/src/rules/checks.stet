@@ -20,6 +20,19 @@ pub data Prediction { depth: Depth, second_opinion: Depth, low: Int, high: Int }
 // The day's hooks, apart from that of the garden at `position`.
 pub fn hooks_without(gardens: [Garden], position: Size, date: Date) -> List<Hook> {
   require position < gardens.size
+  claim every hook in result {
+    any other in 0..gardens.size {
+      other != position
+        and gardens[other].spot == hook.spot
+        and gardens[other].amount_on(date) == hook.depth
+    }
+  }
+
+  claim every other, garden in gardens {
+    if other != position and garden.amount_on(date) is some(depth) {
+      result.has(Hook { spot: garden.spot, depth })
+    }
+  }
 
   hooks_on(gardens[..position], date) + hooks_on(gardens[position + 1..], date)
 }
@@ -62,11 +75,16 @@ fn estimate(witnesses: [Hook], spot: Spot) -> Prediction? {
   Prediction { depth, second_opinion: depth, low: depth - leeway, high: depth + leeway }
 }
 
-// A prediction is the sag of the witnesses' tarp, with room on both sides.
+// A prediction is the sag of the witnesses' tarp, with room on both sides. If they all agree, there
+// is only the least room.
 spec fn is_fair(predicted: Prediction, witnesses: [Hook], spot: Spot) -> Bool {
   sag_at(witnesses, spot) == predicted.depth
     and is_in_range(predicted.depth, witnesses)
     and predicted.low + least_leeway <= predicted.depth <= predicted.high - least_leeway
+    and if witnesses.all(hook => hook.depth == predicted.depth) {
+      leeway = least_leeway + predicted.depth / 4
+      predicted.low == predicted.depth - leeway and predicted.high == predicted.depth + leeway
+    }
 }
 
 // Whatever a gauge read, on this day or any other, its prediction and its range are the same.
@@ -129,6 +147,15 @@ pub fn check(gardens: [Garden], position: Size, date: Date) -> Check? {
   claim if result is some(made) and made.is_flagged() {
     any other in hooks_without(gardens, position, date) {
       (other.depth - made.amount).abs() > least_leeway
+    }
+  }
+
+  // A reading that's far from what all the others agree on doesn't get past.
+  claim if result is some(made) and not made.is_confirmed {
+    agreed = made.predicted.depth
+    is_far = (made.amount - agreed).abs() > least_leeway + agreed / 4
+    if is_far and hooks_without(gardens, position, date).all(other => other.depth == agreed) {
+      made.is_flagged()
     }
   }
 

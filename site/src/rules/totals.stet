@@ -59,6 +59,8 @@ pub fn total_of(gardens: [Garden], garden: Garden, days: Days) -> Total? {
   claim if result is some(total) {
     total.depth == days.sum(date => rain_on(gardens, garden, date) else 0)
       and total.days_unknown == days.count(date => rain_on(gardens, garden, date) is none)
+      and total.days_filled + total.days_unknown
+        == days.count(date => garden.amount_on(date) is none)
   }
 
   days_read = days.count(date => garden.amount_on(date) is not none)
