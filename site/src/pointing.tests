@@ -5,6 +5,10 @@ with test_tabs
 
 const pair = [(20, 30, "10"), (60, 30, "30"), (90, 60, "-")]
 
+// The colors for 10 mm and 30 mm, on a scale that ends at 30.
+const ten = [112, 195, 199]
+const thirty = [46, 48, 134]
+
 fn color_over(tab: BrowserTab, x: Int, y: Int) -> TestColor {
   point = canvas_point(tab, x, y)
   tab.color_at(canvas, point.x, point.y)
@@ -38,8 +42,6 @@ fn is_tinted(found: TestColor, tarp: [Int]) -> Bool {
 }
 
 test "the canvas has each reading's color by its gauge, and no tarp on a day of blanks" {
-  // These are a third of the way along the scale's colors, and its end.
-  (ten, thirty) = ([112, 195, 199], [46, 48, 134])
   tab = open_street(pair)
   tab.click("Look from above")
   expect is_tinted(color_over(tab, 13, 27), ten) and is_tinted(color_over(tab, 67, 27), thirty)
@@ -64,4 +66,26 @@ test "dragging turns the tarp, and isn't taken for a click" {
   wait(100ms)
   expect List.filled_by(12, i => tab.color_at(canvas, 60.0 * F64(i + 1), 150.0)) != before
   expect tab.texts(css(".gauges .selected label")) == ["Garden 1"]
+}
+
+test "the moving tarp ends up on the right day, however often it's interrupted" {
+  set_time_limit(2m)
+  tab = open_street([(20, 30, "30 0 10"), (60, 30, "10 0 30")])
+  tab.set_frame_rate(10)
+  tab.set_reduced_motion(false)
+  tab.click("Look from above")
+  tab.click("Play the month")
+  wait(1300ms)
+  tab.click("Next day")
+  wait(1s)
+  expect is_tinted(color_over(tab, 13, 27), ten) and is_tinted(color_over(tab, 67, 27), thirty)
+}
+
+test "the canvas lets go of an unhooked gauge's reading" {
+  tab = open_street([(20, 30, "30"), (70, 10, "10"), (70, 50, "10")])
+  tab.click("Look from above")
+  tab.click("Unhook Garden 1")
+  expect is_tinted(color_over(tab, 11, 21), ten)
+  point_on_map(tab, 11, 21)
+  expect tab.texts(css(".readout")) == ["About 10.0 mm here"]
 }

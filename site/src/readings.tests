@@ -74,3 +74,10 @@ test "two tabs keep each other's readings, and neither can undo the other's" {
   first.press_in("Garden 3", "enter")
   expect tags(first) == "1: 5.0, 2: 8.0, 3: 7.0" and tags(second) == tags(first)
 }
+
+test "if the browser has no room for a reading, the page says so" {
+  tab = open_street(row)
+  tab.set_storage_full(true)
+  enter(tab, 1, "5")
+  expect tab.has_text(css("[role=alert]"), "couldn't be saved")
+}
