@@ -13,6 +13,8 @@ test "the caption and the legend follow the unit, which is remembered" {
   tab = open_street([(20, 30, "5"), (40, 30, "-"), (60, 30, "33")])
   expect summary(tab) == "5.0 to 33.0 mm, wettest at Garden 3. 2 of 3 gauges read."
   expect tab.texts(css(".legend .step")).join(" ") == "0 5 10 15 20 25 30 35"
+  expect tab.attribute(css(".legend .step:last-child span"), "style")
+    == "background-color: rgb(46, 48, 134);"
 
   tab.click("Inches")
   tab.reload()

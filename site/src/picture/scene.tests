@@ -35,3 +35,14 @@ test "an unhooked garden's tag and tarp are its prediction, and its reading hang
     == [none, 90_000, none]
   expect tarp_of(row, subject)?.at(row.gardens[1].spot) == 1000
 }
+
+test "whatever is shown, the tarp passes through each tag and stays on its scale" {
+  date = march(each(1..=5))
+  subject = each(Subject.one_day(date), Subject.month_through(date))
+  full = scale_of(row.gardens, subject, 0, :inches).full()
+  hung = tarp_of(row, subject)
+  for pin in pins_of(row.gardens, subject, :inches) {
+    tag = pin.tag else continue
+    expect hung?.at(pin.spot) == tag.depth and tag.depth <= full
+  }
+}
