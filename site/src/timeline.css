@@ -55,5 +55,8 @@ i { flex: 1 }
 @media (width < 40rem) {
   .timeline { flex-direction: column-reverse; align-items: stretch; gap: 0.5rem }
   .controls { grid-template-columns: 1fr 1fr; gap: 1rem; width: auto }
+}
+
+@container (width < 34rem) {
   li:not(.milestone) .numeral { visibility: hidden }
 }

@@ -94,7 +94,8 @@ pub fn labels_for(
     // A tag only appears as the cloth arrives, so that it's never seen on the wrong sag.
     still_to_go = (sheet.level_at(pin.spot) - measure.level(tag.depth)).abs()
     opacity = max(1.0 - still_to_go * 12.0, 0.0)
-    Label { text, at: sheet.point_over(pin.spot, eye), style, opacity }
+    is_below = pin.loose is some(reading) and reading.depth <= tag.depth
+    Label { text, at: sheet.point_over(pin.spot, eye), style, opacity, is_below }
   })
 
   loose = pins.filter_map(pin => {
