@@ -40,6 +40,9 @@ pub fn hooks_without(gardens: [Garden], position: Size, date: Date) -> List<Hook
 // Where the tarp settles over a garden once its own gauge is unhooked.
 pub fn predict(gardens: [Garden], position: Size, date: Date) -> Prediction? {
   require position < gardens.size
+  spec others = hooks_without(gardens, position, date)
+  claim (result is none) == (others.size < fewest_witnesses)
+  claim if result is some(predicted) { is_fair(predicted, others, gardens[position].spot) }
 
   predict_from(hooks_without(gardens, position, date), gardens[position].spot)
 }

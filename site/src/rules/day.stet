@@ -3,7 +3,7 @@ import time { Date }
 import ./garden { Garden }
 import ./neighborhood { Neighborhood, most_gardens, stand_apart }
 import ./spot { Spot }
-import ./tarp { Hook, Tarp, are_apart }
+import ./tarp { Hook, Tarp, are_apart, sag_at }
 
 // A garden has a hook just if its gauge was read, so a blank pulls the tarp neither up nor down.
 pub fn hooks_on(gardens: [Garden], date: Date) -> List<Hook> {
@@ -31,6 +31,11 @@ pub fn tarp_on(neighborhood: Neighborhood, date: Date) -> Tarp? {
 
   // A day that nobody read has no tarp, and isn't shown as a dry one.
   claim (result is none) == (every garden in gardens { garden.amount_on(date) is none })
+
+  // Only the day's hooks shape it, so a blank has no say here either.
+  claim if result is some(tarp) {
+    every spot: Spot { sag_at(hooks_on(gardens, date), spot) == tarp.at(spot) }
+  }
 
   // The tarp matches every reading at its gauge.
   claim if result is some(tarp) {

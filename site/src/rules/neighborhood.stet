@@ -112,6 +112,12 @@ pub fn Neighborhood.record(edit self, id: Int, date: Date, amount: Amount?) {
     }
   }
 
+  claim every position, garden in @gardens {
+    every other: Date {
+      other == date or garden.amount_on(other) == (old @gardens[position]).amount_on(other)
+    }
+  }
+
   @gardens[@position_of(id) else return].record(date, amount)
 }
 
