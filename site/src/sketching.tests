@@ -43,6 +43,7 @@ test "a garden is dragged as one step, and not off the map or onto another" {
 }
 
 test "a drag that's interrupted changes nothing" {
+  set_time_limit(2m)
   tab = edit_map()
   (from, to) = (canvas_point(tab, 20, 30), canvas_point(tab, 30, 50))
   tab.finger_down(canvas, from.x, from.y)

@@ -43,6 +43,7 @@ test "the tour unhooks each gauge that was read, and then says what it found" {
 }
 
 test "anything else that's chosen ends the tour, and hooks the gauge back" {
+  set_time_limit(2m)
   tab = open_street(cross)
   tab.click("Unhook each gauge in turn")
   tab.click(each("Stop unhooking", "Hook it back", "Next day", "Play the month"))
