@@ -21,7 +21,7 @@ data Row is fields.Fields {
 live rows = store.gardens.map(garden => row_of(garden))
 
 fn row_of(garden: Garden) -> Row {
-  total = totals.total_of(store.gardens, garden, viewing.days_on_record)
+  total = totals.total_of(store.gardens, garden, viewing.days_to_date)
   habit = viewing.month_habits.first_where(habit => habit.garden_id == garden.id)
   Row {
     id: garden.id,
@@ -64,7 +64,7 @@ pub view MonthTable() {
             <Strip garden={garden}/>
           }
           "total" => <b>{row.total_text}</b>
-          "days_read" => "{row.days_read} of {viewing.days_on_record.size}"
+          "days_read" => "{row.days_read} of {viewing.days_to_date.size}"
           else => <span class.leans={row.leans}>
             {row.percent.map(it => "{it}%") else "Too soon"}
           </span>

@@ -1,5 +1,7 @@
-import test_tabs { BrowserTab, css }
-import ./helpers { open_street }
+import clock { FakeClock }
+import test_tabs { BrowserTab, css, wait }
+import time
+import ./helpers { open_street, tags }
 
 with test_tabs
 
@@ -29,4 +31,28 @@ test "a day's bar leads to its reading" {
   expect tab.attribute(css("[title='Mar 2: 10.0 mm'] i"), "style") == "height: 50%;"
   tab.click(css("[title='Mar 2: 20.0 mm']"))
   expect tab.is_focused("Garden 3") and tab.value("Garden 3") == "20"
+}
+
+const two_days = [(20, 30, "6 7"), (40, 30, "4 5"), (60, 30, "2 3")]
+
+fn clock_at(moment: Str) -> FakeClock {
+  FakeClock { ms: (time.parse(moment) else panic("that's a moment")).ms() }
+}
+
+test "a month that's over owns up to its unread last days, as its tarp does"
+    with Clock = clock_at("2027-04-15T09:00:00Z") {
+  tab = open_street(two_days)
+  tab.click("Previous month")
+  expect table_rows(tab)[0] == "Garden 1 13.0+ mm 2 of 31 Too soon"
+  tab.click("Month so far")
+  tab.type("Day of the month", "31")
+  expect tags(tab) == "1: 13.0+, 2: 9.0+, 3: 5.0+"
+}
+
+test "this month's totals run to today, even if the page was opened yesterday"
+    with Clock = clock_at("2027-03-02T23:50:00Z") {
+  tab = open_street(two_days)
+  expect table_rows(tab)[0] == "Garden 1 13.0 mm 2 of 2 Too soon"
+  wait(11m)
+  expect table_rows(tab)[0] == "Garden 1 13.0+ mm 2 of 3 Too soon"
 }

@@ -26,6 +26,7 @@ pub table Pane | label: Str {
 
 pub var pane = Pane.readings
 pub var date = opening_day()
+var current_day = today()
 pub var span = Span.one_day
 pub var selected: Int? = none
 var unhooked_id: Int? = none
@@ -56,6 +57,7 @@ pub live scale = scene.scale_of(store.gardens, @subject, @wettest_trusted, @unit
 // These follow the month and not the day, so they aren't worked out again as it plays.
 live first_of_month = @date.with_day(1)
 pub live days_on_record = totals.month_on_record(store.gardens, @first_of_month)
+pub live days_to_date = totals.month_to_date(store.gardens, @first_of_month, @current_day)
 pub live month_checks = checks.check_all(store.gardens, @days_on_record)
 
 pub live month_habits =
@@ -66,6 +68,14 @@ pub live days = overview.overview_of(store.gardens, @month_checks, @first_of_mon
 
 pub fn today() -> Date {
   locale.local_date(Clock.now()) else panic("the clock is past year 9999")
+}
+
+// The page may be left open for days, and a computer that sleeps would put off one long timer.
+task follow_the_calendar {
+  loop {
+    await sleep(1m)
+    @current_day = today()
+  }
 }
 
 fn opening_day() -> Date {

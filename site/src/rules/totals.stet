@@ -12,18 +12,63 @@ import ./tarp { Hook, Tarp, are_apart, sag_at }
 
 pub type Days = List<Date> where it.size <= 31
 
+pub spec fn share_a_month(one: Date, other: Date) -> Bool {
+  one.year == other.year and one.month == other.month
+}
+
+// The days count up from the 1st of a date's month, so none is skipped and none comes twice.
+spec fn run_from_the_first(days: [Date], date: Date) -> Bool {
+  every i, day in days { share_a_month(day, date) and day.day == i + 1 }
+}
+
 // The first of a date's month, and each day after it up to that date.
-pub fn month_through(date: Date) -> Days { List.filled_by(date.day, i => date.with_day(i + 1)) }
+pub fn month_through(date: Date) -> Days {
+  claim run_from_the_first(result, date)
+  claim every day: Date {
+    result.has(day) == (share_a_month(day, date) and day <= date)
+  }
 
-pub fn whole_month(date: Date) -> Days { month_through(date.year_month().last_day()) }
+  List.filled_by(date.day, i => date.with_day(i + 1))
+}
 
-// A month as far as its last reading, which is no days at all if it has none.
+pub fn whole_month(date: Date) -> Days {
+  claim run_from_the_first(result, date)
+  claim every day: Date { result.has(day) == share_a_month(day, date) }
+
+  month_through(date.year_month().last_day())
+}
+
+// A month as far as its last reading, which is no days at all if it has none. These are the days to
+// play and to check. A total of them would pass off the unread days that follow as dry.
 pub fn month_on_record(gardens: [Garden], date: Date) -> Days {
+  claim run_from_the_first(result, date)
+  claim every day: Date {
+    if share_a_month(day, date) and was_read(gardens, day) { result.has(day) }
+  }
+
+  claim if result.last() is some(last) { was_read(gardens, last) }
+
   last = whole_month(date).last_where(day => was_read(gardens, day)) else return []
   month_through(last)
 }
 
+// The days that a month's total covers: all that have come, whether or not anyone read a gauge. If
+// there are readings for later days, as when the clock is slow, it runs on to the last of those.
+pub fn month_to_date(gardens: [Garden], date: Date, today: Date) -> Days {
+  claim run_from_the_first(result, date)
+  claim every day: Date {
+    if share_a_month(day, date) and (day <= today or was_read(gardens, day)) { result.has(day) }
+  }
+
+  claim if result.last() is some(last) { last <= today or was_read(gardens, last) }
+
+  last = whole_month(date).last_where(day => day <= today or was_read(gardens, day)) else return []
+  month_through(last)
+}
+
 pub fn was_read(gardens: [Garden], date: Date) -> Bool {
+  claim result == (any garden in gardens { garden.readings.has(date) })
+
   gardens.any(garden => garden.amount_on(date) is not none)
 }
 

@@ -27,3 +27,14 @@ test "a month has its own days, and its record ends at the last reading" {
   expect month_on_record(row.gardens, march(20)) == [march(1), march(2), march(3), march(4)]
   expect month_on_record(row.gardens, leap_day).is_empty()
 }
+
+test "a month's total runs to today, or to a later reading, and never into another month" {
+  new_year = Date.of(2028, 1, 1) else panic("that's a date")
+  last_december = Date.of(2026, 12, 31) else panic("that's a date")
+  expect month_to_date(row.gardens, march(1), march(9)) == march(1).through(march(9))
+  expect month_to_date(row.gardens, march(20), march(2)) == march(1).through(march(4))
+  expect month_to_date(row.gardens, march(1), last_december) == march(1).through(march(4))
+  expect month_to_date(row.gardens, march(1), new_year) == march(1).through(march(31))
+  expect month_to_date([], march(1), new_year) == march(1).through(march(31))
+  expect month_to_date(row.gardens, new_year, march(9)).is_empty()
+}
