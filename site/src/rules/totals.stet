@@ -4,7 +4,7 @@
 // with what that day's tarp shows at the garden, and the total says how many were.
 import time { Date }
 import ./amount { Amount, Depth, Unit }
-import ./day { hooks_on }
+import ./day { hooks_on, tarp_on }
 import ./garden { Garden }
 import ./neighborhood { Neighborhood, stand_apart }
 import ./spot { Spot }
@@ -76,6 +76,11 @@ pub fn was_read(gardens: [Garden], date: Date) -> Bool {
 pub fn rain_on(gardens: [Garden], garden: Garden, date: Date) -> Amount? {
   claim if garden.amount_on(date) is some(amount) { result == amount }
 
+  // A day that nobody read is unknown, and not 0.
+  claim (result is none) == (garden.amount_on(date) is none and not was_read(gardens, date))
+
+  claim if garden.amount_on(date) is none { result == sag_at(hooks_on(gardens, date), garden.spot) }
+
   // A blank gets no less than the driest gauge that was read, and no more than the wettest.
   claim if garden.amount_on(date) is none and was_read(gardens, date) {
     result is some(filled)
@@ -88,11 +93,21 @@ pub fn rain_on(gardens: [Garden], garden: Garden, date: Date) -> Amount? {
   filled
 }
 
+// What goes into a total for a day, whether it's read or filled, is what that day's tarp shows at
+// the garden. With no tarp, nothing does.
+pub proof fn a_total_takes_what_the_tarp_shows(place: Neighborhood, garden: Garden, date: Date) {
+  require place.gardens.has(garden)
+  claim rain_on(place.gardens, garden, date) == tarp_on(place, date)?.at(garden.spot)
+}
+
 // Nothing is known of a day that nobody read, so a total that has any is only a lower limit.
 pub data Total { depth: Depth, days_read: Int, days_filled: Int, days_unknown: Int }
 
 // A "≈" says that blanks were filled, and a "+" that there may have been more on unknown days.
 pub fn Total.text(self, unit: Unit) -> Text {
+  claim result.starts_with("≈") == (@days_filled > 0)
+  claim result.ends_with("+") == (@days_unknown > 0)
+
   about = if @days_filled > 0 { "≈" } else { "" }
   or_more = if @days_unknown > 0 { "+" } else { "" }
   "{about}{unit.number(@depth)}{or_more}"
@@ -108,10 +123,24 @@ pub fn total_of(gardens: [Garden], garden: Garden, days: Days) -> Total? {
         == days.count(date => garden.amount_on(date) is none)
   }
 
+  // Each day is counted once: as read here, as filled from the neighbors, or as read by nobody.
+  claim if result is some(total) {
+    total.days_read == days.count(date => garden.readings.has(date))
+      and total.days_filled
+        == days.count(date => not garden.readings.has(date) and was_read(gardens, date))
+      and total.days_unknown
+        == days.count(date => not garden.readings.has(date) and not was_read(gardens, date))
+      and total.days_read + total.days_filled + total.days_unknown == days.size
+  }
+
   days_read = days.count(date => garden.amount_on(date) is not none)
   if days_read == 0 { return none }
   var depth = 0, days_unknown = 0
-  for date in days {
+  for done, date in days {
+    invariant done - days_unknown
+      == days[..done].count(day => garden.readings.has(day))
+        + days[..done].count(day => not garden.readings.has(day) and was_read(gardens, day))
+
     match rain_on(gardens, garden, date) {
       some(amount) => depth += amount
       none => days_unknown += 1
@@ -119,6 +148,31 @@ pub fn total_of(gardens: [Garden], garden: Garden, days: Days) -> Total? {
   }
 
   Total { depth, days_read, days_filled: days.size - days_read - days_unknown, days_unknown }
+}
+
+// A month's total never looks complete if the garden has a blank on a day that has come. It has a
+// "≈" if a neighbor read that day, and a "+" if nobody did.
+pub proof fn no_blank_passes_as_dry(
+  gardens: [Garden],
+  garden: Garden,
+  blank: Date,
+  today: Date,
+  unit: Unit,
+) {
+  require garden.amount_on(blank) is none and blank <= today
+
+  spec days = month_to_date(gardens, blank.with_day(1), today)
+  claim if total_of(gardens, garden, days) is some(total) {
+    if was_read(gardens, blank) {
+      total.text(unit).starts_with("≈")
+    } else {
+      total.text(unit).ends_with("+")
+    }
+  }
+
+  prove days.has(blank)
+  count_range(days, date => not garden.readings.has(date) and was_read(gardens, date))
+  count_range(days, date => not garden.readings.has(date) and not was_read(gardens, date))
 }
 
 pub fn hooks_over(gardens: [Garden], days: Days) -> List<Hook> {

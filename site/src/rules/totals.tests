@@ -38,3 +38,10 @@ test "a month's total runs to today, or to a later reading, and never into anoth
   expect month_to_date([], march(1), new_year) == march(1).through(march(31))
   expect month_to_date(row.gardens, new_year, march(9)).is_empty()
 }
+
+test "a blank is filled with the tarp over its own garden, and not with the day's average" {
+  // These are the hooks in tarp.tests, where the sag at 30, 30 is worked out by hand.
+  uneven = street([(20, 30, "2 -"), (30, 30, "- -"), (60, 30, "10 -")]).gardens
+  expect rain_on(uneven, uneven[1], march(1)) == 2265
+  expect rain_on(uneven, uneven[1], march(2)) is none
+}
