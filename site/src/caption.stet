@@ -3,7 +3,6 @@ import locale
 import ./picture/scene { Pin }
 import ./rules/amount { Unit }
 import ./rules/checks { Check, Verdict }
-import ./rules/totals
 import ./store
 import ./viewing
 
@@ -18,11 +17,8 @@ live summary = match viewing.span {
   _ if store.gardens.is_empty() => "There are no gardens on the map yet."
   _ if viewing.unhooked is some(check) => describe_check(check, viewing.unit)
   :one_day => describe_day(viewing.pins, viewing.unit)
-  :month => describe_totals(viewing.pins, viewing.unit, @unknown_days)
+  :month => describe_totals(viewing.pins, viewing.unit, viewing.unknown_days)
 }
-
-live unknown_days =
-  totals.month_through(viewing.date).count(day => not totals.was_read(store.gardens, day))
 
 fn describe_day(pins: [Pin], unit: Unit) -> Text {
   range =
@@ -33,7 +29,9 @@ fn describe_day(pins: [Pin], unit: Unit) -> Text {
 fn describe_totals(pins: [Pin], unit: Unit, unknown: Int) -> Text {
   range = describe_range(pins, unit) else return "No gauge was read on these days."
   if unknown == 0 { return range }
-  "{range} Nobody read on {unknown.with_noun("day", "days")}, so there may have been more."
+  is_dry = pins.all(pin => pin.tag is none or pin.tag?.depth == 0)
+  known = if is_dry { "Dry on the days that were read." } else { range }
+  "{known} Nobody read on {unknown.with_noun("day", "days")}, so there may have been more."
 }
 
 fn describe_check(check: Check, unit: Unit) -> Text {

@@ -23,6 +23,17 @@ test "pointing between the gardens says how much fell there" {
   expect not tab.has_text(css(".readout"), "About")
 }
 
+test "a total between the gardens is marked too, once it takes in a day that nobody read" {
+  tab = open_street(pair)
+  tab.click("Look from above")
+  tab.click("Month so far")
+  point_on_map(tab, 40, 10)
+  expect tab.texts(css(".readout")) == ["About 20.0 mm here"]
+  tab.click("Next day")
+  point_on_map(tab, 40, 10)
+  expect tab.texts(css(".readout")) == ["About 20.0+ mm here"]
+}
+
 test "clicking a gauge picks out its row" {
   tab = open_street(pair)
   tab.click("Look from above")

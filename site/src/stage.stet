@@ -119,7 +119,8 @@ view Prompt() {
 view Readout() {
   <p class="readout" class.probing={pointing.probe is not none}>
     if pointing.probe is some((_, sag)) {
-      "About {viewing.unit.show(sag)} here"
+      or_more = if viewing.unknown_days > 0 { "+" } else { "" }
+      "About {viewing.unit.number(sag)}{or_more} {viewing.unit.symbol} here"
     } else if viewing.hung is not none {
       if viewing.is_overhead {
         "Point anywhere for its rain"

@@ -29,6 +29,16 @@ test "the month so far fills in blanks, and says when days are missing" {
     == "14.0 to 26.0 mm, wettest at Garden 3. Nobody read on 1 day, so there may have been more."
 }
 
+test "the month so far is only called dry if every day of it was read" {
+  tab = open_street([(20, 30, "0 0"), (40, 30, "0 0"), (60, 30, "")])
+  tab.click("Month so far")
+  tab.type("Day of the month", "2")
+  expect summary(tab) == "Dry."
+  tab.type("Day of the month", "31")
+  expect summary(tab)
+    == "Dry on the days that were read. Nobody read on 29 days, so there may have been more."
+}
+
 test "playing starts from the 1st, and stops at the last reading" {
   tab = open_street(row)
   tab.type("Day of the month", "20")

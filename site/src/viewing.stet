@@ -54,6 +54,12 @@ pub live hung = scene.tarp_of(store.book.neighborhood, @subject)
 pub live pins = scene.pins_of(store.gardens, @subject, @unit)
 pub live scale = scene.scale_of(store.gardens, @subject, @wettest_trusted, @unit)
 
+// How many of the days that the tarp covers were read by nobody.
+pub live unknown_days = match @subject {
+  :month_through(last) => totals.count_unread(store.gardens, totals.month_through(last))
+  else => 0
+}
+
 // These follow the month and not the day, so they aren't worked out again as it plays.
 live first_of_month = @date.with_day(1)
 pub live days_on_record = totals.month_on_record(store.gardens, @first_of_month)

@@ -72,6 +72,12 @@ pub fn was_read(gardens: [Garden], date: Date) -> Bool {
   gardens.any(garden => garden.amount_on(date) is not none)
 }
 
+pub fn count_unread(gardens: [Garden], days: Days) -> Int {
+  claim (result == 0) == (every date in days { was_read(gardens, date) })
+
+  days.count(date => not was_read(gardens, date))
+}
+
 // The garden's reading, or else what its neighbors suggest. It's none if nobody read a gauge.
 pub fn rain_on(gardens: [Garden], garden: Garden, date: Date) -> Amount? {
   claim if garden.amount_on(date) is some(amount) { result == amount }
