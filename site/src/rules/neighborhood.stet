@@ -25,6 +25,21 @@ pub spec fn stand_apart(gardens: [Garden]) -> Bool {
   }
 }
 
+// The lists have the same gardens in the same order, and each garden has the same readings.
+pub spec fn have_same_readings(now: [Garden], before: [Garden]) -> Bool {
+  now.size == before.size and every position, garden in now {
+    garden.id == before[position].id and identical(garden.readings, before[position].readings)
+  }
+}
+
+// The lists have the same gardens in the same order, with the same names and spots.
+pub spec fn have_same_map(now: [Garden], before: [Garden]) -> Bool {
+  now.size == before.size and every position, garden in now {
+    was = before[position]
+    garden.id == was.id and garden.name == was.name and garden.spot == was.spot
+  }
+}
+
 pub type Neighborhood { pub readonly gardens: List<Garden> = [] }
   claim @gardens.size <= most_gardens
   // allow(slow-guard): the claim above keeps the list short.
@@ -57,6 +72,16 @@ pub fn Neighborhood.add_garden(edit self, spot: Spot) -> Int {
   claim fails == (old @gardens.size == most_gardens or (old @gardens).any(it => it.spot == spot))
   claim if fails { identical(self, old self) }
 
+  // The new garden starts with every day blank, and the others are as they were.
+  claim if succeeds {
+    @gardens.size == old @gardens.size + 1
+      and identical(@gardens[..old @gardens.size], old @gardens[..])
+      and @gardens.last() is some(added)
+      and added.id == result
+      and added.spot == spot
+      and added.readings.is_empty()
+  }
+
   if @gardens.size == most_gardens { fail Refusal.full }
   if @gardens.any(garden => garden.spot == spot) { fail Refusal.spot_taken }
   id = (@gardens.map(garden => garden.id).max() else 0) + 1
@@ -79,7 +104,15 @@ pub fn Neighborhood.emptiest_spot(self) -> Spot {
 }
 
 pub fn Neighborhood.move_garden(edit self, id: Int, spot: Spot) {
+  claim fails
+    == ((old @gardens).any(it => it.id == id)
+      and (old @gardens).any(it => it.id != id and it.spot == spot))
   claim if fails { identical(self, old self) }
+  claim have_same_readings(@gardens, old @gardens)
+  claim every position, garden in @gardens {
+    was = old @gardens[position]
+    identical(garden, if succeeds and was.id == id { Garden { ..was, spot } } else { was })
+  }
 
   position = @position_of(id) else return
   for other, garden in @gardens {
@@ -90,6 +123,17 @@ pub fn Neighborhood.move_garden(edit self, id: Int, spot: Spot) {
 }
 
 pub fn Neighborhood.rename_garden(edit self, id: Int, typed: Str) {
+  claim if fails { identical(self, old self) }
+  claim have_same_readings(@gardens, old @gardens)
+  claim every position, garden in @gardens {
+    was = old @gardens[position]
+    if succeeds and was.id == id {
+      garden.name == unicode.trim(typed) and garden.spot == was.spot
+    } else {
+      identical(garden, was)
+    }
+  }
+
   position = @position_of(id) else return
   name = unicode.trim(typed)
   if name.is_empty() { fail Refusal.name_blank }
@@ -99,11 +143,13 @@ pub fn Neighborhood.rename_garden(edit self, id: Int, typed: Str) {
 }
 
 pub fn Neighborhood.remove_garden(edit self, id: Int) {
+  claim identical(@gardens, (old @gardens).filter(garden => garden.id != id))
+
   _ = @gardens.remove(@position_of(id) else return)
 }
 
 pub fn Neighborhood.record(edit self, id: Int, date: Date, amount: Amount?) {
-  claim @gardens.size == old @gardens.size
+  claim have_same_map(@gardens, old @gardens)
   claim every position, garden in @gardens {
     if garden.id == id {
       garden.amount_on(date) == amount
@@ -122,5 +168,19 @@ pub fn Neighborhood.record(edit self, id: Int, date: Date, amount: Amount?) {
 }
 
 pub fn Neighborhood.set_confirmed(edit self, id: Int, date: Date, is_confirmed: Bool) {
+  claim have_same_map(@gardens, old @gardens)
+
+  // No amount changes and no blank is filled. Only that one reading gains or loses its
+  // confirmation.
+  claim every position, garden in @gardens {
+    was = old @gardens[position]
+    every day: Date {
+      is_meant = was.id == id and day == date and was.readings.has(day)
+      garden.amount_on(day) == was.amount_on(day)
+        and garden.is_confirmed_on(day)
+          == if is_meant { is_confirmed } else { was.is_confirmed_on(day) }
+    }
+  }
+
   @gardens[@position_of(id) else return].set_confirmed(date, is_confirmed)
 }

@@ -42,3 +42,16 @@ test "what's saved reads back, unless it has been edited to break a rule" {
   expect json.try_decode<Neighborhood>(saved.replace(`"x":20`, `"x":10`)) is none
   expect json.try_decode<Neighborhood>(saved.replace("7000", "-7000")) is none
 }
+
+test "readings stay with their gardens as others are moved, renamed, removed and added" {
+  var three = street([(10, 10, "1 -"), (20, 20, "2 0"), (30, 30, "- 3")])
+  three.move_garden(2, Spot { x: 5, y: 5 })
+  three.rename_garden(2, "Garden 9")
+  three.remove_garden(1)
+  _ = three.add_garden(Spot { x: 10, y: 10 })
+  expect three.gardens.map(it => (it.name[..], it.amount_on(march(1)), it.amount_on(march(2)))) == [
+    ("Garden 9", some(2000), some(0)),
+    ("Garden 3", none, some(3000)),
+    ("Garden 4", none, none),
+  ]
+}

@@ -1,6 +1,6 @@
 // All that the page saves about a neighborhood.
 import json { Json }
-import ./neighborhood { Neighborhood }
+import ./neighborhood { Neighborhood, have_same_readings }
 import ./sketch { Mark, Sketch }
 import ./spot { Spot }
 
@@ -13,6 +13,9 @@ pub type Stroke = move_garden(id: Int, to: Spot) | draw(Mark) | erase(List<Spot>
 
 // A garden stays where it was if its new spot has been taken.
 pub fn Notebook.apply(edit self, stroke: Stroke) {
+  claim have_same_readings(@neighborhood.gardens, old @neighborhood.gardens)
+  claim if stroke is not :move_garden(_, _) { identical(@neighborhood, old @neighborhood) }
+
   match stroke {
     :move_garden(id, to) => @neighborhood.move_garden(id, to) catch _ { return }
     :draw(mark) => @sketch.add(mark)
