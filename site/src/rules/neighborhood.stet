@@ -160,7 +160,7 @@ pub fn Neighborhood.record(edit self, id: Int, date: Date, amount: Amount?) {
 
   claim every position, garden in @gardens {
     every other: Date {
-      other == date or garden.amount_on(other) == (old @gardens[position]).amount_on(other)
+      other == date or garden.readings.get(other) == (old @gardens[position]).readings.get(other)
     }
   }
 

@@ -1,9 +1,9 @@
 // Readings as a CSV file, with a row for each day and a column for each garden.
 import csv
 import time { Date }
-import ./amount { Unit }
+import ./amount { Amount, Unit }
 import ./garden { Garden }
-import ./neighborhood { Neighborhood }
+import ./neighborhood { Neighborhood, have_same_map }
 
 pub data SheetProblem { message: Text }
 
@@ -30,6 +30,26 @@ pub fn write(gardens: [Garden], unit: Unit) -> Text {
 pub data Merged { neighborhood: Neighborhood, added: Int, replaced: Int }
 
 pub fn merge(into: Neighborhood, text: Str) -> Merged fails SheetProblem {
+  claim if succeeds { have_same_map(result.neighborhood.gardens, into.gardens) }
+
+  // Whatever the file holds, no reading is erased.
+  claim if succeeds {
+    every position, garden in result.neighborhood.gardens {
+      every date: Date {
+        if into.gardens[position].readings.has(date) { garden.readings.has(date) }
+      }
+    }
+  }
+
+  // Whatever changes was written in the file, for that garden and day. So an empty cell leaves a
+  // blank as a blank, and a reading as it was.
+  claim if succeeds
+      and csv.rows(text, csv.guess_separator(text)) returns rows
+      and unit_of(rows[0]) returns unit
+      and garden_ids(into, rows[0][1..]) returns ids {
+    changes_come_from(rows[1..], ids, unit, result.neighborhood.gardens, into.gardens)
+  }
+
   rows = csv.rows(text, csv.guess_separator(text)) catch problem {
     fail SheetProblem { message: "That isn't a CSV file: {problem}" }
   }
@@ -37,12 +57,50 @@ pub fn merge(into: Neighborhood, text: Str) -> Merged fails SheetProblem {
   headings = rows.first() else fail SheetProblem { message: "That file is empty." }
   unit = unit_of(headings)
   ids = garden_ids(into, headings[1..])
+  merge_rows(into, rows[1..], ids, unit)
+}
+
+// The row is for this date, and has this amount written in the column of the garden with this id.
+spec fn gives(row: [Text], ids: [Int], unit: Unit, id: Int, date: Date, amount: Amount) -> Bool {
+  any column in 1..min(row.size, ids.size + 1) {
+    Date.parse(row[0].trim()) == date
+      and ids[column - 1] == id
+      and not row[column].is_blank()
+      and unit.parse(row[column]) returns written
+      and written == amount
+  }
+}
+
+spec fn changes_come_from(
+  rows: [List<Text>],
+  ids: [Int],
+  unit: Unit,
+  now: [Garden],
+  before: [Garden],
+) -> Bool {
+  have_same_map(now, before) and every position, garden in now {
+    every date: Date {
+      garden.readings.get(date) == before[position].readings.get(date)
+        or (garden.amount_on(date) is some(amount)
+          and any row in rows { gives(row, ids, unit, garden.id, date, amount) })
+    }
+  }
+}
+
+fn merge_rows(into: Neighborhood, rows: [List<Text>], ids: [Int], unit: Unit) -> Merged
+    fails SheetProblem {
+  claim if succeeds {
+    changes_come_from(rows, ids, unit, result.neighborhood.gardens, into.gardens)
+  }
 
   var merged = Merged { neighborhood: into, added: 0, replaced: 0 }
   for index, row in rows {
-    if index == 0 or row.all(cell => cell.is_blank()) { continue }
+    invariant changes_come_from(rows, ids, unit, merged.neighborhood.gardens, into.gardens)
+
+    if row.all(cell => cell.is_blank()) { continue }
     merged.add_row(row, ids, unit) catch problem {
-      fail SheetProblem { message: "Row {index + 1}: {problem.message}" }
+      // People count from 1, and the headings are a row too.
+      fail SheetProblem { message: "Row {index + 2}: {problem.message}" }
     }
   }
 
@@ -58,6 +116,12 @@ fn unit_of(headings: [Text]) -> Unit fails SheetProblem {
 }
 
 fn garden_ids(place: Neighborhood, names: [Text]) -> List<Int> fails SheetProblem {
+  claim if succeeds {
+    result.size == names.size and every column, id in result {
+      place.garden_named(csv.unescape_formula(names[column].trim()))?.id == id
+    }
+  }
+
   var ids = List<Int>()
   for heading in names {
     name = csv.unescape_formula(heading.trim())
@@ -73,6 +137,8 @@ fn garden_ids(place: Neighborhood, names: [Text]) -> List<Int> fails SheetProble
 }
 
 fn Merged.add_row(edit self, row: [Text], ids: [Int], unit: Unit) fails SheetProblem {
+  claim changes_come_from([row], ids, unit, @neighborhood.gardens, old @neighborhood.gardens)
+
   // A decimal comma with no quotes round it would shift every later reading to the wrong garden.
   if row.size > ids.size + 1 {
     fail SheetProblem { message: "there are more cells than columns." }
@@ -82,6 +148,8 @@ fn Merged.add_row(edit self, row: [Text], ids: [Int], unit: Unit) fails SheetPro
     else fail SheetProblem { message: "write the date as 2027-03-01." }
 
   for column, cell in row[1..] {
+    invariant changes_come_from([row], ids, unit, @neighborhood.gardens, old @neighborhood.gardens)
+
     written = unit.parse(cell) catch mistake {
       fail SheetProblem { message: "“{cell}”. {mistake.advice}" }
     }
