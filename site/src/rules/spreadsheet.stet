@@ -18,11 +18,19 @@ pub fn write(gardens: [Garden], unit: Unit) -> Text {
   var dates = List<Date>()
   for date in Set.of(gardens.flat_map(garden => garden.readings.keys())) { dates.push(date) }
   for date in dates.sorted() {
-    cells = gardens.map(garden => garden.amount_on(date).map(it => unit.in_full(it)) else "")
-    sheet.write_row(["{date}"] + cells)
+    sheet.write_row(["{date}"] + gardens.map(garden => cell_for(garden, date, unit)))
   }
 
   sheet.take_text()
+}
+
+fn cell_for(garden: Garden, date: Date, unit: Unit) -> Text {
+  claim match garden.amount_on(date) {
+    some(amount) => result == unit.in_full(amount)
+    none => result.is_empty()
+  }
+
+  garden.amount_on(date).map(amount => unit.in_full(amount)) else ""
 }
 
 // The readings in the file take the place of any that differ. An empty cell erases nothing, so each
@@ -42,12 +50,13 @@ pub fn merge(into: Neighborhood, text: Str) -> Merged fails SheetProblem {
   }
 
   // Whatever changes was written in the file, for that garden and day. So an empty cell leaves a
-  // blank as a blank, and a reading as it was.
+  // blank as a blank, and a reading as it was. And what's written is taken in.
   claim if succeeds
       and csv.rows(text, csv.guess_separator(text)) returns rows
       and unit_of(rows[0]) returns unit
       and garden_ids(into, rows[0][1..]) returns ids {
     changes_come_from(rows[1..], ids, unit, result.neighborhood.gardens, into.gardens)
+      and are_taken_in(rows[1..], ids, unit, result.neighborhood.gardens)
   }
 
   rows = csv.rows(text, csv.guess_separator(text)) catch problem {
@@ -87,15 +96,49 @@ spec fn changes_come_from(
   }
 }
 
+// If a row gives an amount for a garden and a day, the garden has it, to the file's three places.
+// Where several rows do, it has one of theirs.
+spec fn are_taken_in(rows: [List<Text>], ids: [Int], unit: Unit, gardens: [Garden]) -> Bool {
+  every garden in gardens {
+    every row in rows {
+      every date: Date {
+        every amount: Amount {
+          if gives(row, ids, unit, garden.id, date, amount) {
+            agrees_with_a_row(rows, ids, unit, garden, date)
+          }
+        }
+      }
+    }
+  }
+}
+
+spec fn agrees_with_a_row(
+  rows: [List<Text>],
+  ids: [Int],
+  unit: Unit,
+  garden: Garden,
+  date: Date,
+) -> Bool {
+  garden.amount_on(date) is some(kept) and any row in rows {
+    any amount: Amount {
+      gives(row, ids, unit, garden.id, date, amount)
+        and (kept == amount or unit.in_full(kept) == unit.in_full(amount))
+    }
+  }
+}
+
 fn merge_rows(into: Neighborhood, rows: [List<Text>], ids: [Int], unit: Unit) -> Merged
     fails SheetProblem {
   claim if succeeds {
     changes_come_from(rows, ids, unit, result.neighborhood.gardens, into.gardens)
   }
 
+  claim if succeeds { are_taken_in(rows, ids, unit, result.neighborhood.gardens) }
+
   var merged = Merged { neighborhood: into, added: 0, replaced: 0 }
   for index, row in rows {
     invariant changes_come_from(rows, ids, unit, merged.neighborhood.gardens, into.gardens)
+    invariant are_taken_in(rows[..index], ids, unit, merged.neighborhood.gardens)
 
     if row.all(cell => cell.is_blank()) { continue }
     merged.add_row(row, ids, unit) catch problem {
@@ -138,6 +181,7 @@ fn garden_ids(place: Neighborhood, names: [Text]) -> List<Int> fails SheetProble
 
 fn Merged.add_row(edit self, row: [Text], ids: [Int], unit: Unit) fails SheetProblem {
   claim changes_come_from([row], ids, unit, @neighborhood.gardens, old @neighborhood.gardens)
+  claim if succeeds { are_taken_in([row], ids, unit, @neighborhood.gardens) }
 
   // A decimal comma with no quotes round it would shift every later reading to the wrong garden.
   if row.size > ids.size + 1 {
@@ -149,6 +193,13 @@ fn Merged.add_row(edit self, row: [Text], ids: [Int], unit: Unit) fails SheetPro
 
   for column, cell in row[1..] {
     invariant changes_come_from([row], ids, unit, @neighborhood.gardens, old @neighborhood.gardens)
+    invariant every garden in @neighborhood.gardens {
+      every done in 0..column {
+        if ids[done] == garden.id and not row[done + 1].is_blank() {
+          agrees_with_a_row([row], ids, unit, garden, date)
+        }
+      }
+    }
 
     written = unit.parse(cell) catch mistake {
       fail SheetProblem { message: "“{cell}”. {mistake.advice}" }

@@ -1,4 +1,4 @@
-import ./helpers { street }
+import ./helpers { march, street }
 
 const pair = street([(10, 10, "5 - 0"), (20, 20, "- - 127")])
 const unread = street([(10, 10, ""), (20, 20, "")])
@@ -52,4 +52,76 @@ test "a file with a mistake is refused, and the mistake is named" {
 test "no text makes it panic" (text: Text) {
   _ = problem_with(text)
   _ = problem_with("Date (mm),Garden 1\n{text}")
+}
+
+// With so few days and amounts, a generated sheet often repeats a day or what's already known.
+table Cell | written: Str | amount: Amount? {
+  empty    | ""           | none
+  spaces   | "  "         | none
+  quoted   | "\"\""       | none
+  dry      | "0"          | 0
+  wet      | "5"          | 5000
+  wetter   | " 7.25"      | 7250
+}
+
+type Day = Int where 1 <= it <= 4
+data Line { day: Day, first: Cell, second: Cell, is_cut_short: Bool }
+
+test "merging a sheet agrees with writing down its filled cells one by one" (
+  lines: List<Line>,
+  is_swapped: Bool,
+  has_semicolons: Bool,
+) {
+  separator = if has_semicolons { ";" } else { "," }
+  ids = if is_swapped { [2, 1] } else { [1, 2] }
+  var text = ["Date (mm)", "Garden {ids[0]}", "Garden {ids[1]}"].join(separator)
+  var model = Merged { neighborhood: pair, added: 0, replaced: 0 }
+  for line in lines {
+    text.add("\n{march(line.day)}")
+    for column, cell in [line.first, line.second] {
+      if column == 1 and line.is_cut_short { break }
+      text.add("{separator}{cell.written}")
+      amount = cell.amount else continue
+      known = model.neighborhood.gardens[ids[column] - 1].amount_on(march(line.day))
+      if known is none { model.added += 1 } else if known != amount { model.replaced += 1 }
+      model.neighborhood.record(ids[column], march(line.day), amount)
+    }
+  }
+
+  expect merge(pair, text) == model
+}
+
+test "a sheet of empty cells leaves even a confirmation in place" {
+  var confirmed = copy pair
+  confirmed.set_confirmed(1, march(1), true)
+  expect merge(confirmed, "Date (mm),Garden 1,Garden 2\n2027-03-01,,\n2027-03-02, ,\n")
+    == Merged { neighborhood: confirmed, added: 0, replaced: 0 }
+}
+
+test "any readings are read back as they were written" (days: List<(Day, Amount?, Amount?)>) {
+  var filled = copy unread
+  for (day, first, second) in days {
+    filled.record(1, march(day), first)
+    filled.record(2, march(day), second)
+  }
+
+  expect merge(unread, write(filled.gardens, :millimeters)).neighborhood == filled
+  expect merge(filled, write(filled.gardens, :inches)).neighborhood == filled
+}
+
+// Whether the pair's sheet still reads back once a garden has this name, if it may have it.
+fn reads_back_with(name: Str) -> Bool {
+  var named = copy pair, empty = copy unread
+  named.rename_garden(1, name) catch _ { return true }
+  empty.rename_garden(1, name) catch _ { return true }
+  merged = merge(empty, write(named.gardens, :millimeters)) catch _ { return false }
+  merged.neighborhood == named
+}
+
+test "a sheet reads back whatever a garden is called" (name: Text) { expect reads_back_with(name) }
+
+test "a sheet reads back when a name has separators or quotes in it" {
+  expect reads_back_with(
+    each("a;b;c;d", "a\tb\tc\td", "a|b|c|d", `"Jo", Al`, "'=1", "'Tis", "-", "Date (in)")
+  )
 }
