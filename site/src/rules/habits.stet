@@ -36,7 +36,19 @@ fn usual_lean(wet: [Check]) -> Lean {
 
 // The second opinion has to agree, or a sheltered gauge would make the one next door look high.
 fn lean_of(check: Check) -> Lean {
+  // A reading that matches either prediction is never held against its gauge.
+  claim if result == :low {
+    check.amount < check.predicted.depth and check.amount < check.predicted.second_opinion
+  }
+
+  claim if result == :high {
+    check.amount > check.predicted.depth and check.amount > check.predicted.second_opinion
+  }
+
   (first, second) = (check.predicted.depth, check.predicted.second_opinion)
+
+  // 0 is 80% of 0, but a dry gauge isn't low if only the one next door had any rain.
+  if check.amount == min(first, second) { return :level }
   if 5 * check.amount <= 4 * min(first, second) { return :low }
   if 4 * check.amount >= 5 * max(first, second) { return :high }
   :level

@@ -24,3 +24,9 @@ test "blank days don't count toward a habit" {
   expect habit("10 - 10 10 10 10 1")?.percent == 100
   expect habit("5 - - 5 5 5 1") is none
 }
+
+test "a sprinkler next door doesn't make a gauge run low on days that were dry" {
+  (dry, watered) = ("0 0 0 0 0", "10 10 10 10 10")
+  row = street([(20, 30, dry), (24, 30, watered), (60, 10, dry), (60, 50, dry)])
+  expect habit_of(check_all(row.gardens, whole_month(march(1))), 1)?.lean == :level
+}
