@@ -83,6 +83,7 @@ fn estimate(witnesses: [Hook], spot: Spot) -> Prediction? {
 spec fn is_fair(predicted: Prediction, witnesses: [Hook], spot: Spot) -> Bool {
   sag_at(witnesses, spot) == predicted.depth
     and is_in_range(predicted.depth, witnesses)
+    and is_in_range(predicted.second_opinion, witnesses)
     and predicted.low + least_leeway <= predicted.depth <= predicted.high - least_leeway
     and if witnesses.all(hook => hook.depth == predicted.depth) {
       leeway = least_leeway + predicted.depth / 4
@@ -175,7 +176,8 @@ pub fn check(gardens: [Garden], position: Size, date: Date) -> Check? {
 // Every check that can be made on these days, in order of day and then of garden.
 pub fn check_all(gardens: [Garden], days: [Date]) -> List<Check> {
   claim every made in result {
-    any position in 0..gardens.size { check(gardens, position, made.date) == made }
+    days.has(made.date)
+      and any position in 0..gardens.size { check(gardens, position, made.date) == made }
   }
 
   claim every date in days {
@@ -184,12 +186,46 @@ pub fn check_all(gardens: [Garden], days: [Date]) -> List<Check> {
     }
   }
 
+  // No reading is checked twice, which would give it two says in a habit.
+  claim if are_distinct(days) and have_own_ids(gardens) { has_no_repeats(result) }
+
   var made = List<Check>()
-  for date in days {
+  for done, date in days {
+    invariant every one in made { days[..done].has(one.date) }
+    invariant if are_distinct(days) and have_own_ids(gardens) { has_no_repeats(made) }
+
     for position in 0..gardens.size {
+      invariant every one in made {
+        days[..done].has(one.date)
+          or (one.date == date
+            and any earlier in 0..position { gardens[earlier].id == one.garden_id })
+      }
+
+      invariant if are_distinct(days) and have_own_ids(gardens) { has_no_repeats(made) }
+
       if check(gardens, position, date) is some(one) { made.push(one) }
     }
   }
 
   made
+}
+
+spec fn has_no_repeats(made: [Check]) -> Bool {
+  every later in 0..made.size {
+    every earlier in 0..later {
+      made[earlier].date != made[later].date or made[earlier].garden_id != made[later].garden_id
+    }
+  }
+}
+
+spec fn are_distinct(days: [Date]) -> Bool {
+  every later in 0..days.size {
+    every earlier in 0..later { days[earlier] != days[later] }
+  }
+}
+
+spec fn have_own_ids(gardens: [Garden]) -> Bool {
+  every later in 0..gardens.size {
+    every earlier in 0..later { gardens[earlier].id != gardens[later].id }
+  }
 }
