@@ -43,6 +43,7 @@ pub fn predict(gardens: [Garden], position: Size, date: Date) -> Prediction? {
   spec others = hooks_without(gardens, position, date)
   claim (result is none) == (others.size < fewest_witnesses)
   claim if result is some(predicted) { is_fair(predicted, others, gardens[position].spot) }
+  claim if result is some(predicted) { doubts_the_nearest(predicted, others, gardens[position].spot) }
 
   predict_from(hooks_without(gardens, position, date), gardens[position].spot)
 }
@@ -50,6 +51,7 @@ pub fn predict(gardens: [Garden], position: Size, date: Date) -> Prediction? {
 fn predict_from(witnesses: [Hook], spot: Spot) -> Prediction? {
   claim (result is none) == (witnesses.size < fewest_witnesses)
   claim if result is some(predicted) { is_fair(predicted, witnesses, spot) }
+  claim if result is some(predicted) { doubts_the_nearest(predicted, witnesses, spot) }
 
   if witnesses.size < fewest_witnesses { return none }
   from_all = try estimate(witnesses, spot)
@@ -70,6 +72,14 @@ fn estimate(witnesses: [Hook], spot: Spot) -> Prediction? {
   claim (result is none) == witnesses.is_empty()
   claim if result is some(predicted) { is_fair(predicted, witnesses, spot) }
 
+  // The room is 2 mm, a quarter of the prediction, and twice the witnesses' average distance from it.
+  claim if result is some(predicted) {
+    distances = witnesses.map(it => Hook { spot: it.spot, depth: (it.depth - predicted.depth).abs() })
+    sag_at(distances, spot) is some(spread)
+      and predicted.high - predicted.depth == 2 * millimeter + predicted.depth / 4 + 2 * spread
+      and predicted.depth - predicted.low == predicted.high - predicted.depth
+  }
+
   depth = try sag_at(witnesses, spot)
 
   // Heavy rain varies more, and so does rain that the neighbors disagree on, as at a storm's edge.
@@ -89,6 +99,19 @@ spec fn is_fair(predicted: Prediction, witnesses: [Hook], spot: Spot) -> Bool {
       leeway = least_leeway + predicted.depth / 4
       predicted.low == predicted.depth - leeway and predicted.high == predicted.depth + leeway
     }
+}
+
+// The second opinion is made without a witness that's as near as any, and a reading is allowed just
+// if it's within the room that either opinion gives, or between the two.
+spec fn doubts_the_nearest(predicted: Prediction, witnesses: [Hook], spot: Spot) -> Bool {
+  first = estimate(witnesses, spot) else return false
+  any nearest in witnesses {
+    second = estimate(witnesses.filter(it => it != nearest), spot) else first
+    witnesses.all(it => nearest.spot.distance_squared(spot) <= it.spot.distance_squared(spot))
+      and predicted.second_opinion == second.depth
+      and predicted.low == min(first.low, second.low)
+      and predicted.high == max(first.high, second.high)
+  }
 }
 
 // Whatever a gauge read, on this day or any other, its prediction and its range are the same.
