@@ -25,6 +25,27 @@ pub fn Pin.reading(self) -> Tag? {
 }
 
 pub fn tarp_of(place: Neighborhood, subject: Subject) -> Tarp? {
+  require if subject is :unhooked(_, position) { position < place.gardens.size }
+  spec gardens = place.gardens
+  claim if subject is :one_day(date) { identical(result, day.tarp_on(place, date)) }
+  claim if subject is :month_through(date) {
+    identical(result, totals.tarp_over(place, totals.month_through(date)))
+  }
+
+  // With a gauge unhooked, the tarp still meets the other readings, and settles on its prediction.
+  claim if subject is :unhooked(date, position) {
+    every other, garden in gardens {
+      if other != position and garden.amount_on(date) is some(amount) {
+        result?.at(garden.spot) == amount
+      }
+    }
+  }
+
+  claim if subject is :unhooked(date, position)
+      and checks.predict(gardens, position, date) is some(predicted) {
+    result?.at(gardens[position].spot) == predicted.depth
+  }
+
   match subject {
     :one_day(date) => day.tarp_on(place, date)
     :unhooked(date, position) => tarp.hang(checks.hooks_without(place.gardens, position, date))
@@ -33,6 +54,20 @@ pub fn tarp_of(place: Neighborhood, subject: Subject) -> Tarp? {
 }
 
 pub fn pins_of(gardens: [Garden], subject: Subject, unit: Unit) -> List<Pin> {
+  claim result.size == gardens.size
+  claim every position, pin in result {
+    garden = gardens[position]
+    pin.id == garden.id and pin.name == garden.name and pin.spot == garden.spot and match subject {
+      :unhooked(date, unhooked) if unhooked == position => pin.tag?.depth
+          == checks.predict(gardens, position, date)?.depth
+        and pin.loose == reading_tag(gardens, position, date, unit)
+      :one_day(date) | :unhooked(date, _) =>
+        pin.tag == reading_tag(gardens, position, date, unit) and pin.loose is none
+      :month_through(date) =>
+        pin.tag == total_tag(gardens, garden, date, unit) and pin.loose is none
+    }
+  }
+
   var pins = List.filled_by(gardens.size, position => {
     garden = gardens[position]
     tag = match subject {
@@ -55,12 +90,27 @@ pub fn pins_of(gardens: [Garden], subject: Subject, unit: Unit) -> List<Pin> {
 }
 
 fn reading_tag(gardens: [Garden], position: Size, date: Date, unit: Unit) -> Tag? {
+  require position < gardens.size
+
+  // A blank has no tag, and a reading only has a flag if its check says so.
+  claim (result is none) == (gardens[position].amount_on(date) is none)
+  claim if result is some(tag) {
+    gardens[position].amount_on(date) == tag.depth
+      and (tag.tone == :flagged)
+        == (checks.check(gardens, position, date) is some(made) and made.is_flagged())
+  }
+
   depth = try gardens[position].amount_on(date)
   is_flagged = checks.check(gardens, position, date)?.is_flagged() else false
   Tag { depth, text: unit.number(depth), tone: if is_flagged { :flagged } else { :measured } }
 }
 
 fn total_tag(gardens: [Garden], garden: Garden, date: Date, unit: Unit) -> Tag? {
+  claim match totals.total_of(gardens, garden, totals.month_through(date)) {
+    some(total) => result is some(tag) and tag.depth == total.depth and tag.text == total.text(unit)
+    none => result is none
+  }
+
   total = try totals.total_of(gardens, garden, totals.month_through(date))
   tone: Tone = if total.days_filled > 0 { :estimated } else { :measured }
   Tag { depth: total.depth, text: total.text(unit), tone }

@@ -38,7 +38,7 @@ test "an unhooked garden's tag and tarp are its prediction, and its reading hang
 
 test "whatever is shown, the tarp passes through each tag and stays on its scale" {
   date = march(each(1..=5))
-  subject = each(Subject.one_day(date), Subject.month_through(date))
+  subject = each(Subject.one_day(date), Subject.month_through(date), Subject.unhooked(date, 1))
   full = scale_of(row.gardens, subject, 0, :inches).full()
   hung = tarp_of(row, subject)
   for pin in pins_of(row.gardens, subject, :inches) {

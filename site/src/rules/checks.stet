@@ -4,7 +4,8 @@ import time { Date }
 import ./amount { Amount, Depth, millimeter }
 import ./day { hooks_on }
 import ./garden { Garden }
-import ./tarp { Hook, is_in_range, sag_at }
+import ./neighborhood { stand_apart }
+import ./tarp { Hook, are_apart, is_in_range, sag_at }
 import ./spot { Spot }
 
 // With only one other gauge, there's no telling which of the two is off.
@@ -34,6 +35,8 @@ pub fn hooks_without(gardens: [Garden], position: Size, date: Date) -> List<Hook
     }
   }
 
+  claim if stand_apart(gardens) { are_apart(result) }
+
   hooks_on(gardens[..position], date) + hooks_on(gardens[position + 1..], date)
 }
 
@@ -43,7 +46,9 @@ pub fn predict(gardens: [Garden], position: Size, date: Date) -> Prediction? {
   spec others = hooks_without(gardens, position, date)
   claim (result is none) == (others.size < fewest_witnesses)
   claim if result is some(predicted) { is_fair(predicted, others, gardens[position].spot) }
-  claim if result is some(predicted) { doubts_the_nearest(predicted, others, gardens[position].spot) }
+  claim if result is some(predicted) {
+    doubts_the_nearest(predicted, others, gardens[position].spot)
+  }
 
   predict_from(hooks_without(gardens, position, date), gardens[position].spot)
 }
@@ -72,9 +77,11 @@ fn estimate(witnesses: [Hook], spot: Spot) -> Prediction? {
   claim (result is none) == witnesses.is_empty()
   claim if result is some(predicted) { is_fair(predicted, witnesses, spot) }
 
-  // The room is 2 mm, a quarter of the prediction, and twice the witnesses' average distance from it.
+  // The room is 2 mm, a quarter of the prediction, and twice the witnesses' average distance from
+  // it.
   claim if result is some(predicted) {
-    distances = witnesses.map(it => Hook { spot: it.spot, depth: (it.depth - predicted.depth).abs() })
+    distances =
+      witnesses.map(it => Hook { spot: it.spot, depth: (it.depth - predicted.depth).abs() })
     sag_at(distances, spot) is some(spread)
       and predicted.high - predicted.depth == 2 * millimeter + predicted.depth / 4 + 2 * spread
       and predicted.depth - predicted.low == predicted.high - predicted.depth
@@ -154,7 +161,11 @@ pub fn Check.verdict(self) -> Verdict {
 pub fn Check.is_surprise(self) -> Bool { @verdict() != :agrees }
 
 // A surprise is flagged until someone confirms the reading.
-pub fn Check.is_flagged(self) -> Bool { @is_surprise() and not @is_confirmed }
+pub fn Check.is_flagged(self) -> Bool {
+  claim result == not (@is_confirmed or @predicted.low <= @amount <= @predicted.high)
+
+  @is_surprise() and not @is_confirmed
+}
 
 pub fn check(gardens: [Garden], position: Size, date: Date) -> Check? {
   require position < gardens.size

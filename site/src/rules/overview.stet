@@ -8,6 +8,12 @@ import ./totals
 pub data DayOverview { key date: Date, average: Int?, has_flag: Bool }
 
 pub fn overview_of(gardens: [Garden], checks: [Check], month_of: Date) -> List<DayOverview> {
+  claim result.map(day => day.date) == totals.whole_month(month_of)
+  claim every day in result {
+    day.average == average_on(gardens, day.date)
+      and day.has_flag == any check in checks { check.date == day.date and check.is_flagged() }
+  }
+
   totals.whole_month(month_of).map(date => DayOverview {
     date,
     average: average_on(gardens, date),
@@ -30,8 +36,24 @@ pub fn wettest_trusted(gardens: [Garden], checks: [Check], month_of: Date) -> In
 }
 
 fn average_on(gardens: [Garden], date: Date) -> Int? {
+  // A day is only dry if someone read a gauge, and all who did found it empty.
+  claim (result is none) == not totals.was_read(gardens, date)
+  claim if result is some(average) {
+    (average == 0) == every garden in gardens { (garden.amount_on(date) else 0) == 0 }
+  }
+
+  // Blanks don't drag it down.
+  claim if result is some(average) {
+    any garden in gardens { garden.amount_on(date) is some(low) and low <= average }
+  }
+
   amounts = gardens.filter_map(garden => garden.amount_on(date))
   if amounts.is_empty() { return none }
+
+  spec lowest = amounts.min() else 0
+  prove every amount in amounts { lowest <= amount }
+  prove lowest * amounts.size <= amounts.sum(amount => Int(amount))
+  prove any garden in gardens { garden.amount_on(date) == lowest }
 
   // Rounding up keeps the least drizzle from averaging out to a dry day.
   amounts.sum(amount => Int(amount)).ceil_div(amounts.size)
