@@ -226,9 +226,14 @@ pub fn check_all(gardens: [Garden], days: [Date]) -> List<Check> {
   var made = List<Check>()
   for done, date in days {
     invariant every one in made { days[..done].has(one.date) }
+    invariant every day in days[..done] { has_checks(made, gardens, gardens.size, day) }
     invariant if are_distinct(days) and have_own_ids(gardens) { has_no_repeats(made) }
 
     for position in 0..gardens.size {
+      // These two aren't needed, but without them the search for a proof is long.
+      invariant every day in days[..done] { has_checks(made, gardens, gardens.size, day) }
+      invariant has_checks(made, gardens, position, date)
+
       invariant every one in made {
         days[..done].has(one.date)
           or (one.date == date
@@ -242,6 +247,13 @@ pub fn check_all(gardens: [Garden], days: [Date]) -> List<Check> {
   }
 
   made
+}
+
+// Whatever checks the first `count` gardens have on this date are among those that were made.
+spec fn has_checks(made: [Check], gardens: [Garden], count: Size, date: Date) -> Bool {
+  every position in 0..min(count, gardens.size) {
+    if check(gardens, position, date) is some(one) { made.has(one) }
+  }
 }
 
 spec fn has_no_repeats(made: [Check]) -> Bool {
