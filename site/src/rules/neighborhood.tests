@@ -41,6 +41,20 @@ test "what's saved reads back, unless it has been edited to break a rule" {
   expect json.try_decode<Neighborhood>(saved) == both
   expect json.try_decode<Neighborhood>(saved.replace(`"x":20`, `"x":10`)) is none
   expect json.try_decode<Neighborhood>(saved.replace("7000", "-7000")) is none
+  expect json.try_decode<Neighborhood>(saved.replace(`"x":20`, `"x":97`)) is none
+  expect json.try_decode<Neighborhood>(saved.replace(`"id":2`, `"id":1`)) is none
+}
+
+test "a map is full at 60 gardens, and a copy that has more is refused" {
+  var full = street(List.filled_by(60, i => (i, 10, "")))
+  expect full.add_garden(Spot { x: 90, y: 60 }) fails Refusal.full
+  extra = json.encode(Garden { id: 99, name: "One more", spot: Spot { x: 90, y: 60 } })
+  with_extra = json.encode(full).replace(`"gardens":[`, "\"gardens\":[{extra},")
+  expect json.try_decode<Neighborhood>(with_extra) is none
+
+  full.remove_garden(1)
+  with_room = json.encode(full).replace(`"gardens":[`, "\"gardens\":[{extra},")
+  expect json.try_decode<Neighborhood>(with_room)?.gardens.size == 60
 }
 
 test "readings stay with their gardens as others are moved, renamed, removed and added" {
