@@ -44,6 +44,22 @@ test "a reading that's left half entered is kept for its own day and unit" {
   expect tags(tab) == "1: 4.0, 2: 9.0, 3: 6.0"
 }
 
+test "a reading that's still being typed is kept through a reload" {
+  tab = open_street(row)
+  tab.type("Garden 2", "9")
+  tab.reload()
+  expect tags(tab) == "1: 4.0, 2: 9.0, 3: 6.0"
+}
+
+test "a reading that's still being typed is kept when a finger picks another day" {
+  tab = open_street(row)
+  tab.type("Garden 2", "9")
+  tab.tap("Day of the month")
+  expect tags(tab) == "1: blank, 2: blank, 3: blank"
+  tab.click("Today")
+  expect tags(tab) == "1: 4.0, 2: 9.0, 3: 6.0"
+}
+
 test "going to a field stops the month from playing on under it" {
   tab = open_street(row)
   tab.click("Play the month")
