@@ -6,7 +6,7 @@ import ./rules/neighborhood { longest_name }
 import ./rules/spot { Spot }
 import ./sketching
 import ./store
-import ./text_fields
+import ./text_fields { Field }
 import ./viewing
 
 pub fn ask_for_name(id: Int) { Window.focus("name-{id}") }
@@ -28,15 +28,7 @@ pub view GardenList() {
 }
 
 view Entry(garden: Garden) {
-  var problem = ""
-
-  fn rename(typed: Str) {
-    id = garden.id
-    @problem = ""
-    _ = store.change(it => it.neighborhood.rename_garden(id, typed)) catch refusal {
-      @problem = refusal.advice
-    }
-  }
+  live field = Field.name(garden.id)
 
   <li class.selected={viewing.selected == garden.id} on.focusin={viewing.select(garden.id)}>
     <input
@@ -44,9 +36,11 @@ view Entry(garden: Garden) {
       aria-label="Name of {garden.name}"
       autocomplete="off"
       maxlength={longest_name}
-      value={garden.name}
+      value={text_fields.text_in(@field)}
       on.focus={text_fields.select_contents()}
-      on.change={rename(value)}
+      on.input={text_fields.hold(@field, value)}
+      on.change={text_fields.save_drafts()}
+      on.blur={text_fields.save_drafts()}
     />
     <button
       class="ghost icon small"
@@ -64,7 +58,7 @@ view Entry(garden: Garden) {
     >
       <Icon name={icons.trash_2}/>
     </button>
-    if not @problem.is_empty() { <p role="alert">{@problem}</p> }
+    if text_fields.problems.get(@field) is some(problem) { <p role="alert">{problem}</p> }
   </li>
 }
 

@@ -3,7 +3,7 @@ import icons { Icon }
 import locale
 import ./rules/garden { Garden }
 import ./store
-import ./text_fields
+import ./text_fields { Field }
 import ./unhooking { PredictionButton, TourButton }
 import ./viewing
 
@@ -43,18 +43,7 @@ view DayChoice() {
 }
 
 view Entry(garden: Garden, position: Int) {
-  var problem = ""
-  live written = garden.amount_on(viewing.date).map(amount => viewing.unit.in_full(amount)) else ""
-
-  fn save(typed: Str) {
-    amount = viewing.unit.parse(typed) catch mistake {
-      @problem = "“{typed}” wasn't saved. {mistake.advice}"
-      return
-    }
-
-    @problem = ""
-    store.record(garden.id, viewing.date, amount)
-  }
+  live field = Field.reading(garden.id, viewing.date, viewing.unit)
 
   <li class.selected={viewing.selected == garden.id}>
     <label for="reading-{position}">{garden.name}</label>
@@ -64,12 +53,14 @@ view Entry(garden: Garden, position: Int) {
       autocomplete="off"
       enterkeyhint="next"
       placeholder="blank"
-      value={@written}
+      value={text_fields.text_in(@field)}
       on.focus={
         viewing.attend_to(garden.id)
         text_fields.select_contents()
       }
-      on.change={save(value)}
+      on.input={text_fields.hold(@field, value)}
+      on.change={text_fields.save_drafts()}
+      on.blur={text_fields.save_drafts()}
       on.keydown.enter={
         if position + 1 < store.gardens.size { Window.focus("reading-{position + 1}") }
       }
@@ -79,6 +70,6 @@ view Entry(garden: Garden, position: Int) {
         <PredictionButton check={check} name={garden.name}/>
       }
     </span>
-    if not @problem.is_empty() { <p role="alert">{@problem}</p> }
+    if text_fields.problems.get(@field) is some(problem) { <p role="alert">{problem}</p> }
   </li>
 }

@@ -1,5 +1,68 @@
-// Help for the page's text fields.
+// What's being typed in the page's text fields, and saving it.
+//
+// A browser only reports a change on Enter, or when the focus leaves. It says nothing if the field
+// is taken away or the page is closed, so the text is held here, along with what it was typed for.
 import browser
+import time { Date }
+import ./rules/amount { Unit }
+import ./store
+import ./viewing
+
+pub type Field = reading(garden_id: Int, date: Date, unit: Unit) | name(garden_id: Int)
+
+var drafts = Map<Field, Text>()
+
+// Why the last thing that was typed in a field wasn't saved.
+pub var problems = Map<Field, Text>()
+
+pub fn text_in(field: Field) -> Text { @drafts.get(field) else saved_text(field) }
+
+fn saved_text(field: Field) -> Text {
+  match field {
+    :reading(id, date, unit) =>
+      store.book.neighborhood.garden(id)?.amount_on(date).map(it => unit.in_full(it)) else ""
+    :name(id) => store.name_of(id)
+  }
+}
+
+pub fn hold(field: Field, typed: Str) { @drafts[field] = typed }
+
+pub fn save_drafts() {
+  for field, typed in replace(edit @drafts, Map()) {
+    @problems.swap_remove(field)
+
+    // Inches are rounded to be shown, so saving the same text could change a reading.
+    if typed == saved_text(field) { continue }
+    match field {
+      :reading(id, date, unit) => {
+        amount = unit.parse(typed) catch mistake {
+          @problems[field] = "“{typed}” wasn't saved. {mistake.advice}"
+          continue
+        }
+
+        store.record(id, date, amount)
+      }
+      :name(id) => _ = store.change(it => it.neighborhood.rename_garden(id, typed)) catch refusal {
+        @problems[field] = refusal.advice
+      }
+    }
+  }
+}
+
+task save_when_the_fields_go {
+  restart on viewing.date, viewing.unit, viewing.pane
+
+  save_drafts()
+  @problems.clear()
+}
+
+// A phone may close a hidden page without telling it.
+task save_when_the_page_goes {
+  loop {
+    await Window.wait_for(["visibilitychange", "pagehide"])
+    save_drafts()
+  }
+}
 
 // Selects what's in the field that has the focus, so that typing replaces it.
 pub fn select_contents() {
