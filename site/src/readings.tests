@@ -30,6 +30,13 @@ test "a mistake is explained, and leaves the old reading" {
   expect tab.count(css(".gauges [role=alert]")) == 0 and tags(tab) == "1: 4.0, 2: blank, 3: 2.0"
 }
 
+test "a mistake is still explained after going straight on to the next day" {
+  tab = open_street(row)
+  tab.type("Garden 2", "9mm")
+  tab.click("Next day")
+  expect tab.has_text(css("body"), "Garden 2, Mar 1: “9mm” wasn't saved.")
+}
+
 test "a reading that's left half entered is kept for its own day and unit" {
   tab = open_street(row)
   tab.type("Garden 2", "9")
