@@ -41,3 +41,21 @@ test "however a name is left, it's saved" {
   expect saved(left).neighborhood.gardens.map(garden => garden.name)
     == ["Garden 1", "Jo", "Garden 3"]
 }
+
+test "however a refused reading or name is left, the page says that it wasn't saved" {
+  set_time_limit(3m)
+  (pane, field, typed, explanation, exit) = each(
+    ("Readings", "Garden 2", "-9", "Rain can't be less than 0.", Exit.click),
+    ("Readings", "Garden 2", "-9", "Rain can't be less than 0.", Exit.finger),
+    ("Readings", "Garden 2", "-9", "Rain can't be less than 0.", Exit.unit_changed_elsewhere),
+    ("Readings", "Garden 2", "-9", "Rain can't be less than 0.", Exit.hide),
+    ("Map", "Name of Garden 2", "Garden 1", "Another garden has that name.", Exit.click),
+    ("Map", "Name of Garden 2", "Garden 1", "Another garden has that name.", Exit.hide),
+  )
+
+  tab = open_street(row)
+  tab.click(pane)
+  tab.type(field, typed)
+  expect leave(tab, exit).has_text(css("body"), explanation)
+  expect saved(tab).neighborhood == rules.street(row)
+}
