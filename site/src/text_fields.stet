@@ -3,7 +3,9 @@
 // A browser only reports a change on Enter, or when the focus leaves. It says nothing if the field
 // is taken away or the page is closed, so the text is held here, along with what it was typed for.
 import browser
+import locale
 import time { Date }
+import widgets/toasts
 import ./rules/amount { Unit }
 import ./store
 import ./viewing
@@ -49,11 +51,23 @@ pub fn save_drafts() {
   }
 }
 
+// A problem is shown under its field, so one whose field has gone has to be told another way.
 task save_when_the_fields_go {
-  restart on viewing.date, viewing.unit, viewing.pane
+  restart on viewing.date, viewing.unit, viewing.pane, store.gardens.size
 
   save_drafts()
-  @problems.clear()
+  for field, problem in replace(edit @problems, Map()) {
+    toasts.show("{label_of(field) else continue}: {problem}", kind: :warning, duration: 10s)
+  }
+}
+
+// It's none if the garden has been removed.
+fn label_of(field: Field) -> Text? {
+  match field {
+    :reading(id, date, _) =>
+      "{(try store.book.neighborhood.garden(id)).name}, {locale.date(date, :month_and_day)}"
+    :name(id) => "{(try store.book.neighborhood.garden(id)).name} wasn't renamed"
+  }
 }
 
 // A phone may close a hidden page without telling it.
