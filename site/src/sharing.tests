@@ -69,3 +69,14 @@ test "if what's saved is damaged, the page says so" {
   tab.reload()
   expect tab.has_text(css(".page > [role=alert]"), "couldn't be read")
 }
+
+test "a bad sheet among good ones is named, and the others are all taken in" {
+  tab = open_street(pair)
+  choose(tab, "Share and back up")
+  tab.add_file("ann.csv", "text/csv", "Date (mm),Garden 1\n2027-03-01,7\n".bytes)
+  tab.add_file("bo.csv", "text/csv", "Date (mm),Garden 2\n2027-03-01,lots\n".bytes)
+  tab.add_file("cy.csv", "text/csv", "Date (mm),Garden 2\n2027-03-01,9\n".bytes)
+  tab.drop_files(css(".drop-zone"), ["ann.csv", "bo.csv", "cy.csv"])
+  expect tags(tab) == "1: 7.0, 2: 9.0"
+  expect tab.has_text(css("dialog [role=alert]"), "bo.csv: Nothing was added. Row 2: “lots”.")
+}
