@@ -80,3 +80,22 @@ test "a bad sheet among good ones is named, and the others are all taken in" {
   expect tags(tab) == "1: 7.0, 2: 9.0"
   expect tab.has_text(css("dialog [role=alert]"), "bo.csv: Nothing was added. Row 2: “lots”.")
 }
+
+test "each of several files is either taken in or named as refused" {
+  set_time_limit(3m)
+  tab = open_street([(20, 30, ""), (40, 30, ""), (60, 30, "")])
+  choose(tab, "Share and back up")
+  are_good = [each(false, true), each(false, true), each(false, true)]
+  for i, is_good in are_good {
+    good = "Date (mm),Garden {i + 1}\n2027-03-01,5\n"
+    bad: List<List<u8>> = [[0xff, 0xfe], concat(["\{}"]), concat([good, "oops"])]
+    tab.add_file("file {i}", "text/plain", if is_good { good.bytes } else { bad[i][..] })
+  }
+
+  tab.drop_files(css(".drop-zone"), ["file 0", "file 1", "file 2"])
+  problems = tab.texts(css("dialog [role=alert]"))
+  for i, is_good in are_good {
+    expect tab.value("Garden {i + 1}") == if is_good { "5" } else { "" }
+    expect problems.any(problem => problem.starts_with("file {i}: ")) == not is_good
+  }
+}
