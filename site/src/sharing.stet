@@ -75,17 +75,18 @@ fn open_file(file: File) -> Text? {
 }
 
 pub view SharingDialog(on.close) {
-  var problem = ""
+  var problems = List<Text>()
 
   action open_files(chosen: List<File>) {
     queue if running
 
+    @problems.clear()
     for file in chosen {
-      @problem = await open_file(file) else continue
-      return
+      problem = await open_file(file) else continue
+      @problems.push("{Files.name(file)}: {problem}")
     }
 
-    await on.close()
+    if @problems.is_empty() { await on.close() }
   }
 
   <dialog.Dialog aria-labelledby="sharing-title" on.close={on.close()}>
@@ -112,7 +113,7 @@ pub view SharingDialog(on.close) {
         "A copy replaces this neighborhood. A CSV's readings are added to it, and its empty cells erase nothing."
       </p>
     </uploads.DropZone>
-    if not @problem.is_empty() { <p class="alert danger" role="alert">{@problem}</p> }
+    for i, problem in @problems key i { <p class="alert danger" role="alert">{problem}</p> }
     <footer><button on.click={on.close()}>"Close"</button></footer>
   </dialog.Dialog>
 }

@@ -56,7 +56,7 @@ test "a neighbor's sheet is added whole, or not at all" {
   tab = open_street(pair)
   choose(tab, "Share and back up")
   drop(tab, `{"gardens": 3}`)
-  expect tab.is_visible("That isn't a copy saved by this page.")
+  expect tab.is_visible("dropped: That isn't a copy saved by this page.")
   drop(tab, "Date (in),Garden 2\n2027-03-01,1\n2027-03-02,lots\n")
   expect tab.has_text(css("dialog [role=alert]"), "Nothing was added. Row 3: “lots”.")
   drop(tab, "Date (in),Garden 2\n2027-03-01,0.5\n")
