@@ -41,3 +41,10 @@ test "a sheltered gauge doesn't make the one next door run high" {
   // them.
   expect habit_of(made, 3)?.lean == :high and habit_of(made, 4)?.lean == :high
 }
+
+test "a gauge midway between a sheltered one and a sound one is level, whichever was added first" {
+  (open, sheltered) = ("10 10 10 10 10", "4 4 4 4 4")
+  houses = [(20, 30, sheltered), (30, 30, open), (40, 30, open)]
+  row = street(if each(false, true) { houses.reversed() } else { houses[..] })
+  expect habit_of(check_all(row.gardens, whole_month(march(1))), 2)?.lean == :level
+}
