@@ -1,3 +1,4 @@
+import ./garden { Reading }
 import ./helpers { march, street }
 
 // Four gardens stand round a fifth, all as far from it, so its prediction is their plain average.
@@ -60,4 +61,24 @@ test "a confirmed reading is still a surprise, but isn't flagged" {
   gardens[0].set_confirmed(march(1), true)
   made = check(gardens, 0, march(1)) else panic("it has a reading and neighbors")
   expect made.is_surprise() and not made.is_flagged()
+}
+
+// On so small a grid, gardens are often equally near each other.
+type Plot = Int where 0 <= it <= 8
+
+test "the order in which gardens were added has no say in a prediction" (
+  readings: Map<Plot, Amount>,
+  turn: Plot,
+) {
+  gardens = readings.map((plot, amount) => Garden {
+    id: plot,
+    name: "",
+    spot: Spot { x: plot % 3 * 10, y: plot / 3 * 10 },
+    readings: Map.of([amount], it => (march(1), Reading { amount: it })),
+  })
+
+  cut = min(turn, gardens.size)
+  shuffled = gardens[cut..].reversed() + gardens[..cut]
+  expect check_all(shuffled, [march(1)]).sorted_by(made => made.garden_id)
+    == check_all(gardens, [march(1)]).sorted_by(made => made.garden_id)
 }
