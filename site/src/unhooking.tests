@@ -13,12 +13,12 @@ test "an unhooked gauge is predicted from the others, whatever it reads itself" 
   tab.click("Unhook Garden 1")
   expect tags(tab).starts_with("1: ≈12.0, 2: 10.0, 3: 14.0")
   expect summary(tab)
-    == "It read 30.0 mm. The others predict 12.0, and allow 3.0 to 21.4. That's surprisingly wet."
+    == "It read 30.0 mm. The others predict 12.0, and allow 2.9 to 21.4. That's surprisingly wet."
 
   enter(tab, 1, "13")
   expect tags(tab).starts_with("1: ≈12.0,")
   expect summary(tab)
-    == "It read 13.0 mm. The others predict 12.0, and allow 3.0 to 21.4. No surprise."
+    == "It read 13.0 mm. The others predict 12.0, and allow 2.9 to 21.4. No surprise."
   tab.click("Hook it back")
   expect tags(tab).starts_with("1: 13.0,")
 }

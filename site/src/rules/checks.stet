@@ -14,9 +14,15 @@ pub const fewest_witnesses = 2
 // Gauges that stand side by side can differ by this much.
 pub const least_leeway = 2 * millimeter
 
-// A reading from `low` to `high` is no surprise. `low` may be under 0. `second_opinion` is what
-// `depth` would be without the nearest gauge.
-pub data Prediction { depth: Depth, second_opinion: Depth, low: Int, high: Int }
+// A reading from `low` to `high` is no surprise. `low` may be under 0. The opinions are `depth`
+// itself, and what it would be without the nearest gauge, or without any one that ties for nearest.
+pub data Prediction {
+  depth: Depth,
+  lowest_opinion: Depth,
+  highest_opinion: Depth,
+  low: Int,
+  high: Int,
+} where lowest_opinion <= depth <= highest_opinion
 
 // The day's hooks, apart from that of the garden at `position`.
 pub fn hooks_without(gardens: [Garden], position: Size, date: Date) -> List<Hook> {
@@ -59,23 +65,69 @@ fn predict_from(witnesses: [Hook], spot: Spot) -> Prediction? {
   claim if result is some(predicted) { doubts_the_nearest(predicted, witnesses, spot) }
 
   if witnesses.size < fewest_witnesses { return none }
-  from_all = try estimate(witnesses, spot)
-
-  // The nearest gauge may have nearly all the say, and it may be the one that's wrong. So whatever
-  // the rest would allow without it is allowed too.
-  nearest = try witnesses.min_by(hook => hook.spot.distance_squared(spot))
-  from_rest = estimate(witnesses.filter(hook => hook != nearest), spot) else from_all
+  opinions = opinions_of(witnesses, spot)
   Prediction {
-    depth: from_all.depth,
-    second_opinion: from_rest.depth,
-    low: min(from_all.low, from_rest.low),
-    high: max(from_all.high, from_rest.high),
+    depth: try sag_at(witnesses, spot),
+    lowest_opinion: try opinions.map(opinion => opinion.depth).min(),
+    highest_opinion: try opinions.map(opinion => opinion.depth).max(),
+    low: try opinions.map(opinion => opinion.low).min(),
+    high: try opinions.map(opinion => opinion.high).max(),
   }
 }
 
-fn estimate(witnesses: [Hook], spot: Spot) -> Prediction? {
-  claim (result is none) == witnesses.is_empty()
-  claim if result is some(predicted) { is_fair(predicted, witnesses, spot) }
+// What some witnesses expect at a spot, and the range that they'd allow.
+type Opinion { depth: Depth, low: Int, high: Int }
+
+// The nearest gauge may have nearly all the say, and it may be the one that's wrong. So the rest
+// are asked without it too.
+fn opinions_of(witnesses: [Hook], spot: Spot) -> List<Opinion> {
+  // One comes from all the witnesses, and one without each that's as near as any. There's no other.
+  claim result.first() == estimate(witnesses, spot)
+  claim every doubted in witnesses {
+    if is_nearest(doubted, witnesses, spot)
+        and estimate_without(doubted, witnesses, spot) is some(opinion) {
+      result.has(opinion)
+    }
+  }
+
+  claim every opinion in result {
+    estimate(witnesses, spot) == opinion or any doubted in witnesses {
+      is_nearest(doubted, witnesses, spot) and estimate_without(doubted, witnesses, spot) == opinion
+    }
+  }
+
+  claim every opinion in result { is_sound(opinion, witnesses) }
+
+  var opinions: List<Opinion> = [estimate(witnesses, spot) else return []]
+  for doubted in witnesses {
+    if is_nearest(doubted, witnesses, spot)
+        and estimate_without(doubted, witnesses, spot) is some(opinion) {
+      opinions.push(opinion)
+    }
+  }
+
+  opinions
+}
+
+fn is_nearest(hook: Hook, witnesses: [Hook], spot: Spot) -> Bool {
+  claim result == every other in witnesses {
+    hook.spot.distance_squared(spot) <= other.spot.distance_squared(spot)
+  }
+
+  distance = hook.spot.distance_squared(spot)
+  not witnesses.any(other => other.spot.distance_squared(spot) < distance)
+}
+
+fn estimate_without(doubted: Hook, witnesses: [Hook], spot: Spot) -> Opinion? {
+  claim result == estimate(witnesses.filter(it => it != doubted), spot)
+  claim if result is some(opinion) { is_sound(opinion, witnesses) }
+
+  estimate(witnesses.filter(hook => hook != doubted), spot)
+}
+
+fn estimate(witnesses: [Hook], spot: Spot) -> Opinion? {
+  claim result?.depth == sag_at(witnesses, spot)
+  claim if result is some(opinion) { is_sound(opinion, witnesses) }
 
   // The room is 2 mm, a quarter of the prediction, and twice the witnesses' average distance from
   // it.
@@ -92,7 +144,17 @@ fn estimate(witnesses: [Hook], spot: Spot) -> Prediction? {
   // Heavy rain varies more, and so does rain that the neighbors disagree on, as at a storm's edge.
   gaps = witnesses.map(hook => Hook { ..hook, depth: (hook.depth - depth).abs() })
   leeway = least_leeway + depth / 4 + 2 * (try sag_at(gaps, spot))
-  Prediction { depth, second_opinion: depth, low: depth - leeway, high: depth + leeway }
+  Opinion { depth, low: depth - leeway, high: depth + leeway }
+}
+
+// An opinion is within the witnesses' range, and has only the least room if they all agree with it.
+spec fn is_sound(opinion: Opinion, witnesses: [Hook]) -> Bool {
+  is_in_range(opinion.depth, witnesses)
+    and opinion.low + least_leeway <= opinion.depth <= opinion.high - least_leeway
+    and if witnesses.all(hook => hook.depth == opinion.depth) {
+      leeway = least_leeway + opinion.depth / 4
+      opinion.low == opinion.depth - leeway and opinion.high == opinion.depth + leeway
+    }
 }
 
 // A prediction is the sag of the witnesses' tarp, with room on both sides. If they all agree, there
@@ -100,7 +162,8 @@ fn estimate(witnesses: [Hook], spot: Spot) -> Prediction? {
 spec fn is_fair(predicted: Prediction, witnesses: [Hook], spot: Spot) -> Bool {
   sag_at(witnesses, spot) == predicted.depth
     and is_in_range(predicted.depth, witnesses)
-    and is_in_range(predicted.second_opinion, witnesses)
+    and is_in_range(predicted.lowest_opinion, witnesses)
+    and is_in_range(predicted.highest_opinion, witnesses)
     and predicted.low + least_leeway <= predicted.depth <= predicted.high - least_leeway
     and if witnesses.all(hook => hook.depth == predicted.depth) {
       leeway = least_leeway + predicted.depth / 4
@@ -108,17 +171,13 @@ spec fn is_fair(predicted: Prediction, witnesses: [Hook], spot: Spot) -> Bool {
     }
 }
 
-// The second opinion is made without a witness that's as near as any, and a reading is allowed just
-// if it's within the room that either opinion gives, or between the two.
+// A reading is allowed just if it's within the room that some opinion gives, or between two.
 spec fn doubts_the_nearest(predicted: Prediction, witnesses: [Hook], spot: Spot) -> Bool {
-  first = estimate(witnesses, spot) else return false
-  any nearest in witnesses {
-    second = estimate(witnesses.filter(it => it != nearest), spot) else first
-    witnesses.all(it => nearest.spot.distance_squared(spot) <= it.spot.distance_squared(spot))
-      and predicted.second_opinion == second.depth
-      and predicted.low == min(first.low, second.low)
-      and predicted.high == max(first.high, second.high)
-  }
+  opinions = opinions_of(witnesses, spot)
+  opinions.map(it => it.depth).min() == predicted.lowest_opinion
+    and opinions.map(it => it.depth).max() == predicted.highest_opinion
+    and opinions.map(it => it.low).min() == predicted.low
+    and opinions.map(it => it.high).max() == predicted.high
 }
 
 // Whatever a gauge read, on this day or any other, its prediction and its range are the same.

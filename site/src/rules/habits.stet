@@ -46,15 +46,11 @@ fn habit_over(wet: [Check], garden_id: Int) -> Habit? {
 }
 
 spec fn is_low(check: Check) -> Bool {
-  every expected in [check.predicted.depth, check.predicted.second_opinion] {
-    expected > 0 and 100 * check.amount <= 80 * expected
-  }
+  check.predicted.lowest_opinion > 0 and 100 * check.amount <= 80 * check.predicted.lowest_opinion
 }
 
 spec fn is_high(check: Check) -> Bool {
-  every expected in [check.predicted.depth, check.predicted.second_opinion] {
-    check.amount > 0 and 100 * check.amount >= 125 * expected
-  }
+  check.amount > 0 and 100 * check.amount >= 125 * check.predicted.highest_opinion
 }
 
 // A gauge's habit comes from its own checks alone. Each sets one of its readings against a
@@ -117,22 +113,17 @@ fn usual_lean(wet: [Check]) -> Lean {
   :level
 }
 
-// The second opinion has to agree, or a sheltered gauge would make the one next door look high.
+// Every opinion has to agree, or a sheltered gauge would make the one next door look high.
 fn lean_of(check: Check) -> Lean {
-  // A reading that matches either prediction is never held against its gauge.
-  claim if result == :low {
-    check.amount < check.predicted.depth and check.amount < check.predicted.second_opinion
-  }
+  // A reading that matches an opinion, or lies between two, is never held against its gauge.
+  claim if result == :low { check.amount < check.predicted.lowest_opinion }
+  claim if result == :high { check.amount > check.predicted.highest_opinion }
 
-  claim if result == :high {
-    check.amount > check.predicted.depth and check.amount > check.predicted.second_opinion
-  }
-
-  (first, second) = (check.predicted.depth, check.predicted.second_opinion)
+  (lowest, highest) = (check.predicted.lowest_opinion, check.predicted.highest_opinion)
 
   // 0 is 80% of 0, but a dry gauge isn't low if only the one next door had any rain.
-  if check.amount == min(first, second) { return :level }
-  if 5 * check.amount <= 4 * min(first, second) { return :low }
-  if 4 * check.amount >= 5 * max(first, second) { return :high }
+  if check.amount == lowest { return :level }
+  if 5 * check.amount <= 4 * lowest { return :low }
+  if 4 * check.amount >= 5 * highest { return :high }
   :level
 }
