@@ -55,3 +55,12 @@ test "two gauges are too few to check" {
   tab = open_street([(10, 10, "1"), (20, 20, "90")])
   expect tab.is_disabled("Unhook each gauge in turn") and tab.count(css(".prediction")) == 0
 }
+
+test "a reading that's just past the limit doesn't look as if it were allowed" {
+  tab = open_street([(20, 30, "0"), (40, 30, "0"), (60, 30, "0")])
+  tab.click("Inches")
+  enter(tab, 1, "0.08")
+  tab.click("Unhook Garden 1")
+  expect summary(tab)
+    == "It read 0.08 in. The others predict 0, and allow 0 to 0.07. That's surprisingly wet."
+}
