@@ -36,7 +36,16 @@ fn describe_totals(pins: [Pin], unit: Unit, unknown: Int) -> Text {
 
 fn describe_check(check: Check, unit: Unit) -> Text {
   depth = check.predicted.depth
-  allowed = "{unit.number(max(check.predicted.low, 0))} to {unit.number(check.predicted.high)}"
+  var low = max(check.predicted.low, 0), high = check.predicted.high
+
+  // A limit that was rounded to the same mark as a surprise would seem to allow it.
+  match check.verdict() {
+    :wetter => high = min(high, check.amount - unit.mark())
+    :drier => low = max(low, check.amount + unit.mark())
+    :agrees => {}
+  }
+
+  allowed = "{unit.number(low)} to {unit.number(high)}"
   "It read {unit.show(check.amount)}. The others predict {unit.number(depth)}, and allow {allowed}. "
     + describe_verdict(check.verdict())
 }

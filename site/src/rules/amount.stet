@@ -46,11 +46,13 @@ pub fn Unit.in_full(self, depth: Int) -> Text {
   text.strip_suffix(".") else text
 }
 
+// The depth from one of a gauge's marks to the next.
+pub fn Unit.mark(self) -> Int { @size / 10.pow(@places) }
+
 // The number as a gauge is marked. A little rain is never rounded to look like none.
 pub fn Unit.number(self, depth: Int) -> Text {
-  steps = 10.pow(@places)
   if depth == 0 { return "0" }
-  if 2 * depth * steps < @size { return "<{@to_places(@size / steps, @places)}" }
+  if 2 * depth < @mark() { return "<{@to_places(@mark(), @places)}" }
   @to_places(depth, @places)
 }
 
