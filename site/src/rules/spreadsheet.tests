@@ -125,3 +125,9 @@ test "a sheet reads back when a name has separators or quotes in it" {
     each("a;b;c;d", "a\tb\tc\td", "a|b|c|d", `"Jo", Al`, "'=1", "'Tis", "-", "Date (in)")
   )
 }
+
+test "a trace of rain isn't passed on as a dry day in a sheet of inches" {
+  var trace_only = copy unread
+  trace_only.record(1, march(1), 10)
+  expect write(trace_only.gardens, :inches).ends_with("2027-03-01,0.001,\r\n")
+}
