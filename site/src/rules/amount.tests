@@ -38,3 +38,17 @@ test "a field leaves off needless zeros" {
 test "millimeters that are written in full read back exactly" (amount: Amount) {
   expect mm.parse(mm.in_full(amount)) == amount
 }
+
+// Rain never reads back as dry, nor dry as rain, and it's off by less than the last digit.
+fn reads_back(unit: Unit, amount: Amount) -> Bool {
+  again = unit.parse(unit.in_full(amount)) else return false
+  (again == 0) == (amount == 0) and 1000 * (again - amount).abs() < unit.size
+}
+
+test "every small amount reads back, in either unit" {
+  expect reads_back(each(Unit.all), each(0..=60))
+}
+
+test "any amount reads back, in either unit" (unit: Unit, amount: Amount) {
+  expect reads_back(unit, amount)
+}
