@@ -39,9 +39,11 @@ pub fn Unit.parse(self, text: Str) -> Amount? {
   amount
 }
 
-// The number with all the digits that `parse` takes, for a field or a file.
+// The number with all the digits that `parse` takes, for a field or a file. A trace that's less
+// than the last of them is rounded up, since 0 would be a dry day.
 pub fn Unit.in_full(self, depth: Int) -> Text {
-  var text = @to_places(depth, 3)
+  if depth == 0 { return "0" }
+  var text = @to_places(max(depth, @size / 1000), 3)
   while text.ends_with("0") { text.truncate(text.size - 1) }
   text.strip_suffix(".") else text
 }
