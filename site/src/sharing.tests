@@ -1,5 +1,5 @@
 import test_tabs { BrowserTab, css, open_tab }
-import ./helpers { enter, open_street, summary, tags }
+import ./helpers { enter, open_still_sample, open_street, summary, tags }
 
 with test_tabs
 
@@ -98,4 +98,12 @@ test "each of several files is either taken in or named as refused" {
     expect tab.value("Garden {i + 1}") == if is_good { "5" } else { "" }
     expect problems.any(problem => problem.starts_with("file {i}: ")) == not is_good
   }
+}
+
+test "a sheet for another month makes the sample someone's own, as typing does" {
+  tab = open_still_sample()
+  choose(tab, "Share and back up")
+  drop(tab, "Date (mm),Walt\n2027-03-01,9\n")
+  tab.reload()
+  expect tab.is_visible("Monday, March 1, 2027") and not tab.is_visible("Start your own")
 }
