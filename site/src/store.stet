@@ -1,8 +1,6 @@
 // The notebook as this browser keeps it, and every change to it.
 import storage
-import time { Date }
 import extra/undo
-import ./rules/amount { Amount }
 import ./rules/notebook { Notebook, Stroke }
 import ./rules/sample
 
@@ -32,7 +30,14 @@ pub fn name_of(id: Int) -> Text { @book.neighborhood.garden(id)?.name else "" }
 pub fn change<R: Owned, E>(make_change: pure fn(edit Notebook) -> R fails E) -> R fails E {
   @saved.read_again()
   before = copy @saved.value
-  outcome = @saved.change(make_change)
+  outcome = @saved.change(it => {
+    answer = make_change(edit it)
+
+    // Someone who carries on into another month has made the sample their own.
+    it.is_sample = it.is_sample and sample.keeps_to_its_month(it.neighborhood)
+    answer
+  })
+
   if @saved.value != before { @history.record(before) }
   outcome
 }
@@ -48,13 +53,4 @@ pub fn step_history(direction: Direction) {
   }
 
   if has_moved { @saved.set(restored) }
-}
-
-pub fn record(id: Int, date: Date, amount: Amount?) {
-  change(it => {
-    it.neighborhood.record(id, date, amount)
-
-    // Someone who carries on into another month has made the sample their own.
-    if date.year_month() != sample.opening_day.year_month() { it.is_sample = false }
-  })
 }

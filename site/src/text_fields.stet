@@ -42,7 +42,7 @@ pub fn save_drafts() {
           continue
         }
 
-        store.record(id, date, amount)
+        store.change(it => it.neighborhood.record(id, date, amount))
       }
       :name(id) => _ = store.change(it => it.neighborhood.rename_garden(id, typed)) catch refusal {
         @problems[field] = refusal.advice

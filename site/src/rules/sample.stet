@@ -13,6 +13,11 @@ pub const alder_creek = Notebook { neighborhood: gardens(), sketch: map(), is_sa
 // This day has a storm, a blank and a surprise.
 pub const opening_day = october(14)
 
+pub fn keeps_to_its_month(place: Neighborhood) -> Bool {
+  month = opening_day.year_month()
+  place.gardens.all(garden => garden.readings.all((date, _) => date.year_month() == month))
+}
+
 fn october(day: Int) -> Date { Date.of(2026, 10, day) else panic("October has that day") }
 
 table Neighbor | label: Str   | x: Int | y: Int {
