@@ -107,3 +107,17 @@ test "a sheet for another month makes the sample someone's own, as typing does" 
   tab.reload()
   expect tab.is_visible("Monday, March 1, 2027") and not tab.is_visible("Start your own")
 }
+
+test "a saved sheet is marked as UTF-8 for a spreadsheet, and still opens here" {
+  tab = open_street(pair)
+  tab.click("Map")
+  tab.type("Name of Garden 1", "Müller")
+  choose(tab, "Share and back up")
+  tab.click("Save a CSV")
+  sheet = tab.downloads()[0].body
+  expect sheet.starts_with("\u{feff}Date (mm),Müller,")
+
+  tab.add_file("sheet.csv", "text/csv", sheet)
+  tab.drop_files(css(".drop-zone"), ["sheet.csv"])
+  expect tab.is_visible("Added 0 readings, and changed 0.")
+}
