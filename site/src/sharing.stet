@@ -43,7 +43,9 @@ fn replace_notebook(next: Notebook) -> Bool {
 }
 
 fn download_readings() {
-  Files.download(File([spreadsheet.write(store.gardens, viewing.unit)], "rain-readings.csv"))
+  // Without the byte-order mark, Excel garbles names that aren't ASCII.
+  sheet = "\u{feff}" + spreadsheet.write(store.gardens, viewing.unit)
+  Files.download(File([sheet], "rain-readings.csv"))
 }
 
 fn download_notebook() {
