@@ -131,3 +131,13 @@ test "a trace of rain isn't passed on as a dry day in a sheet of inches" {
   trace_only.record(1, march(1), 10)
   expect write(trace_only.gardens, :inches).ends_with("2027-03-01,0.001,\r\n")
 }
+
+test "a mistake's row has the number that a spreadsheet shows, counting blank lines" {
+  (before, between) = (each(0..=2), each(0..=2))
+  text = "\n".repeat(before) + "Date (mm),Garden 1\n" + "\n".repeat(between) + "2027-03-01,-4\n"
+  expect problem_with(text).starts_with("Row {before + between + 2}: ")
+}
+
+test "a number with too many decimals is told so" {
+  expect problem_with("Date (in),Garden 1\n2027-03-01,0.0625\n").contains("three decimals")
+}
