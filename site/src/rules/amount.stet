@@ -20,7 +20,7 @@ pub table Unit | symbol: Str | word: Str     | size: Int  | places: Int {
 }
 
 pub table Mistake | advice: Str {
-  not_a_number    | "Write a number such as 4.5, or leave it blank."
+  not_a_number    | "Write a number such as 4.5, with up to three decimals, or leave it blank."
   negative        | "Rain can't be less than 0."
   too_much        | "That's more than has ever fallen in a day."
 }

@@ -66,7 +66,17 @@ pub fn merge(into: Neighborhood, text: Str) -> Merged fails SheetProblem {
   headings = rows.first() else fail SheetProblem { message: "That file is empty." }
   unit = unit_of(headings)
   ids = garden_ids(into, headings[1..])
-  merge_rows(into, rows[1..], ids, unit)
+  merge_rows(into, rows[1..], row_numbers(text)[1..], ids, unit)
+}
+
+// The numbers that a spreadsheet shows beside the rows. They count blank lines, which aren't rows.
+fn row_numbers(text: Str) -> List<Size> {
+  var reader = csv.reader(text, csv.guess_separator(text)), numbers = List<Size>()
+  while (reader.next() catch _ { panic("the text has been read once") }) {
+    numbers.push(reader.row_number)
+  }
+
+  numbers
 }
 
 // The row is for this date, and has this amount written in the column of the garden with this id.
@@ -127,8 +137,13 @@ spec fn agrees_with_a_row(
   }
 }
 
-fn merge_rows(into: Neighborhood, rows: [List<Text>], ids: [Int], unit: Unit) -> Merged
-    fails SheetProblem {
+fn merge_rows(
+  into: Neighborhood,
+  rows: [List<Text>],
+  numbers: [Size],
+  ids: [Int],
+  unit: Unit,
+) -> Merged fails SheetProblem {
   claim if succeeds {
     changes_come_from(rows, ids, unit, result.neighborhood.gardens, into.gardens)
   }
@@ -142,8 +157,7 @@ fn merge_rows(into: Neighborhood, rows: [List<Text>], ids: [Int], unit: Unit) ->
 
     if row.all(cell => cell.is_blank()) { continue }
     merged.add_row(row, ids, unit) catch problem {
-      // People count from 1, and the headings are a row too.
-      fail SheetProblem { message: "Row {index + 2}: {problem.message}" }
+      fail SheetProblem { message: "Row {numbers[index]}: {problem.message}" }
     }
   }
 
