@@ -69,3 +69,11 @@ test "readings stay with their gardens as others are moved, renamed, removed and
     ("Garden 4", none, none),
   ]
 }
+
+test "a garden can be added to an opened copy, whatever ids it has" {
+  id = each(Int.max_value(), Int.min_value(), 0, 3, 4)
+  edited = json.encode(street([(10, 10, ""), (20, 20, "")])).replace(`"id":2`, "\"id\":{id}")
+  var opened = json.try_decode<Neighborhood>(edited) else panic("any two ids are allowed")
+  added = opened.add_garden(Spot { x: 30, y: 30 })
+  expect opened.gardens.map(garden => garden.id) == [1, id, added] and added != 1 and added != id
+}
