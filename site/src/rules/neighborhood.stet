@@ -84,7 +84,8 @@ pub fn Neighborhood.add_garden(edit self, spot: Spot) -> Int {
 
   if @gardens.size == most_gardens { fail Refusal.full }
   if @gardens.any(garden => garden.spot == spot) { fail Refusal.spot_taken }
-  id = (@gardens.map(garden => garden.id).max() else 0) + 1
+  var id = @gardens.size + 1
+  while @gardens.any(garden => garden.id == id) { id += 1 }
   @gardens.push(Garden { id, name: @unused_name(), spot })
   id
 }
