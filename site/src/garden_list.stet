@@ -1,9 +1,9 @@
 // The list in which gardens are named, removed, and placed without a pointer.
 import icons { Icon }
 import widgets/toasts
+import ./marker
 import ./rules/garden { Garden }
 import ./rules/neighborhood { longest_name }
-import ./rules/spot { Spot }
 import ./sketching
 import ./store
 import ./text_fields { Field }
@@ -63,17 +63,8 @@ view Entry(garden: Garden) {
 }
 
 fn nudge(garden: Garden, event: KeyEvent) {
-  (east, south) = match event.key {
-    "ArrowLeft" => (-1, 0)
-    "ArrowRight" => (1, 0)
-    "ArrowUp" => (0, -1)
-    "ArrowDown" => (0, 1)
-    else => return
-  }
-
+  to = marker.step_from(garden.spot, event) else return
   event.prevent_default()
-  paces = if event.shift { 5 } else { 1 }
-  to = Spot.nearest(F64(garden.spot.x + east * paces), F64(garden.spot.y + south * paces))
   store.change(it => it.apply(:move_garden(garden.id, to)))
 }
 

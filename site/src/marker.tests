@@ -48,3 +48,18 @@ test "every tool does with the keys what it does with a pointer" {
   press_all(tab, "shift+right shift+right enter")
   expect saved(tab) == by_pointer and by_pointer != before
 }
+
+test "a stroke by the keys isn't steered by the mouse, and is called off by leaving it" {
+  set_time_limit(2m)
+  tab = open_street(pair)
+  tab.click("Map")
+  tab.click("Street")
+  tab.press_in(canvas, "enter")
+  point_on_map(tab, 10, 10)
+  ending = each("enter", "escape", "tab")
+  press_all(tab, "shift+down {ending}")
+  tab.press_in(canvas, "shift+down")
+  expect saved(tab).sketch.marks.map(mark => mark.spots.map(spot => (spot.x, spot.y)))
+    == if ending == "enter" { [[(48, 32), (48, 35)]] } else { [] }
+  expect tab.is_visible("The arrow keys point, and Enter presses.")
+}

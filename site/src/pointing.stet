@@ -1,4 +1,5 @@
 // Looking round the picture with a pointer: turning it, picking a garden, and probing any spot.
+import ./marker
 import ./motion
 import ./picture/camera { Camera, Point, Pose }
 import ./rules/spot { Spot }
@@ -15,7 +16,7 @@ var press: Press? = none
 var pointed_at: Spot? = none
 
 // The spot that's pointed at, and the tarp's sag there.
-pub live probe: (Spot, Int)? = sag_over(@pointed_at)
+pub live probe: (Spot, Int)? = sag_over(if marker.spot is none { @pointed_at } else { marker.spot })
 
 fn sag_over(spot: Spot?) -> (Spot, Int)? {
   at = try spot

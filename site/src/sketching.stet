@@ -24,6 +24,8 @@ type Drag { start: Point, last: Spot, stroke: Stroke?, has_moved: Bool = false }
 var tool = Tool.gardens
 var drag: Drag? = none
 
+pub live is_pressed = @drag is not none
+
 pub fn begin(point: Point, eye: Camera) {
   spot = eye.spot_at(point) else return
   stroke: Stroke? = match @tool {

@@ -14,15 +14,15 @@ canvas {
   user-select: none;
 }
 
+canvas:focus-visible { outline: 2px solid var(--ring); outline-offset: -2px }
 .sketching { touch-action: pinch-zoom }
 
 .margin { display: flex; flex-direction: column; justify-content: space-between; padding-bottom: 0.75rem }
 .margin button { background: var(--card); box-shadow: 0 1px 3px rgb(0 0 0 / 0.2) }
 .margin button[aria-pressed="true"] { background: var(--primary); color: var(--primary-foreground) }
 
-.readout {
+.readout, .keys {
   position: absolute;
-  bottom: 0.4rem;
   left: 0.5rem;
   margin: 0;
   padding: 0.1rem 0.5rem;
@@ -48,6 +48,9 @@ canvas {
   pointer-events: none;
 }
 
+.readout { bottom: 0.4rem }
+.keys { display: none; top: 0.4rem }
+canvas:focus-visible ~ .keys { display: block }
 .readout:empty { display: none }
 .probing { background: #ffd666; color: #27343f; font-size: 0.9rem; font-weight: 600 }
 
@@ -57,4 +60,5 @@ canvas {
   .margin { flex-direction: row; align-items: center; padding: 0 0.75rem 0.5rem }
   .prompt { left: 50% }
   .readout { top: 0.4rem; right: 0.5rem; bottom: auto; left: auto }
+  .keys { top: 2.2rem }
 }

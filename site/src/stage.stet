@@ -4,6 +4,7 @@ import icons { Icon }
 import ./caption
 import ./garden_list
 import ./legend { Legend }
+import ./marker
 import ./motion
 import ./picture/camera { Camera, Point }
 import ./picture/painter { Extent, Frame }
@@ -26,7 +27,7 @@ live frame = Frame {
   scale: viewing.scale,
   pins: viewing.pins,
   selected: viewing.selected,
-  probe: pointing.probe.map(((spot, _)) => spot),
+  probe: if viewing.is_sketching { marker.spot } else { pointing.probe.map(((spot, _)) => spot) },
   is_sketching: viewing.is_sketching,
   shower: motion.shower,
 }
@@ -64,10 +65,11 @@ fn press(event: PointerEvent) {
 }
 
 fn move_pointer(event: PointerEvent) {
-  if viewing.is_sketching {
-    sketching.move_to(point_of(event), @eye)
-  } else {
+  if not viewing.is_sketching {
+    marker.hide()
     pointing.move_to(point_of(event), @eye)
+  } else if @held_pointer is not none {
+    sketching.move_to(point_of(event), @eye)
   }
 }
 
@@ -81,6 +83,7 @@ fn release(event: PointerEvent) {
 
 pub fn cancel_gesture() {
   @held_pointer = none
+  marker.hide()
   pointing.cancel()
   sketching.cancel()
 }
@@ -90,6 +93,13 @@ pub view Stage() {
     <canvas
       role="img"
       aria-label={caption.picture_text}
+      tabindex="0"
+      aria-describedby="canvas-keys"
+      on.keydown={marker.press(event, @eye)}
+      on.blur={
+        marker.hide()
+        sketching.cancel()
+      }
       on.mount={attach(element)}
       class.sketching={viewing.is_sketching}
       on.pointerdown={press(event)}
@@ -100,6 +110,7 @@ pub view Stage() {
     ></canvas>
     if not viewing.is_sketching { <Readout/> }
     <Prompt/>
+    <KeysHint/>
     <div class="margin">
       <Legend/>
       if not viewing.is_sketching { <OverheadButton/> }
@@ -114,6 +125,19 @@ view Prompt() {
   } else if store.gardens.is_empty() and store.book.sketch.marks.is_empty() {
     <p class="prompt">"Click where your garden is."</p>
   }
+}
+
+// This only shows while the keys have brought the focus to the canvas.
+view KeysHint() {
+  <p class="keys" id="canvas-keys">
+    if not viewing.is_sketching {
+      "The arrow keys point, and go faster with Shift."
+    } else if sketching.is_pressed {
+      "The arrow keys drag, and Enter lets go."
+    } else {
+      "The arrow keys point, and Enter presses."
+    }
+  </p>
 }
 
 view Readout() {
