@@ -32,7 +32,14 @@ pub fn tarp_of(place: Neighborhood, subject: Subject) -> Tarp? {
     identical(result, totals.tarp_over(place, totals.month_through(date)))
   }
 
-  // With a gauge unhooked, the tarp still meets the other readings, and settles on its prediction.
+  // With a gauge unhooked, its reading has no say anywhere on the tarp.
+  claim if subject is :unhooked(date, position) {
+    every spot: Spot {
+      result?.at(spot) == tarp.sag_at(checks.hooks_without(gardens, position, date), spot)
+    }
+  }
+
+  // The tarp still meets the other readings, and settles on its prediction.
   claim if subject is :unhooked(date, position) {
     every other, garden in gardens {
       if other != position and garden.amount_on(date) is some(amount) {
@@ -96,6 +103,7 @@ fn reading_tag(gardens: [Garden], position: Size, date: Date, unit: Unit) -> Tag
   claim (result is none) == (gardens[position].amount_on(date) is none)
   claim if result is some(tag) {
     gardens[position].amount_on(date) == tag.depth
+      and tag.text == unit.number(tag.depth)
       and (tag.tone == :flagged)
         == (checks.check(gardens, position, date) is some(made) and made.is_flagged())
   }

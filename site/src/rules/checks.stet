@@ -50,7 +50,7 @@ pub fn hooks_without(gardens: [Garden], position: Size, date: Date) -> List<Hook
 pub fn predict(gardens: [Garden], position: Size, date: Date) -> Prediction? {
   require position < gardens.size
   spec others = hooks_without(gardens, position, date)
-  claim (result is none) == (others.size < fewest_witnesses)
+  claim (result is none) == (others.size < 2)
   claim if result is some(predicted) { is_fair(predicted, others, gardens[position].spot) }
   claim if result is some(predicted) {
     doubts_the_nearest(predicted, others, gardens[position].spot)
