@@ -126,6 +126,10 @@ test "a sheet reads back when a name has separators or quotes in it" {
   )
 }
 
+test "a sheet reads back when a name looks like rows of another sheet" {
+  expect reads_back_with(";;\n;\n;")
+}
+
 test "a trace of rain isn't passed on as a dry day in a sheet of inches" {
   var trace_only = copy unread
   trace_only.record(1, march(1), 10)
