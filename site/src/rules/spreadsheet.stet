@@ -52,14 +52,14 @@ pub fn merge(into: Neighborhood, text: Str) -> Merged fails SheetProblem {
   // Whatever changes was written in the file, for that garden and day. So an empty cell leaves a
   // blank as a blank, and a reading as it was. And what's written is taken in.
   claim if succeeds
-      and csv.rows(text, csv.guess_separator(text)) returns rows
+      and csv.rows(text, separator_of(text)) returns rows
       and unit_of(rows[0]) returns unit
       and garden_ids(into, rows[0][1..]) returns ids {
     changes_come_from(rows[1..], ids, unit, result.neighborhood.gardens, into.gardens)
       and are_taken_in(rows[1..], ids, unit, result.neighborhood.gardens)
   }
 
-  rows = csv.rows(text, csv.guess_separator(text)) catch problem {
+  rows = csv.rows(text, separator_of(text)) catch problem {
     fail SheetProblem { message: "That isn't a CSV file: {problem}" }
   }
 
@@ -69,9 +69,25 @@ pub fn merge(into: Neighborhood, text: Str) -> Merged fails SheetProblem {
   merge_rows(into, rows[1..], row_numbers(text)[1..], ids, unit)
 }
 
+// The first heading has no separator in it, so the first one in the file is the one that follows
+// it.
+fn separator_of(text: Str) -> csv.Separator {
+  for byte in text.bytes {
+    match byte {
+      ',' => return ','
+      ';' => return ';'
+      '\t' => return '\t'
+      '|' => return '|'
+      else => {}
+    }
+  }
+
+  ','
+}
+
 // The numbers that a spreadsheet shows beside the rows. They count blank lines, which aren't rows.
 fn row_numbers(text: Str) -> List<Size> {
-  var reader = csv.reader(text, csv.guess_separator(text)), numbers = List<Size>()
+  var reader = csv.reader(text, separator_of(text)), numbers = List<Size>()
   while (reader.next() catch _ { panic("the text has been read once") }) {
     numbers.push(reader.row_number)
   }

@@ -130,6 +130,11 @@ test "a sheet reads back when a name looks like rows of another sheet" {
   expect reads_back_with(";;\n;\n;")
 }
 
+test "cells may be split by commas, semicolons, tabs or bars" {
+  text = `"Date (mm)"_Garden 1_Garden 2` + "\n2027-03-01_5\n2027-03-03_\"0,0\"_127\n"
+  expect merge(unread, text.replace("_", each(",", ";", "\t", "|"))).neighborhood == pair
+}
+
 test "a trace of rain isn't passed on as a dry day in a sheet of inches" {
   var trace_only = copy unread
   trace_only.record(1, march(1), 10)
