@@ -121,3 +121,11 @@ test "a saved sheet is marked as UTF-8 for a spreadsheet, and still opens here" 
   tab.drop_files(css(".drop-zone"), ["sheet.csv"])
   expect tab.is_visible("Added 0 readings, and changed 0.")
 }
+
+test "a neighbor's old sheet doesn't undo a correction" {
+  tab = open_street([(20, 30, "50")])
+  enter(tab, 1, "5")
+  choose(tab, "Share and back up")
+  drop(tab, "Date (mm),Garden 1\n2027-03-01,50\n")
+  expect tags(tab) == "1: 5.0"
+}
