@@ -49,6 +49,16 @@ pub fn merge(into: Neighborhood, text: Str) -> Merged fails SheetProblem {
     }
   }
 
+  // A reading keeps its amount and its confirmation unless it was ticked, and none can be yet.
+  claim if succeeds {
+    every position, garden in result.neighborhood.gardens {
+      every date: Date {
+        was = into.gardens[position].readings.get(date)
+        was is none or garden.readings.get(date) == was
+      }
+    }
+  }
+
   // Whatever changes was written in the file, for that garden and day. So an empty cell leaves a
   // blank as a blank, and a reading as it was. And what's written is taken in.
   claim if succeeds
