@@ -2,6 +2,7 @@ import widgets/dialog
 import widgets/toasts
 import widgets/tooltips
 import ./caption { Caption }
+import ./changes { ChangesDialog }
 import ./commands
 import ./masthead { Masthead }
 import ./month_table { MonthTable }
@@ -36,6 +37,7 @@ view Page() {
       <SidePanel/>
       <MonthTable/>
     </main>
+    <ChangesDialog/>
     <dialog.ConfirmDialog/>
     <toasts.ToastList/>
     <tooltips.Tooltips/>

@@ -27,6 +27,17 @@ pub fn enter(tab: BrowserTab, garden: Int, reading: Str) {
   tab.press("enter")
 }
 
+pub fn choose(tab: BrowserTab, item: Str) {
+  tab.click("Menu")
+  tab.click(item)
+}
+
+// Drops a file on the "Share and back up" dialog.
+pub fn drop(tab: BrowserTab, text: Str) {
+  tab.add_file("dropped", "text/plain", text.bytes)
+  tab.drop_files(css(".drop-zone"), ["dropped"])
+}
+
 pub const canvas = css("canvas")
 
 // Where a spot is on the canvas, when that's seen from above.

@@ -5,9 +5,10 @@ import json
 import uploads
 import widgets/dialog
 import widgets/toasts
+import ./changes
 import ./rules/notebook { Notebook }
 import ./rules/sample
-import ./rules/spreadsheet
+import ./rules/spreadsheet { Change }
 import ./store
 import ./viewing
 
@@ -52,7 +53,7 @@ fn download_notebook() {
   Files.download(File([json.encode(store.book)], "rain-tarp.json"))
 }
 
-// Returns what's wrong with the file, or none if it has been dealt with.
+// Returns why the file wasn't taken in, or none if it has been dealt with.
 fn open_file(file: File) -> Text? {
   text = await Files.read_text(file) else return "That file isn't UTF-8 text."
   if text.trim().starts_with("\{") {
@@ -61,19 +62,36 @@ fn open_file(file: File) -> Text? {
     return none
   }
 
-  (added, replaced) = store.change(it => {
-    merged = spreadsheet.merge(it.neighborhood, text)
-    it.neighborhood = merged.neighborhood
-    (merged.added, merged.replaced)
-  }) catch problem {
+  is_taken = await take_in_sheet(Files.name(file), text) catch problem {
     return "Nothing was added. {problem.message}"
   }
+
+  if is_taken { none } else { "Cancelled, so nothing was taken from this file." }
+}
+
+// Asks first if the sheet would change any readings, and returns false if that's cancelled.
+fn take_in_sheet(file_name: Str, text: Str) -> Bool {
+  var listed = List<Change>(), ticked = Set<Change>()
+
+  // Another tab may change the readings while the question is open, and then it's asked afresh.
+  loop {
+    found = spreadsheet.changes_in(store.book.neighborhood, text)
+    if found.is_empty() or found == listed { break }
+    ticked = await changes.ask_about(file_name, found) else return false
+    listed = found
+  }
+
+  (added, replaced) = store.change(it => {
+    merged = spreadsheet.merge(it.neighborhood, text, ticked)
+    it.neighborhood = merged.neighborhood
+    (merged.added, merged.replaced)
+  })
 
   toasts.show(
     "Added {added.with_noun("reading", "readings")}, and changed {replaced}.",
     kind: :success,
   )
-  none
+  true
 }
 
 pub view SharingDialog(on.close) {
@@ -112,7 +130,7 @@ pub view SharingDialog(on.close) {
         "Open a file"
       </uploads.FileButton>
       <p class="hint">
-        "A copy replaces this neighborhood. A CSV's readings are added to it, and its empty cells erase nothing."
+        "A copy replaces this neighborhood. A CSV's readings are added to it. You're asked before it changes any, and its empty cells erase nothing."
       </p>
     </uploads.DropZone>
     for i, problem in @problems key i { <p class="alert danger" role="alert">{problem}</p> }

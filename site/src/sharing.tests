@@ -1,19 +1,9 @@
-import test_tabs { BrowserTab, css, open_tab }
-import ./helpers { enter, open_still_sample, open_street, summary, tags }
+import test_tabs { css, open_tab }
+import ./helpers { choose, drop, enter, open_still_sample, open_street, summary, tags }
 
 with test_tabs
 
 const pair = [(20, 30, "4"), (60, 30, "-")]
-
-fn choose(tab: BrowserTab, item: Str) {
-  tab.click("Menu")
-  tab.click(item)
-}
-
-fn drop(tab: BrowserTab, text: Str) {
-  tab.add_file("dropped", "text/plain", text.bytes)
-  tab.drop_files(css(".drop-zone"), ["dropped"])
-}
 
 test "a newcomer leaves the sample, adds a garden, and enters today's reading" {
   tab = open_tab("/")
@@ -77,6 +67,8 @@ test "a bad sheet among good ones is named, and the others are all taken in" {
   tab.add_file("bo.csv", "text/csv", "Date (mm),Garden 2\n2027-03-01,lots\n".bytes)
   tab.add_file("cy.csv", "text/csv", "Date (mm),Garden 2\n2027-03-01,9\n".bytes)
   tab.drop_files(css(".drop-zone"), ["ann.csv", "bo.csv", "cy.csv"])
+  tab.click("Select Garden 1, Mar 1, 2027")
+  tab.click("Accept")
   expect tags(tab) == "1: 7.0, 2: 9.0"
   expect tab.has_text(css("dialog [role=alert]"), "bo.csv: Nothing was added. Row 2: “lots”.")
 }
@@ -128,4 +120,6 @@ test "a neighbor's old sheet doesn't undo a correction" {
   choose(tab, "Share and back up")
   drop(tab, "Date (mm),Garden 1\n2027-03-01,50\n")
   expect tags(tab) == "1: 5.0"
+  tab.click("Accept")
+  expect tags(tab) == "1: 5.0" and tab.is_visible("Added 0 readings, and changed 0.")
 }

@@ -21,6 +21,10 @@ test "the sample stays one just until it gains a reading in another month, by an
     tab.click("Share and back up")
     tab.add_file("walt.csv", "text/csv", "Date (mm),Walt\n{date},{written}\n".bytes)
     tab.drop_files(css(".drop-zone"), ["walt.csv"])
+    if has_reading and is_its_month {
+      tab.click("Select Walt, Oct 14, 2026")
+      tab.click("Accept")
+    }
   }
 
   expect tab.is_visible("Start your own") == (is_its_month or not has_reading)

@@ -33,11 +33,31 @@ fn cell_for(garden: Garden, date: Date, unit: Unit) -> Text {
   garden.amount_on(date).map(amount => unit.in_full(amount)) else ""
 }
 
-// The readings in the file take the place of any that differ. An empty cell erases nothing, so each
-// neighbor can send in a sheet that has only their own readings.
+// A reading that's here, and the other amount that a file has for it.
+pub data Change { garden_id: Int, date: Date, here: Amount, in_file: Amount }
+
+// The readings that the file would change, which are the ones to ask about.
+pub fn changes_in(place: Neighborhood, text: Str) -> List<Change> fails SheetProblem {
+  claim if succeeds and read_sheet(place, text) returns sheet {
+    (every change in result {
+      any garden in place.gardens { sheet.change_to(garden, change.date) == change }
+    })
+      and (every garden in place.gardens {
+        every date: Date {
+          if sheet.change_to(garden, date) is some(change) { result.has(change) }
+        }
+      })
+  }
+
+  sheet = read_sheet(place, text)
+  place.gardens.flat_map(garden => sheet.changes_to(garden))
+}
+
 pub data Merged { neighborhood: Neighborhood, added: Int, replaced: Int }
 
-pub fn merge(into: Neighborhood, text: Str) -> Merged fails SheetProblem {
+// Adds the file's new readings, and makes just those of its changes that were ticked. An empty cell
+// erases nothing, so each neighbor can send in a sheet that has only their own readings.
+pub fn merge(into: Neighborhood, text: Str, ticked: Set<Change>) -> Merged fails SheetProblem {
   claim if succeeds { have_same_map(result.neighborhood.gardens, into.gardens) }
 
   // Whatever the file holds, no reading is erased.
@@ -49,24 +69,110 @@ pub fn merge(into: Neighborhood, text: Str) -> Merged fails SheetProblem {
     }
   }
 
-  // A reading keeps its amount and its confirmation unless it was ticked, and none can be yet.
+  // A reading keeps its amount and its confirmation, unless just that change to it was ticked.
   claim if succeeds {
     every position, garden in result.neighborhood.gardens {
       every date: Date {
-        was = into.gardens[position].readings.get(date)
-        was is none or garden.readings.get(date) == was
+        if into.gardens[position].readings.get(date) is some(was) {
+          garden.readings.get(date) == was
+            or (garden.amount_on(date) is some(in_file)
+              and ticked.has(Change { garden_id: garden.id, date, here: was.amount, in_file }))
+        }
       }
     }
   }
 
-  // Whatever changes was written in the file, for that garden and day. So an empty cell leaves a
-  // blank as a blank, and a reading as it was. And what's written is taken in.
+  claim if succeeds and read_sheet(into, text) returns sheet {
+    every position, garden in result.neighborhood.gardens {
+      every date: Date {
+        is_merged(garden, into.gardens[position], date, sheet, ticked)
+      }
+    }
+  }
+
+  read_sheet(into, text).merge_into(into, ticked)
+}
+
+// What a file's filled cells say, by garden id and day.
+type Sheet { unit: Unit, amounts: Map<(Int, Date), Amount> }
+
+fn Sheet.change_to(self, garden: Garden, date: Date) -> Change? {
+  claim match (garden.amount_on(date), @amounts.get((garden.id, date))) {
+    (some(here), some(in_file)) if @unit.in_full(here) != @unit.in_full(in_file) => result
+      == Change { garden_id: garden.id, date, here, in_file }
+    else => result is none
+  }
+
+  (here, in_file) = (try garden.amount_on(date), try @amounts.get((garden.id, date)))
+
+  // An inch's three places are coarser than what's saved, so this compares as the file would.
+  if @unit.in_full(here) == @unit.in_full(in_file) { return none }
+  Change { garden_id: garden.id, date, here, in_file }
+}
+
+fn Sheet.changes_to(self, garden: Garden) -> List<Change> {
+  claim every change in result { @change_to(garden, change.date) == change }
+  claim every date: Date {
+    if @change_to(garden, date) is some(change) { result.has(change) }
+  }
+
+  garden.readings.keys().sorted().filter_map(date => @change_to(garden, date))
+}
+
+// A blank or a ticked reading has what the file gives for that garden and day, if anything. Any
+// other reading is as it was.
+spec fn is_merged(now: Garden, was: Garden, date: Date, sheet: Sheet, ticked: Set<Change>) -> Bool {
+  is_ticked = sheet.change_to(was, date) is some(change) and ticked.has(change)
+  if is_ticked or not was.readings.has(date) {
+    now.amount_on(date) == sheet.amounts.get((was.id, date))
+  } else {
+    now.readings.get(date) == was.readings.get(date)
+  }
+}
+
+fn Sheet.merge_into(self, place: Neighborhood, ticked: Set<Change>) -> Merged {
+  claim have_same_map(result.neighborhood.gardens, place.gardens)
+  claim every position, garden in result.neighborhood.gardens {
+    every date: Date {
+      is_merged(garden, place.gardens[position], date, self, ticked)
+    }
+  }
+
+  var merged = Merged { neighborhood: place, added: 0, replaced: 0 }
+  for (id, date), amount in @amounts {
+    invariant have_same_map(merged.neighborhood.gardens, place.gardens)
+    invariant every position, garden in merged.neighborhood.gardens {
+      was = place.gardens[position]
+      every day: Date {
+        if _rest.has((was.id, day)) {
+          garden.readings.get(day) == was.readings.get(day)
+        } else {
+          is_merged(garden, was, day, self, ticked)
+        }
+      }
+    }
+
+    garden = place.garden(id) else continue
+    if not garden.readings.has(date) {
+      merged.added += 1
+    } else if @change_to(garden, date) is some(change) and ticked.has(change) {
+      merged.replaced += 1
+    } else {
+      continue
+    }
+
+    merged.neighborhood.record(id, date, amount)
+  }
+
+  merged
+}
+
+fn read_sheet(place: Neighborhood, text: Str) -> Sheet fails SheetProblem {
   claim if succeeds
       and csv.rows(text, separator_of(text)) returns rows
       and unit_of(rows[0]) returns unit
-      and garden_ids(into, rows[0][1..]) returns ids {
-    changes_come_from(rows[1..], ids, unit, result.neighborhood.gardens, into.gardens)
-      and are_taken_in(rows[1..], ids, unit, result.neighborhood.gardens)
+      and garden_ids(place, rows[0][1..]) returns ids {
+    result.unit == unit and result.comes_from(rows[1..], ids) and result.covers(rows[1..], ids)
   }
 
   rows = csv.rows(text, separator_of(text)) catch problem {
@@ -75,8 +181,8 @@ pub fn merge(into: Neighborhood, text: Str) -> Merged fails SheetProblem {
 
   headings = rows.first() else fail SheetProblem { message: "That file is empty." }
   unit = unit_of(headings)
-  ids = garden_ids(into, headings[1..])
-  merge_rows(into, rows[1..], row_numbers(text)[1..], ids, unit)
+  ids = garden_ids(place, headings[1..])
+  read_rows(rows[1..], row_numbers(text)[1..], ids, unit)
 }
 
 // The first heading has no separator in it, so the first one in the file is the one that follows
@@ -116,78 +222,45 @@ spec fn gives(row: [Text], ids: [Int], unit: Unit, id: Int, date: Date, amount: 
   }
 }
 
-spec fn changes_come_from(
-  rows: [List<Text>],
-  ids: [Int],
-  unit: Unit,
-  now: [Garden],
-  before: [Garden],
-) -> Bool {
-  have_same_map(now, before) and every position, garden in now {
-    every date: Date {
-      garden.readings.get(date) == before[position].readings.get(date)
-        or (garden.amount_on(date) is some(amount)
-          and any row in rows { gives(row, ids, unit, garden.id, date, amount) })
-    }
+// Each amount was written in a filled cell, for that garden and day. So an empty cell gives
+// nothing.
+spec fn Sheet.comes_from(self, rows: [List<Text>], ids: [Int]) -> Bool {
+  every (id, date), amount in @amounts {
+    any row in rows { gives(row, ids, @unit, id, date, amount) }
   }
 }
 
-// If a row gives an amount for a garden and a day, the garden has it, to the file's three places.
-// Where several rows do, it has one of theirs.
-spec fn are_taken_in(rows: [List<Text>], ids: [Int], unit: Unit, gardens: [Garden]) -> Bool {
-  every garden in gardens {
-    every row in rows {
+// No filled cell is passed over. Where several rows fill the same one, one of them counts.
+spec fn Sheet.covers(self, rows: [List<Text>], ids: [Int]) -> Bool {
+  every row in rows {
+    every id: Int {
       every date: Date {
         every amount: Amount {
-          if gives(row, ids, unit, garden.id, date, amount) {
-            agrees_with_a_row(rows, ids, unit, garden, date)
-          }
+          if gives(row, ids, @unit, id, date, amount) { @amounts.has((id, date)) }
         }
       }
     }
   }
 }
 
-spec fn agrees_with_a_row(
-  rows: [List<Text>],
-  ids: [Int],
-  unit: Unit,
-  garden: Garden,
-  date: Date,
-) -> Bool {
-  garden.amount_on(date) is some(kept) and any row in rows {
-    any amount: Amount {
-      gives(row, ids, unit, garden.id, date, amount)
-        and (kept == amount or unit.in_full(kept) == unit.in_full(amount))
-    }
-  }
-}
-
-fn merge_rows(
-  into: Neighborhood,
-  rows: [List<Text>],
-  numbers: [Size],
-  ids: [Int],
-  unit: Unit,
-) -> Merged fails SheetProblem {
+fn read_rows(rows: [List<Text>], numbers: [Size], ids: [Int], unit: Unit) -> Sheet
+    fails SheetProblem {
   claim if succeeds {
-    changes_come_from(rows, ids, unit, result.neighborhood.gardens, into.gardens)
+    result.unit == unit and result.comes_from(rows, ids) and result.covers(rows, ids)
   }
 
-  claim if succeeds { are_taken_in(rows, ids, unit, result.neighborhood.gardens) }
-
-  var merged = Merged { neighborhood: into, added: 0, replaced: 0 }
+  var sheet = Sheet { unit, amounts: Map() }
   for index, row in rows {
-    invariant changes_come_from(rows, ids, unit, merged.neighborhood.gardens, into.gardens)
-    invariant are_taken_in(rows[..index], ids, unit, merged.neighborhood.gardens)
+    invariant sheet.unit == unit and sheet.comes_from(rows, ids)
+    invariant sheet.covers(rows[..index], ids)
 
     if row.all(cell => cell.is_blank()) { continue }
-    merged.add_row(row, ids, unit) catch problem {
+    sheet.add_row(row, ids) catch problem {
       fail SheetProblem { message: "Row {numbers[index]}: {problem.message}" }
     }
   }
 
-  merged
+  sheet
 }
 
 fn unit_of(headings: [Text]) -> Unit fails SheetProblem {
@@ -219,9 +292,14 @@ fn garden_ids(place: Neighborhood, names: [Text]) -> List<Int> fails SheetProble
   ids
 }
 
-fn Merged.add_row(edit self, row: [Text], ids: [Int], unit: Unit) fails SheetProblem {
-  claim changes_come_from([row], ids, unit, @neighborhood.gardens, old @neighborhood.gardens)
-  claim if succeeds { are_taken_in([row], ids, unit, @neighborhood.gardens) }
+// A filled cell takes the place of an earlier row's.
+fn Sheet.add_row(edit self, row: [Text], ids: [Int]) fails SheetProblem {
+  claim @unit == old @unit and every key, _ in old @amounts { @amounts.has(key) }
+  claim every (id, date), amount in @amounts {
+    (old @amounts).get((id, date)) == amount or gives(row, ids, @unit, id, date, amount)
+  }
+
+  claim if succeeds { @covers([row], ids) }
 
   // A decimal comma with no quotes round it would shift every later reading to the wrong garden.
   if row.size > ids.size + 1 {
@@ -232,27 +310,14 @@ fn Merged.add_row(edit self, row: [Text], ids: [Int], unit: Unit) fails SheetPro
     else fail SheetProblem { message: "write the date as 2027-03-01." }
 
   for column, cell in row[1..] {
-    invariant changes_come_from([row], ids, unit, @neighborhood.gardens, old @neighborhood.gardens)
-    invariant every garden in @neighborhood.gardens {
-      every done in 0..column {
-        if ids[done] == garden.id and not row[done + 1].is_blank() {
-          agrees_with_a_row([row], ids, unit, garden, date)
-        }
-      }
+    invariant every done in 0..column {
+      row[done + 1].is_blank() or @amounts.has((ids[done], date))
     }
 
-    written = unit.parse(cell) catch mistake {
+    written = @unit.parse(cell) catch mistake {
       fail SheetProblem { message: "“{cell}”. {mistake.advice}" }
     }
 
-    amount = written else continue
-    match @neighborhood.garden(ids[column])?.amount_on(date) {
-      none => @added += 1
-      // An inch's three places are coarser than what's saved, so this compares as the file would.
-      some(known) if unit.in_full(known) == unit.in_full(amount) => continue
-      some(_) => @replaced += 1
-    }
-
-    @neighborhood.record(ids[column], date, amount)
+    if written is some(amount) { @amounts[(ids[column], date)] = amount }
   }
 }

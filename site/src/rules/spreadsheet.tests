@@ -3,8 +3,13 @@ import ./helpers { march, street }
 const pair = street([(10, 10, "5 - 0"), (20, 20, "- - 127")])
 const unread = street([(10, 10, ""), (20, 20, "")])
 
+// Merges a sheet with every change ticked.
+fn merge_all(into: Neighborhood, text: Str) -> Merged {
+  merge(into, text, Set.of(changes_in(into, text)))
+}
+
 fn problem_with(text: Str) -> Text {
-  _ = merge(pair, text) catch problem { return problem.message }
+  _ = merge_all(pair, text) catch problem { return problem.message }
   "none"
 }
 
@@ -15,14 +20,14 @@ test "a blank is written as an empty cell, and a dry day as 0" {
 }
 
 test "what's written reads back, with its blanks still blank" {
-  expect merge(unread, write(pair.gardens, :millimeters))
+  expect merge_all(unread, write(pair.gardens, :millimeters))
     == Merged { neighborhood: pair, added: 3, replaced: 0 }
-  expect merge(pair, write(pair.gardens, :inches))
+  expect merge_all(pair, write(pair.gardens, :inches))
     == Merged { neighborhood: pair, added: 0, replaced: 0 }
 }
 
 test "one neighbor's sheet adds and corrects their readings, and erases none" {
-  merged = merge(pair, "date (mm);garden 1\n2027-03-01;\n2027-03-02;8,0\n2027-03-03;1\n;\n")
+  merged = merge_all(pair, "date (mm);garden 1\n2027-03-01;\n2027-03-02;8,0\n2027-03-03;1\n;\n")
   expect merged == Merged {
     neighborhood: street([(10, 10, "5 8 1"), (20, 20, "- - 127")]),
     added: 1,
@@ -34,7 +39,7 @@ test "a name that looks like a formula is made safe, and still reads back" {
   var odd = copy pair
   odd.rename_garden(1, "=1+1, or so")
   expect not write(odd.gardens, :millimeters).contains("\"=1")
-  expect merge(odd, write(odd.gardens, :millimeters)).neighborhood == odd
+  expect merge_all(odd, write(odd.gardens, :millimeters)).neighborhood == odd
 }
 
 test "a file with a mistake is refused, and the mistake is named" {
@@ -67,34 +72,65 @@ table Cell | written: Str | amount: Amount? {
 type Day = Int where 1 <= it <= 4
 data Line { day: Day, first: Cell, second: Cell, is_cut_short: Bool }
 
-test "merging a sheet agrees with writing down its filled cells one by one" (
+test "a sheet fills blanks, lists what differs, and changes just what's ticked" (
   lines: List<Line>,
   is_swapped: Bool,
   has_semicolons: Bool,
+  ticks: (Bool, Bool, Bool),
 ) {
   separator = if has_semicolons { ";" } else { "," }
   ids = if is_swapped { [2, 1] } else { [1, 2] }
   var text = ["Date (mm)", "Garden {ids[0]}", "Garden {ids[1]}"].join(separator)
-  var model = Merged { neighborhood: pair, added: 0, replaced: 0 }
+  var written = copy unread
   for line in lines {
     text.add("\n{march(line.day)}")
     for column, cell in [line.first, line.second] {
       if column == 1 and line.is_cut_short { break }
       text.add("{separator}{cell.written}")
-      amount = cell.amount else continue
-      known = model.neighborhood.gardens[ids[column] - 1].amount_on(march(line.day))
-      if known is none { model.added += 1 } else if known != amount { model.replaced += 1 }
-      model.neighborhood.record(ids[column], march(line.day), amount)
+      if cell.amount is some(amount) { written.record(ids[column], march(line.day), amount) }
     }
   }
 
-  expect merge(pair, text) == model
+  var confirmed = copy pair
+  for (id, day) in [(1, 1), (1, 3), (2, 3)] { confirmed.set_confirmed(id, march(day), true) }
+
+  var model = Merged { neighborhood: confirmed, added: 0, replaced: 0 }
+  var listed = List<Change>(), ticked = Set<Change>()
+  for garden in confirmed.gardens {
+    for date in march(1).through(march(4)) {
+      in_file = written.garden(garden.id)?.amount_on(date) else continue
+      if garden.amount_on(date) is some(here) {
+        if here == in_file { continue }
+        change = Change { garden_id: garden.id, date, here, in_file }
+        listed.push(change)
+        if not [ticks.0, ticks.1, ticks.2][listed.size - 1] { continue }
+        ticked.add(change)
+        model.replaced += 1
+      } else {
+        model.added += 1
+      }
+
+      model.neighborhood.record(garden.id, date, in_file)
+    }
+  }
+
+  expect changes_in(confirmed, text) == listed
+  expect merge(confirmed, text, ticked) == model
+}
+
+test "a tick counts only for the amounts that were listed" {
+  stale = Change { garden_id: 1, date: march(1), here: 4000, in_file: 50_000 }
+  expect merge(pair, "Date (mm),Garden 1\n2027-03-01,50\n", Set.of([stale])).neighborhood == pair
+}
+
+test "a later row that agrees with what's here leaves nothing to ask" {
+  expect changes_in(pair, "Date (in),Garden 1\n2027-03-01,2\n2027-03-01,0.197\n").is_empty()
 }
 
 test "a sheet of empty cells leaves even a confirmation in place" {
   var confirmed = copy pair
   confirmed.set_confirmed(1, march(1), true)
-  expect merge(confirmed, "Date (mm),Garden 1,Garden 2\n2027-03-01,,\n2027-03-02, ,\n")
+  expect merge_all(confirmed, "Date (mm),Garden 1,Garden 2\n2027-03-01,,\n2027-03-02, ,\n")
     == Merged { neighborhood: confirmed, added: 0, replaced: 0 }
 }
 
@@ -105,8 +141,9 @@ test "any readings are read back as they were written" (days: List<(Day, Amount?
     filled.record(2, march(day), second)
   }
 
-  expect merge(unread, write(filled.gardens, :millimeters)).neighborhood == filled
-  expect merge(filled, write(filled.gardens, :inches)).neighborhood == filled
+  expect merge_all(unread, write(filled.gardens, :millimeters)).neighborhood == filled
+  expect merge_all(filled, write(filled.gardens, :inches)).neighborhood == filled
+  expect changes_in(filled, write(filled.gardens, each(Unit.all))).is_empty()
 }
 
 // Whether the pair's sheet still reads back once a garden has this name, if it may have it.
@@ -114,7 +151,7 @@ fn reads_back_with(name: Str) -> Bool {
   var named = copy pair, empty = copy unread
   named.rename_garden(1, name) catch _ { return true }
   empty.rename_garden(1, name) catch _ { return true }
-  merged = merge(empty, write(named.gardens, :millimeters)) catch _ { return false }
+  merged = merge_all(empty, write(named.gardens, :millimeters)) catch _ { return false }
   merged.neighborhood == named
 }
 
@@ -132,7 +169,7 @@ test "a sheet reads back when a name looks like rows of another sheet" {
 
 test "cells may be split by commas, semicolons, tabs or bars" {
   text = `"Date (mm)"_Garden 1_Garden 2` + "\n2027-03-01_5\n2027-03-03_\"0,0\"_127\n"
-  expect merge(unread, text.replace("_", each(",", ";", "\t", "|"))).neighborhood == pair
+  expect merge_all(unread, text.replace("_", each(",", ";", "\t", "|"))).neighborhood == pair
 }
 
 test "a trace of rain isn't passed on as a dry day in a sheet of inches" {

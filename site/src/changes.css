@@ -1,0 +1,2 @@
+.changes { width: 42rem }
+h2 { overflow-wrap: anywhere }

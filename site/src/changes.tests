@@ -1,0 +1,94 @@
+import json
+import test_tabs { BrowserTab, css }
+import ./helpers { choose, drop, open_street, saved }
+import ./rules/helpers as rules
+import ./rules/notebook { Notebook }
+
+with test_tabs
+
+const running_sheet = "Date (mm),Garden 1\n2027-03-01,50\n2027-03-02,9\n2027-03-03,3\n"
+
+fn open_sharing(readings: Str) -> BrowserTab {
+  tab = open_street([(20, 30, readings)])
+  choose(tab, "Share and back up")
+  tab
+}
+
+fn has_readings(tab: BrowserTab, readings: Str) -> Bool {
+  saved(tab).neighborhood == rules.street([(20, 30, readings)])
+}
+
+fn listed(tab: BrowserTab) -> List<Text> { tab.texts(css(".changes tbody tr", showing: "Garden")) }
+
+fn tick_count(tab: BrowserTab) -> Int { tab.count(css(".changes input:checked")) }
+
+test "only the ticked readings change, one Undo reverses a file, and Cancel takes nothing" {
+  tab = open_sharing("5 8")
+  drop(tab, running_sheet)
+  expect listed(tab) == ["Garden 1, Mar 1, 2027 5 mm 50 mm", "Garden 1, Mar 2, 2027 8 mm 9 mm"]
+  expect tick_count(tab) == 0 and has_readings(tab, "5 8")
+  tab.click("Select Garden 1, Mar 2, 2027")
+  tab.click("Accept")
+  expect has_readings(tab, "5 9 3") and tab.is_visible("Added 1 reading, and changed 1.")
+  tab.click("Undo")
+  expect has_readings(tab, "5 8") and tab.is_disabled("Undo")
+
+  choose(tab, "Share and back up")
+  drop(tab, running_sheet)
+  tab.click("Cancel")
+  expect has_readings(tab, "5 8")
+  expect tab.is_visible("dropped: Cancelled, so nothing was taken from this file.")
+
+  drop(tab, "Date (mm),Garden 1\n2027-03-01,5\n2027-03-02,\n2027-03-03,3\n")
+  expect listed(tab).is_empty() and has_readings(tab, "5 8 3")
+}
+
+test "one tick takes them all, even those that are out of sight" {
+  tab = open_sharing("1 ".repeat(31))
+  drop(tab, "Date (mm),Garden 1\n" + List.filled_by(31, i => "{rules.march(i + 1)},2\n").join(""))
+  tab.click(css(".changes thead input"))
+  tab.click("Accept")
+  expect has_readings(tab, "2 ".repeat(31))
+}
+
+test "each file has a question of its own, and cancelling one goes on to the next" {
+  tab = open_sharing("5 8")
+  for name in ["a.csv", "b.csv"] { tab.add_file(name, "text/csv", running_sheet.bytes) }
+  tab.drop_files(css(".drop-zone"), ["a.csv", "b.csv"])
+  tab.click(css(".changes thead input"))
+  expect tab.is_visible("a.csv would change 2 readings") and tick_count(tab) == 3
+  if each(false, true) { tab.press("escape") } else { tab.click("Cancel") }
+  expect tab.is_visible("b.csv would change 2 readings") and tick_count(tab) == 0
+  tab.click("Accept")
+  expect has_readings(tab, "5 8 3")
+  expect tab.texts(css("dialog [role=alert]"))
+    == ["a.csv: Cancelled, so nothing was taken from this file."]
+}
+
+test "if another tab changes the readings meanwhile, the question is asked afresh" {
+  tab = open_sharing("5 8")
+  drop(tab, running_sheet)
+  tab.click(css(".changes thead input"))
+  elsewhere = Notebook { ..saved(tab), neighborhood: rules.street([(20, 30, "6 9 4")]) }
+  tab.store(:local, "notebook", json.encode(elsewhere))
+  tab.click("Accept")
+  expect listed(tab) == ["Garden 1, Mar 1, 2027 6 mm 50 mm", "Garden 1, Mar 3, 2027 4 mm 3 mm"]
+  expect tick_count(tab) == 0 and has_readings(tab, "6 9 4")
+}
+
+test "amounts are listed in the page's unit, unless they'd look the same" {
+  tab = open_street([(20, 30, "5 127")])
+  tab.click("Inches")
+  choose(tab, "Share and back up")
+  drop(tab, "Date (mm),Garden 1\n2027-03-01,5.001\n2027-03-02,12.7\n")
+  expect listed(tab) == ["Garden 1, Mar 1, 2027 5 mm 5.001 mm", "Garden 1, Mar 2, 2027 5 in 0.5 in"]
+}
+
+test "our own sheet, saved in inches, asks nothing" {
+  tab = open_street([(20, 30, "5 8")])
+  tab.click("Inches")
+  choose(tab, "Share and back up")
+  tab.click("Save a CSV")
+  drop(tab, tab.downloads()[0].text())
+  expect tab.is_visible("Added 0 readings, and changed 0.") and has_readings(tab, "5 8")
+}
