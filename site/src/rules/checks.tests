@@ -1,3 +1,4 @@
+import ./amount { Unit }
 import ./garden { Reading }
 import ./helpers { march, street }
 
@@ -87,4 +88,28 @@ test "the order in which gardens were added has no say in a prediction" (
   shuffled = gardens[cut..].reversed() + gardens[..cut]
   expect check_all(shuffled, [march(1)]).sorted_by(made => made.garden_id)
     == check_all(gardens, [march(1)]).sorted_by(made => made.garden_id)
+}
+
+fn in_a_row(readings: [Str]) -> List<Garden> {
+  street(List.filled_by(readings.size, i => (10 + 10 * i, 30, readings[i]))).gardens
+}
+
+test "a slipped decimal point doesn't hide a false 0" {
+  var gardens = in_a_row(["100", "10", "0", "10", "10", "10"])
+  expect verdicts(gardens) == [(1, :wetter), (3, :drier)]
+
+  predicted = predict(gardens, 2, march(1)) else panic("five others were read")
+  expect [predicted.depth, predicted.low, predicted.high].map(it => Unit.millimeters.number(it))
+    == ["15.3", "5.5", "59.7"]
+
+  gardens[2].record(march(1), 5500)
+  expect verdicts(gardens) == [(1, :wetter)]
+  gardens[2].record(march(1), 5400)
+  expect verdicts(gardens) == [(1, :wetter), (3, :drier)]
+}
+
+test "the wettest gauge isn't set aside if there are only two, or if another is as wet" {
+  expect verdicts(in_a_row(["100", "-", "0", "10", "-", "-"])) == [(1, :wetter)]
+  expect verdicts(in_a_row(["100", "100", "10", "10", "10", "10"])) == []
+  expect verdicts(in_a_row(["100", "10", "0", "10", "100", "10"])).all(it => it.0 != 3)
 }
