@@ -73,17 +73,20 @@ test "a confirmed reading is still a surprise, but isn't flagged" {
 // On so small a grid, gardens are often equally near each other.
 type Plot = Int where 0 <= it <= 8
 
-test "the order in which gardens were added has no say in a prediction" (
-  readings: Map<Plot, Amount>,
-  turn: Plot,
-) {
-  gardens = readings.map((plot, amount) => Garden {
+fn on_plots(readings: Map<Plot, Amount>) -> List<Garden> {
+  readings.map((plot, amount) => Garden {
     id: plot,
     name: "",
     spot: Spot { x: plot % 3 * 10, y: plot / 3 * 10 },
     readings: Map.of([amount], it => (march(1), Reading { amount: it })),
   })
+}
 
+test "the order in which gardens were added has no say in a prediction" (
+  readings: Map<Plot, Amount>,
+  turn: Plot,
+) {
+  gardens = on_plots(readings)
   cut = min(turn, gardens.size)
   shuffled = gardens[cut..].reversed() + gardens[..cut]
   expect check_all(shuffled, [march(1)]).sorted_by(made => made.garden_id)
@@ -112,4 +115,23 @@ test "the wettest gauge isn't set aside if there are only two, or if another is 
   expect verdicts(in_a_row(["100", "-", "0", "10", "-", "-"])) == [(1, :wetter)]
   expect verdicts(in_a_row(["100", "100", "10", "10", "10", "10"])) == []
   expect verdicts(in_a_row(["100", "10", "0", "10", "100", "10"])).all(it => it.0 != 3)
+}
+
+// Neighbors mostly agree, or nothing would ever be too dry.
+type Usual = Int where 8000 <= it <= 12_000
+type Drier = Int where 0 <= it <= 8000
+type Wetter = Int where 12_001 <= it <= 200_000
+
+test "whatever is too dry while the wettest gauge is blank is too dry once it's read" (
+  usual: Map<Plot, Usual>,
+  dry: (Plot, Drier),
+  wet: (Plot, Wetter),
+) {
+  var readings = Map<Plot, Amount>()
+  for plot, amount in usual { readings[plot] = amount }
+  readings[dry.0] = dry.1
+  readings.swap_remove(wet.0)
+  too_dry = verdicts(on_plots(readings)).filter(it => it.1 == :drier)
+  readings[wet.0] = wet.1
+  expect too_dry.all(it => verdicts(on_plots(readings)).has(it))
 }
