@@ -19,6 +19,7 @@ pub view HelpDialog(on.close) {
     <h3>"No gauge is its own judge"</h3>
     <p>
       "Each gauge is unhooked, to see where the others leave the tarp. Its reading may differ from that by 2 mm (about 0.08 in) and a quarter of the prediction, and by more where the others disagree. "
+      "One very wet gauge is no excuse for a reading that's too dry. "
       "Beyond that it's flagged. A flag is only a question, and the reading stays on the tarp."
     </p>
     <h3>"Keys"</h3>

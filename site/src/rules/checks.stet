@@ -52,9 +52,7 @@ pub fn predict(gardens: [Garden], position: Size, date: Date) -> Prediction? {
   spec others = hooks_without(gardens, position, date)
   claim (result is none) == (others.size < 2)
   claim if result is some(predicted) { is_fair(predicted, others, gardens[position].spot) }
-  claim if result is some(predicted) {
-    doubts_the_nearest(predicted, others, gardens[position].spot)
-  }
+  claim if result is some(predicted) { has_its_range(predicted, others, gardens[position].spot) }
 
   predict_from(hooks_without(gardens, position, date), gardens[position].spot)
 }
@@ -62,21 +60,70 @@ pub fn predict(gardens: [Garden], position: Size, date: Date) -> Prediction? {
 fn predict_from(witnesses: [Hook], spot: Spot) -> Prediction? {
   claim (result is none) == (witnesses.size < fewest_witnesses)
   claim if result is some(predicted) { is_fair(predicted, witnesses, spot) }
-  claim if result is some(predicted) { doubts_the_nearest(predicted, witnesses, spot) }
+  claim if result is some(predicted) { has_its_range(predicted, witnesses, spot) }
 
   if witnesses.size < fewest_witnesses { return none }
-  opinions = opinions_of(witnesses, spot)
+  allowed = try allowed_by(witnesses, spot)
+  var low = allowed.low
+
+  // One slipped decimal point would leave so much room that a false 0 got past.
+  if witnesses.size > fewest_witnesses and find_the_wettest(witnesses) is some(at) {
+    proof tarp.the_deepest_hook_lifts_nothing(witnesses, at, spot)
+    low = max(low, (try allowed_without(at, witnesses, spot)).low)
+  }
+
+  depths = opinions_of(witnesses, spot).map(opinion => opinion.depth)
   Prediction {
-    depth: try sag_at(witnesses, spot),
-    lowest_opinion: try opinions.map(opinion => opinion.depth).min(),
-    highest_opinion: try opinions.map(opinion => opinion.depth).max(),
+    depth: allowed.depth,
+    lowest_opinion: try depths.min(),
+    highest_opinion: try depths.max(),
+    low,
+    high: allowed.high,
+  }
+}
+
+// It's none unless one witness is wetter than all the rest.
+fn find_the_wettest(witnesses: [Hook]) -> Size? {
+  claim if result is some(at) { is_wettest(at, witnesses) }
+  claim every at in 0..witnesses.size {
+    if is_wettest(at, witnesses) { result == at }
+  }
+
+  most = try witnesses.map(hook => hook.depth).max()
+  at = try witnesses.find_where(hook => hook.depth == most)
+  if witnesses[at + 1..].any(hook => hook.depth == most) { none } else { at }
+}
+
+spec fn is_wettest(at: Size, witnesses: [Hook]) -> Bool {
+  at < witnesses.size
+    and every other, hook in witnesses { other == at or hook.depth < witnesses[at].depth }
+}
+
+// What some witnesses expect at a spot, and the range that they'd allow.
+type Opinion { depth: Depth, low: Int, high: Int }
+
+// What all the witnesses expect, with all the room that any of their opinions gives.
+fn allowed_by(witnesses: [Hook], spot: Spot) -> Opinion? {
+  claim result?.depth == sag_at(witnesses, spot)
+  claim result?.low == opinions_of(witnesses, spot).map(it => it.low).min()
+  claim result?.high == opinions_of(witnesses, spot).map(it => it.high).max()
+  claim if result is some(allowed) { is_sound(allowed, witnesses) }
+
+  opinions = opinions_of(witnesses, spot)
+  Opinion {
+    depth: (try opinions.first()).depth,
     low: try opinions.map(opinion => opinion.low).min(),
     high: try opinions.map(opinion => opinion.high).max(),
   }
 }
 
-// What some witnesses expect at a spot, and the range that they'd allow.
-type Opinion { depth: Depth, low: Int, high: Int }
+// The same, as if the witness at `at` were blank.
+fn allowed_without(at: Size, witnesses: [Hook], spot: Spot) -> Opinion? {
+  require at < witnesses.size
+  claim result == allowed_by(witnesses.without(at), spot)
+
+  allowed_by(witnesses[..at] + witnesses[at + 1..], spot)
+}
 
 // The nearest gauge may have nearly all the say, and it may be the one that's wrong. So the rest
 // are asked without it too.
@@ -171,16 +218,28 @@ spec fn is_fair(predicted: Prediction, witnesses: [Hook], spot: Spot) -> Bool {
     }
 }
 
-// A reading is allowed just if it's within the room that some opinion gives, or between two.
-spec fn doubts_the_nearest(predicted: Prediction, witnesses: [Hook], spot: Spot) -> Bool {
+// The range runs over all the room that the opinions give. But if one of three or more witnesses is
+// the wettest, it starts no lower than it would if that one were blank.
+spec fn has_its_range(predicted: Prediction, witnesses: [Hook], spot: Spot) -> Bool {
   opinions = opinions_of(witnesses, spot)
   opinions.map(it => it.depth).min() == predicted.lowest_opinion
     and opinions.map(it => it.depth).max() == predicted.highest_opinion
-    and opinions.map(it => it.low).min() == predicted.low
-    and opinions.map(it => it.high).max() == predicted.high
+    and allowed_by(witnesses, spot) is some(allowed)
+    and predicted.high == allowed.high
+    and if witnesses.size >= 3 and any at in 0..witnesses.size { is_wettest(at, witnesses) } {
+      every at in 0..witnesses.size {
+        if is_wettest(at, witnesses) {
+          allowed_without(at, witnesses, spot) is some(without)
+            and predicted.low == max(allowed.low, without.low)
+        }
+      }
+    } else {
+      predicted.low == allowed.low
+    }
 }
 
-// Whatever a gauge read, on this day or any other, its prediction and its range are the same.
+// Whatever a gauge read, on this day or any other, the same gauges judge it, and its prediction and
+// its range are the same.
 pub proof fn own_readings_have_no_say(
   ours: [Garden],
   theirs: [Garden],
@@ -191,6 +250,7 @@ pub proof fn own_readings_have_no_say(
   require identical(ours[..position], theirs[..position])
   require identical(ours[position + 1..], theirs[position + 1..])
   require ours[position].spot == theirs[position].spot
+  claim hooks_without(ours, position, date) == hooks_without(theirs, position, date)
   claim predict(ours, position, date) == predict(theirs, position, date)
 }
 

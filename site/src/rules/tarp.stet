@@ -47,12 +47,14 @@ pub fn sag_at(hooks: [Hook], spot: Spot) -> Depth? {
 fn average_at(hooks: [Hook], spot: Spot) -> Depth {
   require not hooks.is_empty()
   claim is_in_range(result, hooks)
+  claim result == (pulled_by(hooks, spot) + pulls_of(hooks, spot) / 2) / pulls_of(hooks, spot)
 
   spec lowest = hooks.min_by(hook => hook.depth) else hooks[0]
   spec highest = hooks.max_by(hook => hook.depth) else hooks[0]
   var pulls = 0, pulled = 0
   for done, hook in hooks {
     invariant pulls >= done and lowest.depth * pulls <= pulled <= highest.depth * pulls
+    invariant pulls == pulls_of(hooks[..done], spot) and pulled == pulled_by(hooks[..done], spot)
 
     strength = pull(hook.spot, spot)
     pulls += strength
@@ -60,6 +62,45 @@ fn average_at(hooks: [Hook], spot: Spot) -> Depth {
   }
 
   (pulled + pulls / 2) / pulls
+}
+
+spec fn pulls_of(hooks: [Hook], spot: Spot) -> Int { hooks.sum(hook => pull(hook.spot, spot)) }
+
+spec fn pulled_by(hooks: [Hook], spot: Spot) -> Int {
+  hooks.sum(hook => pull(hook.spot, spot) * hook.depth)
+}
+
+// Without its deepest hook, the tarp hangs no lower anywhere.
+pub proof fn the_deepest_hook_lifts_nothing(hooks: [Hook], at: Size, spot: Spot) {
+  require at < hooks.size and every hook in hooks { hook.depth <= hooks[at].depth }
+  claim if sag_at(hooks.without(at), spot) is some(without) {
+    sag_at(hooks, spot) is some(sag) and without <= sag
+  }
+
+  sum_without(hooks, at, hook => pull(hook.spot, spot))
+  sum_without(hooks, at, hook => pull(hook.spot, spot) * hook.depth)
+  spec rest = hooks.without(at)
+  if not rest.is_empty() and hooks.all(hook => hook.spot != spot) {
+    adding_more_lowers_no_average(
+      pulled_by(rest, spot),
+      pulls_of(rest, spot),
+      average_at(rest, spot),
+      pull(hooks[at].spot, spot),
+      hooks[at].depth,
+    )
+  }
+}
+
+proof fn adding_more_lowers_no_average(
+  sum: Int,
+  weights: Int,
+  average: Int,
+  weight: Int,
+  more: Int,
+) {
+  require sum >= 0 and weights >= 1 and weight >= 1
+  require average == (sum + weights / 2) / weights and average <= more
+  claim average <= (sum + weight * more + (weights + weight) / 2) / (weights + weight)
 }
 
 pub const columns = map_width + 1
