@@ -31,15 +31,18 @@ test "a sprinkler next door doesn't make a gauge run low on days that were dry" 
   expect habit_of(check_all(row.gardens, whole_month(march(1))), 1)?.lean == :level
 }
 
-test "a sheltered gauge doesn't make the one next door run high" {
+test "a sheltered gauge doesn't make any other run high" {
   (open, sheltered) = ("10 10 10 10 10", "4 4 4 4 4")
   row = street([(20, 30, open), (24, 30, sheltered), (60, 10, open), (60, 50, open)])
   made = check_all(row.gardens, whole_month(march(1)))
   expect habit_of(made, 1)?.lean == :level and habit_of(made, 2)?.lean == :low
 
-  // Only the nearest gauge is doubted. The far two are nearest to each other, so it still skews
-  // them.
-  expect habit_of(made, 3)?.lean == :high and habit_of(made, 4)?.lean == :high
+  expect habit_of(made, 2)?.percent == 40
+
+  // The far two are nearest to each other, and it still skews their percentages.
+  for id in [3, 4] {
+    expect habit_of(made, id) == Habit { garden_id: id, percent: 127, wet_days: 5, lean: :level }
+  }
 }
 
 test "a gauge midway between a sheltered one and a sound one is level, whichever was added first" {
