@@ -53,6 +53,7 @@ pub fn predict(gardens: [Garden], position: Size, date: Date) -> Prediction? {
   claim (result is none) == (others.size < 2)
   claim if result is some(predicted) { is_fair(predicted, others, gardens[position].spot) }
   claim if result is some(predicted) { has_its_range(predicted, others, gardens[position].spot) }
+  claim if result is some(predicted) { doubts_each(predicted, others, gardens[position].spot) }
 
   predict_from(hooks_without(gardens, position, date), gardens[position].spot)
 }
@@ -61,6 +62,7 @@ fn predict_from(witnesses: [Hook], spot: Spot) -> Prediction? {
   claim (result is none) == (witnesses.size < fewest_witnesses)
   claim if result is some(predicted) { is_fair(predicted, witnesses, spot) }
   claim if result is some(predicted) { has_its_range(predicted, witnesses, spot) }
+  claim if result is some(predicted) { doubts_each(predicted, witnesses, spot) }
 
   if witnesses.size < fewest_witnesses { return none }
   allowed = try allowed_by(witnesses, spot)
@@ -235,6 +237,19 @@ spec fn has_its_range(predicted: Prediction, witnesses: [Hook], spot: Spot) -> B
       }
     } else {
       predicted.low == allowed.low
+    }
+}
+
+// Whichever witness is left out, the rest predict something from the lowest opinion to the highest.
+// And each of those two is such a prediction, or the one from all the witnesses.
+spec fn doubts_each(predicted: Prediction, witnesses: [Hook], spot: Spot) -> Bool {
+  (every at in 0..witnesses.size {
+    sag_at(witnesses.without(at), spot) is some(sag)
+      and predicted.lowest_opinion <= sag <= predicted.highest_opinion
+  })
+    and every opinion in [predicted.lowest_opinion, predicted.highest_opinion] {
+      opinion == predicted.depth
+        or any at in 0..witnesses.size { sag_at(witnesses.without(at), spot) == opinion }
     }
 }
 
