@@ -5,7 +5,7 @@ import ./amount { Amount, Depth, millimeter }
 import ./day { hooks_on }
 import ./garden { Garden }
 import ./neighborhood { stand_apart }
-import ./tarp { Hook, are_apart, is_in_range, sag_at }
+import ./tarp { Hook, are_apart, is_in_range, is_sag_without, sag_at }
 import ./spot { Spot }
 
 // With only one other gauge, there's no telling which of the two is off.
@@ -14,8 +14,8 @@ pub const fewest_witnesses = 2
 // Gauges that stand side by side can differ by this much.
 pub const least_leeway = 2 * millimeter
 
-// A reading from `low` to `high` is no surprise. `low` may be under 0. The opinions are `depth`
-// itself, and what it would be without the nearest gauge, or without any one that ties for nearest.
+// A reading from `low` to `high` is no surprise. `low` may be under 0. The opinions, which a habit
+// has to hold against, are `depth` itself and what it would be without each other gauge in turn.
 pub data Prediction {
   depth: Depth,
   lowest_opinion: Depth,
@@ -74,11 +74,11 @@ fn predict_from(witnesses: [Hook], spot: Spot) -> Prediction? {
     low = max(low, (try allowed_without(at, witnesses, spot)).low)
   }
 
-  depths = opinions_of(witnesses, spot).map(opinion => opinion.depth)
+  sags = tarp.sags_without_each(witnesses, spot)
   Prediction {
     depth: allowed.depth,
-    lowest_opinion: try depths.min(),
-    highest_opinion: try depths.max(),
+    lowest_opinion: min(allowed.depth, try sags.min()),
+    highest_opinion: max(allowed.depth, try sags.max()),
     low,
     high: allowed.high,
   }
@@ -123,6 +123,7 @@ fn allowed_by(witnesses: [Hook], spot: Spot) -> Opinion? {
 fn allowed_without(at: Size, witnesses: [Hook], spot: Spot) -> Opinion? {
   require at < witnesses.size
   claim result == allowed_by(witnesses.without(at), spot)
+  claim (result is none) == (witnesses.size == 1)
 
   allowed_by(witnesses[..at] + witnesses[at + 1..], spot)
 }
@@ -223,10 +224,7 @@ spec fn is_fair(predicted: Prediction, witnesses: [Hook], spot: Spot) -> Bool {
 // The range runs over all the room that the opinions give. But if one of three or more witnesses is
 // the wettest, it starts no lower than it would if that one were blank.
 spec fn has_its_range(predicted: Prediction, witnesses: [Hook], spot: Spot) -> Bool {
-  opinions = opinions_of(witnesses, spot)
-  opinions.map(it => it.depth).min() == predicted.lowest_opinion
-    and opinions.map(it => it.depth).max() == predicted.highest_opinion
-    and allowed_by(witnesses, spot) is some(allowed)
+  allowed_by(witnesses, spot) is some(allowed)
     and predicted.high == allowed.high
     and if witnesses.size >= 3 and any at in 0..witnesses.size { is_wettest(at, witnesses) } {
       every at in 0..witnesses.size {
@@ -244,12 +242,13 @@ spec fn has_its_range(predicted: Prediction, witnesses: [Hook], spot: Spot) -> B
 // And each of those two is such a prediction, or the one from all the witnesses.
 spec fn doubts_each(predicted: Prediction, witnesses: [Hook], spot: Spot) -> Bool {
   (every at in 0..witnesses.size {
-    sag_at(witnesses.without(at), spot) is some(sag)
-      and predicted.lowest_opinion <= sag <= predicted.highest_opinion
+    if sag_at(witnesses.without(at), spot) returns found {
+      found is some(sag) and predicted.lowest_opinion <= sag <= predicted.highest_opinion
+    }
   })
     and every opinion in [predicted.lowest_opinion, predicted.highest_opinion] {
       opinion == predicted.depth
-        or any at in 0..witnesses.size { sag_at(witnesses.without(at), spot) == opinion }
+        or any at in 0..witnesses.size { is_sag_without(opinion, witnesses, at, spot) }
     }
 }
 

@@ -113,7 +113,7 @@ fn usual_lean(wet: [Check]) -> Lean {
   :level
 }
 
-// Every opinion has to agree, or a sheltered gauge would make the one next door look high.
+// Every opinion has to agree, or a sheltered gauge would make those round it look high.
 fn lean_of(check: Check) -> Lean {
   // A reading that matches an opinion, or lies between two, is never held against its gauge.
   claim if result == :low { check.amount < check.predicted.lowest_opinion }

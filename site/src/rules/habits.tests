@@ -51,3 +51,23 @@ test "a gauge midway between a sheltered one and a sound one is level, whichever
   row = street(if each(false, true) { houses.reversed() } else { houses[..] })
   expect habit_of(check_all(row.gardens, whole_month(march(1))), 2)?.lean == :level
 }
+
+type Plot = Int where 0 <= it <= 11
+type Millimeters = Int where 0 <= it <= 40
+
+test "one odd gauge gives no habit to any of those that agree, wherever they stand" (
+  sound: Set<Plot>,
+  odd: Plot,
+  caught: Millimeters,
+) {
+  if sound.has(odd) or sound.size < 2 { return }
+  skewed = "{caught} ".repeat(5)
+  row = street(([odd] + sound.keys()).map(plot => {
+    (plot % 4 * 20, plot / 4 * 15, if plot == odd { skewed[..] } else { "10 10 10 10 10" })
+  }))
+
+  made = check_all(row.gardens, march(1).through(march(5)))
+  expect row.gardens[1..].all(garden => (habit_of(made, garden.id)?.lean else :level) == :level)
+  expect habit_of(made, 1)?.lean
+    == if caught <= 8 { :low } else if caught >= 13 { :high } else { :level }
+}

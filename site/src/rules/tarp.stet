@@ -70,6 +70,56 @@ spec fn pulled_by(hooks: [Hook], spot: Spot) -> Int {
   hooks.sum(hook => pull(hook.spot, spot) * hook.depth)
 }
 
+// The sag at a spot with each hook left out in turn. Taking each one's share off the sums is far
+// quicker than averaging the rest afresh.
+pub fn sags_without_each(hooks: [Hook], spot: Spot) -> List<Depth> {
+  require hooks.size >= 2
+  claim result.size == hooks.size
+  claim every at, sag in result { is_sag_without(sag, hooks, at, spot) }
+  claim every sag in result { is_in_range(sag, hooks) }
+
+  if hooks.any(hook => hook.spot == spot) {
+    return List.filled_by(hooks.size, at => {
+      sag_at(hooks[..at] + hooks[at + 1..], spot) else panic("there's another hook")
+    })
+  }
+
+  spec lowest = hooks.min_by(hook => hook.depth) else hooks[0]
+  spec highest = hooks.max_by(hook => hook.depth) else hooks[0]
+  pulls = hooks.sum(hook => pull(hook.spot, spot))
+  pulled = hooks.sum(hook => pull(hook.spot, spot) * hook.depth)
+  List.filled_by(hooks.size, at => {
+    proof sums_without(hooks, at, spot)
+    proof sums_are_between(hooks.without(at), spot, lowest.depth, highest.depth)
+    strength = pull(hooks[at].spot, spot)
+    sag = (pulled - strength * hooks[at].depth + (pulls - strength) / 2) / (pulls - strength)
+    prove lowest.depth <= sag <= highest.depth
+    sag
+  })
+}
+
+pub spec fn is_sag_without(sag: Int, hooks: [Hook], at: Size, spot: Spot) -> Bool {
+  at < hooks.size and if sag_at(hooks.without(at), spot) returns afresh { afresh == sag }
+}
+
+proof fn sums_are_between(hooks: [Hook], spot: Spot, low: Int, high: Int) {
+  require every hook in hooks { low <= hook.depth <= high }
+  spec pulls = pulls_of(hooks, spot)
+  claim pulls >= hooks.size and low * pulls <= pulled_by(hooks, spot) <= high * pulls
+
+  if hooks.size > 0 { sums_are_between(hooks[..hooks.size - 1], spot, low, high) }
+}
+
+proof fn sums_without(hooks: [Hook], at: Size, spot: Spot) {
+  require at < hooks.size
+  spec strength = pull(hooks[at].spot, spot)
+  claim pulls_of(hooks.without(at), spot) == pulls_of(hooks, spot) - strength
+  claim pulled_by(hooks.without(at), spot) == pulled_by(hooks, spot) - strength * hooks[at].depth
+
+  sum_without(hooks, at, hook => pull(hook.spot, spot))
+  sum_without(hooks, at, hook => pull(hook.spot, spot) * hook.depth)
+}
+
 // Without its deepest hook, the tarp hangs no lower anywhere.
 pub proof fn the_deepest_hook_lifts_nothing(hooks: [Hook], at: Size, spot: Spot) {
   require at < hooks.size and every hook in hooks { hook.depth <= hooks[at].depth }
@@ -77,8 +127,7 @@ pub proof fn the_deepest_hook_lifts_nothing(hooks: [Hook], at: Size, spot: Spot)
     sag_at(hooks, spot) is some(sag) and without <= sag
   }
 
-  sum_without(hooks, at, hook => pull(hook.spot, spot))
-  sum_without(hooks, at, hook => pull(hook.spot, spot) * hook.depth)
+  sums_without(hooks, at, spot)
   spec rest = hooks.without(at)
   if not rest.is_empty() and hooks.all(hook => hook.spot != spot) {
     adding_more_lowers_no_average(
