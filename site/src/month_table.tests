@@ -1,7 +1,7 @@
 import clock { FakeClock }
 import test_tabs { BrowserTab, css, wait }
 import time
-import ./helpers { open_street, tags }
+import ./helpers { open_still_sample, open_street, tags }
 
 with test_tabs
 
@@ -55,4 +55,20 @@ test "this month's totals run to today, even if the page was opened yesterday"
   expect table_rows(tab)[0] == "Garden 1 13.0 mm 2 of 2 Too soon"
   wait(11m)
   expect table_rows(tab)[0] == "Garden 1 13.0+ mm 2 of 3 Too soon"
+}
+
+test "a total has a ? from the day of its garden's flagged reading, until that's confirmed" {
+  tab = open_still_sample()
+  tab.click("Month so far")
+  tab.type("Day of the month", "13")
+  expect tags(tab).contains("Priya: 30.3?,") and tags(tab).ends_with("Nguyens: 32.4")
+  tab.type("Day of the month", "14")
+  expect tags(tab).ends_with("Nguyens: 80.0?")
+  expect tags(tab).contains("School: ≈48.9, Priya: 33.9?,")
+  nguyens = css(".month tbody tr", showing: "Nguyens")
+  expect tab.has_text(nguyens, "Nguyens 153.7+? mm")
+
+  tab.click(css("[role=tab]", showing: "Second look"))
+  tab.click("It's right: Nguyens, Oct 14")
+  expect tab.has_text(nguyens, "Nguyens 153.7+ mm") and tags(tab).ends_with("Nguyens: 80.0")
 }
