@@ -124,6 +124,19 @@ fn total_tag(gardens: [Garden], garden: Garden, date: Date, unit: Unit) -> Tag? 
   Tag { depth: total.depth, text: total.text(unit), tone }
 }
 
+// A total's tag has a "?" just if the total includes a flagged reading of that garden.
+pub proof fn a_tag_owns_up_to_flags(place: Neighborhood, position: Size, date: Date, unit: Unit) {
+  spec gardens = place.gardens
+
+  require position < gardens.size
+
+  claim if total_tag(gardens, gardens[position], date, unit) is some(tag) {
+    tag.text.ends_with("?") == any day in totals.month_through(date) {
+      checks.check(gardens, position, day) is some(made) and made.is_flagged()
+    }
+  }
+}
+
 // A month's days share a scale, so that they can be compared. A flagged reading stretches it only
 // on its own day, or one slip would flatten all the others.
 pub fn scale_of(gardens: [Garden], subject: Subject, wettest_trusted: Int, unit: Unit) -> Scale {

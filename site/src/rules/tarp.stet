@@ -104,6 +104,7 @@ pub spec fn is_sag_without(sag: Int, hooks: [Hook], at: Size, spot: Spot) -> Boo
 
 proof fn sums_are_between(hooks: [Hook], spot: Spot, low: Int, high: Int) {
   require every hook in hooks { low <= hook.depth <= high }
+
   spec pulls = pulls_of(hooks, spot)
   claim pulls >= hooks.size and low * pulls <= pulled_by(hooks, spot) <= high * pulls
 
@@ -112,6 +113,7 @@ proof fn sums_are_between(hooks: [Hook], spot: Spot, low: Int, high: Int) {
 
 proof fn sums_without(hooks: [Hook], at: Size, spot: Spot) {
   require at < hooks.size
+
   spec strength = pull(hooks[at].spot, spot)
   claim pulls_of(hooks.without(at), spot) == pulls_of(hooks, spot) - strength
   claim pulled_by(hooks.without(at), spot) == pulled_by(hooks, spot) - strength * hooks[at].depth
