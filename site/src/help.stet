@@ -14,7 +14,8 @@ pub view HelpDialog(on.close) {
     <h3>"A blank isn't a dry day"</h3>
     <p>
       "A gauge that wasn't read has no hook that day. In a total, its blank is filled with what the tarp showed over it, and marked ≈. "
-      "If nobody read a gauge on some day, totals are marked +, since more may have fallen."
+      "If nobody read a gauge on some day, totals are marked +, since more may have fallen. "
+      "A total that includes one of its garden's own flagged readings is marked ?."
     </p>
     <h3>"No gauge is its own judge"</h3>
     <p>

@@ -22,12 +22,14 @@ live rows = store.gardens.map(garden => row_of(garden))
 
 fn row_of(garden: Garden) -> Row {
   total = totals.total_of(store.gardens, garden, viewing.days_to_date)
+  has_flag = totals.includes_a_flag(viewing.month_checks, garden, viewing.days_to_date)
   habit = viewing.month_habits.first_where(habit => habit.garden_id == garden.id)
   Row {
     id: garden.id,
     name: garden.name,
     total: total?.depth,
-    total_text: total.map(it => "{it.text(viewing.unit)} {viewing.unit.symbol}") else "No readings",
+    total_text: total.map(it => "{it.text(viewing.unit, has_flag)} {viewing.unit.symbol}")
+      else "No readings",
     days_read: total?.days_read else 0,
     percent: habit?.percent,
     leans: (habit?.lean else :level) != :level,
@@ -73,6 +75,7 @@ pub view MonthTable() {
     </data_table.Table>
     <p class="hint">
       "≈ means that the garden's blank days were filled in from its neighbors. + means that on some days nobody read a gauge, so more may have fallen. "
+      "? means that the total includes one of the garden's own flagged readings. "
       "The last column is what the gauge caught on a typical wet day, as a share of what the others predicted."
     </p>
   </section>

@@ -5,8 +5,8 @@ import ./helpers { open_still_sample, open_street, tags }
 
 with test_tabs
 
-fn table_rows(tab: BrowserTab) -> List<Text> {
-  tab.texts(css(".month tbody tr", showing: "Garden"))
+fn table_rows(tab: BrowserTab, name: Str = "Garden") -> List<Text> {
+  tab.texts(css(".month tbody tr", showing: name))
 }
 
 test "the table has each garden's total, wettest first, with blanks filled and owned up to" {
@@ -65,10 +65,10 @@ test "a total has a ? from the day of its garden's flagged reading, until that's
   tab.type("Day of the month", "14")
   expect tags(tab).ends_with("Nguyens: 80.0?")
   expect tags(tab).contains("School: ≈48.9, Priya: 33.9?,")
-  nguyens = css(".month tbody tr", showing: "Nguyens")
-  expect tab.has_text(nguyens, "Nguyens 153.7+? mm")
+  expect table_rows(tab, name: "Nguyens")[0].starts_with("Nguyens 153.7+? mm")
 
   tab.click(css("[role=tab]", showing: "Second look"))
   tab.click("It's right: Nguyens, Oct 14")
-  expect tab.has_text(nguyens, "Nguyens 153.7+ mm") and tags(tab).ends_with("Nguyens: 80.0")
+  expect table_rows(tab, name: "Nguyens")[0].starts_with("Nguyens 153.7+ mm")
+  expect tags(tab).ends_with("Nguyens: 80.0")
 }

@@ -51,7 +51,7 @@ live subject: Subject = match (@span, @unhooked_position) {
 }
 
 pub live hung = scene.tarp_of(store.book.neighborhood, @subject)
-pub live pins = scene.pins_of(store.gardens, @subject, @unit)
+pub live pins = scene.pins_of(store.gardens, @month_checks, @subject, @unit)
 pub live scale = scene.scale_of(store.gardens, @subject, @wettest_trusted, @unit)
 
 // How many of the days that the tarp covers were read by nobody.

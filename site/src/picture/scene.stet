@@ -1,7 +1,7 @@
 // Works out what the picture shows: which tarp, on what scale, and what each garden's tag says.
 import time { Date }
 import ../rules/amount { Depth, Unit }
-import ../rules/checks
+import ../rules/checks { Check }
 import ../rules/day
 import ../rules/garden { Garden }
 import ../rules/neighborhood { Neighborhood }
@@ -60,7 +60,12 @@ pub fn tarp_of(place: Neighborhood, subject: Subject) -> Tarp? {
   }
 }
 
-pub fn pins_of(gardens: [Garden], subject: Subject, unit: Unit) -> List<Pin> {
+pub fn pins_of(
+  gardens: [Garden],
+  month_checks: [Check],
+  subject: Subject,
+  unit: Unit,
+) -> List<Pin> {
   claim result.size == gardens.size
   claim every position, pin in result {
     garden = gardens[position]
@@ -71,7 +76,7 @@ pub fn pins_of(gardens: [Garden], subject: Subject, unit: Unit) -> List<Pin> {
       :one_day(date) | :unhooked(date, _) =>
         pin.tag == reading_tag(gardens, position, date, unit) and pin.loose is none
       :month_through(date) =>
-        pin.tag == total_tag(gardens, garden, date, unit) and pin.loose is none
+        pin.tag == total_tag(gardens, month_checks, garden, date, unit) and pin.loose is none
     }
   }
 
@@ -79,7 +84,7 @@ pub fn pins_of(gardens: [Garden], subject: Subject, unit: Unit) -> List<Pin> {
     garden = gardens[position]
     tag = match subject {
       :one_day(date) | :unhooked(date, _) => reading_tag(gardens, position, date, unit)
-      :month_through(date) => total_tag(gardens, garden, date, unit)
+      :month_through(date) => total_tag(gardens, month_checks, garden, date, unit)
     }
 
     Pin { id: garden.id, name: garden.name, spot: garden.spot, tag }
@@ -113,15 +118,25 @@ fn reading_tag(gardens: [Garden], position: Size, date: Date, unit: Unit) -> Tag
   Tag { depth, text: unit.number(depth), tone: if is_flagged { :flagged } else { :measured } }
 }
 
-fn total_tag(gardens: [Garden], garden: Garden, date: Date, unit: Unit) -> Tag? {
-  claim match totals.total_of(gardens, garden, totals.month_through(date)) {
-    some(total) => result is some(tag) and tag.depth == total.depth and tag.text == total.text(unit)
+fn total_tag(
+  gardens: [Garden],
+  month_checks: [Check],
+  garden: Garden,
+  date: Date,
+  unit: Unit,
+) -> Tag? {
+  spec covered = totals.month_through(date)
+  claim match totals.total_of(gardens, garden, covered) {
+    some(total) => result is some(tag)
+      and tag.depth == total.depth
+      and tag.text == total.text(unit, totals.includes_a_flag(month_checks, garden, covered))
     none => result is none
   }
 
-  total = try totals.total_of(gardens, garden, totals.month_through(date))
-  tone: Tone = if total.days_filled > 0 { :estimated } else { :measured }
-  Tag { depth: total.depth, text: total.text(unit), tone }
+  days = totals.month_through(date)
+  total = try totals.total_of(gardens, garden, days)
+  text = total.text(unit, totals.includes_a_flag(month_checks, garden, days))
+  Tag { depth: total.depth, text, tone: if total.days_filled > 0 { :estimated } else { :measured } }
 }
 
 // A total's tag has a "?" just if the total includes a flagged reading of that garden.
@@ -130,11 +145,14 @@ pub proof fn a_tag_owns_up_to_flags(place: Neighborhood, position: Size, date: D
 
   require position < gardens.size
 
-  claim if total_tag(gardens, gardens[position], date, unit) is some(tag) {
+  spec month_checks = checks.check_all(gardens, totals.month_on_record(gardens, date.with_day(1)))
+  claim if total_tag(gardens, month_checks, gardens[position], date, unit) is some(tag) {
     tag.text.ends_with("?") == any day in totals.month_through(date) {
       checks.check(gardens, position, day) is some(made) and made.is_flagged()
     }
   }
+
+  totals.finds_just_its_own_flags(place, position, totals.month_through(date), date.with_day(1))
 }
 
 // A month's days share a scale, so that they can be compared. A flagged reading stretches it only

@@ -4,6 +4,7 @@
 // with what that day's tarp shows at the garden, and the total says how many were.
 import time { Date }
 import ./amount { Amount, Depth, Unit }
+import ./checks { Check, check_all }
 import ./day { hooks_on, tarp_on }
 import ./garden { Garden }
 import ./neighborhood { Neighborhood, stand_apart }
@@ -109,14 +110,44 @@ pub proof fn a_total_takes_what_the_tarp_shows(place: Neighborhood, garden: Gard
 // Nothing is known of a day that nobody read, so a total that has any is only a lower limit.
 pub data Total { depth: Depth, days_read: Int, days_filled: Int, days_unknown: Int }
 
-// A "≈" says that blanks were filled, and a "+" that there may have been more on unknown days.
-pub fn Total.text(self, unit: Unit) -> Text {
+// A "≈" says that blanks were filled, a "+" that there may have been more on unknown days, and a "?"
+// that a flagged reading is included.
+pub fn Total.text(self, unit: Unit, has_flag: Bool) -> Text {
   claim result.starts_with("≈") == (@days_filled > 0)
-  claim result.ends_with("+") == (@days_unknown > 0)
+  claim result.ends_with(if has_flag { "+?" } else { "+" }) == (@days_unknown > 0)
+  claim result.ends_with("?") == has_flag
 
   about = if @days_filled > 0 { "≈" } else { "" }
   or_more = if @days_unknown > 0 { "+" } else { "" }
-  "{about}{unit.number(@depth)}{or_more}"
+  doubt = if has_flag { "?" } else { "" }
+  "{about}{unit.number(@depth)}{or_more}{doubt}"
+}
+
+// Only the garden's own flags count, and not those of the readings that fill its blanks.
+pub fn includes_a_flag(month_checks: [Check], garden: Garden, days: Days) -> Bool {
+  month_checks.any(made => made.garden_id == garden.id and made.is_flagged() and days.has(made.date))
+}
+
+// The checks of a month's record are enough for a total of any of its days.
+pub proof fn finds_just_its_own_flags(
+  place: Neighborhood,
+  position: Size,
+  days: Days,
+  month_of: Date,
+) {
+  spec gardens = place.gardens
+  require position < gardens.size and every day in days { share_a_month(day, month_of) }
+
+  spec month_checks = check_all(gardens, month_on_record(gardens, month_of))
+  claim includes_a_flag(month_checks, gardens[position], days) == any day in days {
+    checks.check(gardens, position, day) is some(made) and made.is_flagged()
+  }
+
+  prove every day in days {
+    if checks.check(gardens, position, day) is some(made) {
+      was_read(gardens, day) and month_checks.has(made)
+    }
+  }
 }
 
 // A garden that was never read has no total, since it would be all guesses.
@@ -164,15 +195,16 @@ pub proof fn no_blank_passes_as_dry(
   blank: Date,
   today: Date,
   unit: Unit,
+  has_flag: Bool,
 ) {
   require garden.amount_on(blank) is none and blank <= today
 
   spec days = month_to_date(gardens, blank.with_day(1), today)
   claim if total_of(gardens, garden, days) is some(total) {
     if was_read(gardens, blank) {
-      total.text(unit).starts_with("≈")
+      total.text(unit, has_flag).starts_with("≈")
     } else {
-      total.text(unit).ends_with("+")
+      total.text(unit, has_flag).ends_with(if has_flag { "+?" } else { "+" })
     }
   }
 
