@@ -1,5 +1,6 @@
-import test_tabs { css }
-import ./helpers { open_still_sample }
+import test_tabs { BrowserTab, css }
+import ./helpers { choose, drop, open_still_sample, saved }
+import ./rules/sample { alder_creek }
 
 with test_tabs
 
@@ -28,4 +29,38 @@ test "the sample stays one just until it gains a reading in another month, by an
   }
 
   expect tab.is_visible("Start your own") == (is_its_month or not has_reading)
+}
+
+fn write_down(tab: BrowserTab, garden: Str, reading: Str) {
+  tab.type(garden, reading)
+  tab.press("enter")
+}
+
+// The rows of a saved CSV, under its headings.
+fn saved_rows(tab: BrowserTab) -> List<Text> {
+  choose(tab, "Share and back up")
+  tab.click("Save a CSV")
+  tab.click("Close")
+  tab.downloads()[0].text().lines()[1..].map(row => "{row}")
+}
+
+test "making the sample your own removes its made-up readings, as one step" {
+  set_time_limit(3m)
+  tab = open_still_sample()
+  tab.type("Day of the month", "2")
+  write_down(tab, "Walt", "6")
+  before = saved(tab)
+  if each(Way.typed, Way.sheet) == :typed {
+    tab.click("Today")
+    write_down(tab, "Walt", "9")
+  } else {
+    choose(tab, "Share and back up")
+    drop(tab, "Date (mm),Walt\n2027-03-01,9\n")
+  }
+
+  expect tab.has_text(css("body"), "made-up readings were removed")
+  expect saved(tab).neighborhood.gardens.size == 11 and saved(tab).sketch == alder_creek.sketch
+  expect saved_rows(tab) == ["2026-10-02,,,,,,,,,,6,", "2027-03-01,,,,,,,,,,9,"]
+  tab.click("Undo")
+  expect saved(tab) == before and tab.is_visible("This is Alder Creek, a made-up sample.")
 }
