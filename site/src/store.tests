@@ -28,7 +28,18 @@ test "the sample stays one just until it gains a reading in another month, by an
     }
   }
 
-  expect tab.is_visible("Start your own") == (is_its_month or not has_reading)
+  is_labeled = tab.is_visible("Start your own")
+  expect is_labeled == (is_its_month or not has_reading)
+
+  // Made-up rain is only ever there under its label, and goes only with it.
+  kept = if tab.stored(:local, "notebook") is none { copy alder_creek } else { saved(tab) }
+  made_up = alder_creek.neighborhood.gardens.sum(
+    garden => garden.readings.count((date, reading) => {
+      kept.neighborhood.garden(garden.id)?.amount_on(date) == reading.amount
+    })
+  )
+
+  expect (made_up > 0) == is_labeled
 }
 
 fn write_down(tab: BrowserTab, garden: Str, reading: Str) {
