@@ -4,6 +4,7 @@ import widgets/toasts
 import ./picture/camera { Camera, Point }
 import ./pointing
 import ./rules/notebook { Stroke }
+import ./rules/sample
 import ./rules/sketch { Kind, Mark }
 import ./rules/spot { Spot }
 import ./store
@@ -78,7 +79,7 @@ pub fn cancel() {
 }
 
 pub fn add_garden(spot: Spot) -> Int? {
-  id = store.change(it => it.neighborhood.add_garden(spot)) catch refusal {
+  id = store.change(it => it.neighborhood.add_garden(spot, reserved_ids: sample.reserved_ids(it))) catch refusal {
     toasts.show(refusal.advice, kind: :warning)
     return none
   }

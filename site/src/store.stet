@@ -1,6 +1,7 @@
 // The notebook as this browser keeps it, and every change to it.
 import storage
 import extra/undo
+import widgets/toasts
 import ./rules/notebook { Notebook, Stroke }
 import ./rules/sample
 
@@ -30,15 +31,19 @@ pub fn name_of(id: Int) -> Text { @book.neighborhood.garden(id)?.name else "" }
 pub fn change<R: Owned, E>(make_change: pure fn(edit Notebook) -> R fails E) -> R fails E {
   @saved.read_again()
   before = copy @saved.value
-  outcome = @saved.change(it => {
+  (outcome, has_lost_made_up_readings) = @saved.change(it => {
     answer = make_change(edit it)
-
-    // Someone who carries on into another month has made the sample their own.
-    it.is_sample = it.is_sample and sample.keeps_to_its_month(it.neighborhood)
-    answer
+    (answer, sample.hand_over_if_outgrown(edit it))
   })
 
   if @saved.value != before { @history.record(before) }
+  if has_lost_made_up_readings {
+    toasts.show(
+      "This neighborhood is now your own, so the sample's made-up readings were removed. Undo reverses this.",
+      duration: 15s,
+    )
+  }
+
   outcome
 }
 

@@ -75,3 +75,16 @@ test "making the sample your own removes its made-up readings, as one step" {
   tab.click("Undo")
   expect saved(tab) == before and tab.is_visible("This is Alder Creek, a made-up sample.")
 }
+
+test "a garden that takes the place of one of the sample's keeps its own dry day" {
+  tab = open_still_sample()
+  tab.click("Map")
+  tab.click("Remove Nguyens")
+  tab.click("Add a garden")
+  tab.click("Readings")
+  tab.type("Day of the month", "1")
+  write_down(tab, "Garden 11", "0")
+  tab.click("Today")
+  write_down(tab, "Garden 11", "9")
+  expect saved_rows(tab) == ["2026-10-01,,,,,,,,,,,0", "2027-03-01,,,,,,,,,,,9"]
+}

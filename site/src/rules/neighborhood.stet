@@ -67,8 +67,9 @@ fn Neighborhood.position_of(self, id: Int) -> Size? {
   @gardens.find_where(garden => garden.id == id)
 }
 
-// Returns the new garden's id.
-pub fn Neighborhood.add_garden(edit self, spot: Spot) -> Int {
+// Returns the new garden's id, which is more than `reserved_ids`.
+pub fn Neighborhood.add_garden(edit self, spot: Spot, reserved_ids: Size = 0) -> Int {
+  claim if succeeds { result > reserved_ids }
   claim fails == (old @gardens.size == most_gardens or (old @gardens).any(it => it.spot == spot))
   claim if fails { identical(self, old self) }
 
@@ -84,7 +85,7 @@ pub fn Neighborhood.add_garden(edit self, spot: Spot) -> Int {
 
   if @gardens.size == most_gardens { fail Refusal.full }
   if @gardens.any(garden => garden.spot == spot) { fail Refusal.spot_taken }
-  var id = @gardens.size + 1
+  var id = max(@gardens.size, reserved_ids) + 1
   while @gardens.any(garden => garden.id == id) { id += 1 }
   @gardens.push(Garden { id, name: @unused_name(), spot })
   id
@@ -184,4 +185,22 @@ pub fn Neighborhood.set_confirmed(edit self, id: Int, date: Date, is_confirmed: 
   }
 
   @gardens[@position_of(id) else return].set_confirmed(date, is_confirmed)
+}
+
+// Removes each reading that `other` has too, for the same garden and day and with the same amount.
+pub fn Neighborhood.remove_readings_in(edit self, other: Neighborhood) {
+  claim have_same_map(@gardens, old @gardens)
+  claim every position, garden in @gardens {
+    was = old @gardens[position]
+    every date: Date {
+      is_shared = other.garden(was.id)?.amount_on(date) == was.amount_on(date)
+      garden.readings.get(date) == if is_shared { none } else { was.readings.get(date) }
+    }
+  }
+
+  @gardens = @gardens.map(garden => {
+    twin = other.garden(garden.id)
+    readings = garden.readings.filter((date, reading) => twin?.amount_on(date) != reading.amount)
+    Garden { ..garden, readings }
+  })
 }

@@ -3,7 +3,7 @@
 import random
 import time { Date }
 import ./amount { Amount }
-import ./neighborhood { Neighborhood }
+import ./neighborhood { Neighborhood, have_same_map }
 import ./notebook { Notebook }
 import ./sketch { Kind, Mark, Sketch }
 import ./spot { Spot }
@@ -13,7 +13,41 @@ pub const alder_creek = Notebook { neighborhood: gardens(), sketch: map(), is_sa
 // This day has a storm, a blank and a surprise.
 pub const opening_day = october(14)
 
-pub fn keeps_to_its_month(place: Neighborhood) -> Bool {
+// Someone who carries on into another month has made the sample their own. Its label goes, and so
+// does each reading that still has the sample's amount. Returns true if there were any of those.
+pub fn hand_over_if_outgrown(edit book: Notebook) -> Bool {
+  spec is_outgrown = old book.is_sample and not keeps_to_its_month(old book.neighborhood)
+  claim if not is_outgrown { identical(book, old book) and not result }
+  claim identical(book.sketch, old book.sketch)
+  claim have_same_map(book.neighborhood.gardens, old book.neighborhood.gardens)
+  claim if is_outgrown {
+    not book.is_sample and every position, garden in book.neighborhood.gardens {
+      was = old book.neighborhood.gardens[position]
+      every date: Date {
+        is_made_up = alder_creek.neighborhood.garden(was.id)?.amount_on(date) == was.amount_on(date)
+        garden.readings.get(date) == if is_made_up { none } else { was.readings.get(date) }
+      }
+    }
+  }
+
+  if not book.is_sample or keeps_to_its_month(book.neighborhood) { return false }
+  before = copy book.neighborhood
+  book.neighborhood.remove_readings_in(alder_creek.neighborhood)
+  book.is_sample = false
+  book.neighborhood != before
+}
+
+// A new garden mustn't get the id of one that was removed from the sample, or its own readings
+// could be taken for that one's made-up ones.
+pub fn reserved_ids(book: Notebook) -> Size {
+  if book.is_sample { alder_creek.neighborhood.gardens.size } else { 0 }
+}
+
+fn keeps_to_its_month(place: Neighborhood) -> Bool {
+  claim result == every garden in place.gardens {
+    every date, _ in garden.readings { date.year == 2026 and date.month == 10 }
+  }
+
   month = opening_day.year_month()
   place.gardens.all(garden => garden.readings.all((date, _) => date.year_month() == month))
 }
