@@ -1,0 +1,39 @@
+import json
+import test_tabs { BrowserTab, css }
+import time { Date }
+import ./helpers { open_street, saved }
+
+with test_tabs
+
+const february = Date.of(2027, 2, 20) else panic("that's a date")
+
+// Opens the map, where Ann has these readings in March, and perhaps a dry day in February.
+fn open_ann(in_march: Str, has_february: Bool) -> BrowserTab {
+  tab = open_street([(20, 30, in_march), (60, 30, "")])
+  var book = saved(tab)
+  book.neighborhood.rename_garden(1, "Ann") catch _ { panic("the name is free") }
+  if has_february { book.neighborhood.record(1, february, 0) }
+  tab.store(:local, "notebook", json.encode(book))
+  tab.click("Map")
+  tab
+}
+
+fn names(tab: BrowserTab) -> List<Text> { saved(tab).neighborhood.gardens.map(it => it.name) }
+
+test "a garden with readings is removed only if you agree, and an empty one at once" {
+  tab = open_ann("5 8", true)
+  before = saved(tab)
+  tab.click("Remove Ann")
+  expect saved(tab) == before and tab.is_visible("Remove Ann and its 3 readings?")
+  tab.click("Cancel")
+  expect saved(tab) == before
+
+  tab.click("Remove Ann")
+  tab.click("Remove")
+  expect names(tab) == ["Garden 2"]
+  tab.click("Undo")
+  expect saved(tab) == before
+
+  tab.click("Remove Garden 2")
+  expect names(tab) == ["Ann"] and tab.count(css("dialog[open]")) == 0
+}
