@@ -1,7 +1,8 @@
 import json
 import test_tabs { BrowserTab, css }
 import time { Date }
-import ./helpers { open_street, saved }
+import ./helpers { choose, drop, open_street, saved }
+import ./rules/notebook { Notebook }
 
 with test_tabs
 
@@ -36,4 +37,27 @@ test "a garden with readings is removed only if you agree, and an empty one at o
 
   tab.click("Remove Garden 2")
   expect names(tab) == ["Ann"] and tab.count(css("dialog[open]")) == 0
+}
+
+type Way = remove | remove_by_key | start_afresh | show_sample | open_copy
+
+test "nothing that would take a garden's readings does so without a yes" {
+  set_time_limit(3m)
+  (in_march, has_february) = each(("5", false), ("", true))
+  tab = open_ann(in_march, has_february)
+  before = saved(tab)
+  match each(Way.all) {
+    :remove => tab.click("Remove Ann")
+    :remove_by_key => tab.press_in("Remove Ann", "enter")
+    :start_afresh => choose(tab, "Start a new neighborhood")
+    :show_sample => choose(tab, "Show the sample")
+    :open_copy => {
+      choose(tab, "Share and back up")
+      drop(tab, json.encode(Notebook()))
+    }
+  }
+
+  expect saved(tab) == before and tab.is_visible("Cancel")
+  tab.press("escape")
+  expect saved(tab) == before
 }
