@@ -1,5 +1,6 @@
 // The list in which gardens are named, removed, and placed without a pointer.
 import icons { Icon }
+import widgets/dialog
 import widgets/toasts
 import ./marker
 import ./rules/garden { Garden }
@@ -54,7 +55,7 @@ view Entry(garden: Garden) {
       class="ghost icon small"
       aria-label="Remove {garden.name}"
       data-tip="Remove"
-      on.click={remove(garden)}
+      on.click={remove(garden.id)}
     >
       <Icon name={icons.trash_2}/>
     </button>
@@ -68,8 +69,31 @@ fn nudge(garden: Garden, event: KeyEvent) {
   store.change(it => it.apply(:move_garden(garden.id, to)))
 }
 
-fn remove(garden: Garden) {
-  readings = garden.readings.size.with_noun("reading", "readings")
-  toasts.show("Removed {garden.name} and its {readings}. Undo brings it back.")
-  store.change(it => it.neighborhood.remove_garden(garden.id))
+action remove(id: Int) {
+  skip if running
+
+  loop {
+    garden = copy (store.book.neighborhood.garden(id) else return)
+    readings = garden.readings.size.with_noun("reading", "readings")
+    is_wanted = garden.readings.is_empty()
+      or await dialog.confirm(
+        "Remove {garden.name} and its {readings}?",
+        detail: "That's from every month. Undo brings them back only until you reload or close the page.",
+        accept: "Remove",
+        is_destructive: true,
+      )
+
+    if not is_wanted { return }
+
+    // Another tab may have changed its readings meanwhile, and then the question is asked afresh.
+    is_removed = store.change(it => {
+      is_unchanged = it.neighborhood.garden(id)?.readings == garden.readings
+      if is_unchanged { it.neighborhood.remove_garden(id) }
+      is_unchanged
+    })
+
+    if is_removed {
+      return toasts.show("Removed {garden.name} and its {readings}. Undo brings it back.")
+    }
+  }
 }

@@ -1,7 +1,7 @@
 import json
 import test_tabs { BrowserTab, css }
 import time { Date }
-import ./helpers { choose, drop, open_street, saved }
+import ./helpers { choose, drop, open_street, saved, tags }
 import ./rules/notebook { Notebook }
 
 with test_tabs
@@ -60,4 +60,24 @@ test "nothing that would take a garden's readings does so without a yes" {
   expect saved(tab) == before and tab.is_visible("Cancel")
   tab.press("escape")
   expect saved(tab) == before
+}
+
+test "a yes doesn't cover readings that another tab added while it was asked" {
+  tab = open_ann("5", false)
+  tab.click("Remove Ann")
+  var elsewhere = saved(tab)
+  elsewhere.neighborhood.record(1, february, 7000)
+  tab.store(:local, "notebook", json.encode(elsewhere))
+  tab.click("Remove")
+  expect saved(tab) == elsewhere and tab.is_visible("Remove Ann and its 2 readings?")
+}
+
+test "gardens can still be removed when the browser has no room to save" {
+  tab = open_ann("5", false)
+  tab.set_storage_full(true)
+  tab.click("Add a garden")
+  tab.click("Remove Garden 3")
+  tab.click("Remove Ann")
+  tab.click("Remove")
+  expect tags(tab) == "2: blank"
 }

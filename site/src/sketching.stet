@@ -79,7 +79,9 @@ pub fn cancel() {
 }
 
 pub fn add_garden(spot: Spot) -> Int? {
-  id = store.change(it => it.neighborhood.add_garden(spot, reserved_ids: sample.reserved_ids(it))) catch refusal {
+  id = store.change(
+    it => it.neighborhood.add_garden(spot, reserved_ids: sample.reserved_ids(it))
+  ) catch refusal {
     toasts.show(refusal.advice, kind: :warning)
     return none
   }

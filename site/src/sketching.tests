@@ -85,6 +85,8 @@ test "gardens can be added, moved and removed by the keyboard" {
   tab.press_in("Move Garden 1 with the arrow keys", "shift+down")
   tab.press("left")
   tab.press_in("Remove Garden 2", "enter")
+  tab.press_in("Remove", "enter")
+  expect tab.count(css("aside :focus")) == 1
   expect places(tab) == ["Garden 1 19,35", "Garden 3 88,56"]
 }
 

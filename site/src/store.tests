@@ -80,6 +80,7 @@ test "a garden that takes the place of one of the sample's keeps its own dry day
   tab = open_still_sample()
   tab.click("Map")
   tab.click("Remove Nguyens")
+  tab.click("Remove")
   tab.click("Add a garden")
   tab.click("Readings")
   tab.type("Day of the month", "1")
