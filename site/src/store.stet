@@ -40,6 +40,7 @@ pub fn change<R: Owned, E>(make_change: pure fn(edit Notebook) -> R fails E) -> 
   if has_lost_made_up_readings {
     toasts.show(
       "This neighborhood is now your own, so the sample's made-up readings were removed. Undo reverses this.",
+      kind: :warning,
       duration: 15s,
     )
   }
