@@ -117,9 +117,6 @@ proof fn sums_without(hooks: [Hook], at: Size, spot: Spot) {
   spec strength = pull(hooks[at].spot, spot)
   claim pulls_of(hooks.without(at), spot) == pulls_of(hooks, spot) - strength
   claim pulled_by(hooks.without(at), spot) == pulled_by(hooks, spot) - strength * hooks[at].depth
-
-  sum_without(hooks, at, hook => pull(hook.spot, spot))
-  sum_without(hooks, at, hook => pull(hook.spot, spot) * hook.depth)
 }
 
 // Without its deepest hook, the tarp hangs no lower anywhere.
@@ -129,7 +126,6 @@ pub proof fn the_deepest_hook_lifts_nothing(hooks: [Hook], at: Size, spot: Spot)
     sag_at(hooks, spot) is some(sag) and without <= sag
   }
 
-  sums_without(hooks, at, spot)
   spec rest = hooks.without(at)
   if not rest.is_empty() and hooks.all(hook => hook.spot != spot) {
     adding_more_lowers_no_average(

@@ -110,8 +110,8 @@ pub proof fn a_total_takes_what_the_tarp_shows(place: Neighborhood, garden: Gard
 // Nothing is known of a day that nobody read, so a total that has any is only a lower limit.
 pub data Total { depth: Depth, days_read: Int, days_filled: Int, days_unknown: Int }
 
-// A "≈" says that blanks were filled, a "+" that there may have been more on unknown days, and a "?"
-// that a flagged reading is included.
+// A "≈" says that blanks were filled, a "+" that there may have been more on unknown days, and a
+// "?" that a flagged reading is included.
 pub fn Total.text(self, unit: Unit, has_flag: Bool) -> Text {
   claim result.starts_with("≈") == (@days_filled > 0)
   claim result.ends_with(if has_flag { "+?" } else { "+" }) == (@days_unknown > 0)
@@ -125,7 +125,9 @@ pub fn Total.text(self, unit: Unit, has_flag: Bool) -> Text {
 
 // Only the garden's own flags count, and not those of the readings that fill its blanks.
 pub fn includes_a_flag(month_checks: [Check], garden: Garden, days: Days) -> Bool {
-  month_checks.any(made => made.garden_id == garden.id and made.is_flagged() and days.has(made.date))
+  month_checks.any(
+    made => made.garden_id == garden.id and made.is_flagged() and days.has(made.date)
+  )
 }
 
 // The checks of a month's record are enough for a total of any of its days.
@@ -136,6 +138,7 @@ pub proof fn finds_just_its_own_flags(
   month_of: Date,
 ) {
   spec gardens = place.gardens
+
   require position < gardens.size and every day in days { share_a_month(day, month_of) }
 
   spec month_checks = check_all(gardens, month_on_record(gardens, month_of))
