@@ -122,7 +122,7 @@ type Usual = Int where 8000 <= it <= 12_000
 type Drier = Int where 0 <= it <= 8000
 type Wetter = Int where 12_001 <= it <= 200_000
 
-test "whatever is too dry while the wettest gauge is blank is too dry once it's read" (
+test "whatever is under the range that the rest allow is flagged, however wet the wettest gauge" (
   usual: Map<Plot, Usual>,
   dry: (Plot, Drier),
   wet: (Plot, Wetter),
@@ -131,7 +131,25 @@ test "whatever is too dry while the wettest gauge is blank is too dry once it's 
   for plot, amount in usual { readings[plot] = amount }
   readings[dry.0] = dry.1
   readings.swap_remove(wet.0)
-  too_dry = verdicts(on_plots(readings)).filter(it => it.1 == :drier)
+  without = on_plots(readings)
   readings[wet.0] = wet.1
-  expect too_dry.all(it => verdicts(on_plots(readings)).has(it))
+  flagged = verdicts(on_plots(readings))
+  for position, garden in without {
+    others = hooks_without(without, position, march(1))
+    allowed = allowed_by(others, garden.spot) else continue
+    amount = garden.amount_on(march(1)) else panic("every plot was read")
+    if others.size >= 2 and amount < allowed.low { expect flagged.has((garden.id, :drier)) }
+  }
+}
+
+test "only the wettest gauge is set aside, and not the next wettest as well" {
+  var readings = Map<Plot, Amount>()
+  for (plot, amount) in [(3, 10_476), (0, 8000), (4, 8000), (2, 2366)] { readings[plot] = amount }
+  expect verdicts(on_plots(readings)) == [(2, :drier)]
+
+  without = on_plots(readings)
+  readings[1] = 12_350
+  expect verdicts(on_plots(readings)) == []
+  expect predict(on_plots(readings), 3, march(1))?.low
+    == allowed_by(hooks_without(without, 3, march(1)), without[3].spot)?.low
 }
