@@ -7,6 +7,7 @@ import locale
 import time { Date }
 import widgets/toasts
 import ./rules/amount { Unit }
+import ./rules/garden { NoRoom }
 import ./store
 import ./viewing
 
@@ -42,12 +43,21 @@ pub fn save_drafts() {
           continue
         }
 
-        store.change(it => it.neighborhood.record(id, date, amount))
+        _ = store.change(it => it.neighborhood.record(id, date, amount)) catch no_room {
+          @problems[field] = "“{typed}” wasn't saved. {explain(no_room)}"
+        }
       }
       :name(id) => _ = store.change(it => it.neighborhood.rename_garden(id, typed)) catch refusal {
         @problems[field] = refusal.advice
       }
     }
+  }
+}
+
+pub fn explain(no_room: NoRoom) -> Text {
+  match no_room {
+    :taken(date) => "Another reading already covers {locale.date(date, :month_and_day)}."
+    :before_the_calendar => "The calendar doesn't go back that far."
   }
 }
 

@@ -1,5 +1,4 @@
 import ./amount { Unit }
-import ./garden { Reading }
 import ./helpers { march, street }
 
 // Four gardens stand round a fifth, all as far from it, so its prediction is their plain average.
@@ -74,11 +73,10 @@ test "a confirmed reading is still a surprise, but isn't flagged" {
 type Plot = Int where 0 <= it <= 8
 
 fn on_plots(readings: Map<Plot, Amount>) -> List<Garden> {
-  readings.map((plot, amount) => Garden {
-    id: plot,
-    name: "",
-    spot: Spot { x: plot % 3 * 10, y: plot / 3 * 10 },
-    readings: Map.of([amount], it => (march(1), Reading { amount: it })),
+  readings.map((plot, amount) => {
+    var garden = Garden(plot, "", Spot { x: plot % 3 * 10, y: plot / 3 * 10 })
+    garden.record(march(1), amount) catch _ { panic("the day is free") }
+    garden
   })
 }
 

@@ -2,49 +2,156 @@
 import json { Json }
 import time { Date }
 import ./amount { Amount }
+import ./period { DayCount, Period, most_days }
 import ./spot { Spot }
 
-// A reading is confirmed once someone has had a second look, and stands by it.
-pub data Reading is Json { amount: Amount, is_confirmed: Bool = false }
+// A reading covers `days` days, ending on the one that it's written under. It's confirmed once
+// someone has had a second look, and stands by it.
+pub data Reading { amount: Amount, is_confirmed: Bool = false, days: DayCount = 1 }
 
-// A day that's left blank has no entry in `readings`. A dry day has one, of 0.
-pub data Garden is Json {
-  key id: Int,
-  name: Text,
-  spot: Spot,
-  readings: Map<Date, Reading> = Map(),
+// Nearly every reading has the defaults, and a browser's storage is small.
+pub Reading is Json { omits_defaults = true }
+
+// A reading is in `readings` under its last day. A dry day has one, of 0, and a day that no reading
+// covers is blank.
+pub type Garden {
+  pub key id: Int,
+  pub name: Text,
+  pub spot: Spot,
+  pub readonly readings: Map<Date, Reading> = Map(),
+}
+  // No day is covered twice, since no reading reaches back as far as another.
+  // allow(slow-guard): it looks at each covered day once.
+  claim every last, reading in @readings { has_room(@readings, last, reading.days) }
+
+pub Garden is Json
+
+pub fn Garden.new(id: Int, name: Str, spot: Spot) -> Garden { Garden { id, name, spot } }
+
+fn has_room(readings: Map<Date, Reading>, last: Date, days: DayCount) -> Bool {
+  if days == 1 { return true }
+  period = Period.ending(last, days) else return false
+  period.dates().all(date => date == last or not readings.has(date))
 }
 
+// The rain of this one day. A reading of several days doesn't tell that, even of its last.
 pub fn Garden.amount_on(self, date: Date) -> Amount? {
-  claim (result is none) == not @readings.has(date)
+  claim (result is none) == (@readings.get(date)?.days != 1)
 
-  @readings.get(date)?.amount
+  reading = try @readings.get(date)
+  if reading.days == 1 { reading.amount } else { none }
 }
 
 pub fn Garden.is_confirmed_on(self, date: Date) -> Bool {
   @readings.get(date)?.is_confirmed else false
 }
 
-// Writes down a reading, or with none makes the day blank. A new amount hasn't been confirmed.
-pub fn Garden.record(edit self, date: Date, amount: Amount?) {
-  claim @amount_on(date) == amount
+// The days of the reading that covers this one. It's none for a blank.
+pub fn Garden.period_over(self, date: Date) -> Period? {
+  claim if result is some(period) {
+    period.has(date) and @readings.get(period.last)?.days == period.days
+  }
+
+  // No other reading covers that day.
+  claim every last, reading in @readings {
+    if 0 <= last.day_number() - date.day_number() < reading.days { result?.last == last }
+  }
+
+  if @readings.get(date) is some(reading) { return Period { last: date, days: reading.days } }
+  for ahead in 1..most_days {
+    last = try date.plus_days(ahead)
+    reading = @readings.get(last) else continue
+    return if reading.days > ahead { Period { last, days: reading.days } } else { none }
+  }
+
+  none
+}
+
+pub fn Garden.covers(self, date: Date) -> Bool { @period_over(date) is not none }
+
+// One of these days that a reading under another date already covers, if there is one.
+pub fn Garden.clash_with(self, period: Period) -> Date? {
+  claim if result is some(date) { period.has(date) and @is_taken(date, period.last) }
+  claim every date: Date {
+    if period.has(date) and @is_taken(date, period.last) { result is not none }
+  }
+
+  period.dates().last_where(date => @is_taken(date, period.last))
+}
+
+pub fn Garden.is_taken(self, date: Date, own_last: Date) -> Bool {
+  @period_over(date) is some(other) and other.last != own_last
+}
+
+pub type NoRoom = taken(Date) | before_the_calendar
+
+// Writes down a reading, or with none makes all its days blank. It covers as many days as before,
+// or 1 if it's new, unless `days` says otherwise. A changed reading hasn't been confirmed.
+pub fn Garden.record(edit self, date: Date, amount: Amount?, days: DayCount? = none) fails NoRoom {
+  spec was = (old @readings).get(date)
+  spec wanted = days else (was?.days else 1)
+  claim fails == (amount is not none and not (old self).can_take(date, wanted))
+  claim if fails { identical(self, old self) }
+  claim if succeeds { is_recorded(@readings.get(date), was, amount, wanted) }
   claim every other: Date {
     other == date or @readings.get(other) == (old @readings).get(other)
   }
 
-  claim if amount != old @amount_on(date) { not @is_confirmed_on(date) }
   claim @id == old @id and @spot == old @spot and @name == old @name
 
-  match amount {
-    some(measured) => if @amount_on(date) != measured {
-      @readings[date] = Reading { amount: measured }
-    }
-    none => @readings.swap_remove(date)
+  measured = amount else {
+    @readings.swap_remove(date)
+    return
   }
+
+  here = @readings.get(date)
+  count = days else (here?.days else 1)
+  if here?.amount == measured and here?.days == count { return }
+  period = Period.ending(date, count) else fail NoRoom.before_the_calendar
+  if @clash_with(period) is some(taken) { fail NoRoom.taken(taken) }
+  @readings[date] = Reading { amount: measured, days: count }
+}
+
+pub spec fn Garden.can_take(self, last: Date, days: DayCount) -> Bool {
+  Period.ending(last, days) is some(period) and @clash_with(period) is none
+}
+
+// The reading has that amount and those days, and is confirmed just if it had them and was before.
+pub spec fn is_recorded(now: Reading?, was: Reading?, amount: Amount?, days: DayCount) -> Bool {
+  now?.amount == amount
+    and if now is some(reading) {
+      reading.days == days
+        and reading.is_confirmed == (was == Reading { ..reading, is_confirmed: true })
+    }
 }
 
 pub fn Garden.set_confirmed(edit self, date: Date, is_confirmed: Bool) {
-  claim every day: Date { @amount_on(day) == (old self).amount_on(day) }
+  claim every day: Date {
+    was = (old @readings).get(day)
+    @readings.get(day)?.amount == was?.amount and @readings.get(day)?.days == was?.days
+  }
 
   if edit @readings.get(date) is some(reading) { reading.is_confirmed = is_confirmed }
+}
+
+// Removes each reading that has the amount which `other` has for the day that it's written under.
+pub fn Garden.remove_readings_in(edit self, other: Garden) {
+  claim @id == old @id and @spot == old @spot and @name == old @name
+  claim every date: Date {
+    was = (old @readings).get(date)
+    @readings.get(date) == if other.amount_on(date) == was?.amount { none } else { was }
+  }
+
+  @readings.retain((date, reading) => other.amount_on(date) != reading.amount)
+}
+
+// Several days' rain never passes as one day's. Tarps, averages, predictions and filled blanks know
+// a gauge only by `amount_on`.
+pub proof fn a_long_reading_is_no_one_days_rain(garden: Garden, last: Date, date: Date) {
+  require garden.readings.get(last) is some(reading)
+    and reading.days > 1
+    and 0 <= last.day_number() - date.day_number() < reading.days
+  claim garden.amount_on(date) is none
+
+  prove garden.period_over(date)?.last == last
 }

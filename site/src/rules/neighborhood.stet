@@ -3,7 +3,8 @@ import json { Json }
 import time { Date }
 import unicode
 import ./amount { Amount }
-import ./garden { Garden }
+import ./garden { Garden, NoRoom, is_recorded }
+import ./period { DayCount }
 import ./spot { Spot }
 
 // With more than this, names cover the map and each tarp is slow to hang.
@@ -87,7 +88,7 @@ pub fn Neighborhood.add_garden(edit self, spot: Spot, reserved_ids: Size = 0) ->
   if @gardens.any(garden => garden.spot == spot) { fail Refusal.spot_taken }
   var id = max(@gardens.size, reserved_ids) + 1
   while @gardens.any(garden => garden.id == id) { id += 1 }
-  @gardens.push(Garden { id, name: @unused_name(), spot })
+  @gardens.push(Garden(id, @unused_name(), spot))
   id
 }
 
@@ -113,7 +114,8 @@ pub fn Neighborhood.move_garden(edit self, id: Int, spot: Spot) {
   claim have_same_readings(@gardens, old @gardens)
   claim every position, garden in @gardens {
     was = old @gardens[position]
-    identical(garden, if succeeds and was.id == id { Garden { ..was, spot } } else { was })
+    garden.name == was.name
+      and garden.spot == if succeeds and was.id == id { spot } else { was.spot }
   }
 
   position = @position_of(id) else return
@@ -150,13 +152,20 @@ pub fn Neighborhood.remove_garden(edit self, id: Int) {
   _ = @gardens.remove(@position_of(id) else return)
 }
 
-pub fn Neighborhood.record(edit self, id: Int, date: Date, amount: Amount?) {
+pub fn Neighborhood.record(edit self, id: Int, date: Date, amount: Amount?, days: DayCount? = none)
+    fails NoRoom {
   claim have_same_map(@gardens, old @gardens)
+  claim if fails { identical(self, old self) }
+  claim if fails { (old @gardens).any(garden => garden.id == id) }
   claim every position, garden in @gardens {
+    was = old @gardens[position]
+    wanted = days else (was.readings.get(date)?.days else 1)
     if garden.id == id {
-      garden.amount_on(date) == amount
+      succeeds == (amount is none or was.can_take(date, wanted))
+        and (fails
+          or is_recorded(garden.readings.get(date), was.readings.get(date), amount, wanted))
     } else {
-      garden == old @gardens[position]
+      garden == was
     }
   }
 
@@ -166,19 +175,20 @@ pub fn Neighborhood.record(edit self, id: Int, date: Date, amount: Amount?) {
     }
   }
 
-  @gardens[@position_of(id) else return].record(date, amount)
+  @gardens[@position_of(id) else return].record(date, amount, days)
 }
 
 pub fn Neighborhood.set_confirmed(edit self, id: Int, date: Date, is_confirmed: Bool) {
   claim have_same_map(@gardens, old @gardens)
 
-  // No amount changes and no blank is filled. Only that one reading gains or loses its
-  // confirmation.
+  // No amount or number of days changes, and no blank is filled. Only that one reading gains or
+  // loses its confirmation.
   claim every position, garden in @gardens {
     was = old @gardens[position]
     every day: Date {
       is_meant = was.id == id and day == date and was.readings.has(day)
-      garden.amount_on(day) == was.amount_on(day)
+      garden.readings.get(day)?.amount == was.readings.get(day)?.amount
+        and garden.readings.get(day)?.days == was.readings.get(day)?.days
         and garden.is_confirmed_on(day)
           == if is_meant { is_confirmed } else { was.is_confirmed_on(day) }
     }
@@ -193,14 +203,12 @@ pub fn Neighborhood.remove_readings_in(edit self, other: Neighborhood) {
   claim every position, garden in @gardens {
     was = old @gardens[position]
     every date: Date {
-      is_shared = other.garden(was.id)?.amount_on(date) == was.amount_on(date)
+      is_shared = other.garden(was.id)?.amount_on(date) == was.readings.get(date)?.amount
       garden.readings.get(date) == if is_shared { none } else { was.readings.get(date) }
     }
   }
 
-  @gardens = @gardens.map(garden => {
-    twin = other.garden(garden.id)
-    readings = garden.readings.filter((date, reading) => twin?.amount_on(date) != reading.amount)
-    Garden { ..garden, readings }
-  })
+  for edit garden in @gardens {
+    if other.garden(garden.id) is some(twin) { garden.remove_readings_in(twin) }
+  }
 }

@@ -48,7 +48,7 @@ test "what's saved reads back, unless it has been edited to break a rule" {
 test "a map is full at 60 gardens, and a copy that has more is refused" {
   var full = street(List.filled_by(60, i => (i, 10, "")))
   expect full.add_garden(Spot { x: 90, y: 60 }) fails Refusal.full
-  extra = json.encode(Garden { id: 99, name: "One more", spot: Spot { x: 90, y: 60 } })
+  extra = json.encode(Garden(99, "One more", Spot { x: 90, y: 60 }))
   with_extra = json.encode(full).replace(`"gardens":[`, "\"gardens\":[{extra},")
   expect json.try_decode<Neighborhood>(with_extra) is none
 

@@ -24,7 +24,8 @@ pub fn hand_over_if_outgrown(edit book: Notebook) -> Bool {
     not book.is_sample and every position, garden in book.neighborhood.gardens {
       was = old book.neighborhood.gardens[position]
       every date: Date {
-        is_made_up = alder_creek.neighborhood.garden(was.id)?.amount_on(date) == was.amount_on(date)
+        made_up = alder_creek.neighborhood.garden(was.id)?.amount_on(date)
+        is_made_up = made_up == was.readings.get(date)?.amount
         garden.readings.get(date) == if is_made_up { none } else { was.readings.get(date) }
       }
     }
@@ -123,7 +124,8 @@ fn gardens() -> Neighborhood {
     built.rename_garden(id, neighbor.label) catch _ { panic("the name is free") }
     for day in 1..=31 {
       fallen = millimeters_at(neighbor, day) * (0.94 + 0.12 * chance.float())
-      built.record(id, october(day), written_down(neighbor, day, fallen).map(to_amount))
+      amount = written_down(neighbor, day, fallen).map(to_amount)
+      built.record(id, october(day), amount) catch _ { panic("the day is free") }
     }
   }
 

@@ -161,7 +161,7 @@ fn Sheet.merge_into(self, place: Neighborhood, ticked: Set<Change>) -> Merged {
       continue
     }
 
-    merged.neighborhood.record(id, date, amount)
+    merged.neighborhood.record(id, date, amount) catch _ { continue }
   }
 
   merged
