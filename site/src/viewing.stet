@@ -54,7 +54,7 @@ pub live hung = scene.tarp_of(store.book.neighborhood, @subject)
 pub live pins = scene.pins_of(store.gardens, @month_checks, @subject, @unit)
 pub live scale = scene.scale_of(store.gardens, @subject, @wettest_trusted, @unit)
 
-// How many of the days that the tarp covers were read by nobody.
+// How many of the days that the tarp covers were read by nobody, and so give a total its "+".
 pub live unknown_days = match @subject {
   :month_through(last) => totals.count_unread(store.gardens, totals.month_through(last))
   else => 0

@@ -136,7 +136,7 @@ fn total_tag(
   days = totals.month_through(date)
   total = try totals.total_of(gardens, garden, days)
   text = total.text(unit, totals.includes_a_flag(month_checks, garden, days))
-  Tag { depth: total.depth, text, tone: if total.days_filled > 0 { :estimated } else { :measured } }
+  Tag { depth: total.depth, text, tone: if total.is_estimate() { :estimated } else { :measured } }
 }
 
 // A total's tag has a "?" just if the total includes a flagged reading of that garden.

@@ -22,3 +22,22 @@ pub fn street(gardens: [(Int, Int, Str)]) -> Neighborhood {
 
   built
 }
+
+// The ticket's street for long readings: Ann, and then Bo, Cy and Di, who all read the same.
+pub fn away(ann: Str, others: Str = "2 4 6 8") -> Neighborhood {
+  street([(24, 30, ann), (20, 30, others), (60, 10, others), (60, 50, others)])
+}
+
+pub fn february(day: Int) -> Date { Date.of(2027, 2, day) else panic("February has that day") }
+
+// The others read 1, 3 and 4 from February 27 to March 1, and Ann has 24 for all three days.
+pub fn away_over_the_months_end() -> Neighborhood {
+  var built = away("24/3", others: "4")
+  for id in 2..=4 {
+    for (day, amount) in [(27, 1000), (28, 3000)] {
+      built.record(id, february(day), amount) catch _ { panic("the day is free") }
+    }
+  }
+
+  built
+}

@@ -28,3 +28,11 @@ pub fn Period.dates(self) -> List<Date> {
 
   @first().through(@last)
 }
+
+// Where a date comes among the period's, counting from 0.
+pub fn Period.position_of(self, date: Date) -> Int {
+  require @has(date)
+  claim 0 <= result < @days and @dates()[result] == date
+
+  @days - 1 - (@last.day_number() - date.day_number())
+}

@@ -1,13 +1,16 @@
 // Rain that has built up over several days.
 //
 // Simply adding up a garden's readings would count each blank as a dry day. So a blank is filled
-// with what that day's tarp shows at the garden, and the total says how many were.
+// with what that day's tarp shows at the garden, and the total says how many were. A reading
+// of several days gives each of them a share.
 import time { Date }
 import ./amount { Amount, Depth, Unit }
 import ./checks { Check, check_all }
 import ./day { hooks_on, tarp_on }
 import ./garden { Garden }
 import ./neighborhood { Neighborhood, stand_apart }
+import ./period { Period }
+import ./shares { shares_of }
 import ./spot { Spot }
 import ./tarp { Hook, Tarp, are_apart, sag_at }
 
@@ -39,17 +42,17 @@ pub fn whole_month(date: Date) -> Days {
   month_through(date.year_month().last_day())
 }
 
-// A month as far as its last reading, which is no days at all if it has none. These are the days to
-// play and to check. A total of them would pass off the unread days that follow as dry.
+// A month as far as its last covered day, which is no days at all if it has none. These are the
+// days to play and to check. A total of them would pass off the unread days that follow as dry.
 pub fn month_on_record(gardens: [Garden], date: Date) -> Days {
   claim run_from_the_first(result, date)
   claim every day: Date {
-    if share_a_month(day, date) and was_read(gardens, day) { result.has(day) }
+    if share_a_month(day, date) and is_covered(gardens, day) { result.has(day) }
   }
 
-  claim if result.last() is some(last) { was_read(gardens, last) }
+  claim if result.last() is some(last) { is_covered(gardens, last) }
 
-  last = whole_month(date).last_where(day => was_read(gardens, day)) else return []
+  last = whole_month(date).last_where(day => is_covered(gardens, day)) else return []
   month_through(last)
 }
 
@@ -58,66 +61,102 @@ pub fn month_on_record(gardens: [Garden], date: Date) -> Days {
 pub fn month_to_date(gardens: [Garden], date: Date, today: Date) -> Days {
   claim run_from_the_first(result, date)
   claim every day: Date {
-    if share_a_month(day, date) and (day <= today or was_read(gardens, day)) { result.has(day) }
+    if share_a_month(day, date) and (day <= today or is_covered(gardens, day)) { result.has(day) }
   }
 
-  claim if result.last() is some(last) { last <= today or was_read(gardens, last) }
+  claim if result.last() is some(last) { last <= today or is_covered(gardens, last) }
 
-  last = whole_month(date).last_where(day => day <= today or was_read(gardens, day)) else return []
+  last =
+    whole_month(date).last_where(day => day <= today or is_covered(gardens, day)) else return []
   month_through(last)
 }
 
+pub fn is_covered(gardens: [Garden], date: Date) -> Bool {
+  gardens.any(garden => garden.covers(date))
+}
+
+// Whether anyone has a reading of just this day, which is what it takes to fill a blank.
 pub fn was_read(gardens: [Garden], date: Date) -> Bool {
-  claim result == (any garden in gardens { garden.readings.has(date) })
+  claim result == (any garden in gardens { garden.readings.get(date)?.days == 1 })
 
   gardens.any(garden => garden.amount_on(date) is not none)
 }
 
+// How many of these days are unknown in some garden's total of them.
 pub fn count_unread(gardens: [Garden], days: Days) -> Int {
-  claim (result == 0) == (every date in days { was_read(gardens, date) })
+  claim (result == 0) == every garden in gardens {
+    if total_of(gardens, garden, days) is some(total) { total.days_unknown == 0 }
+  }
 
-  days.count(date => not was_read(gardens, date))
+  totaled = gardens.filter(garden => days.any(date => garden.covers(date)))
+  days.count(date => not was_read(gardens, date) and totaled.any(it => not it.covers(date)))
 }
 
-// The garden's reading, or else what its neighbors suggest. It's none if nobody read a gauge.
+// The garden's reading or a share of one, or else what its neighbors suggest. It's none for a blank
+// on a day that nobody read.
 pub fn rain_on(gardens: [Garden], garden: Garden, date: Date) -> Amount? {
   claim if garden.amount_on(date) is some(amount) { result == amount }
+  claim if garden.period_over(date) is some(period) and period.is_long() {
+    result == shares_of(gardens, garden, period)[period.position_of(date)]
+  }
 
   // A day that nobody read is unknown, and not 0.
-  claim (result is none) == (garden.amount_on(date) is none and not was_read(gardens, date))
+  claim (result is none) == (not garden.covers(date) and not was_read(gardens, date))
 
-  claim if garden.amount_on(date) is none { result == sag_at(hooks_on(gardens, date), garden.spot) }
+  claim if not garden.covers(date) { result == sag_at(hooks_on(gardens, date), garden.spot) }
 
   // A blank gets no less than the driest gauge that was read, and no more than the wettest.
-  claim if garden.amount_on(date) is none and was_read(gardens, date) {
+  claim if not garden.covers(date) and was_read(gardens, date) {
     result is some(filled)
       and (any other in gardens { other.amount_on(date) is some(low) and low <= filled })
       and (any other in gardens { other.amount_on(date) is some(high) and filled <= high })
   }
 
   if garden.amount_on(date) is some(amount) { return amount }
+  if garden.period_over(date) is some(period) {
+    return shares_of(gardens, garden, period)[period.position_of(date)]
+  }
+
   filled = try sag_at(hooks_on(gardens, date), garden.spot)
   filled
 }
 
 // What goes into a total for a day, whether it's read or filled, is what that day's tarp shows at
-// the garden. With no tarp, nothing does.
+// the garden. With no tarp, nothing does. Only a share of a long reading is otherwise.
 pub proof fn a_total_takes_what_the_tarp_shows(place: Neighborhood, garden: Garden, date: Date) {
-  require place.gardens.has(garden)
+  require place.gardens.has(garden) and (garden.period_over(date)?.days else 1) == 1
   claim rain_on(place.gardens, garden, date) == tarp_on(place, date)?.at(garden.spot)
 }
 
-// Nothing is known of a day that nobody read, so a total that has any is only a lower limit.
-pub data Total { depth: Depth, days_read: Int, days_filled: Int, days_unknown: Int }
+// What a reading's days put into totals adds up to exactly its amount, whichever months they're in.
+pub proof fn a_catch_counts_once(gardens: [Garden], garden: Garden, last: Date) {
+  require garden.readings.has(last)
 
-// A "≈" says that blanks were filled, a "+" that there may have been more on unknown days, and a
-// "?" that a flagged reading is included.
+  spec reading = garden.readings[last]
+  claim Period.ending(last, reading.days) is some(period)
+    and period.dates().sum(date => rain_on(gardens, garden, date) else 0) == reading.amount
+}
+
+// Nothing is known of a day that nobody read, so a total that has any is only a lower limit. It
+// `splits_a_reading` if it has only some of a long one's days.
+pub data Total {
+  depth: Depth,
+  days_read: Int,
+  days_filled: Int,
+  days_unknown: Int,
+  splits_a_reading: Bool = false,
+}
+
+pub fn Total.is_estimate(self) -> Bool { @days_filled > 0 or @splits_a_reading }
+
+// A "≈" says that blanks were filled or a reading was split, a "+" that there may have been more on
+// unknown days, and a "?" that a flagged reading is included.
 pub fn Total.text(self, unit: Unit, has_flag: Bool) -> Text {
-  claim result.starts_with("≈") == (@days_filled > 0)
+  claim result.starts_with("≈") == (@days_filled > 0 or @splits_a_reading)
   claim result.ends_with(if has_flag { "+?" } else { "+" }) == (@days_unknown > 0)
   claim result.ends_with("?") == has_flag
 
-  about = if @days_filled > 0 { "≈" } else { "" }
+  about = if @is_estimate() { "≈" } else { "" }
   or_more = if @days_unknown > 0 { "+" } else { "" }
   doubt = if has_flag { "?" } else { "" }
   "{about}{unit.number(@depth)}{or_more}{doubt}"
@@ -155,39 +194,57 @@ pub proof fn finds_just_its_own_flags(
 
 // A garden that was never read has no total, since it would be all guesses.
 pub fn total_of(gardens: [Garden], garden: Garden, days: Days) -> Total? {
-  claim (result is none) == (every date in days { garden.amount_on(date) is none })
+  claim (result is none) == (every date in days { not garden.covers(date) })
   claim if result is some(total) {
     total.depth == days.sum(date => rain_on(gardens, garden, date) else 0)
       and total.days_unknown == days.count(date => rain_on(gardens, garden, date) is none)
-      and total.days_filled + total.days_unknown
-        == days.count(date => garden.amount_on(date) is none)
+      and total.days_filled + total.days_unknown == days.count(date => not garden.covers(date))
   }
 
   // Each day is counted once: as read here, as filled from the neighbors, or as read by nobody.
   claim if result is some(total) {
-    total.days_read == days.count(date => garden.readings.has(date))
+    total.days_read == days.count(date => garden.covers(date))
       and total.days_filled
-        == days.count(date => not garden.readings.has(date) and was_read(gardens, date))
+        == days.count(date => not garden.covers(date) and was_read(gardens, date))
       and total.days_unknown
-        == days.count(date => not garden.readings.has(date) and not was_read(gardens, date))
+        == days.count(date => not garden.covers(date) and not was_read(gardens, date))
       and total.days_read + total.days_filled + total.days_unknown == days.size
   }
 
-  days_read = days.count(date => garden.amount_on(date) is not none)
-  if days_read == 0 { return none }
-  var depth = 0, days_unknown = 0
-  for done, date in days {
-    invariant done - days_unknown
-      == days[..done].count(day => garden.readings.has(day))
-        + days[..done].count(day => not garden.readings.has(day) and was_read(gardens, day))
-
-    match rain_on(gardens, garden, date) {
-      some(amount) => depth += amount
-      none => days_unknown += 1
+  claim if result is some(total) {
+    total.splits_a_reading == any date in days {
+      garden.period_over(date) is some(period) and any day in period.dates() { not days.has(day) }
     }
   }
 
-  Total { depth, days_read, days_filled: days.size - days_read - days_unknown, days_unknown }
+  if not days.any(date => garden.covers(date)) { return none }
+  var depth = 0, days_read = 0, days_unknown = 0, splits_a_reading = false
+
+  // A long reading is shared out once, and not again for each of its days.
+  var shared: Period? = none, shares = List<Amount>()
+  for done, date in days {
+    invariant days_read == days[..done].count(day => garden.covers(day))
+    invariant done - days_read - days_unknown
+      == days[..done].count(day => not garden.covers(day) and was_read(gardens, day))
+
+    period = garden.period_over(date)
+    if period is not none { days_read += 1 }
+    if period is some(long) and long.is_long() {
+      if shared != long {
+        (shared, shares) = (long, shares_of(gardens, garden, long))
+        if long.dates().any(day => not days.has(day)) { splits_a_reading = true }
+      }
+
+      depth += shares[long.position_of(date)]
+    } else if rain_on(gardens, garden, date) is some(amount) {
+      depth += amount
+    } else {
+      days_unknown += 1
+    }
+  }
+
+  days_filled = days.size - days_read - days_unknown
+  Total { depth, days_read, days_filled, days_unknown, splits_a_reading }
 }
 
 // A month's total never looks complete if the garden has a blank on a day that has come. It has a
@@ -200,7 +257,7 @@ pub proof fn no_blank_passes_as_dry(
   unit: Unit,
   has_flag: Bool,
 ) {
-  require garden.amount_on(blank) is none and blank <= today
+  require not garden.covers(blank) and blank <= today
 
   spec days = month_to_date(gardens, blank.with_day(1), today)
   claim if total_of(gardens, garden, days) is some(total) {
@@ -212,8 +269,8 @@ pub proof fn no_blank_passes_as_dry(
   }
 
   prove days.has(blank)
-  count_range(days, date => not garden.readings.has(date) and was_read(gardens, date))
-  count_range(days, date => not garden.readings.has(date) and not was_read(gardens, date))
+  count_range(days, date => not garden.covers(date) and was_read(gardens, date))
+  count_range(days, date => not garden.covers(date) and not was_read(gardens, date))
 }
 
 pub fn hooks_over(gardens: [Garden], days: Days) -> List<Hook> {

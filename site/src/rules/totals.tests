@@ -1,4 +1,4 @@
-import ./helpers { march, street }
+import ./helpers { away, away_over_the_months_end, february, march, street }
 
 const row = street([(20, 30, "4 10 - 1"), (40, 30, "5 - - 0"), (60, 30, "6 20 - 2"), (80, 5, "")])
 
@@ -44,4 +44,73 @@ test "a blank is filled with the tarp over its own garden, and not with the day'
   uneven = street([(20, 30, "2 -"), (30, 30, "- -"), (60, 30, "10 -")]).gardens
   expect rain_on(uneven, uneven[1], march(1)) == 2265
   expect rain_on(uneven, uneven[1], march(2)) is none
+}
+
+// A garden's month so far on each of the first four days, leaving flags aside.
+fn running(place: Neighborhood, position: Int = 0) -> Text {
+  march(1)
+    .through(march(4))
+    .filter_map(day => total_of(place.gardens, place.gardens[position], month_through(day)))
+    .map(total => total.text(:millimeters, false))
+    .join(" ")
+}
+
+test "a catch is shared as the tarps show, and is exact once all its days are in" {
+  expect running(away("2 - - 18/3")) == "2.0 ≈6.0 ≈12.0 20.0"
+  expect running(away("2 - - 27/3")) == "2.0 ≈8.0 ≈17.0 29.0"
+  expect running(away("2 - - 18/3", others: "2 0 6 0")) == "2.0 ≈2.0 ≈20.0 20.0"
+}
+
+test "a catch is shared equally if a day has no tarp, or if all of them show 0" {
+  expect running(away("2 - - 18/3", others: each("2 4 - 8", "2 0 0 0"))) == "2.0 ≈8.0 ≈14.0 20.0"
+}
+
+test "a long reading fills nobody's blank, and spares only its own garden a +" {
+  with_ed = street([(24, 30, "2 - - 180/3"), (20, 30, "2 4 6 8"), (26, 30, "2 4 6 -")])
+  expect running(with_ed, position: 2) == "2.0 6.0 12.0 ≈20.0"
+
+  gap = away("2 - - 18/3", others: "2 4 - 8")
+  expect running(gap, position: 1) == "2.0 6.0 6.0+ 14.0+"
+  expect count_unread(gap.gardens, month_through(march(4))) == 1
+  expect count_unread(away("2 - - 18/3", others: "").gardens, month_through(march(4))) == 0
+}
+
+test "each month takes the shares of its own days" {
+  gardens = away_over_the_months_end().gardens
+  part = Total {
+    depth: 12_000,
+    days_read: 1,
+    days_filled: 0,
+    days_unknown: 0,
+    splits_a_reading: true,
+  }
+
+  expect total_of(gardens, gardens[0], [march(1)]) == part
+  expect total_of(gardens, gardens[0], whole_month(february(1)))
+    == Total { ..part, days_read: 2, days_unknown: 26 }
+}
+
+test "covered days count in how far a month plays and is totaled" {
+  alone = street([(24, 30, "24/3")]).gardens
+  expect month_on_record(alone, february(1)) == whole_month(february(1))
+  expect month_to_date(alone, february(1), february(10)) == whole_month(february(1))
+}
+
+type Day = Int where 1 <= it <= 28
+
+test "two months' shares of any catch add up to just that" (
+  amount: Amount,
+  last: Day,
+  neighbors: List<(Amount, Amount)>,
+) {
+  var place = street([(24, 30, ""), (20, 30, ""), (60, 10, "")])
+  place.record(1, march(last), amount, days: last + 3)
+  for i, date in february(26).through(march(last)) {
+    (near, far) = neighbors.get(i % max(neighbors.size, 1)) else break
+    place.record(2, date, near)
+    place.record(3, date, far)
+  }
+
+  parts = [february(26).through(february(28)), month_through(march(last))]
+  expect parts.sum(part => total_of(place.gardens, place.gardens[0], part)?.depth else 0) == amount
 }
