@@ -8,7 +8,7 @@ import ./viewing
 
 live title = match viewing.span {
   _ if viewing.unhooked is some(check) =>
-    "{store.name_of(check.garden_id)}, unhooked on {locale.date(check.date, :month_and_day)}"
+    "{store.name_of(check.garden_id)}, unhooked on {locale.date(check.period.last, :month_and_day)}"
   :one_day => locale.date(viewing.date, :full)
   :month => "{locale.date(viewing.date.with_day(1), :month_and_day)} to {locale.date(viewing.date)}"
 }

@@ -1,6 +1,7 @@
 import ./rules/amount { Amount }
 import ./rules/checks { Prediction }
 import ./rules/helpers { march }
+import ./rules/period { Period }
 
 type Depth = Int where 0 <= it <= 50_000
 type Offset = Int where -300 <= it <= 300
@@ -20,7 +21,13 @@ test "the caption's reading is within the caption's range just if it's no surpri
   (low, high) = (depth - 2000 - depth / 4, depth + 2000 + depth / 4)
   predicted = Prediction { depth, lowest_opinion: depth, highest_opinion: depth, low, high }
   amount = Amount.of(max((if is_near_top { high } else { low }) + offset, 0)) else return
-  check = Check { garden_id: 1, date: march(1), amount, predicted, is_confirmed: false }
+  check = Check {
+    garden_id: 1,
+    period: Period { last: march(1), days: 1 },
+    amount,
+    predicted,
+    is_confirmed: false,
+  }
 
   words = describe_check(check, unit).words().list().map(word => word.utf8_lossy())
   (reading, from, to) = (value_of(words[2]), value_of(words[10]), value_of(words[12]))

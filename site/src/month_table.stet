@@ -85,7 +85,7 @@ pub view MonthTable() {
 view Strip(garden: Garden) {
   live flagged_days = viewing.month_checks
     .filter(check => check.garden_id == garden.id and check.is_flagged())
-    .map(check => check.date)
+    .flat_map(check => check.period.dates())
 
   <div class="strip" aria-hidden="true">
     for day in viewing.days {

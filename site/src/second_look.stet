@@ -29,14 +29,14 @@ pub view SecondLook() {
     }
   </p>
   <ul>
-    for check in @flagged key (check.garden_id, check.date) { <Surprise check={check}/> }
+    for check in @flagged key (check.garden_id, check.period.last) { <Surprise check={check}/> }
     for habit in @leaning key habit.garden_id { <Leaning habit={habit}/> }
-    for check in @confirmed key (check.garden_id, check.date) { <Confirmed check={check}/> }
+    for check in @confirmed key (check.garden_id, check.period.last) { <Confirmed check={check}/> }
   </ul>
 }
 
 fn heading_of(check: Check) -> Text {
-  "{store.name_of(check.garden_id)}, {locale.date(check.date, :month_and_day)}"
+  "{store.name_of(check.garden_id)}, {locale.date(check.period.last, :month_and_day)}"
 }
 
 // What might be worth asking the gardener.
@@ -53,7 +53,9 @@ fn guess_at(check: Check) -> Str {
 
 // The pressed button goes away with its row, so the focus needs somewhere to land.
 fn set_confirmed(check: Check, is_confirmed: Bool) {
-  store.change(it => it.neighborhood.set_confirmed(check.garden_id, check.date, is_confirmed))
+  store.change(
+    it => it.neighborhood.set_confirmed(check.garden_id, check.period.last, is_confirmed)
+  )
   Window.focus("verdict")
 }
 
@@ -74,7 +76,7 @@ view Surprise(check: Check) {
       <button
         class="small"
         aria-label="Correct {@heading}"
-        on.click={viewing.go_to_reading(check.garden_id, check.date)}
+        on.click={viewing.go_to_reading(check.garden_id, check.period.last)}
       >
         "Correct"
       </button>

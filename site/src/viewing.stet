@@ -40,14 +40,15 @@ pub live is_overhead = @wants_overhead or @is_sketching
 live uses_inches = storage.slot("uses_inches", false)
 pub live unit = if @uses_inches.value { Unit.inches } else { Unit.millimeters }
 
-pub live day_checks = @month_checks.filter(check => check.date == @date)
+pub live day_checks = @month_checks.filter(check => check.period.last == @date)
 pub live unhooked = @day_checks.first_where(check => check.garden_id == @unhooked_id)
 live unhooked_position = store.gardens.find_where(garden => garden.id == @unhooked?.garden_id)
 
+// A long reading is off the day's tarp already, and one day's sag isn't its prediction.
 live subject: Subject = match (@span, @unhooked_position) {
   (:month, _) => :month_through(@date)
-  (:one_day, some(position)) => :unhooked(@date, position)
-  (:one_day, none) => :one_day(@date)
+  (:one_day, some(position)) if @unhooked?.period.days == 1 => :unhooked(@date, position)
+  (:one_day, _) => :one_day(@date)
 }
 
 pub live hung = scene.tarp_of(store.book.neighborhood, @subject)
@@ -171,7 +172,7 @@ pub action play(from: Date) {
 
 // Only single days are unhooked. A total has blanks filled from every gauge, including this one.
 pub fn unhook(check: Check) {
-  go_to(check.date)
+  go_to(check.period.last)
   @span = :one_day
   (@selected, @unhooked_id) = (check.garden_id, check.garden_id)
 }
@@ -186,7 +187,10 @@ pub action tour() {
 
   if play.running { toggle_play() }
   @span = :one_day
-  stops = copy @day_checks
+  stops = store.gardens.filter_map(
+    garden => @day_checks.first_where(check => check.garden_id == garden.id)
+  )
+
   for check in stops {
     (@selected, @unhooked_id) = (check.garden_id, check.garden_id)
     await sleep(if check.is_surprise() { 4s } else { 2s })

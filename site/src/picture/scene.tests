@@ -1,4 +1,4 @@
-import ../rules/helpers { march, street }
+import ../rules/helpers { away, march, street }
 
 const row = street([(20, 30, "4 10 - 1"), (40, 30, "5 - - 90"), (60, 30, "6 20 - 1")])
 const made = checks.check_all(row.gardens, totals.whole_month(march(1)))
@@ -56,4 +56,15 @@ test "whatever is shown, the tarp passes through each tag and stays on its scale
     tag = pin.tag else continue
     expect hung?.at(pin.spot) == tag.depth and tag.depth <= full
   }
+}
+
+test "a long reading is off each day's tarp, and its flag is on every total with a share of it" {
+  place = away("2 - - 180/3")
+  flags = checks.check_all(place.gardens, totals.whole_month(march(1)))
+  (day, total) = each((1, "2.0"), (2, "≈42.0?"), (3, "≈102.0?"), (4, "182.0?"))
+  expect pins_of(place.gardens, flags, :month_through(march(day)), :millimeters)[0].tag?.text
+    == total
+  expect (pins_of(place.gardens, flags, :one_day(march(day)), :millimeters)[0].tag is none)
+    == (day > 1)
+  expect tarp_of(place, :one_day(march(day)))?.sags.all(sag => sag == 2000 * day) == true
 }

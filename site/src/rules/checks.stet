@@ -5,6 +5,7 @@ import ./amount { Amount, Depth, millimeter }
 import ./day { hooks_on }
 import ./garden { Garden }
 import ./neighborhood { stand_apart }
+import ./period { Period }
 import ./tarp { Hook, are_apart, is_in_range, is_sag_without, sag_at }
 import ./spot { Spot }
 
@@ -56,6 +57,50 @@ pub fn predict(gardens: [Garden], position: Size, date: Date) -> Prediction? {
   claim if result is some(predicted) { doubts_each(predicted, others, gardens[position].spot) }
 
   predict_from(hooks_without(gardens, position, date), gardens[position].spot)
+}
+
+// The prediction for a reading that covers these days. For several, it's the sum of theirs.
+pub fn predict_over(gardens: [Garden], position: Size, period: Period) -> Prediction? {
+  require position < gardens.size
+  spec dates = period.dates()
+  claim (result is none) == any date in dates { hooks_without(gardens, position, date).size < 2 }
+  claim if not period.is_long() { result == predict(gardens, position, period.last) }
+  claim if period.is_long() and result is some(whole) {
+    is_sum_of(whole, dates.map(date => predict(gardens, position, date)))
+  }
+
+  // A catch that's just what the others predict is never a surprise.
+  claim if result is some(whole) { whole.low <= whole.depth <= whole.high }
+
+  if not period.is_long() { return predict(gardens, position, period.last) }
+  add_up(period.dates().map(date => predict(gardens, position, date)))
+}
+
+// It's none if any day has no prediction.
+fn add_up(daily: [Prediction?]) -> Prediction? {
+  claim (result is none) == daily.any(day => day is none)
+  claim if result is some(whole) { is_sum_of(whole, daily) }
+
+  var whole = Prediction { depth: 0, lowest_opinion: 0, highest_opinion: 0, low: 0, high: 0 }
+  for predicted in daily {
+    day = try predicted
+    whole = Prediction {
+      depth: whole.depth + day.depth,
+      lowest_opinion: whole.lowest_opinion + day.lowest_opinion,
+      highest_opinion: whole.highest_opinion + day.highest_opinion,
+      // A dry day can't have taken any of a wet day's rain back out of the gauge.
+      low: whole.low + max(day.low, 0),
+      high: whole.high + day.high,
+    }
+  }
+
+  whole
+}
+
+spec fn is_sum_of(whole: Prediction, daily: [Prediction?]) -> Bool {
+  whole.depth == daily.sum(day => day?.depth else 0)
+    and whole.low == daily.sum(day => max(day?.low else 0, 0))
+    and whole.high == daily.sum(day => day?.high else 0)
 }
 
 fn predict_from(witnesses: [Hook], spot: Spot) -> Prediction? {
@@ -268,11 +313,25 @@ pub proof fn own_readings_have_no_say(
   claim predict(ours, position, date) == predict(theirs, position, date)
 }
 
+// The same goes for a reading of several days.
+pub proof fn own_readings_have_no_say_over(
+  ours: [Garden],
+  theirs: [Garden],
+  position: Size,
+  period: Period,
+) {
+  require position < ours.size and ours.size == theirs.size
+  require identical(ours[..position], theirs[..position])
+  require identical(ours[position + 1..], theirs[position + 1..])
+  require ours[position].spot == theirs[position].spot
+  claim predict_over(ours, position, period) == predict_over(theirs, position, period)
+}
+
 pub type Verdict = agrees | wetter | drier
 
 pub data Check {
   garden_id: Int,
-  date: Date,
+  period: Period,
   amount: Amount,
   predicted: Prediction,
   is_confirmed: Bool,
@@ -300,29 +359,31 @@ pub fn Check.is_flagged(self) -> Bool {
   @is_surprise() and not @is_confirmed
 }
 
+// The check of the reading that covers this day.
 pub fn check(gardens: [Garden], position: Size, date: Date) -> Check? {
   require position < gardens.size
-  spec own = gardens[position].amount_on(date)
+  spec own = gardens[position].period_over(date)
 
   // A blank is never checked, so it can't be flagged as too dry.
-  claim (result is none) == (own is none or predict(gardens, position, date) is none)
+  claim (result is none)
+    == if own is some(period) { predict_over(gardens, position, period) is none } else { true }
   claim if result is some(made) {
-    own == made.amount
-      and predict(gardens, position, date) == made.predicted
+    own == made.period
+      and gardens[position].readings.get(made.period.last)?.amount == made.amount
+      and predict_over(gardens, position, made.period) == made.predicted
       and made.garden_id == gardens[position].id
-      and made.date == date
-      and made.is_confirmed == gardens[position].is_confirmed_on(date)
+      and made.is_confirmed == gardens[position].is_confirmed_on(made.period.last)
   }
 
-  // Nobody is flagged for a reading that's close to all of the others.
-  claim if result is some(made) and made.is_flagged() {
+  // Nobody is flagged for a one-day reading that's close to all of the others.
+  claim if result is some(made) and not made.period.is_long() and made.is_flagged() {
     any other in hooks_without(gardens, position, date) {
       (other.depth - made.amount).abs() > least_leeway
     }
   }
 
-  // A reading that's far from what all the others agree on doesn't get past.
-  claim if result is some(made) and not made.is_confirmed {
+  // One that's far from what all the others agree on doesn't get past.
+  claim if result is some(made) and not made.period.is_long() and not made.is_confirmed {
     agreed = made.predicted.depth
     is_far = (made.amount - agreed).abs() > least_leeway + agreed / 4
     if is_far and hooks_without(gardens, position, date).all(other => other.depth == agreed) {
@@ -331,20 +392,24 @@ pub fn check(gardens: [Garden], position: Size, date: Date) -> Check? {
   }
 
   garden = gardens[position]
+  period = try garden.period_over(date)
+  reading = garden.readings[period.last]
   Check {
     garden_id: garden.id,
-    date,
-    amount: try garden.amount_on(date),
-    predicted: try predict(gardens, position, date),
-    is_confirmed: garden.is_confirmed_on(date),
+    period,
+    amount: reading.amount,
+    predicted: try predict_over(gardens, position, period),
+    is_confirmed: reading.is_confirmed,
   }
 }
 
-// Every check that can be made on these days, in order of day and then of garden.
+// Every check that can be made on these days, in order of day and then of garden. A long reading's
+// comes on the first of them that it covers.
 pub fn check_all(gardens: [Garden], days: [Date]) -> List<Check> {
   claim every made in result {
-    days.has(made.date)
-      and any position in 0..gardens.size { check(gardens, position, made.date) == made }
+    any date in days {
+      any position in 0..gardens.size { check(gardens, position, date) == made }
+    }
   }
 
   claim every date in days {
@@ -358,7 +423,10 @@ pub fn check_all(gardens: [Garden], days: [Date]) -> List<Check> {
 
   var made = List<Check>()
   for done, date in days {
-    invariant every one in made { days[..done].has(one.date) }
+    invariant every one in made {
+      any day in days[..done] { one.period.has(day) }
+    }
+
     invariant every day in days[..done] { has_checks(made, gardens, gardens.size, day) }
     invariant if are_distinct(days) and have_own_ids(gardens) { has_no_repeats(made) }
 
@@ -368,13 +436,15 @@ pub fn check_all(gardens: [Garden], days: [Date]) -> List<Check> {
       invariant has_checks(made, gardens, position, date)
 
       invariant every one in made {
-        days[..done].has(one.date)
-          or (one.date == date
+        (any day in days[..done] { one.period.has(day) })
+          or (one.period.has(date)
             and any earlier in 0..position { gardens[earlier].id == one.garden_id })
       }
 
       invariant if are_distinct(days) and have_own_ids(gardens) { has_no_repeats(made) }
 
+      period = gardens[position].period_over(date) else continue
+      if period.is_long() and days[..done].any(day => period.has(day)) { continue }
       if check(gardens, position, date) is some(one) { made.push(one) }
     }
   }
@@ -392,7 +462,8 @@ spec fn has_checks(made: [Check], gardens: [Garden], count: Size, date: Date) ->
 spec fn has_no_repeats(made: [Check]) -> Bool {
   every later in 0..made.size {
     every earlier in 0..later {
-      made[earlier].date != made[later].date or made[earlier].garden_id != made[later].garden_id
+      made[earlier].period.last != made[later].period.last
+        or made[earlier].garden_id != made[later].garden_id
     }
   }
 }

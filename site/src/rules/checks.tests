@@ -1,5 +1,6 @@
 import ./amount { Unit }
-import ./helpers { march, street }
+import ./helpers { away, away_over_the_months_end, february, march, street }
+import ./totals { whole_month }
 
 // Four gardens stand round a fifth, all as far from it, so its prediction is their plain average.
 fn cross(middle: Str, round: [Str]) -> List<Garden> {
@@ -150,4 +151,39 @@ test "only the wettest gauge is set aside, and not the next wettest as well" {
   expect verdicts(on_plots(readings)) == []
   expect predict(on_plots(readings), 3, march(1))?.low
     == allowed_by(hooks_without(without, 3, march(1)), without[3].spot)?.low
+}
+
+// Ann's prediction on the 4th, and her low and high limits.
+fn range_of(gardens: [Garden]) -> List<Int> {
+  predicted = check(gardens, 0, march(4))?.predicted else return []
+  [predicted.depth, predicted.low, predicted.high]
+}
+
+test "a long reading's prediction and limits are the sums of its days', whatever it caught" {
+  ann = "2 - - {each(0, 18, 2000)}/3"
+  expect range_of(away(ann).gardens) == [18_000, 7500, 28_500]
+
+  // The dry day's low limit is -2, which counts as 0.
+  expect range_of(away(ann, others: "2 0 6 8").gardens) == [14_000, 6500, 23_500]
+}
+
+test "a long reading is flagged just outside its range, and has no say in the others'" {
+  (amount, is_flagged) = each((7400, true), (7500, false), (28_500, false), (28_600, true))
+  var place = away("2 - - 18/3")
+  place.record(1, march(4), amount)
+  expect check(place.gardens, 0, march(4))?.is_flagged() == is_flagged
+  expect predict(place.gardens, 1, march(4)) == predict(away("2").gardens, 1, march(4))
+}
+
+test "a long reading isn't checked if any of its days has under two other one-day readings" {
+  third = each("2 4 - 8", "2 - 10/2 8")
+  gardens = street([(24, 30, "2 - - 900/3"), (20, 30, "2 4 6 8"), (60, 10, third)]).gardens
+  expect check(gardens, 0, march(4)) is none
+}
+
+test "a long reading has one check in each month that it touches" {
+  gardens = away_over_the_months_end().gardens
+  own = check_all(gardens, whole_month(each(february(1), march(1)))).filter(it => it.garden_id == 1)
+  expect own.map(it => (it.period.last, it.predicted.depth, it.is_flagged()))
+    == [(march(1), 8000, true)]
 }

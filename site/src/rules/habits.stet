@@ -15,9 +15,11 @@ pub type Lean = low | level | high
 // `percent` is the gauge's reading as a share of its prediction, on the median wet day.
 pub data Habit { garden_id: Int, percent: Int, wet_days: Int, lean: Lean }
 
-// It's none until there have been enough wet days to tell.
+// It's none until there have been enough wet days to tell. A long reading has no say.
 pub fn habit_of(checks: [Check], garden_id: Int) -> Habit? {
-  spec wet = checks.filter(it => it.garden_id == garden_id and it.predicted.depth >= 3 * millimeter)
+  spec wet = checks.filter(
+    it => it.garden_id == garden_id and it.period.days == 1 and it.predicted.depth >= 3 * millimeter
+  )
   claim (result is none) == (wet.size < 5)
   claim if result is some(habit) {
     habit.garden_id == garden_id
@@ -35,7 +37,11 @@ pub fn habit_of(checks: [Check], garden_id: Int) -> Habit? {
 }
 
 fn wet_checks(checks: [Check], garden_id: Int) -> List<Check> {
-  checks.filter(check => check.garden_id == garden_id and check.predicted.depth >= least_rain)
+  checks.filter(
+    check => check.garden_id == garden_id
+      and not check.period.is_long()
+      and check.predicted.depth >= least_rain
+  )
 }
 
 fn habit_over(wet: [Check], garden_id: Int) -> Habit? {
@@ -73,14 +79,17 @@ pub proof fn own_readings_have_no_say_in_a_habit(
   spec own = all.filter(check => check.garden_id == garden.id)
   claim habit_of(all, garden.id) == habit_of(own, garden.id)
   claim every check in own {
-    garden.amount_on(check.date) == check.amount
-      and predict(theirs, position, check.date) == check.predicted
+    check.period.is_long()
+      or (garden.amount_on(check.period.last) == check.amount
+        and predict(theirs, position, check.period.last) == check.predicted)
   }
 
   only_own_checks_count(all, garden.id)
-  prove every check in own { checks.check(ours, position, check.date) == check }
-  prove every check in own { predict(theirs, position, check.date) == check.predicted } by {
-    own_readings_have_no_say(ours, theirs, position, check.date)
+  prove every check in own { checks.check(ours, position, check.period.last) == check }
+  prove every check in own {
+    check.period.is_long() or predict(theirs, position, check.period.last) == check.predicted
+  } by {
+    own_readings_have_no_say(ours, theirs, position, check.period.last)
   }
 }
 

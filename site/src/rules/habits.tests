@@ -71,3 +71,8 @@ test "one odd gauge gives no habit to any of those that agree, wherever they sta
   expect habit_of(made, 1)?.lean
     == if caught <= 8 { :low } else if caught >= 13 { :high } else { :level }
 }
+
+test "a long reading doesn't count toward a habit" {
+  expect habit("5 5 5 5 - 10/2 1") is none
+  expect habit("5 5 5 5 5 - 90/2") == Habit { garden_id: 1, percent: 50, wet_days: 5, lean: :low }
+}

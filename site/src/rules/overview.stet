@@ -4,26 +4,27 @@ import ./checks { Check }
 import ./garden { Garden }
 import ./totals
 
-// `average` is of the gauges that were read, and is none if there weren't any.
+// `average` is of the one-day readings, and is none if there weren't any.
 pub data DayOverview { key date: Date, average: Int?, has_flag: Bool }
 
 pub fn overview_of(gardens: [Garden], checks: [Check], month_of: Date) -> List<DayOverview> {
   claim result.map(day => day.date) == totals.whole_month(month_of)
   claim every day in result {
     day.average == average_on(gardens, day.date)
-      and day.has_flag == any check in checks { check.date == day.date and check.is_flagged() }
+      and day.has_flag == any check in checks { check.is_flagged() and check.period.has(day.date) }
   }
 
   totals.whole_month(month_of).map(date => DayOverview {
     date,
     average: average_on(gardens, date),
-    has_flag: checks.any(check => check.date == date and check.is_flagged()),
+    has_flag: checks.any(check => check.is_flagged() and check.period.has(date)),
   })
 }
 
-// The wettest reading of the month, apart from any that's flagged.
+// The wettest one-day reading of the month, apart from any that's flagged.
 pub fn wettest_trusted(gardens: [Garden], checks: [Check], month_of: Date) -> Int {
-  flagged = Set.of(checks.filter(check => check.is_flagged()).map(it => (it.garden_id, it.date)))
+  flagged =
+    Set.of(checks.filter(check => check.is_flagged()).map(it => (it.garden_id, it.period.last)))
   var wettest = 0
   for date in totals.whole_month(month_of) {
     for garden in gardens {

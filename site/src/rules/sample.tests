@@ -8,7 +8,7 @@ fn name_of(id: Int) -> Text { alder_creek.neighborhood.garden(id)?.name else "" 
 test "the checks find the mistakes that were planted in the sample, and nothing else" {
   made = check_all(alder_creek.neighborhood.gardens, whole_month(opening_day))
   flagged = made.filter(check => check.is_flagged())
-  expect flagged.map(check => "{name_of(check.garden_id)} {check.date.day}")
+  expect flagged.map(check => "{name_of(check.garden_id)} {check.period.last.day}")
     == ["Priya 8", "Nguyens 14", "Bea & Tom 21"]
 
   habits = alder_creek.neighborhood.gardens.filter_map(garden => habit_of(made, garden.id))

@@ -162,10 +162,13 @@ pub fn Total.text(self, unit: Unit, has_flag: Bool) -> Text {
   "{about}{unit.number(@depth)}{or_more}{doubt}"
 }
 
-// Only the garden's own flags count, and not those of the readings that fill its blanks.
+// Only the garden's own flags count, and not those of the readings that fill its blanks. Any
+// share of a flagged reading counts.
 pub fn includes_a_flag(month_checks: [Check], garden: Garden, days: Days) -> Bool {
   month_checks.any(
-    made => made.garden_id == garden.id and made.is_flagged() and days.has(made.date)
+    made => made.garden_id == garden.id
+      and made.is_flagged()
+      and days.any(day => made.period.has(day))
   )
 }
 
@@ -187,7 +190,7 @@ pub proof fn finds_just_its_own_flags(
 
   prove every day in days {
     if checks.check(gardens, position, day) is some(made) {
-      was_read(gardens, day) and month_checks.has(made)
+      is_covered(gardens, day) and month_checks.has(made)
     }
   }
 }
