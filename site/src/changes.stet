@@ -1,9 +1,10 @@
-// Asks which of the readings that a CSV disagrees with should take the file's amount.
+// Asks which of the readings that a CSV disagrees with should be changed to the file's.
 import fields
 import locale
 import extra/data_table
 import widgets/dialog
 import ./rules/amount { Unit }
+import ./rules/garden { Catch }
 import ./rules/spreadsheet { Change }
 import ./store
 import ./viewing
@@ -33,21 +34,30 @@ pub view ChangesDialog() {
 data Row is fields.Fields { position: Size, reading: Text, here: Text, in_file: Text }
 
 fn row_of(position: Size, change: Change) -> Row {
+  (here, in_file) = (change.here, change.in_file)
+
   // Two amounts that differ can look the same in inches.
-  look_alike = viewing.unit.in_full(change.here) == viewing.unit.in_full(change.in_file)
+  look_alike = here.amount != in_file.amount
+    and viewing.unit.in_full(here.amount) == viewing.unit.in_full(in_file.amount)
   unit = if look_alike { Unit.millimeters } else { viewing.unit }
+  shows_days = here.days > 1 or in_file.days > 1
   Row {
     position,
     reading: "{store.name_of(change.garden_id)}, {locale.date(change.date)}",
-    here: "{unit.in_full(change.here)} {unit.symbol}",
-    in_file: "{unit.in_full(change.in_file)} {unit.symbol}",
+    here: describe(here, unit, shows_days),
+    in_file: describe(in_file, unit, shows_days),
   }
+}
+
+fn describe(caught: Catch, unit: Unit, shows_days: Bool) -> Text {
+  amount = "{unit.in_full(caught.amount)} {unit.symbol}"
+  if shows_days { "{amount} ({caught.days.with_noun("day", "days")})" } else { amount }
 }
 
 const columns = [
   data_table.column("reading", "Garden and day", sortable: false),
-  data_table.column("here", "Here", sortable: false, width: 110, numeric: true),
-  data_table.column("in_file", "In the file", sortable: false, width: 110, numeric: true),
+  data_table.column("here", "Here", sortable: false, width: 170, numeric: true),
+  data_table.column("in_file", "In the file", sortable: false, width: 170, numeric: true),
 ]
 
 view Choice(asked: Question) {
@@ -60,7 +70,7 @@ view Choice(asked: Question) {
       "{asked.file_name} would change {asked.changes.size.with_noun("reading", "readings")}"
     </h2>
     <p>
-      "Tick the ones that should take the file's amount, or the top box for all. The rest stay as they are, and any new readings are added."
+      "Tick the ones that should take the file's amount and days, or the top box for all. The rest stay as they are, and any new readings are added."
     </p>
     <data_table.Table table={@table} label="Readings that differ" style.max-height="45vh"/>
     <footer>

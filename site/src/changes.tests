@@ -92,3 +92,20 @@ test "our own sheet, saved in inches, asks nothing" {
   drop(tab, tab.downloads()[0].text())
   expect tab.is_visible("Added 0 readings, and changed 0.") and has_readings(tab, "5 8")
 }
+
+test "another number of days is a change to tick, and a cell that overlaps is skipped and named" {
+  tab = open_sharing("2 - - 18/3")
+  drop(tab, "Date (mm),Garden 1\n2027-03-03,5\n2027-03-04,18\n2027-03-05,1\n")
+  expect listed(tab) == ["Garden 1, Mar 4, 2027 18 mm (3 days) 18 mm (1 day)"]
+  tab.click("Accept")
+  expect has_readings(tab, "2 - - 18/3 1") and tab.is_visible("Added 1 reading, and changed 0.")
+  expect tab.texts(css("dialog [role=alert]")) == [
+    "dropped: Skipped 1 cell for overlapping a reading that was already here: Garden 1, Mar 3, 2027.",
+  ]
+
+  for (rows, row) in [("2027-03-03,5\n2027-03-04,18 (3 days)", 4), ("2027-03-04,18 (32 days)", 3)] {
+    drop(tab, "Date (mm),Garden 1\n2027-03-09,7\n{rows}\n")
+    expect tab.has_text(css("dialog [role=alert]"), "Nothing was added. Row {row}: ")
+    expect has_readings(tab, "2 - - 18/3 1")
+  }
+}

@@ -2,13 +2,16 @@ import json
 import test_tabs { BrowserTab, css, open_blank_tab }
 import ./picture/camera { Camera, Point }
 import ./rules/helpers as rules
+import ./rules/neighborhood { Neighborhood }
 import ./rules/notebook { Notebook }
 import ./rules/sketch { Sketch }
 
 // Opens the page on these gardens (see rules/helpers.tests). A test's clock says that it's March 1.
-pub fn open_street(gardens: [(Int, Int, Str)]) -> BrowserTab {
+pub fn open_street(gardens: [(Int, Int, Str)]) -> BrowserTab { open_on(rules.street(gardens)) }
+
+pub fn open_on(neighborhood: Neighborhood) -> BrowserTab {
   tab = open_blank_tab()
-  book = Notebook { neighborhood: rules.street(gardens), sketch: Sketch {} }
+  book = Notebook { neighborhood, sketch: Sketch {} }
   tab.store(:local, "notebook", json.encode(book))
   tab.set_reduced_motion(true)  // Shading every frame of every change would make the tests slow.
   tab.visit("/")
@@ -20,6 +23,18 @@ pub fn summary(tab: BrowserTab) -> Text { tab.texts(css(".summary")).join("") }
 // What the canvas says that its tags are.
 pub fn tags(tab: BrowserTab) -> Text {
   tab.name_of(css("canvas")).replace("A tarp over the map. ", "").replace("Garden ", "")
+}
+
+// The first garden's tag in "Month so far", on each of the first four days.
+pub fn running_tags(tab: BrowserTab) -> Text {
+  tab.click("Month so far")
+  var found = List<Text>()
+  for day in 1..=4 {
+    tab.type("Day of the month", "{day}")
+    found.push(tags(tab).cut(',').0.replace("1: ", ""))
+  }
+
+  found.join(" ")
 }
 
 pub fn enter(tab: BrowserTab, garden: Int, reading: Str) {

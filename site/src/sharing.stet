@@ -2,6 +2,8 @@
 import browser
 import icons { Icon }
 import json
+import locale
+import time { Date }
 import uploads
 import widgets/dialog
 import widgets/toasts
@@ -53,7 +55,7 @@ fn download_notebook() {
   Files.download(File([json.encode(store.book)], "rain-tarp.json"))
 }
 
-// Returns why the file wasn't taken in, or none if it has been dealt with.
+// Returns why the file, or some of it, wasn't taken in, or none if it has been dealt with.
 fn open_file(file: File) -> Text? {
   text = await Files.read_text(file) else return "That file isn't UTF-8 text."
   if text.trim().starts_with("\{") {
@@ -62,36 +64,43 @@ fn open_file(file: File) -> Text? {
     return none
   }
 
-  is_taken = await take_in_sheet(Files.name(file), text) catch problem {
+  outcome = await take_in_sheet(Files.name(file), text) catch problem {
     return "Nothing was added. {problem.message}"
   }
 
-  if is_taken { none } else { "Cancelled, so nothing was taken from this file." }
+  skipped = outcome else return "Cancelled, so nothing was taken from this file."
+  if skipped.is_empty() { none } else { describe_skipped(skipped) }
 }
 
-// Asks first if the sheet would change any readings, and returns false if that's cancelled.
-fn take_in_sheet(file_name: Str, text: Str) -> Bool {
+fn describe_skipped(skipped: [(Int, Date)]) -> Text {
+  names = skipped.sorted().map(((id, date)) => "{store.name_of(id)}, {locale.date(date)}")
+  "Skipped {skipped.size.with_noun("cell", "cells")} for overlapping a reading that was already here: {names.join("; ")}."
+}
+
+// Asks first if the sheet would change any readings. Returns the cells that were skipped, or none
+// if it's cancelled.
+fn take_in_sheet(file_name: Str, text: Str) -> List<(Int, Date)>? {
   var listed = List<Change>(), ticked = Set<Change>()
 
   // Another tab may change the readings while the question is open, and then it's asked afresh.
   loop {
     found = spreadsheet.changes_in(store.book.neighborhood, text)
     if found.is_empty() or found == listed { break }
-    ticked = await changes.ask_about(file_name, found) else return false
+    ticked = await changes.ask_about(file_name, found) else return none
     listed = found
   }
 
-  (added, replaced) = store.change(it => {
+  (added, replaced, skipped) = store.change(it => {
     merged = spreadsheet.merge(it.neighborhood, text, ticked)
     it.neighborhood = merged.neighborhood
-    (merged.added, merged.replaced)
+    (merged.added, merged.replaced, merged.skipped)
   })
 
   toasts.show(
     "Added {added.with_noun("reading", "readings")}, and changed {replaced}.",
     kind: :success,
   )
-  true
+  skipped
 }
 
 pub view SharingDialog(on.close) {

@@ -1,5 +1,8 @@
 import test_tabs { css, open_tab }
-import ./helpers { choose, drop, enter, open_still_sample, open_street, summary, tags }
+import ./helpers {
+  choose, drop, enter, open_on, open_still_sample, open_street, running_tags, summary, tags,
+}
+import ./rules/helpers as rules
 
 with test_tabs
 
@@ -122,4 +125,26 @@ test "a neighbor's old sheet doesn't undo a correction" {
   expect tags(tab) == "1: 5.0"
   tab.click("Accept")
   expect tags(tab) == "1: 5.0" and tab.is_visible("Added 0 readings, and changed 0.")
+}
+
+test "a long reading lasts through a CSV, a saved copy and a reload" {
+  set_time_limit(3m)
+  tab = open_on(rules.away("2 - - 18/3"))
+  choose(tab, "Share and back up")
+  tab.click("Save a copy")
+  tab.click("Save a CSV")
+  (saved_copy, sheet) = (tab.downloads()[0].text(), tab.downloads()[1].text())
+  drop(tab, saved_copy.replace(`"days":3`, `"days":4`))
+  expect tab.is_visible("dropped: That isn't a copy saved by this page.")
+  drop(tab, sheet)
+  expect tab.is_visible("Added 0 readings, and changed 0.") and tab.count(css("dialog")) == 0
+
+  for file in [saved_copy, sheet] {
+    unread = open_on(rules.away("", others: ""))
+    choose(unread, "Share and back up")
+    drop(unread, file)
+    if file == saved_copy { unread.click("Replace") }
+    unread.reload()
+    expect running_tags(unread) == "2.0 ≈6.0 ≈12.0 20.0"
+  }
 }

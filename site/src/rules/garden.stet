@@ -12,6 +12,9 @@ pub data Reading { amount: Amount, is_confirmed: Bool = false, days: DayCount = 
 // Nearly every reading has the defaults, and a browser's storage is small.
 pub Reading is Json { omits_defaults = true }
 
+// What a gauge caught, and over how many days.
+pub data Catch { amount: Amount, days: DayCount = 1 }
+
 // A reading is in `readings` under its last day. A dry day has one, of 0, and a day that no reading
 // covers is blank.
 pub type Garden {
@@ -42,6 +45,11 @@ pub fn Garden.amount_on(self, date: Date) -> Amount? {
   if reading.days == 1 { reading.amount } else { none }
 }
 
+// The reading that's written under this day.
+pub fn Garden.catch_on(self, date: Date) -> Catch? {
+  @readings.get(date).map(reading => Catch { amount: reading.amount, days: reading.days })
+}
+
 pub fn Garden.is_confirmed_on(self, date: Date) -> Bool {
   @readings.get(date)?.is_confirmed else false
 }
@@ -70,7 +78,7 @@ pub fn Garden.period_over(self, date: Date) -> Period? {
 pub fn Garden.covers(self, date: Date) -> Bool { @period_over(date) is not none }
 
 // One of these days that a reading under another date already covers, if there is one.
-pub fn Garden.clash_with(self, period: Period) -> Date? {
+fn Garden.clash_with(self, period: Period) -> Date? {
   claim if result is some(date) { period.has(date) and @is_taken(date, period.last) }
   claim every date: Date {
     if period.has(date) and @is_taken(date, period.last) { result is not none }
@@ -79,7 +87,7 @@ pub fn Garden.clash_with(self, period: Period) -> Date? {
   period.dates().last_where(date => @is_taken(date, period.last))
 }
 
-pub fn Garden.is_taken(self, date: Date, own_last: Date) -> Bool {
+fn Garden.is_taken(self, date: Date, own_last: Date) -> Bool {
   @period_over(date) is some(other) and other.last != own_last
 }
 
@@ -112,7 +120,7 @@ pub fn Garden.record(edit self, date: Date, amount: Amount?, days: DayCount? = n
   @readings[date] = Reading { amount: measured, days: count }
 }
 
-pub spec fn Garden.can_take(self, last: Date, days: DayCount) -> Bool {
+pub fn Garden.can_take(self, last: Date, days: DayCount) -> Bool {
   Period.ending(last, days) is some(period) and @clash_with(period) is none
 }
 

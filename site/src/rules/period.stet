@@ -5,6 +5,10 @@ pub const most_days = 31
 
 pub type DayCount = Int where 1 <= it <= most_days
 
+pub const advice_on_days = "A reading covers a whole number of days, from 1 to {most_days}."
+
+pub fn parse_days(text: Str) -> DayCount? { DayCount.of(try text.trim().parse_digits(10)) }
+
 // The calendar begins with the year 0, and no reading reaches back past that.
 pub fn fits_the_calendar(last: Date, days: DayCount) -> Bool {
   DayNumber.of(last.day_number() - days + 1) is not none

@@ -1,16 +1,18 @@
 // Readings as a CSV file, with a row for each day and a column for each garden.
 import csv
 import time { Date }
-import ./amount { Amount, Unit }
-import ./garden { Garden }
+import ./amount { Unit }
+import ./garden { Catch, Garden }
 import ./neighborhood { Neighborhood, have_same_map }
+import ./period { DayCount, Period, advice_on_days, parse_days }
 
 pub data SheetProblem { message: Text }
 
 // The first heading names the unit, so that inches can't be read back as millimeters.
 fn first_heading(unit: Unit) -> Text { "Date ({unit.symbol})" }
 
-// Only days that have a reading get a row, and a blank is an empty cell.
+// Only days that have a reading get a row, and a blank is an empty cell. A long reading is written
+// on its last day, and its other cells are empty too.
 pub fn write(gardens: [Garden], unit: Unit) -> Text {
   var sheet = csv.Writer.for_people(',')
   sheet.write_row([first_heading(unit)] + gardens.map(garden => garden.name))
@@ -25,16 +27,41 @@ pub fn write(gardens: [Garden], unit: Unit) -> Text {
 }
 
 fn cell_for(garden: Garden, date: Date, unit: Unit) -> Text {
-  claim match garden.amount_on(date) {
-    some(amount) => result == unit.in_full(amount)
+  claim match garden.readings.get(date) {
+    some(reading) if reading.days == 1 => result == unit.in_full(reading.amount)
+    some(reading) => result == "{unit.in_full(reading.amount)} ({reading.days} days)"
     none => result.is_empty()
   }
 
-  garden.amount_on(date).map(amount => unit.in_full(amount)) else ""
+  caught = garden.catch_on(date) else return ""
+  number = unit.in_full(caught.amount)
+  if caught.days == 1 { number } else { "{number} ({caught.days} days)" }
 }
 
-// A reading that's here, and the other amount that a file has for it.
-pub data Change { garden_id: Int, date: Date, here: Amount, in_file: Amount }
+// Reads a cell such as "18" or "18 (3 days)".
+fn parse_cell(cell: Str, unit: Unit) -> Catch? fails SheetProblem {
+  claim cell.is_blank() == (succeeds and result is none)
+
+  if cell.is_blank() { return none }
+  (number, bracketed) = cell.cut('(')
+  written = unit.parse(number) catch mistake {
+    fail SheetProblem { message: "“{cell}”. {mistake.advice}" }
+  }
+
+  days: DayCount? = if bracketed is some(rest) { parse_bracketed(rest) } else { 1 }
+  (some(amount), some(count)) = (written, days)
+    else fail SheetProblem { message: "“{cell}”. Write it as 18 (3 days). {advice_on_days}" }
+  Catch { amount, days: count }
+}
+
+// Reads what follows the opening bracket, as in "3 days)".
+fn parse_bracketed(rest: Str) -> DayCount? {
+  words = (try rest.trim().strip_suffix(")")).trim().lower_ascii()
+  parse_days(try (words.strip_suffix("s") else words).strip_suffix("day"))
+}
+
+// A reading that's here, and the other amount or number of days that a file has for it.
+pub data Change { garden_id: Int, date: Date, here: Catch, in_file: Catch }
 
 // The readings that the file would change, which are the ones to ask about.
 pub fn changes_in(place: Neighborhood, text: Str) -> List<Change> fails SheetProblem {
@@ -53,7 +80,14 @@ pub fn changes_in(place: Neighborhood, text: Str) -> List<Change> fails SheetPro
   place.gardens.flat_map(garden => sheet.changes_to(garden))
 }
 
-pub data Merged { neighborhood: Neighborhood, added: Int, replaced: Int }
+// `skipped` has the garden's id and the day of each cell that overlaps a reading which was here
+// already, under another date.
+pub data Merged {
+  neighborhood: Neighborhood,
+  added: Int,
+  replaced: Int,
+  skipped: List<(Int, Date)> = [],
+}
 
 // Adds the file's new readings, and makes just those of its changes that were ticked. An empty cell
 // erases nothing, so each neighbor can send in a sheet that has only their own readings.
@@ -69,14 +103,15 @@ pub fn merge(into: Neighborhood, text: Str, ticked: Set<Change>) -> Merged fails
     }
   }
 
-  // A reading keeps its amount and its confirmation, unless just that change to it was ticked.
+  // A reading keeps its amount, days and confirmation, unless just that change to it was ticked.
   claim if succeeds {
     every position, garden in result.neighborhood.gardens {
       every date: Date {
         if into.gardens[position].readings.get(date) is some(was) {
           garden.readings.get(date) == was
-            or (garden.amount_on(date) is some(in_file)
-              and ticked.has(Change { garden_id: garden.id, date, here: was.amount, in_file }))
+            or (garden.catch_on(date) is some(in_file)
+              and into.gardens[position].catch_on(date) is some(here)
+              and ticked.has(Change { garden_id: garden.id, date, here, in_file }))
         }
       }
     }
@@ -90,23 +125,45 @@ pub fn merge(into: Neighborhood, text: Str, ticked: Set<Change>) -> Merged fails
     }
   }
 
+  // No cell is skipped in silence, or for no reason.
+  claim if succeeds and read_sheet(into, text) returns sheet {
+    sheet.has_skipped_just(result.skipped, into)
+  }
+
   read_sheet(into, text).merge_into(into, ticked)
 }
 
 // What a file's filled cells say, by garden id and day.
-type Sheet { unit: Unit, amounts: Map<(Int, Date), Amount> }
+type Sheet { unit: Unit, cells: Map<(Int, Date), Catch> }
+
+// Whether the cell for this day overlaps one of the garden's readings under another date.
+fn Sheet.overlaps(self, garden: Garden, date: Date) -> Bool {
+  @cells.get((garden.id, date)) is some(caught) and not garden.can_take(date, caught.days)
+}
+
+spec fn Sheet.has_skipped_just(self, skipped: [(Int, Date)], place: Neighborhood) -> Bool {
+  every id: Int {
+    every date: Date {
+      skipped.has((id, date)) == (place.garden(id) is some(garden) and @overlaps(garden, date))
+    }
+  }
+}
 
 fn Sheet.change_to(self, garden: Garden, date: Date) -> Change? {
-  claim match (garden.amount_on(date), @amounts.get((garden.id, date))) {
-    (some(here), some(in_file)) if @unit.in_full(here) != @unit.in_full(in_file) => result
-      == Change { garden_id: garden.id, date, here, in_file }
+  claim match (garden.catch_on(date), @cells.get((garden.id, date))) {
+    (some(here), some(in_file)) if not @overlaps(garden, date) => {
+      is_alike =
+        here.days == in_file.days and @unit.in_full(here.amount) == @unit.in_full(in_file.amount)
+      result == if is_alike { none } else { Change { garden_id: garden.id, date, here, in_file } }
+    }
     else => result is none
   }
 
-  (here, in_file) = (try garden.amount_on(date), try @amounts.get((garden.id, date)))
+  (here, in_file) = (try garden.catch_on(date), try @cells.get((garden.id, date)))
 
   // An inch's three places are coarser than what's saved, so this compares as the file would.
-  if @unit.in_full(here) == @unit.in_full(in_file) { return none }
+  is_same_amount = @unit.in_full(here.amount) == @unit.in_full(in_file.amount)
+  if (is_same_amount and here.days == in_file.days) or @overlaps(garden, date) { return none }
   Change { garden_id: garden.id, date, here, in_file }
 }
 
@@ -120,11 +177,11 @@ fn Sheet.changes_to(self, garden: Garden) -> List<Change> {
 }
 
 // A blank or a ticked reading has what the file gives for that garden and day, if anything. Any
-// other reading is as it was.
+// other day is as it was, and so is one whose cell is skipped.
 spec fn is_merged(now: Garden, was: Garden, date: Date, sheet: Sheet, ticked: Set<Change>) -> Bool {
   is_ticked = sheet.change_to(was, date) is some(change) and ticked.has(change)
-  if is_ticked or not was.readings.has(date) {
-    now.amount_on(date) == sheet.amounts.get((was.id, date))
+  if is_ticked or not (was.readings.has(date) or sheet.overlaps(was, date)) {
+    now.catch_on(date) == sheet.cells.get((was.id, date))
   } else {
     now.readings.get(date) == was.readings.get(date)
   }
@@ -138,8 +195,10 @@ fn Sheet.merge_into(self, place: Neighborhood, ticked: Set<Change>) -> Merged {
     }
   }
 
+  claim @has_skipped_just(result.skipped, place)
+
   var merged = Merged { neighborhood: place, added: 0, replaced: 0 }
-  for (id, date), amount in @amounts {
+  for (id, date), caught in @cells {
     invariant have_same_map(merged.neighborhood.gardens, place.gardens)
     invariant every position, garden in merged.neighborhood.gardens {
       was = place.gardens[position]
@@ -153,6 +212,11 @@ fn Sheet.merge_into(self, place: Neighborhood, ticked: Set<Change>) -> Merged {
     }
 
     garden = place.garden(id) else continue
+    if @overlaps(garden, date) {
+      merged.skipped.push((id, date))
+      continue
+    }
+
     if not garden.readings.has(date) {
       merged.added += 1
     } else if @change_to(garden, date) is some(change) and ticked.has(change) {
@@ -161,7 +225,9 @@ fn Sheet.merge_into(self, place: Neighborhood, ticked: Set<Change>) -> Merged {
       continue
     }
 
-    merged.neighborhood.record(id, date, amount) catch _ { continue }
+    merged.neighborhood.record(id, date, caught.amount, caught.days) catch _ {
+      panic("the cell overlaps neither another cell nor what was here")
+    }
   }
 
   merged
@@ -211,22 +277,22 @@ fn row_numbers(text: Str) -> List<Size> {
   numbers
 }
 
-// The row is for this date, and has this amount written in the column of the garden with this id.
-spec fn gives(row: [Text], ids: [Int], unit: Unit, id: Int, date: Date, amount: Amount) -> Bool {
+// The row is for this date, and has this written in the column of the garden with this id.
+spec fn gives(row: [Text], ids: [Int], unit: Unit, id: Int, date: Date, caught: Catch) -> Bool {
   any column in 1..min(row.size, ids.size + 1) {
     Date.parse(row[0].trim()) == date
       and ids[column - 1] == id
       and not row[column].is_blank()
-      and unit.parse(row[column]) returns written
-      and written == amount
+      and parse_cell(row[column], unit) returns written
+      and written == caught
   }
 }
 
-// Each amount was written in a filled cell, for that garden and day. So an empty cell gives
+// Each catch was written in a filled cell, for that garden and day. So an empty cell gives
 // nothing.
 spec fn Sheet.comes_from(self, rows: [List<Text>], ids: [Int]) -> Bool {
-  every (id, date), amount in @amounts {
-    any row in rows { gives(row, ids, @unit, id, date, amount) }
+  every (id, date), caught in @cells {
+    any row in rows { gives(row, ids, @unit, id, date, caught) }
   }
 }
 
@@ -235,8 +301,8 @@ spec fn Sheet.covers(self, rows: [List<Text>], ids: [Int]) -> Bool {
   every row in rows {
     every id: Int {
       every date: Date {
-        every amount: Amount {
-          if gives(row, ids, @unit, id, date, amount) { @amounts.has((id, date)) }
+        every caught: Catch {
+          if gives(row, ids, @unit, id, date, caught) { @cells.has((id, date)) }
         }
       }
     }
@@ -249,7 +315,7 @@ fn read_rows(rows: [List<Text>], numbers: [Size], ids: [Int], unit: Unit) -> She
     result.unit == unit and result.comes_from(rows, ids) and result.covers(rows, ids)
   }
 
-  var sheet = Sheet { unit, amounts: Map() }
+  var sheet = Sheet { unit, cells: Map() }
   for index, row in rows {
     invariant sheet.unit == unit and sheet.comes_from(rows, ids)
     invariant sheet.covers(rows[..index], ids)
@@ -260,7 +326,29 @@ fn read_rows(rows: [List<Text>], numbers: [Size], ids: [Int], unit: Unit) -> She
     }
   }
 
+  // This waits for the last row, since a later cell may take the place of one that overlaps.
+  for (id, date), caught in sheet.cells {
+    problem = sheet.find_overlap(id, date, caught.days) else continue
+    fail SheetProblem { message: "Row {numbers[row_of(rows, ids, id, date)]}: {problem}" }
+  }
+
   sheet
+}
+
+// Says what's wrong if a cell of this many days reaches back to another, or off the calendar.
+fn Sheet.find_overlap(self, id: Int, last: Date, days: DayCount) -> Text? {
+  if days == 1 { return none }
+  period = Period.ending(last, days) else return "the calendar doesn't go back that far."
+  taken = try period.dates().last_where(date => date != last and @cells.has((id, date)))
+  "a reading of {days} days covers {taken}, which has another in the same column."
+}
+
+// The last row that fills the cell for this garden and day.
+fn row_of(rows: [List<Text>], ids: [Int], id: Int, date: Date) -> Size {
+  column = 1 + (ids.find(id) else panic("the garden has a column"))
+  rows.find_last_where(
+    row => column < row.size and not row[column].is_blank() and Date.parse(row[0].trim()) == date
+  ) else panic("a row filled that cell")
 }
 
 fn unit_of(headings: [Text]) -> Unit fails SheetProblem {
@@ -294,9 +382,9 @@ fn garden_ids(place: Neighborhood, names: [Text]) -> List<Int> fails SheetProble
 
 // A filled cell takes the place of an earlier row's.
 fn Sheet.add_row(edit self, row: [Text], ids: [Int]) fails SheetProblem {
-  claim @unit == old @unit and every key, _ in old @amounts { @amounts.has(key) }
-  claim every (id, date), amount in @amounts {
-    (old @amounts).get((id, date)) == amount or gives(row, ids, @unit, id, date, amount)
+  claim @unit == old @unit and every key, _ in old @cells { @cells.has(key) }
+  claim every (id, date), caught in @cells {
+    (old @cells).get((id, date)) == caught or gives(row, ids, @unit, id, date, caught)
   }
 
   claim if succeeds { @covers([row], ids) }
@@ -310,14 +398,8 @@ fn Sheet.add_row(edit self, row: [Text], ids: [Int]) fails SheetProblem {
     else fail SheetProblem { message: "write the date as 2027-03-01." }
 
   for column, cell in row[1..] {
-    invariant every done in 0..column {
-      row[done + 1].is_blank() or @amounts.has((ids[done], date))
-    }
+    invariant every done in 0..column { row[done + 1].is_blank() or @cells.has((ids[done], date)) }
 
-    written = @unit.parse(cell) catch mistake {
-      fail SheetProblem { message: "“{cell}”. {mistake.advice}" }
-    }
-
-    if written is some(amount) { @amounts[(ids[column], date)] = amount }
+    if parse_cell(cell, @unit) is some(caught) { @cells[(ids[column], date)] = caught }
   }
 }

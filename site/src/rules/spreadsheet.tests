@@ -1,4 +1,5 @@
-import ./helpers { march, street }
+import ./amount { Amount }
+import ./helpers { away, march, street }
 
 const pair = street([(10, 10, "5 - 0"), (20, 20, "- - 127")])
 const unread = street([(10, 10, ""), (20, 20, "")])
@@ -98,8 +99,8 @@ test "a sheet fills blanks, lists what differs, and changes just what's ticked" 
   var listed = List<Change>(), ticked = Set<Change>()
   for garden in confirmed.gardens {
     for date in march(1).through(march(4)) {
-      in_file = written.garden(garden.id)?.amount_on(date) else continue
-      if garden.amount_on(date) is some(here) {
+      in_file = written.garden(garden.id)?.catch_on(date) else continue
+      if garden.catch_on(date) is some(here) {
         if here == in_file { continue }
         change = Change { garden_id: garden.id, date, here, in_file }
         listed.push(change)
@@ -110,7 +111,7 @@ test "a sheet fills blanks, lists what differs, and changes just what's ticked" 
         model.added += 1
       }
 
-      model.neighborhood.record(garden.id, date, in_file)
+      model.neighborhood.record(garden.id, date, in_file.amount)
     }
   }
 
@@ -119,7 +120,13 @@ test "a sheet fills blanks, lists what differs, and changes just what's ticked" 
 }
 
 test "a tick counts only for the amounts that were listed" {
-  stale = Change { garden_id: 1, date: march(1), here: 4000, in_file: 50_000 }
+  stale = Change {
+    garden_id: 1,
+    date: march(1),
+    here: Catch { amount: 4000 },
+    in_file: Catch { amount: 50_000 },
+  }
+
   expect merge(pair, "Date (mm),Garden 1\n2027-03-01,50\n", Set.of([stale])).neighborhood == pair
 }
 
@@ -186,4 +193,106 @@ test "a mistake's row has the number that a spreadsheet shows, counting blank li
 
 test "a number with too many decimals is told so" {
   expect problem_with("Date (in),Garden 1\n2027-03-01,0.0625\n").contains("three decimals")
+}
+
+const trip = street([(24, 30, "2 - - 18/3")])
+
+// A sheet with these cells for the first garden, each on its day of March.
+fn sheet_of(cells: [(Int, Str)]) -> Text {
+  "Date (mm),Garden 1\n" + cells.map(((day, cell)) => "{march(day)},{cell}\n").join("")
+}
+
+test "a long reading is written on its last day, and reads back" {
+  place = away("2 - - 18/3")
+  expect write(place.gardens, :millimeters).lines()[1..] == [
+    "2027-03-01,2,2,2,2",
+    "2027-03-02,,4,4,4",
+    "2027-03-03,,6,6,6",
+    "2027-03-04,18 (3 days),8,8,8",
+  ]
+
+  expect merge_all(away("", others: ""), write(place.gardens, :millimeters)).neighborhood == place
+  own = write(place.gardens, each(Unit.all))
+  expect changes_in(place, own).is_empty()
+  expect merge_all(place, own) == Merged { neighborhood: place, added: 0, replaced: 0 }
+}
+
+test "the days are read as people write them, and a bad number of them is refused" {
+  expect parse_cell(each("1,5 (3 days)", " 1.5(3days) ", "1.5 ( 3 Days )"), :millimeters)
+    == Catch { amount: 1500, days: 3 }
+  expect parse_cell("2 (1 day)", :inches) == Catch { amount: 50_800 }
+  for bad in ["18 (32 days)", "18 (0 days)", "18 (1.5 days)", "18 (-3 days)", "18 (3", "(3 days)"] {
+    expect problem_with(sheet_of([(1, "2"), (4, bad)])).starts_with("Row 3: “{bad}”. Write it as")
+  }
+
+  expect problem_with(sheet_of([(4, "2001 (3 days)")])).starts_with("Row 2: ")
+  expect problem_with("Date (mm),Garden 1\n0000-01-02,5 (3 days)\n").starts_with("Row 2: the cal")
+}
+
+test "a sheet that overlaps itself is refused, unless a later row mends that" {
+  expect problem_with(sheet_of([(3, "5"), (4, "18"), (4, "18 (3 days)"), (4, "")]))
+    == "Row 4: a reading of 3 days covers 2027-03-03, which has another in the same column."
+  expect problem_with(sheet_of([(4, "18 (3 days)"), (2, "5 (2 days)")])).starts_with("Row 2: ")
+  expect problem_with(sheet_of([(4, "18 (3 days)"), (3, "5"), (4, "18")])) == "none"
+}
+
+test "a cell that overlaps a reading here is skipped, even if a tick shortens that reading" {
+  text = sheet_of([(3, "5"), (4, "18"), (5, "1")])
+  expect changes_in(trip, text).map(it => (it.date, it.here.days, it.in_file.days))
+    == [(march(4), 3, 1)]
+  skipped: List<(Int, Date)> = [(1, march(3))]
+  expect merge(trip, text, Set())
+    == Merged { neighborhood: street([(24, 30, "2 - - 18/3 1")]), added: 1, replaced: 0, skipped }
+  expect merge_all(trip, text)
+    == Merged { neighborhood: street([(24, 30, "2 - - 18 1")]), added: 1, replaced: 1, skipped }
+}
+
+test "a change that would reach back to another reading is skipped, and not offered" {
+  text = sheet_of([(4, "20 (4 days)")])
+  expect changes_in(trip, text).is_empty()
+  expect merge_all(trip, text)
+    == Merged { neighborhood: trip, added: 0, replaced: 0, skipped: [(1, march(4))] }
+}
+
+// A stretch of days that ends in a reading, which covers the last `days` of them.
+type Blanks = Int where 0 <= it <= 2
+data Stretch { blanks: Blanks, days: Day, is_wet: Bool }
+
+// Each reading's last day of March, and its catch.
+fn lay_out(stretches: [Stretch]) -> Map<Int, Catch> {
+  var laid = Map<Int, Catch>(), last = 0
+  for stretch in stretches[..min(stretches.size, 5)] {
+    last += stretch.blanks + stretch.days
+    laid[last] = Catch { amount: if stretch.is_wet { 5000 } else { 0 }, days: stretch.days }
+  }
+
+  laid
+}
+
+fn place_with(readings: Map<Int, Catch>) -> Neighborhood {
+  var place = copy unread
+  for day, caught in readings { place.record(1, march(day), caught.amount, caught.days) }
+  place
+}
+
+test "a sheet of long readings is merged as a plain model says" (
+  ours: List<Stretch>,
+  theirs: List<Stretch>,
+  ticks_all: Bool,
+) {
+  (here, in_file) = (lay_out(ours), lay_out(theirs))
+  var kept = copy here, skipped = List<(Int, Date)>(), listed = List<Date>()
+  for day, cell in in_file {
+    if here.any((last, it) => last != day and last > day - cell.days and day > last - it.days) {
+      skipped.push((1, march(day)))
+    } else if here.get(day) != cell {
+      if here.has(day) { listed.push(march(day)) }
+      if ticks_all or not here.has(day) { kept[day] = cell }
+    }
+  }
+
+  (place, text) = (place_with(here), write(place_with(in_file).gardens, :millimeters))
+  merged = if ticks_all { merge_all(place, text) } else { merge(place, text, Set()) }
+  expect changes_in(place, text).map(change => change.date) == listed
+  expect merged.neighborhood == place_with(kept) and merged.skipped == skipped
 }
