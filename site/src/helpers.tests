@@ -42,6 +42,11 @@ pub fn enter(tab: BrowserTab, garden: Int, reading: Str) {
   tab.press("enter")
 }
 
+pub fn enter_days(tab: BrowserTab, garden: Int, days: Str) {
+  tab.type("Days covered by Garden {garden}", days)
+  tab.press("enter")
+}
+
 pub fn choose(tab: BrowserTab, item: Str) {
   tab.click("Menu")
   tab.click(item)

@@ -3,7 +3,8 @@
 .day .end { margin-left: auto }
 
 .headings { display: flex; justify-content: end; margin-bottom: -0.5rem; color: var(--muted-foreground); font-size: 0.75rem }
-.headings span { min-width: 5.75rem; text-align: right }
+.headings span { min-width: 5.375rem; text-align: right }
+.headings .days-covered { min-width: 2.625rem }
 
 .gauges { margin: 0 -0.5rem; padding: 0; list-style: none }
 
@@ -11,7 +12,7 @@ li {
   display: flex;
   flex-wrap: wrap;
   align-items: center;
-  gap: 0 0.5rem;
+  gap: 0 0.375rem;
   margin: 0;
   padding: 0.25rem 0.5rem;
   border-radius: 8px;
@@ -19,7 +20,11 @@ li {
 
 .selected { background: var(--chosen-wash) }
 label { flex: 1; min-width: 0; overflow-wrap: anywhere }
-input { width: 5rem; min-height: 2rem; padding-block: 0; text-align: right; font-variant-numeric: tabular-nums }
+input { width: 4.75rem; min-height: 2rem; padding: 0 0.45rem; text-align: right; font-variant-numeric: tabular-nums }
 input::placeholder { font-style: italic }
-.others { width: 5.25rem }
+.days-covered, .days-covered input { width: 2.25rem }
+.single { color: var(--muted-foreground) }
+.others { width: 5rem }
+.covers { flex-basis: 100%; margin: 0.15rem 0 }
+.covers button { min-height: 1.5rem; color: var(--primary-text) }
 [role="alert"] { flex-basis: 100%; margin: 0.25rem 0; color: var(--flag); font-size: 0.8rem; overflow-wrap: anywhere }

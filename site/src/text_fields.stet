@@ -8,10 +8,14 @@ import time { Date }
 import widgets/toasts
 import ./rules/amount { Unit }
 import ./rules/garden { NoRoom }
+import ./rules/period { advice_on_days, parse_days }
 import ./store
 import ./viewing
 
-pub type Field = reading(garden_id: Int, date: Date, unit: Unit) | name(garden_id: Int)
+pub type Field =
+  | reading(garden_id: Int, date: Date, unit: Unit)
+  | days(garden_id: Int, date: Date)
+  | name(garden_id: Int)
 
 var drafts = Map<Field, Text>()
 
@@ -23,7 +27,9 @@ pub fn text_in(field: Field) -> Text { @drafts.get(field) else saved_text(field)
 fn saved_text(field: Field) -> Text {
   match field {
     :reading(id, date, unit) =>
-      store.book.neighborhood.garden(id)?.amount_on(date).map(it => unit.in_full(it)) else ""
+      store.book.neighborhood.garden(id)?.catch_on(date).map(it => unit.in_full(it.amount)) else ""
+    :days(id, date) =>
+      store.book.neighborhood.garden(id)?.catch_on(date).map(it => "{it.days}") else ""
     :name(id) => store.name_of(id)
   }
 }
@@ -45,6 +51,16 @@ pub fn save_drafts() {
 
         _ = store.change(it => it.neighborhood.record(id, date, amount)) catch no_room {
           @problems[field] = "“{typed}” wasn't saved. {explain(no_room)}"
+        }
+      }
+      :days(id, date) => {
+        days = parse_days(if typed.is_blank() { "1" } else { typed[..] }) else {
+          @problems[field] = "“{typed}” days wasn't saved. {advice_on_days}"
+          continue
+        }
+
+        _ = store.change(it => it.neighborhood.set_days(id, date, days)) catch no_room {
+          @problems[field] = "“{typed}” days wasn't saved. {explain(no_room)}"
         }
       }
       :name(id) => _ = store.change(it => it.neighborhood.rename_garden(id, typed)) catch refusal {
@@ -74,7 +90,7 @@ task save_when_the_fields_go {
 // It's none if the garden has been removed.
 fn label_of(field: Field) -> Text? {
   match field {
-    :reading(id, date, _) =>
+    :reading(id, date, _) | :days(id, date) =>
       "{(try store.book.neighborhood.garden(id)).name}, {locale.date(date, :month_and_day)}"
     :name(id) => "{(try store.book.neighborhood.garden(id)).name} wasn't renamed"
   }

@@ -178,6 +178,11 @@ pub fn Neighborhood.record(edit self, id: Int, date: Date, amount: Amount?, days
   @gardens[@position_of(id) else return].record(date, amount, days)
 }
 
+// Says how many days a reading covers, and leaves its amount as it is.
+pub fn Neighborhood.set_days(edit self, id: Int, date: Date, days: DayCount) fails NoRoom {
+  @record(id, date, @garden(id)?.readings.get(date)?.amount else return, days)
+}
+
 pub fn Neighborhood.set_confirmed(edit self, id: Int, date: Date, is_confirmed: Bool) {
   claim have_same_map(@gardens, old @gardens)
 
