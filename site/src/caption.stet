@@ -1,5 +1,6 @@
 // The words over the picture, which say what it shows.
 import locale
+import ./periods { dates_of, over_days }
 import ./picture/scene { Pin }
 import ./rules/amount { Unit }
 import ./rules/checks { Check, Verdict }
@@ -7,8 +8,7 @@ import ./store
 import ./viewing
 
 live title = match viewing.span {
-  _ if viewing.unhooked is some(check) =>
-    "{store.name_of(check.garden_id)}, unhooked on {locale.date(check.period.last, :month_and_day)}"
+  _ if viewing.unhooked is some(check) => "{store.name_of(check.garden_id)}, unhooked {if check.period.is_long() { "from" } else { "on" }} {dates_of(check.period)}"
   :one_day => locale.date(viewing.date, :full)
   :month => "{locale.date(viewing.date.with_day(1), :month_and_day)} to {locale.date(viewing.date)}"
 }
@@ -46,7 +46,8 @@ fn describe_check(check: Check, unit: Unit) -> Text {
   }
 
   allowed = "{unit.number(low)} to {unit.number(high)}"
-  "It read {unit.show(check.amount)}. The others predict {unit.number(depth)}, and allow {allowed}. "
+  "It read {unit.show(check.amount)}{over_days(check.period)}. "
+    + "The others predict {unit.number(depth)}, and allow {allowed}. "
     + describe_verdict(check.verdict())
 }
 

@@ -1,9 +1,13 @@
 // The month's surprising readings, and the gauges that always lean one way.
 import icons { Icon }
 import locale
+import widgets/toasts
+import ./periods { dates_of, over_days }
 import ./rules/checks { Check, fewest_witnesses }
 import ./rules/habits { Habit }
+import ./rules/period { DayCount }
 import ./store
+import ./text_fields
 import ./unhooking { unhook_and_show }
 import ./viewing
 
@@ -35,9 +39,7 @@ pub view SecondLook() {
   </ul>
 }
 
-fn heading_of(check: Check) -> Text {
-  "{store.name_of(check.garden_id)}, {locale.date(check.period.last, :month_and_day)}"
-}
+fn heading_of(check: Check) -> Text { "{store.name_of(check.garden_id)}, {dates_of(check.period)}" }
 
 // What might be worth asking the gardener.
 fn guess_at(check: Check) -> Str {
@@ -46,6 +48,10 @@ fn guess_at(check: Check) -> Str {
   if check.verdict() == :drier { return "Did it spill, or was it read early?" }
   if (tenth - check.predicted.depth).abs() * 3 <= check.predicted.depth * 2 {
     return "Did a decimal point slip?"
+  }
+
+  if check.period.is_long() {
+    return "A sprinkler, still more days' rain, or a real cloudburst?"
   }
 
   "A sprinkler, two days' rain, or a real cloudburst?"
@@ -59,6 +65,22 @@ fn set_confirmed(check: Check, is_confirmed: Bool) {
   Window.focus("verdict")
 }
 
+// A day that's too wet after some blanks may have their rain too.
+fn days_to_offer(check: Check) -> DayCount? {
+  if check.period.is_long() or check.verdict() != :wetter { return none }
+  store.book.neighborhood.garden(check.garden_id)?.days_since_previous(check.period.last)
+}
+
+fn set_days(check: Check, days: DayCount) {
+  _ = store.change(
+    it => it.neighborhood.set_days(check.garden_id, check.period.last, days)
+  ) catch no_room {
+    toasts.show(text_fields.explain(no_room), kind: :warning)
+  }
+
+  Window.focus("verdict")
+}
+
 view Surprise(check: Check) {
   live heading = heading_of(check)
 
@@ -67,7 +89,7 @@ view Surprise(check: Check) {
     <p>
       "Read "
       <b>{viewing.unit.show(check.amount)}</b>
-      ", where the others predict {viewing.unit.number(check.predicted.depth)}. {guess_at(check)}"
+      "{over_days(check.period)}, where the others predict {viewing.unit.number(check.predicted.depth)}. {guess_at(check)}"
     </p>
     <div class="row">
       <button class="small" aria-label="Show me {@heading}" on.click={unhook_and_show(check)}>
@@ -87,6 +109,15 @@ view Surprise(check: Check) {
       >
         "It's right"
       </button>
+      if days_to_offer(check) is some(days) {
+        <button
+          class="small"
+          aria-label="It covers {days} days: {@heading}"
+          on.click={set_days(check, days)}
+        >
+          "It covers {days} days"
+        </button>
+      }
     </div>
   </li>
 }

@@ -1,5 +1,6 @@
 import test_tabs { BrowserTab, css }
-import ./helpers { open_street, tags }
+import ./helpers { enter_days, open_on, open_street, running_tags, summary, tags }
+import ./rules/helpers as rules
 
 with test_tabs
 
@@ -13,9 +14,12 @@ const slips = [
   (48, 52, steady),
 ]
 
+const first_row = css(".month tbody tr", showing: "Garden 1")
+const second_look_tab = css("[role=tab]", showing: "Second look")
+
 fn second_look(gardens: [(Int, Int, Str)]) -> BrowserTab {
   tab = open_street(gardens)
-  tab.click(css("[role=tab]", showing: "Second look"))
+  tab.click(second_look_tab)
   tab
 }
 
@@ -65,4 +69,78 @@ test "with too few readings, it says what's needed" {
   tab = second_look([(48, 32, "7"), (8, 32, "90")])
   expect tab.texts(css(".verdict"))
     == ["Nothing in March can be checked yet. That takes 3 readings on the same day."]
+}
+
+test "a catch after some blanks can be said to cover them, which one Undo reverses" {
+  set_time_limit(2m)
+  tab = open_on(rules.away("2 - - 18"))
+  expect running_tags(tab).ends_with(" ≈30.0?")
+  tab.click(second_look_tab)
+  tab.click("It covers 3 days: Garden 1, Mar 4")
+  expect tab.count(css(".surprise")) == 0 and running_tags(tab) == "2.0 ≈6.0 ≈12.0 20.0"
+  expect tab.texts(first_row) == ["Garden 1 20.0 mm 4 of 4 Too soon"]
+
+  tab.click("One day")
+  tab.click("Readings")
+  expect tab.texts(css(".prediction")) == ["≈18.0", "≈8.0", "≈8.0", "≈8.0"]
+  expect summary(tab).starts_with("8.0 mm. 3 of 4 gauges read.")
+  tab.click("Undo")
+  expect tab.texts(css(".flag-count")) == ["1"]
+}
+
+test "only a one-day reading that's too wet, after blanks that follow a reading, has that offer" {
+  set_time_limit(2m)
+  ann = each("2 - - 0", "- - - 18", "2 4 6 18", "2 - - 180/2", "- 6/2 - 30")
+  tab = open_on(rules.away(ann))
+  tab.click(second_look_tab)
+  expect tab.texts(css(".surprise button"))[3..]
+    == if ann == "- 6/2 - 30" { ["It covers 2 days"] } else { [] }
+}
+
+test "a flagged long reading has one card, which leads to its last day" {
+  set_time_limit(2m)
+  tab = open_on(rules.away("2 - - 180/3"))
+  tab.click(second_look_tab)
+  expect tab.texts(css(".surprise p"))
+    == ["Read 180.0 mm over 3 days, where the others predict 18.0. Did a decimal point slip?"]
+  tab.click("Show me Garden 1, Mar 2 to Mar 4")
+  expect tab.is_visible("Garden 1, unhooked from Mar 2 to Mar 4")
+    and tab.value("Day of the month") == "4"
+  expect summary(tab)
+    == "It read 180.0 mm over 3 days. The others predict 18.0, and allow 7.5 to 28.5. That's surprisingly wet."
+  tab.click("Hook it back")
+  expect running_tags(tab) == "2.0 ≈42.0? ≈102.0? 182.0?"
+
+  tab.click("It's right: Garden 1, Mar 2 to Mar 4")
+  expect running_tags(tab) == "2.0 ≈42.0 ≈102.0 182.0"
+  tab.click("Readings")
+  enter_days(tab, 1, "2")
+  expect running_tags(tab).ends_with(" ≈186.0?")
+}
+
+test "a catch on days that were dry all round is flagged in each total that has a share" {
+  expect running_tags(open_on(rules.away("2 - - 18/3", others: "2 0 0 0")))
+    == "2.0 ≈8.0? ≈14.0? 20.0?"
+}
+
+test "a reading over a month's end has a card in both, and either one confirms it" {
+  set_time_limit(2m)
+  card = "Garden 1, Feb 27 to Mar 1"
+  tab = open_on(rules.away_over_the_months_end())
+  tab.click("Previous month")
+  expect tab.texts(first_row) == ["Garden 1 ≈12.0+? mm 2 of 28 Too soon"]
+  tab.click(second_look_tab)
+  expect tab.texts(css(".surprise h3")) == [card]
+  tab.click("Correct {card}")
+  expect tab.is_visible("Monday, March 1, 2027") and tab.value("Garden 1") == "24"
+  expect tab.texts(css(".prediction.flagged")) == ["≈8.0"]
+  tab.click("Month so far")
+  expect tags(tab).starts_with("1: ≈12.0?,")
+
+  tab.click(second_look_tab)
+  in_february = each(false, true)
+  if in_february { tab.click("Previous month") }
+  tab.click("It's right: {card}")
+  tab.click(if in_february { "Next month" } else { "Previous month" })
+  expect tab.count(css(".surprise")) == 0 and not tab.has_text(first_row, "?")
 }

@@ -91,6 +91,27 @@ fn Garden.is_taken(self, date: Date, own_last: Date) -> Bool {
   @period_over(date) is some(other) and other.last != own_last
 }
 
+// How many days the reading under this date would cover if it took in the blanks since the one
+// before. It's none unless there are 1 to 30 days between them.
+pub fn Garden.days_since_previous(self, date: Date) -> DayCount? {
+  claim if result is some(days) {
+    days > 1 and date.plus_days(-days) is some(previous) and @readings.has(previous)
+  }
+
+  // No reading lies between.
+  claim every other, _ in @readings {
+    if result is some(days) { not (0 < date.day_number() - other.day_number() < days) }
+  }
+
+  for back in 1..=most_days {
+    if @readings.has(try date.plus_days(-back)) {
+      return if back > 1 { back } else { none }
+    }
+  }
+
+  none
+}
+
 pub type NoRoom = taken(Date) | before_the_calendar
 
 // Writes down a reading, or with none makes all its days blank. It covers as many days as before,

@@ -85,3 +85,12 @@ test "whatever is recorded, each day belongs to the one reading that a plain cal
     expect garden.period_over(date)?.last == owners.get(at).map(last => dates[last])
   }
 }
+
+test "a reading can take in 1 to 30 blanks since the one before" {
+  (blanks, days): (Int, DayCount?) = each((0, none), (1, 2), (30, 31), (31, none))
+  var garden = ann()
+  last = march(5).plus_days(blanks) else panic("that's a date")
+  garden.record(last, 9000)
+  expect garden.days_since_previous(last) == days
+  expect garden.days_since_previous(march(1)) is none
+}
