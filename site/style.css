@@ -103,6 +103,9 @@ main > aside { display: flex; flex-direction: column; contain: size }
 
   /* The caption's length changes from day to day, and the picture mustn't jump as it plays. */
   .summary { min-height: 2lh }
+
+  /* The rows are cards here, and the columns' widths would push the file's side out of sight. */
+  .changes table { width: 100% !important; min-width: 0 !important }
 }
 
 .month tr { --row-background: var(--card) }

@@ -16,14 +16,21 @@ live title = match viewing.span {
 live summary = match viewing.span {
   _ if store.gardens.is_empty() => "There are no gardens on the map yet."
   _ if viewing.unhooked is some(check) => describe_check(check, viewing.unit)
-  :one_day => describe_day(viewing.pins, viewing.unit)
+  :one_day => describe_day(viewing.pins, viewing.unit, viewing.covered_ids.size)
   :month => describe_totals(viewing.pins, viewing.unit, viewing.unknown_days)
 }
 
-fn describe_day(pins: [Pin], unit: Unit) -> Text {
-  range =
-    describe_range(pins, unit) else return "No gauge was read, so this day is unknown, not dry."
-  "{range} {pins.count(pin => pin.tag is not none)} of {pins.size.with_noun("gauge", "gauges")} read."
+fn describe_day(pins: [Pin], unit: Unit, covered: Int) -> Text {
+  range = describe_range(pins, unit) else {
+    if covered > 0 {
+      return "Only readings of several days cover this one, so it has no tarp."
+    }
+
+    return "No gauge was read, so this day is unknown, not dry."
+  }
+
+  more = if covered > 0 { ", and {covered} more over several days" } else { "" }
+  "{range} {pins.count(pin => pin.tag is not none)} of {pins.size.with_noun("gauge", "gauges")} read{more}."
 }
 
 fn describe_totals(pins: [Pin], unit: Unit, unknown: Int) -> Text {
@@ -68,8 +75,13 @@ fn describe_range(pins: [Pin], unit: Unit) -> Text? {
 }
 
 // The picture in words, for someone who can't see it.
-pub live picture_text = "A tarp over the map. "
-  + viewing.pins.map(pin => "{pin.name}: {pin.tag?.text else "blank"}").join(", ")
+pub live picture_text =
+  "A tarp over the map. " + viewing.pins.map(pin => "{pin.name}: {describe_tag(pin)}").join(", ")
+
+fn describe_tag(pin: Pin) -> Text {
+  pin.tag?.text
+    else if viewing.covered_ids.has(pin.id) { "part of a long reading" } else { "blank" }
+}
 
 pub view Caption() {
   <hgroup>

@@ -109,3 +109,13 @@ test "another number of days is a change to tick, and a cell that overlaps is sk
     expect has_readings(tab, "2 - - 18/3 1")
   }
 }
+
+test "both sides of a change can be seen on a phone" {
+  tab = open_sharing("- 1234/2")
+  tab.resize(360, 740)
+  drop(tab, "Date (mm),Garden 1\n2027-03-02,1234.567 (12 days)\n")
+  expect listed(tab)[0].contains("1234.567 mm (12 days)")
+  (cell, dialog) =
+    (tab.bounding_box(css(".changes td", showing: "12 days")), tab.bounding_box(css(".changes")))
+  expect cell.x + cell.width <= dialog.x + dialog.width
+}

@@ -24,6 +24,7 @@ test "a field keeps its letters, and the help lists the keys" {
   expect tab.is_visible("Play the month")
   tab.click("How it works")
   expect tab.has_text(css("dialog"), "Play or pause")
+  expect tab.is_visible("One reading can cover several days")
   tab.press("escape")
   expect tab.count(css("dialog")) == 0
 }

@@ -17,6 +17,17 @@ pub view HelpDialog(on.close) {
       "If nobody read a gauge on some day, totals are marked +, since more may have fallen. "
       "A total that includes one of its garden's own flagged readings is marked ?."
     </p>
+    <h3>"One reading can cover several days"</h3>
+    <p>
+      "Back from a trip, enter the whole catch on the day that you read it, and set its Days, up to 31. "
+      "Nobody knows how much of it fell on which day, so that gauge is off the tarp on all of them, and has no say in habits or in anyone else's numbers."
+    </p>
+    <p>
+      "For totals, the catch is shared among its days as the tarp over the garden suggests, or equally if it can't tell. "
+      "Shares are estimates, so a total with only some of the days is marked ≈. One with all of them has exactly the catch. "
+      "It's checked against the sum of its days' predictions, which allows a wide range, and only if each day has two other one-day readings. "
+      "In a CSV it's written on its last day, as 18 (3 days)."
+    </p>
     <h3>"No gauge is its own judge"</h3>
     <p>
       "Each gauge is unhooked, to see where the others leave the tarp. Its reading may differ from that by 2 mm (about 0.08 in) and a quarter of the prediction, and by more where the others disagree. "

@@ -2,7 +2,9 @@
 import fields
 import locale
 import extra/data_table
+import ./periods { dates_of }
 import ./rules/garden { Garden }
+import ./rules/period { Period }
 import ./rules/totals
 import ./store
 import ./viewing
@@ -55,6 +57,7 @@ pub view MonthTable() {
         <span><i class="dry"></i>"dry"</span>
         <span><i class="wet"></i>"rain"</span>
         <span><i class="wet flagged"></i>"flagged"</span>
+        <span><i class="covered"></i>"several days"</span>
         <span><i class="blank"></i>"blank"</span>
       </p>
     </header>
@@ -74,14 +77,22 @@ pub view MonthTable() {
       }
     </data_table.Table>
     <p class="hint">
-      "≈ means that the garden's blank days were filled in from its neighbors. + means that on some days nobody read a gauge, so more may have fallen. "
+      "≈ means that the garden's blank days were filled in from its neighbors, or that the total has only a share of a reading of several days. "
+      "+ means that on some days nobody read a gauge, so more may have fallen. "
       "? means that the total includes one of the garden's own flagged readings. "
       "The last column is what the gauge caught on a typical wet day, as a share of what the others predicted."
     </p>
   </section>
 }
 
-// A bar for each day. It's a shortcut for a pointer, and the timeline does the same for the keys.
+fn describe(garden: Garden, covering: Period?) -> Text {
+  period = covering else return "blank"
+  amount = viewing.unit.show(garden.readings[period.last].amount)
+  if period.is_long() { "part of {amount} for {dates_of(period)}" } else { amount }
+}
+
+// A bar for each day, and one band across a long reading's. It's a shortcut for a pointer, and the
+// timeline does the same for the keys.
 view Strip(garden: Garden) {
   live flagged_days = viewing.month_checks
     .filter(check => check.garden_id == garden.id and check.is_flagged())
@@ -89,14 +100,21 @@ view Strip(garden: Garden) {
 
   <div class="strip" aria-hidden="true">
     for day in viewing.days {
+      period = garden.period_over(day.date)
       amount = garden.amount_on(day.date)
       <span
         role="presentation"
         class.chosen={day.date == viewing.date}
-        title="{locale.date(day.date, :month_and_day)}: {amount.map(it => viewing.unit.show(it)) else "blank"}"
-        on.click={viewing.go_to_reading(garden.id, day.date)}
+        title="{locale.date(day.date, :month_and_day)}: {describe(garden, period)}"
+        on.click={viewing.go_to_reading(garden.id, period?.last else day.date)}
       >
         match amount {
+          none if period is some(long) => <i
+            class="covered"
+            class.first={day.date == long.first()}
+            class.last={day.date == long.last}
+            class.flagged={@flagged_days.has(day.date)}
+          ></i>
           none => <i class="blank"></i>
           some(0) => <i class="dry" class.flagged={@flagged_days.has(day.date)}></i>
           some(depth) => <i

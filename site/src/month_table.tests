@@ -72,3 +72,12 @@ test "a total has a ? from the day of its garden's flagged reading, until that's
   expect table_rows(tab, name: "Nguyens")[0].starts_with("Nguyens 153.7+ mm")
   expect tags(tab).ends_with("Nguyens: 80.0")
 }
+
+test "a long reading's days are one band, which leads to it, and aren't blank or dry" {
+  tab = open_street([(20, 30, "2 - - 0/3")])
+  part = "part of 0 mm for Mar 2 to Mar 4"
+  expect tab.count(css(".strip [title$='{part}'] .covered")) == 3
+  expect tab.count(css(".strip .blank")) == 27 and tab.count(css(".strip .dry")) == 0
+  tab.click(css("[title='Mar 2: {part}']"))
+  expect tab.is_focused("Garden 1") and tab.value("Days covered by Garden 1") == "3"
+}

@@ -83,7 +83,7 @@ test "a catch after some blanks can be said to cover them, which one Undo revers
   tab.click("One day")
   tab.click("Readings")
   expect tab.texts(css(".prediction")) == ["≈18.0", "≈8.0", "≈8.0", "≈8.0"]
-  expect summary(tab).starts_with("8.0 mm. 3 of 4 gauges read.")
+  expect summary(tab) == "8.0 mm. 3 of 4 gauges read, and 1 more over several days."
   tab.click("Undo")
   expect tab.texts(css(".flag-count")) == ["1"]
 }

@@ -121,7 +121,8 @@ pub view Stage() {
 // Says what to do when there's nothing to see.
 view Prompt() {
   if not viewing.is_sketching and viewing.hung is none {
-    <p class="prompt">"The tarp goes up with the first reading."</p>
+    kind = if viewing.covered_ids.is_empty() { "reading" } else { "one-day reading" }
+    <p class="prompt">"The tarp goes up with the first {kind}."</p>
   } else if store.gardens.is_empty() and store.book.sketch.marks.is_empty() {
     <p class="prompt">"Click where your garden is."</p>
   }

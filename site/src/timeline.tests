@@ -83,3 +83,15 @@ test "a shorter month keeps the day in range, and an empty one can't be played" 
   tab.type("Day of the month", "31")
   expect heading(tab) == "Wednesday, March 31, 2027"
 }
+
+test "covered days are played and totaled, though they have no tarp of their own" {
+  tab = open_street([(20, 30, "2 - - 18/3"), (40, 30, "")])
+  tab.click("Play the month")
+  wait(6s)
+  expect heading(tab) == "Thursday, March 4, 2027" and tab.count(css(".days .wet")) == 1
+  expect summary(tab) == "Only readings of several days cover this one, so it has no tarp."
+  expect tags(tab) == "1: part of a long reading, 2: blank"
+  expect tab.is_visible("The tarp goes up with the first one-day reading.")
+  tab.click("Month so far")
+  expect summary(tab) == "20.0 mm." and tags(tab) == "1: 20.0, 2: blank"
+}

@@ -61,6 +61,11 @@ pub live unknown_days = match @subject {
   else => 0
 }
 
+// The gardens whose gauges are off the chosen day's tarp, since a long reading covers it.
+pub live covered_ids = store.gardens
+  .filter(garden => garden.period_over(@date) is some(period) and period.is_long())
+  .map(garden => garden.id)
+
 // These follow the month and not the day, so they aren't worked out again as it plays.
 live first_of_month = @date.with_day(1)
 pub live days_on_record = totals.month_on_record(store.gardens, @first_of_month)
