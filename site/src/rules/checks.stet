@@ -69,6 +69,10 @@ pub fn predict_over(gardens: [Garden], position: Size, period: Period) -> Predic
     is_sum_of(whole, dates.map(date => predict(gardens, position, date)))
   }
 
+  claim if period.is_long() {
+    every date in dates { predict(gardens, position, date) returns _ }
+  }
+
   // A catch that's just what the others predict is never a surprise.
   claim if result is some(whole) { whole.low <= whole.depth <= whole.high }
 
@@ -324,7 +328,27 @@ pub proof fn own_readings_have_no_say_over(
   require identical(ours[..position], theirs[..position])
   require identical(ours[position + 1..], theirs[position + 1..])
   require ours[position].spot == theirs[position].spot
-  claim predict_over(ours, position, period) == predict_over(theirs, position, period)
+  claim if predict_over(ours, position, period) returns one
+      and predict_over(theirs, position, period) returns other {
+    one == other
+  }
+
+  if period.is_long()
+      and predict_over(ours, position, period) returns _
+      and predict_over(theirs, position, period) returns _ {
+    prove every date in period.dates() {
+      predict(ours, position, date) == predict(theirs, position, date)
+    } by {
+      own_readings_have_no_say(ours, theirs, position, date)
+    }
+
+    prove identical(
+      period.dates().map(date => predict(ours, position, date)),
+      period.dates().map(date => predict(theirs, position, date)),
+    )
+  } else {
+    own_readings_have_no_say(ours, theirs, position, period.last)
+  }
 }
 
 pub type Verdict = agrees | wetter | drier
@@ -393,12 +417,16 @@ pub fn check(gardens: [Garden], position: Size, date: Date) -> Check? {
 
   garden = gardens[position]
   period = try garden.period_over(date)
+  prove period.is_long() or period.last == date
   reading = garden.readings[period.last]
+  predicted = try predict_over(gardens, position, period)
+  prove period.is_long() or predict(gardens, position, date) == predicted
+  prove period.is_long() or is_fair(predicted, hooks_without(gardens, position, date), garden.spot)
   Check {
     garden_id: garden.id,
     period,
     amount: reading.amount,
-    predicted: try predict_over(gardens, position, period),
+    predicted,
     is_confirmed: reading.is_confirmed,
   }
 }

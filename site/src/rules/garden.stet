@@ -2,7 +2,7 @@
 import json { Json }
 import time { Date }
 import ./amount { Amount }
-import ./period { DayCount, Period, most_days }
+import ./period { DayCount, Period, fits_the_calendar, most_days }
 import ./spot { Spot }
 
 // A reading covers `days` days, ending on the one that it's written under. It's confirmed once
@@ -40,6 +40,7 @@ fn has_room(readings: Map<Date, Reading>, last: Date, days: DayCount) -> Bool {
 // The rain of this one day. A reading of several days doesn't tell that, even of its last.
 pub fn Garden.amount_on(self, date: Date) -> Amount? {
   claim (result is none) == (@readings.get(date)?.days != 1)
+  claim if result is some(amount) { @readings.get(date)?.amount == amount }
 
   reading = try @readings.get(date)
   if reading.days == 1 { reading.amount } else { none }
@@ -47,6 +48,8 @@ pub fn Garden.amount_on(self, date: Date) -> Amount? {
 
 // The reading that's written under this day.
 pub fn Garden.catch_on(self, date: Date) -> Catch? {
+  claim result?.amount == @readings.get(date)?.amount and result?.days == @readings.get(date)?.days
+
   @readings.get(date).map(reading => Catch { amount: reading.amount, days: reading.days })
 }
 
@@ -65,8 +68,13 @@ pub fn Garden.period_over(self, date: Date) -> Period? {
     if 0 <= last.day_number() - date.day_number() < reading.days { result?.last == last }
   }
 
+  proof no_reading_ends_within_another(self)
   if @readings.get(date) is some(reading) { return Period { last: date, days: reading.days } }
   for ahead in 1..most_days {
+    invariant every other, _ in @readings {
+      not (0 <= other.day_number() - date.day_number() < ahead)
+    }
+
     last = try date.plus_days(ahead)
     reading = @readings.get(last) else continue
     return if reading.days > ahead { Period { last, days: reading.days } } else { none }
@@ -75,7 +83,28 @@ pub fn Garden.period_over(self, date: Date) -> Period? {
   none
 }
 
-pub fn Garden.covers(self, date: Date) -> Bool { @period_over(date) is not none }
+proof fn no_reading_ends_within_another(garden: Garden) {
+  claim every last, reading in garden.readings {
+    every other, _ in garden.readings {
+      not (0 < last.day_number() - other.day_number() < reading.days)
+    }
+  }
+}
+
+// Each day of a reading belongs to that reading.
+pub proof fn a_period_has_its_own_days(garden: Garden, period: Period) {
+  require garden.readings.get(period.last)?.days == period.days
+  claim every date: Date {
+    if period.has(date) { garden.period_over(date) == period }
+  }
+}
+
+pub fn Garden.covers(self, date: Date) -> Bool {
+  claim result
+    == any last, reading in @readings { 0 <= last.day_number() - date.day_number() < reading.days }
+
+  @period_over(date) is not none
+}
 
 // One of these days that a reading under another date already covers, if there is one.
 fn Garden.clash_with(self, period: Period) -> Date? {
@@ -142,6 +171,14 @@ pub fn Garden.record(edit self, date: Date, amount: Amount?, days: DayCount? = n
 }
 
 pub fn Garden.can_take(self, last: Date, days: DayCount) -> Bool {
+  // There's room just if every other reading ends before these days, or begins after them.
+  claim result
+    == (fits_the_calendar(last, days) and every other, reading in @readings {
+      other == last
+        or other.day_number() <= last.day_number() - days
+        or other.day_number() - reading.days >= last.day_number()
+    })
+
   Period.ending(last, days) is some(period) and @clash_with(period) is none
 }
 

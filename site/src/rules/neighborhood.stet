@@ -180,6 +180,16 @@ pub fn Neighborhood.record(edit self, id: Int, date: Date, amount: Amount?, days
 
 // Says how many days a reading covers, and leaves its amount as it is.
 pub fn Neighborhood.set_days(edit self, id: Int, date: Date, days: DayCount) fails NoRoom {
+  claim every position, garden in @gardens {
+    was = old @gardens[position]
+    every day: Date {
+      is_meant = succeeds and was.id == id and day == date and was.readings.has(day)
+      garden.readings.get(day)?.amount == was.readings.get(day)?.amount
+        and garden.readings.get(day)?.days
+          == if is_meant { days } else { was.readings.get(day)?.days }
+    }
+  }
+
   @record(id, date, @garden(id)?.readings.get(date)?.amount else return, days)
 }
 

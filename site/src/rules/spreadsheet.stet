@@ -173,7 +173,12 @@ fn Sheet.changes_to(self, garden: Garden) -> List<Change> {
     if @change_to(garden, date) is some(change) { result.has(change) }
   }
 
-  garden.readings.keys().sorted().filter_map(date => @change_to(garden, date))
+  dates = garden.readings.keys().sorted()
+  prove every date: Date {
+    if @change_to(garden, date) is some(change) { dates.has(date) and change.date == date }
+  }
+
+  dates.filter_map(date => @change_to(garden, date))
 }
 
 // A blank or a ticked reading has what the file gives for that garden and day, if anything. Any
@@ -199,6 +204,15 @@ fn Sheet.merge_into(self, place: Neighborhood, ticked: Set<Change>) -> Merged {
 
   var merged = Merged { neighborhood: place, added: 0, replaced: 0 }
   for (id, date), caught in @cells {
+    invariant every other: Int {
+      every day: Date {
+        merged.skipped.has((other, day))
+          == (not _rest.has((other, day))
+            and place.garden(other) is some(it)
+            and @overlaps(it, day))
+      }
+    }
+
     invariant have_same_map(merged.neighborhood.gardens, place.gardens)
     invariant every position, garden in merged.neighborhood.gardens {
       was = place.gardens[position]

@@ -7,7 +7,7 @@ import time { Date }
 import ./amount { Amount, Depth, Unit }
 import ./checks { Check, check_all }
 import ./day { hooks_on, tarp_on }
-import ./garden { Garden }
+import ./garden { Garden, a_period_has_its_own_days }
 import ./neighborhood { Neighborhood, stand_apart }
 import ./period { Period }
 import ./shares { shares_of }
@@ -72,6 +72,8 @@ pub fn month_to_date(gardens: [Garden], date: Date, today: Date) -> Days {
 }
 
 pub fn is_covered(gardens: [Garden], date: Date) -> Bool {
+  claim result == any garden in gardens { garden.covers(date) }
+
   gardens.any(garden => garden.covers(date))
 }
 
@@ -84,11 +86,17 @@ pub fn was_read(gardens: [Garden], date: Date) -> Bool {
 
 // How many of these days are unknown in some garden's total of them.
 pub fn count_unread(gardens: [Garden], days: Days) -> Int {
-  claim (result == 0) == every garden in gardens {
-    if total_of(gardens, garden, days) is some(total) { total.days_unknown == 0 }
+  claim (result == 0) == every date in days {
+    was_read(gardens, date) or every garden in gardens {
+      garden.covers(date) or every day in days { not garden.covers(day) }
+    }
   }
 
   totaled = gardens.filter(garden => days.any(date => garden.covers(date)))
+  proof count_range(
+    days,
+    date => not was_read(gardens, date) and totaled.any(it => not it.covers(date)),
+  )
   days.count(date => not was_read(gardens, date) and totaled.any(it => not it.covers(date)))
 }
 
@@ -129,12 +137,22 @@ pub proof fn a_total_takes_what_the_tarp_shows(place: Neighborhood, garden: Gard
 }
 
 // What a reading's days put into totals adds up to exactly its amount, whichever months they're in.
-pub proof fn a_catch_counts_once(gardens: [Garden], garden: Garden, last: Date) {
-  require garden.readings.has(last)
+pub proof fn a_catch_counts_once(gardens: [Garden], garden: Garden, period: Period) {
+  require garden.readings.get(period.last)?.days == period.days
+  require every date in period.dates() { rain_on(gardens, garden, date) returns _ }
+  claim period.dates().sum(date => rain_on(gardens, garden, date) else 0)
+    == garden.readings[period.last].amount
 
-  spec reading = garden.readings[last]
-  claim Period.ending(last, reading.days) is some(period)
-    and period.dates().sum(date => rain_on(gardens, garden, date) else 0) == reading.amount
+  a_period_has_its_own_days(garden, period)
+  if period.is_long() {
+    prove rain_on(gardens, garden, period.last) returns _
+    prove shares_of(gardens, garden, period) returns _
+    spec shares = shares_of(gardens, garden, period)
+    prove every i, date in period.dates() { rain_on(gardens, garden, date) == shares[i] }
+    prove every n in 0..=period.days {
+      period.dates()[..n].sum(date => rain_on(gardens, garden, date) else 0) == shares[..n].sum()
+    }
+  }
 }
 
 // Nothing is known of a day that nobody read, so a total that has any is only a lower limit. It
@@ -183,14 +201,38 @@ pub proof fn finds_just_its_own_flags(
 
   require position < gardens.size and every day in days { share_a_month(day, month_of) }
 
-  spec month_checks = check_all(gardens, month_on_record(gardens, month_of))
-  claim includes_a_flag(month_checks, gardens[position], days) == any day in days {
-    checks.check(gardens, position, day) is some(made) and made.is_flagged()
+  spec on_record = month_on_record(gardens, month_of)
+  claim if check_all(gardens, on_record) returns month_checks {
+    includes_a_flag(month_checks, gardens[position], days) == any day in days {
+      checks.check(gardens, position, day) is some(made) and made.is_flagged()
+    }
   }
 
-  prove every day in days {
-    if checks.check(gardens, position, day) is some(made) {
-      is_covered(gardens, day) and month_checks.has(made)
+  if check_all(gardens, on_record) returns month_checks {
+    prove every day in days {
+      if gardens[position].covers(day) { on_record.has(day) }
+    }
+
+    prove every day in days {
+      if checks.check(gardens, position, day) is some(made) {
+        on_record.has(day) and made.period.has(day) and made.garden_id == gardens[position].id
+      }
+    }
+
+    prove every day in days {
+      if checks.check(gardens, position, day) is some(made) { month_checks.has(made) }
+    }
+
+    prove every made in month_checks {
+      every day in days {
+        if made.garden_id == gardens[position].id and made.period.has(day) {
+          checks.check(gardens, position, day) == made
+        }
+      }
+    } by {
+      if made.garden_id == gardens[position].id {
+        a_period_has_its_own_days(gardens[position], made.period)
+      }
     }
   }
 }
@@ -215,9 +257,7 @@ pub fn total_of(gardens: [Garden], garden: Garden, days: Days) -> Total? {
   }
 
   claim if result is some(total) {
-    total.splits_a_reading == any date in days {
-      garden.period_over(date) is some(period) and any day in period.dates() { not days.has(day) }
-    }
+    total.splits_a_reading == any date in days { is_split(garden.period_over(date), days) }
   }
 
   if not days.any(date => garden.covers(date)) { return none }
@@ -226,6 +266,17 @@ pub fn total_of(gardens: [Garden], garden: Garden, days: Days) -> Total? {
   // A long reading is shared out once, and not again for each of its days.
   var shared: Period? = none, shares = List<Amount>()
   for done, date in days {
+    invariant depth == days[..done].sum(day => rain_on(gardens, garden, day) else 0)
+    invariant days_unknown == days[..done].count(day => rain_on(gardens, garden, day) is none)
+    invariant done - days_read == days[..done].count(day => not garden.covers(day))
+    invariant splits_a_reading
+      == any day in days[..done] { is_split(garden.period_over(day), days) }
+    invariant if shared is some(last) {
+      garden.readings.has(last.last)
+        and shares == shares_of(gardens, garden, last)
+        and (splits_a_reading or not is_split(last, days))
+    }
+
     invariant days_read == days[..done].count(day => garden.covers(day))
     invariant done - days_read - days_unknown
       == days[..done].count(day => not garden.covers(day) and was_read(gardens, day))
@@ -248,6 +299,11 @@ pub fn total_of(gardens: [Garden], garden: Garden, days: Days) -> Total? {
 
   days_filled = days.size - days_read - days_unknown
   Total { depth, days_read, days_filled, days_unknown, splits_a_reading }
+}
+
+// The reading is a long one, and has a day that isn't among these.
+spec fn is_split(covering: Period?, days: Days) -> Bool {
+  covering is some(period) and period.is_long() and any day in period.dates() { not days.has(day) }
 }
 
 // A month's total never looks complete if the garden has a blank on a day that has come. It has a
