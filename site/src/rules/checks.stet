@@ -434,11 +434,7 @@ pub fn check(gardens: [Garden], position: Size, date: Date) -> Check? {
 // Every check that can be made on these days, in order of day and then of garden. A long reading's
 // comes on the first of them that it covers.
 pub fn check_all(gardens: [Garden], days: [Date]) -> List<Check> {
-  claim every made in result {
-    any date in days {
-      any position in 0..gardens.size { check(gardens, position, date) == made }
-    }
-  }
+  claim every made in result { is_one_of_the_checks(made, gardens, days) }
 
   claim every date in days {
     every position in 0..gardens.size {
@@ -451,6 +447,7 @@ pub fn check_all(gardens: [Garden], days: [Date]) -> List<Check> {
 
   var made = List<Check>()
   for done, date in days {
+    invariant every one in made { is_one_of_the_checks(one, gardens, days) }
     invariant every one in made {
       any day in days[..done] { one.period.has(day) }
     }
@@ -463,6 +460,7 @@ pub fn check_all(gardens: [Garden], days: [Date]) -> List<Check> {
       invariant every day in days[..done] { has_checks(made, gardens, gardens.size, day) }
       invariant has_checks(made, gardens, position, date)
 
+      invariant every one in made { is_one_of_the_checks(one, gardens, days) }
       invariant every one in made {
         (any day in days[..done] { one.period.has(day) })
           or (one.period.has(date)
@@ -473,11 +471,25 @@ pub fn check_all(gardens: [Garden], days: [Date]) -> List<Check> {
 
       period = gardens[position].period_over(date) else continue
       if period.is_long() and days[..done].any(day => period.has(day)) { continue }
+      prove every one in made {
+        if have_own_ids(gardens)
+            and one.garden_id == gardens[position].id
+            and one.period.last == period.last {
+          one.period == period
+        }
+      }
+
       if check(gardens, position, date) is some(one) { made.push(one) }
     }
   }
 
   made
+}
+
+spec fn is_one_of_the_checks(made: Check, gardens: [Garden], days: [Date]) -> Bool {
+  any date in days {
+    any position in 0..gardens.size { check(gardens, position, date) == made }
+  }
 }
 
 // Whatever checks the first `count` gardens have on this date are among those that were made.
