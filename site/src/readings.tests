@@ -192,3 +192,14 @@ test "two tabs can't cover one day twice" {
   expect alerts(first) == ["“3” days wasn't saved. Another reading already covers Mar 3."]
   expect saved(first).neighborhood == rules.away("2 - 6 18")
 }
+
+test "a finger can set the days on a phone" {
+  tab = open_the_4th("2 - - 18")
+  tab.resize(360, 740)
+  tab.tap("Days covered by Garden 1")
+  expect tab.attribute("Days covered by Garden 1", "inputmode") == "numeric"
+  tab.press("3")
+  tab.tap("Previous day")
+  expect saved(tab).neighborhood == rules.away("2 - - 18/3")
+  expect not tab.overflows_horizontally(css("html"))
+}

@@ -417,7 +417,6 @@ pub fn check(gardens: [Garden], position: Size, date: Date) -> Check? {
 
   garden = gardens[position]
   period = try garden.period_over(date)
-  prove period.is_long() or period.last == date
   reading = garden.readings[period.last]
   predicted = try predict_over(gardens, position, period)
   prove period.is_long() or predict(gardens, position, date) == predicted
@@ -447,6 +446,7 @@ pub fn check_all(gardens: [Garden], days: [Date]) -> List<Check> {
 
   var made = List<Check>()
   for done, date in days {
+    // Each check so far is of a reading that covers an earlier day, so no later day repeats it.
     invariant every one in made { is_one_of_the_checks(one, gardens, days) }
     invariant every one in made {
       any day in days[..done] { one.period.has(day) }

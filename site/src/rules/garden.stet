@@ -218,6 +218,4 @@ pub proof fn a_long_reading_is_no_one_days_rain(garden: Garden, last: Date, date
     and reading.days > 1
     and 0 <= last.day_number() - date.day_number() < reading.days
   claim garden.amount_on(date) is none
-
-  prove garden.period_over(date)?.last == last
 }

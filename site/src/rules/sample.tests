@@ -39,3 +39,16 @@ test "a neighborhood that's already someone's own keeps its October" {
   before = copy book
   expect not hand_over_if_outgrown(edit book) and book == before
 }
+
+test "the sample's rule goes by a long reading's last day and its amount" {
+  hiro = 8
+  var book = copy alder_creek
+  book.neighborhood.set_days(walt, october(1), 3)
+  book.neighborhood.record(hiro, october(18), 50_000, days: 6)
+  expect not hand_over_if_outgrown(edit book)
+
+  book.neighborhood.record(walt, march(1), 9000)
+  expect hand_over_if_outgrown(edit book)
+  expect book.neighborhood.gardens.flat_map(garden => garden.readings.values().map(it => it.days))
+    == [6, 1]
+}

@@ -214,12 +214,6 @@ pub proof fn finds_just_its_own_flags(
     }
 
     prove every day in days {
-      if checks.check(gardens, position, day) is some(made) {
-        on_record.has(day) and made.period.has(day) and made.garden_id == gardens[position].id
-      }
-    }
-
-    prove every day in days {
       if checks.check(gardens, position, day) is some(made) { month_checks.has(made) }
     }
 
@@ -230,6 +224,7 @@ pub proof fn finds_just_its_own_flags(
         }
       }
     } by {
+      // A long reading has the same check on whichever of its days it's asked for.
       if made.garden_id == gardens[position].id {
         a_period_has_its_own_days(gardens[position], made.period)
       }

@@ -66,8 +66,10 @@ test "a catch is shared equally if a day has no tarp, or if all of them show 0" 
 }
 
 test "a long reading fills nobody's blank, and spares only its own garden a +" {
-  with_ed = street([(24, 30, "2 - - 180/3"), (20, 30, "2 4 6 8"), (26, 30, "2 4 6 -")])
-  expect running(with_ed, position: 2) == "2.0 6.0 12.0 ≈20.0"
+  var with_ed = away("2 - - 180/3")
+  ed = with_ed.add_garden(Spot { x: 26, y: 30 })
+  for day in 1..=3 { with_ed.record(ed, march(day), 2000 * day) }
+  expect running(with_ed, position: 4) == "2.0 6.0 12.0 ≈20.0"
 
   gap = away("2 - - 18/3", others: "2 4 - 8")
   expect running(gap, position: 1) == "2.0 6.0 6.0+ 14.0+"
