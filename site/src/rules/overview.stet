@@ -48,6 +48,12 @@ fn average_on(gardens: [Garden], date: Date) -> Int? {
     any garden in gardens { garden.amount_on(date) is some(low) and low <= average }
   }
 
+  // Only the readings of this one day have a say.
+  spec own = gardens.filter_map(garden => garden.amount_on(date))
+  claim if result is some(average) {
+    0 <= average * own.size - own.sum(amount => Int(amount)) < own.size
+  }
+
   amounts = gardens.filter_map(garden => garden.amount_on(date))
   if amounts.is_empty() { return none }
 

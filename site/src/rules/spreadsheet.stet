@@ -41,6 +41,9 @@ fn cell_for(garden: Garden, date: Date, unit: Unit) -> Text {
 // Reads a cell such as "18" or "18 (3 days)".
 fn parse_cell(cell: Str, unit: Unit) -> Catch? fails SheetProblem {
   claim cell.is_blank() == (succeeds and result is none)
+  claim if succeeds and result is some(caught) and not cell.has('(') {
+    caught.days == 1 and unit.parse(cell) == caught.amount
+  }
 
   if cell.is_blank() { return none }
   (number, bracketed) = cell.cut('(')
