@@ -25,6 +25,7 @@ test "a field keeps its letters, and the help lists the keys" {
   tab.click("How it works")
   expect tab.has_text(css("dialog"), "Play or pause")
   expect tab.is_visible("One reading can cover several days")
+  expect tab.is_visible("A dry spell is the days since the last rain")
   tab.press("escape")
   expect tab.count(css("dialog")) == 0
 }

@@ -28,6 +28,16 @@ pub view HelpDialog(on.close) {
       "It's checked against the sum of its days' predictions, which allows a wide range, and only if each day has two other one-day readings. "
       "In a CSV it's written on its last day, as 18 (3 days)."
     </p>
+    <h3>"A dry spell is the days since the last rain"</h3>
+    <p>
+      "The table counts them for each garden, up to and including the chosen day, however many months that takes. It's 0 days if it rained that day. "
+      "Any amount above 0 is rain, flagged or not. A garden that has had no rain yet counts from the first day of its first reading, and before that its spell is Unknown."
+    </p>
+    <p>
+      "A day is dry only if the garden's own gauge read 0, for that day or for several together. "
+      "A blank may have been wet or dry, and so may each day of a longer reading that caught rain. "
+      "On such a day the spell is Unknown, and a count that runs back to one stops there, as in “At least 2 days”."
+    </p>
     <h3>"No gauge is its own judge"</h3>
     <p>
       "Each gauge is unhooked, to see where the others leave the tarp. Its reading may differ from that by 2 mm (about 0.08 in) and a quarter of the prediction, and by more where the others disagree. "

@@ -1,18 +1,22 @@
-// The whole month for each garden: its days, its total, and how it compares with its neighbors.
+// The whole month for each garden: its days, its dry spell, its total, and how it compares with its
+// neighbors.
 import fields
 import locale
 import extra/data_table
 import ./periods { dates_of }
+import ./rules/dry_spell { dry_spell_of }
 import ./rules/garden { Garden }
 import ./rules/period { Period }
 import ./rules/totals
 import ./store
 import ./viewing
 
-// The numbers are for sorting by. A garden that has no total or habit yet has none.
+// The numbers are for sorting by. A garden that has no dry spell, total or habit to give has none.
 data Row is fields.Fields {
   id: Int,
   name: Text,
+  dry_days: Int? = none,
+  dry_text: Text = "Unknown",
   total: Int?,
   total_text: Text,
   days_read: Int,
@@ -20,7 +24,16 @@ data Row is fields.Fields {
   leans: Bool,
 }
 
-live rows = store.gardens.map(garden => row_of(garden))
+// Only the dry spells follow the chosen day, so the totals aren't worked out again as the month
+// plays.
+live month_rows = store.gardens.map(garden => row_of(garden))
+live rows = @month_rows.map(row => with_dry_spell(row))
+
+fn with_dry_spell(row: Row) -> Row {
+  garden = store.book.neighborhood.garden(row.id) else panic("each row has a garden")
+  spell = dry_spell_of(garden, viewing.date) else return row
+  Row { ..row, dry_days: spell.days, dry_text: spell.text() }
+}
 
 fn row_of(garden: Garden) -> Row {
   total = totals.total_of(store.gardens, garden, viewing.days_to_date)
@@ -41,6 +54,7 @@ fn row_of(garden: Garden) -> Row {
 const columns = [
   data_table.column("name", "Garden", width: 150),
   data_table.column("days", "Day by day", sortable: false, has_data: false),
+  data_table.column("dry_days", "Dry spell", width: 150, numeric: true),
   data_table.column("total", "Total", width: 130, numeric: true),
   data_table.column("days_read", "Days read", width: 110, numeric: true),
   data_table.column("percent", "Against prediction", width: 165, numeric: true),
@@ -61,6 +75,7 @@ pub view MonthTable() {
         <span><i class="blank"></i>"blank"</span>
       </p>
     </header>
+    <p class="hint">"Dry spells count up to and including {locale.date(viewing.date, :long)}."</p>
     <data_table.Table table={@table} label="The month by garden" empty="There are no gardens yet.">
       view cell(row, field) {
         match field {
@@ -68,6 +83,7 @@ pub view MonthTable() {
           "days" => if store.book.neighborhood.garden(row.id) is some(garden) {
             <Strip garden={garden}/>
           }
+          "dry_days" => <span class="dry-spell">{row.dry_text}</span>
           "total" => <b>{row.total_text}</b>
           "days_read" => "{row.days_read} of {viewing.days_to_date.size}"
           else => <span class.leans={row.leans}>
@@ -77,6 +93,7 @@ pub view MonthTable() {
       }
     </data_table.Table>
     <p class="hint">
+      "A dry spell is “At least” so long if it runs back to a blank, or to rain that was read over several days. On such a day it's unknown. "
       "≈ means that the garden's blank days were filled in from its neighbors, or that the total has only a share of a reading of several days. "
       "+ means that on some days nobody read a gauge, so more may have fallen. "
       "? means that the total includes one of the garden's own flagged readings. "

@@ -78,7 +78,7 @@ test "a catch after some blanks can be said to cover them, which one Undo revers
   tab.click(second_look_tab)
   tab.click("It covers 3 days: Garden 1, Mar 4")
   expect tab.count(css(".surprise")) == 0 and running_tags(tab) == "2.0 ≈6.0 ≈12.0 20.0"
-  expect tab.texts(first_row) == ["Garden 1 20.0 mm 4 of 4 Too soon"]
+  expect tab.texts(first_row) == ["Garden 1 Unknown 20.0 mm 4 of 4 Too soon"]
 
   tab.click("One day")
   tab.click("Readings")
@@ -128,7 +128,7 @@ test "a reading over a month's end has a card in both, and either one confirms i
   card = "Garden 1, Feb 27 to Mar 1"
   tab = open_on(rules.away_over_the_months_end())
   tab.click("Previous month")
-  expect tab.texts(first_row) == ["Garden 1 ≈12.0+? mm 2 of 28 Too soon"]
+  expect tab.texts(first_row) == ["Garden 1 Unknown ≈12.0+? mm 2 of 28 Too soon"]
   tab.click(second_look_tab)
   expect tab.texts(css(".surprise h3")) == [card]
   tab.click("Correct {card}")
