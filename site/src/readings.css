@@ -19,7 +19,11 @@ li {
 }
 
 .selected { background: var(--chosen-wash) }
-label { flex: 1; min-width: 0; overflow-wrap: anywhere }
+
+/* If a name has a word that won't fit beside the numbers, they go under it together. */
+label { display: block; flex: 1; min-width: auto; max-width: 100%; overflow-wrap: break-word }
+.numbers { display: flex; align-items: center; gap: 0.375rem; margin-left: auto }
+
 input { width: 4.75rem; min-height: 2rem; padding: 0 0.45rem; text-align: right; font-variant-numeric: tabular-nums }
 input::placeholder { font-style: italic }
 .days-covered, .days-covered input { width: 2.25rem }
@@ -28,3 +32,9 @@ input::placeholder { font-style: italic }
 .covers { flex-basis: 100%; margin: 0.15rem 0 }
 .covers button { min-height: 1.5rem; color: var(--primary-text) }
 [role="alert"] { flex-basis: 100%; margin: 0.25rem 0; color: var(--flag); font-size: 0.8rem; overflow-wrap: anywhere }
+
+@media (width < 22rem) {
+  .headings { margin-right: -0.5rem }
+  .gauges { margin-inline: -1rem }
+  li, .numbers { column-gap: 0.25rem }
+}

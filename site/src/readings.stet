@@ -55,32 +55,34 @@ view Entry(garden: Garden, position: Int) {
 
   <li class.selected={viewing.selected == garden.id}>
     <label for="reading-{position}">{garden.name}</label>
-    <NumberField
-      field={@field}
-      garden_id={garden.id}
-      position={position}
-      id="reading-{position}"
-      inputmode="decimal"
-      placeholder={if @period is none { "blank" } else { "covered" }}
-    />
-    <span class="days-covered">
-      // A blank has no such field, so Tab goes from one new reading straight to the next.
-      if garden.readings.has(viewing.date) {
-        <NumberField
-          field={@days_field}
-          garden_id={garden.id}
-          position={position}
-          inputmode="numeric"
-          aria-label="Days covered by {garden.name}"
-          class.single={@period?.days == 1}
-        />
-      }
-    </span>
-    <span class="others">
-      if viewing.day_checks.first_where(check => check.garden_id == garden.id) is some(check) {
-        <PredictionButton check={check} name={garden.name}/>
-      }
-    </span>
+    <div class="numbers">
+      <NumberField
+        field={@field}
+        garden_id={garden.id}
+        position={position}
+        id="reading-{position}"
+        inputmode="decimal"
+        placeholder={if @period is none { "blank" } else { "covered" }}
+      />
+      <span class="days-covered">
+        // A blank has no such field, so Tab goes from one new reading straight to the next.
+        if garden.readings.has(viewing.date) {
+          <NumberField
+            field={@days_field}
+            garden_id={garden.id}
+            position={position}
+            inputmode="numeric"
+            aria-label="Days covered by {garden.name}"
+            class.single={@period?.days == 1}
+          />
+        }
+      </span>
+      <span class="others">
+        if viewing.day_checks.first_where(check => check.garden_id == garden.id) is some(check) {
+          <PredictionButton check={check} name={garden.name}/>
+        }
+      </span>
+    </div>
     if @period is some(long) and long.is_long() { <LongReading garden={garden} period={long}/> }
     if text_fields.problems.get(@field) is some(problem) { <p role="alert">{problem}</p> }
     if text_fields.problems.get(@days_field) is some(problem) { <p role="alert">{problem}</p> }

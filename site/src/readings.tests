@@ -1,5 +1,7 @@
 import test_tabs { BrowserTab, css, open_tab, wait }
-import ./helpers { enter, enter_days, open_on, open_street, running_tags, saved, summary, tags }
+import ./helpers {
+  enter, enter_days, open_on, open_still_sample, open_street, running_tags, saved, summary, tags,
+}
 import ./rules/helpers as rules
 
 with test_tabs
@@ -202,4 +204,20 @@ test "a finger can set the days on a phone" {
   tab.tap("Previous day")
   expect saved(tab).neighborhood == rules.away("2 - - 18/3")
   expect not tab.overflows_horizontally(css("html"))
+}
+
+test "no name breaks within a word on a phone, even one that's too long to go beside its fields" {
+  tab = open_still_sample()
+  tab.click(css("[role=tab]", showing: "Map"))
+  tab.type("Name of Walt", "Featherstonehaughs")
+  tab.click(css("[role=tab]", showing: "Readings"))
+  for width in [320, 360] {
+    tab.resize(width, 740)
+    line = tab.bounding_box(css(".gauges label", text: "Hiro")).height
+    for name in ["Okafors", "Lindqvist", "Allotments", "Nguyens", "Featherstonehaughs"] {
+      expect tab.bounding_box(css(".gauges label", text: name)).height == line
+    }
+
+    expect not tab.overflows_horizontally(css("html, .pane, .gauges li, .gauges label"))
+  }
 }
