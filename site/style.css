@@ -106,6 +106,22 @@ main > aside { display: flex; flex-direction: column; contain: size }
 
   /* The rows are cards here, and the columns' widths would push the file's side out of sight. */
   .changes table { width: 100% !important; min-width: 0 !important }
+
+  /* A month doesn't fit beside its label. */
+  .month td:has(.strip) { padding-inline: 0 }
+  .month td:has(.strip)::before { position: static; float: none; margin: 0 }
+}
+
+/* The rows aren't cards here, but six columns don't fit, so the strip goes under the other five. */
+@media (48rem < width < 62rem) {
+  .month table { min-width: 0 !important }
+  .month :is(table, thead, tbody) { display: block }
+  .month tr { display: grid; grid-template-columns: minmax(0, 1fr) 9.5rem 8rem 6.5rem 10rem }
+  .month :is(th, td) { width: auto !important; height: auto; padding-inline-start: 0 }
+  .month tr > :nth-child(2) { grid-area: 2 / 1 / auto / -1; padding: 0 }
+  .month thead th:nth-child(2) { height: 0; border: 0; overflow: hidden }
+  .month td:has(.strip) { padding-bottom: 0.5rem }
+  .month tbody tr > :not(:nth-child(2)) { border: 0 }
 }
 
 .month tr { --row-background: var(--card) }

@@ -24,6 +24,5 @@ i { flex: 1 }
 .flagged { min-height: 5px; background: var(--flag) }
 
 @media (width < 40rem) {
-  .strip { width: 54vw }
   .strip span { padding-inline: 0.5px }
 }

@@ -54,7 +54,7 @@ fn row_of(garden: Garden) -> Row {
 const columns = [
   data_table.column("name", "Garden", width: 150),
   data_table.column("days", "Day by day", sortable: false, has_data: false),
-  data_table.column("dry_days", "Dry spell", width: 150, numeric: true),
+  data_table.column("dry_days", "Dry spell", width: 165, numeric: true),
   data_table.column("total", "Total", width: 130, numeric: true),
   data_table.column("days_read", "Days read", width: 110, numeric: true),
   data_table.column("percent", "Against prediction", width: 165, numeric: true),

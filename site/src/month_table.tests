@@ -171,3 +171,23 @@ test "dry spells sort by their number, with unknown ones last" {
   expect table_rows(tab).map(row => row.words().list()[1]) == ["1", "3", "5", "2", "4"]
   expect spells_on(tab, 9) == "9 days, 7 days, 6 days, At least 2 days, Unknown"
 }
+
+test "the dry spell and all 31 days of the strip are in sight on a phone or a tablet" {
+  set_time_limit(2m)
+  tab = open_still_sample()
+  tab.type("Day of the month", "20")
+  expect table_rows(tab, name: "Marisol")[0].starts_with("Marisol 0 days")
+  tab.type("Day of the month", "19")
+  for width in [320, 360, 700, 768, 769, 844, 992] {
+    tab.resize(width, 740)
+    expect table_rows(tab, name: "Marisol")[0].starts_with("Marisol 3 days")
+    expect not tab.overflows_horizontally(css("html, .month td"))
+
+    room = tab.bounding_box(css(".month > header"))
+    days = tab.bounding_boxes(css(".strip span"))
+    expect days.size == 11 * 31 and days.all(day => day.width >= 5.0)
+    for box in days + tab.bounding_boxes(css(".dry-spell, .leans")) {
+      expect room.x <= box.x and box.x + box.width <= room.x + room.width + 0.5
+    }
+  }
+}
