@@ -66,3 +66,70 @@ README.md names each of these, so they aren't bugs. I tried them, and they could
   over 31 days on which both neighbors read 0.
 - **The dry spell is `Unknown` each morning** until that day's reading is in, which may be just when
   someone wants to water. This is README.md's first open question.
+
+## 2027-01-09, a second review, of 9000c4a
+
+The code is the same as above, so I looked where that review didn't. I drove the built page in Chromium,
+and tried:
+
+- Flags, habits and the captions' predictions and limits against a model written from README.md, in 30
+  drawn neighborhoods with ties, blanks and long readings. It agreed on all 2,774 checks, with their 348
+  flags and 24 habits.
+- Pointing at the tarp from the side, playing the month, and unhooking each gauge in turn.
+- Touch at 320 to 430 pixels: the top bar, the timeline, the strip, sketching and a second finger.
+- Long runs of Undo, Ctrl+Z in a field, double clicks, and going Back after another tab's change.
+- Blocked storage, five other locales, dark mode and high contrast.
+- 23 odd names through a CSV and a saved copy, and copies that were cut short or edited by hand.
+- 60 gardens side by side, half with 31-day readings. No step took a second.
+
+### Bugs, worst first
+
+They're numbered on from the three above.
+
+**4. Undo stops after 100 steps, so a replaced neighborhood is lost while the page is still open.**
+
+- *Input:* Start your own, add Ann, and give her a reading. Choose "Show the sample", and Replace. On the
+  Map tab, press Okafors' move button, and hold → for 50 paces and ← for 50, which takes a few seconds.
+  Press Undo until it's disabled.
+- *Right answer:* Ann and her reading come back. The question said "Undo brings them back only until you
+  close the page", and README.md says that Undo ends "at a reload, or at a change in another tab".
+  Neither gives a limit.
+- *What it did:* Undo stopped at the sample, and Ann was nowhere in storage. With 99 paces she comes back.
+  A plain reload after Replace loses her too, which README.md says and that question doesn't.
+
+**5. Pointing at the steep side of a wet pocket gives the rain of a far-off spot.**
+
+- *Input:* Put gardens at (40, 50), (10, 10) and (80, 20), each with 3 mm, and one at (40, 58) with 30,
+  as from a slipped decimal point. Spots are paces east and south, as in a saved copy. In the opening side
+  view, in a 1,400 by 900 window, move the pointer down the cloth from the first one's hook to the 30's.
+- *Right answer:* The amount climbs from 3 to 30. README.md says "point anywhere for the rain there".
+- *What it did:* Going down the slope, it gave 9.8, nothing, 16.5, **3.5**, **3.6**, 23.1 and **3.8**.
+  Where it said "About 3.5 mm here", the cloth under the pointer was deep blue, at about 18 mm, and the
+  plumb line jumped to the map's north edge. The sample's gentler slope on October 14 gave no such amount.
+
+**6. On a narrow phone, the title runs over Undo and Redo.**
+
+- *Input:* At 320 or 360 pixels wide, with touch, enter a reading. Then tap the word "Neighborhood" in the
+  title, just past its middle.
+- *Right answer:* The title and the buttons are apart, and the tap does nothing.
+- *What it did:* The word is printed across Undo's arrow, and at 320 across Redo's too. The tap undid the
+  reading, whose field is off the screen. The word reaches Undo at 375 and 390 as well, and is clear at 412.
+
+**7. Ctrl+Z after placing a garden takes away another garden's name.** This one is small.
+
+- *Input:* Start your own, click the map, type Ann and press Enter. Click the map somewhere else, press
+  Ctrl+Z, and click outside the list.
+- *Right answer:* The new garden goes, or nothing happens, and Ann stays. "How it works" gives that key as
+  Undo, and placing the garden was the last change.
+- *What it did:* The new garden stayed, and Ann was renamed "Garden 1", and saved so.
+
+### For the owner to decide
+
+README.md names the first two, and says nothing of the third.
+
+- **A decimal comma can give a neighbor a reading.** Under `Date (mm),Ann,Bo,Cy`, the row `2027-01-09,4,5`,
+  meant as Ann's 4.5, gives Ann 4 and Bo 5. The row is a cell short, and nothing is asked.
+- **A flagged mistake passes into a neighbor's total with no `?`.** Ann has a flagged 50, two far gauges
+  have 5, and Bo, next door to her, is blank. Her total is `50.0?` and his is `≈49.9`.
+- **In high contrast (forced colors),** the table's strips, the timeline's bars and the legend's colors
+  are all invisible.
