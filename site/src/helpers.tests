@@ -42,6 +42,11 @@ pub fn enter(tab: BrowserTab, garden: Int, reading: Str) {
   tab.press("enter")
 }
 
+pub fn write_down(tab: BrowserTab, garden: Str, reading: Str) {
+  tab.type(garden, reading)
+  tab.press("enter")
+}
+
 pub fn enter_days(tab: BrowserTab, garden: Int, days: Str) {
   tab.type("Days covered by Garden {garden}", days)
   tab.press("enter")
@@ -81,4 +86,14 @@ pub fn open_still_sample() -> BrowserTab {
   tab.set_reduced_motion(true)
   tab.visit("/")
   tab
+}
+
+// Whether the target is wholly in a window of this size. The test fails if something covers it.
+pub fn is_in_sight(tab: BrowserTab, target: Str, width: Int, height: Int) -> Bool {
+  if tab.count(target) == 0 { return false }
+  box = tab.bounding_box(target)
+  is_in_window =
+    0.0 <= box.x <= F64(width) - box.width and 0.0 <= box.y <= F64(height) - box.height
+  if is_in_window { tab.point_at(target, box.width / 2.0, box.height / 2.0) }
+  is_in_window
 }

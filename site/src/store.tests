@@ -1,5 +1,8 @@
+import json
 import test_tabs { BrowserTab, css }
-import ./helpers { choose, drop, open_still_sample, saved }
+import ./helpers { choose, drop, is_in_sight, open_on, open_still_sample, saved, write_down }
+import ./rules/helpers as rules
+import ./rules/neighborhood { Neighborhood }
 import ./rules/sample { alder_creek }
 
 with test_tabs
@@ -40,11 +43,6 @@ test "the sample stays one just until it gains a reading in another month, by an
   )
 
   expect (made_up > 0) == is_labeled
-}
-
-fn write_down(tab: BrowserTab, garden: Str, reading: Str) {
-  tab.type(garden, reading)
-  tab.press("enter")
 }
 
 // The rows of a saved CSV, under its headings.
@@ -88,4 +86,41 @@ test "a garden that takes the place of one of the sample's keeps its own dry day
   tab.click("Today")
   write_down(tab, "Garden 11", "9")
   expect saved_rows(tab) == ["2026-10-01,,,,,,,,,,,0", "2027-03-01,,,,,,,,,,,9"]
+}
+
+const warning = css("[role=alert]", showing: "Save a copy")
+
+fn trio(ann: Str, bo: Str, cy: Str) -> Neighborhood {
+  rules.named(rules.street([(20, 30, ann), (40, 30, bo), (60, 30, cy)]), ["Ann", "Bo", "Cy"])
+}
+
+fn dismiss_all(tab: BrowserTab) {
+  while tab.count("Dismiss") > 0 { tab.click("Dismiss") }
+}
+
+test "with storage full, a warning stays in sight until everything has been saved" {
+  set_time_limit(3m)
+  (width, height) = each((1280, 800), (320, 568))
+  tab = open_on(trio("", "", ""))
+  tab.resize(width, height)
+  tab.click("Next day")
+  tab.set_storage_full(true)
+  write_down(tab, "Ann", "7")
+  dismiss_all(tab)
+  expect is_in_sight(tab, warning, width, height)
+  write_down(tab, "Bo", "8")
+  expect is_in_sight(tab, warning, width, height)
+  choose(tab, "Share and back up")
+  drop(tab, "Date (mm),Cy\n2027-03-02,3\n")
+  expect is_in_sight(tab, warning, width, height)
+
+  tab.click("Save a copy")
+  expect json.decode<Notebook>(tab.downloads()[0].text()).neighborhood == trio("- 7", "- 8", "- 3")
+
+  tab.set_storage_full(false)
+  tab.click("Previous day")
+  write_down(tab, "Bo", "2")
+  expect tab.count(warning) == 0
+  tab.reload()
+  expect saved(tab).neighborhood == trio("- 7", "2 8", "- 3") and tab.value("Bo") == "2"
 }

@@ -23,6 +23,12 @@ pub fn street(gardens: [(Int, Int, Str)]) -> Neighborhood {
   built
 }
 
+// Gives the first gardens these names.
+pub fn named(take place: Neighborhood, names: [Str]) -> Neighborhood {
+  for i, name in names { place.rename_garden(i + 1, name) catch _ { panic("the name is free") } }
+  place
+}
+
 // The ticket's street for long readings: Ann, and then Bo, Cy and Di, who all read the same.
 pub fn away(ann: Str, others: Str = "2 4 6 8") -> Neighborhood {
   street([(24, 30, ann), (20, 30, others), (60, 10, others), (60, 50, others)])
