@@ -1,6 +1,7 @@
 import json
 import test_tabs { BrowserTab, css }
 import ./helpers { choose, drop, is_in_sight, open_on, open_still_sample, saved, write_down }
+import ./rules/amount { Unit }
 import ./rules/helpers as rules
 import ./rules/neighborhood { Neighborhood }
 import ./rules/sample { alder_creek }
@@ -123,4 +124,103 @@ test "with storage full, a warning stays in sight until everything has been save
   expect tab.count(warning) == 0
   tab.reload()
   expect saved(tab).neighborhood == trio("- 7", "2 8", "- 3") and tab.value("Bo") == "2"
+}
+
+type Reading = Int where 1 <= it <= 2
+
+// Each change is made with the storage either full or not.
+type Change = typed(Reading) | sheet | other_unit | undo | redo
+type Changes = List<(Change, Bool)> where 2 <= it.size <= 6
+
+fn make(tab: BrowserTab, change: Change) {
+  match change {
+    :typed(amount) => write_down(tab, "Ann", "{amount}")
+    :sheet => {
+      choose(tab, "Share and back up")
+      drop(tab, "Date (mm),Bo\n2027-03-01,3\n")
+    }
+    :other_unit => tab.click(css("[aria-label=Unit] [aria-pressed=false]"))
+    :undo => if tab.is_enabled("Undo") { tab.click("Undo") }
+    :redo => if tab.is_enabled("Redo") { tab.click("Redo") }
+  }
+}
+
+// Whether a reload would show what the page does now.
+fn looks_as_stored(tab: BrowserTab) -> Bool {
+  unit = if tab.stored(:local, "uses_inches") == "true" { Unit.inches } else { Unit.millimeters }
+  tab.attribute(unit.word, "aria-pressed") == "true" and saved(tab).neighborhood.gardens.all(it => {
+    tab.value(it.name) == (it.amount_on(rules.march(1)).map(amount => unit.in_full(amount)) else "")
+  })
+}
+
+fn warns_just_while_unsaved(changes: [(Change, Bool)]) -> Bool {
+  tab = open_on(trio("", "", ""))
+  for (change, is_full) in changes {
+    tab.set_storage_full(is_full)
+    make(tab, change)
+    dismiss_all(tab)
+    if (tab.count(warning) == 0) != looks_as_stored(tab) { return false }
+  }
+
+  true
+}
+
+test "after any changes, there's a warning just if a reload would lose one" (changes: Changes) {
+  set_time_limit(3m)
+  expect warns_just_while_unsaved(changes)
+}
+
+test "there's a warning just if a reload would lose a change, after each kind and its reverse" {
+  set_time_limit(3m)
+  (first, second) =
+    each((Change.typed(1), Change.undo), (:other_unit, :other_unit), (:sheet, :undo))
+  expect warns_just_while_unsaved([(first, true), (second, true), (:redo, true)])
+}
+
+test "once there's room, any change saves all that was waiting" {
+  (first, second) = each((Change.typed(1), Change.other_unit), (:other_unit, :typed(1)))
+  tab = open_on(trio("", "", ""))
+  tab.set_storage_full(true)
+  make(tab, first)
+  tab.set_storage_full(false)
+  make(tab, second)
+  expect looks_as_stored(tab) and tab.count(warning) == 0
+}
+
+test "a tab with unsaved changes goes on warning, and never erases what another tab saved" {
+  set_time_limit(3m)
+  tab = open_on(trio("", "", ""))
+  tab.set_storage_full(true)
+  write_down(tab, "Ann", "7")
+  tab.set_storage_full(false)
+  elsewhere = Notebook { ..saved(tab), neighborhood: trio("", "", "9") }
+  tab.store(:local, "notebook", json.encode(elsewhere))
+  make(tab, each(Change.undo, :typed(1), :sheet, :other_unit))
+  expect saved(tab) == elsewhere
+  expect tab.count(warning) == 1
+}
+
+test "no dialog hides the warning, and it hides none of a dialog or the top bar" {
+  set_time_limit(3m)
+  (width, height) = each((1280, 800), (320, 568))
+  tab = open_on(trio("5", "", ""))
+  tab.resize(width, height)
+  tab.set_storage_full(true)
+  write_down(tab, "Ann", "7")
+  for way in ["How it works", "Show the sample", "Share and back up", "A CSV's question"] {
+    match way {
+      "How it works" => tab.click(way)
+      "A CSV's question" => drop(tab, "Date (mm),Ann\n2027-03-01,1\n")
+      else => choose(tab, way)
+    }
+
+    expect is_in_sight(tab, warning, width, height) and not tab.overflows_horizontally(warning)
+    box = tab.bounding_box(warning)
+    expect tab.bounding_boxes(css("dialog")).all(it => not it.overlaps(box))
+    if way != "Share and back up" { tab.press("escape") }
+  }
+
+  tab.click("Close")
+  tab.scroll_by(warning, 0.0, -5000.0)
+  expect not tab.bounding_box(css(".masthead")).overlaps(tab.bounding_box(warning))
 }
