@@ -11,10 +11,12 @@ import ./sketching { Tools }
 import ./stage { Stage }
 import ./store
 import ./timeline { Timeline }
+import ./unsaved { UnsavedWarning }
 import ./viewing { Span }
 
 view Page() {
   <div class="page" on.keydown={commands.press(event)}>
+    if store.has_unsaved_changes { <UnsavedWarning/> }
     <Masthead/>
     if store.is_damaged {
       <p class="alert warning" role="alert">

@@ -75,7 +75,7 @@ view UnitChoice() {
       <button
         aria-label={unit.word}
         aria-pressed={viewing.unit == unit}
-        on.click={viewing.set_unit(unit)}
+        on.click={store.set_unit(unit)}
       >
         {unit.symbol}
       </button>

@@ -51,7 +51,7 @@ fn download_readings() {
   Files.download(File([sheet], "rain-readings.csv"))
 }
 
-fn download_notebook() {
+pub fn download_notebook() {
   Files.download(File([json.encode(store.book)], "rain-tarp.json"))
 }
 

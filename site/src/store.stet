@@ -1,19 +1,30 @@
-// The notebook as this browser keeps it, and every change to it.
+// The notebook and the unit as this browser keeps them, and every change to either.
 import storage
 import extra/undo
 import widgets/toasts
+import ./rules/amount { Unit }
 import ./rules/notebook { Notebook, Stroke }
 import ./rules/sample
 
 // Undo would erase another tab's work, so the history is dropped when that arrives.
-live saved = storage.slot("notebook", sample.alder_creek, on.outside_change: @history.clear())
+live saved = storage.slot(
+  "notebook",
+  sample.alder_creek,
+  shows_notice: false,
+  on.outside_change: @history.clear(),
+)
+
+live uses_inches = storage.slot("uses_inches", false, shows_notice: false)
 var history = undo.History<Notebook>.new(max_steps: 100)
+
+pub var has_unsaved_changes = false
 
 // A stroke that's under way is shown, but isn't saved until it ends.
 var unfinished: Stroke? = none
 
 pub live book = with_stroke(@saved.value, @unfinished)
 pub live gardens = @book.neighborhood.gardens
+pub live unit = if @uses_inches.value { Unit.inches } else { Unit.millimeters }
 pub live is_damaged = @saved.is_unreadable
 pub live can_undo = @history.can_undo()
 pub live can_redo = @history.can_redo()
@@ -36,6 +47,7 @@ pub fn change<R: Owned, E>(make_change: pure fn(edit Notebook) -> R fails E) -> 
     (answer, sample.hand_over_if_outgrown(edit it))
   })
 
+  save_what_is_waiting()
   if @saved.value != before { @history.record(before) }
   if has_lost_made_up_readings {
     toasts.show(
@@ -48,6 +60,29 @@ pub fn change<R: Owned, E>(make_change: pure fn(edit Notebook) -> R fails E) -> 
   outcome
 }
 
+pub fn set_unit(chosen: Unit) {
+  @uses_inches.change(it => it = chosen == :inches)
+  save_what_is_waiting()
+}
+
+// A slot only tries again at its own next change, and there may be room for it now.
+fn save_what_is_waiting() {
+  if @saved.has_failed {
+    @saved.change(_ => {})
+  }
+
+  if @uses_inches.has_failed { @uses_inches.set(@uses_inches.value) }
+
+  // A default needs no saving while nothing else is stored, since a reload shows it anyway.
+  is_book_safe =
+    not @saved.has_failed or (is_vacant("notebook") and @saved.value == sample.alder_creek)
+  is_unit_safe =
+    not @uses_inches.has_failed or (is_vacant("uses_inches") and not @uses_inches.value)
+  @has_unsaved_changes = not (is_book_safe and is_unit_safe)
+}
+
+fn is_vacant(key: Str) -> Bool { Storage.get(:local, key) is none }
+
 pub type Direction = undo | redo
 
 pub fn step_history(direction: Direction) {
@@ -58,5 +93,9 @@ pub fn step_history(direction: Direction) {
     :redo => @history.redo(edit restored)
   }
 
-  if has_moved { @saved.set(restored) }
+  if not has_moved { return }
+
+  // A slot with unsaved changes doesn't hear of another tab's, which `set` would erase.
+  @saved.change(it => it = copy restored)
+  save_what_is_waiting()
 }

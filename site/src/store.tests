@@ -1,4 +1,5 @@
 import json
+import random
 import test_tabs { BrowserTab, css }
 import ./helpers { choose, drop, is_in_sight, open_on, open_still_sample, saved, write_down }
 import ./rules/amount { Unit }
@@ -126,11 +127,7 @@ test "with storage full, a warning stays in sight until everything has been save
   expect saved(tab).neighborhood == trio("- 7", "2 8", "- 3") and tab.value("Bo") == "2"
 }
 
-type Reading = Int where 1 <= it <= 2
-
-// Each change is made with the storage either full or not.
-type Change = typed(Reading) | sheet | other_unit | undo | redo
-type Changes = List<(Change, Bool)> where 2 <= it.size <= 6
+type Change = typed(Int) | sheet | other_unit | undo | redo
 
 fn make(tab: BrowserTab, change: Change) {
   match change {
@@ -147,12 +144,13 @@ fn make(tab: BrowserTab, change: Change) {
 
 // Whether a reload would show what the page does now.
 fn looks_as_stored(tab: BrowserTab) -> Bool {
-  unit = if tab.stored(:local, "uses_inches") == "true" { Unit.inches } else { Unit.millimeters }
-  tab.attribute(unit.word, "aria-pressed") == "true" and saved(tab).neighborhood.gardens.all(it => {
-    tab.value(it.name) == (it.amount_on(rules.march(1)).map(amount => unit.in_full(amount)) else "")
+  kept = if tab.stored(:local, "uses_inches") == "true" { Unit.inches } else { Unit.millimeters }
+  tab.attribute(kept.word, "aria-pressed") == "true" and saved(tab).neighborhood.gardens.all(it => {
+    tab.value(it.name) == (it.amount_on(rules.march(1)).map(amount => kept.in_full(amount)) else "")
   })
 }
 
+// Each change is made with the storage either full or not.
 fn warns_just_while_unsaved(changes: [(Change, Bool)]) -> Bool {
   tab = open_on(trio("", "", ""))
   for (change, is_full) in changes {
@@ -165,8 +163,11 @@ fn warns_just_while_unsaved(changes: [(Change, Bool)]) -> Bool {
   true
 }
 
-test "after any changes, there's a warning just if a reload would lose one" (changes: Changes) {
+test "after any changes, there's a warning just if a reload would lose one" {
   set_time_limit(3m)
+  kinds = [Change.typed(1), :typed(2), :sheet, :other_unit, :undo, :redo]
+  var chance = random.new(each(1..=5))
+  changes = List.filled_by(20, _ => (kinds[chance.below(kinds.size)], chance.below(2) == 0))
   expect warns_just_while_unsaved(changes)
 }
 
@@ -175,6 +176,15 @@ test "there's a warning just if a reload would lose a change, after each kind an
   (first, second) =
     each((Change.typed(1), Change.undo), (:other_unit, :other_unit), (:sheet, :undo))
   expect warns_just_while_unsaved([(first, true), (second, true), (:redo, true)])
+}
+
+test "a first visit has nothing to lose once its only change is undone" {
+  tab = open_still_sample()
+  tab.set_storage_full(true)
+  write_down(tab, "Walt", "6")
+  expect tab.count(warning) == 1
+  tab.click("Undo")
+  expect tab.count(warning) == 0
 }
 
 test "once there's room, any change saves all that was waiting" {
@@ -195,9 +205,27 @@ test "a tab with unsaved changes goes on warning, and never erases what another 
   tab.set_storage_full(false)
   elsewhere = Notebook { ..saved(tab), neighborhood: trio("", "", "9") }
   tab.store(:local, "notebook", json.encode(elsewhere))
-  make(tab, each(Change.undo, :typed(1), :sheet, :other_unit))
+  change = each(Change.undo, :typed(1), :sheet, :other_unit)
+  make(tab, change)
   expect saved(tab) == elsewhere
-  expect tab.count(warning) == 1
+
+  // After Undo there's nothing left to save, so the tab catches up.
+  if change == :undo {
+    expect tab.count(warning) == 0 and tab.value("Cy") == "9" and tab.is_disabled("Redo")
+  } else {
+    expect tab.count(warning) == 1
+  }
+}
+
+test "a tab that catches up with another, once its own change is taken back, has nothing to undo" {
+  tab = open_on(trio("", "", ""))
+  tab.set_storage_full(true)
+  write_down(tab, "Ann", "7")
+  tab.set_storage_full(false)
+  elsewhere = Notebook { ..saved(tab), neighborhood: trio("", "", "9") }
+  tab.store(:local, "notebook", json.encode(elsewhere))
+  write_down(tab, "Ann", " ")
+  expect tab.value("Cy") == "9" and tab.count(warning) == 0 and tab.is_disabled("Undo")
 }
 
 test "no dialog hides the warning, and it hides none of a dialog or the top bar" {

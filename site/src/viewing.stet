@@ -1,11 +1,9 @@
 // What the person has chosen to look at, and all that follows from that.
 import locale
-import storage
 import time { Date }
 import widgets/toasts
 import ./picture/camera { Pose }
 import ./picture/scene { Subject }
-import ./rules/amount { Unit }
 import ./rules/checks { Check }
 import ./rules/habits
 import ./rules/overview
@@ -37,8 +35,7 @@ var wants_overhead = false
 pub live is_sketching = @pane == :map
 pub live is_overhead = @wants_overhead or @is_sketching
 
-live uses_inches = storage.slot("uses_inches", false)
-pub live unit = if @uses_inches.value { Unit.inches } else { Unit.millimeters }
+pub live unit = store.unit
 
 pub live day_checks = @month_checks.filter(check => check.period.last == @date)
 pub live unhooked = @day_checks.first_where(check => check.garden_id == @unhooked_id)
@@ -106,8 +103,6 @@ pub fn step_history(direction: store.Direction) {
   store.step_history(direction)
   if store.book.is_sample != was_sample { start_over() }
 }
-
-pub fn set_unit(chosen: Unit) { @uses_inches.set(chosen == :inches) }
 
 pub fn set_span(chosen: Span) {
   hook_back()
