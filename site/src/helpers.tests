@@ -92,8 +92,26 @@ pub fn open_still_sample() -> BrowserTab {
 pub fn is_in_sight(tab: BrowserTab, target: Str, width: Int, height: Int) -> Bool {
   if tab.count(target) == 0 { return false }
   box = tab.bounding_box(target)
-  is_in_window =
-    0.0 <= box.x <= F64(width) - box.width and 0.0 <= box.y <= F64(height) - box.height
+  is_in_window = 0.0 <= box.x <= F64(width) - box.width and 0.0 <= box.y <= F64(height) - box.height
   if is_in_window { tab.point_at(target, box.width / 2.0, box.height / 2.0) }
   is_in_window
+}
+
+// Moves a garden this many paces east with the arrow keys, and then back. Each pace is a change.
+pub fn pace_to_and_fro(tab: BrowserTab, garden: Str, paces: Int) {
+  tab.click("Map")
+  tab.focus("Move {garden} with the arrow keys")
+  for key in ["right", "left"] {
+    for _ in 0..paces { tab.press(key) }
+  }
+}
+
+// Presses Undo again and again, and returns false if it runs out before it comes to this notebook.
+pub fn undoes_to(tab: BrowserTab, wanted: Notebook) -> Bool {
+  while saved(tab) != wanted {
+    if tab.is_disabled("Undo") { return false }
+    tab.press("ctrl+z")
+  }
+
+  true
 }

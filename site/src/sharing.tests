@@ -1,6 +1,7 @@
 import test_tabs { css, open_tab }
 import ./helpers {
-  choose, drop, enter, open_on, open_still_sample, open_street, running_tags, summary, tags,
+  choose, drop, enter, open_on, open_still_sample, open_street, pace_to_and_fro, running_tags,
+  saved, summary, tags, undoes_to, write_down,
 }
 import ./rules/helpers as rules
 
@@ -30,6 +31,33 @@ test "someone's own neighborhood is only replaced if they agree, and Undo brings
   expect tags(tab).starts_with("Okafors: 24.3,")
   tab.click("Undo")
   expect tags(tab) == "1: 4.0, 2: blank"
+}
+
+test "Undo brings back a replaced neighborhood or a removed garden, after 300 more changes" {
+  set_time_limit(5m)
+  tab = open_still_sample()
+  tab.click("Start your own")
+  tab.click("Add a garden")
+  tab.type("Name of Garden 1", "Ann")
+  tab.click("Readings")
+  write_down(tab, "Ann", "5")
+  own = saved(tab)
+  if each(false, true) {
+    choose(tab, "Show the sample")
+    tab.click("Replace")
+  } else {
+    tab.click("Map")
+    tab.click("Remove Ann")
+    tab.click("Remove")
+    tab.click("Add a garden")
+  }
+
+  for _ in 0..3 {
+    pace_to_and_fro(tab, saved(tab).neighborhood.gardens[0].name, 50)
+  }
+
+  expect undoes_to(tab, own)
+  expect tags(tab) == "Ann: 5.0"
 }
 
 test "a saved copy opens in another browser" {

@@ -25,7 +25,10 @@ pub fn street(gardens: [(Int, Int, Str)]) -> Neighborhood {
 
 // Gives the first gardens these names.
 pub fn named(take place: Neighborhood, names: [Str]) -> Neighborhood {
-  for i, name in names { place.rename_garden(i + 1, name) catch _ { panic("the name is free") } }
+  for i, name in names {
+    place.rename_garden(i + 1, name) catch _ { panic("the name is free") }
+  }
+
   place
 }
 
