@@ -1,7 +1,9 @@
 import json
 import test_tabs { BrowserTab, css }
 import time { Date }
-import ./helpers { choose, drop, open_street, saved, tags }
+import ./helpers {
+  choose, drop, open_still_sample, open_street, pace_to_and_fro, saved, tags, undoes_to, write_down,
+}
 import ./rules/notebook { Notebook }
 
 with test_tabs
@@ -41,12 +43,8 @@ test "a garden with readings is removed only if you agree, and an empty one at o
 
 type Way = remove | remove_by_key | start_afresh | show_sample | open_copy
 
-test "nothing that would take a garden's readings does so without a yes" {
-  set_time_limit(3m)
-  (in_march, has_february) = each(("5", false), ("", true))
-  tab = open_ann(in_march, has_february)
-  before = saved(tab)
-  match each(Way.all) {
+fn ask(tab: BrowserTab, way: Way) {
+  match way {
     :remove => tab.click("Remove Ann")
     :remove_by_key => tab.press_in("Remove Ann", "enter")
     :start_afresh => choose(tab, "Start a new neighborhood")
@@ -56,10 +54,64 @@ test "nothing that would take a garden's readings does so without a yes" {
       drop(tab, json.encode(Notebook()))
     }
   }
+}
 
+test "nothing that would take a garden's readings does so without a yes" {
+  set_time_limit(3m)
+  (in_march, has_february) = each(("5", false), ("", true))
+  tab = open_ann(in_march, has_february)
+  before = saved(tab)
+  ask(tab, each(Way.all))
   expect saved(tab) == before and tab.is_visible("Cancel")
   tab.press("escape")
   expect saved(tab) == before
+}
+
+test "each question that promises Undo says what ends it" {
+  set_time_limit(3m)
+  tab = open_ann("5", false)
+  ask(tab, each(Way.all))
+  for words in ["Undo brings them back", "a reload", "a change in another tab", "ends Undo"] {
+    expect tab.has_text(css("dialog.confirm"), words)
+  }
+}
+
+// Makes more changes than Undo keeps of the ordinary kind.
+fn change_much(tab: BrowserTab) {
+  tab.click("Map")
+  tab.click("Add a garden")
+  pace_to_and_fro(tab, names(tab).last() else panic("one was added"), 55)
+}
+
+test "whatever a question says Undo will bring back comes back, however many changes follow" {
+  set_time_limit(5m)
+  tab = open_ann("5", false)
+  before = saved(tab)
+  ask(tab, each(Way.all))
+  tab.click(css("dialog.confirm .danger"))
+  change_much(tab)
+  expect undoes_to(tab, before)
+}
+
+test "so does whatever a notice says that Undo will bring back" {
+  set_time_limit(5m)
+  tab = open_still_sample()
+  write_down(tab, "Walt", "6")
+  tab.click("Map")
+  tab.click("Add a garden")
+  before = saved(tab)
+  if each(false, true) {
+    tab.click("Remove Garden 12")
+    expect tab.has_text(css(".toast"), "Undo brings it back")
+  } else {
+    tab.click("Readings")
+    tab.click("Today")
+    write_down(tab, "Walt", "9")
+    expect tab.has_text(css(".toast"), "Undo reverses this")
+  }
+
+  change_much(tab)
+  expect undoes_to(tab, before)
 }
 
 test "a yes doesn't cover readings that another tab added while it was asked" {
