@@ -78,7 +78,7 @@ action remove(id: Int) {
     is_wanted = garden.readings.is_empty()
       or await dialog.confirm(
         "Remove {garden.name} and its {readings}?",
-        detail: "That's from every month. Undo brings them back only until you reload or close the page.",
+        detail: "That's from every month. {store.promise_of_undo}",
         accept: "Remove",
         is_destructive: true,
       )
@@ -90,7 +90,7 @@ action remove(id: Int) {
       is_unchanged = it.neighborhood.garden(id)?.readings == garden.readings
       if is_unchanged { it.neighborhood.remove_garden(id) }
       is_unchanged
-    })
+    }, is_promised: true)
 
     if is_removed {
       return toasts.show("Removed {garden.name} and its {readings}. Undo brings it back.")

@@ -32,7 +32,7 @@ fn replace_notebook(next: Notebook) -> Bool {
   if has_work {
     is_wanted = await dialog.confirm(
       "Replace this neighborhood?",
-      detail: "Its map and readings will go. Undo brings them back only until you close the page.",
+      detail: "Its map and readings will go. {store.promise_of_undo}",
       accept: "Replace",
       is_destructive: true,
     )
@@ -40,7 +40,7 @@ fn replace_notebook(next: Notebook) -> Bool {
     if not is_wanted { return false }
   }
 
-  store.change(it => it = copy next)
+  store.change(it => it = copy next, is_promised: true)
   viewing.start_over()
   true
 }
