@@ -42,3 +42,22 @@ test "on a phone, tapping anywhere on the title undoes nothing, and tapping Undo
   tab.tap("Undo")
   expect tab.value("Walt") == was
 }
+
+// Everything in the top bar that has words or can be pressed.
+const parts = css(".masthead :is(h1, hgroup p, .invitation span, button)")
+
+test "from 320 pixels up, nothing in the top bar overlaps or is cut off" {
+  set_time_limit(3m)
+  tab = open(each(false, true), each(false, true))
+
+  // The layout changes at 640 and 992.
+  widths = List.filled_by(20, i => 320 + 10 * i) + [375, 412, 560, 639, 640, 768, 991, 992, 1400]
+  for width in widths {
+    tab.resize(width, 700)
+    expect not tab.overflows_horizontally(parts) and not tab.overflows_horizontally(css("html"))
+    boxes = tab.bounding_boxes(parts)
+    for i, box in boxes {
+      expect 0.0 <= box.x <= F64(width) - box.width and not boxes[..i].any(it => it.overlaps(box))
+    }
+  }
+}
