@@ -54,7 +54,9 @@ html, body { background: light-dark(#f6f3ea, #0f0d0b) }
   gap: 0.5rem;
   padding-block: 0.75rem;
 
-  hgroup { flex: 1; gap: 0 }
+  /* If the title's longest word won't fit beside the buttons, they go under it together. */
+  hgroup { flex: 1 1 10rem; gap: 0; min-width: min-content }
+  .controls { display: flex; align-items: center; gap: 0.5rem; margin-inline-start: auto }
   h1 { margin: 0; font-size: 1.6rem; line-height: 1.15 }
   hgroup p { margin: 0; font-size: 0.875rem }
 }
@@ -122,7 +124,7 @@ main > aside { display: flex; flex-direction: column; contain: size }
 
 @media (width < 40rem) {
   .page { padding-inline: 0.6rem }
-  .masthead { gap: 0.4rem 0.1rem }
+  .masthead .controls { gap: 0.1rem }
   .masthead h1 { font-size: 1.1rem }
   .masthead hgroup p { display: none }
   .scene > header h2 { font-size: 1.1rem }

@@ -19,27 +19,29 @@ pub view Masthead() {
         <button class="small" on.click={sharing.start_afresh()}>"Start your own"</button>
       </p>
     }
-    <button
-      class="ghost icon"
-      aria-label="Undo"
-      data-tip="Undo"
-      disabled={not store.can_undo}
-      on.click={viewing.step_history(:undo)}
-    >
-      <Icon name={icons.undo_2}/>
-    </button>
-    <button
-      class="ghost icon"
-      aria-label="Redo"
-      data-tip="Redo"
-      disabled={not store.can_redo}
-      on.click={viewing.step_history(:redo)}
-    >
-      <Icon name={icons.redo_2}/>
-    </button>
-    <UnitChoice/>
-    <HelpButton/>
-    <MainMenu/>
+    <div class="controls">
+      <button
+        class="ghost icon"
+        aria-label="Undo"
+        data-tip="Undo"
+        disabled={not store.can_undo}
+        on.click={viewing.step_history(:undo)}
+      >
+        <Icon name={icons.undo_2}/>
+      </button>
+      <button
+        class="ghost icon"
+        aria-label="Redo"
+        data-tip="Redo"
+        disabled={not store.can_redo}
+        on.click={viewing.step_history(:redo)}
+      >
+        <Icon name={icons.redo_2}/>
+      </button>
+      <UnitChoice/>
+      <HelpButton/>
+      <MainMenu/>
+    </div>
   </header>
 }
 
