@@ -1,4 +1,7 @@
 import test_tabs { BrowserTab, TestColor, css, wait }
+import ./picture/cloth { Cloth }
+import ./picture/scale { Scale }
+import ./rules/tarp { Hook, hang }
 import ./helpers { canvas, canvas_point, enter, open_street, point_on_map }
 
 with test_tabs
@@ -99,4 +102,53 @@ test "the canvas lets go of an unhooked gauge's reading" {
   expect is_tinted(color_over(tab, 11, 21), ten)
   point_on_map(tab, 11, 21)
   expect tab.texts(css(".readout")) == ["About 10.0 mm here"]
+}
+
+const pocket = [(40, 50, "3"), (10, 10, "3"), (80, 20, "3"), (40, 58, "30")]
+
+fn open_pocket() -> BrowserTab {
+  tab = open_street(pocket)
+  tab.resize(1400, 900)
+  tab
+}
+
+// Where the pocket's cloth over (40, y) is on the canvas.
+fn on_slope(tab: BrowserTab, y: Int, pose: Pose = camera.from_the_side) -> Point {
+  hooks = pocket.map(((x, south, read)) => Hook {
+    spot: Spot { x, y: south },
+    depth: if read == "3" { 3000 } else { 30_000 },
+  })
+
+  box = tab.bounding_box(canvas)
+  Cloth.of(hang(hooks), Scale(30_000, :millimeters))
+    .point_over(Spot { x: 40, y }, Camera(pose, box.width, box.height))
+}
+
+fn readout(tab: BrowserTab) -> Text { tab.texts(css(".readout")).join("") }
+
+fn readout_at(tab: BrowserTab, point: Point) -> Text {
+  tab.point_at(canvas, point.x, point.y)
+  readout(tab)
+}
+
+test "down the steep side of a wet pocket, every point gives an amount, and the amounts climb" {
+  set_time_limit(3m)
+  tab = open_pocket()
+  (top, bottom) = (on_slope(tab, 50), on_slope(tab, 58))
+  length = top.distance(bottom)
+  var amounts = List<F64>()
+  for pixels in 0..length.to_int_clamped(0, 1000) {
+    share = F64(pixels) / length
+    point = Point { x: top.x + (bottom.x - top.x) * share, y: top.y + (bottom.y - top.y) * share }
+    said = readout_at(tab, point)
+    if min(point.distance(top), point.distance(bottom)) <= reach + 1.0 { continue }
+    expect said.starts_with("About ")
+    amounts.push(said.words().list()[1].to_float() else panic("that's a number"))
+  }
+
+  expect amounts.size > 80
+    and List.filled_by(amounts.size - 1, i => i).all(i => amounts[i] <= amounts[i + 1])
+  expect [53, 54, 55].map(y => readout_at(tab, on_slope(tab, y)))
+    == ["About 9.8 mm here", "About 16.5 mm here", "About 23.1 mm here"]
+  expect not readout_at(tab, bottom).contains("About")
 }
