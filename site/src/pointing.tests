@@ -152,3 +152,36 @@ test "down the steep side of a wet pocket, every point gives an amount, and the 
     == ["About 9.8 mm here", "About 16.5 mm here", "About 23.1 mm here"]
   expect not readout_at(tab, bottom).contains("About")
 }
+
+// The plumb line ends in a yellow bead.
+fn has_bead_at(tab: BrowserTab, point: Point) -> Bool {
+  tab.color_at(canvas, point.x, point.y) == TestColor { r: 0xff, g: 0xd6, b: 0x66, a: 255 }
+}
+
+test "when the tarp turns under a resting pointer, the amount and the plumb line follow" {
+  tab = open_pocket()
+  turned = camera.from_the_side.dragged(-0.3, 0.0)
+  point = on_slope(tab, 54, pose: turned)
+  expect readout_at(tab, point) != "About 16.5 mm here"
+  for _ in 0..3 { tab.press(",") }
+  expect readout(tab) == "About 16.5 mm here" and has_bead_at(tab, point)
+}
+
+test "so they do when the cloth changes its shape" {
+  tab = open_street([(40, 50, "3 3"), (10, 10, "3 3"), (80, 20, "3 3"), (40, 58, "30 3")])
+  tab.resize(1400, 900)
+  tab.press("]")
+  point = on_slope(tab, 54)
+  tab.point_at(canvas, point.x, point.y)
+  tab.press("[")
+  expect readout(tab) == "About 16.5 mm here" and has_bead_at(tab, point)
+}
+
+test "a spot that a finger has tapped stays chosen as the tarp turns" {
+  tab = open_pocket()
+  point = on_slope(tab, 54)
+  tab.finger_down(canvas, point.x, point.y)
+  tab.finger_up()
+  tab.tap("Look from above")
+  expect readout(tab) == "About 16.5 mm here"
+}
