@@ -3,6 +3,7 @@ import ./marker
 import ./motion
 import ./picture/camera { Camera, Point, Pose }
 import ./rules/spot { Spot }
+import ./stage
 import ./viewing
 
 // A press becomes a drag once it has moved this many pixels.
@@ -12,8 +13,18 @@ const radians_per_pixel = 0.004
 
 type Press { at: Point, pose: Pose, is_drag: Bool = false }
 
+// The tarp may turn or change shape under a pointer that rests on it. A finger has gone by then, so
+// the spot that it tapped is kept.
+type Aim = resting(Point) | tapped(Spot)
+
 var press: Press? = none
-var pointed_at: Spot? = none
+var aim: Aim? = none
+
+live pointed_at: Spot? = match @aim {
+  some(:resting(point)) => spot_at(point, stage.eye)
+  some(:tapped(spot)) => spot
+  none => none
+}
 
 // The spot that's pointed at, and the tarp's sag there.
 pub live probe: (Spot, Int)? = sag_over(if marker.spot is none { @pointed_at } else { marker.spot })
@@ -37,8 +48,12 @@ pub fn garden_at(point: Point, eye: Camera) -> Int? {
 
 pub fn begin(point: Point) { @press = Press { at: point, pose: viewing.side_pose } }
 
-pub fn move_to(point: Point, eye: Camera) {
-  held = @press else return hover(point, eye)
+pub fn move_to(point: Point) {
+  held = @press else {
+    @aim = :resting(point)
+    return
+  }
+
   if not held.is_drag and point.distance(held.at) < drag_threshold { return }
   viewing.turn_to(
     held.pose.dragged(
@@ -47,20 +62,20 @@ pub fn move_to(point: Point, eye: Camera) {
     )
   )
   @press = Press { ..held, is_drag: true }
-  @pointed_at = none
+  @aim = none
 }
 
-pub fn finish(point: Point, eye: Camera) {
+pub fn finish(point: Point, eye: Camera, is_finger: Bool) {
   held = @press.take() else return
   if held.is_drag { return }
   viewing.select(garden_at(point, eye))
-  hover(point, eye)
+  @aim = if is_finger { spot_at(point, eye).map(spot => Aim.tapped(spot)) } else { :resting(point) }
 }
 
-pub fn cancel() { (@press, @pointed_at) = (none, none) }
+pub fn cancel() { (@press, @aim) = (none, none) }
 
-fn hover(point: Point, eye: Camera) {
-  @pointed_at = if garden_at(point, eye) is not none {
+fn spot_at(point: Point, eye: Camera) -> Spot? {
+  if garden_at(point, eye) is not none {
     none
   } else if motion.shown.spot_at(point, eye) is some(spot) {
     spot

@@ -161,10 +161,10 @@ fn has_bead_at(tab: BrowserTab, point: Point) -> Bool {
 test "when the tarp turns under a resting pointer, the amount and the plumb line follow" {
   tab = open_pocket()
   turned = camera.from_the_side.dragged(-0.3, 0.0)
-  point = on_slope(tab, 54, pose: turned)
-  expect readout_at(tab, point) != "About 16.5 mm here"
+  point = on_slope(tab, 53, pose: turned)
+  expect readout_at(tab, point) != "About 9.8 mm here"
   for _ in 0..3 { tab.press(",") }
-  expect readout(tab) == "About 16.5 mm here" and has_bead_at(tab, point)
+  expect readout(tab) == "About 9.8 mm here" and has_bead_at(tab, point)
 }
 
 test "so they do when the cloth changes its shape" {

@@ -17,7 +17,7 @@ var canvas: HTMLCanvasElement? = none
 var held_pointer: Int? = none
 var extent = Extent { width: 800.0, height: 560.0, density: 1.0 }
 
-live eye = Camera(motion.pose, @extent.width, @extent.height)
+pub live eye = Camera(motion.pose, @extent.width, @extent.height)
 
 live frame = Frame {
   extent: @extent,
@@ -67,7 +67,7 @@ fn press(event: PointerEvent) {
 fn move_pointer(event: PointerEvent) {
   if not viewing.is_sketching {
     marker.hide()
-    pointing.move_to(point_of(event), @eye)
+    pointing.move_to(point_of(event))
   } else if @held_pointer is not none {
     sketching.move_to(point_of(event), @eye)
   }
@@ -75,7 +75,7 @@ fn move_pointer(event: PointerEvent) {
 
 fn release(event: PointerEvent) {
   @held_pointer = none
-  pointing.finish(point_of(event), @eye)
+  pointing.finish(point_of(event), @eye, event.touch)
 
   // On a phone, moving the focus would scroll the map away and bring up the keyboard.
   if sketching.finish() is some(id) and not event.touch { garden_list.ask_for_name(id) }

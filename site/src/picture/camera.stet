@@ -16,6 +16,28 @@ pub data Point { x: F64, y: F64 }
 
 pub fn Point.distance(self, other: Point) -> F64 { (@x - other.x).hypot(@y - other.y) }
 
+pub fn Point.distance_to_line(self, from: Point, to: Point) -> F64 {
+  (right, down) = (to.x - from.x, to.y - from.y)
+  along = (@x - from.x) * right + (@y - from.y) * down
+  if along <= 0.0 { return @distance(from) }
+  share = min(along / (right * right + down * down), 1.0)
+  @distance(Point { x: from.x + right * share, y: from.y + down * share })
+}
+
+// A point on the edge between two triangles mustn't be missed by both.
+const overlap = 1e-9
+
+// How far this is from a toward b and toward c, as shares. It's none if it's outside their
+// triangle.
+pub fn Point.shares_in(self, a: Point, b: Point, c: Point) -> (F64, F64)? {
+  area = (b.x - a.x) * (c.y - a.y) - (c.x - a.x) * (b.y - a.y)
+  if area == 0.0 { return none }
+  of_b = ((@x - a.x) * (c.y - a.y) - (c.x - a.x) * (@y - a.y)) / area
+  of_c = ((b.x - a.x) * (@y - a.y) - (@x - a.x) * (b.y - a.y)) / area
+  if of_b < -overlap or of_c < -overlap or of_b + of_c > 1.0 + overlap { return none }
+  (of_b, of_c)
+}
+
 // `turn` swings the scene about its middle, and `tilt` is how steeply we look down. Both are
 // radians.
 pub data Pose { turn: F64, tilt: F64 }
@@ -27,7 +49,7 @@ pub fn Pose.toward(self, goal: Pose, share: F64) -> Pose {
   Pose { turn: @turn + (goal.turn - @turn) * share, tilt: @tilt + (goal.tilt - @tilt) * share }
 }
 
-// The limits keep the camera in front of the map, which the order of drawing relies on.
+// The limits keep the camera in front of the map, which drawing and pointing rely on.
 pub fn Pose.dragged(self, right: F64, down: F64) -> Pose {
   Pose { turn: (@turn - right).clamp(-0.7, 0.7), tilt: (@tilt + down).clamp(0.15, 0.85) }
 }

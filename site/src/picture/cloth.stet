@@ -1,5 +1,5 @@
 // The tarp as it's seen: a lit sheet of cloth, which may be on its way from one shape to another.
-import ../rules/spot { Spot }
+import ../rules/spot { Spot, map_height, map_width }
 import ../rules/tarp { Tarp, columns, rows }
 import ./camera { Camera, Point, pole_height }
 import ./raster { Bitmap, Corner, Lines }
@@ -51,16 +51,59 @@ pub fn Cloth.point_over(self, spot: Spot, eye: Camera) -> Point {
   eye.over(spot, height_of(@level_at(spot)))
 }
 
-// The spot whose cloth is seen at a point. The search starts at the front, which hides the back.
+// The spot whose cloth is seen at a point, to the nearest pace. This tries the triangles that
+// `render` draws, from the front, which hides the back. The line of sight crosses at most two
+// squares of a row, at its front edge and at its back.
 pub fn Cloth.spot_at(self, point: Point, eye: Camera) -> Spot? {
-  if @presence == 0.0 or eye.pose.relief() < 0.1 { return none }
-  for y in reverse 0..rows {
-    for x in 0..columns {
-      if @point_over(Spot { x, y }, eye).distance(point) < eye.scale * 0.8 { return Spot { x, y } }
+  if @presence == 0.0 { return none }
+  for y in reverse 0..rows - 1 {
+    for edge in [y + 1, y] {
+      across = (point.x - eye.project(0.0, F64(edge), 0.0).x) / eye.east.x
+      x = across.floor().to_int_clamped(0, columns - 2)
+      (east, south) = (Spot { x: x + 1, y }, Spot { x, y: y + 1 })
+      for corner in [Spot { x: x + 1, y: y + 1 }, Spot { x, y }] {
+        if @spot_in_triangle(corner, east, south, point, eye) is some(spot) { return spot }
+      }
     }
   }
 
-  none
+  @spot_on_hem(point, eye)
+}
+
+fn Cloth.spot_in_triangle(self, a: Spot, b: Spot, c: Spot, point: Point, eye: Camera) -> Spot? {
+  (of_b, of_c) = try point.shares_in(@point_over(a, eye), @point_over(b, eye), @point_over(c, eye))
+  Spot.nearest(
+    F64(a.x) + F64(b.x - a.x) * of_b + F64(c.x - a.x) * of_c,
+    F64(a.y) + F64(b.y - a.y) * of_b + F64(c.y - a.y) * of_c,
+  )
+}
+
+// The hem is drawn this many pixels past the cloth's edge.
+const hem_reach = 1.25
+
+const hem = spots_round_the_edge()
+
+fn spots_round_the_edge() -> List<Spot> {
+  var spots: List<Spot> = [Spot { x: 0, y: 0 }]
+  for (x, y) in [(map_width, 0), (map_width, map_height), (0, map_height), (0, 0)] {
+    spots.append(spots[spots.size - 1].path_to(Spot { x, y }))
+  }
+
+  spots
+}
+
+fn Cloth.spot_on_hem(self, point: Point, eye: Camera) -> Spot? {
+  var found: Spot? = none, least = hem_reach
+  for i in 1..hem.size {
+    (a, b) = (hem[i - 1], hem[i])
+    (from, to) = (@point_over(a, eye), @point_over(b, eye))
+    distance = point.distance_to_line(from, to)
+    if distance < least {
+      (found, least) = (if point.distance(from) < point.distance(to) { a } else { b }, distance)
+    }
+  }
+
+  found
 }
 
 // The top left corner, the width and the height of a box of whole pixels that holds the cloth.
