@@ -1,4 +1,5 @@
-import test_tabs { css, open_tab }
+import test_tabs { BrowserTab, css, open_tab }
+import time { Date }
 import ./helpers {
   choose, drop, enter, open_on, open_still_sample, open_street, pace_to_and_fro, running_tags,
   saved, summary, tags, undoes_to, write_down,
@@ -175,4 +176,43 @@ test "a long reading lasts through a CSV, a saved copy and a reload" {
     unread.reload()
     expect running_tags(unread) == "2.0 ≈6.0 ≈12.0 20.0"
   }
+}
+
+// Ann has 5, 0 and 0 on January 1 to 3, Bo has nothing, and Cy has 0 for the 2nd to the 4th.
+fn open_january() -> BrowserTab {
+  place = rules.street([(20, 30, ""), (40, 30, ""), (60, 30, "")])
+  tab = open_on(rules.named(place, ["Ann", "Bo", "Cy"]))
+  choose(tab, "Share and back up")
+  drop(tab, "Date (mm),Ann,Cy\n2027-01-01,5\n2027-01-02,0\n2027-01-03,0\n2027-01-04,,0 (3 days)\n")
+  choose(tab, "Share and back up")
+  tab
+}
+
+fn add_sheet(tab: BrowserTab, name: Str, garden: Str, rows: Str) {
+  tab.add_file(name, "text/csv", "Date (mm),{garden}\n{rows}\n".bytes)
+}
+
+fn reported(tab: BrowserTab) -> List<Text> { tab.texts(css("[role=alert]")) }
+
+const cancelled = "Cancelled, so nothing was taken from this file."
+
+test "Escape at each of three questions leaves every file and skipped cell named" {
+  set_time_limit(3m)
+  tab = open_january()
+  var wanted = saved(tab)
+  for i, name in ["a.csv", "b.csv", "c.csv"] { add_sheet(tab, name, "Ann", "2027-01-0{i + 1},9") }
+  add_sheet(tab, "d.csv", "Bo", "2027-01-08,6\n2027-01-09,lots")
+  add_sheet(tab, "e.csv", "Cy", "2027-01-03,5\n2027-01-09,6")
+  tab.drop_files(css(".drop-zone"), ["a.csv", "b.csv", "c.csv", "d.csv", "e.csv"])
+  for _ in 0..3 { tab.press("escape") }
+  expect reported(tab) == [
+    "a.csv: {cancelled}",
+    "b.csv: {cancelled}",
+    "c.csv: {cancelled}",
+    "d.csv: Nothing was added. Row 3: “lots”. Write a number such as 4.5, with up to three decimals, or leave it blank.",
+    "e.csv: Skipped 1 cell for overlapping a reading that was already here: Cy, Jan 3, 2027.",
+  ]
+
+  wanted.neighborhood.record(3, Date.of(2027, 1, 9) else panic("that's a date"), 6000)
+  expect saved(tab) == wanted
 }
