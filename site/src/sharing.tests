@@ -1,8 +1,9 @@
-import test_tabs { BrowserTab, css, open_tab }
+import random
+import test_tabs { BrowserTab, css, open_tab, wait }
 import time { Date }
 import ./helpers {
-  choose, drop, enter, open_on, open_still_sample, open_street, pace_to_and_fro, running_tags,
-  saved, summary, tags, undoes_to, write_down,
+  choose, drop, enter, is_in_sight, open_on, open_still_sample, open_street, pace_to_and_fro,
+  running_tags, saved, summary, tags, undoes_to, write_down,
 }
 import ./rules/helpers as rules
 
@@ -215,4 +216,89 @@ test "Escape at each of three questions leaves every file and skipped cell named
 
   wanted.neighborhood.record(3, Date.of(2027, 1, 9) else panic("that's a date"), 6000)
   expect saved(tab) == wanted
+}
+
+table Fate        | is_asked_about: Bool | report: Str? {
+  taken           | false                | none
+  accepted        | true                 | none
+  sheet_cancelled | true                 | "Cancelled"
+  copy_cancelled  | true                 | "Cancelled"
+  refused         | false                | "Nothing was added"
+  partly_skipped  | false                | "Skipped 1 cell"
+}
+
+// A file that will meet this fate in `open_january`, whatever the other files do.
+fn add_file_for(tab: BrowserTab, name: Str, fate: Fate, day: Int) {
+  match fate {
+    :taken => add_sheet(tab, name, "Bo", "{rules.march(day)},1")
+    :accepted | :sheet_cancelled => add_sheet(tab, name, "Ann", "2027-01-01,9")
+    :copy_cancelled => tab.add_file(name, "application/json", json.encode(Notebook()).bytes)
+    :refused => add_sheet(tab, name, "Bo", "2027-01-09,lots")
+    :partly_skipped => add_sheet(tab, name, "Cy", "2027-01-03,5")
+  }
+}
+
+type Exit = button | escape | click_outside
+
+test "however the dialogs are answered or closed, what wasn't taken in is named until dismissed" {
+  set_time_limit(3m)
+  (exit, cancels_by_key) = (each(Exit.all), each(false, true))
+  tab = open_january()
+  var fates = Fate.all.map(it => it) + [Fate.sheet_cancelled, :copy_cancelled]
+  var chance = random.new(2 * Int(exit) + if cancels_by_key { 1 } else { 0 })
+  chance.shuffle(edit fates)
+
+  names = List.filled_by(fates.size, i => "file {i}")
+  for i, fate in fates { add_file_for(tab, names[i], fate, i + 1) }
+  tab.drop_files(css(".drop-zone"), names.map(name => name[..]))
+  for fate in fates.filter(it => it.is_asked_about) {
+    if fate == :accepted {
+      tab.click("Accept")
+    } else if cancels_by_key {
+      tab.press("escape")
+    } else {
+      tab.click("Cancel")
+    }
+  }
+
+  if tab.count(css("dialog")) == 0 { choose(tab, "Share and back up") }
+  match exit {
+    :button => tab.click("Close")
+    :escape => tab.press("escape")
+    :click_outside => {
+      tab.point_at(css("dialog"), -20.0, 20.0)
+      tab.pointer_down()
+      tab.pointer_up()
+    }
+  }
+
+  wanted = List
+    .filled_by(fates.size, i => fates[i].report.map(it => "{names[i]}: {it}"))
+    .filter_map(it => it)
+  shown = reported(tab)
+  expect tab.count(css("dialog")) == 0 and shown.size == wanted.size
+  for i, start in wanted { expect shown[i].starts_with(start) }
+
+  // Neither time nor a later file takes it away.
+  wait(1m)
+  choose(tab, "Share and back up")
+  drop(tab, "Date (mm),Bo\n2027-03-20,1\n")
+  expect reported(tab) == shown
+  tab.click("Dismiss this list")
+  expect reported(tab).is_empty()
+}
+
+test "on a phone, the list is in sight, in the dialog and then on the page, however long it is" {
+  set_time_limit(3m)
+  tab = open_january()
+  tab.resize(320, 568)
+  names = List.filled_by(each(1, 20), i => "a_rather_long_name_for_a_file_of_readings_{i}.csv")
+  for name in names { add_file_for(tab, name, :partly_skipped, 1) }
+  tab.drop_files(css(".drop-zone"), names.map(name => name[..]))
+  first = css("[role=alert]", showing: names[0])
+  expect is_in_sight(tab, first, 320, 568)
+  tab.click("Close")
+  tab.focus("Cy")
+  expect is_in_sight(tab, first, 320, 568) and is_in_sight(tab, "Dismiss this list", 320, 568)
+  expect is_in_sight(tab, "Cy", 320, 568) and not tab.overflows_horizontally(css("html"))
 }
