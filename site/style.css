@@ -48,6 +48,29 @@ html, body { background: light-dark(#f6f3ea, #0f0d0b) }
   button { flex: none }
 }
 
+.file-problems {
+  position: sticky;
+  z-index: 5;
+  top: 0;
+  display: flex;
+  flex: none;
+  flex-direction: column;
+  gap: 0.3rem;
+  max-height: 35dvh;
+  padding: 0.5rem 0.75rem;
+  border: 1px solid var(--flag);
+  border-radius: var(--radius);
+  background: var(--flag-wash);
+  font-size: 0.875rem;
+
+  header { display: flex; align-items: center; justify-content: space-between; gap: 0.5rem }
+  div { overflow-y: auto }
+  p { margin: 0.2rem 0; overflow-wrap: anywhere }
+}
+
+.page > .file-problems { top: var(--warning-height); margin-bottom: 0.75rem }
+:root:has(.page > .file-problems) { scroll-padding-top: calc(var(--warning-height) + 35dvh) }
+
 .masthead {
   display: flex;
   align-items: center;

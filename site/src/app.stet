@@ -6,6 +6,7 @@ import ./changes { ChangesDialog }
 import ./commands
 import ./masthead { Masthead }
 import ./month_table { MonthTable }
+import ./sharing { FileProblems }
 import ./side_panel { SidePanel }
 import ./sketching { Tools }
 import ./stage { Stage }
@@ -18,6 +19,7 @@ view Page() {
   <div class="page" on.keydown={commands.press(event)}>
     if store.has_unsaved_changes { <UnsavedWarning/> }
     <Masthead/>
+    if not sharing.is_open { <FileProblems/> }
     if store.is_damaged {
       <p class="alert warning" role="alert">
         "What this browser had saved couldn't be read, so this is the sample. If you have a copy, open it from the menu."

@@ -60,15 +60,13 @@ view HelpButton() {
 }
 
 view MainMenu() {
-  var is_sharing = false
-
   <menus.Menu class="ghost icon" aria-label="Menu">
     view label() { <Icon name={icons.menu}/> }
-    <menus.MenuItem on.click={@is_sharing = true}>"Share and back up"</menus.MenuItem>
+    <menus.MenuItem on.click={sharing.open()}>"Share and back up"</menus.MenuItem>
     <menus.MenuItem on.click={sharing.start_afresh()}>"Start a new neighborhood"</menus.MenuItem>
     <menus.MenuItem on.click={sharing.show_sample()}>"Show the sample"</menus.MenuItem>
   </menus.Menu>
-  if @is_sharing { <SharingDialog on.close={@is_sharing = false}/> }
+  if sharing.is_open { <SharingDialog/> }
 }
 
 view UnitChoice() {

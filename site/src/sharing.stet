@@ -14,6 +14,14 @@ import ./rules/spreadsheet { Change }
 import ./store
 import ./viewing
 
+pub var is_open = false
+
+// Each file that wasn't wholly taken in, and why, with the latest lot first. It's kept outside the
+// dialog, since a browser may close that along with a question.
+var file_problems = List<Text>()
+
+pub fn open() { @is_open = true }
+
 pub action start_afresh() {
   skip if running
 
@@ -55,20 +63,36 @@ pub fn download_notebook() {
   Files.download(File([json.encode(store.book)], "rain-tarp.json"))
 }
 
+action open_files(chosen: List<File>) {
+  queue if running
+
+  var count = 0
+  for file in chosen {
+    problem = await open_file(file) else continue
+
+    // The list may have been dismissed meanwhile.
+    @file_problems.insert(min(count, @file_problems.size), "{Files.name(file)}: {problem}")
+    count += 1
+  }
+
+  if count == 0 { @is_open = false }
+}
+
+const cancellation = "Cancelled, so nothing was taken from this file."
+
 // Returns why the file, or some of it, wasn't taken in, or none if it has been dealt with.
 fn open_file(file: File) -> Text? {
   text = await Files.read_text(file) else return "That file isn't UTF-8 text."
   if text.trim().starts_with("\{") {
     opened = json.try_decode<Notebook>(text) else return "That isn't a copy saved by this page."
-    _ = await replace_notebook(opened)
-    return none
+    return if await replace_notebook(opened) { none } else { cancellation }
   }
 
   outcome = await take_in_sheet(Files.name(file), text) catch problem {
     return "Nothing was added. {problem.message}"
   }
 
-  skipped = outcome else return "Cancelled, so nothing was taken from this file."
+  skipped = outcome else return cancellation
   if skipped.is_empty() { none } else { describe_skipped(skipped) }
 }
 
@@ -103,23 +127,10 @@ fn take_in_sheet(file_name: Str, text: Str) -> List<(Int, Date)>? {
   skipped
 }
 
-pub view SharingDialog(on.close) {
-  var problems = List<Text>()
-
-  action open_files(chosen: List<File>) {
-    queue if running
-
-    @problems.clear()
-    for file in chosen {
-      problem = await open_file(file) else continue
-      @problems.push("{Files.name(file)}: {problem}")
-    }
-
-    if @problems.is_empty() { await on.close() }
-  }
-
-  <dialog.Dialog aria-labelledby="sharing-title" on.close={on.close()}>
+pub view SharingDialog() {
+  <dialog.Dialog aria-labelledby="sharing-title" on.close={@is_open = false}>
     <h2 id="sharing-title">"Share and back up"</h2>
+    <FileProblems/>
     <p>"Everything stays in this browser, so neighbors swap files."</p>
     <ul class="list">
       <li>
@@ -127,7 +138,9 @@ pub view SharingDialog(on.close) {
           "The whole neighborhood"
           <small>"The map and every reading"</small>
         </div>
-        <button on.click={download_notebook()}><Icon name={icons.download}/>"Save a copy"</button>
+        <button autofocus on.click={download_notebook()}>
+          <Icon name={icons.download}/>"Save a copy"
+        </button>
       </li>
       <li>
         <div>"Just the readings" <small>"For a spreadsheet"</small></div>
@@ -142,7 +155,23 @@ pub view SharingDialog(on.close) {
         "A copy replaces this neighborhood. A CSV's readings are added to it. You're asked before it changes any, and its empty cells erase nothing."
       </p>
     </uploads.DropZone>
-    for i, problem in @problems key i { <p class="alert danger" role="alert">{problem}</p> }
-    <footer><button on.click={on.close()}>"Close"</button></footer>
+    <footer><button on.click={@is_open = false}>"Close"</button></footer>
   </dialog.Dialog>
+}
+
+// This is in the dialog while that's open, and otherwise at the top of the page.
+pub view FileProblems() {
+  if @file_problems.is_empty() { return }
+
+  <section class="file-problems" aria-label="Files that weren't wholly taken in">
+    <header>
+      <strong>"{@file_problems.size.with_noun("file", "files")} not wholly taken in"</strong>
+      <button class="small" aria-label="Dismiss this list" on.click={@file_problems.clear()}>
+        "Dismiss"
+      </button>
+    </header>
+    <div>
+      for i, problem in @file_problems key i { <p role="alert">{problem}</p> }
+    </div>
+  </section>
 }

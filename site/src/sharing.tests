@@ -282,6 +282,7 @@ test "however the dialogs are answered or closed, what wasn't taken in is named 
   // Neither time nor a later file takes it away.
   wait(1m)
   choose(tab, "Share and back up")
+  expect tab.is_focused("Save a copy")
   drop(tab, "Date (mm),Bo\n2027-03-20,1\n")
   expect reported(tab) == shown
   tab.click("Dismiss this list")
@@ -297,8 +298,9 @@ test "on a phone, the list is in sight, in the dialog and then on the page, howe
   tab.drop_files(css(".drop-zone"), names.map(name => name[..]))
   first = css("[role=alert]", showing: names[0])
   expect is_in_sight(tab, first, 320, 568)
+  wait(10s)  // Toasts cover the button for a moment.
   tab.click("Close")
   tab.focus("Cy")
-  expect is_in_sight(tab, first, 320, 568) and is_in_sight(tab, "Dismiss this list", 320, 568)
   expect is_in_sight(tab, "Cy", 320, 568) and not tab.overflows_horizontally(css("html"))
+  expect is_in_sight(tab, first, 320, 568) and is_in_sight(tab, "Dismiss this list", 320, 568)
 }
