@@ -1,5 +1,5 @@
 import ./amount { Amount }
-import ./helpers { away, march, street }
+import ./helpers { away, march, named, street }
 
 const pair = street([(10, 10, "5 - 0"), (20, 20, "- - 127")])
 const unread = street([(10, 10, ""), (20, 20, "")])
@@ -295,4 +295,22 @@ test "a sheet of long readings is merged as a plain model says" (
   merged = if ticks_all { merge_all(place, text) } else { merge(place, text, Set()) }
   expect changes_in(place, text).map(change => change.date) == listed
   expect merged.neighborhood == place_with(kept) and merged.skipped == skipped
+}
+
+fn ann_and_bo(ann: Str, bo: Str) -> Neighborhood {
+  named(street([(10, 10, ann), (20, 20, bo)]), ["Ann", "Bo"])
+}
+
+test "an empty column is ignored, and one with a reading but no heading is refused" {
+  place = ann_and_bo("", "")
+  expect merge_all(place, "Date (mm),Ann,\n2027-03-02,5,\n").neighborhood == ann_and_bo("- 5", "")
+  expect merge_all(place, "Date (mm),Ann,,Bo,,\n2027-03-03,1,,2,,\n").neighborhood
+    == ann_and_bo("- - 1", "- - 2")
+  expect merge_all(place, "Date (mm),Ann,\n2027-03-04,4,5\n") fails SheetProblem {
+    message: "Row 2: “5” is in a column with no heading.",
+  }
+
+  expect merge_all(place, "Date (mm),Ann,\n2027-03-04,4,,\n") fails SheetProblem {
+    message: "Row 2: there are more cells than columns.",
+  }
 }
