@@ -1,3 +1,4 @@
+import json
 import ./amount { Amount }
 import ./helpers { away, march, named, street }
 
@@ -313,4 +314,42 @@ test "an empty column is ignored, and one with a reading but no heading is refus
   expect merge_all(place, "Date (mm),Ann,\n2027-03-04,4,,\n") fails SheetProblem {
     message: "Row 2: there are more cells than columns.",
   }
+}
+
+type Position = Int where 1 <= it <= 3
+type Blank = Cell where it.amount is none
+
+fn sheet_from(rows: [List<Text>]) -> Text { rows.map(row => row.join(",") + "\n").join("") }
+
+test "blank columns anywhere after the dates change nothing, until a cell of one is filled" (
+  lines: List<Line>,
+  blanks: List<(Position, Blank, Blank)>,
+  filled_line: u8,
+  stray: Cell,
+) {
+  var rows: List<List<Text>> = [["Date (mm)", "Garden 1", "Garden 2"]]
+  for line in lines {
+    rows.push(["{march(line.day)}", line.first.written, line.second.written])
+  }
+
+  plain = sheet_from(rows)
+  for (position, heading, cell) in blanks {
+    for i, edit row in rows {
+      row.insert(position, if i == 0 { heading.written } else { cell.written })
+    }
+  }
+
+  expect changes_in(pair, sheet_from(rows)) == changes_in(pair, plain)
+  expect merge_all(pair, sheet_from(rows)) == merge_all(pair, plain)
+
+  if blanks.last() is some((position, _, _)) and not lines.is_empty() and stray.amount is not none {
+    row = 1 + Int(filled_line) % lines.size
+    rows[row][position] = stray.written
+    expect problem_with(sheet_from(rows)).starts_with("Row {row + 1}: ")
+  }
+}
+
+test "a column with no heading never goes to a garden, even one that an old save left nameless" {
+  nameless = json.decode<Neighborhood>(json.encode(pair).replace("Garden 2", ""))
+  expect merge_all(nameless, "Date (mm),Garden 1,\n2027-03-04,4,5\n") fails SheetProblem { .. }
 }
