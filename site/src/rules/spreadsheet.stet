@@ -1,6 +1,7 @@
 // Readings as a CSV file, with a row for each day and a column for each garden.
 import csv
 import time { Date }
+import unicode
 import ./amount { Unit }
 import ./garden { Catch, Garden }
 import ./neighborhood { Neighborhood, have_same_map }
@@ -295,7 +296,7 @@ fn row_numbers(text: Str) -> List<Size> {
 }
 
 // The row is for this date, and has this written in the column of the garden with this id.
-spec fn gives(row: [Text], ids: [Int], unit: Unit, id: Int, date: Date, caught: Catch) -> Bool {
+spec fn gives(row: [Text], ids: [Int?], unit: Unit, id: Int, date: Date, caught: Catch) -> Bool {
   any column in 1..min(row.size, ids.size + 1) {
     Date.parse(row[0].trim()) == date
       and ids[column - 1] == id
@@ -307,16 +308,23 @@ spec fn gives(row: [Text], ids: [Int], unit: Unit, id: Int, date: Date, caught: 
 
 // Each catch was written in a filled cell, for that garden and day. So an empty cell gives
 // nothing.
-spec fn Sheet.comes_from(self, rows: [List<Text>], ids: [Int]) -> Bool {
+spec fn Sheet.comes_from(self, rows: [List<Text>], ids: [Int?]) -> Bool {
   every (id, date), caught in @cells {
     any row in rows { gives(row, ids, @unit, id, date, caught) }
   }
 }
 
+// Each filled cell after the date is in a garden's column.
+spec fn has_headings(row: [Text], ids: [Int?]) -> Bool {
+  every column in 1..row.size {
+    row[column].is_blank() or (column <= ids.size and ids[column - 1] is not none)
+  }
+}
+
 // No filled cell is passed over. Where several rows fill the same one, one of them counts.
-spec fn Sheet.covers(self, rows: [List<Text>], ids: [Int]) -> Bool {
+spec fn Sheet.covers(self, rows: [List<Text>], ids: [Int?]) -> Bool {
   every row in rows {
-    every id: Int {
+    has_headings(row, ids) and every id: Int {
       every date: Date {
         every caught: Catch {
           if gives(row, ids, @unit, id, date, caught) { @cells.has((id, date)) }
@@ -326,7 +334,7 @@ spec fn Sheet.covers(self, rows: [List<Text>], ids: [Int]) -> Bool {
   }
 }
 
-fn read_rows(rows: [List<Text>], numbers: [Size], ids: [Int], unit: Unit) -> Sheet
+fn read_rows(rows: [List<Text>], numbers: [Size], ids: [Int?], unit: Unit) -> Sheet
     fails SheetProblem {
   claim if succeeds {
     result.unit == unit and result.comes_from(rows, ids) and result.covers(rows, ids)
@@ -361,7 +369,7 @@ fn Sheet.find_overlap(self, id: Int, last: Date, days: DayCount) -> Text? {
 }
 
 // The last row that fills the cell for this garden and day.
-fn row_of(rows: [List<Text>], ids: [Int], id: Int, date: Date) -> Size {
+fn row_of(rows: [List<Text>], ids: [Int?], id: Int, date: Date) -> Size {
   column = 1 + (ids.find(id) else panic("the garden has a column"))
   rows.find_last_where(
     row => column < row.size and not row[column].is_blank() and Date.parse(row[0].trim()) == date
@@ -376,15 +384,25 @@ fn unit_of(headings: [Text]) -> Unit fails SheetProblem {
     }
 }
 
-fn garden_ids(place: Neighborhood, names: [Text]) -> List<Int> fails SheetProblem {
+// Each column's garden, or none if it has no heading.
+fn garden_ids(place: Neighborhood, names: [Text]) -> List<Int?> fails SheetProblem {
   claim if succeeds {
     result.size == names.size and every column, id in result {
-      place.garden_named(csv.unescape_formula(names[column].trim()))?.id == id
+      if unicode.trim(names[column]).is_empty() {
+        id is none
+      } else {
+        id is not none and place.garden_named(csv.unescape_formula(names[column].trim()))?.id == id
+      }
     }
   }
 
-  var ids = List<Int>()
+  var ids = List<Int?>()
   for heading in names {
+    if unicode.trim(heading).is_empty() {
+      ids.push(none)
+      continue
+    }
+
     name = csv.unescape_formula(heading.trim())
     id = place.garden_named(name)?.id else fail SheetProblem {
       message: "There's no garden named “{name}”. Add it to the map first.",
@@ -398,7 +416,7 @@ fn garden_ids(place: Neighborhood, names: [Text]) -> List<Int> fails SheetProble
 }
 
 // A filled cell takes the place of an earlier row's.
-fn Sheet.add_row(edit self, row: [Text], ids: [Int]) fails SheetProblem {
+fn Sheet.add_row(edit self, row: [Text], ids: [Int?]) fails SheetProblem {
   claim @unit == old @unit and every key, _ in old @cells { @cells.has(key) }
   claim every (id, date), caught in @cells {
     (old @cells).get((id, date)) == caught or gives(row, ids, @unit, id, date, caught)
@@ -415,8 +433,12 @@ fn Sheet.add_row(edit self, row: [Text], ids: [Int]) fails SheetProblem {
     else fail SheetProblem { message: "write the date as 2027-03-01." }
 
   for column, cell in row[1..] {
-    invariant every done in 0..column { row[done + 1].is_blank() or @cells.has((ids[done], date)) }
+    invariant every done in 0..column {
+      row[done + 1].is_blank() or (ids[done] is some(id) and @cells.has((id, date)))
+    }
 
-    if parse_cell(cell, @unit) is some(caught) { @cells[(ids[column], date)] = caught }
+    if cell.is_blank() { continue }
+    id = ids[column] else fail SheetProblem { message: "“{cell}” is in a column with no heading." }
+    if parse_cell(cell, @unit) is some(caught) { @cells[(id, date)] = caught }
   }
 }
