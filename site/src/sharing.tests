@@ -304,3 +304,39 @@ test "on a phone, the list is in sight, in the dialog and then on the page, howe
   expect is_in_sight(tab, "Cy", 320, 568) and not tab.overflows_horizontally(css("html"))
   expect is_in_sight(tab, first, 320, 568) and is_in_sight(tab, "Dismiss this list", 320, 568)
 }
+
+fn open_ann_and_bo() -> BrowserTab {
+  open_on(rules.named(rules.street([(20, 30, "4"), (60, 30, "9")]), ["Ann", "Bo"]))
+}
+
+test "a copy with a name that the map would refuse is refused, with the reason, and asks nothing" {
+  set_time_limit(3m)
+  tab = open_ann_and_bo()
+  before = saved(tab)
+  choose(tab, "Share and back up")
+  tab.click("Save a copy")
+  for (name, reason) in [
+    ("Ann", "Another garden has that name."),
+    ("ann", "Another garden has that name."),
+    ("", "A garden needs a name."),
+    ("Bo and all the grandchildren", "That name is too long for the map."),
+  ] {
+    drop(tab, tab.downloads()[0].text().replace(`"Bo"`, "\"{name}\""))
+    expect tab.count(css("dialog.confirm")) == 0 and saved(tab) == before
+    expect reported(tab)
+      == ["dropped: Nothing was changed. The copy has a garden named “{name}”. {reason}"]
+    tab.click("Dismiss this list")
+  }
+}
+
+test "a browser that already keeps two gardens named Ann opens with both, and one can be renamed" {
+  tab = open_ann_and_bo()
+  mended = saved(tab)
+  tab.store(:local, "notebook", json.encode(mended).replace(`"Bo"`, `"Ann"`))
+  tab.reload()
+  expect tags(tab) == "Ann: 4.0, Ann: 9.0" and reported(tab).is_empty()
+  tab.click("Map")
+  tab.type(css("#name-2"), "Bo")
+  tab.press("enter")
+  expect saved(tab) == mended
+}
