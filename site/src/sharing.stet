@@ -84,7 +84,7 @@ const cancellation = "Cancelled, so nothing was taken from this file."
 fn open_file(file: File) -> Text? {
   text = await Files.read_text(file) else return "That file isn't UTF-8 text."
   if text.trim().starts_with("\{") {
-    opened = json.try_decode<Notebook>(text) else return "That isn't a copy saved by this page."
+    opened = notebook.read_copy(text) catch problem { return problem.message }
     return if await replace_notebook(opened) { none } else { cancellation }
   }
 

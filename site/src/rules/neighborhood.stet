@@ -26,6 +26,17 @@ pub spec fn stand_apart(gardens: [Garden]) -> Bool {
   }
 }
 
+// Each garden has a name that fits the map, and that tells it from the others in a CSV. This isn't a
+// claim of Neighborhood's, since a browser may keep one from before that was checked.
+pub spec fn are_well_named(gardens: [Garden]) -> Bool {
+  every garden in gardens {
+    name = unicode.trim(garden.name)
+    not name.is_empty() and name.char_count() <= longest_name and every other in gardens {
+      other.id == garden.id or unicode.name_key(other.name) != unicode.name_key(garden.name)
+    }
+  }
+}
+
 // The lists have the same gardens in the same order, and each garden has the same readings.
 pub spec fn have_same_readings(now: [Garden], before: [Garden]) -> Bool {
   now.size == before.size and every position, garden in now {

@@ -1,12 +1,24 @@
 // All that the page saves about a neighborhood.
 import json { Json }
-import ./neighborhood { Neighborhood, have_same_readings }
+import ./neighborhood { Neighborhood, are_well_named, have_same_readings }
 import ./sketch { Mark, Sketch }
 import ./spot { Spot }
 
 pub data Notebook is Json { neighborhood: Neighborhood, sketch: Sketch, is_sample: Bool = false }
 
 pub fn Notebook.new() -> Notebook { Notebook { neighborhood: Neighborhood(), sketch: Sketch {} } }
+
+pub data CopyProblem { message: Text }
+
+// Reads a copy that was saved as a file, and may have been edited since.
+pub fn read_copy(text: Str) -> Notebook fails CopyProblem {
+  claim succeeds
+    == (json.try_decode<Notebook>(text) is some(book) and are_well_named(book.neighborhood.gardens))
+  claim if succeeds { json.try_decode<Notebook>(text) == result }
+
+  json.try_decode<Notebook>(text)
+    else fail CopyProblem { message: "That isn't a copy saved by this page." }
+}
 
 // What one drag over the map does. It's a value, so that it can be shown before it's saved.
 pub type Stroke = move_garden(id: Int, to: Spot) | draw(Mark) | erase(List<Spot>)
