@@ -26,8 +26,8 @@ pub spec fn stand_apart(gardens: [Garden]) -> Bool {
   }
 }
 
-// Each garden has a name that fits the map, and that tells it from the others in a CSV. This isn't a
-// claim of Neighborhood's, since a browser may keep one from before that was checked.
+// Each garden has a name that fits the map, and that tells it from the others in a CSV. This isn't
+// a claim of Neighborhood's, since a browser may keep one from before that was checked.
 pub spec fn are_well_named(gardens: [Garden]) -> Bool {
   every garden in gardens {
     name = unicode.trim(garden.name)
@@ -150,11 +150,20 @@ pub fn Neighborhood.rename_garden(edit self, id: Int, typed: Str) {
   }
 
   position = @position_of(id) else return
-  name = unicode.trim(typed)
-  if name.is_empty() { fail Refusal.name_blank }
-  if name.char_count() > longest_name { fail Refusal.name_too_long }
-  if (@garden_named(name)?.id else id) != id { fail Refusal.name_taken }
-  @gardens[position].name = name
+  if @refusal_of_name(id, typed) is some(refusal) { fail refusal }
+  @gardens[position].name = unicode.trim(typed)
+}
+
+// Why the garden with this id can't have this name, or none if it can.
+pub fn Neighborhood.refusal_of_name(self, id: Int, typed: Str) -> Refusal? {
+  (name, wanted) = (unicode.trim(typed), unicode.name_key(typed))
+  if name.is_empty() { return :name_blank }
+  if name.char_count() > longest_name { return :name_too_long }
+  if @gardens.any(other => other.id != id and unicode.name_key(other.name) == wanted) {
+    return :name_taken
+  }
+
+  none
 }
 
 pub fn Neighborhood.remove_garden(edit self, id: Int) {

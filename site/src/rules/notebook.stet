@@ -16,8 +16,18 @@ pub fn read_copy(text: Str) -> Notebook fails CopyProblem {
     == (json.try_decode<Notebook>(text) is some(book) and are_well_named(book.neighborhood.gardens))
   claim if succeeds { json.try_decode<Notebook>(text) == result }
 
-  json.try_decode<Notebook>(text)
+  opened = json.try_decode<Notebook>(text)
     else fail CopyProblem { message: "That isn't a copy saved by this page." }
+
+  // Of two gardens with one name, the later is the one to report.
+  for garden in reverse opened.neighborhood.gardens {
+    refusal = opened.neighborhood.refusal_of_name(garden.id, garden.name) else continue
+    fail CopyProblem {
+      message: "Nothing was changed. The copy has a garden named “{garden.name}”. {refusal.advice}",
+    }
+  }
+
+  opened
 }
 
 // What one drag over the map does. It's a value, so that it can be shown before it's saved.
