@@ -90,7 +90,7 @@ action remove(id: Int) {
       is_unchanged = it.neighborhood.garden(id)?.readings == garden.readings
       if is_unchanged { it.neighborhood.remove_garden(id) }
       is_unchanged
-    }, is_promised: true)
+    })
 
     if is_removed {
       return toasts.show("Removed {garden.name} and its {readings}. Undo brings it back.")

@@ -76,7 +76,6 @@ test "each question that promises Undo says what ends it" {
   }
 }
 
-// Makes more changes than Undo keeps of the ordinary kind.
 fn change_much(tab: BrowserTab) {
   tab.click("Map")
   tab.click("Add a garden")

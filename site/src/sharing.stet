@@ -48,7 +48,7 @@ fn replace_notebook(next: Notebook) -> Bool {
     if not is_wanted { return false }
   }
 
-  store.change(it => it = copy next, is_promised: true)
+  store.change(it => it = copy next)
   viewing.start_over()
   true
 }

@@ -1,8 +1,8 @@
 // The notebook and the unit as this browser keeps them, and every change to either.
 import storage
+import extra/undo
 import widgets/toasts
 import ./rules/amount { Unit }
-import ./rules/history { History }
 import ./rules/notebook { Notebook, Stroke }
 import ./rules/sample
 
@@ -11,11 +11,14 @@ live saved = storage.slot(
   "notebook",
   sample.alder_creek,
   shows_notice: false,
-  on.outside_change: @history = History.new(),
+  on.outside_change: @history.clear(),
 )
 
 live uses_inches = storage.slot("uses_inches", false, shows_notice: false)
-var history = History<Notebook>.new()
+
+// No step is forgotten, since Undo may have been promised for it. In a browser, the steps share
+// whatever didn't change between them.
+var history = undo.History<Notebook>.new(max_steps: Size.largest())
 
 pub var has_unsaved_changes = false
 
@@ -26,8 +29,8 @@ pub live book = with_stroke(@saved.value, @unfinished)
 pub live gardens = @book.neighborhood.gardens
 pub live unit = if @uses_inches.value { Unit.inches } else { Unit.millimeters }
 pub live is_damaged = @saved.is_unreadable
-pub live can_undo = not @history.past.is_empty()
-pub live can_redo = not @history.future.is_empty()
+pub live can_undo = @history.can_undo()
+pub live can_redo = @history.can_redo()
 
 fn with_stroke(take changed: Notebook, stroke: Stroke?) -> Notebook {
   if stroke is some(it) { changed.apply(it) }
@@ -38,16 +41,12 @@ pub fn preview(stroke: Stroke?) { @unfinished = stroke }
 
 pub fn name_of(id: Int) -> Text { @book.neighborhood.garden(id)?.name else "" }
 
-// What a question says before a change that `is_promised`.
+// What a question says before a change that takes readings away.
 pub const promise_of_undo =
   "Undo brings them back, but a reload, closing the page or a change in another tab ends Undo."
 
-// Saves a change, as one step to undo. If the person is told that Undo will reverse it, it
-// `is_promised`, and that step is kept however many follow.
-pub fn change<R: Owned, E>(
-  make_change: pure fn(edit Notebook) -> R fails E,
-  is_promised: Bool = false,
-) -> R fails E {
+// Saves a change, as one step to undo.
+pub fn change<R: Owned, E>(make_change: pure fn(edit Notebook) -> R fails E) -> R fails E {
   @saved.read_again()
   before = copy @saved.value
   (outcome, has_lost_made_up_readings) = @saved.change(it => {
@@ -56,10 +55,7 @@ pub fn change<R: Owned, E>(
   })
 
   save_what_is_waiting()
-  if @saved.value != before {
-    @history.record(before, is_promised or has_lost_made_up_readings)
-  }
-
+  if @saved.value != before { @history.record(before) }
   if has_lost_made_up_readings {
     toasts.show(
       "This neighborhood is now your own, so the sample's made-up readings were removed. Undo reverses this.",

@@ -1,7 +1,9 @@
 import json
 import random
 import test_tabs { BrowserTab, css }
-import ./helpers { choose, drop, is_in_sight, open_on, open_still_sample, saved, write_down }
+import ./helpers {
+  choose, drop, is_in_sight, open_on, open_still_sample, pace_to_and_fro, saved, write_down,
+}
 import ./rules/amount { Unit }
 import ./rules/helpers as rules
 import ./rules/neighborhood { Neighborhood }
@@ -88,6 +90,15 @@ test "a garden that takes the place of one of the sample's keeps its own dry day
   tab.click("Today")
   write_down(tab, "Garden 11", "9")
   expect saved_rows(tab) == ["2026-10-01,,,,,,,,,,,0", "2027-03-01,,,,,,,,,,,9"]
+}
+
+test "a step to undo holds far less memory than the notebook's text, so none need be forgotten" {
+  set_time_limit(3m)
+  tab = open_still_sample()
+  pace_to_and_fro(tab, "Okafors", 10)
+  before = tab.memory()
+  pace_to_and_fro(tab, "Okafors", 50)
+  expect (tab.memory() - before) / 100 < json.encode(alder_creek).size / 2
 }
 
 const warning = css("[role=alert]", showing: "Save a copy")
