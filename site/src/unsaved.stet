@@ -6,7 +6,7 @@ import ./sharing
 pub view UnsavedWarning() {
   <div>
     <div class="unsaved" popover="manual" role="alert" on.mount={Window.show_above_modals(element)}>
-      <p><strong>"Your changes aren't saved."</strong>" Save a copy before you reload or leave."</p>
+      <p><strong>"Your changes couldn't be saved."</strong>" Save a copy to keep them."</p>
       <button class="small" on.click={sharing.download_notebook()}>"Save a copy"</button>
     </div>
   </div>
