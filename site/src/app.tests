@@ -1,5 +1,6 @@
 import test_tabs { css, open_tab }
-import ./helpers { open_still_sample, open_street, summary, tags }
+import ./helpers { open_on, open_still_sample, open_street, summary, tags, write_down }
+import ./rules/helpers as rules
 
 with test_tabs
 
@@ -21,6 +22,13 @@ test "the caption and the legend follow the unit, which is remembered" {
   expect summary(tab) == "0.20 to 1.30 in, wettest at Garden 3. 2 of 3 gauges read."
   expect tags(tab) == "1: 0.20, 2: blank, 3: 1.30"
   expect tab.texts(css(".legend .step")).join(" ") == "0 0.2 0.4 0.6 0.8 1 1.2 1.4"
+}
+
+test "the caption names two gardens that tie for wettest, and counts three" {
+  tab = open_on(rules.neighbors(["8", "8", "5", "5"]))
+  expect summary(tab) == "5.0 to 8.0 mm, wettest at Ann and Bo. 4 of 4 gauges read."
+  write_down(tab, "Cy", "8")
+  expect summary(tab) == "5.0 to 8.0 mm, wettest at 3 gardens. 4 of 4 gauges read."
 }
 
 test "a day of blanks isn't called dry, and a day of zeros is" {

@@ -1,5 +1,6 @@
 import test_tabs { css }
-import ./helpers { enter, open_street, tags }
+import ./helpers { enter, open_on, open_street, tags, write_down }
+import ./rules/helpers as rules
 
 with test_tabs
 
@@ -28,4 +29,18 @@ test "a field keeps its letters, and the help lists the keys" {
   expect tab.is_visible("A dry spell is the days since the last rain")
   tab.press("escape")
   expect tab.count(css("dialog")) == 0
+}
+
+test "Ctrl+Shift+Z redoes a change, and a new change ends Redo" {
+  tab = open_on(rules.neighbors(["", "", "", ""]))
+  write_down(tab, "Ann", "5")
+  tab.click("Undo")
+  expect tab.value("Ann") == "" and tab.count(css("input:focus")) == 0
+  tab.press("ctrl+shift+z")
+  expect tab.value("Ann") == "5"
+
+  tab.click("Undo")
+  expect tab.is_enabled("Redo")
+  write_down(tab, "Bo", "2")
+  expect tab.is_disabled("Redo") and tab.value("Ann") == ""
 }

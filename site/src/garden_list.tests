@@ -132,3 +132,12 @@ test "gardens can still be removed when the browser has no room to save" {
   tab.click("Remove")
   expect tags(tab) == "2: blank"
 }
+
+test "a full map says that it has no room for another garden, and nothing changes" {
+  tab = open_street(List.filled_by(60, i => (i, 10, "")))
+  tab.click("Map")
+  tab.click("Add a garden")
+  expect tab.is_visible("The map has no room for another garden.")
+  expect names(tab).size == 60 and tab.count(css("[aria-label='Garden list'] li")) == 60
+  expect tab.is_disabled("Undo")
+}

@@ -144,3 +144,44 @@ test "a reading over a month's end has a card in both, and either one confirms i
   tab.click(if in_february { "Next month" } else { "Previous month" })
   expect tab.count(css(".surprise")) == 0 and not tab.has_text(first_row, "?")
 }
+
+test "a card asks what might have gone wrong, going by how far off the reading is" {
+  set_time_limit(2m)
+  (ann, others, read, predicted, question) = each(
+    ("3", "10", "3.0 mm", "10.0", "Did it spill, or was it read early?"),
+    ("33", "10", "33.0 mm", "10.0", "A sprinkler, two days' rain, or a real cloudburst?"),
+    ("34", "10", "34.0 mm", "10.0", "Did a decimal point slip?"),
+    (
+      "- 40/2",
+      "10 10",
+      "40.0 mm over 2 days",
+      "20.0",
+      "A sprinkler, still more days' rain, or a real cloudburst?",
+    ),
+  )
+
+  tab = open_on(rules.neighbors([ann, others, others, others]))
+  tab.click(second_look_tab)
+  expect tab.texts(css(".surprise p"))
+    == ["Read {read}, where the others predict {predicted}. {question}"]
+}
+
+fn open_with_ann_running_high(days: Int) -> BrowserTab {
+  (ann, others) = ("13 ".repeat(days), "10 ".repeat(days))
+  tab = open_on(rules.neighbors([ann, others, others, others]))
+  tab.click(second_look_tab)
+  tab
+}
+
+test "a gauge that runs high on five wet days has the only card" {
+  tab = open_with_ann_running_high(5)
+  expect tab.count(css(".flag-count")) == 0 and tab.texts(css(".pane li h3")) == ["Ann runs high"]
+  expect tab.texts(css(".pane li p"))
+    == ["Over 5 wet days, it typically caught 130% of its prediction. Does something drip into it?"]
+}
+
+test "four wet days are too soon to tell a habit" {
+  tab = open_with_ann_running_high(4)
+  expect tab.count(css(".pane li")) == 0
+  expect tab.count(css(".month tbody tr", showing: "Too soon")) == 4
+}

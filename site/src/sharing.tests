@@ -340,3 +340,32 @@ test "a browser that already keeps two gardens named Ann opens with both, and on
   tab.press("enter")
   expect saved(tab) == mended
 }
+
+test "a sheet that overlaps itself is refused by its row's number, past blank lines and columns" {
+  tab = open_on(rules.neighbors(["", "", "", ""]))
+  choose(tab, "Share and back up")
+  sheet = "Date (mm),Ann,,Bo\n\n2027-03-03,,,5\n\n2027-03-04,1,,18 (3 days)"
+  tab.add_file("a.csv", "text/csv", sheet.bytes)
+  tab.drop_files(css(".drop-zone"), ["a.csv"])
+  expect reported(tab) == [
+    "a.csv: Nothing was added. Row 5: a reading of 3 days covers 2027-03-03, which has another in the same column.",
+  ]
+
+  expect saved(tab).neighborhood == rules.neighbors(["", "", "", ""])
+}
+
+test "the latest files are listed first, in their own order, and skipped cells go by garden" {
+  tab = open_on(rules.neighbors(["- - - 18/3", "- - - 18/3", "", ""]))
+  choose(tab, "Share and back up")
+  tab.add_file("a.csv", "text/csv", "Date (mm),Zed".bytes)
+  tab.drop_files(css(".drop-zone"), ["a.csv"])
+  tab.add_file("b.csv", "text/csv", "Date (mm),Bo,Ann\n2027-03-02,1,\n2027-03-03,,2".bytes)
+  tab.add_file("c.csv", "text/csv", "".bytes)
+  tab.drop_files(css(".drop-zone"), ["b.csv", "c.csv"])
+  expect tab.is_visible("3 files not wholly taken in")
+  expect reported(tab) == [
+    "b.csv: Skipped 2 cells for overlapping a reading that was already here: Ann, Mar 3, 2027; Bo, Mar 2, 2027.",
+    "c.csv: Nothing was added. That file is empty.",
+    "a.csv: Nothing was added. There's no garden named “Zed”. Add it to the map first.",
+  ]
+}

@@ -263,3 +263,16 @@ test "no dialog hides the warning, and it hides none of a dialog or the top bar"
   tab.scroll_by(warning, 0.0, -5000.0)
   expect not tab.bounding_box(css(".masthead")).overlaps(tab.bounding_box(warning))
 }
+
+test "storage that can't be read is left alone until the next change, which sets it aside" {
+  tab = open_still_sample()
+  tab.store(:local, "notebook", "[oops")
+  tab.reload()
+  damage = css(".page > [role=alert]", showing: "couldn't be read")
+  expect tab.is_visible(damage) and tab.is_visible("This is Alder Creek, a made-up sample.")
+  expect tab.stored(:local, "notebook") == "[oops" and tab.stored(:local, "notebook.unread") is none
+
+  write_down(tab, "Walt", "6")
+  expect tab.count(damage) == 0 and tab.stored(:local, "notebook.unread") == "[oops"
+  expect saved(tab).neighborhood.garden_named("Walt")?.amount_on(sample.opening_day) == 6000
+}

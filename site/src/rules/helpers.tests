@@ -32,6 +32,20 @@ pub fn named(take place: Neighborhood, names: [Str]) -> Neighborhood {
   place
 }
 
+const households = [("Ann", 24, 30), ("Bo", 20, 30), ("Cy", 60, 10), ("Di", 60, 50)]
+
+// The first few of Ann, Bo, Cy and Di, with these readings. Ann and Bo live next door to each
+// other, and the other two are far off.
+pub fn neighbors(readings: [Str]) -> Neighborhood {
+  var built =
+    street(List.filled_by(readings.size, i => (households[i].1, households[i].2, readings[i])))
+  for i in 0..readings.size {
+    built.rename_garden(i + 1, households[i].0) catch _ { panic("the name is free") }
+  }
+
+  built
+}
+
 // The ticket's street for long readings: Ann, and then Bo, Cy and Di, who all read the same.
 pub fn away(ann: Str, others: Str = "2 4 6 8") -> Neighborhood {
   street([(24, 30, ann), (20, 30, others), (60, 10, others), (60, 50, others)])
