@@ -138,24 +138,30 @@ pub fn merge(into: Neighborhood, text: Str, ticked: Set<Change>) -> Merged fails
 }
 
 // What a file's filled cells say, by garden id and day.
-type Sheet { unit: Unit, cells: Map<(Int, Date), Catch> }
+type Sheet { unit: Unit, cells: Map<(Int, Date), Cell> }
 
-// Whether the cell for this day overlaps one of the garden's readings under another date.
-fn Sheet.overlaps(self, garden: Garden, date: Date) -> Bool {
-  @cells.get((garden.id, date)) is some(caught) and not garden.can_take(date, caught.days)
+type Cell { caught: Catch, row_number: Size }
+
+fn Sheet.catch_for(self, garden_id: Int, date: Date) -> Catch? {
+  @cells.get((garden_id, date))?.caught
+}
+
+// A cell is skipped if it overlaps a reading that the garden already has under another date.
+fn Sheet.skips(self, garden: Garden, date: Date) -> Bool {
+  @catch_for(garden.id, date) is some(caught) and not garden.can_take(date, caught.days)
 }
 
 spec fn Sheet.has_skipped_just(self, skipped: [(Int, Date)], place: Neighborhood) -> Bool {
   every id: Int {
     every date: Date {
-      skipped.has((id, date)) == (place.garden(id) is some(garden) and @overlaps(garden, date))
+      skipped.has((id, date)) == (place.garden(id) is some(garden) and @skips(garden, date))
     }
   }
 }
 
 fn Sheet.change_to(self, garden: Garden, date: Date) -> Change? {
-  claim match (garden.catch_on(date), @cells.get((garden.id, date))) {
-    (some(here), some(in_file)) if not @overlaps(garden, date) => {
+  claim match (garden.catch_on(date), @catch_for(garden.id, date)) {
+    (some(here), some(in_file)) if not @skips(garden, date) => {
       is_alike =
         here.days == in_file.days and @unit.in_full(here.amount) == @unit.in_full(in_file.amount)
       result == if is_alike { none } else { Change { garden_id: garden.id, date, here, in_file } }
@@ -163,11 +169,11 @@ fn Sheet.change_to(self, garden: Garden, date: Date) -> Change? {
     else => result is none
   }
 
-  (here, in_file) = (try garden.catch_on(date), try @cells.get((garden.id, date)))
+  (here, in_file) = (try garden.catch_on(date), try @catch_for(garden.id, date))
 
   // An inch's three places are coarser than what's saved, so this compares as the file would.
   is_same_amount = @unit.in_full(here.amount) == @unit.in_full(in_file.amount)
-  if (is_same_amount and here.days == in_file.days) or @overlaps(garden, date) { return none }
+  if (is_same_amount and here.days == in_file.days) or @skips(garden, date) { return none }
   Change { garden_id: garden.id, date, here, in_file }
 }
 
@@ -189,8 +195,8 @@ fn Sheet.changes_to(self, garden: Garden) -> List<Change> {
 // other day is as it was, and so is one whose cell is skipped.
 spec fn is_merged(now: Garden, was: Garden, date: Date, sheet: Sheet, ticked: Set<Change>) -> Bool {
   is_ticked = sheet.change_to(was, date) is some(change) and ticked.has(change)
-  if is_ticked or not (was.readings.has(date) or sheet.overlaps(was, date)) {
-    now.catch_on(date) == sheet.cells.get((was.id, date))
+  if is_ticked or not (was.readings.has(date) or sheet.skips(was, date)) {
+    now.catch_on(date) == sheet.catch_for(was.id, date)
   } else {
     now.readings.get(date) == was.readings.get(date)
   }
@@ -207,13 +213,11 @@ fn Sheet.merge_into(self, place: Neighborhood, ticked: Set<Change>) -> Merged {
   claim @has_skipped_just(result.skipped, place)
 
   var merged = Merged { neighborhood: place, added: 0, replaced: 0 }
-  for (id, date), caught in @cells {
+  for (id, date), cell in @cells {
     invariant every other: Int {
       every day: Date {
         merged.skipped.has((other, day))
-          == (not _rest.has((other, day))
-            and place.garden(other) is some(it)
-            and @overlaps(it, day))
+          == (not _rest.has((other, day)) and place.garden(other) is some(it) and @skips(it, day))
       }
     }
 
@@ -230,7 +234,7 @@ fn Sheet.merge_into(self, place: Neighborhood, ticked: Set<Change>) -> Merged {
     }
 
     garden = place.garden(id) else continue
-    if @overlaps(garden, date) {
+    if @skips(garden, date) {
       merged.skipped.push((id, date))
       continue
     }
@@ -243,7 +247,7 @@ fn Sheet.merge_into(self, place: Neighborhood, ticked: Set<Change>) -> Merged {
       continue
     }
 
-    merged.neighborhood.record(id, date, caught.amount, caught.days) catch _ {
+    merged.neighborhood.record(id, date, cell.caught.amount, cell.caught.days) catch _ {
       panic("the cell overlaps neither another cell nor what was here")
     }
   }
@@ -253,20 +257,45 @@ fn Sheet.merge_into(self, place: Neighborhood, ticked: Set<Change>) -> Merged {
 
 fn read_sheet(place: Neighborhood, text: Str) -> Sheet fails SheetProblem {
   claim if succeeds
-      and csv.rows(text, separator_of(text)) returns rows
-      and unit_of(rows[0]) returns unit
-      and garden_ids(place, rows[0][1..]) returns ids {
-    result.unit == unit and result.comes_from(rows[1..], ids) and result.covers(rows[1..], ids)
+      and rows_of(text) returns rows
+      and unit_of(rows[0].cells) returns unit
+      and garden_ids(place, rows[0].cells) returns ids {
+    result.unit == unit
+      and result.has_only_cells_of(rows[1..], ids)
+      and result.has_every_cell_of(rows[1..], ids)
+      and every row in rows[1..] { has_headings(row, ids) }
   }
 
-  rows = csv.rows(text, separator_of(text)) catch problem {
+  rows = rows_of(text) catch problem {
     fail SheetProblem { message: "That isn't a CSV file: {problem}" }
   }
 
-  headings = rows.first() else fail SheetProblem { message: "That file is empty." }
+  headings = rows.first()?.cells else fail SheetProblem { message: "That file is empty." }
   unit = unit_of(headings)
-  ids = garden_ids(place, headings[1..])
-  read_rows(rows[1..], row_numbers(text)[1..], ids, unit)
+  ids = garden_ids(place, headings)
+  read_rows(rows[1..], ids, unit)
+}
+
+// `number` is what a spreadsheet shows beside the row, which counts blank lines too. Columns count
+// from 0, which is the date's.
+type Row { number: Size, cells: List<Text> }
+
+fn rows_of(text: Str) -> List<Row> fails csv.ParseError {
+  spec separator = separator_of(text)
+  spec written = csv.table_of(csv.without_bom(text, true), separator)
+  claim if succeeds { csv.has_same_cells(result.map(row => row.cells), written) }
+
+  var reader = csv.reader(text, separator_of(text)), rows = List<Row>()
+  while reader.next() {
+    invariant reader.separator_byte() == separator and not reader.is_exact()
+    invariant rows.size <= written.size
+      and csv.table_of(reader.remaining(), separator) == written[rows.size..]
+    invariant csv.has_same_cells(rows.map(row => row.cells), written[..rows.size])
+
+    rows.push(Row { number: reader.row_number, cells: reader.row })
+  }
+
+  rows
 }
 
 // The first heading has no separator in it, so the first one in the file is the one that follows
@@ -285,97 +314,6 @@ fn separator_of(text: Str) -> csv.Separator {
   ','
 }
 
-// The numbers that a spreadsheet shows beside the rows. They count blank lines, which aren't rows.
-fn row_numbers(text: Str) -> List<Size> {
-  var reader = csv.reader(text, separator_of(text)), numbers = List<Size>()
-  while (reader.next() catch _ { panic("the text has been read once") }) {
-    numbers.push(reader.row_number)
-  }
-
-  numbers
-}
-
-// The row is for this date, and has this written in the column of the garden with this id.
-spec fn gives(row: [Text], ids: [Int?], unit: Unit, id: Int, date: Date, caught: Catch) -> Bool {
-  any column in 1..min(row.size, ids.size + 1) {
-    Date.parse(row[0].trim()) == date
-      and ids[column - 1] == id
-      and not row[column].is_blank()
-      and parse_cell(row[column], unit) returns written
-      and written == caught
-  }
-}
-
-// Each catch was written in a filled cell, for that garden and day. So an empty cell gives
-// nothing.
-spec fn Sheet.comes_from(self, rows: [List<Text>], ids: [Int?]) -> Bool {
-  every (id, date), caught in @cells {
-    any row in rows { gives(row, ids, @unit, id, date, caught) }
-  }
-}
-
-// Each filled cell after the date is in a garden's column.
-spec fn has_headings(row: [Text], ids: [Int?]) -> Bool {
-  every column in 1..row.size {
-    row[column].is_blank() or (column <= ids.size and ids[column - 1] is not none)
-  }
-}
-
-// No filled cell is passed over. Where several rows fill the same one, one of them counts.
-spec fn Sheet.covers(self, rows: [List<Text>], ids: [Int?]) -> Bool {
-  every row in rows {
-    has_headings(row, ids) and every id: Int {
-      every date: Date {
-        every caught: Catch {
-          if gives(row, ids, @unit, id, date, caught) { @cells.has((id, date)) }
-        }
-      }
-    }
-  }
-}
-
-fn read_rows(rows: [List<Text>], numbers: [Size], ids: [Int?], unit: Unit) -> Sheet
-    fails SheetProblem {
-  claim if succeeds {
-    result.unit == unit and result.comes_from(rows, ids) and result.covers(rows, ids)
-  }
-
-  var sheet = Sheet { unit, cells: Map() }
-  for index, row in rows {
-    invariant sheet.unit == unit and sheet.comes_from(rows, ids)
-    invariant sheet.covers(rows[..index], ids)
-
-    if row.all(cell => cell.is_blank()) { continue }
-    sheet.add_row(row, ids) catch problem {
-      fail SheetProblem { message: "Row {numbers[index]}: {problem.message}" }
-    }
-  }
-
-  // This waits for the last row, since a later cell may take the place of one that overlaps.
-  for (id, date), caught in sheet.cells {
-    problem = sheet.find_overlap(id, date, caught.days) else continue
-    fail SheetProblem { message: "Row {numbers[row_of(rows, ids, id, date)]}: {problem}" }
-  }
-
-  sheet
-}
-
-// Says what's wrong if a cell of this many days reaches back to another, or off the calendar.
-fn Sheet.find_overlap(self, id: Int, last: Date, days: DayCount) -> Text? {
-  if days == 1 { return none }
-  period = Period.ending(last, days) else return "the calendar doesn't go back that far."
-  taken = try period.dates().last_where(date => date != last and @cells.has((id, date)))
-  "a reading of {days} days covers {taken}, which has another in the same column."
-}
-
-// The last row that fills the cell for this garden and day.
-fn row_of(rows: [List<Text>], ids: [Int?], id: Int, date: Date) -> Size {
-  column = 1 + (ids.find(id) else panic("the garden has a column"))
-  rows.find_last_where(
-    row => column < row.size and not row[column].is_blank() and Date.parse(row[0].trim()) == date
-  ) else panic("a row filled that cell")
-}
-
 fn unit_of(headings: [Text]) -> Unit fails SheetProblem {
   first = (headings.first() else "").trim()
   Unit.all.first_where(unit => first.equals_no_case_ascii(first_heading(unit)))
@@ -384,21 +322,22 @@ fn unit_of(headings: [Text]) -> Unit fails SheetProblem {
     }
 }
 
-// Each column's garden, or none if it has no heading.
-fn garden_ids(place: Neighborhood, names: [Text]) -> List<Int?> fails SheetProblem {
+// Each column's garden. The date's column has none, and nor has one with no heading.
+fn garden_ids(place: Neighborhood, headings: [Text]) -> List<Int?> fails SheetProblem {
   claim if succeeds {
-    result.size == names.size and every column, id in result {
-      if unicode.trim(names[column]).is_empty() {
+    result.size == headings.size and every column, id in result {
+      if column == 0 or unicode.trim(headings[column]).is_empty() {
         id is none
       } else {
-        id is not none and place.garden_named(csv.unescape_formula(names[column].trim()))?.id == id
+        id is not none
+          and place.garden_named(csv.unescape_formula(headings[column].trim()))?.id == id
       }
     }
   }
 
   var ids = List<Int?>()
-  for heading in names {
-    if unicode.trim(heading).is_empty() {
+  for column, heading in headings {
+    if column == 0 or unicode.trim(heading).is_empty() {
       ids.push(none)
       continue
     }
@@ -415,30 +354,115 @@ fn garden_ids(place: Neighborhood, names: [Text]) -> List<Int?> fails SheetProbl
   ids
 }
 
-// A filled cell takes the place of an earlier row's.
-fn Sheet.add_row(edit self, row: [Text], ids: [Int?]) fails SheetProblem {
-  claim @unit == old @unit and every key, _ in old @cells { @cells.has(key) }
-  claim every (id, date), caught in @cells {
-    (old @cells).get((id, date)) == caught or gives(row, ids, @unit, id, date, caught)
+fn read_rows(rows: [Row], ids: [Int?], unit: Unit) -> Sheet fails SheetProblem {
+  claim if succeeds { result.unit == unit and result.has_only_cells_of(rows, ids) }
+  claim if succeeds { result.has_every_cell_of(rows, ids) }
+  claim if succeeds {
+    every row in rows { has_headings(row, ids) }
   }
 
-  claim if succeeds { @covers([row], ids) }
+  var sheet = Sheet { unit, cells: Map() }
+  for done, row in rows {
+    invariant sheet.unit == unit and sheet.has_only_cells_of(rows, ids)
+    invariant sheet.has_every_cell_of(rows[..done], ids)
+    invariant every earlier in rows[..done] { has_headings(earlier, ids) }
+
+    if row.cells.all(cell => cell.is_blank()) { continue }
+    sheet.add_row(row, ids) catch problem { fail problem_in(row.number, problem.message) }
+  }
+
+  // This waits for the last row, since a later cell may take the place of one that overlaps.
+  sheet.refuse_if_it_overlaps_itself()
+  sheet
+}
+
+fn problem_in(row_number: Size, message: Str) -> SheetProblem {
+  SheetProblem { message: "Row {row_number}: {message}" }
+}
+
+// A filled cell takes the place of an earlier row's.
+fn Sheet.add_row(edit self, row: Row, ids: [Int?]) fails SheetProblem {
+  claim @unit == old @unit and every key, _ in old @cells { @cells.has(key) }
+  claim every (id, date), cell in @cells {
+    (old @cells).get((id, date)) == cell or gives(row, ids, @unit, id, date, cell.caught)
+  }
+
+  claim if succeeds { @has_every_cell_of([row], ids) }
+  claim if succeeds { has_headings(row, ids) }
 
   // A decimal comma with no quotes round it would shift every later reading to the wrong garden.
-  if row.size > ids.size + 1 {
+  if row.cells.size > ids.size {
     fail SheetProblem { message: "there are more cells than columns." }
   }
 
-  date = Date.parse(row[0].trim())
+  date = Date.parse(row.cells[0].trim())
     else fail SheetProblem { message: "write the date as 2027-03-01." }
 
-  for column, cell in row[1..] {
-    invariant every done in 0..column {
-      row[done + 1].is_blank() or (ids[done] is some(id) and @cells.has((id, date)))
+  for column in 1..row.cells.size {
+    invariant every done in 1..column {
+      row.cells[done].is_blank() or (ids[done] is some(id) and @cells.has((id, date)))
     }
 
-    if cell.is_blank() { continue }
-    id = ids[column] else fail SheetProblem { message: "“{cell}” is in a column with no heading." }
-    if parse_cell(cell, @unit) is some(caught) { @cells[(id, date)] = caught }
+    written = row.cells[column]
+    if written.is_blank() { continue }
+    id = ids[column]
+      else fail SheetProblem { message: "“{written}” is in a column with no heading." }
+    if parse_cell(written, @unit) is some(caught) {
+      @cells[(id, date)] = Cell { caught, row_number: row.number }
+    }
+  }
+}
+
+// A long reading mustn't reach back to another cell of its column, or off the calendar.
+fn Sheet.refuse_if_it_overlaps_itself(self) fails SheetProblem {
+  for (id, last), cell in @cells {
+    days = cell.caught.days
+    if days == 1 { continue }
+    period = Period.ending(last, days)
+      else fail problem_in(cell.row_number, "the calendar doesn't go back that far.")
+    taken = period.dates().last_where(date => date != last and @cells.has((id, date))) else continue
+    fail problem_in(
+      cell.row_number,
+      "a reading of {days} days covers {taken}, which has another in the same column.",
+    )
+  }
+}
+
+// The row is for this date, and has this written in the column of the garden with this id.
+spec fn gives(row: Row, ids: [Int?], unit: Unit, id: Int, date: Date, caught: Catch) -> Bool {
+  any column in 1..min(row.cells.size, ids.size) {
+    Date.parse(row.cells[0].trim()) == date
+      and ids[column] == id
+      and not row.cells[column].is_blank()
+      and parse_cell(row.cells[column], unit) returns written
+      and written == caught
+  }
+}
+
+// Each catch was written in a filled cell, for that garden and day. So an empty cell gives
+// nothing.
+spec fn Sheet.has_only_cells_of(self, rows: [Row], ids: [Int?]) -> Bool {
+  every (id, date), cell in @cells {
+    any row in rows { gives(row, ids, @unit, id, date, cell.caught) }
+  }
+}
+
+// No garden's filled cell is passed over. Where several rows fill the same one, one of them counts.
+spec fn Sheet.has_every_cell_of(self, rows: [Row], ids: [Int?]) -> Bool {
+  every row in rows {
+    every id: Int {
+      every date: Date {
+        every caught: Catch {
+          if gives(row, ids, @unit, id, date, caught) { @cells.has((id, date)) }
+        }
+      }
+    }
+  }
+}
+
+// Each filled cell after the date is in a garden's column.
+spec fn has_headings(row: Row, ids: [Int?]) -> Bool {
+  every column in 1..row.cells.size {
+    row.cells[column].is_blank() or (column < ids.size and ids[column] is not none)
   }
 }

@@ -62,17 +62,17 @@ test "no text makes it panic" (text: Text) {
 }
 
 // With so few days and amounts, a generated sheet often repeats a day or what's already known.
-table Cell | written: Str | amount: Amount? {
-  empty    | ""           | none
-  spaces   | "  "         | none
-  quoted   | "\"\""       | none
-  dry      | "0"          | 0
-  wet      | "5"          | 5000
-  wetter   | " 7.25"      | 7250
+table Filling | written: Str | amount: Amount? {
+  empty       | ""           | none
+  spaces      | "  "         | none
+  quoted      | "\"\""       | none
+  dry         | "0"          | 0
+  wet         | "5"          | 5000
+  wetter      | " 7.25"      | 7250
 }
 
 type Day = Int where 1 <= it <= 4
-data Line { day: Day, first: Cell, second: Cell, is_cut_short: Bool }
+data Line { day: Day, first: Filling, second: Filling, is_cut_short: Bool }
 
 test "a sheet fills blanks, lists what differs, and changes just what's ticked" (
   lines: List<Line>,
@@ -317,7 +317,7 @@ test "an empty column is ignored, and one with a reading but no heading is refus
 }
 
 type Position = Int where 1 <= it <= 3
-type Blank = Cell where it.amount is none
+type Blank = Filling where it.amount is none
 
 fn sheet_from(rows: [List<Text>]) -> Text { rows.map(row => row.join(",") + "\n").join("") }
 
@@ -325,7 +325,7 @@ test "blank columns anywhere after the dates change nothing, until a cell of one
   lines: List<Line>,
   blanks: List<(Position, Blank, Blank)>,
   filled_line: u8,
-  stray: Cell,
+  stray: Filling,
 ) {
   var rows: List<List<Text>> = [["Date (mm)", "Garden 1", "Garden 2"]]
   for line in lines {
