@@ -5,7 +5,7 @@ import extra/data_table
 import widgets/dialog
 import ./rules/amount { Unit }
 import ./rules/garden { Catch }
-import ./rules/spreadsheet { Change }
+import ./rules/sheet/comparing { Change }
 import ./store
 import ./viewing
 

@@ -10,7 +10,9 @@ import widgets/toasts
 import ./changes
 import ./rules/notebook { Notebook }
 import ./rules/sample
-import ./rules/spreadsheet { Change }
+import ./rules/sheet/comparing { Change, changes_in }
+import ./rules/sheet/merging { merge }
+import ./rules/sheet/writing { write_sheet }
 import ./store
 import ./viewing
 
@@ -55,7 +57,7 @@ fn replace_notebook(next: Notebook) -> Bool {
 
 fn download_readings() {
   // Without the byte-order mark, Excel garbles names that aren't ASCII.
-  sheet = "\u{feff}" + spreadsheet.write(store.gardens, viewing.unit)
+  sheet = "\u{feff}" + write_sheet(store.gardens, viewing.unit)
   Files.download(File([sheet], "rain-readings.csv"))
 }
 
@@ -108,14 +110,14 @@ fn take_in_sheet(file_name: Str, text: Str) -> List<(Int, Date)>? {
 
   // Another tab may change the readings while the question is open, and then it's asked afresh.
   loop {
-    found = spreadsheet.changes_in(store.book.neighborhood, text)
+    found = changes_in(store.book.neighborhood, text)
     if found.is_empty() or found == listed { break }
     ticked = await changes.ask_about(file_name, found) else return none
     listed = found
   }
 
   (added, replaced, skipped) = store.change(it => {
-    merged = spreadsheet.merge(it.neighborhood, text, ticked)
+    merged = merge(it.neighborhood, text, ticked)
     it.neighborhood = merged.neighborhood
     (merged.added, merged.replaced, merged.skipped)
   })
