@@ -1,5 +1,5 @@
 import test_tabs { css, open_tab }
-import ./helpers { open_on, open_still_sample, open_street, summary, tags, write_down }
+import ./helpers { enter, open_page, open_street, summary, tags }
 import ./rules/helpers as rules
 
 with test_tabs
@@ -25,9 +25,9 @@ test "the caption and the legend follow the unit, which is remembered" {
 }
 
 test "the caption names two gardens that tie for wettest, and counts three" {
-  tab = open_on(rules.neighbors(["8", "8", "5", "5"]))
+  tab = open_page(rules.neighbors(["8", "8", "5", "5"]))
   expect summary(tab) == "5.0 to 8.0 mm, wettest at Ann and Bo. 4 of 4 gauges read."
-  write_down(tab, "Cy", "8")
+  enter(tab, "Cy", "8")
   expect summary(tab) == "5.0 to 8.0 mm, wettest at 3 gardens. 4 of 4 gauges read."
 }
 
@@ -39,7 +39,7 @@ test "a day of blanks isn't called dry, and a day of zeros is" {
 }
 
 test "each panel fits a phone" {
-  tab = open_still_sample()
+  tab = open_page()
   tab.resize(360, 740)
   for pane in ["Second look", "Map", "Readings"] {
     tab.click(css("[role=tab]", showing: pane))
@@ -49,5 +49,5 @@ test "each panel fits a phone" {
 
 test "clicking and typing at random breaks nothing" {
   set_time_limit(3m)
-  open_still_sample().run_random_steps(40)
+  open_page().run_random_steps(40)
 }

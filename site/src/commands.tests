@@ -1,5 +1,5 @@
 import test_tabs { css }
-import ./helpers { enter, open_on, open_street, tags, write_down }
+import ./helpers { enter, open_page, open_street, tags }
 import ./rules/helpers as rules
 
 with test_tabs
@@ -9,7 +9,7 @@ const row = [(20, 30, "4 10"), (40, 30, "5 12"), (60, 30, "6 20")]
 test "the keys step through the days, undo, and hook a gauge back" {
   tab = open_street(row)
   tab.press("]")
-  enter(tab, 1, "11")
+  enter(tab, "Garden 1", "11")
   tab.click("Unhook Garden 2")
   tab.press("escape")
   expect tags(tab) == "1: 11.0, 2: 12.0, 3: 20.0"
@@ -32,8 +32,8 @@ test "a field keeps its letters, and the help lists the keys" {
 }
 
 test "Ctrl+Shift+Z redoes a change, and a new change ends Redo" {
-  tab = open_on(rules.neighbors(["", "", "", ""]))
-  write_down(tab, "Ann", "5")
+  tab = open_page(rules.neighbors(["", "", "", ""]))
+  enter(tab, "Ann", "5")
   tab.click("Undo")
   expect tab.value("Ann") == "" and tab.count(css("input:focus")) == 0
   tab.press("ctrl+shift+z")
@@ -41,6 +41,6 @@ test "Ctrl+Shift+Z redoes a change, and a new change ends Redo" {
 
   tab.click("Undo")
   expect tab.is_enabled("Redo")
-  write_down(tab, "Bo", "2")
+  enter(tab, "Bo", "2")
   expect tab.is_disabled("Redo") and tab.value("Ann") == ""
 }

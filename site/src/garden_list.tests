@@ -2,7 +2,7 @@ import json
 import test_tabs { BrowserTab, css }
 import time { Date }
 import ./helpers {
-  choose, drop, open_still_sample, open_street, pace_to_and_fro, saved, tags, undoes_to, write_down,
+  choose, drop, enter, open_page, open_street, pace_to_and_fro, saved, tags, undoes_to,
 }
 import ./rules/notebook { Notebook }
 
@@ -94,8 +94,8 @@ test "whatever a question says Undo will bring back comes back, however many cha
 
 test "so does whatever a notice says that Undo will bring back" {
   set_time_limit(5m)
-  tab = open_still_sample()
-  write_down(tab, "Walt", "6")
+  tab = open_page()
+  enter(tab, "Walt", "6")
   tab.click("Map")
   tab.click("Add a garden")
   before = saved(tab)
@@ -105,7 +105,7 @@ test "so does whatever a notice says that Undo will bring back" {
   } else {
     tab.click("Readings")
     tab.click("Today")
-    write_down(tab, "Walt", "9")
+    enter(tab, "Walt", "9")
     expect tab.has_text(css(".toast"), "Undo reverses this")
   }
 

@@ -4,19 +4,22 @@ import ./picture/camera { Camera, Point }
 import ./rules/helpers as rules
 import ./rules/neighborhood { Neighborhood }
 import ./rules/notebook { Notebook }
-import ./rules/sketch { Sketch }
 
-// Opens the page on these gardens (see rules/helpers.tests). A test's clock says that it's March 1.
-pub fn open_street(gardens: [(Int, Int, Str)]) -> BrowserTab { open_on(rules.street(gardens)) }
-
-pub fn open_on(neighborhood: Neighborhood) -> BrowserTab {
+// Opens the page in a browser that keeps this neighborhood, or else on the sample. A test's clock
+// says that it's March 1.
+pub fn open_page(kept: Neighborhood? = none, has_touch: Bool = false) -> BrowserTab {
   tab = open_blank_tab()
-  book = Notebook { neighborhood, sketch: Sketch {} }
-  tab.store(:local, "notebook", json.encode(book))
+  if has_touch { tab.add_touch_screen() }
+  if kept is some(neighborhood) {
+    tab.store(:local, "notebook", json.encode(Notebook { ..Notebook(), neighborhood }))
+  }
+
   tab.set_reduced_motion(true)  // Shading every frame of every change would make the tests slow.
   tab.visit("/")
   tab
 }
+
+pub fn open_street(gardens: [(Int, Int, Str)]) -> BrowserTab { open_page(rules.street(gardens)) }
 
 pub fn summary(tab: BrowserTab) -> Text { tab.texts(css(".summary")).join("") }
 
@@ -37,19 +40,14 @@ pub fn running_tags(tab: BrowserTab) -> Text {
   found.join(" ")
 }
 
-pub fn enter(tab: BrowserTab, garden: Int, reading: Str) {
-  tab.type("Garden {garden}", reading)
+// Types in a field, and presses Enter. A reading's field has its garden's name.
+pub fn enter(tab: BrowserTab, field: Str, text: Str) {
+  tab.type(field, text)
   tab.press("enter")
 }
 
-pub fn write_down(tab: BrowserTab, garden: Str, reading: Str) {
-  tab.type(garden, reading)
-  tab.press("enter")
-}
-
-pub fn enter_days(tab: BrowserTab, garden: Int, days: Str) {
-  tab.type("Days covered by Garden {garden}", days)
-  tab.press("enter")
+pub fn enter_days(tab: BrowserTab, garden: Str, days: Str) {
+  enter(tab, "Days covered by {garden}", days)
 }
 
 pub fn choose(tab: BrowserTab, item: Str) {
@@ -79,13 +77,6 @@ pub fn point_on_map(tab: BrowserTab, x: Int, y: Int) {
 pub fn saved(tab: BrowserTab) -> Notebook {
   text = tab.stored(:local, "notebook") else panic("nothing is saved")
   json.try_decode<Notebook>(text) else panic("what's saved can't be read")
-}
-
-pub fn open_still_sample() -> BrowserTab {
-  tab = open_blank_tab()
-  tab.set_reduced_motion(true)
-  tab.visit("/")
-  tab
 }
 
 // Whether the target is wholly in a window of this size. The test fails if something covers it.

@@ -1,33 +1,21 @@
-import json
-import test_tabs { BrowserTab, css, open_blank_tab }
-import ./helpers { write_down }
+import test_tabs { css }
+import ./helpers { enter, open_page }
 import ./rules/helpers as rules
-import ./rules/notebook { Notebook }
 
 with test_tabs
 
 const title = css("h1")
 
-// Opens the sample, or a neighborhood of one's own. Each has a garden named Walt.
-fn open(is_sample: Bool, has_touch: Bool) -> BrowserTab {
-  tab = open_blank_tab()
-  if has_touch { tab.add_touch_screen() }
-  if not is_sample {
-    neighborhood = rules.named(rules.street([(20, 30, "")]), ["Walt"])
-    tab.store(:local, "notebook", json.encode(Notebook { ..Notebook(), neighborhood }))
-  }
-
-  tab.set_reduced_motion(true)
-  tab.visit("/")
-  tab
-}
+// The bar has more in it on the sample than on a neighborhood of one's own.
+const own = rules.neighbors([""])
 
 test "on a phone, tapping anywhere on the title undoes nothing, and tapping Undo does" {
   set_time_limit(3m)
-  tab = open(each(false, true), true)
+  (kept, garden) = each((some(own), "Ann"), (none, "Walt"))
+  tab = open_page(kept, has_touch: true)
   tab.resize(each(320, 360, 375, 390), 700)
-  was = tab.value("Walt")
-  write_down(tab, "Walt", "7")
+  was = tab.value(garden)
+  enter(tab, garden, "7")
   expect not tab.overflows_horizontally(title)
 
   box = tab.bounding_box(title)
@@ -38,9 +26,9 @@ test "on a phone, tapping anywhere on the title undoes nothing, and tapping Undo
     }
   }
 
-  expect tab.value("Walt") == "7"
+  expect tab.value(garden) == "7"
   tab.tap("Undo")
-  expect tab.value("Walt") == was
+  expect tab.value(garden) == was
 }
 
 // Everything in the top bar that has words or can be pressed.
@@ -48,7 +36,7 @@ const parts = css(".masthead :is(h1, hgroup p, .invitation span, button)")
 
 test "from 320 pixels up, nothing in the top bar overlaps or is cut off" {
   set_time_limit(3m)
-  tab = open(each(false, true), each(false, true))
+  tab = open_page(each(some(own), none), has_touch: each(false, true))
 
   // The layout changes at 640 and 992.
   widths = List.filled_by(20, i => 320 + 10 * i) + [375, 412, 560, 639, 640, 768, 991, 992, 1400]

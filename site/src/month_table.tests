@@ -1,7 +1,7 @@
 import clock { FakeClock }
 import test_tabs { BrowserTab, css, open_tab, wait }
 import time
-import ./helpers { enter, enter_days, open_on, open_still_sample, open_street, tags }
+import ./helpers { enter, enter_days, open_page, open_street, tags }
 import ./rules/helpers as rules
 
 with test_tabs
@@ -59,7 +59,7 @@ test "this month's totals run to today, even if the page was opened yesterday"
 }
 
 test "a total has a ? from the day of its garden's flagged reading, until that's confirmed" {
-  tab = open_still_sample()
+  tab = open_page()
   tab.click("Month so far")
   tab.type("Day of the month", "13")
   expect tags(tab).contains("Priya: 30.3?,") and tags(tab).ends_with("Nguyens: 32.4")
@@ -103,14 +103,14 @@ test "a dry spell follows the chosen day, in both units and both views" {
 test "a trace of rain ends a dry spell until it's undone, and so does another tab's" {
   tab = open_street([(20, 30, "5 0 0 0 2")])
   tab.type("Day of the month", "3")
-  enter(tab, 1, "0.01")
+  enter(tab, "Garden 1", "0.01")
   expect spells_on(tab, 4) == "1 day"
   tab.click("Undo")
   expect spells(tab) == "3 days"
 
   other = open_tab("/")
   other.click("Next day")
-  enter(other, 1, "1")
+  enter(other, "Garden 1", "1")
   expect spells(tab) == "2 days"
 }
 
@@ -121,7 +121,7 @@ test "a dry spell runs back into last year" {
     place.record(1, date, if date == rained { 3000 } else { 0 })
   }
 
-  tab = open_on(place)
+  tab = open_page(place)
   expect spells_on(tab, 2) == "72 days"
   for _ in 0..3 { tab.click("Previous month") }
   expect spells_on(tab, 31) == "11 days"
@@ -136,7 +136,7 @@ test "a dry spell is unknown before a garden's first reading" {
 }
 
 test "a flagged reading is rain, whether or not it's confirmed" {
-  tab = open_on(rules.away("4 30 0", others: "4 0 0"))
+  tab = open_page(rules.away("4 30 0", others: "4 0 0"))
   expect spells_on(tab, 3) == "1 day, 2 days, 2 days, 2 days"
   tab.click(css("[role=tab]", showing: "Second look"))
   tab.click("It's right: Garden 1, Mar 2")
@@ -144,12 +144,12 @@ test "a flagged reading is rain, whether or not it's confirmed" {
 }
 
 test "a blank isn't dry because the neighbors were, but a long reading of 0 is" {
-  tab = open_on(rules.away("5 - - 0 0", others: "4 0 0 0 0"))
+  tab = open_page(rules.away("5 - - 0 0", others: "4 0 0 0 0"))
   expect spells_on(tab, 3) == "Unknown, 2 days, 2 days, 2 days"
   expect spells_on(tab, 4) == "At least 1 day, 3 days, 3 days, 3 days"
-  enter_days(tab, 1, "3")
+  enter_days(tab, "Garden 1", "3")
   expect spells(tab) == "3 days, 3 days, 3 days, 3 days"
-  enter(tab, 1, "1")
+  enter(tab, "Garden 1", "1")
   expect spells(tab) == "Unknown, 3 days, 3 days, 3 days"
   expect spells_on(tab, 5) == "At least 1 day, 4 days, 4 days, 4 days"
 }
@@ -174,7 +174,7 @@ test "dry spells sort by their number, with unknown ones last" {
 
 test "the dry spell and all 31 days of the strip are in sight on a phone or a tablet" {
   set_time_limit(2m)
-  tab = open_still_sample()
+  tab = open_page()
   tab.type("Day of the month", "20")
   expect table_rows(tab, name: "Marisol")[0].starts_with("Marisol 0 days")
   tab.type("Day of the month", "19")

@@ -60,8 +60,8 @@ test "the canvas has each reading's color by its gauge, and no tarp on a day of 
   tab.click("Look from above")
   expect is_tinted(color_over(tab, 13, 27), ten) and is_tinted(color_over(tab, 67, 27), thirty)
 
-  enter(tab, 1, "30")
-  enter(tab, 2, "10")
+  enter(tab, "Garden 1", "30")
+  enter(tab, "Garden 2", "10")
   expect is_tinted(color_over(tab, 13, 27), thirty) and is_tinted(color_over(tab, 67, 27), ten)
 
   // This is the color of the bare map.

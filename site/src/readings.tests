@@ -1,7 +1,5 @@
 import test_tabs { BrowserTab, css, open_tab, wait }
-import ./helpers {
-  enter, enter_days, open_on, open_still_sample, open_street, running_tags, saved, summary, tags,
-}
+import ./helpers { enter, enter_days, open_page, open_street, running_tags, saved, summary, tags }
 import ./rules/helpers as rules
 
 with test_tabs
@@ -10,7 +8,7 @@ const row = [(20, 30, "4 10"), (40, 30, "- 12"), (60, 30, "6 20")]
 
 test "a reading goes on the tarp, and is still there after a reload" {
   tab = open_street(row)
-  enter(tab, 2, "7,5")
+  enter(tab, "Garden 2", "7,5")
   expect tab.is_focused("Garden 3")
   tab.reload()
   expect tags(tab) == "1: 4.0, 2: 7.5, 3: 6.0" and tab.value("Garden 2") == "7.5"
@@ -18,18 +16,18 @@ test "a reading goes on the tarp, and is still there after a reload" {
 
 test "clearing a reading makes it blank, and not dry" {
   tab = open_street(row)
-  enter(tab, 1, "")
+  enter(tab, "Garden 1", "")
   expect summary(tab) == "6.0 mm. 1 of 3 gauges read."
-  enter(tab, 1, "0")
+  enter(tab, "Garden 1", "0")
   expect summary(tab) == "0 to 6.0 mm, wettest at Garden 3. 2 of 3 gauges read."
 }
 
 test "a mistake is explained, and leaves the old reading" {
   tab = open_street(row)
-  enter(tab, 3, "-2")
+  enter(tab, "Garden 3", "-2")
   expect tab.texts(css(".gauges [role=alert]")) == ["“-2” wasn't saved. Rain can't be less than 0."]
   expect tab.value("Garden 3") == "6" and tab.is_disabled("Undo")
-  enter(tab, 3, "2")
+  enter(tab, "Garden 3", "2")
   expect tab.count(css(".gauges [role=alert]")) == 0 and tags(tab) == "1: 4.0, 2: blank, 3: 2.0"
 }
 
@@ -47,7 +45,7 @@ test "a reading that's left half entered is kept for its own day and unit" {
   expect tags(tab) == "1: 10.0, 2: 12.0, 3: 20.0"
   tab.type("Garden 1", "11")
   tab.click("Inches")
-  enter(tab, 2, "0.5")
+  enter(tab, "Garden 2", "0.5")
   tab.click("Millimeters")
   expect tags(tab) == "1: 11.0, 2: 12.7, 3: 20.0"
   tab.click("Today")
@@ -81,8 +79,8 @@ test "going to a field stops the month from playing on under it" {
 
 test "changes can be undone and redone" {
   tab = open_street(row)
-  enter(tab, 1, "5")
-  enter(tab, 2, "8")
+  enter(tab, "Garden 1", "5")
+  enter(tab, "Garden 2", "8")
   tab.click("Undo")
   tab.click("Undo")
   expect tags(tab) == "1: 4.0, 2: blank, 3: 6.0" and tab.is_disabled("Undo")
@@ -93,9 +91,9 @@ test "changes can be undone and redone" {
 test "two tabs keep each other's readings, and neither can undo the other's" {
   first = open_street(row)
   second = open_tab("/")
-  enter(first, 1, "5")
+  enter(first, "Garden 1", "5")
   first.type("Garden 3", "7")
-  enter(second, 2, "8")
+  enter(second, "Garden 2", "8")
   expect first.is_disabled("Undo")
   first.press_in("Garden 3", "enter")
   expect tags(first) == "1: 5.0, 2: 8.0, 3: 7.0" and tags(second) == tags(first)
@@ -104,12 +102,12 @@ test "two tabs keep each other's readings, and neither can undo the other's" {
 test "if the browser has no room for a reading, the page says so" {
   tab = open_street(row)
   tab.set_storage_full(true)
-  enter(tab, 1, "5")
+  enter(tab, "Garden 1", "5")
   expect tab.has_text(css("[role=alert]"), "couldn't be saved")
 }
 
 fn open_the_4th(ann: Str, others: Str = "2 4 6 8") -> BrowserTab {
-  tab = open_on(rules.away(ann, others))
+  tab = open_page(rules.away(ann, others))
   tab.type("Day of the month", "4")
   tab
 }
@@ -118,15 +116,15 @@ fn alerts(tab: BrowserTab) -> List<Text> { tab.texts(css(".gauges [role=alert]")
 
 test "a reading covers 1 day until its Days say more, and each change can be undone" {
   tab = open_the_4th("2")
-  enter(tab, 1, "18")
+  enter(tab, "Garden 1", "18")
   expect tab.value("Days covered by Garden 1") == "1"
   tab.press_in("Garden 1", "tab")
   tab.press("3")
   tab.press("enter")
   expect tab.is_focused("Garden 2") and tab.texts(css(".covers")) == ["Covers Mar 2 to Mar 4."]
-  enter(tab, 1, "27")
+  enter(tab, "Garden 1", "27")
   expect running_tags(tab) == "2.0 ≈8.0 ≈17.0 29.0"
-  enter_days(tab, 1, "")
+  enter_days(tab, "Garden 1", "")
   for ann in ["2 - - 27", "2 - - 27/3", "2 - - 18/3", "2 - - 18"] {
     expect saved(tab).neighborhood == rules.away(ann)
     tab.click("Undo")
@@ -151,17 +149,17 @@ test "setting the days in inches leaves the amount as it was, even if the field 
 test "a second reading for a day is refused, and so is a bad number of days" {
   set_time_limit(2m)
   tab = open_the_4th("2 - - 18/3")
-  enter_days(tab, 1, "4")
+  enter_days(tab, "Garden 1", "4")
   expect alerts(tab) == ["“4” days wasn't saved. Another reading already covers Mar 1."]
   for days in ["0", "1.5", "32"] {
-    enter_days(tab, 1, days)
+    enter_days(tab, "Garden 1", days)
     expect alerts(tab)
       == ["“{days}” days wasn't saved. A reading covers a whole number of days, from 1 to 31."]
   }
 
   expect tab.value("Days covered by Garden 1") == "3"
   tab.click("Previous day")
-  enter(tab, 1, "0")
+  enter(tab, "Garden 1", "0")
   expect alerts(tab) == ["“0” wasn't saved. Another reading already covers Mar 3."]
   expect saved(tab).neighborhood == rules.away("2 - - 18/3") and tab.is_disabled("Undo")
 }
@@ -173,7 +171,7 @@ test "a covered day leads to its reading, and clearing that blanks all its days"
   expect tab.texts(css(".covers")) == ["Part of 18.0 mm for Mar 2 to Mar 4. Go to Mar 4"]
   tab.click("Go to Mar 4 for Garden 1")
   expect tab.is_focused("Garden 1") and tab.value("Garden 1") == "18"
-  enter(tab, 1, "")
+  enter(tab, "Garden 1", "")
   expect saved(tab).neighborhood == rules.away("2") and running_tags(tab).ends_with(" ≈20.0")
 }
 
@@ -189,7 +187,7 @@ test "two tabs can't cover one day twice" {
   second = open_tab("/")
   first.type("Days covered by Garden 1", "3")
   second.type("Day of the month", "3")
-  enter(second, 1, "6")
+  enter(second, "Garden 1", "6")
   first.press_in("Days covered by Garden 1", "enter")
   expect alerts(first) == ["“3” days wasn't saved. Another reading already covers Mar 3."]
   expect saved(first).neighborhood == rules.away("2 - 6 18")
@@ -207,7 +205,7 @@ test "a finger can set the days on a phone" {
 }
 
 test "no name breaks within a word on a phone, even one that's too long to go beside its fields" {
-  tab = open_still_sample()
+  tab = open_page()
   tab.click(css("[role=tab]", showing: "Map"))
   tab.type("Name of Walt", "Featherstonehaughs")
   tab.click(css("[role=tab]", showing: "Readings"))

@@ -1,5 +1,5 @@
 import test_tabs { BrowserTab, css }
-import ./helpers { enter_days, open_on, open_street, running_tags, summary, tags }
+import ./helpers { enter, enter_days, open_page, open_street, running_tags, summary, tags }
 import ./rules/helpers as rules
 
 with test_tabs
@@ -42,8 +42,7 @@ test "correcting a reading takes you to its field, and clears the flag" {
   tab = second_look(slips)
   tab.click("Correct Garden 1, Mar 2")
   expect tab.is_focused("Garden 1") and tab.value("Garden 1") == "100"
-  tab.type("Garden 1", "10")
-  tab.press("enter")
+  enter(tab, "Garden 1", "10")
   expect tab.texts(css(".flag-count")) == ["1"] and tags(tab).starts_with("1: 10.0,")
 }
 
@@ -73,7 +72,7 @@ test "with too few readings, it says what's needed" {
 
 test "a catch after some blanks can be said to cover them, which one Undo reverses" {
   set_time_limit(2m)
-  tab = open_on(rules.away("2 - - 18"))
+  tab = open_page(rules.away("2 - - 18"))
   expect running_tags(tab).ends_with(" ≈30.0?")
   tab.click(second_look_tab)
   tab.click("It covers 3 days: Garden 1, Mar 4")
@@ -91,7 +90,7 @@ test "a catch after some blanks can be said to cover them, which one Undo revers
 test "only a one-day reading that's too wet, after blanks that follow a reading, has that offer" {
   set_time_limit(2m)
   ann = each("2 - - 0", "- - - 18", "2 4 6 18", "2 - - 180/2", "- 6/2 - 30")
-  tab = open_on(rules.away(ann))
+  tab = open_page(rules.away(ann))
   tab.click(second_look_tab)
   expect tab.texts(css(".surprise button"))[3..]
     == if ann == "- 6/2 - 30" { ["It covers 2 days"] } else { [] }
@@ -99,7 +98,7 @@ test "only a one-day reading that's too wet, after blanks that follow a reading,
 
 test "a flagged long reading has one card, which leads to its last day" {
   set_time_limit(2m)
-  tab = open_on(rules.away("2 - - 180/3"))
+  tab = open_page(rules.away("2 - - 180/3"))
   tab.click(second_look_tab)
   expect tab.texts(css(".surprise p"))
     == ["Read 180.0 mm over 3 days, where the others predict 18.0. Did a decimal point slip?"]
@@ -114,19 +113,19 @@ test "a flagged long reading has one card, which leads to its last day" {
   tab.click("It's right: Garden 1, Mar 2 to Mar 4")
   expect running_tags(tab) == "2.0 ≈42.0 ≈102.0 182.0"
   tab.click("Readings")
-  enter_days(tab, 1, "2")
+  enter_days(tab, "Garden 1", "2")
   expect running_tags(tab).ends_with(" ≈186.0?")
 }
 
 test "a catch on days that were dry all round is flagged in each total that has a share" {
-  expect running_tags(open_on(rules.away("2 - - 18/3", others: "2 0 0 0")))
+  expect running_tags(open_page(rules.away("2 - - 18/3", others: "2 0 0 0")))
     == "2.0 ≈8.0? ≈14.0? 20.0?"
 }
 
 test "a reading over a month's end has a card in both, and either one confirms it" {
   set_time_limit(2m)
   card = "Garden 1, Feb 27 to Mar 1"
-  tab = open_on(rules.away_over_the_months_end())
+  tab = open_page(rules.away_over_the_months_end())
   tab.click("Previous month")
   expect tab.texts(first_row) == ["Garden 1 Unknown ≈12.0+? mm 2 of 28 Too soon"]
   tab.click(second_look_tab)
@@ -160,7 +159,7 @@ test "a card asks what might have gone wrong, going by how far off the reading i
     ),
   )
 
-  tab = open_on(rules.neighbors([ann, others, others, others]))
+  tab = open_page(rules.neighbors([ann, others, others, others]))
   tab.click(second_look_tab)
   expect tab.texts(css(".surprise p"))
     == ["Read {read}, where the others predict {predicted}. {question}"]
@@ -168,7 +167,7 @@ test "a card asks what might have gone wrong, going by how far off the reading i
 
 fn open_with_ann_running_high(days: Int) -> BrowserTab {
   (ann, others) = ("13 ".repeat(days), "10 ".repeat(days))
-  tab = open_on(rules.neighbors([ann, others, others, others]))
+  tab = open_page(rules.neighbors([ann, others, others, others]))
   tab.click(second_look_tab)
   tab
 }

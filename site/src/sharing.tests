@@ -2,8 +2,8 @@ import random
 import test_tabs { BrowserTab, css, open_tab, wait }
 import time { Date }
 import ./helpers {
-  choose, drop, enter, is_in_sight, open_on, open_still_sample, open_street, pace_to_and_fro,
-  running_tags, saved, summary, tags, undoes_to, write_down,
+  choose, drop, enter, is_in_sight, open_page, open_street, pace_to_and_fro, running_tags, saved,
+  summary, tags, undoes_to,
 }
 import ./rules/helpers as rules
 
@@ -18,7 +18,7 @@ test "a newcomer leaves the sample, adds a garden, and enters today's reading" {
     and not tab.is_visible("Start your own")
   tab.click("Add a garden")
   tab.click("Readings")
-  enter(tab, 1, "3")
+  enter(tab, "Garden 1", "3")
   tab.reload()
   expect tab.is_visible("Monday, March 1, 2027") and summary(tab) == "3.0 mm. 1 of 1 gauge read."
 }
@@ -37,12 +37,12 @@ test "someone's own neighborhood is only replaced if they agree, and Undo brings
 
 test "Undo brings back a replaced neighborhood or a removed garden, after 300 more changes" {
   set_time_limit(5m)
-  tab = open_still_sample()
+  tab = open_page()
   tab.click("Start your own")
   tab.click("Add a garden")
   tab.type("Name of Garden 1", "Ann")
   tab.click("Readings")
-  write_down(tab, "Ann", "5")
+  enter(tab, "Ann", "5")
   own = saved(tab)
   if each(false, true) {
     choose(tab, "Show the sample")
@@ -126,7 +126,7 @@ test "each of several files is either taken in or named as refused" {
 }
 
 test "a sheet for another month makes the sample someone's own, as typing does" {
-  tab = open_still_sample()
+  tab = open_page()
   choose(tab, "Share and back up")
   drop(tab, "Date (mm),Walt\n2027-03-01,9\n")
   tab.reload()
@@ -149,7 +149,7 @@ test "a saved sheet is marked as UTF-8 for a spreadsheet, and still opens here" 
 
 test "a neighbor's old sheet doesn't undo a correction" {
   tab = open_street([(20, 30, "50")])
-  enter(tab, 1, "5")
+  enter(tab, "Garden 1", "5")
   choose(tab, "Share and back up")
   drop(tab, "Date (mm),Garden 1\n2027-03-01,50\n")
   expect tags(tab) == "1: 5.0"
@@ -159,7 +159,7 @@ test "a neighbor's old sheet doesn't undo a correction" {
 
 test "a long reading lasts through a CSV, a saved copy and a reload" {
   set_time_limit(3m)
-  tab = open_on(rules.away("2 - - 18/3"))
+  tab = open_page(rules.away("2 - - 18/3"))
   choose(tab, "Share and back up")
   tab.click("Save a copy")
   tab.click("Save a CSV")
@@ -170,7 +170,7 @@ test "a long reading lasts through a CSV, a saved copy and a reload" {
   expect tab.is_visible("Added 0 readings, and changed 0.") and tab.count(css("dialog")) == 0
 
   for file in [saved_copy, sheet] {
-    unread = open_on(rules.away("", others: ""))
+    unread = open_page(rules.away("", others: ""))
     choose(unread, "Share and back up")
     drop(unread, file)
     if file == saved_copy { unread.click("Replace") }
@@ -182,7 +182,7 @@ test "a long reading lasts through a CSV, a saved copy and a reload" {
 // Ann has 5, 0 and 0 on January 1 to 3, Bo has nothing, and Cy has 0 for the 2nd to the 4th.
 fn open_january() -> BrowserTab {
   place = rules.street([(20, 30, ""), (40, 30, ""), (60, 30, "")])
-  tab = open_on(rules.named(place, ["Ann", "Bo", "Cy"]))
+  tab = open_page(rules.named(place, ["Ann", "Bo", "Cy"]))
   choose(tab, "Share and back up")
   drop(tab, "Date (mm),Ann,Cy\n2027-01-01,5\n2027-01-02,0\n2027-01-03,0\n2027-01-04,,0 (3 days)\n")
   choose(tab, "Share and back up")
@@ -306,7 +306,7 @@ test "on a phone, the list is in sight, in the dialog and then on the page, howe
 }
 
 fn open_ann_and_bo() -> BrowserTab {
-  open_on(rules.named(rules.street([(20, 30, "4"), (60, 30, "9")]), ["Ann", "Bo"]))
+  open_page(rules.named(rules.street([(20, 30, "4"), (60, 30, "9")]), ["Ann", "Bo"]))
 }
 
 test "a copy with a name that the map would refuse is refused, with the reason, and asks nothing" {
@@ -336,13 +336,12 @@ test "a browser that already keeps two gardens named Ann opens with both, and on
   tab.reload()
   expect tags(tab) == "Ann: 4.0, Ann: 9.0" and reported(tab).is_empty()
   tab.click("Map")
-  tab.type(css("#name-2"), "Bo")
-  tab.press("enter")
+  enter(tab, css("#name-2"), "Bo")
   expect saved(tab) == mended
 }
 
 test "a sheet that overlaps itself is refused by its row's number, past blank lines and columns" {
-  tab = open_on(rules.neighbors(["", "", "", ""]))
+  tab = open_page(rules.neighbors(["", "", "", ""]))
   choose(tab, "Share and back up")
   sheet = "Date (mm),Ann,,Bo\n\n2027-03-03,,,5\n\n2027-03-04,1,,18 (3 days)"
   tab.add_file("a.csv", "text/csv", sheet.bytes)
@@ -355,7 +354,7 @@ test "a sheet that overlaps itself is refused by its row's number, past blank li
 }
 
 test "the latest files are listed first, in their own order, and skipped cells go by garden" {
-  tab = open_on(rules.neighbors(["- - - 18/3", "- - - 18/3", "", ""]))
+  tab = open_page(rules.neighbors(["- - - 18/3", "- - - 18/3", "", ""]))
   choose(tab, "Share and back up")
   tab.add_file("a.csv", "text/csv", "Date (mm),Zed".bytes)
   tab.drop_files(css(".drop-zone"), ["a.csv"])

@@ -1,5 +1,5 @@
 import test_tabs { BrowserTab, css }
-import ./helpers { canvas, canvas_point, open_street, point_on_map, saved, tags }
+import ./helpers { canvas, canvas_point, enter, open_street, point_on_map, saved, tags }
 
 with test_tabs
 
@@ -92,8 +92,7 @@ test "gardens can be added, moved and removed by the keyboard" {
 
 test "a name that's taken is refused" {
   tab = edit_map()
-  tab.type("Name of Garden 2", "garden 1")
-  tab.press("enter")
+  enter(tab, "Name of Garden 2", "garden 1")
   expect tab.texts(css("li [role=alert]")) == ["Another garden has that name."]
   expect tab.value("Name of Garden 2") == "Garden 2"
 }

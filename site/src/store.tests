@@ -1,9 +1,7 @@
 import json
 import random
 import test_tabs { BrowserTab, css }
-import ./helpers {
-  choose, drop, is_in_sight, open_on, open_still_sample, pace_to_and_fro, saved, write_down,
-}
+import ./helpers { choose, drop, enter, is_in_sight, open_page, pace_to_and_fro, saved }
 import ./rules/amount { Unit }
 import ./rules/helpers as rules
 import ./rules/neighborhood { Neighborhood }
@@ -16,13 +14,12 @@ type Way = typed | typed_blank | sheet | empty_sheet
 test "the sample stays one just until it gains a reading in another month, by any way" {
   set_time_limit(3m)
   (way, is_its_month) = (each(Way.all), each(false, true))
-  tab = open_still_sample()
+  tab = open_page()
   has_reading = way is :typed | :sheet
   written = if has_reading { "1.5" } else { " " }
   if way is :typed | :typed_blank {
     if not is_its_month { tab.click("Today") }
-    tab.type("Walt", written)
-    tab.press("enter")
+    enter(tab, "Walt", written)
   } else {
     date = if is_its_month { "2026-10-14" } else { "2027-03-01" }
     tab.click("Menu")
@@ -59,13 +56,13 @@ fn saved_rows(tab: BrowserTab) -> List<Text> {
 
 test "making the sample your own removes its made-up readings, as one step" {
   set_time_limit(3m)
-  tab = open_still_sample()
+  tab = open_page()
   tab.type("Day of the month", "2")
-  write_down(tab, "Walt", "6")
+  enter(tab, "Walt", "6")
   before = saved(tab)
   if each(Way.typed, Way.sheet) == :typed {
     tab.click("Today")
-    write_down(tab, "Walt", "9")
+    enter(tab, "Walt", "9")
   } else {
     choose(tab, "Share and back up")
     drop(tab, "Date (mm),Walt\n2027-03-01,9\n")
@@ -79,22 +76,22 @@ test "making the sample your own removes its made-up readings, as one step" {
 }
 
 test "a garden that takes the place of one of the sample's keeps its own dry day" {
-  tab = open_still_sample()
+  tab = open_page()
   tab.click("Map")
   tab.click("Remove Nguyens")
   tab.click("Remove")
   tab.click("Add a garden")
   tab.click("Readings")
   tab.type("Day of the month", "1")
-  write_down(tab, "Garden 11", "0")
+  enter(tab, "Garden 11", "0")
   tab.click("Today")
-  write_down(tab, "Garden 11", "9")
+  enter(tab, "Garden 11", "9")
   expect saved_rows(tab) == ["2026-10-01,,,,,,,,,,,0", "2027-03-01,,,,,,,,,,,9"]
 }
 
 test "a step to undo holds far less memory than the notebook's text, so none need be forgotten" {
   set_time_limit(3m)
-  tab = open_still_sample()
+  tab = open_page()
   pace_to_and_fro(tab, "Okafors", 10)
   before = tab.memory()
   pace_to_and_fro(tab, "Okafors", 50)
@@ -114,14 +111,14 @@ fn dismiss_all(tab: BrowserTab) {
 test "with storage full, a warning stays in sight until everything has been saved" {
   set_time_limit(3m)
   (width, height) = each((1280, 800), (320, 568))
-  tab = open_on(trio("", "", ""))
+  tab = open_page(trio("", "", ""))
   tab.resize(width, height)
   tab.click("Next day")
   tab.set_storage_full(true)
-  write_down(tab, "Ann", "7")
+  enter(tab, "Ann", "7")
   dismiss_all(tab)
   expect is_in_sight(tab, warning, width, height)
-  write_down(tab, "Bo", "8")
+  enter(tab, "Bo", "8")
   expect is_in_sight(tab, warning, width, height)
   choose(tab, "Share and back up")
   drop(tab, "Date (mm),Cy\n2027-03-02,3\n")
@@ -132,7 +129,7 @@ test "with storage full, a warning stays in sight until everything has been save
 
   tab.set_storage_full(false)
   tab.click("Previous day")
-  write_down(tab, "Bo", "2")
+  enter(tab, "Bo", "2")
   expect tab.count(warning) == 0
   tab.reload()
   expect saved(tab).neighborhood == trio("- 7", "2 8", "- 3") and tab.value("Bo") == "2"
@@ -142,7 +139,7 @@ type Change = typed(Int) | sheet | other_unit | undo | redo
 
 fn make(tab: BrowserTab, change: Change) {
   match change {
-    :typed(amount) => write_down(tab, "Ann", "{amount}")
+    :typed(amount) => enter(tab, "Ann", "{amount}")
     :sheet => {
       choose(tab, "Share and back up")
       drop(tab, "Date (mm),Bo\n2027-03-01,3\n")
@@ -163,7 +160,7 @@ fn looks_as_stored(tab: BrowserTab) -> Bool {
 
 // Each change is made with the storage either full or not.
 fn warns_just_while_unsaved(changes: [(Change, Bool)]) -> Bool {
-  tab = open_on(trio("", "", ""))
+  tab = open_page(trio("", "", ""))
   for (change, is_full) in changes {
     tab.set_storage_full(is_full)
     make(tab, change)
@@ -190,9 +187,9 @@ test "there's a warning just if a reload would lose a change, after each kind an
 }
 
 test "a first visit has nothing to lose once its only change is undone" {
-  tab = open_still_sample()
+  tab = open_page()
   tab.set_storage_full(true)
-  write_down(tab, "Walt", "6")
+  enter(tab, "Walt", "6")
   expect tab.count(warning) == 1
   tab.click("Undo")
   expect tab.count(warning) == 0
@@ -200,7 +197,7 @@ test "a first visit has nothing to lose once its only change is undone" {
 
 test "once there's room, any change saves all that was waiting" {
   (first, second) = each((Change.typed(1), Change.other_unit), (:other_unit, :typed(1)))
-  tab = open_on(trio("", "", ""))
+  tab = open_page(trio("", "", ""))
   tab.set_storage_full(true)
   make(tab, first)
   tab.set_storage_full(false)
@@ -210,9 +207,9 @@ test "once there's room, any change saves all that was waiting" {
 
 test "a tab with unsaved changes goes on warning, and never erases what another tab saved" {
   set_time_limit(3m)
-  tab = open_on(trio("", "", ""))
+  tab = open_page(trio("", "", ""))
   tab.set_storage_full(true)
-  write_down(tab, "Ann", "7")
+  enter(tab, "Ann", "7")
   tab.set_storage_full(false)
   elsewhere = Notebook { ..saved(tab), neighborhood: trio("", "", "9") }
   tab.store(:local, "notebook", json.encode(elsewhere))
@@ -229,23 +226,23 @@ test "a tab with unsaved changes goes on warning, and never erases what another 
 }
 
 test "a tab that catches up with another, once its own change is taken back, has nothing to undo" {
-  tab = open_on(trio("", "", ""))
+  tab = open_page(trio("", "", ""))
   tab.set_storage_full(true)
-  write_down(tab, "Ann", "7")
+  enter(tab, "Ann", "7")
   tab.set_storage_full(false)
   elsewhere = Notebook { ..saved(tab), neighborhood: trio("", "", "9") }
   tab.store(:local, "notebook", json.encode(elsewhere))
-  write_down(tab, "Ann", " ")
+  enter(tab, "Ann", " ")
   expect tab.value("Cy") == "9" and tab.count(warning) == 0 and tab.is_disabled("Undo")
 }
 
 test "no dialog hides the warning, and it hides none of a dialog or the top bar" {
   set_time_limit(3m)
   (width, height) = each((1280, 800), (320, 568))
-  tab = open_on(trio("5", "", ""))
+  tab = open_page(trio("5", "", ""))
   tab.resize(width, height)
   tab.set_storage_full(true)
-  write_down(tab, "Ann", "7")
+  enter(tab, "Ann", "7")
   for way in ["How it works", "Show the sample", "Share and back up", "A CSV's question"] {
     match way {
       "How it works" => tab.click(way)
@@ -265,14 +262,14 @@ test "no dialog hides the warning, and it hides none of a dialog or the top bar"
 }
 
 test "storage that can't be read is left alone until the next change, which sets it aside" {
-  tab = open_still_sample()
+  tab = open_page()
   tab.store(:local, "notebook", "[oops")
   tab.reload()
   damage = css(".page > [role=alert]", showing: "couldn't be read")
   expect tab.is_visible(damage) and tab.is_visible("This is Alder Creek, a made-up sample.")
   expect tab.stored(:local, "notebook") == "[oops" and tab.stored(:local, "notebook.unread") is none
 
-  write_down(tab, "Walt", "6")
+  enter(tab, "Walt", "6")
   expect tab.count(damage) == 0 and tab.stored(:local, "notebook.unread") == "[oops"
   expect saved(tab).neighborhood.garden_named("Walt")?.amount_on(sample.opening_day) == 6000
 }

@@ -15,7 +15,7 @@ test "an unhooked gauge is predicted from the others, whatever it reads itself" 
   expect summary(tab)
     == "It read 30.0 mm. The others predict 12.0, and allow 2.9 to 21.4. That's surprisingly wet."
 
-  enter(tab, 1, "13")
+  enter(tab, "Garden 1", "13")
   expect tags(tab).starts_with("1: ≈12.0,")
   expect summary(tab)
     == "It read 13.0 mm. The others predict 12.0, and allow 2.9 to 21.4. No surprise."
@@ -59,7 +59,7 @@ test "two gauges are too few to check" {
 test "a reading that's just past the limit doesn't look as if it were allowed" {
   tab = open_street([(20, 30, "0"), (40, 30, "0"), (60, 30, "0")])
   tab.click("Inches")
-  enter(tab, 1, "0.08")
+  enter(tab, "Garden 1", "0.08")
   tab.click("Unhook Garden 1")
   expect summary(tab)
     == "It read 0.08 in. The others predict 0, and allow 0 to 0.07. That's surprisingly wet."
