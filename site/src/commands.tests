@@ -32,7 +32,7 @@ test "a field keeps its letters, and the help lists the keys" {
 }
 
 test "Ctrl+Shift+Z redoes a change, and a new change ends Redo" {
-  tab = open_page(rules.neighbors(["", "", "", ""]))
+  tab = open_page(rules.away("", others: ""))
   enter(tab, "Ann", "5")
   tab.click("Undo")
   expect tab.value("Ann") == "" and tab.count(css("input:focus")) == 0

@@ -1,22 +1,25 @@
 import json
 import test_tabs { BrowserTab, css }
-import time { Date }
 import ./helpers {
   choose, drop, enter, open_page, open_street, pace_to_and_fro, saved, tags, undoes_to,
 }
+import ./rules/helpers as rules
+import ./rules/neighborhood { Neighborhood }
 import ./rules/notebook { Notebook }
 
 with test_tabs
 
-const february = Date.of(2027, 2, 20) else panic("that's a date")
+const ann_has_five = rules.neighbors(["5", ""])
 
-// Opens the map, where Ann has these readings in March, and perhaps a dry day in February.
-fn open_ann(in_march: Str, has_february: Bool) -> BrowserTab {
-  tab = open_street([(20, 30, in_march), (60, 30, "")])
-  var book = saved(tab)
-  book.neighborhood.rename_garden(1, "Ann") catch _ { panic("the name is free") }
-  if has_february { book.neighborhood.record(1, february, 0) }
-  tab.store(:local, "notebook", json.encode(book))
+// Ann has a dry day in February, as well as these readings in March.
+fn with_february(ann: Str) -> Neighborhood {
+  var place = rules.neighbors([ann, ""])
+  place.record(1, rules.february(20), 0) catch _ { panic("the day is free") }
+  place
+}
+
+fn open_map(place: Neighborhood) -> BrowserTab {
+  tab = open_page(place)
   tab.click("Map")
   tab
 }
@@ -24,7 +27,7 @@ fn open_ann(in_march: Str, has_february: Bool) -> BrowserTab {
 fn names(tab: BrowserTab) -> List<Text> { saved(tab).neighborhood.gardens.map(it => it.name) }
 
 test "a garden with readings is removed only if you agree, and an empty one at once" {
-  tab = open_ann("5 8", true)
+  tab = open_map(with_february("5 8"))
   before = saved(tab)
   tab.click("Remove Ann")
   expect saved(tab) == before and tab.is_visible("Remove Ann and its 3 readings?")
@@ -33,11 +36,11 @@ test "a garden with readings is removed only if you agree, and an empty one at o
 
   tab.click("Remove Ann")
   tab.click("Remove")
-  expect names(tab) == ["Garden 2"]
+  expect names(tab) == ["Bo"]
   tab.click("Undo")
   expect saved(tab) == before
 
-  tab.click("Remove Garden 2")
+  tab.click("Remove Bo")
   expect names(tab) == ["Ann"] and tab.count(css("dialog[open]")) == 0
 }
 
@@ -58,8 +61,7 @@ fn ask(tab: BrowserTab, way: Way) {
 
 test "nothing that would take a garden's readings does so without a yes" {
   set_time_limit(3m)
-  (in_march, has_february) = each(("5", false), ("", true))
-  tab = open_ann(in_march, has_february)
+  tab = open_map(each(ann_has_five, with_february("")))
   before = saved(tab)
   ask(tab, each(Way.all))
   expect saved(tab) == before and tab.is_visible("Cancel")
@@ -69,7 +71,7 @@ test "nothing that would take a garden's readings does so without a yes" {
 
 test "each question that promises Undo says what ends it" {
   set_time_limit(3m)
-  tab = open_ann("5", false)
+  tab = open_map(ann_has_five)
   ask(tab, each(Way.all))
   for words in ["Undo brings them back", "a reload", "a change in another tab", "ends Undo"] {
     expect tab.has_text(css("dialog.confirm"), words)
@@ -84,7 +86,7 @@ fn change_much(tab: BrowserTab) {
 
 test "whatever a question says Undo will bring back comes back, however many changes follow" {
   set_time_limit(5m)
-  tab = open_ann("5", false)
+  tab = open_map(ann_has_five)
   before = saved(tab)
   ask(tab, each(Way.all))
   tab.click(css("dialog.confirm .danger"))
@@ -114,23 +116,23 @@ test "so does whatever a notice says that Undo will bring back" {
 }
 
 test "a yes doesn't cover readings that another tab added while it was asked" {
-  tab = open_ann("5", false)
+  tab = open_map(ann_has_five)
   tab.click("Remove Ann")
   var elsewhere = saved(tab)
-  elsewhere.neighborhood.record(1, february, 7000)
+  elsewhere.neighborhood.record(1, rules.february(20), 7000)
   tab.store(:local, "notebook", json.encode(elsewhere))
   tab.click("Remove")
   expect saved(tab) == elsewhere and tab.is_visible("Remove Ann and its 2 readings?")
 }
 
 test "gardens can still be removed when the browser has no room to save" {
-  tab = open_ann("5", false)
+  tab = open_map(ann_has_five)
   tab.set_storage_full(true)
   tab.click("Add a garden")
   tab.click("Remove Garden 3")
   tab.click("Remove Ann")
   tab.click("Remove")
-  expect tags(tab) == "2: blank"
+  expect tags(tab) == "Bo: blank"
 }
 
 test "a full map says that it has no room for another garden, and nothing changes" {

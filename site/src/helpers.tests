@@ -28,13 +28,13 @@ pub fn tags(tab: BrowserTab) -> Text {
   tab.name_of(css("canvas")).replace("A tarp over the map. ", "").replace("Garden ", "")
 }
 
-// The first garden's tag in "Month so far", on each of the first four days.
+// Ann's tag in "Month so far", on each of the first four days.
 pub fn running_tags(tab: BrowserTab) -> Text {
   tab.click("Month so far")
   var found = List<Text>()
   for day in 1..=4 {
     tab.type("Day of the month", "{day}")
-    found.push(tags(tab).cut(',').0.replace("1: ", ""))
+    found.push(tags(tab).cut(',').0.replace("Ann: ", ""))
   }
 
   found.join(" ")

@@ -139,7 +139,7 @@ test "a flagged reading is rain, whether or not it's confirmed" {
   tab = open_page(rules.away("4 30 0", others: "4 0 0"))
   expect spells_on(tab, 3) == "1 day, 2 days, 2 days, 2 days"
   tab.click(css("[role=tab]", showing: "Second look"))
-  tab.click("It's right: Garden 1, Mar 2")
+  tab.click("It's right: Ann, Mar 2")
   expect spells(tab) == "1 day, 2 days, 2 days, 2 days"
 }
 
@@ -147,9 +147,9 @@ test "a blank isn't dry because the neighbors were, but a long reading of 0 is" 
   tab = open_page(rules.away("5 - - 0 0", others: "4 0 0 0 0"))
   expect spells_on(tab, 3) == "Unknown, 2 days, 2 days, 2 days"
   expect spells_on(tab, 4) == "At least 1 day, 3 days, 3 days, 3 days"
-  enter_days(tab, "Garden 1", "3")
+  enter_days(tab, "Ann", "3")
   expect spells(tab) == "3 days, 3 days, 3 days, 3 days"
-  enter(tab, "Garden 1", "1")
+  enter(tab, "Ann", "1")
   expect spells(tab) == "Unknown, 3 days, 3 days, 3 days"
   expect spells_on(tab, 5) == "At least 1 day, 4 days, 4 days, 4 days"
 }

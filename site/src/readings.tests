@@ -116,15 +116,15 @@ fn alerts(tab: BrowserTab) -> List<Text> { tab.texts(css(".gauges [role=alert]")
 
 test "a reading covers 1 day until its Days say more, and each change can be undone" {
   tab = open_the_4th("2")
-  enter(tab, "Garden 1", "18")
-  expect tab.value("Days covered by Garden 1") == "1"
-  tab.press_in("Garden 1", "tab")
+  enter(tab, "Ann", "18")
+  expect tab.value("Days covered by Ann") == "1"
+  tab.press_in("Ann", "tab")
   tab.press("3")
   tab.press("enter")
-  expect tab.is_focused("Garden 2") and tab.texts(css(".covers")) == ["Covers Mar 2 to Mar 4."]
-  enter(tab, "Garden 1", "27")
+  expect tab.is_focused("Bo") and tab.texts(css(".covers")) == ["Covers Mar 2 to Mar 4."]
+  enter(tab, "Ann", "27")
   expect running_tags(tab) == "2.0 ≈8.0 ≈17.0 29.0"
-  enter_days(tab, "Garden 1", "")
+  enter_days(tab, "Ann", "")
   for ann in ["2 - - 27", "2 - - 27/3", "2 - - 18/3", "2 - - 18"] {
     expect saved(tab).neighborhood == rules.away(ann)
     tab.click("Undo")
@@ -141,7 +141,7 @@ test "Enter and Tab both still go from one new reading to the next" {
 test "setting the days in inches leaves the amount as it was, even if the field is left half typed" {
   tab = open_the_4th("2 - - 18")
   tab.click("Inches")
-  tab.type("Days covered by Garden 1", "3")
+  tab.type("Days covered by Ann", "3")
   tab.reload()
   expect saved(tab).neighborhood == rules.away("2 - - 18/3")
 }
@@ -149,17 +149,17 @@ test "setting the days in inches leaves the amount as it was, even if the field 
 test "a second reading for a day is refused, and so is a bad number of days" {
   set_time_limit(2m)
   tab = open_the_4th("2 - - 18/3")
-  enter_days(tab, "Garden 1", "4")
+  enter_days(tab, "Ann", "4")
   expect alerts(tab) == ["“4” days wasn't saved. Another reading already covers Mar 1."]
   for days in ["0", "1.5", "32"] {
-    enter_days(tab, "Garden 1", days)
+    enter_days(tab, "Ann", days)
     expect alerts(tab)
       == ["“{days}” days wasn't saved. A reading covers a whole number of days, from 1 to 31."]
   }
 
-  expect tab.value("Days covered by Garden 1") == "3"
+  expect tab.value("Days covered by Ann") == "3"
   tab.click("Previous day")
-  enter(tab, "Garden 1", "0")
+  enter(tab, "Ann", "0")
   expect alerts(tab) == ["“0” wasn't saved. Another reading already covers Mar 3."]
   expect saved(tab).neighborhood == rules.away("2 - - 18/3") and tab.is_disabled("Undo")
 }
@@ -167,11 +167,11 @@ test "a second reading for a day is refused, and so is a bad number of days" {
 test "a covered day leads to its reading, and clearing that blanks all its days" {
   tab = open_the_4th("2 - - 18/3")
   tab.click("Previous day")
-  expect tab.attribute("Garden 1", "placeholder") == "covered"
+  expect tab.attribute("Ann", "placeholder") == "covered"
   expect tab.texts(css(".covers")) == ["Part of 18.0 mm for Mar 2 to Mar 4. Go to Mar 4"]
-  tab.click("Go to Mar 4 for Garden 1")
-  expect tab.is_focused("Garden 1") and tab.value("Garden 1") == "18"
-  enter(tab, "Garden 1", "")
+  tab.click("Go to Mar 4 for Ann")
+  expect tab.is_focused("Ann") and tab.value("Ann") == "18"
+  enter(tab, "Ann", "")
   expect saved(tab).neighborhood == rules.away("2") and running_tags(tab).ends_with(" ≈20.0")
 }
 
@@ -179,16 +179,16 @@ test "the list says when a long reading couldn't be checked" {
   tab = open_the_4th("2 - - 18/3", others: "2 4 - 8")
   expect tab.has_text(css(".covers"), "It couldn't be checked")
     and tab.count(css(".prediction")) == 3
-  expect running_tags(tab) == "2.0 ≈8.0 ≈14.0 20.0" and tags(tab).contains("2: 14.0+,")
+  expect running_tags(tab) == "2.0 ≈8.0 ≈14.0 20.0" and tags(tab).contains("Bo: 14.0+,")
 }
 
 test "two tabs can't cover one day twice" {
   first = open_the_4th("2 - - 18")
   second = open_tab("/")
-  first.type("Days covered by Garden 1", "3")
+  first.type("Days covered by Ann", "3")
   second.type("Day of the month", "3")
-  enter(second, "Garden 1", "6")
-  first.press_in("Days covered by Garden 1", "enter")
+  enter(second, "Ann", "6")
+  first.press_in("Days covered by Ann", "enter")
   expect alerts(first) == ["“3” days wasn't saved. Another reading already covers Mar 3."]
   expect saved(first).neighborhood == rules.away("2 - 6 18")
 }
@@ -196,8 +196,8 @@ test "two tabs can't cover one day twice" {
 test "a finger can set the days on a phone" {
   tab = open_the_4th("2 - - 18")
   tab.resize(360, 740)
-  tab.tap("Days covered by Garden 1")
-  expect tab.attribute("Days covered by Garden 1", "inputmode") == "numeric"
+  tab.tap("Days covered by Ann")
+  expect tab.attribute("Days covered by Ann", "inputmode") == "numeric"
   tab.press("3")
   tab.tap("Previous day")
   expect saved(tab).neighborhood == rules.away("2 - - 18/3")

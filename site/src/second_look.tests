@@ -14,7 +14,7 @@ const slips = [
   (48, 52, steady),
 ]
 
-const first_row = css(".month tbody tr", showing: "Garden 1")
+const anns_row = css(".month tbody tr", showing: "Ann")
 const second_look_tab = css("[role=tab]", showing: "Second look")
 
 fn second_look(gardens: [(Int, Int, Str)]) -> BrowserTab {
@@ -75,9 +75,9 @@ test "a catch after some blanks can be said to cover them, which one Undo revers
   tab = open_page(rules.away("2 - - 18"))
   expect running_tags(tab).ends_with(" ≈30.0?")
   tab.click(second_look_tab)
-  tab.click("It covers 3 days: Garden 1, Mar 4")
+  tab.click("It covers 3 days: Ann, Mar 4")
   expect tab.count(css(".surprise")) == 0 and running_tags(tab) == "2.0 ≈6.0 ≈12.0 20.0"
-  expect tab.texts(first_row) == ["Garden 1 Unknown 20.0 mm 4 of 4 Too soon"]
+  expect tab.texts(anns_row) == ["Ann Unknown 20.0 mm 4 of 4 Too soon"]
 
   tab.click("One day")
   tab.click("Readings")
@@ -102,18 +102,18 @@ test "a flagged long reading has one card, which leads to its last day" {
   tab.click(second_look_tab)
   expect tab.texts(css(".surprise p"))
     == ["Read 180.0 mm over 3 days, where the others predict 18.0. Did a decimal point slip?"]
-  tab.click("Show me Garden 1, Mar 2 to Mar 4")
-  expect tab.is_visible("Garden 1, unhooked from Mar 2 to Mar 4")
+  tab.click("Show me Ann, Mar 2 to Mar 4")
+  expect tab.is_visible("Ann, unhooked from Mar 2 to Mar 4")
     and tab.value("Day of the month") == "4"
   expect summary(tab)
     == "It read 180.0 mm over 3 days. The others predict 18.0, and allow 7.5 to 28.5. That's surprisingly wet."
   tab.click("Hook it back")
   expect running_tags(tab) == "2.0 ≈42.0? ≈102.0? 182.0?"
 
-  tab.click("It's right: Garden 1, Mar 2 to Mar 4")
+  tab.click("It's right: Ann, Mar 2 to Mar 4")
   expect running_tags(tab) == "2.0 ≈42.0 ≈102.0 182.0"
   tab.click("Readings")
-  enter_days(tab, "Garden 1", "2")
+  enter_days(tab, "Ann", "2")
   expect running_tags(tab).ends_with(" ≈186.0?")
 }
 
@@ -124,24 +124,24 @@ test "a catch on days that were dry all round is flagged in each total that has 
 
 test "a reading over a month's end has a card in both, and either one confirms it" {
   set_time_limit(2m)
-  card = "Garden 1, Feb 27 to Mar 1"
+  card = "Ann, Feb 27 to Mar 1"
   tab = open_page(rules.away_over_the_months_end())
   tab.click("Previous month")
-  expect tab.texts(first_row) == ["Garden 1 Unknown ≈12.0+? mm 2 of 28 Too soon"]
+  expect tab.texts(anns_row) == ["Ann Unknown ≈12.0+? mm 2 of 28 Too soon"]
   tab.click(second_look_tab)
   expect tab.texts(css(".surprise h3")) == [card]
   tab.click("Correct {card}")
-  expect tab.is_visible("Monday, March 1, 2027") and tab.value("Garden 1") == "24"
+  expect tab.is_visible("Monday, March 1, 2027") and tab.value("Ann") == "24"
   expect tab.texts(css(".prediction.flagged")) == ["≈8.0"]
   tab.click("Month so far")
-  expect tags(tab).starts_with("1: ≈12.0?,")
+  expect tags(tab).starts_with("Ann: ≈12.0?,")
 
   tab.click(second_look_tab)
   in_february = each(false, true)
   if in_february { tab.click("Previous month") }
   tab.click("It's right: {card}")
   tab.click(if in_february { "Next month" } else { "Previous month" })
-  expect tab.count(css(".surprise")) == 0 and not tab.has_text(first_row, "?")
+  expect tab.count(css(".surprise")) == 0 and not tab.has_text(anns_row, "?")
 }
 
 test "a card asks what might have gone wrong, going by how far off the reading is" {
@@ -159,7 +159,7 @@ test "a card asks what might have gone wrong, going by how far off the reading i
     ),
   )
 
-  tab = open_page(rules.neighbors([ann, others, others, others]))
+  tab = open_page(rules.away(ann, others))
   tab.click(second_look_tab)
   expect tab.texts(css(".surprise p"))
     == ["Read {read}, where the others predict {predicted}. {question}"]
@@ -167,7 +167,7 @@ test "a card asks what might have gone wrong, going by how far off the reading i
 
 fn open_with_ann_running_high(days: Int) -> BrowserTab {
   (ann, others) = ("13 ".repeat(days), "10 ".repeat(days))
-  tab = open_page(rules.neighbors([ann, others, others, others]))
+  tab = open_page(rules.away(ann, others))
   tab.click(second_look_tab)
   tab
 }

@@ -179,10 +179,10 @@ test "a long reading lasts through a CSV, a saved copy and a reload" {
   }
 }
 
-// Ann has 5, 0 and 0 on January 1 to 3, Bo has nothing, and Cy has 0 for the 2nd to the 4th.
+// Ann has 5, 0 and 0 on January 1 to 3, Bo has nothing, and Cy has 0 for the 2nd to the 4th. They
+// come by a sheet, since how many dialogs Chromium closes at one Escape depends on earlier clicks.
 fn open_january() -> BrowserTab {
-  place = rules.street([(20, 30, ""), (40, 30, ""), (60, 30, "")])
-  tab = open_page(rules.named(place, ["Ann", "Bo", "Cy"]))
+  tab = open_page(rules.neighbors(["", "", ""]))
   choose(tab, "Share and back up")
   drop(tab, "Date (mm),Ann,Cy\n2027-01-01,5\n2027-01-02,0\n2027-01-03,0\n2027-01-04,,0 (3 days)\n")
   choose(tab, "Share and back up")
@@ -305,13 +305,9 @@ test "on a phone, the list is in sight, in the dialog and then on the page, howe
   expect is_in_sight(tab, first, 320, 568) and is_in_sight(tab, "Dismiss this list", 320, 568)
 }
 
-fn open_ann_and_bo() -> BrowserTab {
-  open_page(rules.named(rules.street([(20, 30, "4"), (60, 30, "9")]), ["Ann", "Bo"]))
-}
-
 test "a copy with a name that the map would refuse is refused, with the reason, and asks nothing" {
   set_time_limit(3m)
-  tab = open_ann_and_bo()
+  tab = open_page(rules.neighbors(["4", "9"]))
   before = saved(tab)
   choose(tab, "Share and back up")
   tab.click("Save a copy")
@@ -330,7 +326,7 @@ test "a copy with a name that the map would refuse is refused, with the reason, 
 }
 
 test "a browser that already keeps two gardens named Ann opens with both, and one can be renamed" {
-  tab = open_ann_and_bo()
+  tab = open_page(rules.neighbors(["4", "9"]))
   mended = saved(tab)
   tab.store(:local, "notebook", json.encode(mended).replace(`"Bo"`, `"Ann"`))
   tab.reload()
@@ -341,7 +337,7 @@ test "a browser that already keeps two gardens named Ann opens with both, and on
 }
 
 test "a sheet that overlaps itself is refused by its row's number, past blank lines and columns" {
-  tab = open_page(rules.neighbors(["", "", "", ""]))
+  tab = open_page(rules.away("", others: ""))
   choose(tab, "Share and back up")
   sheet = "Date (mm),Ann,,Bo\n\n2027-03-03,,,5\n\n2027-03-04,1,,18 (3 days)"
   tab.add_file("a.csv", "text/csv", sheet.bytes)
@@ -350,7 +346,7 @@ test "a sheet that overlaps itself is refused by its row's number, past blank li
     "a.csv: Nothing was added. Row 5: a reading of 3 days covers 2027-03-03, which has another in the same column.",
   ]
 
-  expect saved(tab).neighborhood == rules.neighbors(["", "", "", ""])
+  expect saved(tab).neighborhood == rules.away("", others: "")
 }
 
 test "the latest files are listed first, in their own order, and skipped cells go by garden" {

@@ -4,7 +4,6 @@ import test_tabs { BrowserTab, css }
 import ./helpers { choose, drop, enter, is_in_sight, open_page, pace_to_and_fro, saved }
 import ./rules/amount { Unit }
 import ./rules/helpers as rules
-import ./rules/neighborhood { Neighborhood }
 import ./rules/sample { alder_creek }
 
 with test_tabs
@@ -100,10 +99,6 @@ test "a step to undo holds far less memory than the notebook's text, so none nee
 
 const warning = css("[role=alert]", showing: "Save a copy")
 
-fn trio(ann: Str, bo: Str, cy: Str) -> Neighborhood {
-  rules.named(rules.street([(20, 30, ann), (40, 30, bo), (60, 30, cy)]), ["Ann", "Bo", "Cy"])
-}
-
 fn dismiss_all(tab: BrowserTab) {
   while tab.count("Dismiss") > 0 { tab.click("Dismiss") }
 }
@@ -111,7 +106,7 @@ fn dismiss_all(tab: BrowserTab) {
 test "with storage full, a warning stays in sight until everything has been saved" {
   set_time_limit(3m)
   (width, height) = each((1280, 800), (320, 568))
-  tab = open_page(trio("", "", ""))
+  tab = open_page(rules.neighbors(["", "", ""]))
   tab.resize(width, height)
   tab.click("Next day")
   tab.set_storage_full(true)
@@ -125,14 +120,16 @@ test "with storage full, a warning stays in sight until everything has been save
   expect is_in_sight(tab, warning, width, height)
 
   tab.click("Save a copy")
-  expect json.decode<Notebook>(tab.downloads()[0].text()).neighborhood == trio("- 7", "- 8", "- 3")
+  expect json.decode<Notebook>(tab.downloads()[0].text()).neighborhood
+    == rules.neighbors(["- 7", "- 8", "- 3"])
 
   tab.set_storage_full(false)
   tab.click("Previous day")
   enter(tab, "Bo", "2")
   expect tab.count(warning) == 0
   tab.reload()
-  expect saved(tab).neighborhood == trio("- 7", "2 8", "- 3") and tab.value("Bo") == "2"
+  expect saved(tab).neighborhood == rules.neighbors(["- 7", "2 8", "- 3"])
+    and tab.value("Bo") == "2"
 }
 
 type Change = typed(Int) | sheet | other_unit | undo | redo
@@ -160,7 +157,7 @@ fn looks_as_stored(tab: BrowserTab) -> Bool {
 
 // Each change is made with the storage either full or not.
 fn warns_just_while_unsaved(changes: [(Change, Bool)]) -> Bool {
-  tab = open_page(trio("", "", ""))
+  tab = open_page(rules.neighbors(["", "", ""]))
   for (change, is_full) in changes {
     tab.set_storage_full(is_full)
     make(tab, change)
@@ -197,7 +194,7 @@ test "a first visit has nothing to lose once its only change is undone" {
 
 test "once there's room, any change saves all that was waiting" {
   (first, second) = each((Change.typed(1), Change.other_unit), (:other_unit, :typed(1)))
-  tab = open_page(trio("", "", ""))
+  tab = open_page(rules.neighbors(["", "", ""]))
   tab.set_storage_full(true)
   make(tab, first)
   tab.set_storage_full(false)
@@ -207,11 +204,11 @@ test "once there's room, any change saves all that was waiting" {
 
 test "a tab with unsaved changes goes on warning, and never erases what another tab saved" {
   set_time_limit(3m)
-  tab = open_page(trio("", "", ""))
+  tab = open_page(rules.neighbors(["", "", ""]))
   tab.set_storage_full(true)
   enter(tab, "Ann", "7")
   tab.set_storage_full(false)
-  elsewhere = Notebook { ..saved(tab), neighborhood: trio("", "", "9") }
+  elsewhere = Notebook { ..saved(tab), neighborhood: rules.neighbors(["", "", "9"]) }
   tab.store(:local, "notebook", json.encode(elsewhere))
   change = each(Change.undo, :typed(1), :sheet, :other_unit)
   make(tab, change)
@@ -226,11 +223,11 @@ test "a tab with unsaved changes goes on warning, and never erases what another 
 }
 
 test "a tab that catches up with another, once its own change is taken back, has nothing to undo" {
-  tab = open_page(trio("", "", ""))
+  tab = open_page(rules.neighbors(["", "", ""]))
   tab.set_storage_full(true)
   enter(tab, "Ann", "7")
   tab.set_storage_full(false)
-  elsewhere = Notebook { ..saved(tab), neighborhood: trio("", "", "9") }
+  elsewhere = Notebook { ..saved(tab), neighborhood: rules.neighbors(["", "", "9"]) }
   tab.store(:local, "notebook", json.encode(elsewhere))
   enter(tab, "Ann", " ")
   expect tab.value("Cy") == "9" and tab.count(warning) == 0 and tab.is_disabled("Undo")
@@ -239,7 +236,7 @@ test "a tab that catches up with another, once its own change is taken back, has
 test "no dialog hides the warning, and it hides none of a dialog or the top bar" {
   set_time_limit(3m)
   (width, height) = each((1280, 800), (320, 568))
-  tab = open_page(trio("5", "", ""))
+  tab = open_page(rules.neighbors(["5", "", ""]))
   tab.resize(width, height)
   tab.set_storage_full(true)
   enter(tab, "Ann", "7")

@@ -23,15 +23,6 @@ pub fn street(gardens: [(Int, Int, Str)]) -> Neighborhood {
   built
 }
 
-// Gives the first gardens these names.
-pub fn named(take place: Neighborhood, names: [Str]) -> Neighborhood {
-  for i, name in names {
-    place.rename_garden(i + 1, name) catch _ { panic("the name is free") }
-  }
-
-  place
-}
-
 const households = [("Ann", 24, 30), ("Bo", 20, 30), ("Cy", 60, 10), ("Di", 60, 50)]
 
 // The first few of Ann, Bo, Cy and Di, with these readings. Ann and Bo live next door to each
@@ -46,9 +37,9 @@ pub fn neighbors(readings: [Str]) -> Neighborhood {
   built
 }
 
-// The ticket's street for long readings: Ann, and then Bo, Cy and Di, who all read the same.
+// For long readings: Ann has these, and Bo, Cy and Di all read the same.
 pub fn away(ann: Str, others: Str = "2 4 6 8") -> Neighborhood {
-  street([(24, 30, ann), (20, 30, others), (60, 10, others), (60, 50, others)])
+  neighbors([ann, others, others, others])
 }
 
 pub fn february(day: Int) -> Date { Date.of(2027, 2, day) else panic("February has that day") }

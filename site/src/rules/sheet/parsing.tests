@@ -1,5 +1,5 @@
 import json
-import ../helpers as rules { march, named, street }
+import ../helpers as rules { march, neighbors }
 import ./comparing { changes_in }
 import ./helpers { Filling, Line, merge_all, pair, sheet_of, unread }
 
@@ -59,15 +59,11 @@ test "a sheet that overlaps itself is refused, unless a later row mends that" {
   expect problem_with(sheet_of([(4, "18 (3 days)"), (3, "5"), (4, "18")])) == "none"
 }
 
-fn ann_and_bo(ann: Str, bo: Str) -> Neighborhood {
-  named(street([(10, 10, ann), (20, 20, bo)]), ["Ann", "Bo"])
-}
-
 test "an empty column is ignored, and one with a reading but no heading is refused" {
-  place = ann_and_bo("", "")
-  expect merge_all(place, "Date (mm),Ann,\n2027-03-02,5,\n").neighborhood == ann_and_bo("- 5", "")
+  place = neighbors(["", ""])
+  expect merge_all(place, "Date (mm),Ann,\n2027-03-02,5,\n").neighborhood == neighbors(["- 5", ""])
   expect merge_all(place, "Date (mm),Ann,,Bo,,\n2027-03-03,1,,2,,\n").neighborhood
-    == ann_and_bo("- - 1", "- - 2")
+    == neighbors(["- - 1", "- - 2"])
   expect merge_all(place, "Date (mm),Ann,\n2027-03-04,4,5\n") fails SheetProblem {
     message: "Row 2: “5” is in a column with no heading.",
   }
