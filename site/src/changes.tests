@@ -1,6 +1,6 @@
 import json
 import test_tabs { BrowserTab, css }
-import ./helpers { choose, drop, open_street, saved }
+import ./helpers { drop, file, open_sharing, open_street, saved }
 import ./rules/helpers as rules
 import ./rules/notebook { Notebook }
 
@@ -8,11 +8,7 @@ with test_tabs
 
 const running_sheet = "Date (mm),Garden 1\n2027-03-01,50\n2027-03-02,9\n2027-03-03,3\n"
 
-fn open_sharing(readings: Str) -> BrowserTab {
-  tab = open_street([(20, 30, readings)])
-  choose(tab, "Share and back up")
-  tab
-}
+fn open_garden(readings: Str) -> BrowserTab { open_street([(20, 30, readings)]) }
 
 fn has_readings(tab: BrowserTab, readings: Str) -> Bool {
   saved(tab).neighborhood == rules.street([(20, 30, readings)])
@@ -23,8 +19,8 @@ fn listed(tab: BrowserTab) -> List<Text> { tab.texts(css(".changes tbody tr", sh
 fn tick_count(tab: BrowserTab) -> Int { tab.count(css(".changes input:checked")) }
 
 test "only the ticked readings change, one Undo reverses a file, and Cancel takes nothing" {
-  tab = open_sharing("5 8")
-  drop(tab, running_sheet)
+  tab = open_garden("5 8")
+  drop(tab, [file(running_sheet)])
   expect listed(tab) == ["Garden 1, Mar 1, 2027 5 mm 50 mm", "Garden 1, Mar 2, 2027 8 mm 9 mm"]
   expect tick_count(tab) == 0 and has_readings(tab, "5 8")
   tab.click("Select Garden 1, Mar 2, 2027")
@@ -33,28 +29,28 @@ test "only the ticked readings change, one Undo reverses a file, and Cancel take
   tab.click("Undo")
   expect has_readings(tab, "5 8") and tab.is_disabled("Undo")
 
-  choose(tab, "Share and back up")
-  drop(tab, running_sheet)
+  drop(tab, [file(running_sheet)])
   tab.click("Cancel")
   expect has_readings(tab, "5 8")
   expect tab.is_visible("dropped: Cancelled, so nothing was taken from this file.")
 
-  drop(tab, "Date (mm),Garden 1\n2027-03-01,5\n2027-03-02,\n2027-03-03,3\n")
+  drop(tab, [file("Date (mm),Garden 1\n2027-03-01,5\n2027-03-02,\n2027-03-03,3\n")])
   expect listed(tab).is_empty() and has_readings(tab, "5 8 3")
 }
 
 test "one tick takes them all, even those that are out of sight" {
-  tab = open_sharing("1 ".repeat(31))
-  drop(tab, "Date (mm),Garden 1\n" + List.filled_by(31, i => "{rules.march(i + 1)},2\n").join(""))
+  tab = open_garden("1 ".repeat(31))
+  drop(tab, [
+    file("Date (mm),Garden 1\n" + List.filled_by(31, i => "{rules.march(i + 1)},2\n").join("")),
+  ])
   tab.click(css(".changes thead input"))
   tab.click("Accept")
   expect has_readings(tab, "2 ".repeat(31))
 }
 
 test "each file has a question of its own, and cancelling one goes on to the next" {
-  tab = open_sharing("5 8")
-  for name in ["a.csv", "b.csv"] { tab.add_file(name, "text/csv", running_sheet.bytes) }
-  tab.drop_files(css(".drop-zone"), ["a.csv", "b.csv"])
+  tab = open_garden("5 8")
+  drop(tab, ["a.csv", "b.csv"].map(name => file(running_sheet, name)))
   tab.click(css(".changes thead input"))
   expect tab.is_visible("a.csv would change 2 readings") and tick_count(tab) == 3
   if each(false, true) { tab.press("escape") } else { tab.click("Cancel") }
@@ -66,8 +62,8 @@ test "each file has a question of its own, and cancelling one goes on to the nex
 }
 
 test "if another tab changes the readings meanwhile, the question is asked afresh" {
-  tab = open_sharing("5 8")
-  drop(tab, running_sheet)
+  tab = open_garden("5 8")
+  drop(tab, [file(running_sheet)])
   tab.click(css(".changes thead input"))
   elsewhere = Notebook { ..saved(tab), neighborhood: rules.street([(20, 30, "6 9 4")]) }
   tab.store(:local, "notebook", json.encode(elsewhere))
@@ -77,25 +73,24 @@ test "if another tab changes the readings meanwhile, the question is asked afres
 }
 
 test "amounts are listed in the page's unit, unless they'd look the same" {
-  tab = open_street([(20, 30, "5 127")])
+  tab = open_garden("5 127")
   tab.click("Inches")
-  choose(tab, "Share and back up")
-  drop(tab, "Date (mm),Garden 1\n2027-03-01,5.001\n2027-03-02,12.7\n")
+  drop(tab, [file("Date (mm),Garden 1\n2027-03-01,5.001\n2027-03-02,12.7\n")])
   expect listed(tab) == ["Garden 1, Mar 1, 2027 5 mm 5.001 mm", "Garden 1, Mar 2, 2027 5 in 0.5 in"]
 }
 
 test "our own sheet, saved in inches, asks nothing" {
-  tab = open_street([(20, 30, "5 8")])
+  tab = open_garden("5 8")
   tab.click("Inches")
-  choose(tab, "Share and back up")
+  open_sharing(tab)
   tab.click("Save a CSV")
-  drop(tab, tab.downloads()[0].text())
+  drop(tab, [file(tab.downloads()[0].text())])
   expect tab.is_visible("Added 0 readings, and changed 0.") and has_readings(tab, "5 8")
 }
 
 test "another number of days is a change to tick, and a cell that overlaps is skipped and named" {
-  tab = open_sharing("2 - - 18/3")
-  drop(tab, "Date (mm),Garden 1\n2027-03-03,5\n2027-03-04,18\n2027-03-05,1\n")
+  tab = open_garden("2 - - 18/3")
+  drop(tab, [file("Date (mm),Garden 1\n2027-03-03,5\n2027-03-04,18\n2027-03-05,1\n")])
   expect listed(tab) == ["Garden 1, Mar 4, 2027 18 mm (3 days) 18 mm (1 day)"]
   tab.click("Accept")
   expect has_readings(tab, "2 - - 18/3 1") and tab.is_visible("Added 1 reading, and changed 0.")
@@ -104,16 +99,16 @@ test "another number of days is a change to tick, and a cell that overlaps is sk
   ]
 
   for (rows, row) in [("2027-03-03,5\n2027-03-04,18 (3 days)", 4), ("2027-03-04,18 (32 days)", 3)] {
-    drop(tab, "Date (mm),Garden 1\n2027-03-09,7\n{rows}\n")
+    drop(tab, [file("Date (mm),Garden 1\n2027-03-09,7\n{rows}\n")])
     expect tab.has_text(css("dialog [role=alert]"), "Nothing was added. Row {row}: ")
     expect has_readings(tab, "2 - - 18/3 1")
   }
 }
 
 test "both sides of a change can be seen on a phone" {
-  tab = open_sharing("- 1234/2")
+  tab = open_garden("- 1234/2")
   tab.resize(360, 740)
-  drop(tab, "Date (mm),Garden 1\n2027-03-02,1234.567 (12 days)\n")
+  drop(tab, [file("Date (mm),Garden 1\n2027-03-02,1234.567 (12 days)\n")])
   expect listed(tab)[0].contains("1234.567 mm (12 days)")
   (cell, dialog) =
     (tab.bounding_box(css(".changes td", showing: "12 days")), tab.bounding_box(css(".changes")))

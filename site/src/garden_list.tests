@@ -1,7 +1,7 @@
 import json
 import test_tabs { BrowserTab, css }
 import ./helpers {
-  choose, drop, enter, open_page, open_street, pace_to_and_fro, saved, tags, undoes_to,
+  choose, drop, enter, file, open_page, open_street, pace_to_and_fro, saved, tags, undoes_to,
 }
 import ./rules/helpers as rules
 import ./rules/neighborhood { Neighborhood }
@@ -52,10 +52,7 @@ fn ask(tab: BrowserTab, way: Way) {
     :remove_by_key => tab.press_in("Remove Ann", "enter")
     :start_afresh => choose(tab, "Start a new neighborhood")
     :show_sample => choose(tab, "Show the sample")
-    :open_copy => {
-      choose(tab, "Share and back up")
-      drop(tab, json.encode(Notebook()))
-    }
+    :open_copy => drop(tab, [file(json.encode(Notebook()))])
   }
 }
 

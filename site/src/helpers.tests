@@ -1,5 +1,5 @@
 import json
-import test_tabs { BrowserTab, css, open_blank_tab }
+import test_tabs { BrowserTab, TestFile, css, open_blank_tab }
 import ./picture/camera { Camera, Point }
 import ./rules/helpers as rules
 import ./rules/neighborhood { Neighborhood }
@@ -55,10 +55,27 @@ pub fn choose(tab: BrowserTab, item: Str) {
   tab.click(item)
 }
 
-// Drops a file on the "Share and back up" dialog.
-pub fn drop(tab: BrowserTab, text: Str) {
-  tab.add_file("dropped", "text/plain", text.bytes)
-  tab.drop_files(css(".drop-zone"), ["dropped"])
+// Opens "Share and back up", unless it's open already.
+pub fn open_sharing(tab: BrowserTab) {
+  if tab.count(drop_zone) == 0 { choose(tab, "Share and back up") }
+}
+
+const drop_zone = css(".drop-zone")
+
+pub fn file(text: Str, name: Str = "dropped") -> TestFile { TestFile { name, body: text.bytes } }
+
+// Drops the files together on "Share and back up".
+pub fn drop(tab: BrowserTab, files: [TestFile]) {
+  open_sharing(tab)
+  for it in files {
+    tab.add_file(
+      it.name,
+      if it.name.ends_with(".csv") { "text/csv" } else { "text/plain" },
+      it.body,
+    )
+  }
+
+  tab.drop_files(drop_zone, files.map(it => it.name[..]))
 }
 
 pub const canvas = css("canvas")

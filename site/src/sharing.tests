@@ -1,15 +1,19 @@
 import random
-import test_tabs { BrowserTab, css, open_tab, wait }
+import test_tabs { BrowserTab, TestFile, css, open_tab, wait }
 import time { Date }
 import ./helpers {
-  choose, drop, enter, is_in_sight, open_page, open_street, pace_to_and_fro, running_tags, saved,
-  summary, tags, undoes_to,
+  choose, drop, enter, file, is_in_sight, open_page, open_sharing, open_street, pace_to_and_fro,
+  running_tags, saved, summary, tags, undoes_to,
 }
 import ./rules/helpers as rules
 
 with test_tabs
 
 const pair = [(20, 30, "4"), (60, 30, "-")]
+
+fn sheet(name: Str, gardens: Str, rows: Str) -> TestFile {
+  file("Date (mm),{gardens}\n{rows}\n", name)
+}
 
 test "a newcomer leaves the sample, adds a garden, and enters today's reading" {
   tab = open_tab("/")
@@ -64,25 +68,23 @@ test "Undo brings back a replaced neighborhood or a removed garden, after 300 mo
 
 test "a saved copy opens in another browser" {
   tab = open_street(pair)
-  choose(tab, "Share and back up")
+  open_sharing(tab)
   tab.click("Save a copy")
   tab.click("Save a CSV")
   expect tab.downloads()[1].text().ends_with("2027-03-01,4,\r\n")
 
   other = open_tab("/", browser: "neighbor")
-  choose(other, "Share and back up")
-  drop(other, tab.downloads()[0].text())
+  drop(other, [file(tab.downloads()[0].text())])
   expect tags(other) == "1: 4.0, 2: blank"
 }
 
 test "a neighbor's sheet is added whole, or not at all" {
   tab = open_street(pair)
-  choose(tab, "Share and back up")
-  drop(tab, `{"gardens": 3}`)
+  drop(tab, [file(`{"gardens": 3}`)])
   expect tab.is_visible("dropped: That isn't a copy saved by this page.")
-  drop(tab, "Date (in),Garden 2\n2027-03-01,1\n2027-03-02,lots\n")
+  drop(tab, [file("Date (in),Garden 2\n2027-03-01,1\n2027-03-02,lots\n")])
   expect tab.has_text(css("dialog [role=alert]"), "Nothing was added. Row 3: “lots”.")
-  drop(tab, "Date (in),Garden 2\n2027-03-01,0.5\n")
+  drop(tab, [file("Date (in),Garden 2\n2027-03-01,0.5\n")])
   expect tab.is_visible("Added 1 reading, and changed 0.") and tags(tab) == "1: 4.0, 2: 12.7"
 }
 
@@ -95,11 +97,11 @@ test "if what's saved is damaged, the page says so" {
 
 test "a bad sheet among good ones is named, and the others are all taken in" {
   tab = open_street(pair)
-  choose(tab, "Share and back up")
-  tab.add_file("ann.csv", "text/csv", "Date (mm),Garden 1\n2027-03-01,7\n".bytes)
-  tab.add_file("bo.csv", "text/csv", "Date (mm),Garden 2\n2027-03-01,lots\n".bytes)
-  tab.add_file("cy.csv", "text/csv", "Date (mm),Garden 2\n2027-03-01,9\n".bytes)
-  tab.drop_files(css(".drop-zone"), ["ann.csv", "bo.csv", "cy.csv"])
+  drop(tab, [
+    sheet("ann.csv", "Garden 1", "2027-03-01,7"),
+    sheet("bo.csv", "Garden 2", "2027-03-01,lots"),
+    sheet("cy.csv", "Garden 2", "2027-03-01,9"),
+  ])
   tab.click("Select Garden 1, Mar 1, 2027")
   tab.click("Accept")
   expect tags(tab) == "1: 7.0, 2: 9.0"
@@ -109,15 +111,14 @@ test "a bad sheet among good ones is named, and the others are all taken in" {
 test "each of several files is either taken in or named as refused" {
   set_time_limit(3m)
   tab = open_street([(20, 30, ""), (40, 30, ""), (60, 30, "")])
-  choose(tab, "Share and back up")
   are_good = [each(false, true), each(false, true), each(false, true)]
-  for i, is_good in are_good {
+  files = List.filled_by(are_good.size, i => {
     good = "Date (mm),Garden {i + 1}\n2027-03-01,5\n"
     bad: List<List<u8>> = [[0xff, 0xfe], concat(["\{}"]), concat([good, "oops"])]
-    tab.add_file("file {i}", "text/plain", if is_good { good.bytes } else { bad[i][..] })
-  }
+    TestFile { name: "file {i}", body: if are_good[i] { good.bytes } else { bad[i][..] } }
+  })
 
-  tab.drop_files(css(".drop-zone"), ["file 0", "file 1", "file 2"])
+  drop(tab, files)
   problems = tab.texts(css("dialog [role=alert]"))
   for i, is_good in are_good {
     expect tab.value("Garden {i + 1}") == if is_good { "5" } else { "" }
@@ -127,8 +128,7 @@ test "each of several files is either taken in or named as refused" {
 
 test "a sheet for another month makes the sample someone's own, as typing does" {
   tab = open_page()
-  choose(tab, "Share and back up")
-  drop(tab, "Date (mm),Walt\n2027-03-01,9\n")
+  drop(tab, [file("Date (mm),Walt\n2027-03-01,9\n")])
   tab.reload()
   expect tab.is_visible("Monday, March 1, 2027") and not tab.is_visible("Start your own")
 }
@@ -137,21 +137,18 @@ test "a saved sheet is marked as UTF-8 for a spreadsheet, and still opens here" 
   tab = open_street(pair)
   tab.click("Map")
   tab.type("Name of Garden 1", "Müller")
-  choose(tab, "Share and back up")
+  open_sharing(tab)
   tab.click("Save a CSV")
-  sheet = tab.downloads()[0].body
-  expect sheet.starts_with("\u{feff}Date (mm),Müller,")
+  expect tab.downloads()[0].body.starts_with("\u{feff}Date (mm),Müller,")
 
-  tab.add_file("sheet.csv", "text/csv", sheet)
-  tab.drop_files(css(".drop-zone"), ["sheet.csv"])
+  drop(tab, tab.downloads())
   expect tab.is_visible("Added 0 readings, and changed 0.")
 }
 
 test "a neighbor's old sheet doesn't undo a correction" {
   tab = open_street([(20, 30, "50")])
   enter(tab, "Garden 1", "5")
-  choose(tab, "Share and back up")
-  drop(tab, "Date (mm),Garden 1\n2027-03-01,50\n")
+  drop(tab, [file("Date (mm),Garden 1\n2027-03-01,50\n")])
   expect tags(tab) == "1: 5.0"
   tab.click("Accept")
   expect tags(tab) == "1: 5.0" and tab.is_visible("Added 0 readings, and changed 0.")
@@ -160,20 +157,19 @@ test "a neighbor's old sheet doesn't undo a correction" {
 test "a long reading lasts through a CSV, a saved copy and a reload" {
   set_time_limit(3m)
   tab = open_page(rules.away("2 - - 18/3"))
-  choose(tab, "Share and back up")
+  open_sharing(tab)
   tab.click("Save a copy")
   tab.click("Save a CSV")
-  (saved_copy, sheet) = (tab.downloads()[0].text(), tab.downloads()[1].text())
-  drop(tab, saved_copy.replace(`"days":3`, `"days":4`))
+  (saved_copy, saved_sheet) = (tab.downloads()[0].text(), tab.downloads()[1].text())
+  drop(tab, [file(saved_copy.replace(`"days":3`, `"days":4`))])
   expect tab.is_visible("dropped: That isn't a copy saved by this page.")
-  drop(tab, sheet)
+  drop(tab, [file(saved_sheet)])
   expect tab.is_visible("Added 0 readings, and changed 0.") and tab.count(css("dialog")) == 0
 
-  for file in [saved_copy, sheet] {
+  for text in [saved_copy, saved_sheet] {
     unread = open_page(rules.away("", others: ""))
-    choose(unread, "Share and back up")
-    drop(unread, file)
-    if file == saved_copy { unread.click("Replace") }
+    drop(unread, [file(text)])
+    if text == saved_copy { unread.click("Replace") }
     unread.reload()
     expect running_tags(unread) == "2.0 ≈6.0 ≈12.0 20.0"
   }
@@ -183,14 +179,10 @@ test "a long reading lasts through a CSV, a saved copy and a reload" {
 // come by a sheet, since how many dialogs Chromium closes at one Escape depends on earlier clicks.
 fn open_january() -> BrowserTab {
   tab = open_page(rules.neighbors(["", "", ""]))
-  choose(tab, "Share and back up")
-  drop(tab, "Date (mm),Ann,Cy\n2027-01-01,5\n2027-01-02,0\n2027-01-03,0\n2027-01-04,,0 (3 days)\n")
-  choose(tab, "Share and back up")
+  drop(tab, [
+    file("Date (mm),Ann,Cy\n2027-01-01,5\n2027-01-02,0\n2027-01-03,0\n2027-01-04,,0 (3 days)\n"),
+  ])
   tab
-}
-
-fn add_sheet(tab: BrowserTab, name: Str, garden: Str, rows: Str) {
-  tab.add_file(name, "text/csv", "Date (mm),{garden}\n{rows}\n".bytes)
 }
 
 fn reported(tab: BrowserTab) -> List<Text> { tab.texts(css("[role=alert]")) }
@@ -201,10 +193,13 @@ test "Escape at each of three questions leaves every file and skipped cell named
   set_time_limit(3m)
   tab = open_january()
   var wanted = saved(tab)
-  for i, name in ["a.csv", "b.csv", "c.csv"] { add_sheet(tab, name, "Ann", "2027-01-0{i + 1},9") }
-  add_sheet(tab, "d.csv", "Bo", "2027-01-08,6\n2027-01-09,lots")
-  add_sheet(tab, "e.csv", "Cy", "2027-01-03,5\n2027-01-09,6")
-  tab.drop_files(css(".drop-zone"), ["a.csv", "b.csv", "c.csv", "d.csv", "e.csv"])
+  drop(tab, [
+    sheet("a.csv", "Ann", "2027-01-01,9"),
+    sheet("b.csv", "Ann", "2027-01-02,9"),
+    sheet("c.csv", "Ann", "2027-01-03,9"),
+    sheet("d.csv", "Bo", "2027-01-08,6\n2027-01-09,lots"),
+    sheet("e.csv", "Cy", "2027-01-03,5\n2027-01-09,6"),
+  ])
   for _ in 0..3 { tab.press("escape") }
   expect reported(tab) == [
     "a.csv: {cancelled}",
@@ -228,14 +223,26 @@ table Fate        | is_asked_about: Bool | report: Str? {
 }
 
 // A file that will meet this fate in `open_january`, whatever the other files do.
-fn add_file_for(tab: BrowserTab, name: Str, fate: Fate, day: Int) {
+fn file_for(name: Str, fate: Fate, day: Int) -> TestFile {
   match fate {
-    :taken => add_sheet(tab, name, "Bo", "{rules.march(day)},1")
-    :accepted | :sheet_cancelled => add_sheet(tab, name, "Ann", "2027-01-01,9")
-    :copy_cancelled => tab.add_file(name, "application/json", json.encode(Notebook()).bytes)
-    :refused => add_sheet(tab, name, "Bo", "2027-01-09,lots")
-    :partly_skipped => add_sheet(tab, name, "Cy", "2027-01-03,5")
+    :taken => sheet(name, "Bo", "{rules.march(day)},1")
+    :accepted | :sheet_cancelled => sheet(name, "Ann", "2027-01-01,9")
+    :copy_cancelled => file(json.encode(Notebook()), name)
+    :refused => sheet(name, "Bo", "2027-01-09,lots")
+    :partly_skipped => sheet(name, "Cy", "2027-01-03,5")
   }
+}
+
+test "the dialog closes if a file is wholly taken in, and otherwise stays open" {
+  set_time_limit(3m)
+  fate = each(Fate.all)
+  tab = open_january()
+  drop(tab, [file_for("a.csv", fate, 1)])
+  if fate.is_asked_about {
+    tab.click(if fate == :accepted { "Accept" } else { "Cancel" })
+  }
+
+  expect tab.texts(css("dialog h2")) == if fate.report is none { [] } else { ["Share and back up"] }
 }
 
 type Exit = button | escape | click_outside
@@ -249,8 +256,7 @@ test "however the dialogs are answered or closed, what wasn't taken in is named 
   chance.shuffle(edit fates)
 
   names = List.filled_by(fates.size, i => "file {i}")
-  for i, fate in fates { add_file_for(tab, names[i], fate, i + 1) }
-  tab.drop_files(css(".drop-zone"), names.map(name => name[..]))
+  drop(tab, List.filled_by(fates.size, i => file_for(names[i], fates[i], i + 1)))
   for fate in fates.filter(it => it.is_asked_about) {
     if fate == :accepted {
       tab.click("Accept")
@@ -261,7 +267,7 @@ test "however the dialogs are answered or closed, what wasn't taken in is named 
     }
   }
 
-  if tab.count(css("dialog")) == 0 { choose(tab, "Share and back up") }
+  open_sharing(tab)
   match exit {
     :button => tab.click("Close")
     :escape => tab.press("escape")
@@ -281,9 +287,9 @@ test "however the dialogs are answered or closed, what wasn't taken in is named 
 
   // Neither time nor a later file takes it away.
   wait(1m)
-  choose(tab, "Share and back up")
+  open_sharing(tab)
   expect tab.is_focused("Save a copy")
-  drop(tab, "Date (mm),Bo\n2027-03-20,1\n")
+  drop(tab, [file("Date (mm),Bo\n2027-03-20,1\n")])
   expect reported(tab) == shown
   tab.click("Dismiss this list")
   expect reported(tab).is_empty()
@@ -294,8 +300,7 @@ test "on a phone, the list is in sight, in the dialog and then on the page, howe
   tab = open_january()
   tab.resize(320, 568)
   names = List.filled_by(each(1, 20), i => "a_rather_long_name_for_a_file_of_readings_{i}.csv")
-  for name in names { add_file_for(tab, name, :partly_skipped, 1) }
-  tab.drop_files(css(".drop-zone"), names.map(name => name[..]))
+  drop(tab, names.map(name => file_for(name, :partly_skipped, 1)))
   first = css("[role=alert]", showing: names[0])
   expect is_in_sight(tab, first, 320, 568)
   wait(10s)  // Toasts cover the button for a moment.
@@ -309,7 +314,7 @@ test "a copy with a name that the map would refuse is refused, with the reason, 
   set_time_limit(3m)
   tab = open_page(rules.neighbors(["4", "9"]))
   before = saved(tab)
-  choose(tab, "Share and back up")
+  open_sharing(tab)
   tab.click("Save a copy")
   for (name, reason) in [
     ("Ann", "Another garden has that name."),
@@ -317,7 +322,7 @@ test "a copy with a name that the map would refuse is refused, with the reason, 
     ("", "A garden needs a name."),
     ("Bo and all the grandchildren", "That name is too long for the map."),
   ] {
-    drop(tab, tab.downloads()[0].text().replace(`"Bo"`, "\"{name}\""))
+    drop(tab, [file(tab.downloads()[0].text().replace(`"Bo"`, "\"{name}\""))])
     expect tab.count(css("dialog.confirm")) == 0 and saved(tab) == before
     expect reported(tab)
       == ["dropped: Nothing was changed. The copy has a garden named “{name}”. {reason}"]
@@ -338,10 +343,7 @@ test "a browser that already keeps two gardens named Ann opens with both, and on
 
 test "a sheet that overlaps itself is refused by its row's number, past blank lines and columns" {
   tab = open_page(rules.away("", others: ""))
-  choose(tab, "Share and back up")
-  sheet = "Date (mm),Ann,,Bo\n\n2027-03-03,,,5\n\n2027-03-04,1,,18 (3 days)"
-  tab.add_file("a.csv", "text/csv", sheet.bytes)
-  tab.drop_files(css(".drop-zone"), ["a.csv"])
+  drop(tab, [file("Date (mm),Ann,,Bo\n\n2027-03-03,,,5\n\n2027-03-04,1,,18 (3 days)", "a.csv")])
   expect reported(tab) == [
     "a.csv: Nothing was added. Row 5: a reading of 3 days covers 2027-03-03, which has another in the same column.",
   ]
@@ -351,12 +353,8 @@ test "a sheet that overlaps itself is refused by its row's number, past blank li
 
 test "the latest files are listed first, in their own order, and skipped cells go by garden" {
   tab = open_page(rules.neighbors(["- - - 18/3", "- - - 18/3", "", ""]))
-  choose(tab, "Share and back up")
-  tab.add_file("a.csv", "text/csv", "Date (mm),Zed".bytes)
-  tab.drop_files(css(".drop-zone"), ["a.csv"])
-  tab.add_file("b.csv", "text/csv", "Date (mm),Bo,Ann\n2027-03-02,1,\n2027-03-03,,2".bytes)
-  tab.add_file("c.csv", "text/csv", "".bytes)
-  tab.drop_files(css(".drop-zone"), ["b.csv", "c.csv"])
+  drop(tab, [file("Date (mm),Zed", "a.csv")])
+  drop(tab, [file("Date (mm),Bo,Ann\n2027-03-02,1,\n2027-03-03,,2", "b.csv"), file("", "c.csv")])
   expect tab.is_visible("3 files not wholly taken in")
   expect reported(tab) == [
     "b.csv: Skipped 2 cells for overlapping a reading that was already here: Ann, Mar 3, 2027; Bo, Mar 2, 2027.",

@@ -1,7 +1,9 @@
 import json
 import random
 import test_tabs { BrowserTab, css }
-import ./helpers { choose, drop, enter, is_in_sight, open_page, pace_to_and_fro, saved }
+import ./helpers {
+  choose, drop, enter, file, is_in_sight, open_page, open_sharing, pace_to_and_fro, saved,
+}
 import ./rules/amount { Unit }
 import ./rules/helpers as rules
 import ./rules/sample { alder_creek }
@@ -21,10 +23,7 @@ test "the sample stays one just until it gains a reading in another month, by an
     enter(tab, "Walt", written)
   } else {
     date = if is_its_month { "2026-10-14" } else { "2027-03-01" }
-    tab.click("Menu")
-    tab.click("Share and back up")
-    tab.add_file("walt.csv", "text/csv", "Date (mm),Walt\n{date},{written}\n".bytes)
-    tab.drop_files(css(".drop-zone"), ["walt.csv"])
+    drop(tab, [file("Date (mm),Walt\n{date},{written}\n")])
     if has_reading and is_its_month {
       tab.click("Select Walt, Oct 14, 2026")
       tab.click("Accept")
@@ -47,7 +46,7 @@ test "the sample stays one just until it gains a reading in another month, by an
 
 // The rows of a saved CSV, under its headings.
 fn saved_rows(tab: BrowserTab) -> List<Text> {
-  choose(tab, "Share and back up")
+  open_sharing(tab)
   tab.click("Save a CSV")
   tab.click("Close")
   tab.downloads()[0].text().lines()[1..].map(row => "{row}")
@@ -63,8 +62,7 @@ test "making the sample your own removes its made-up readings, as one step" {
     tab.click("Today")
     enter(tab, "Walt", "9")
   } else {
-    choose(tab, "Share and back up")
-    drop(tab, "Date (mm),Walt\n2027-03-01,9\n")
+    drop(tab, [file("Date (mm),Walt\n2027-03-01,9\n")])
   }
 
   expect tab.has_text(css("body"), "made-up readings were removed")
@@ -115,8 +113,7 @@ test "with storage full, a warning stays in sight until everything has been save
   expect is_in_sight(tab, warning, width, height)
   enter(tab, "Bo", "8")
   expect is_in_sight(tab, warning, width, height)
-  choose(tab, "Share and back up")
-  drop(tab, "Date (mm),Cy\n2027-03-02,3\n")
+  drop(tab, [file("Date (mm),Cy\n2027-03-02,3\n")])
   expect is_in_sight(tab, warning, width, height)
 
   tab.click("Save a copy")
@@ -137,10 +134,7 @@ type Change = typed(Int) | sheet | other_unit | undo | redo
 fn make(tab: BrowserTab, change: Change) {
   match change {
     :typed(amount) => enter(tab, "Ann", "{amount}")
-    :sheet => {
-      choose(tab, "Share and back up")
-      drop(tab, "Date (mm),Bo\n2027-03-01,3\n")
-    }
+    :sheet => drop(tab, [file("Date (mm),Bo\n2027-03-01,3\n")])
     :other_unit => tab.click(css("[aria-label=Unit] [aria-pressed=false]"))
     :undo => if tab.is_enabled("Undo") { tab.click("Undo") }
     :redo => if tab.is_enabled("Redo") { tab.click("Redo") }
@@ -243,7 +237,7 @@ test "no dialog hides the warning, and it hides none of a dialog or the top bar"
   for way in ["How it works", "Show the sample", "Share and back up", "A CSV's question"] {
     match way {
       "How it works" => tab.click(way)
-      "A CSV's question" => drop(tab, "Date (mm),Ann\n2027-03-01,1\n")
+      "A CSV's question" => drop(tab, [file("Date (mm),Ann\n2027-03-01,1\n")])
       else => choose(tab, way)
     }
 
