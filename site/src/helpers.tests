@@ -21,6 +21,12 @@ pub fn open_page(kept: Neighborhood? = none, has_touch: Bool = false) -> Browser
 
 pub fn open_street(gardens: [(Int, Int, Str)]) -> BrowserTab { open_page(rules.street(gardens)) }
 
+pub fn open_map(kept: Neighborhood) -> BrowserTab {
+  tab = open_page(kept)
+  tab.click("Map")
+  tab
+}
+
 pub fn summary(tab: BrowserTab) -> Text { tab.texts(css(".summary")).join("") }
 
 // What the canvas says that its tags are.
@@ -103,23 +109,4 @@ pub fn is_in_sight(tab: BrowserTab, target: Str, width: Int, height: Int) -> Boo
   is_in_window = 0.0 <= box.x <= F64(width) - box.width and 0.0 <= box.y <= F64(height) - box.height
   if is_in_window { tab.point_at(target, box.width / 2.0, box.height / 2.0) }
   is_in_window
-}
-
-// Moves a garden this many paces east with the arrow keys, and then back. Each pace is a change.
-pub fn pace_to_and_fro(tab: BrowserTab, garden: Str, paces: Int) {
-  tab.click("Map")
-  tab.focus("Move {garden} with the arrow keys")
-  for key in ["right", "left"] {
-    for _ in 0..paces { tab.press(key) }
-  }
-}
-
-// Presses Undo again and again, and returns false if it runs out before it comes to this notebook.
-pub fn undoes_to(tab: BrowserTab, wanted: Notebook) -> Bool {
-  while saved(tab) != wanted {
-    if tab.is_disabled("Undo") { return false }
-    tab.press("ctrl+z")
-  }
-
-  true
 }

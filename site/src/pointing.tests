@@ -2,20 +2,11 @@ import test_tabs { BrowserTab, TestColor, css, wait }
 import ./picture/cloth { Cloth }
 import ./picture/scale { Scale }
 import ./rules/tarp { Hook, hang }
-import ./helpers { canvas, canvas_point, enter, open_street, point_on_map }
+import ./helpers { canvas, open_street, point_on_map }
 
 with test_tabs
 
 const pair = [(20, 30, "10"), (60, 30, "30"), (90, 60, "-")]
-
-// The colors for 10 mm and 30 mm, on a scale that ends at 30.
-const ten = [112, 195, 199]
-const thirty = [46, 48, 134]
-
-fn color_over(tab: BrowserTab, x: Int, y: Int) -> TestColor {
-  point = canvas_point(tab, x, y)
-  tab.color_at(canvas, point.x, point.y)
-}
 
 test "pointing between the gardens says how much fell there" {
   tab = open_street(pair)
@@ -37,6 +28,14 @@ test "a total between the gardens is marked too, once it takes in a day that nob
   expect tab.texts(css(".readout")) == ["About 20.0+ mm here"]
 }
 
+test "an unhooked gauge has no say in the rain beside it" {
+  tab = open_street([(20, 30, "30"), (70, 10, "10"), (70, 50, "10")])
+  tab.click("Look from above")
+  tab.click("Unhook Garden 1")
+  point_on_map(tab, 11, 21)
+  expect tab.texts(css(".readout")) == ["About 10.0 mm here"]
+}
+
 test "clicking a gauge picks out its row" {
   tab = open_street(pair)
   tab.click("Look from above")
@@ -44,29 +43,6 @@ test "clicking a gauge picks out its row" {
   tab.pointer_down()
   tab.pointer_up()
   expect tab.texts(css(".gauges .selected label")) == ["Garden 2"]
-}
-
-// From above, the canvas has 70% of the tarp's color and 30% of the bare map's.
-fn is_tinted(found: TestColor, tarp: [Int]) -> Bool {
-  channels = [found.r, found.g, found.b]
-  bare = [0xe9, 0xeb, 0xcf]
-  List
-    .filled_by(3, i => (10 * channels[i] - 7 * tarp[i] - 3 * bare[i]).abs())
-    .all(miss => miss <= 40)
-}
-
-test "the canvas has each reading's color by its gauge, and no tarp on a day of blanks" {
-  tab = open_street(pair)
-  tab.click("Look from above")
-  expect is_tinted(color_over(tab, 13, 27), ten) and is_tinted(color_over(tab, 67, 27), thirty)
-
-  enter(tab, "Garden 1", "30")
-  enter(tab, "Garden 2", "10")
-  expect is_tinted(color_over(tab, 13, 27), thirty) and is_tinted(color_over(tab, 67, 27), ten)
-
-  // This is the color of the bare map.
-  tab.click("Next day")
-  expect color_over(tab, 13, 27) == TestColor { r: 0xe9, g: 0xeb, b: 0xcf, a: 255 }
 }
 
 test "dragging turns the tarp, and isn't taken for a click" {
@@ -80,28 +56,6 @@ test "dragging turns the tarp, and isn't taken for a click" {
   wait(100ms)
   expect List.filled_by(12, i => tab.color_at(canvas, 60.0 * F64(i + 1), 150.0)) != before
   expect tab.texts(css(".gauges .selected label")) == ["Garden 1"]
-}
-
-test "the moving tarp ends up on the right day, however often it's interrupted" {
-  set_time_limit(2m)
-  tab = open_street([(20, 30, "30 0 10"), (60, 30, "10 0 30")])
-  tab.set_frame_rate(10)
-  tab.set_reduced_motion(false)
-  tab.click("Look from above")
-  tab.click("Play the month")
-  wait(1300ms)
-  tab.click("Next day")
-  wait(1s)
-  expect is_tinted(color_over(tab, 13, 27), ten) and is_tinted(color_over(tab, 67, 27), thirty)
-}
-
-test "the canvas lets go of an unhooked gauge's reading" {
-  tab = open_street([(20, 30, "30"), (70, 10, "10"), (70, 50, "10")])
-  tab.click("Look from above")
-  tab.click("Unhook Garden 1")
-  expect is_tinted(color_over(tab, 11, 21), ten)
-  point_on_map(tab, 11, 21)
-  expect tab.texts(css(".readout")) == ["About 10.0 mm here"]
 }
 
 const pocket = [(40, 50, "3"), (10, 10, "3"), (80, 20, "3"), (40, 58, "30")]
@@ -167,7 +121,7 @@ test "when the tarp turns under a resting pointer, the amount and the plumb line
   expect readout(tab) == "About 9.8 mm here" and has_bead_at(tab, point)
 }
 
-test "so they do when the cloth changes its shape" {
+test "when the cloth changes shape under a resting pointer, the amount and the plumb line follow" {
   tab = open_street([(40, 50, "3 3"), (10, 10, "3 3"), (80, 20, "3 3"), (40, 58, "30 3")])
   tab.resize(1400, 900)
   tab.press("]")

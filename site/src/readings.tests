@@ -99,13 +99,6 @@ test "two tabs keep each other's readings, and neither can undo the other's" {
   expect tags(first) == "1: 5.0, 2: 8.0, 3: 7.0" and tags(second) == tags(first)
 }
 
-test "if the browser has no room for a reading, the page says so" {
-  tab = open_street(row)
-  tab.set_storage_full(true)
-  enter(tab, "Garden 1", "5")
-  expect tab.has_text(css("[role=alert]"), "couldn't be saved")
-}
-
 fn open_the_4th(ann: Str, others: Str = "2 4 6 8") -> BrowserTab {
   tab = open_page(rules.away(ann, others))
   tab.type("Day of the month", "4")

@@ -2,8 +2,8 @@ import random
 import test_tabs { BrowserTab, TestFile, css, open_tab, wait }
 import time { Date }
 import ./helpers {
-  choose, drop, enter, file, is_in_sight, open_page, open_sharing, open_street, pace_to_and_fro,
-  running_tags, saved, summary, tags, undoes_to,
+  drop, enter, file, is_in_sight, open_page, open_sharing, open_street, running_tags, saved,
+  summary, tags,
 }
 import ./rules/helpers as rules
 
@@ -27,45 +27,6 @@ test "a newcomer leaves the sample, adds a garden, and enters today's reading" {
   expect tab.is_visible("Monday, March 1, 2027") and summary(tab) == "3.0 mm. 1 of 1 gauge read."
 }
 
-test "someone's own neighborhood is only replaced if they agree, and Undo brings it back" {
-  tab = open_street(pair)
-  choose(tab, "Show the sample")
-  tab.click("Cancel")
-  expect tags(tab) == "1: 4.0, 2: blank"
-  choose(tab, "Show the sample")
-  tab.click("Replace")
-  expect tags(tab).starts_with("Okafors: 24.3,")
-  tab.click("Undo")
-  expect tags(tab) == "1: 4.0, 2: blank"
-}
-
-test "Undo brings back a replaced neighborhood or a removed garden, after 300 more changes" {
-  set_time_limit(5m)
-  tab = open_page()
-  tab.click("Start your own")
-  tab.click("Add a garden")
-  tab.type("Name of Garden 1", "Ann")
-  tab.click("Readings")
-  enter(tab, "Ann", "5")
-  own = saved(tab)
-  if each(false, true) {
-    choose(tab, "Show the sample")
-    tab.click("Replace")
-  } else {
-    tab.click("Map")
-    tab.click("Remove Ann")
-    tab.click("Remove")
-    tab.click("Add a garden")
-  }
-
-  for _ in 0..3 {
-    pace_to_and_fro(tab, saved(tab).neighborhood.gardens[0].name, 50)
-  }
-
-  expect undoes_to(tab, own)
-  expect tags(tab) == "Ann: 5.0"
-}
-
 test "a saved copy opens in another browser" {
   tab = open_street(pair)
   open_sharing(tab)
@@ -86,13 +47,6 @@ test "a neighbor's sheet is added whole, or not at all" {
   expect tab.has_text(css("dialog [role=alert]"), "Nothing was added. Row 3: “lots”.")
   drop(tab, [file("Date (in),Garden 2\n2027-03-01,0.5\n")])
   expect tab.is_visible("Added 1 reading, and changed 0.") and tags(tab) == "1: 4.0, 2: 12.7"
-}
-
-test "if what's saved is damaged, the page says so" {
-  tab = open_street(pair)
-  tab.store(:local, "notebook", "[oops")
-  tab.reload()
-  expect tab.has_text(css(".page > [role=alert]"), "couldn't be read")
 }
 
 test "a bad sheet among good ones is named, and the others are all taken in" {

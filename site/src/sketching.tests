@@ -1,13 +1,10 @@
 import test_tabs { BrowserTab, css }
-import ./helpers { canvas, canvas_point, enter, open_street, point_on_map, saved, tags }
+import ./helpers { canvas, canvas_point, enter, open_map, point_on_map, saved, tags }
+import ./rules/helpers as rules
 
 with test_tabs
 
-fn edit_map() -> BrowserTab {
-  tab = open_street([(20, 30, "10"), (60, 30, "30")])
-  tab.click("Map")
-  tab
-}
+const pair = rules.street([(20, 30, "10"), (60, 30, "30")])
 
 fn drag_on_map(tab: BrowserTab, from: (Int, Int), to: (Int, Int)) {
   point_on_map(tab, from.0, from.1)
@@ -21,7 +18,7 @@ fn places(tab: BrowserTab) -> List<Text> {
 }
 
 test "a click adds a garden there, ready to be named" {
-  tab = edit_map()
+  tab = open_map(pair)
   drag_on_map(tab, (40, 50), (40, 50))
   expect tab.is_focused("Name of Garden 3")
   tab.press("J")
@@ -32,7 +29,7 @@ test "a click adds a garden there, ready to be named" {
 }
 
 test "a garden is dragged as one step, and not off the map or onto another" {
-  tab = edit_map()
+  tab = open_map(pair)
   drag_on_map(tab, (20, 30), (60, 30))
   drag_on_map(tab, (40, 10), (50, 10))
   expect tab.is_disabled("Undo")
@@ -44,7 +41,7 @@ test "a garden is dragged as one step, and not off the map or onto another" {
 
 test "a drag that's interrupted changes nothing" {
   set_time_limit(2m)
-  tab = edit_map()
+  tab = open_map(pair)
   (from, to) = (canvas_point(tab, 20, 30), canvas_point(tab, 30, 50))
   tab.finger_down(canvas, from.x, from.y)
   tab.finger_move(canvas, to.x, to.y)
@@ -65,7 +62,7 @@ test "a drag that's interrupted changes nothing" {
 }
 
 test "streets and trees are drawn, and rubbed out" {
-  tab = edit_map()
+  tab = open_map(pair)
   tab.click("Street")
   drag_on_map(tab, (10, 10), (70, 10))
   tab.click("Trees")
@@ -80,7 +77,7 @@ test "streets and trees are drawn, and rubbed out" {
 }
 
 test "gardens can be added, moved and removed by the keyboard" {
-  tab = edit_map()
+  tab = open_map(pair)
   tab.press_in("Add a garden", "enter")
   tab.press_in("Move Garden 1 with the arrow keys", "shift+down")
   tab.press("left")
@@ -91,7 +88,7 @@ test "gardens can be added, moved and removed by the keyboard" {
 }
 
 test "a name that's taken is refused" {
-  tab = edit_map()
+  tab = open_map(pair)
   enter(tab, "Name of Garden 2", "garden 1")
   expect tab.texts(css("li [role=alert]")) == ["Another garden has that name."]
   expect tab.value("Name of Garden 2") == "Garden 2"

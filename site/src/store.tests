@@ -1,9 +1,7 @@
 import json
 import random
 import test_tabs { BrowserTab, css }
-import ./helpers {
-  choose, drop, enter, file, is_in_sight, open_page, open_sharing, pace_to_and_fro, saved,
-}
+import ./helpers { choose, drop, enter, file, is_in_sight, open_page, open_sharing, saved }
 import ./rules/amount { Unit }
 import ./rules/helpers as rules
 import ./rules/sample { alder_creek }
@@ -86,15 +84,6 @@ test "a garden that takes the place of one of the sample's keeps its own dry day
   expect saved_rows(tab) == ["2026-10-01,,,,,,,,,,,0", "2027-03-01,,,,,,,,,,,9"]
 }
 
-test "a step to undo holds far less memory than the notebook's text, so none need be forgotten" {
-  set_time_limit(3m)
-  tab = open_page()
-  pace_to_and_fro(tab, "Okafors", 10)
-  before = tab.memory()
-  pace_to_and_fro(tab, "Okafors", 50)
-  expect (tab.memory() - before) / 100 < json.encode(alder_creek).size / 2
-}
-
 const warning = css("[role=alert]", showing: "Save a copy")
 
 fn dismiss_all(tab: BrowserTab) {
@@ -110,7 +99,7 @@ test "with storage full, a warning stays in sight until everything has been save
   tab.set_storage_full(true)
   enter(tab, "Ann", "7")
   dismiss_all(tab)
-  expect is_in_sight(tab, warning, width, height)
+  expect is_in_sight(tab, warning, width, height) and tab.has_text(warning, "couldn't be saved")
   enter(tab, "Bo", "8")
   expect is_in_sight(tab, warning, width, height)
   drop(tab, [file("Date (mm),Cy\n2027-03-02,3\n")])

@@ -55,3 +55,10 @@ pub fn away_over_the_months_end() -> Neighborhood {
 
   built
 }
+
+// Ann has these readings in March, and one the month before. Bo has none.
+pub fn with_a_dry_day_in_february(ann: Str) -> Neighborhood {
+  var built = neighbors([ann, ""])
+  built.record(1, february(20), 0) catch _ { panic("the day is free") }
+  built
+}
