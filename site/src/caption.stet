@@ -1,6 +1,6 @@
 // The words over the picture, which say what it shows.
 import locale
-import ./periods { dates_of, over_days }
+import ./period_words { dates_of, over_days }
 import ./picture/scene { Pin }
 import ./rules/amount { Unit }
 import ./rules/checks { Check, Verdict }

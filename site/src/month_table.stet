@@ -3,7 +3,7 @@
 import fields
 import locale
 import extra/data_table
-import ./periods { dates_of }
+import ./period_words { dates_of }
 import ./rules/dry_spell { dry_spell_of }
 import ./rules/garden { Garden }
 import ./rules/period { Period }
@@ -45,7 +45,7 @@ fn row_of(garden: Garden) -> Row {
     total: total?.depth,
     total_text: total.map(it => "{it.text(viewing.unit, has_flag)} {viewing.unit.symbol}")
       else "No readings",
-    days_read: total?.days_read else 0,
+    days_read: total?.days_covered else 0,
     percent: habit?.percent,
     leans: (habit?.lean else :level) != :level,
   }

@@ -1,7 +1,7 @@
 // The list in which one day's readings are entered.
 import icons { Icon }
 import locale
-import ./periods { dates_of }
+import ./period_words { dates_of }
 import ./rules/checks { fewest_witnesses }
 import ./rules/garden { Garden }
 import ./rules/period { Period }

@@ -2,7 +2,7 @@
 import icons { Icon }
 import locale
 import widgets/toasts
-import ./periods { dates_of, over_days }
+import ./period_words { dates_of, over_days }
 import ./rules/checks { Check, fewest_witnesses }
 import ./rules/habits { Habit }
 import ./rules/period { DayCount }

@@ -6,6 +6,7 @@ import ./picture/camera { Pose }
 import ./picture/scene { Subject }
 import ./rules/checks { Check }
 import ./rules/habits
+import ./rules/month
 import ./rules/overview
 import ./rules/sample
 import ./rules/totals
@@ -54,7 +55,7 @@ pub live scale = scene.scale_of(store.gardens, @subject, @wettest_trusted, @unit
 
 // How many of the days that the tarp covers were read by nobody, and so give a total its "+".
 pub live unknown_days = match @subject {
-  :month_through(last) => totals.count_unread(store.gardens, totals.month_through(last))
+  :month_through(last) => totals.count_unknown_days(store.gardens, month.month_through(last))
   else => 0
 }
 
@@ -65,8 +66,8 @@ pub live covered_ids = store.gardens
 
 // These follow the month and not the day, so they aren't worked out again as it plays.
 live first_of_month = @date.with_day(1)
-pub live days_on_record = totals.month_on_record(store.gardens, @first_of_month)
-pub live days_to_date = totals.month_to_date(store.gardens, @first_of_month, @current_day)
+pub live days_on_record = month.month_on_record(store.gardens, @first_of_month)
+pub live days_to_date = month.month_to_date(store.gardens, @first_of_month, @current_day)
 pub live month_checks = checks.check_all(store.gardens, @days_on_record)
 
 pub live month_habits =

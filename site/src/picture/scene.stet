@@ -4,6 +4,7 @@ import ../rules/amount { Depth, Unit }
 import ../rules/checks { Check }
 import ../rules/day
 import ../rules/garden { Garden }
+import ../rules/month
 import ../rules/neighborhood { Neighborhood }
 import ../rules/spot { Spot }
 import ../rules/tarp { Tarp }
@@ -29,7 +30,7 @@ pub fn tarp_of(place: Neighborhood, subject: Subject) -> Tarp? {
   spec gardens = place.gardens
   claim if subject is :one_day(date) { identical(result, day.tarp_on(place, date)) }
   claim if subject is :month_through(date) {
-    identical(result, totals.tarp_over(place, totals.month_through(date)))
+    identical(result, totals.tarp_over(place, month.month_through(date)))
   }
 
   // With a gauge unhooked, its reading has no say anywhere on the tarp.
@@ -56,7 +57,7 @@ pub fn tarp_of(place: Neighborhood, subject: Subject) -> Tarp? {
   match subject {
     :one_day(date) => day.tarp_on(place, date)
     :unhooked(date, position) => tarp.hang(checks.hooks_without(place.gardens, position, date))
-    :month_through(date) => totals.tarp_over(place, totals.month_through(date))
+    :month_through(date) => totals.tarp_over(place, month.month_through(date))
   }
 }
 
@@ -125,7 +126,7 @@ fn total_tag(
   date: Date,
   unit: Unit,
 ) -> Tag? {
-  spec covered = totals.month_through(date)
+  spec covered = month.month_through(date)
   claim match totals.total_of(gardens, garden, covered) {
     some(total) => result is some(tag)
       and tag.depth == total.depth
@@ -133,7 +134,7 @@ fn total_tag(
     none => result is none
   }
 
-  days = totals.month_through(date)
+  days = month.month_through(date)
   total = try totals.total_of(gardens, garden, days)
   text = total.text(unit, totals.includes_a_flag(month_checks, garden, days))
   Tag { depth: total.depth, text, tone: if total.is_estimate() { :estimated } else { :measured } }
@@ -145,14 +146,14 @@ pub proof fn a_tag_owns_up_to_flags(place: Neighborhood, position: Size, date: D
 
   require position < gardens.size
 
-  spec month_checks = checks.check_all(gardens, totals.month_on_record(gardens, date.with_day(1)))
+  spec month_checks = checks.check_all(gardens, month.month_on_record(gardens, date.with_day(1)))
   claim if total_tag(gardens, month_checks, gardens[position], date, unit) is some(tag) {
-    tag.text.ends_with("?") == any day in totals.month_through(date) {
+    tag.text.ends_with("?") == any day in month.month_through(date) {
       checks.check(gardens, position, day) is some(made) and made.is_flagged()
     }
   }
 
-  totals.finds_just_its_own_flags(place, position, totals.month_through(date), date.with_day(1))
+  totals.finds_just_its_own_flags(place, position, month.month_through(date), date.with_day(1))
 }
 
 // A month's days share a scale, so that they can be compared. A flagged reading stretches it only
@@ -160,7 +161,7 @@ pub proof fn a_tag_owns_up_to_flags(place: Neighborhood, position: Size, date: D
 pub fn scale_of(gardens: [Garden], subject: Subject, wettest_trusted: Int, unit: Unit) -> Scale {
   (hooks, at_least) = match subject {
     :one_day(date) | :unhooked(date, _) => (day.hooks_on(gardens, date), wettest_trusted)
-    :month_through(date) => (totals.hooks_over(gardens, totals.whole_month(date)), 0)
+    :month_through(date) => (totals.hooks_over(gardens, month.whole_month(date)), 0)
   }
 
   Scale(max(at_least, hooks.map(hook => hook.depth).max() else 0), unit)

@@ -1,7 +1,7 @@
 import ../rules/helpers { away, march, street }
 
 const row = street([(20, 30, "4 10 - 1"), (40, 30, "5 - - 90"), (60, 30, "6 20 - 1")])
-const made = checks.check_all(row.gardens, totals.whole_month(march(1)))
+const made = checks.check_all(row.gardens, month.whole_month(march(1)))
 
 fn tags(subject: Subject) -> List<Text> {
   pins_of(row.gardens, made, subject, :millimeters).map(pin => {
@@ -60,7 +60,7 @@ test "whatever is shown, the tarp passes through each tag and stays on its scale
 
 test "a long reading is off each day's tarp, and its flag is on every total with a share of it" {
   place = away("2 - - 180/3")
-  flags = checks.check_all(place.gardens, totals.whole_month(march(1)))
+  flags = checks.check_all(place.gardens, month.whole_month(march(1)))
   (day, total) = each((1, "2.0"), (2, "≈42.0?"), (3, "≈102.0?"), (4, "182.0?"))
   expect pins_of(place.gardens, flags, :month_through(march(day)), :millimeters)[0].tag?.text
     == total

@@ -5,14 +5,14 @@
 pub const millimeter = 1000
 pub const inch = 25_400
 
-// The wettest day on record anywhere had 1,825 mm.
-pub const most_in_a_day = 2000 * millimeter
+// The wettest day on record anywhere had 1,825 mm. A reading of several days has the same limit.
+pub const most_in_a_reading = 2000 * millimeter
 
-// One day's rain in one gauge.
-pub type Amount = Int where 0 <= it <= most_in_a_day
+// What one gauge caught for one reading, over one day or several, or a day's share of that.
+pub type Amount = Int where 0 <= it <= most_in_a_reading
 
-// The rain of up to a month.
-pub type Depth = Int where 0 <= it <= 31 * most_in_a_day
+// The rain of up to a month, such as a total or the sum of some days' predictions.
+pub type Depth = Int where 0 <= it <= 31 * most_in_a_reading
 
 pub table Unit | symbol: Str | word: Str     | size: Int  | places: Int {
   millimeters  | "mm"        | "Millimeters" | millimeter | 1
@@ -34,7 +34,7 @@ pub fn Unit.parse(self, text: Str) -> Amount? {
   if text.is_blank() { return none }
   number = Thousandths.read(text.trim().replace(",", ".")) else fail Mistake.not_a_number
   if number.units < 0 { fail Mistake.negative }
-  if number.units > most_in_a_day { fail Mistake.too_much }
+  if number.units > most_in_a_reading { fail Mistake.too_much }
   amount = Amount.of((number.units * @size + 500) / 1000) else fail Mistake.too_much
   amount
 }

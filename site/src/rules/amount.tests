@@ -10,7 +10,7 @@ test "numbers are read as people write them" {
   expect mm.parse(" 4.5 ") == 4500
   expect mm.parse("4,5") == 4500
   expect inches.parse(".25") == 6350
-  expect mm.parse("2000") == most_in_a_day
+  expect mm.parse("2000") == most_in_a_reading
 }
 
 test "what can't be a day's rain is refused" {

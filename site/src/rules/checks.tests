@@ -1,6 +1,6 @@
 import ./amount { Unit }
 import ./helpers { away, away_over_the_months_end, february, march, street }
-import ./totals { whole_month }
+import ./month { whole_month }
 
 // Four gardens stand round a fifth, all as far from it, so its prediction is their plain average.
 fn cross(middle: Str, round: [Str]) -> List<Garden> {

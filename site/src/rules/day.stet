@@ -26,6 +26,13 @@ fn hook_on(garden: Garden, date: Date) -> Hook? {
   Hook { spot: garden.spot, depth: try garden.amount_on(date) }
 }
 
+// It takes a reading of just this day to give it a tarp, and so to fill a blank.
+pub fn has_one_day_reading(gardens: [Garden], date: Date) -> Bool {
+  claim result == (any garden in gardens { garden.readings.get(date)?.days == 1 })
+
+  gardens.any(garden => garden.amount_on(date) is not none)
+}
+
 pub fn tarp_on(neighborhood: Neighborhood, date: Date) -> Tarp? {
   spec gardens = neighborhood.gardens
 

@@ -1,6 +1,6 @@
 import ./checks { check_all }
 import ./helpers { march, street }
-import ./totals { whole_month }
+import ./month { whole_month }
 
 // The habit of a gauge whose two neighbors have six days of 10 mm, and then a drizzle.
 fn habit(readings: Str) -> Habit? {

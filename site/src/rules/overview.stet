@@ -1,20 +1,21 @@
 // A month at a glance.
 import time { Date }
 import ./checks { Check }
+import ./day { has_one_day_reading }
 import ./garden { Garden }
-import ./totals
+import ./month
 
 // `average` is of the one-day readings, and is none if there weren't any.
 pub data DayOverview { key date: Date, average: Int?, has_flag: Bool }
 
 pub fn overview_of(gardens: [Garden], checks: [Check], month_of: Date) -> List<DayOverview> {
-  claim result.map(day => day.date) == totals.whole_month(month_of)
+  claim result.map(day => day.date) == month.whole_month(month_of)
   claim every day in result {
     day.average == average_on(gardens, day.date)
       and day.has_flag == any check in checks { check.is_flagged() and check.period.has(day.date) }
   }
 
-  totals.whole_month(month_of).map(date => DayOverview {
+  month.whole_month(month_of).map(date => DayOverview {
     date,
     average: average_on(gardens, date),
     has_flag: checks.any(check => check.is_flagged() and check.period.has(date)),
@@ -26,7 +27,7 @@ pub fn wettest_trusted(gardens: [Garden], checks: [Check], month_of: Date) -> In
   flagged =
     Set.of(checks.filter(check => check.is_flagged()).map(it => (it.garden_id, it.period.last)))
   var wettest = 0
-  for date in totals.whole_month(month_of) {
+  for date in month.whole_month(month_of) {
     for garden in gardens {
       amount = garden.amount_on(date) else continue
       if not flagged.has((garden.id, date)) { wettest = max(wettest, amount) }
@@ -38,7 +39,7 @@ pub fn wettest_trusted(gardens: [Garden], checks: [Check], month_of: Date) -> In
 
 fn average_on(gardens: [Garden], date: Date) -> Int? {
   // A day is only dry if someone read a gauge, and all who did found it empty.
-  claim (result is none) == not totals.was_read(gardens, date)
+  claim (result is none) == not has_one_day_reading(gardens, date)
   claim if result is some(average) {
     (average == 0) == every garden in gardens { (garden.amount_on(date) else 0) == 0 }
   }

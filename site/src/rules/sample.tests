@@ -1,7 +1,7 @@
 import ./checks { check_all }
 import ./habits { habit_of }
 import ./helpers { march }
-import ./totals { whole_month }
+import ./month { whole_month }
 
 fn name_of(id: Int) -> Text { alder_creek.neighborhood.garden(id)?.name else "" }
 

@@ -6,88 +6,19 @@
 import time { Date }
 import ./amount { Amount, Depth, Unit }
 import ./checks { Check, check_all }
-import ./day { hooks_on, tarp_on }
+import ./day { has_one_day_reading, hooks_on, tarp_on }
 import ./garden { Garden, a_period_has_its_own_days }
+import ./month { Days, month_on_record, month_to_date, share_a_month }
 import ./neighborhood { Neighborhood, stand_apart }
 import ./period { Period }
 import ./shares { shares_of }
 import ./spot { Spot }
 import ./tarp { Hook, Tarp, are_apart, sag_at }
 
-pub type Days = List<Date> where it.size <= 31
-
-pub spec fn share_a_month(one: Date, other: Date) -> Bool {
-  one.year == other.year and one.month == other.month
-}
-
-// The days count up from the 1st of a date's month, so none is skipped and none comes twice.
-spec fn run_from_the_first(days: [Date], date: Date) -> Bool {
-  every i, day in days { share_a_month(day, date) and day.day == i + 1 }
-}
-
-// The first of a date's month, and each day after it up to that date.
-pub fn month_through(date: Date) -> Days {
-  claim run_from_the_first(result, date)
-  claim every day: Date {
-    result.has(day) == (share_a_month(day, date) and day <= date)
-  }
-
-  List.filled_by(date.day, i => date.with_day(i + 1))
-}
-
-pub fn whole_month(date: Date) -> Days {
-  claim run_from_the_first(result, date)
-  claim every day: Date { result.has(day) == share_a_month(day, date) }
-
-  month_through(date.year_month().last_day())
-}
-
-// A month as far as its last covered day, which is no days at all if it has none. These are the
-// days to play and to check. A total of them would pass off the unread days that follow as dry.
-pub fn month_on_record(gardens: [Garden], date: Date) -> Days {
-  claim run_from_the_first(result, date)
-  claim every day: Date {
-    if share_a_month(day, date) and is_covered(gardens, day) { result.has(day) }
-  }
-
-  claim if result.last() is some(last) { is_covered(gardens, last) }
-
-  last = whole_month(date).last_where(day => is_covered(gardens, day)) else return []
-  month_through(last)
-}
-
-// The days that a month's total covers: all that have come, whether or not anyone read a gauge. If
-// there are readings for later days, as when the clock is slow, it runs on to the last of those.
-pub fn month_to_date(gardens: [Garden], date: Date, today: Date) -> Days {
-  claim run_from_the_first(result, date)
-  claim every day: Date {
-    if share_a_month(day, date) and (day <= today or is_covered(gardens, day)) { result.has(day) }
-  }
-
-  claim if result.last() is some(last) { last <= today or is_covered(gardens, last) }
-
-  last =
-    whole_month(date).last_where(day => day <= today or is_covered(gardens, day)) else return []
-  month_through(last)
-}
-
-pub fn is_covered(gardens: [Garden], date: Date) -> Bool {
-  claim result == any garden in gardens { garden.covers(date) }
-
-  gardens.any(garden => garden.covers(date))
-}
-
-// Whether anyone has a reading of just this day, which is what it takes to fill a blank.
-pub fn was_read(gardens: [Garden], date: Date) -> Bool {
-  claim result == (any garden in gardens { garden.readings.get(date)?.days == 1 })
-
-  gardens.any(garden => garden.amount_on(date) is not none)
-}
-
 // How many of these days are unknown in some garden's total of them.
-pub fn count_unread(gardens: [Garden], days: Days) -> Int {
+pub fn count_unknown_days(gardens: [Garden], days: Days) -> Int {
   claim (result == 0) == every date in days {
-    was_read(gardens, date) or every garden in gardens {
+    has_one_day_reading(gardens, date) or every garden in gardens {
       garden.covers(date) or every day in days { not garden.covers(day) }
     }
   }
@@ -95,26 +26,28 @@ pub fn count_unread(gardens: [Garden], days: Days) -> Int {
   totaled = gardens.filter(garden => days.any(date => garden.covers(date)))
   proof count_range(
     days,
-    date => not was_read(gardens, date) and totaled.any(it => not it.covers(date)),
+    date => not has_one_day_reading(gardens, date) and totaled.any(it => not it.covers(date)),
   )
-  days.count(date => not was_read(gardens, date) and totaled.any(it => not it.covers(date)))
+  days.count(
+    date => not has_one_day_reading(gardens, date) and totaled.any(it => not it.covers(date))
+  )
 }
 
 // The garden's reading or a share of one, or else what its neighbors suggest. It's none for a blank
-// on a day that nobody read.
+// on a day that has no one-day reading.
 pub fn rain_on(gardens: [Garden], garden: Garden, date: Date) -> Amount? {
   claim if garden.amount_on(date) is some(amount) { result == amount }
   claim if garden.period_over(date) is some(period) and period.is_long() {
     result == shares_of(gardens, garden, period)[period.position_of(date)]
   }
 
-  // A day that nobody read is unknown, and not 0.
-  claim (result is none) == (not garden.covers(date) and not was_read(gardens, date))
+  // Such a blank is unknown, and not 0.
+  claim (result is none) == (not garden.covers(date) and not has_one_day_reading(gardens, date))
 
   claim if not garden.covers(date) { result == sag_at(hooks_on(gardens, date), garden.spot) }
 
   // A blank gets no less than the driest gauge that was read, and no more than the wettest.
-  claim if not garden.covers(date) and was_read(gardens, date) {
+  claim if not garden.covers(date) and has_one_day_reading(gardens, date) {
     result is some(filled)
       and (any other in gardens { other.amount_on(date) is some(low) and low <= filled })
       and (any other in gardens { other.amount_on(date) is some(high) and filled <= high })
@@ -155,11 +88,12 @@ pub proof fn a_catch_counts_once(gardens: [Garden], garden: Garden, period: Peri
   }
 }
 
-// Nothing is known of a day that nobody read, so a total that has any is only a lower limit. It
-// `splits_a_reading` if it has only some of a long one's days.
+// A day is covered by one of the garden's own readings, filled from its neighbors', or unknown. A
+// total with an unknown day is only a lower limit. It `splits_a_reading` if it has only some of a
+// long one's days.
 pub data Total {
   depth: Depth,
-  days_read: Int,
+  days_covered: Int,
   days_filled: Int,
   days_unknown: Int,
   splits_a_reading: Bool = false,
@@ -241,14 +175,15 @@ pub fn total_of(gardens: [Garden], garden: Garden, days: Days) -> Total? {
       and total.days_filled + total.days_unknown == days.count(date => not garden.covers(date))
   }
 
-  // Each day is counted once: as read here, as filled from the neighbors, or as read by nobody.
+  // Each day is counted once: as covered by a reading here, as filled from the neighbors, or as
+  // unknown.
   claim if result is some(total) {
-    total.days_read == days.count(date => garden.covers(date))
+    total.days_covered == days.count(date => garden.covers(date))
       and total.days_filled
-        == days.count(date => not garden.covers(date) and was_read(gardens, date))
+        == days.count(date => not garden.covers(date) and has_one_day_reading(gardens, date))
       and total.days_unknown
-        == days.count(date => not garden.covers(date) and not was_read(gardens, date))
-      and total.days_read + total.days_filled + total.days_unknown == days.size
+        == days.count(date => not garden.covers(date) and not has_one_day_reading(gardens, date))
+      and total.days_covered + total.days_filled + total.days_unknown == days.size
   }
 
   claim if result is some(total) {
@@ -256,14 +191,14 @@ pub fn total_of(gardens: [Garden], garden: Garden, days: Days) -> Total? {
   }
 
   if not days.any(date => garden.covers(date)) { return none }
-  var depth = 0, days_read = 0, days_unknown = 0, splits_a_reading = false
+  var depth = 0, days_covered = 0, days_unknown = 0, splits_a_reading = false
 
   // A long reading is shared out once, and not again for each of its days.
   var shared: Period? = none, shares = List<Amount>()
   for done, date in days {
     invariant depth == days[..done].sum(day => rain_on(gardens, garden, day) else 0)
     invariant days_unknown == days[..done].count(day => rain_on(gardens, garden, day) is none)
-    invariant done - days_read == days[..done].count(day => not garden.covers(day))
+    invariant done - days_covered == days[..done].count(day => not garden.covers(day))
     invariant splits_a_reading
       == any day in days[..done] { is_split(garden.period_over(day), days) }
     invariant if shared is some(last) {
@@ -272,12 +207,12 @@ pub fn total_of(gardens: [Garden], garden: Garden, days: Days) -> Total? {
         and (splits_a_reading or not is_split(last, days))
     }
 
-    invariant days_read == days[..done].count(day => garden.covers(day))
-    invariant done - days_read - days_unknown
-      == days[..done].count(day => not garden.covers(day) and was_read(gardens, day))
+    invariant days_covered == days[..done].count(day => garden.covers(day))
+    invariant done - days_covered - days_unknown
+      == days[..done].count(day => not garden.covers(day) and has_one_day_reading(gardens, day))
 
     period = garden.period_over(date)
-    if period is not none { days_read += 1 }
+    if period is not none { days_covered += 1 }
     if period is some(long) and long.is_long() {
       if shared != long {
         (shared, shares) = (long, shares_of(gardens, garden, long))
@@ -292,8 +227,8 @@ pub fn total_of(gardens: [Garden], garden: Garden, days: Days) -> Total? {
     }
   }
 
-  days_filled = days.size - days_read - days_unknown
-  Total { depth, days_read, days_filled, days_unknown, splits_a_reading }
+  days_filled = days.size - days_covered - days_unknown
+  Total { depth, days_covered, days_filled, days_unknown, splits_a_reading }
 }
 
 // The reading is a long one, and has a day that isn't among these.
@@ -302,7 +237,7 @@ spec fn is_split(covering: Period?, days: Days) -> Bool {
 }
 
 // A month's total never looks complete if the garden has a blank on a day that has come. It has a
-// "≈" if a neighbor read that day, and a "+" if nobody did.
+// "≈" if a neighbor has a reading of just that day, and otherwise a "+".
 pub proof fn no_blank_passes_as_dry(
   gardens: [Garden],
   garden: Garden,
@@ -315,7 +250,7 @@ pub proof fn no_blank_passes_as_dry(
 
   spec days = month_to_date(gardens, blank.with_day(1), today)
   claim if total_of(gardens, garden, days) is some(total) {
-    if was_read(gardens, blank) {
+    if has_one_day_reading(gardens, blank) {
       total.text(unit, has_flag).starts_with("≈")
     } else {
       total.text(unit, has_flag).ends_with(if has_flag { "+?" } else { "+" })
@@ -323,8 +258,8 @@ pub proof fn no_blank_passes_as_dry(
   }
 
   prove days.has(blank)
-  count_range(days, date => not garden.covers(date) and was_read(gardens, date))
-  count_range(days, date => not garden.covers(date) and not was_read(gardens, date))
+  count_range(days, date => not garden.covers(date) and has_one_day_reading(gardens, date))
+  count_range(days, date => not garden.covers(date) and not has_one_day_reading(gardens, date))
 }
 
 pub fn hooks_over(gardens: [Garden], days: Days) -> List<Hook> {

@@ -1,4 +1,5 @@
 import ./helpers { away, away_over_the_months_end, february, march, street }
+import ./month { month_through, whole_month }
 
 const row = street([(20, 30, "4 10 - 1"), (40, 30, "5 - - 0"), (60, 30, "6 20 - 2"), (80, 5, "")])
 
@@ -7,11 +8,11 @@ fn total(position: Int, last_day: Int) -> Total? {
 }
 
 test "a garden with no blanks has the sum of its readings" {
-  expect total(0, 2) == Total { depth: 14_000, days_read: 2, days_filled: 0, days_unknown: 0 }
+  expect total(0, 2) == Total { depth: 14_000, days_covered: 2, days_filled: 0, days_unknown: 0 }
 }
 
 test "a blank is filled from the neighbors, and a day that nobody read is counted as unknown" {
-  expect total(1, 4) == Total { depth: 20_000, days_read: 2, days_filled: 1, days_unknown: 1 }
+  expect total(1, 4) == Total { depth: 20_000, days_covered: 2, days_filled: 1, days_unknown: 1 }
 }
 
 test "a garden that was never read has no total" { expect total(3, 4) is none }
@@ -19,24 +20,6 @@ test "a garden that was never read has no total" { expect total(3, 4) is none }
 test "the tarp of the totals has no dry bump where a day was missed" {
   tarp = tarp_over(row, month_through(march(2))) else panic("there are readings")
   expect [20, 40, 60].map(x => tarp.at(Spot { x, y: 30 })) == [14_000, 20_000, 26_000]
-}
-
-test "a month has its own days, and its record ends at the last reading" {
-  leap_day = Date.of(2028, 2, 29) else panic("2028 is a leap year")
-  expect whole_month(leap_day.with_day(3)) == leap_day.with_day(1).through(leap_day)
-  expect month_on_record(row.gardens, march(20)) == [march(1), march(2), march(3), march(4)]
-  expect month_on_record(row.gardens, leap_day).is_empty()
-}
-
-test "a month's total runs to today, or to a later reading, and never into another month" {
-  new_year = Date.of(2028, 1, 1) else panic("that's a date")
-  last_december = Date.of(2026, 12, 31) else panic("that's a date")
-  expect month_to_date(row.gardens, march(1), march(9)) == march(1).through(march(9))
-  expect month_to_date(row.gardens, march(20), march(2)) == march(1).through(march(4))
-  expect month_to_date(row.gardens, march(1), last_december) == march(1).through(march(4))
-  expect month_to_date(row.gardens, march(1), new_year) == march(1).through(march(31))
-  expect month_to_date([], march(1), new_year) == march(1).through(march(31))
-  expect month_to_date(row.gardens, new_year, march(9)).is_empty()
 }
 
 test "a blank is filled with the tarp over its own garden, and not with the day's average" {
@@ -73,15 +56,15 @@ test "a long reading fills nobody's blank, and spares only its own garden a +" {
 
   gap = away("2 - - 18/3", others: "2 4 - 8")
   expect running(gap, position: 1) == "2.0 6.0 6.0+ 14.0+"
-  expect count_unread(gap.gardens, month_through(march(4))) == 1
-  expect count_unread(away("2 - - 18/3", others: "").gardens, month_through(march(4))) == 0
+  expect count_unknown_days(gap.gardens, month_through(march(4))) == 1
+  expect count_unknown_days(away("2 - - 18/3", others: "").gardens, month_through(march(4))) == 0
 }
 
 test "each month takes the shares of its own days" {
   gardens = away_over_the_months_end().gardens
   part = Total {
     depth: 12_000,
-    days_read: 1,
+    days_covered: 1,
     days_filled: 0,
     days_unknown: 0,
     splits_a_reading: true,
@@ -89,13 +72,7 @@ test "each month takes the shares of its own days" {
 
   expect total_of(gardens, gardens[0], [march(1)]) == part
   expect total_of(gardens, gardens[0], whole_month(february(1)))
-    == Total { ..part, days_read: 2, days_unknown: 26 }
-}
-
-test "covered days count in how far a month plays and is totaled" {
-  alone = street([(24, 30, "24/3")]).gardens
-  expect month_on_record(alone, february(1)) == whole_month(february(1))
-  expect month_to_date(alone, february(1), february(10)) == whole_month(february(1))
+    == Total { ..part, days_covered: 2, days_unknown: 26 }
 }
 
 type Day = Int where 1 <= it <= 28
