@@ -5,8 +5,7 @@ import locale
 import extra/data_table
 import ./period_words { dates_of }
 import ./rules/dry_spell { dry_spell_of }
-import ./rules/garden { Garden }
-import ./rules/period { Period }
+import ./rules/garden { DatedReading, Garden }
 import ./rules/totals
 import ./store
 import ./viewing
@@ -102,9 +101,9 @@ pub view MonthTable() {
   </section>
 }
 
-fn describe(garden: Garden, covering: Period?) -> Text {
-  period = covering else return "blank"
-  amount = viewing.unit.show(garden.readings[period.last].amount)
+fn describe(covering: DatedReading?) -> Text {
+  reading = covering else return "blank"
+  (amount, period) = (viewing.unit.show(reading.amount), reading.period)
   if period.is_long() { "part of {amount} for {dates_of(period)}" } else { amount }
 }
 
@@ -117,16 +116,16 @@ view Strip(garden: Garden) {
 
   <div class="strip" aria-hidden="true">
     for day in viewing.days {
-      period = garden.period_over(day.date)
+      reading = garden.reading_over(day.date)
       amount = garden.amount_on(day.date)
       <span
         role="presentation"
         class.chosen={day.date == viewing.date}
-        title="{locale.date(day.date, :month_and_day)}: {describe(garden, period)}"
-        on.click={viewing.go_to_reading(garden.id, period?.last else day.date)}
+        title="{locale.date(day.date, :month_and_day)}: {describe(reading)}"
+        on.click={viewing.go_to_reading(garden.id, reading?.period.last else day.date)}
       >
         match amount {
-          none if period is some(long) => <i
+          none if reading?.period is some(long) => <i
             class="covered"
             class.first={day.date == long.first()}
             class.last={day.date == long.last}

@@ -3,8 +3,7 @@ import icons { Icon }
 import locale
 import ./period_words { dates_of }
 import ./rules/checks { fewest_witnesses }
-import ./rules/garden { Garden }
-import ./rules/period { Period }
+import ./rules/garden { DatedReading, Garden }
 import ./store
 import ./text_fields { Field }
 import ./unhooking { PredictionButton, TourButton }
@@ -51,7 +50,7 @@ view DayChoice() {
 view Entry(garden: Garden, position: Int) {
   live field = Field.reading(garden.id, viewing.date, viewing.unit)
   live days_field = Field.days(garden.id, viewing.date)
-  live period = garden.period_over(viewing.date)
+  live reading = garden.reading_over(viewing.date)
 
   <li class.selected={viewing.selected == garden.id}>
     <label for="reading-{position}">{garden.name}</label>
@@ -62,7 +61,7 @@ view Entry(garden: Garden, position: Int) {
         position={position}
         id="reading-{position}"
         inputmode="decimal"
-        placeholder={if @period is none { "blank" } else { "covered" }}
+        placeholder={if @reading is none { "blank" } else { "covered" }}
       />
       <span class="days-covered">
         // A blank has no such field, so Tab goes from one new reading straight to the next.
@@ -73,7 +72,7 @@ view Entry(garden: Garden, position: Int) {
             position={position}
             inputmode="numeric"
             aria-label="Days covered by {garden.name}"
-            class.single={@period?.days == 1}
+            class.single={@reading?.period.days == 1}
           />
         }
       </span>
@@ -83,7 +82,9 @@ view Entry(garden: Garden, position: Int) {
         }
       </span>
     </div>
-    if @period is some(long) and long.is_long() { <LongReading garden={garden} period={long}/> }
+    if @reading is some(long) and long.period.is_long() {
+      <LongReading garden={garden} reading={long}/>
+    }
     if text_fields.problems.get(@field) is some(problem) { <p role="alert">{problem}</p> }
     if text_fields.problems.get(@days_field) is some(problem) { <p role="alert">{problem}</p> }
   </li>
@@ -109,11 +110,12 @@ view NumberField(field: Field, garden_id: Int, position: Int, ...input) {
 }
 
 // Says which reading a covered day belongs to.
-view LongReading(garden: Garden, period: Period) {
-  live is_checked =
-    viewing.month_checks.any(check => check.garden_id == garden.id and check.period == period)
+view LongReading(garden: Garden, reading: DatedReading) {
+  live is_checked = viewing.month_checks.any(
+    check => check.garden_id == garden.id and check.period == reading.period
+  )
 
-  reading = garden.readings.get(period.last) else return
+  period = reading.period
   last_day = locale.date(period.last, :month_and_day)
 
   <p class="hint covers">

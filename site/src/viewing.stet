@@ -61,7 +61,7 @@ pub live unknown_days = match @subject {
 
 // The gardens whose gauges are off the chosen day's tarp, since a long reading covers it.
 pub live covered_ids = store.gardens
-  .filter(garden => garden.period_over(@date) is some(period) and period.is_long())
+  .filter(garden => garden.reading_over(@date) is some(reading) and reading.period.is_long())
   .map(garden => garden.id)
 
 // These follow the month and not the day, so they aren't worked out again as it plays.

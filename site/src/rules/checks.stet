@@ -386,7 +386,7 @@ pub fn Check.is_flagged(self) -> Bool {
 // The check of the reading that covers this day.
 pub fn check(gardens: [Garden], position: Size, date: Date) -> Check? {
   require position < gardens.size
-  spec own = gardens[position].period_over(date)
+  spec own = gardens[position].reading_over(date)?.period
 
   // A blank is never checked, so it can't be flagged as too dry.
   claim (result is none)
@@ -416,8 +416,8 @@ pub fn check(gardens: [Garden], position: Size, date: Date) -> Check? {
   }
 
   garden = gardens[position]
-  period = try garden.period_over(date)
-  reading = garden.readings[period.last]
+  reading = try garden.reading_over(date)
+  period = reading.period
   predicted = try predict_over(gardens, position, period)
   prove period.is_long() or predict(gardens, position, date) == predicted
   prove period.is_long() or is_fair(predicted, hooks_without(gardens, position, date), garden.spot)
@@ -469,7 +469,7 @@ pub fn check_all(gardens: [Garden], days: [Date]) -> List<Check> {
 
       invariant if are_distinct(days) and have_own_ids(gardens) { has_no_repeats(made) }
 
-      period = gardens[position].period_over(date) else continue
+      period = gardens[position].reading_over(date)?.period else continue
       if period.is_long() and days[..done].any(day => period.has(day)) { continue }
       prove every one in made {
         if have_own_ids(gardens)

@@ -34,14 +34,14 @@ pub fn dry_spell_of(garden: Garden, last: Date) -> DrySpell? {
   }
 
   var days = 0
-  while last.plus_days(-days) is some(date) and garden.period_over(date) is some(period) {
+  while last.plus_days(-days) is some(date) and garden.reading_over(date) is some(reading) {
     invariant days >= 0 and (days == 0 or last.plus_days(1 - days) is not none)
     invariant every day: Date {
       if 0 <= days_back(last, day) < days { was_dry(garden, day) }
     }
 
-    if garden.readings[period.last].amount > 0 { break }
-    days += period.position_of(date) + 1
+    if reading.amount > 0 { break }
+    days += reading.period.position_of(date) + 1
   }
 
   before = last.plus_days(-days) else return DrySpell { days }
@@ -72,5 +72,5 @@ pub proof fn a_dry_spell_has_no_rain_and_no_blank(garden: Garden, last: Date, da
 
   // Only one reading covers the day.
   prove was_dry(garden, date)
-  prove garden.period_over(date) is some(period) and garden.readings[period.last].amount == 0
+  prove garden.reading_over(date)?.amount == 0
 }

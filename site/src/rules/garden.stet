@@ -15,6 +15,9 @@ pub Reading is Json { omits_defaults = true }
 // What a gauge caught, and over how many days.
 pub data Catch { amount: Amount, days: DayCount = 1 }
 
+// A reading, with the days that it covers.
+pub data DatedReading { period: Period, amount: Amount, is_confirmed: Bool }
+
 // A reading is in `readings` under its last day. A dry day has one, of 0, and a day that no reading
 // covers is blank.
 pub type Garden {
@@ -25,13 +28,15 @@ pub type Garden {
 }
   // No day is covered twice, since no reading reaches back as far as another.
   // allow(slow-guard): it looks at each covered day once.
-  claim every last, reading in @readings { has_room(@readings, last, reading.days) }
+  claim every last, reading in @readings { reaches_back_to_no_other(@readings, last, reading.days) }
 
 pub Garden is Json
 
 pub fn Garden.new(id: Int, name: Str, spot: Spot) -> Garden { Garden { id, name, spot } }
 
-fn has_room(readings: Map<Date, Reading>, last: Date, days: DayCount) -> Bool {
+// This checks the readings as they're loaded. Garden's methods can't do that, since they rely on
+// it.
+fn reaches_back_to_no_other(readings: Map<Date, Reading>, last: Date, days: DayCount) -> Bool {
   if days == 1 { return true }
   period = Period.ending(last, days) else return false
   period.dates().all(date => date == last or not readings.has(date))
@@ -57,19 +62,24 @@ pub fn Garden.is_confirmed_on(self, date: Date) -> Bool {
   @readings.get(date)?.is_confirmed else false
 }
 
-// The days of the reading that covers this one. It's none for a blank.
-pub fn Garden.period_over(self, date: Date) -> Period? {
-  claim if result is some(period) {
-    period.has(date) and @readings.get(period.last)?.days == period.days
+// The reading that covers this day, whichever it's written under. It's none for a blank.
+pub fn Garden.reading_over(self, date: Date) -> DatedReading? {
+  claim if result is some(found) {
+    found.period.has(date)
+      and @readings.get(found.period.last) == Reading {
+        amount: found.amount,
+        is_confirmed: found.is_confirmed,
+        days: found.period.days,
+      }
   }
 
   // No other reading covers that day.
   claim every last, reading in @readings {
-    if 0 <= last.day_number() - date.day_number() < reading.days { result?.last == last }
+    if 0 <= last.day_number() - date.day_number() < reading.days { result?.period.last == last }
   }
 
   proof no_reading_ends_within_another(self)
-  if @readings.get(date) is some(reading) { return Period { last: date, days: reading.days } }
+  if @readings.get(date) is some(reading) { return reading.dated(date) }
   for ahead in 1..most_days {
     invariant every other, _ in @readings {
       not (0 <= other.day_number() - date.day_number() < ahead)
@@ -77,10 +87,20 @@ pub fn Garden.period_over(self, date: Date) -> Period? {
 
     last = try date.plus_days(ahead)
     reading = @readings.get(last) else continue
-    return if reading.days > ahead { Period { last, days: reading.days } } else { none }
+    return if reading.days > ahead { reading.dated(last) } else { none }
   }
 
   none
+}
+
+fn Reading.dated(self, last: Date) -> DatedReading {
+  require fits_the_calendar(last, @days)
+
+  DatedReading {
+    period: Period { last, days: @days },
+    amount: @amount,
+    is_confirmed: @is_confirmed,
+  }
 }
 
 proof fn no_reading_ends_within_another(garden: Garden) {
@@ -95,7 +115,7 @@ proof fn no_reading_ends_within_another(garden: Garden) {
 pub proof fn a_period_has_its_own_days(garden: Garden, period: Period) {
   require garden.readings.get(period.last)?.days == period.days
   claim every date: Date {
-    if period.has(date) { garden.period_over(date) == period }
+    if period.has(date) { garden.reading_over(date)?.period == period }
   }
 }
 
@@ -103,21 +123,38 @@ pub fn Garden.covers(self, date: Date) -> Bool {
   claim result
     == any last, reading in @readings { 0 <= last.day_number() - date.day_number() < reading.days }
 
-  @period_over(date) is not none
+  @reading_over(date) is not none
 }
 
-// One of these days that a reading under another date already covers, if there is one.
+// Whether `record` would take a reading of these days, for a caller that has to know beforehand.
+pub fn Garden.can_take(self, last: Date, days: DayCount) -> Bool {
+  // There's room just if every other reading ends before these days, or begins after them.
+  claim result
+    == (fits_the_calendar(last, days) and every other, reading in @readings {
+      other == last
+        or other.day_number() <= last.day_number() - days
+        or other.day_number() - reading.days >= last.day_number()
+    })
+
+  Period.ending(last, days) is some(period) and @clash_with(period) is none
+}
+
+// The day for a refusal to name: the last of these that a reading under another date covers.
 fn Garden.clash_with(self, period: Period) -> Date? {
-  claim if result is some(date) { period.has(date) and @is_taken(date, period.last) }
-  claim every date: Date {
-    if period.has(date) and @is_taken(date, period.last) { result is not none }
+  claim if result is some(date) {
+    period.has(date) and @reading_over(date) is some(other) and other.period.last != period.last
   }
 
-  period.dates().last_where(date => @is_taken(date, period.last))
-}
+  claim every date: Date {
+    if period.has(date)
+        and @reading_over(date) is some(other)
+        and other.period.last != period.last {
+      result is not none
+    }
+  }
 
-fn Garden.is_taken(self, date: Date, own_last: Date) -> Bool {
-  @period_over(date) is some(other) and other.last != own_last
+  period.dates()
+    .last_where(date => @reading_over(date) is some(other) and other.period.last != period.last)
 }
 
 // How many days the reading under this date would cover if it took in the blanks since the one
@@ -168,18 +205,6 @@ pub fn Garden.record(edit self, date: Date, amount: Amount?, days: DayCount? = n
   period = Period.ending(date, count) else fail NoRoom.before_the_calendar
   if @clash_with(period) is some(taken) { fail NoRoom.taken(taken) }
   @readings[date] = Reading { amount: measured, days: count }
-}
-
-pub fn Garden.can_take(self, last: Date, days: DayCount) -> Bool {
-  // There's room just if every other reading ends before these days, or begins after them.
-  claim result
-    == (fits_the_calendar(last, days) and every other, reading in @readings {
-      other == last
-        or other.day_number() <= last.day_number() - days
-        or other.day_number() - reading.days >= last.day_number()
-    })
-
-  Period.ending(last, days) is some(period) and @clash_with(period) is none
 }
 
 // The reading has that amount and those days, and is confirmed just if it had them and was before.

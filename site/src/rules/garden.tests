@@ -4,7 +4,8 @@ fn ann() -> Garden { street([(24, 30, "2 - - 18/3")]).gardens[0] }
 
 test "a long reading covers its days, and isn't the rain of any one of them" {
   away = Period { last: march(4), days: 3 }
-  expect march(2).through(march(5)).map(date => ann().period_over(date)) == [away, away, away, none]
+  expect march(2).through(march(5)).map(date => ann().reading_over(date)?.period)
+    == [away, away, away, none]
   expect march(1).through(march(4)).map(date => ann().amount_on(date)) == [2000, none, none, none]
 }
 
@@ -82,7 +83,7 @@ test "whatever is recorded, each day belongs to the one reading that a plain cal
   }
 
   for at, date in dates {
-    expect garden.period_over(date)?.last == owners.get(at).map(last => dates[last])
+    expect garden.reading_over(date)?.period.last == owners.get(at).map(last => dates[last])
   }
 }
 

@@ -1,21 +1,18 @@
 // Shares a reading of several days among them, for totals. The shares are only estimates.
 import ./amount { Amount, Depth }
 import ./day { hooks_on }
-import ./garden { Garden }
+import ./garden { DatedReading, Garden }
 import ./period { Period }
 import ./spot { Spot }
 import ./tarp { sag_at }
 
-// A share for each of the reading's days, in order.
-pub fn shares_of(gardens: [Garden], garden: Garden, period: Period) -> List<Amount> {
-  require garden.readings.has(period.last)
-  spec amount = garden.readings[period.last].amount
-
+// A share for each day of a reading that was taken at this spot, in order.
+pub fn shares_of(gardens: [Garden], spot: Spot, reading: DatedReading) -> List<Amount> {
   // The catch counts exactly once.
-  claim result.size == period.days and result.sum() == amount
-  claim is_in_proportion(result, amount, weights_of(gardens, garden.spot, period))
+  claim result.size == reading.period.days and result.sum() == reading.amount
+  claim is_in_proportion(result, reading.amount, weights_of(gardens, spot, reading.period))
 
-  share_out(garden.readings[period.last].amount, weights_of(gardens, garden.spot, period))
+  share_out(reading.amount, weights_of(gardens, spot, reading.period))
 }
 
 // What each day's tarp shows at the spot. If any has no tarp, or all show 0, the days count alike.

@@ -7,7 +7,7 @@ import time { Date }
 import ./amount { Amount, Depth, Unit }
 import ./checks { Check, check_all }
 import ./day { has_one_day_reading, hooks_on, tarp_on }
-import ./garden { Garden, a_period_has_its_own_days }
+import ./garden { DatedReading, Garden, a_period_has_its_own_days }
 import ./month { Days, month_on_record, month_to_date, share_a_month }
 import ./neighborhood { Neighborhood, stand_apart }
 import ./period { Period }
@@ -37,8 +37,8 @@ pub fn count_unknown_days(gardens: [Garden], days: Days) -> Int {
 // on a day that has no one-day reading.
 pub fn rain_on(gardens: [Garden], garden: Garden, date: Date) -> Amount? {
   claim if garden.amount_on(date) is some(amount) { result == amount }
-  claim if garden.period_over(date) is some(period) and period.is_long() {
-    result == shares_of(gardens, garden, period)[period.position_of(date)]
+  claim if garden.reading_over(date) is some(reading) and reading.period.is_long() {
+    result == shares_of(gardens, garden.spot, reading)[reading.period.position_of(date)]
   }
 
   // Such a blank is unknown, and not 0.
@@ -54,8 +54,8 @@ pub fn rain_on(gardens: [Garden], garden: Garden, date: Date) -> Amount? {
   }
 
   if garden.amount_on(date) is some(amount) { return amount }
-  if garden.period_over(date) is some(period) {
-    return shares_of(gardens, garden, period)[period.position_of(date)]
+  if garden.reading_over(date) is some(reading) {
+    return shares_of(gardens, garden.spot, reading)[reading.period.position_of(date)]
   }
 
   filled = try sag_at(hooks_on(gardens, date), garden.spot)
@@ -65,7 +65,7 @@ pub fn rain_on(gardens: [Garden], garden: Garden, date: Date) -> Amount? {
 // What goes into a total for a day, whether it's read or filled, is what that day's tarp shows at
 // the garden. With no tarp, nothing does. Only a share of a long reading is otherwise.
 pub proof fn a_total_takes_what_the_tarp_shows(place: Neighborhood, garden: Garden, date: Date) {
-  require place.gardens.has(garden) and (garden.period_over(date)?.days else 1) == 1
+  require place.gardens.has(garden) and (garden.reading_over(date)?.period.days else 1) == 1
   claim rain_on(place.gardens, garden, date) == tarp_on(place, date)?.at(garden.spot)
 }
 
@@ -77,10 +77,10 @@ pub proof fn a_catch_counts_once(gardens: [Garden], garden: Garden, period: Peri
     == garden.readings[period.last].amount
 
   a_period_has_its_own_days(garden, period)
-  if period.is_long() {
+  if period.is_long() and garden.reading_over(period.last) is some(reading) {
     prove rain_on(gardens, garden, period.last) returns _
-    prove shares_of(gardens, garden, period) returns _
-    spec shares = shares_of(gardens, garden, period)
+    prove shares_of(gardens, garden.spot, reading) returns _
+    spec shares = shares_of(gardens, garden.spot, reading)
     prove every i, date in period.dates() { rain_on(gardens, garden, date) == shares[i] }
     prove every n in 0..=period.days {
       period.dates()[..n].sum(date => rain_on(gardens, garden, date) else 0) == shares[..n].sum()
@@ -187,39 +187,23 @@ pub fn total_of(gardens: [Garden], garden: Garden, days: Days) -> Total? {
   }
 
   claim if result is some(total) {
-    total.splits_a_reading == any date in days { is_split(garden.period_over(date), days) }
+    total.splits_a_reading == any date in days { is_split(garden.reading_over(date)?.period, days) }
   }
 
-  if not days.any(date => garden.covers(date)) { return none }
-  var depth = 0, days_covered = 0, days_unknown = 0, splits_a_reading = false
+  covering = readings_over(garden, days)
+  if covering.is_empty() { return none }
 
-  // A long reading is shared out once, and not again for each of its days.
-  var shared: Period? = none, shares = List<Amount>()
+  // `rain_on` alone would share out a long reading afresh for each of its days.
+  shares = shares_by_day(gardens, garden, covering)
+  var depth = 0, days_unknown = 0
   for done, date in days {
     invariant depth == days[..done].sum(day => rain_on(gardens, garden, day) else 0)
     invariant days_unknown == days[..done].count(day => rain_on(gardens, garden, day) is none)
-    invariant done - days_covered == days[..done].count(day => not garden.covers(day))
-    invariant splits_a_reading
-      == any day in days[..done] { is_split(garden.period_over(day), days) }
-    invariant if shared is some(last) {
-      garden.readings.has(last.last)
-        and shares == shares_of(gardens, garden, last)
-        and (splits_a_reading or not is_split(last, days))
-    }
+    invariant days_unknown
+      == days[..done].count(day => not garden.covers(day) and not has_one_day_reading(gardens, day))
 
-    invariant days_covered == days[..done].count(day => garden.covers(day))
-    invariant done - days_covered - days_unknown
-      == days[..done].count(day => not garden.covers(day) and has_one_day_reading(gardens, day))
-
-    period = garden.period_over(date)
-    if period is not none { days_covered += 1 }
-    if period is some(long) and long.is_long() {
-      if shared != long {
-        (shared, shares) = (long, shares_of(gardens, garden, long))
-        if long.dates().any(day => not days.has(day)) { splits_a_reading = true }
-      }
-
-      depth += shares[long.position_of(date)]
+    if shares.get(date) is some(share) {
+      depth += share
     } else if rain_on(gardens, garden, date) is some(amount) {
       depth += amount
     } else {
@@ -227,8 +211,111 @@ pub fn total_of(gardens: [Garden], garden: Garden, days: Days) -> Total? {
     }
   }
 
-  days_filled = days.size - days_covered - days_unknown
-  Total { depth, days_covered, days_filled, days_unknown, splits_a_reading }
+  proof each_day_is_of_one_kind(gardens, garden, days)
+  splits_a_reading = shares.any((date, _) => not days.has(date))
+  prove splits_a_reading or every day: Date {
+    if shares.has(day) { days.has(day) }
+  }
+
+  prove every day, _ in shares {
+    days.has(day) or any date in days { is_split(garden.reading_over(date)?.period, days) }
+  }
+
+  prove every date in days {
+    if garden.reading_over(date) is some(reading) and reading.period.is_long() {
+      every day in reading.period.dates() { shares.has(day) }
+    }
+  }
+
+  prove splits_a_reading
+    or every date in days { not is_split(garden.reading_over(date)?.period, days) }
+  Total {
+    depth,
+    days_covered: covering.size,
+    days_filled: days.size - covering.size - days_unknown,
+    days_unknown,
+    splits_a_reading,
+  }
+}
+
+// The reading for each of these days that has one, so a long reading may be listed several times.
+fn readings_over(garden: Garden, days: Days) -> List<DatedReading> {
+  claim result.size == days.count(date => garden.covers(date))
+  claim result.is_empty() == every date in days { not garden.covers(date) }
+  claim every reading in result {
+    any date in days { garden.reading_over(date) == reading }
+  }
+
+  claim every date in days {
+    if garden.reading_over(date) is some(reading) { result.has(reading) }
+  }
+
+  var found = List<DatedReading>()
+  for date in days {
+    if garden.reading_over(date) is some(reading) { found.push(reading) }
+  }
+
+  found
+}
+
+proof fn each_day_is_of_one_kind(gardens: [Garden], garden: Garden, days: [Date]) {
+  spec blanks = days.count(date => not garden.covers(date))
+  claim days.count(date => garden.covers(date)) + blanks == days.size
+  claim blanks
+    == days.count(date => not garden.covers(date) and has_one_day_reading(gardens, date))
+      + days.count(date => not garden.covers(date) and not has_one_day_reading(gardens, date))
+
+  if days.size > 0 {
+    each_day_is_of_one_kind(gardens, garden, days[..days.size - 1])
+  }
+}
+
+// The share of each day of the long ones among these readings.
+fn shares_by_day(gardens: [Garden], garden: Garden, readings: [DatedReading]) -> Map<Date, Amount> {
+  proved require every reading in readings { garden.reading_over(reading.period.last) == reading }
+  claim every date, share in result {
+    rain_on(gardens, garden, date) returns _ and rain_on(gardens, garden, date) == share
+  }
+
+  claim every date: Date {
+    result.has(date)
+      == any reading in readings { reading.period.is_long() and reading.period.has(date) }
+  }
+
+  var by_day = Map<Date, Amount>()
+  for done, reading in readings {
+    invariant every date, share in by_day {
+      rain_on(gardens, garden, date) returns _ and rain_on(gardens, garden, date) == share
+    }
+
+    invariant every date: Date {
+      by_day.has(date) == any it in readings[..done] { it.period.is_long() and it.period.has(date) }
+    }
+
+    proof a_period_has_its_own_days(garden, reading.period)
+    prove every it in readings {
+      if it.period.has(reading.period.last) { it == reading }
+    } by {
+      a_period_has_its_own_days(garden, it.period)
+    }
+
+    if not reading.period.is_long() or by_day.has(reading.period.last) { continue }
+    shares = shares_of(gardens, garden.spot, reading)
+    spec before = by_day
+    for position, date in reading.period.dates() {
+      invariant every day, share in by_day {
+        rain_on(gardens, garden, day) returns _ and rain_on(gardens, garden, day) == share
+      }
+
+      invariant every day: Date {
+        by_day.has(day) == (before.has(day) or reading.period.dates()[..position].has(day))
+      }
+
+      by_day[date] = shares[position]
+    }
+  }
+
+  by_day
 }
 
 // The reading is a long one, and has a day that isn't among these.
