@@ -1,7 +1,7 @@
 import ./rules/amount { Amount }
-import ./rules/checks { Prediction }
 import ./rules/helpers { march }
 import ./rules/period { Period }
+import ./rules/predictions { Prediction }
 
 type Depth = Int where 0 <= it <= 50_000
 type Offset = Int where -300 <= it <= 300

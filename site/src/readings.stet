@@ -2,8 +2,8 @@
 import icons { Icon }
 import locale
 import ./period_words { dates_of }
-import ./rules/checks { fewest_witnesses }
 import ./rules/garden { DatedReading, Garden }
+import ./rules/predictions { fewest_witnesses }
 import ./store
 import ./text_fields { Field }
 import ./unhooking { PredictionButton, TourButton }

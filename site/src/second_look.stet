@@ -3,9 +3,10 @@ import icons { Icon }
 import locale
 import widgets/toasts
 import ./period_words { dates_of, over_days }
-import ./rules/checks { Check, fewest_witnesses }
+import ./rules/checks { Check }
 import ./rules/habits { Habit }
 import ./rules/period { DayCount }
+import ./rules/predictions { fewest_witnesses }
 import ./store
 import ./text_fields
 import ./unhooking { unhook_and_show }

@@ -6,6 +6,7 @@ import ../rules/day
 import ../rules/garden { Garden }
 import ../rules/month
 import ../rules/neighborhood { Neighborhood }
+import ../rules/predictions
 import ../rules/spot { Spot }
 import ../rules/tarp { Tarp }
 import ../rules/totals
@@ -36,7 +37,7 @@ pub fn tarp_of(place: Neighborhood, subject: Subject) -> Tarp? {
   // With a gauge unhooked, its reading has no say anywhere on the tarp.
   claim if subject is :unhooked(date, position) {
     every spot: Spot {
-      result?.at(spot) == tarp.sag_at(checks.hooks_without(gardens, position, date), spot)
+      result?.at(spot) == tarp.sag_at(predictions.hooks_without(gardens, position, date), spot)
     }
   }
 
@@ -50,13 +51,13 @@ pub fn tarp_of(place: Neighborhood, subject: Subject) -> Tarp? {
   }
 
   claim if subject is :unhooked(date, position)
-      and checks.predict(gardens, position, date) is some(predicted) {
+      and predictions.predict(gardens, position, date) is some(predicted) {
     result?.at(gardens[position].spot) == predicted.depth
   }
 
   match subject {
     :one_day(date) => day.tarp_on(place, date)
-    :unhooked(date, position) => tarp.hang(checks.hooks_without(place.gardens, position, date))
+    :unhooked(date, position) => tarp.hang(predictions.hooks_without(place.gardens, position, date))
     :month_through(date) => totals.tarp_over(place, month.month_through(date))
   }
 }
@@ -72,7 +73,7 @@ pub fn pins_of(
     garden = gardens[position]
     pin.id == garden.id and pin.name == garden.name and pin.spot == garden.spot and match subject {
       :unhooked(date, unhooked) if unhooked == position => pin.tag?.depth
-          == checks.predict(gardens, position, date)?.depth
+          == predictions.predict(gardens, position, date)?.depth
         and pin.loose == reading_tag(gardens, position, date, unit)
       :one_day(date) | :unhooked(date, _) =>
         pin.tag == reading_tag(gardens, position, date, unit) and pin.loose is none
@@ -94,7 +95,7 @@ pub fn pins_of(
   if subject is :unhooked(date, position) {
     edit pin = pins[position]
     pin.loose = pin.tag.take()
-    if checks.predict(gardens, position, date)?.depth is some(depth) {
+    if predictions.predict(gardens, position, date)?.depth is some(depth) {
       pin.tag = Tag { depth, text: "≈{unit.number(depth)}", tone: :estimated }
     }
   }

@@ -1,36 +1,13 @@
 import ./amount { Unit }
-import ./helpers { away, away_over_the_months_end, february, march, street }
+import ./helpers { away, away_over_the_months_end, cross, february, march, street }
 import ./month { whole_month }
-
-// Four gardens stand round a fifth, all as far from it, so its prediction is their plain average.
-fn cross(middle: Str, round: [Str]) -> List<Garden> {
-  street([
-    (48, 32, middle),
-    (28, 32, round[0]),
-    (68, 32, round[1]),
-    (48, 12, round[2]),
-    (48, 52, round[3]),
-  ]).gardens
-}
+import ./opinions { allowed_by }
+import ./spot { Spot }
 
 fn verdicts(gardens: [Garden]) -> List<(Int, Verdict)> {
   check_all(gardens, [march(1)])
     .filter(made => made.is_flagged())
     .map(made => (made.garden_id, made.verdict()))
-}
-
-test "a prediction is the same whatever the gauge itself read" {
-  // The average is 12 and the gaps average 2, so the leeway is 2 + 12 / 4 + 2 × 2. Without one of
-  // the 10s, the average is 12.667 and the gaps average 1.778, which allows a little more. Without
-  // one of the 14s, it's 11.333, which allows a little less.
-  own = each("-", "0", "12", "900")
-  expect predict(cross(own, ["10", "14", "10", "14"]), 0, march(1)) == Prediction {
-    depth: 12_000,
-    lowest_opinion: 11_333,
-    highest_opinion: 12_667,
-    low: 2944,
-    high: 21_389,
-  }
 }
 
 test "a reading is a surprise only once it's past the leeway" {
@@ -52,10 +29,6 @@ test "a wild reading next door doesn't get a garden flagged" {
 test "a 0 on a wet day is flagged, and a blank isn't" {
   expect verdicts(cross("0", ["12", "12", "12", "12"])) == [(1, :drier)]
   expect verdicts(cross("-", ["12", "12", "12", "12"])) == []
-}
-
-test "blank neighbors don't make a wet gauge look wrong" {
-  expect predict(cross("12", ["12", "-", "12", "-"]), 0, march(1))?.depth == 12_000
 }
 
 test "one other gauge isn't enough to judge by" {

@@ -2,9 +2,10 @@
 // reading of it is a surprise.
 import time { Date }
 import ./amount { millimeter }
-import ./checks { Check, check_all, own_readings_have_no_say, predict }
+import ./checks { Check, check_all }
 import ./garden { Garden }
 import ./neighborhood { Neighborhood }
+import ./predictions { own_readings_have_no_say, predict }
 
 // A percentage of a drizzle means little, so only days with at least this much predicted count.
 const least_rain = 3 * millimeter

@@ -1,4 +1,5 @@
 import time { Date }
+import ./garden { Garden }
 import ./neighborhood { Neighborhood }
 import ./spot { Spot }
 
@@ -21,6 +22,17 @@ pub fn street(gardens: [(Int, Int, Str)]) -> Neighborhood {
   }
 
   built
+}
+
+// Four gardens stand round a fifth, all as far from it, so its prediction is their plain average.
+pub fn cross(middle: Str, round: [Str]) -> List<Garden> {
+  street([
+    (48, 32, middle),
+    (28, 32, round[0]),
+    (68, 32, round[1]),
+    (48, 12, round[2]),
+    (48, 52, round[3]),
+  ]).gardens
 }
 
 const households = [("Ann", 24, 30), ("Bo", 20, 30), ("Cy", 60, 10), ("Di", 60, 50)]
