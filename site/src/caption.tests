@@ -19,7 +19,7 @@ test "the caption's reading is within the caption's range just if it's no surpri
   unit: Unit,
 ) {
   (low, high) = (depth - 2000 - depth / 4, depth + 2000 + depth / 4)
-  predicted = Prediction { depth, lowest_opinion: depth, highest_opinion: depth, low, high }
+  predicted = Prediction { depth, low, high }
   amount = Amount.of(max((if is_near_top { high } else { low }) + offset, 0)) else return
   check = Check {
     garden_id: 1,

@@ -53,11 +53,15 @@ fn habit_over(wet: [Check], garden_id: Int) -> Habit? {
 }
 
 spec fn is_low(check: Check) -> Bool {
-  check.predicted.lowest_opinion > 0 and 100 * check.amount <= 80 * check.predicted.lowest_opinion
+  check.predicted.swing is some(swing)
+    and swing.lowest > 0
+    and 100 * check.amount <= 80 * swing.lowest
 }
 
 spec fn is_high(check: Check) -> Bool {
-  check.amount > 0 and 100 * check.amount >= 125 * check.predicted.highest_opinion
+  check.predicted.swing is some(swing)
+    and check.amount > 0
+    and 100 * check.amount >= 125 * swing.highest
 }
 
 // A gauge's habit comes from its own checks alone. Each sets one of its readings against a
@@ -123,17 +127,24 @@ fn usual_lean(wet: [Check]) -> Lean {
   :level
 }
 
-// Every opinion has to agree, or a sheltered gauge would make those round it look high.
+// It has to lean whichever other gauge is left out, or a sheltered one would make those round it
+// look high.
 fn lean_of(check: Check) -> Lean {
-  // A reading that matches an opinion, or lies between two, is never held against its gauge.
-  claim if result == :low { check.amount < check.predicted.lowest_opinion }
-  claim if result == :high { check.amount > check.predicted.highest_opinion }
+  // A reading that's within its prediction's swing is never held against its gauge.
+  claim if result == :low {
+    check.predicted.swing is some(swing) and check.amount < swing.lowest
+  }
 
-  (lowest, highest) = (check.predicted.lowest_opinion, check.predicted.highest_opinion)
+  claim if result == :high {
+    check.predicted.swing is some(swing) and check.amount > swing.highest
+  }
+
+  // Only a long reading has no swing, and it leans neither way.
+  swing = check.predicted.swing else return :level
 
   // 0 is 80% of 0, but a dry gauge isn't low if only the one next door had any rain.
-  if check.amount == lowest { return :level }
-  if 5 * check.amount <= 4 * lowest { return :low }
-  if 4 * check.amount >= 5 * highest { return :high }
+  if check.amount == swing.lowest { return :level }
+  if 5 * check.amount <= 4 * swing.lowest { return :low }
+  if 4 * check.amount >= 5 * swing.highest { return :high }
   :level
 }

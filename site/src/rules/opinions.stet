@@ -1,7 +1,7 @@
 // What some other gauges, the witnesses, expect at a spot, and how far off a reading there may be.
 import ./amount { Depth, millimeter }
 import ./spot { Spot }
-import ./tarp { Hook, is_in_range, sag_at }
+import ./tarp { Hook, all_but, is_in_range, sag_at }
 
 // Gauges that stand side by side can differ by this much.
 pub const least_leeway = 2 * millimeter
@@ -12,11 +12,11 @@ pub data Opinion { depth: Depth, low: Int, high: Int }
 // What all the witnesses expect, with all the room that any of their opinions gives.
 pub fn allowed_by(witnesses: [Hook], spot: Spot) -> Opinion? {
   claim result?.depth == sag_at(witnesses, spot)
-  claim result?.low == opinions_of(witnesses, spot).map(it => it.low).min()
-  claim result?.high == opinions_of(witnesses, spot).map(it => it.high).max()
+  claim result?.low == all_opinions(witnesses, spot).map(it => it.low).min()
+  claim result?.high == all_opinions(witnesses, spot).map(it => it.high).max()
   claim if result is some(allowed) { is_sound(allowed, witnesses) }
 
-  heard = opinions_of(witnesses, spot)
+  heard = all_opinions(witnesses, spot)
   Opinion {
     depth: (try heard.first()).depth,
     low: try heard.map(opinion => opinion.low).min(),
@@ -24,39 +24,30 @@ pub fn allowed_by(witnesses: [Hook], spot: Spot) -> Opinion? {
   }
 }
 
-// The same, as if the witness at `at` were blank.
-pub fn allowed_without(at: Size, witnesses: [Hook], spot: Spot) -> Opinion? {
-  require at < witnesses.size
-  claim result == allowed_by(witnesses.without(at), spot)
-  claim (result is none) == (witnesses.size == 1)
-
-  allowed_by(witnesses[..at] + witnesses[at + 1..], spot)
-}
-
 // The nearest gauge may have nearly all the say, and it may be the one that's wrong. So the rest
 // are asked without it too.
-fn opinions_of(witnesses: [Hook], spot: Spot) -> List<Opinion> {
+fn all_opinions(witnesses: [Hook], spot: Spot) -> List<Opinion> {
   // One comes from all the witnesses, and one without each that's as near as any. There's no other.
-  claim result.first() == estimate(witnesses, spot)
-  claim every doubted in witnesses {
+  claim result.first() == opinion_of(witnesses, spot)
+  claim every at, doubted in witnesses {
     if is_nearest(doubted, witnesses, spot)
-        and estimate_without(doubted, witnesses, spot) is some(opinion) {
+        and opinion_of(witnesses.without(at), spot) is some(opinion) {
       result.has(opinion)
     }
   }
 
   claim every opinion in result {
-    estimate(witnesses, spot) == opinion or any doubted in witnesses {
-      is_nearest(doubted, witnesses, spot) and estimate_without(doubted, witnesses, spot) == opinion
+    opinion_of(witnesses, spot) == opinion or any at, doubted in witnesses {
+      is_nearest(doubted, witnesses, spot) and opinion_of(witnesses.without(at), spot) == opinion
     }
   }
 
   claim every opinion in result { is_sound(opinion, witnesses) }
 
-  var heard: List<Opinion> = [estimate(witnesses, spot) else return []]
-  for doubted in witnesses {
+  var heard: List<Opinion> = [opinion_of(witnesses, spot) else return []]
+  for at, doubted in witnesses {
     if is_nearest(doubted, witnesses, spot)
-        and estimate_without(doubted, witnesses, spot) is some(opinion) {
+        and opinion_of(all_but(witnesses, at), spot) is some(opinion) {
       heard.push(opinion)
     }
   }
@@ -73,14 +64,7 @@ fn is_nearest(hook: Hook, witnesses: [Hook], spot: Spot) -> Bool {
   not witnesses.any(other => other.spot.distance_squared(spot) < distance)
 }
 
-fn estimate_without(doubted: Hook, witnesses: [Hook], spot: Spot) -> Opinion? {
-  claim result == estimate(witnesses.filter(it => it != doubted), spot)
-  claim if result is some(opinion) { is_sound(opinion, witnesses) }
-
-  estimate(witnesses.filter(hook => hook != doubted), spot)
-}
-
-fn estimate(witnesses: [Hook], spot: Spot) -> Opinion? {
+fn opinion_of(witnesses: [Hook], spot: Spot) -> Opinion? {
   claim result?.depth == sag_at(witnesses, spot)
   claim if result is some(opinion) { is_sound(opinion, witnesses) }
 

@@ -4,23 +4,21 @@ import ./amount { Depth }
 import ./day { hooks_on }
 import ./garden { Garden }
 import ./neighborhood { stand_apart }
-import ./opinions { allowed_by, allowed_without, least_leeway }
+import ./opinions { allowed_by, least_leeway }
 import ./period { Period }
 import ./spot { Spot }
-import ./tarp { Hook, are_apart, is_in_range, is_sag_without, sag_at }
+import ./tarp { Hook, all_but, are_apart, is_in_range, is_sag_without, sag_at }
 
 // With only one other gauge, there's no telling which of the two is off.
 pub const fewest_witnesses = 2
 
-// A reading from `low` to `high` is no surprise. `low` may be under 0. The opinions, which a habit
-// has to hold against, are `depth` itself and what it would be without each other gauge in turn.
-pub data Prediction {
-  depth: Depth,
-  lowest_opinion: Depth,
-  highest_opinion: Depth,
-  low: Int,
-  high: Int,
-} where lowest_opinion <= depth <= highest_opinion
+// A reading from `low` to `high` is no surprise. `low` may be under 0. Only one day's prediction
+// has a swing, since only habits need it, and a long reading has no say in those.
+pub data Prediction { depth: Depth, low: Int, high: Int, swing: Swing? = none }
+  where (swing?.lowest else depth) <= depth <= (swing?.highest else depth)
+
+// How far a predicted depth would move, either way, if any one of the other gauges were left out.
+pub data Swing { lowest: Depth, highest: Depth }
 
 // The day's hooks, apart from that of the garden at `position`.
 pub fn hooks_without(gardens: [Garden], position: Size, date: Date) -> List<Hook> {
@@ -51,7 +49,7 @@ pub fn predict(gardens: [Garden], position: Size, date: Date) -> Prediction? {
   claim (result is none) == (others.size < 2)
   claim if result is some(predicted) { is_fair(predicted, others, gardens[position].spot) }
   claim if result is some(predicted) { has_its_range(predicted, others, gardens[position].spot) }
-  claim if result is some(predicted) { doubts_each(predicted, others, gardens[position].spot) }
+  claim if result is some(predicted) { has_its_swing(predicted, others, gardens[position].spot) }
 
   predict_from(hooks_without(gardens, position, date), gardens[position].spot)
 }
@@ -82,13 +80,11 @@ fn add_up(daily: [Prediction?]) -> Prediction? {
   claim (result is none) == daily.any(day => day is none)
   claim if result is some(whole) { is_sum_of(whole, daily) }
 
-  var whole = Prediction { depth: 0, lowest_opinion: 0, highest_opinion: 0, low: 0, high: 0 }
+  var whole = Prediction { depth: 0, low: 0, high: 0 }
   for predicted in daily {
     day = try predicted
     whole = Prediction {
       depth: whole.depth + day.depth,
-      lowest_opinion: whole.lowest_opinion + day.lowest_opinion,
-      highest_opinion: whole.highest_opinion + day.highest_opinion,
       // A dry day can't have taken any of a wet day's rain back out of the gauge.
       low: whole.low + max(day.low, 0),
       high: whole.high + day.high,
@@ -108,7 +104,7 @@ fn predict_from(witnesses: [Hook], spot: Spot) -> Prediction? {
   claim (result is none) == (witnesses.size < fewest_witnesses)
   claim if result is some(predicted) { is_fair(predicted, witnesses, spot) }
   claim if result is some(predicted) { has_its_range(predicted, witnesses, spot) }
-  claim if result is some(predicted) { doubts_each(predicted, witnesses, spot) }
+  claim if result is some(predicted) { has_its_swing(predicted, witnesses, spot) }
 
   if witnesses.size < fewest_witnesses { return none }
   allowed = try allowed_by(witnesses, spot)
@@ -117,16 +113,18 @@ fn predict_from(witnesses: [Hook], spot: Spot) -> Prediction? {
   // One slipped decimal point would leave so much room that a false 0 got past.
   if witnesses.size > fewest_witnesses and find_the_wettest(witnesses) is some(at) {
     proof tarp.the_deepest_hook_lifts_nothing(witnesses, at, spot)
-    low = max(low, (try allowed_without(at, witnesses, spot)).low)
+    low = max(low, (try allowed_by(all_but(witnesses, at), spot)).low)
   }
 
   sags = tarp.sags_without_each(witnesses, spot)
   Prediction {
     depth: allowed.depth,
-    lowest_opinion: min(allowed.depth, try sags.min()),
-    highest_opinion: max(allowed.depth, try sags.max()),
     low,
     high: allowed.high,
+    swing: Swing {
+      lowest: min(allowed.depth, try sags.min()),
+      highest: max(allowed.depth, try sags.max()),
+    },
   }
 }
 
@@ -152,8 +150,6 @@ spec fn is_wettest(at: Size, witnesses: [Hook]) -> Bool {
 pub spec fn is_fair(predicted: Prediction, witnesses: [Hook], spot: Spot) -> Bool {
   sag_at(witnesses, spot) == predicted.depth
     and is_in_range(predicted.depth, witnesses)
-    and is_in_range(predicted.lowest_opinion, witnesses)
-    and is_in_range(predicted.highest_opinion, witnesses)
     and predicted.low + least_leeway <= predicted.depth <= predicted.high - least_leeway
     and if witnesses.all(hook => hook.depth == predicted.depth) {
       leeway = least_leeway + predicted.depth / 4
@@ -169,7 +165,7 @@ spec fn has_its_range(predicted: Prediction, witnesses: [Hook], spot: Spot) -> B
     and if witnesses.size >= 3 and any at in 0..witnesses.size { is_wettest(at, witnesses) } {
       every at in 0..witnesses.size {
         if is_wettest(at, witnesses) {
-          allowed_without(at, witnesses, spot) is some(without)
+          allowed_by(witnesses.without(at), spot) is some(without)
             and predicted.low == max(allowed.low, without.low)
         }
       }
@@ -178,17 +174,19 @@ spec fn has_its_range(predicted: Prediction, witnesses: [Hook], spot: Spot) -> B
     }
 }
 
-// Whichever witness is left out, the rest predict something from the lowest opinion to the highest.
-// And each of those two is such a prediction, or the one from all the witnesses.
-spec fn doubts_each(predicted: Prediction, witnesses: [Hook], spot: Spot) -> Bool {
-  (every at in 0..witnesses.size {
-    if sag_at(witnesses.without(at), spot) returns found {
-      found is some(sag) and predicted.lowest_opinion <= sag <= predicted.highest_opinion
-    }
-  })
-    and every opinion in [predicted.lowest_opinion, predicted.highest_opinion] {
-      opinion == predicted.depth
-        or any at in 0..witnesses.size { is_sag_without(opinion, witnesses, at, spot) }
+// Whichever witness is left out, the rest predict something within the swing. Each of its ends is
+// such a prediction, or the one from all the witnesses, and is within what they read.
+spec fn has_its_swing(predicted: Prediction, witnesses: [Hook], spot: Spot) -> Bool {
+  predicted.swing is some(swing)
+    and (every at in 0..witnesses.size {
+      if sag_at(witnesses.without(at), spot) returns found {
+        found is some(sag) and swing.lowest <= sag <= swing.highest
+      }
+    })
+    and every end in [swing.lowest, swing.highest] {
+      is_in_range(end, witnesses)
+        and (end == predicted.depth
+          or any at in 0..witnesses.size { is_sag_without(end, witnesses, at, spot) })
     }
 }
 

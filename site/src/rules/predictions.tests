@@ -7,10 +7,9 @@ test "a prediction is the same whatever the gauge itself read" {
   own = each("-", "0", "12", "900")
   expect predict(cross(own, ["10", "14", "10", "14"]), 0, march(1)) == Prediction {
     depth: 12_000,
-    lowest_opinion: 11_333,
-    highest_opinion: 12_667,
     low: 2944,
     high: 21_389,
+    swing: Swing { lowest: 11_333, highest: 12_667 },
   }
 }
 

@@ -70,6 +70,14 @@ spec fn pulled_by(hooks: [Hook], spot: Spot) -> Int {
   hooks.sum(hook => pull(hook.spot, spot) * hook.depth)
 }
 
+// `without` is only for claims, so this is how code leaves a hook out.
+pub fn all_but(hooks: [Hook], at: Size) -> List<Hook> {
+  require at < hooks.size
+  claim identical(result, hooks.without(at))
+
+  hooks[..at] + hooks[at + 1..]
+}
+
 // The sag at a spot with each hook left out in turn. Taking each one's share off the sums is far
 // quicker than averaging the rest afresh.
 pub fn sags_without_each(hooks: [Hook], spot: Spot) -> List<Depth> {
@@ -80,7 +88,7 @@ pub fn sags_without_each(hooks: [Hook], spot: Spot) -> List<Depth> {
 
   if hooks.any(hook => hook.spot == spot) {
     return List.filled_by(hooks.size, at => {
-      sag_at(hooks[..at] + hooks[at + 1..], spot) else panic("there's another hook")
+      sag_at(all_but(hooks, at), spot) else panic("there's another hook")
     })
   }
 
