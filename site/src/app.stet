@@ -4,9 +4,10 @@ import widgets/tooltips
 import ./caption { Caption }
 import ./changes { ChangesDialog }
 import ./commands
+import ./file_problems { FileProblems }
 import ./masthead { Masthead }
 import ./month_table { MonthTable }
-import ./sharing { FileProblems }
+import ./sharing
 import ./side_panel { SidePanel }
 import ./sketching { Tools }
 import ./stage { Stage }

@@ -2,6 +2,7 @@
 import icons { Icon }
 import widgets/menus
 import ./help { HelpDialog }
+import ./replacing
 import ./rules/amount { Unit }
 import ./sharing { SharingDialog }
 import ./store
@@ -16,7 +17,7 @@ pub view Masthead() {
     if store.book.is_sample {
       <p class="invitation">
         <span>"This is Alder Creek, a made-up sample."</span>
-        <button class="small" on.click={sharing.start_afresh()}>"Start your own"</button>
+        <button class="small" on.click={replacing.start_afresh()}>"Start your own"</button>
       </p>
     }
     <div class="controls">
@@ -63,8 +64,8 @@ view MainMenu() {
   <menus.Menu class="ghost icon" aria-label="Menu">
     view label() { <Icon name={icons.menu}/> }
     <menus.MenuItem on.click={sharing.open()}>"Share and back up"</menus.MenuItem>
-    <menus.MenuItem on.click={sharing.start_afresh()}>"Start a new neighborhood"</menus.MenuItem>
-    <menus.MenuItem on.click={sharing.show_sample()}>"Show the sample"</menus.MenuItem>
+    <menus.MenuItem on.click={replacing.start_afresh()}>"Start a new neighborhood"</menus.MenuItem>
+    <menus.MenuItem on.click={replacing.show_sample()}>"Show the sample"</menus.MenuItem>
   </menus.Menu>
   if sharing.is_open { <SharingDialog/> }
 }

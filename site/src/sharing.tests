@@ -1,3 +1,4 @@
+import json
 import random
 import test_tabs { BrowserTab, TestFile, css, open_tab, wait }
 import time { Date }
@@ -6,6 +7,7 @@ import ./helpers {
   summary, tags,
 }
 import ./rules/helpers as rules
+import ./rules/notebook { Notebook }
 
 with test_tabs
 
