@@ -15,9 +15,9 @@ live title = match viewing.span {
 
 live summary = match viewing.span {
   _ if store.gardens.is_empty() => "There are no gardens on the map yet."
-  _ if viewing.unhooked is some(check) => describe_check(check, viewing.unit)
-  :one_day => describe_day(viewing.pins, viewing.unit, viewing.covered_ids.size)
-  :month => describe_totals(viewing.pins, viewing.unit, viewing.unknown_days)
+  _ if viewing.unhooked is some(check) => describe_check(check, store.unit)
+  :one_day => describe_day(viewing.pins, store.unit, viewing.covered_ids.size)
+  :month => describe_totals(viewing.pins, store.unit, viewing.unknown_days)
 }
 
 fn describe_day(pins: [Pin], unit: Unit, covered: Int) -> Text {

@@ -7,7 +7,6 @@ import ./rules/amount { Unit }
 import ./rules/garden { Catch }
 import ./rules/sheet/comparing { Change }
 import ./store
-import ./viewing
 
 // Each question has its own number, so that no tick is carried over to the next.
 type Question { number: Int, file_name: Text, changes: List<Change> }
@@ -38,8 +37,8 @@ fn row_of(position: Size, change: Change) -> Row {
 
   // Two amounts that differ can look the same in inches.
   look_alike = here.amount != in_file.amount
-    and viewing.unit.in_full(here.amount) == viewing.unit.in_full(in_file.amount)
-  unit = if look_alike { Unit.millimeters } else { viewing.unit }
+    and store.unit.in_full(here.amount) == store.unit.in_full(in_file.amount)
+  unit = if look_alike { Unit.millimeters } else { store.unit }
   shows_days = here.days > 1 or in_file.days > 1
   Row {
     position,

@@ -75,7 +75,7 @@ view UnitChoice() {
     for unit in Unit.all {
       <button
         aria-label={unit.word}
-        aria-pressed={viewing.unit == unit}
+        aria-pressed={store.unit == unit}
         on.click={store.set_unit(unit)}
       >
         {unit.symbol}

@@ -42,7 +42,7 @@ fn row_of(garden: Garden) -> Row {
     id: garden.id,
     name: garden.name,
     total: total?.depth,
-    total_text: total.map(it => "{it.text(viewing.unit, has_flag)} {viewing.unit.symbol}")
+    total_text: total.map(it => "{it.text(store.unit, has_flag)} {store.unit.symbol}")
       else "No readings",
     days_read: total?.days_covered else 0,
     percent: habit?.percent,
@@ -103,7 +103,7 @@ pub view MonthTable() {
 
 fn describe(covering: DatedReading?) -> Text {
   reading = covering else return "blank"
-  (amount, period) = (viewing.unit.show(reading.amount), reading.period)
+  (amount, period) = (store.unit.show(reading.amount), reading.period)
   if period.is_long() { "part of {amount} for {dates_of(period)}" } else { amount }
 }
 

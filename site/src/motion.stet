@@ -24,7 +24,7 @@ pub live shower: Rain? = if viewing.play.running {
 
 live rainfall = Cloth.of(
   scene.tarp_of(store.book.neighborhood, :one_day(viewing.date)),
-  scene.scale_of(store.gardens, :one_day(viewing.date), viewing.wettest_trusted, viewing.unit),
+  scene.scale_of(store.gardens, :one_day(viewing.date), viewing.wettest_trusted, store.unit),
 )
 
 fn prefers_stillness() -> Bool { Window.matches_media("(prefers-reduced-motion: reduce)") }

@@ -19,7 +19,7 @@ pub view Readings() {
   }
   <DayChoice/>
   <div class="headings" aria-hidden="true">
-    <span>"Reading in {viewing.unit.symbol}"</span>
+    <span>"Reading in {store.unit.symbol}"</span>
     <span class="days-covered">"Days"</span>
     <span>"Others say"</span>
   </div>
@@ -48,7 +48,7 @@ view DayChoice() {
 }
 
 view Entry(garden: Garden, position: Int) {
-  live field = Field.reading(garden.id, viewing.date, viewing.unit)
+  live field = Field.reading(garden.id, viewing.date, store.unit)
   live days_field = Field.days(garden.id, viewing.date)
   live reading = garden.reading_over(viewing.date)
 
@@ -122,7 +122,7 @@ view LongReading(garden: Garden, reading: DatedReading) {
     if period.last == viewing.date {
       "Covers {dates_of(period)}."
     } else {
-      "Part of {viewing.unit.show(reading.amount)} for {dates_of(period)}."
+      "Part of {store.unit.show(reading.amount)} for {dates_of(period)}."
     }
     if not @is_checked {
       " It couldn't be checked, since a day has fewer than {fewest_witnesses} other one-day readings."

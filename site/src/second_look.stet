@@ -89,8 +89,8 @@ view Surprise(check: Check) {
     <h3><Icon name={icons.flag}/>{@heading}</h3>
     <p>
       "Read "
-      <b>{viewing.unit.show(check.amount)}</b>
-      "{over_days(check.period)}, where the others predict {viewing.unit.number(check.predicted.depth)}. {guess_at(check)}"
+      <b>{store.unit.show(check.amount)}</b>
+      "{over_days(check.period)}, where the others predict {store.unit.number(check.predicted.depth)}. {guess_at(check)}"
     </p>
     <div class="row">
       <button class="small" aria-label="Show me {@heading}" on.click={unhook_and_show(check)}>
@@ -141,7 +141,7 @@ view Leaning(habit: Habit) {
 view Confirmed(check: Check) {
   <li class="confirmed">
     <Icon name={icons.check}/>
-    <span>"{heading_of(check)}: {viewing.unit.show(check.amount)} is right."</span>
+    <span>"{heading_of(check)}: {store.unit.show(check.amount)} is right."</span>
     <button
       class="ghost small"
       aria-label="Flag again: {heading_of(check)}"

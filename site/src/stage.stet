@@ -145,7 +145,7 @@ view Readout() {
   <p class="readout" class.probing={pointing.probe is not none}>
     if pointing.probe is some((_, sag)) {
       or_more = if viewing.unknown_days > 0 { "+" } else { "" }
-      "About {viewing.unit.number(sag)}{or_more} {viewing.unit.symbol} here"
+      "About {store.unit.number(sag)}{or_more} {store.unit.symbol} here"
     } else if viewing.hung is not none {
       if viewing.is_overhead {
         "Point anywhere for its rain"

@@ -6,15 +6,18 @@ import ./rules/amount { Unit }
 import ./rules/notebook { Notebook, Stroke }
 import ./rules/sample
 
-// Undo would erase another tab's work, so the history is dropped when that arrives.
-live saved = storage.slot(
-  "notebook",
-  sample.alder_creek,
-  shows_notice: false,
-  on.outside_change: @history.clear(),
-)
+const book_key = "notebook"
+const unit_key = "uses_inches"
 
-live uses_inches = storage.slot("uses_inches", false, shows_notice: false)
+// What the page shows while nothing is stored.
+const default_book = sample.alder_creek
+const default_uses_inches = false
+
+// Undo would erase another tab's work, so the history is dropped when that arrives.
+live saved =
+  storage.slot(book_key, default_book, shows_notice: false, on.outside_change: @history.clear())
+
+live uses_inches = storage.slot(unit_key, default_uses_inches, shows_notice: false)
 
 // No step is forgotten, since Undo may have been promised for it. In a browser, the steps share
 // whatever didn't change between them.
@@ -54,7 +57,8 @@ pub fn change<R: Owned, E>(make_change: pure fn(edit Notebook) -> R fails E) -> 
     (answer, sample.hand_over_if_outgrown(edit it))
   })
 
-  save_what_is_waiting()
+  retry_failed_saves()
+  update_warning()
   if @saved.value != before { @history.record(before) }
   if has_lost_made_up_readings {
     toasts.show(
@@ -69,26 +73,9 @@ pub fn change<R: Owned, E>(make_change: pure fn(edit Notebook) -> R fails E) -> 
 
 pub fn set_unit(chosen: Unit) {
   @uses_inches.change(it => it = chosen == :inches)
-  save_what_is_waiting()
+  retry_failed_saves()
+  update_warning()
 }
-
-// A slot only tries again at its own next change, and there may be room for it now.
-fn save_what_is_waiting() {
-  if @saved.has_failed {
-    @saved.change(_ => {})
-  }
-
-  if @uses_inches.has_failed { @uses_inches.set(@uses_inches.value) }
-
-  // A default needs no saving while nothing else is stored, since a reload shows it anyway.
-  is_book_safe =
-    not @saved.has_failed or (is_vacant("notebook") and @saved.value == sample.alder_creek)
-  is_unit_safe =
-    not @uses_inches.has_failed or (is_vacant("uses_inches") and not @uses_inches.value)
-  @has_unsaved_changes = not (is_book_safe and is_unit_safe)
-}
-
-fn is_vacant(key: Str) -> Bool { Storage.get(:local, key) is none }
 
 pub type Direction = undo | redo
 
@@ -104,5 +91,29 @@ pub fn step_history(direction: Direction) {
 
   // A slot with unsaved changes doesn't hear of another tab's, which `set` would erase.
   @saved.change(it => it = copy restored)
-  save_what_is_waiting()
+  retry_failed_saves()
+  update_warning()
+}
+
+// There may be room now for what failed before, but a slot only tries again when it's written to.
+fn retry_failed_saves() {
+  // `set` would save over another tab's later work. `change` never does, so it's asked to change
+  // nothing.
+  if @saved.has_failed {
+    @saved.change(_ => {})
+  }
+
+  if @uses_inches.has_failed { @uses_inches.set(@uses_inches.value) }
+}
+
+fn update_warning() {
+  is_book_safe = not @saved.has_failed or is_shown_anyway(book_key, @saved.value == default_book)
+  is_unit_safe = not @uses_inches.has_failed
+    or is_shown_anyway(unit_key, @uses_inches.value == default_uses_inches)
+  @has_unsaved_changes = not (is_book_safe and is_unit_safe)
+}
+
+// A default needs no saving while nothing else is stored, since a reload shows it anyway.
+fn is_shown_anyway(key: Str, is_default: Bool) -> Bool {
+  is_default and Storage.get(:local, key) is none
 }

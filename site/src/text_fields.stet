@@ -79,7 +79,7 @@ pub fn explain(no_room: NoRoom) -> Text {
 
 // A problem is shown under its field, so one whose field has gone has to be told another way.
 task save_when_the_fields_go {
-  restart on viewing.date, viewing.unit, viewing.pane, store.gardens.size
+  restart on viewing.date, store.unit, viewing.pane, store.gardens.size
 
   save_drafts()
   for field, problem in replace(edit @problems, Map()) {

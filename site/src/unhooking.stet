@@ -1,6 +1,7 @@
 // The controls that unhook a gauge, or each gauge in turn.
 import icons { Icon }
 import ./rules/checks { Check }
+import ./store
 import ./viewing
 
 // On a narrow screen these controls are below the picture, which may be out of sight.
@@ -26,7 +27,7 @@ pub view PredictionButton(check: Check, name: Str) {
     on.click={if @is_unhooked { viewing.hook_back() } else { unhook_and_show(check) }}
   >
     if check.is_flagged() { <Icon name={icons.flag}/> }
-    "≈{viewing.unit.number(check.predicted.depth)}"
+    "≈{store.unit.number(check.predicted.depth)}"
   </button>
 }
 

@@ -36,8 +36,6 @@ var wants_overhead = false
 pub live is_sketching = @pane == :map
 pub live is_overhead = @wants_overhead or @is_sketching
 
-pub live unit = store.unit
-
 pub live day_checks = @month_checks.filter(check => check.period.last == @date)
 pub live unhooked = @day_checks.first_where(check => check.garden_id == @unhooked_id)
 live unhooked_position = store.gardens.find_where(garden => garden.id == @unhooked?.garden_id)
@@ -50,8 +48,8 @@ live subject: Subject = match (@span, @unhooked_position) {
 }
 
 pub live hung = scene.tarp_of(store.book.neighborhood, @subject)
-pub live pins = scene.pins_of(store.gardens, @month_checks, @subject, @unit)
-pub live scale = scene.scale_of(store.gardens, @subject, @wettest_trusted, @unit)
+pub live pins = scene.pins_of(store.gardens, @month_checks, @subject, store.unit)
+pub live scale = scene.scale_of(store.gardens, @subject, @wettest_trusted, store.unit)
 
 // How many of the days that the tarp covers were read by nobody, and so give a total its "+".
 pub live unknown_days = match @subject {
