@@ -17,7 +17,11 @@ import ./unsaved { UnsavedWarning }
 import ./viewing { Span }
 
 view Page() {
-  <div class="page" on.keydown={commands.press(event)}>
+  <div
+    class="page"
+    class.has-warning={store.has_unsaved_changes}
+    on.keydown={commands.press(event)}
+  >
     if store.has_unsaved_changes { <UnsavedWarning/> }
     <Masthead/>
     if not sharing.is_open { <FileProblems/> }

@@ -2,6 +2,7 @@
 header { display: flex; flex-wrap: wrap; align-items: baseline; justify-content: space-between; gap: 0.5rem }
 h2 { margin: 0; font-size: 1.25rem }
 .hint { max-width: 60rem }
+.month :global(tr) { --row-background: var(--card) }
 .leans { color: var(--flag); font-weight: 700 }
 
 .key { display: flex; flex-wrap: wrap; gap: 0 1rem; margin: 0; color: var(--muted-foreground); font-size: 0.8rem }
@@ -25,4 +26,20 @@ i { flex: 1 }
 
 @media (width < 40rem) {
   .strip span { padding-inline: 0.5px }
+
+  /* The rows are cards here, and a month doesn't fit beside its label. */
+  .month :global(td:has(.strip)) { padding-inline: 0 }
+  .month :global(td:has(.strip))::before { position: static; float: none; margin: 0 }
+}
+
+/* The rows aren't cards here, but six columns don't fit, so the strip goes under the other five. */
+@media (48rem < width < 62rem) {
+  .month :global(table) { min-width: 0 !important }
+  .month :global(:is(table, thead, tbody)) { display: block }
+  .month :global(tr) { display: grid; grid-template-columns: minmax(0, 1fr) 9.5rem 8rem 6.5rem 10rem }
+  .month :global(:is(th, td)) { width: auto !important; height: auto; padding-inline-start: 0 }
+  .month :global(tr > :nth-child(2)) { grid-area: 2 / 1 / auto / -1; padding: 0 }
+  .month :global(thead th:nth-child(2)) { height: 0; border: 0; overflow: hidden }
+  .month :global(td:has(.strip)) { padding-bottom: 0.5rem }
+  .month :global(tbody tr > :not(:nth-child(2))) { border: 0 }
 }
