@@ -2,6 +2,7 @@
 import ./marker
 import ./motion
 import ./picture/camera { Camera, Point, Pose }
+import ./picture/sighting { spot_on_cloth }
 import ./rules/spot { Spot }
 import ./stage
 import ./viewing
@@ -21,7 +22,7 @@ var press: Press? = none
 var aim: Aim? = none
 
 live pointed_at: Spot? = match @aim {
-  some(:resting(point)) => spot_at(point, stage.eye)
+  some(:resting(point)) => spot_to_probe(point, stage.eye)
   some(:tapped(spot)) => spot
   none => none
 }
@@ -69,17 +70,22 @@ pub fn finish(point: Point, eye: Camera, is_finger: Bool) {
   held = @press.take() else return
   if held.is_drag { return }
   viewing.select(garden_at(point, eye))
-  @aim = if is_finger { spot_at(point, eye).map(spot => Aim.tapped(spot)) } else { :resting(point) }
+  @aim = if is_finger {
+    spot_to_probe(point, eye).map(spot => Aim.tapped(spot))
+  } else {
+    :resting(point)
+  }
 }
 
 pub fn cancel() { (@press, @aim) = (none, none) }
 
-fn spot_at(point: Point, eye: Camera) -> Spot? {
+// The cloth hides the map, and near a gauge or its hook there's nothing to probe.
+fn spot_to_probe(point: Point, eye: Camera) -> Spot? {
   if garden_at(point, eye) is not none {
     none
-  } else if motion.shown.spot_at(point, eye) is some(spot) {
+  } else if spot_on_cloth(motion.shown, point, eye) is some(spot) {
     spot
   } else {
-    eye.spot_at(point)
+    eye.spot_on_map(point)
   }
 }

@@ -28,7 +28,7 @@ var drag: Drag? = none
 pub live is_pressed = @drag is not none
 
 pub fn begin(point: Point, eye: Camera) {
-  spot = eye.spot_at(point) else return
+  spot = eye.spot_on_map(point) else return
   stroke: Stroke? = match @tool {
     :gardens => pick_up(point, eye)
     :street => start_mark(:street, spot)

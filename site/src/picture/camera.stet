@@ -105,7 +105,7 @@ pub fn Camera.ground_at(self, point: Point) -> (F64, F64) {
 }
 
 // The spot that's drawn at a point, if that's on the paper.
-pub fn Camera.spot_at(self, point: Point) -> Spot? {
+pub fn Camera.spot_on_map(self, point: Point) -> Spot? {
   (x, y) = @ground_at(point)
   if not (-border <= x <= width + border and -border <= y <= height + border) { return none }
   Spot.nearest(x, y)

@@ -2,8 +2,8 @@ const poses = [from_the_side, from_above, Pose { turn: -0.6, tilt: 0.3 }]
 
 test "pointing at where a spot is drawn finds that spot" (spot: Spot) {
   camera = Camera(poses[each(0..3)], 800.0, 500.0)
-  expect camera.spot_at(camera.over(spot, 0.0)) == spot
-  expect camera.spot_at(Point { x: 1.0, y: 1.0 }) is none
+  expect camera.spot_on_map(camera.over(spot, 0.0)) == spot
+  expect camera.spot_on_map(Point { x: 1.0, y: 1.0 }) is none
 }
 
 test "the paper and the poles fit on the canvas" {

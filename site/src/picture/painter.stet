@@ -13,6 +13,7 @@ import ./raster { Bitmap }
 import ./rigging
 import ./scale { Scale }
 import ./scene { Pin }
+import ./shading
 
 // The canvas's size on the page, and how many of the screen's pixels there are across each of
 // those.
@@ -64,7 +65,7 @@ pub fn paint(canvas: HTMLCanvasElement, frame: Frame) {
 fn draw_stain(pen: Pen, frame: Frame) {
   ground.lay_flat(pen, frame.camera)
   pen.global_alpha = frame.cloth.presence * frame.camera.pose.relief()
-  draw_bitmap(pen, frame.cloth.stain(), camera.width, camera.height)
+  draw_bitmap(pen, shading.stain_of(frame.cloth), camera.width, camera.height)
   pen.restore()
 }
 
@@ -97,10 +98,16 @@ fn draw_tarp(pen: Pen, frame: Frame) {
 const most_cloth_pixels = 500_000.0
 
 fn draw_cloth(pen: Pen, frame: Frame) {
-  (corner, width, height) = frame.cloth.bounds(frame.camera)
+  (corner, width, height) = shading.bounds_of(frame.cloth, frame.camera)
   density = min(frame.extent.density, (most_cloth_pixels / (width * height)).sqrt())
   var bitmap = Bitmap(to_pixels(width * density), to_pixels(height * density))
-  frame.cloth.render(edit bitmap, frame.camera.cropped_at(corner), density, frame.scale.steps)
+  shading.render(
+    frame.cloth,
+    edit bitmap,
+    frame.camera.cropped_at(corner),
+    density,
+    frame.scale.steps,
+  )
 
   pen.save()
   pen.translate(corner.x, corner.y)

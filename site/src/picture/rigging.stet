@@ -1,20 +1,20 @@
 // Draws what holds the tarp up: the poles, their ropes and its hem.
 import browser
-import ../rules/spot { Spot, map_height, map_width }
+import ../rules/spot { Spot }
 import ./camera { Camera, Point, border, pole_height }
 import ./cloth { Cloth, height_of }
+import ./mesh { far_edge, front_edge, northeast, northwest, southeast, southwest }
 import ./pen { Pen, disc, line, stroke }
-
-const northwest = Spot { x: 0, y: 0 }
-const northeast = Spot { x: map_width, y: 0 }
-const southeast = Spot { x: map_width, y: map_height }
-const southwest = Spot { x: 0, y: map_height }
 
 pub const back_corners = [northwest, northeast]
 pub const front_corners = [southwest, southeast]
 
 const rope = "#a08a63"
-const hem = "#4c7086"
+const hem_color = "#4c7086"
+
+// In pixels.
+pub const far_hem_width = 2.5
+const front_hem_width = 2.0
 
 // A point on the pole that stands outside a corner of the map.
 fn on_pole(eye: Camera, corner: Spot, z: F64) -> Point {
@@ -49,17 +49,14 @@ pub fn draw_ropes(pen: Pen, eye: Camera, sheet: Cloth, corners: [Spot]) {
 
 // This goes under the cloth, which hides it where it should. What shows smooths the cloth's edge.
 pub fn draw_far_hems(pen: Pen, eye: Camera, sheet: Cloth) {
-  west = List.filled_by(map_height, i => Spot { x: 0, y: map_height - i })
-  north = List.filled_by(map_width, x => Spot { x, y: 0 })
-  east = List.filled_by(map_height + 1, y => Spot { x: map_width, y })
-  line(pen, (west + north + east).map(spot => sheet.point_over(spot, eye)), hem, 2.5)
+  line(pen, far_edge.map(spot => sheet.point_over(spot, eye)), hem_color, far_hem_width)
 }
 
 // The front hem is the one edge that the cloth can never hide.
 pub fn draw_front_hem(pen: Pen, eye: Camera, sheet: Cloth) {
-  edge = List.filled_by(map_width + 1, x => sheet.point_over(Spot { x, y: map_height }, eye))
-  line(pen, edge, hem, 2.0)
-  for x in 0..=map_width by 8 {
+  edge = front_edge.map(spot => sheet.point_over(spot, eye))
+  line(pen, edge, hem_color, front_hem_width)
+  for x in 0..edge.size by 8 {
     disc(pen, edge[x], eye.scale * 0.36, "#f0dfae")
     stroke(pen, "#7d6a3d", 1.0)
   }
