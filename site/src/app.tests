@@ -1,5 +1,5 @@
 import test_tabs { css, open_tab }
-import ./helpers { enter, open_page, open_street, summary, tags }
+import ./helpers { enter, open_page, open_street, point_on_map, summary, tags }
 import ./rules/helpers as rules
 
 with test_tabs
@@ -8,6 +8,34 @@ test "a first visit opens on the sample's storm" {
   tab = open_tab("/")
   expect tab.is_visible("Wednesday, October 14, 2026")
   expect summary(tab).ends_with("wettest at Nguyens. 10 of 11 gauges read.")
+}
+
+test "README.md's example runs as shown" {
+  set_time_limit(2m)
+  tab = open_page()
+  tab.click("Start your own")
+  for (name, x, y) in [("Ann", 24, 30), ("Bo", 40, 20), ("Cy", 60, 10), ("Di", 60, 50)] {
+    point_on_map(tab, x, y)
+    tab.pointer_down()
+    tab.pointer_up()
+    enter(tab, css(":focus"), name)
+  }
+
+  tab.click("Readings")
+  for (name, reading) in [("Ann", "100"), ("Bo", "10"), ("Cy", "10"), ("Di", "10")] {
+    enter(tab, name, reading)
+  }
+
+  expect summary(tab) == "10.0 to 100.0 mm, wettest at Ann. 4 of 4 gauges read."
+  tab.click(css("[role=tab]", showing: "Second look"))
+  expect tab.texts(css(".surprise p"))
+    == ["Read 100.0 mm, where the others predict 10.0. Did a decimal point slip?"]
+  tab.click("Show me Ann, Mar 1")
+  expect summary(tab)
+    == "It read 100.0 mm. The others predict 10.0, and allow 5.5 to 14.5. That's surprisingly wet."
+  tab.click("Correct Ann, Mar 1")
+  enter(tab, css(":focus"), "10")
+  expect summary(tab) == "10.0 mm. 4 of 4 gauges read." and tab.count(css(".flag-count")) == 0
 }
 
 test "the caption and the legend follow the unit, which is remembered" {
