@@ -2,7 +2,10 @@ import json
 import random
 import test_tabs { BrowserTab, TestFile, css, open_tab, wait }
 import time { Date }
-import ./helpers { drop, enter, file, is_in_sight, open_page, open_sharing, open_street, running_tags, saved, summary, tags }
+import ./helpers {
+  drop, enter, file, is_in_sight, open_page, open_sharing, open_street, running_tags, saved,
+  summary, tags,
+}
 import ./rules/helpers as rules
 import ./rules/notebook { Notebook }
 

@@ -118,6 +118,8 @@ fn usual_lean(wet: [Check]) -> Lean {
   claim (result == :high) == (4 * wet.count(is_high) >= 3 * wet.size)
 
   proof count_same(wet, is_low, check => lean_of(check) == :low)
+
+  // The same goes for high days, and no day is both.
   proof count_same(wet, is_high, check => lean_of(check) == :high)
   proof counts_overlap(wet, is_low, is_high)
   for lean in [Lean.low, Lean.high] {

@@ -76,6 +76,7 @@ pub proof fn a_catch_counts_once(gardens: [Garden], garden: Garden, period: Peri
   claim period.dates().sum(date => rain_on(gardens, garden, date) else 0)
     == garden.readings[period.last].amount
 
+  // Each day of the reading gives its own share, so their sum is the shares' sum.
   a_period_has_its_own_days(garden, period)
   if period.is_long() and garden.reading_over(period.last) is some(reading) {
     prove rain_on(gardens, garden, period.last) returns _
@@ -212,29 +213,12 @@ pub fn total_of(gardens: [Garden], garden: Garden, days: Days) -> Total? {
   }
 
   proof each_day_is_of_one_kind(gardens, garden, days)
-  splits_a_reading = shares.any((date, _) => not days.has(date))
-  prove splits_a_reading or every day: Date {
-    if shares.has(day) { days.has(day) }
-  }
-
-  prove every day, _ in shares {
-    days.has(day) or any date in days { is_split(garden.reading_over(date)?.period, days) }
-  }
-
-  prove every date in days {
-    if garden.reading_over(date) is some(reading) and reading.period.is_long() {
-      every day in reading.period.dates() { shares.has(day) }
-    }
-  }
-
-  prove splits_a_reading
-    or every date in days { not is_split(garden.reading_over(date)?.period, days) }
   Total {
     depth,
     days_covered: covering.size,
     days_filled: days.size - covering.size - days_unknown,
     days_unknown,
-    splits_a_reading,
+    splits_a_reading: splits_a_reading(garden, days, shares),
   }
 }
 
@@ -256,6 +240,27 @@ fn readings_over(garden: Garden, days: Days) -> List<DatedReading> {
   }
 
   found
+}
+
+// A reading is split if it has a share for a day that isn't among these.
+fn splits_a_reading(garden: Garden, days: Days, shares: Map<Date, Amount>) -> Bool {
+  proved require every day: Date {
+    shares.has(day) == any date in days {
+      garden.reading_over(date) is some(reading)
+        and reading.period.is_long()
+        and reading.period.has(day)
+    }
+  }
+
+  claim result == any date in days { is_split(garden.reading_over(date)?.period, days) }
+
+  goes_beyond = shares.any((date, _) => not days.has(date))
+  prove goes_beyond or every day: Date {
+    if shares.has(day) { days.has(day) }
+  }
+
+  prove goes_beyond or every date in days { not is_split(garden.reading_over(date)?.period, days) }
+  goes_beyond
 }
 
 proof fn each_day_is_of_one_kind(gardens: [Garden], garden: Garden, days: [Date]) {

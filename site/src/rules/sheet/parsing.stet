@@ -48,7 +48,6 @@ fn rows_of(text: Str) -> List<Row> fails csv.ParseError {
 
   var reader = csv.reader(text, separator_of(text)), rows = List<Row>()
   while reader.next() {
-    invariant reader.separator_byte() == separator and not reader.is_exact()
     invariant rows.size <= written.size
       and csv.table_of(reader.remaining(), separator) == written[rows.size..]
     invariant csv.has_same_cells(rows.map(row => row.cells), written[..rows.size])
@@ -122,7 +121,6 @@ fn read_rows(rows: [Row], ids: [Int?], unit: Unit) -> Sheet fails SheetProblem {
   for done, row in rows {
     invariant sheet.unit == unit and sheet.has_only_cells_of(rows, ids)
     invariant sheet.has_every_cell_of(rows[..done], ids)
-    invariant every earlier in rows[..done] { has_headings(earlier, ids) }
 
     if row.cells.all(cell => cell.is_blank()) { continue }
     sheet.add_row(row, ids) catch problem { fail problem_in(row.number, problem.message) }
